@@ -1,0 +1,62 @@
+import csv
+import random
+
+// The good rows' numbers and cells, as they're written.
+fn good_rows(text: Str, columns: Size) -> List<(Int, List<Text>)> {
+  grid = Grid.of(text, columns, 2)
+  var rows = grid.rows.map(row => (row, List<Text>()))
+  var spans = List.filled(rows.size, Span { start: 0, end: 0 })
+  for column in 0..columns {
+    grid.find_column(text, column, edit spans)
+    for at, span in spans { rows[at].1.push(span.within(text).utf8_lossy()) }
+  }
+
+  rows
+}
+
+fn bad_rows(text: Str, columns: Size) -> List<(Int, Text)> {
+  Grid.of(text, columns, 2).bad_rows.map(bad => (bad.row, bad.span.within(text).utf8_lossy()))
+}
+
+const samples: List<Text> = [
+  "", "7", "-12.5", "\"\"", "\"a,b\"", "\"two\r\nlines\"", "\"5\"\" pipe\"", "é",
+]
+
+test "the cells that were written are found, wherever the blocks fall" (seed: u32, count: u8) {
+  var rng = random.new(seed), text = "", written = List<(Int, List<Text>)>()
+  columns = 1 + rng.below(5)
+  for index in 0..=Int(count) % 60 {
+    cells = List.filled_by(columns, _ => samples[rng.below(samples.size)])
+    text.add(cells.join(",") + if rng.below(2) == 0 { "\n" } else { "\r\n" })
+    written.push((index + 2, cells))
+  }
+
+  expect good_rows(text, columns) == written
+  expect bad_rows(text, columns) == []
+  expect whole_rows(text) == (written.size, text.size)
+  expect whole_rows(text + "1,\"half\nof a row") == (written.size, text.size)
+}
+
+test "a text has bad rows just when the csv library refuses it" (seed: u32) {
+  var rng = random.new(seed), text = "a,b\n".repeat(1 + rng.below(17))
+  parts = ["1", ",", ",", "\"", "\"x\"", "\n", "\r\n"]
+  for _ in 0..rng.below(8) { text.add(parts[rng.below(parts.size)]) }
+  text.add("\n")
+  is_valid = csv.rows(text, ',').all(row => row.size == 2) catch _ { false }
+  expect bad_rows(text, 2).is_empty() == is_valid
+}
+
+test "bad rows and blank lines keep their numbers" {
+  text = "1,2\n\n3\n\r\n4,5,6\r\n7,8\n"
+  expect good_rows(text, 2).map(((row, _)) => row) == [2, 7]
+  expect bad_rows(text, 2) == [(4, "3"), (6, "4,5,6")]
+}
+
+test "with one column, a blank line is an empty cell" {
+  expect good_rows("1\n\n", 1).map(((_, cells)) => cells[0]) == ["1", ""]
+}
+
+test "stray quotes can't join rows unnoticed" {
+  expect bad_rows("1,5\" pipe\n2,6\" pipe\n3,x\n", 2) == [(2, "1,5\" pipe\n2,6\" pipe")]
+  expect bad_rows("1,x\n2,\"open\n3,y\n", 2) == [(3, "2,\"open\n3,y")]
+}
