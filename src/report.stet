@@ -1,0 +1,56 @@
+// The text that the command prints.
+import printf
+import unicode
+import ./profile { Profile }
+
+pub fn summary(file_name: Str, names: [Text], found: Profile) -> Text {
+  var table: List<List<Text>> = [
+    ["field", "numbers", "missing", "text", "min", "row", "max", "row", "mean", "spread", "skew"],
+  ]
+
+  var others = List<Text>()
+  for at, column in found.columns {
+    tally = column.summary.tally
+    if column.is_numeric()
+        and (tally.lowest, tally.highest, column.summary.shape)
+          is (some(low), some(high), some(shape)) {
+      table.push([
+        names[at],
+        "{tally.numbers}",
+        "{tally.missing}",
+        "{tally.text}",
+        "{low.value}",
+        "{low.row}",
+        "{high.value}",
+        "{high.row}",
+        rounded(shape.mean),
+        rounded(shape.spread),
+        two_places(shape.skew),
+      ])
+    } else {
+      others.push(names[at])
+    }
+  }
+
+  var text = line("{file_name}: {found.rows.with_noun("row", "rows")}")
+  if found.bad_rows > 0 {
+    text.add(line("Left out: {found.bad_rows.with_noun("malformed row", "malformed rows")}"))
+  }
+
+  if not others.is_empty() { text.add(line("Not numeric: {others.join(", ")}")) }
+  if table.size > 1 {
+    alignments =
+      List.filled_by(table[0].size, at => if at == 0 { unicode.Align.left } else { :right })
+    text.add("\n{unicode.format_table(table, alignments)}")
+  }
+
+  text
+}
+
+// Names and cells come from the file, so they mustn't be able to control a terminal or add a line.
+fn line(text: Str) -> Text { "{printf.replace_control_chars(text)}\n" }
+
+fn rounded(number: F64) -> Text { printf.format_double(number, 'g', 6) }
+
+// Adding 0 turns -0 into 0.
+fn two_places(number: F64) -> Text { (number.round_to(2) + 0.0).to_fixed(2) }
