@@ -1,8 +1,9 @@
 // All that one pass over an export finds out.
 import ./export { Export, Piece }
+import ./runs { Runs }
 import ./summary { Summary }
 
-pub data Column { summary: Summary = Summary {} }
+pub data Column { summary: Summary = Summary {}, runs: Runs? = none }
 
 // `rows` counts the good rows, which are the only ones that the columns describe.
 pub data Profile { rows: Int = 0, bad_rows: Int = 0, columns: List<Column> }
@@ -28,10 +29,13 @@ fn Profile.add(edit self, later: Profile) {
 }
 
 pub fn Column.of(values: [F64], rows: [Int]) -> Column {
-  Column { summary: Summary.of(values, rows) }
+  Column { summary: Summary.of(values, rows), runs: Runs.of(values, rows) }
 }
 
-fn Column.add(edit self, later: Column) { @summary.add(later.summary) }
+fn Column.add(edit self, later: Column) {
+  @summary.add(later.summary)
+  @runs = runs.join(@runs, later.runs)
+}
 
 // A field is numeric if it has more numbers than text.
 pub fn Column.is_numeric(self) -> Bool { @summary.tally.numbers > @summary.tally.text }
