@@ -1,9 +1,17 @@
 // All that one pass over an export finds out.
 import ./export { Export, Piece }
+import ./placeholders { Sighting }
 import ./runs { Runs }
 import ./summary { Summary }
 
-pub data Column { summary: Summary = Summary {}, runs: Runs? = none }
+pub data Column {
+  summary: Summary = Summary {},
+  sightings: List<Sighting> = [],
+
+  // These two leave out the sighted placeholders, which would swamp every other sign of drift.
+  ordinary: Summary = Summary {},
+  runs: Runs? = none,
+}
 
 // `rows` counts the good rows, which are the only ones that the columns describe.
 pub data Profile { rows: Int = 0, bad_rows: Int = 0, columns: List<Column> }
@@ -29,11 +37,22 @@ fn Profile.add(edit self, later: Profile) {
 }
 
 pub fn Column.of(values: [F64], rows: [Int]) -> Column {
-  Column { summary: Summary.of(values, rows), runs: Runs.of(values, rows) }
+  summary = Summary.of(values, rows)
+  (some(low), some(high)) = (summary.tally.lowest, summary.tally.highest)
+    else return Column { summary, ordinary: summary }
+  sightings = placeholders.find(values, low.value, high.value)
+  if sightings.is_empty() {
+    return Column { summary, ordinary: summary, runs: Runs.of(values, rows) }
+  }
+
+  rest = placeholders.without(values, sightings)
+  Column { summary, sightings, ordinary: Summary.of(rest, rows), runs: Runs.of(rest, rows) }
 }
 
 fn Column.add(edit self, later: Column) {
   @summary.add(later.summary)
+  placeholders.add(edit @sightings, later.sightings)
+  @ordinary.add(later.ordinary)
   @runs = runs.join(@runs, later.runs)
 }
 
