@@ -57,4 +57,4 @@ fn Column.add(edit self, later: Column) {
 }
 
 // A field is numeric if it has more numbers than text.
-pub fn Column.is_numeric(self) -> Bool { @summary.tally.numbers > @summary.tally.text }
+pub fn is_numeric(numbers: Int, text: Int) -> Bool { numbers > text }

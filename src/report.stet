@@ -11,7 +11,7 @@ pub fn summary(file_name: Str, names: [Text], found: Profile) -> Text {
   var others = List<Text>()
   for at, column in found.columns {
     tally = column.summary.tally
-    if column.is_numeric()
+    if profile.is_numeric(tally.numbers, tally.text)
         and (tally.lowest, tally.highest, column.summary.shape)
           is (some(low), some(high), some(shape)) {
       table.push([

@@ -1,0 +1,58 @@
+// What's kept of a file: the figures that it's judged on, and that later files are judged by.
+import ./placeholders { Sighting }
+import ./profile { Column, Profile }
+import ./runs { Run }
+
+// A field's ordinary numbers, which are those that aren't known placeholders.
+pub data Figures {
+  count: Size,
+  low: F64,
+  high: F64,
+  mean: F64,
+  spread: F64,
+  skew: F64,
+  longest_run: Run,
+} where count > 0, low <= mean <= high, spread >= 0.0
+
+pub data Field {
+  numbers: Size,
+  missing: Size,
+  text: Size,
+  placeholders: List<Sighting>,
+  ordinary: Figures?,
+}
+
+pub data Delivery { name: Text, rows: Size, bad_rows: Size, fields: Map<Text, Field> }
+
+pub fn Delivery.of(name: Str, column_names: [Text], found: Profile) -> Delivery {
+  var fields = Map<Text, Field>()
+  for at, column in found.columns { fields[column_names[at]] = Field.of(column) }
+  Delivery { name, rows: found.rows, bad_rows: found.bad_rows, fields }
+}
+
+pub fn Field.of(column: Column) -> Field {
+  tally = column.summary.tally
+  Field {
+    numbers: tally.numbers,
+    missing: tally.missing,
+    text: tally.text,
+    placeholders: column.sightings,
+    ordinary: ordinary_figures(column),
+  }
+}
+
+fn ordinary_figures(column: Column) -> Figures? {
+  tally = column.ordinary.tally
+  shape = try column.ordinary.shape
+  Figures {
+    count: tally.numbers,
+    low: (try tally.lowest).value,
+    high: (try tally.highest).value,
+    mean: shape.mean,
+    spread: shape.spread,
+    skew: shape.skew,
+    longest_run: (try column.runs).longest,
+  }
+}
+
+pub fn Field.is_numeric(self) -> Bool { profile.is_numeric(@numbers, @text) }

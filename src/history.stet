@@ -1,0 +1,53 @@
+// The files that have been accepted, which are kept as JSON in a folder of their own.
+import io
+import json { Json }
+import ./delivery { Delivery, Field }
+
+// About a month, so that what's usual can follow the seasons.
+pub const max_files = 30
+
+// The oldest file is first.
+pub data History { accepted: List<Delivery> }
+pub History is Json { is_saved = true }
+
+pub data Unreadable { path: Text, reason: Text }
+
+Unreadable is Shown {
+  fn text(self) -> Text { "{@path} isn't a history that can be read: {@reason}" }
+}
+
+// Adds a file as the newest. A file that's checked twice counts once, whatever its name.
+pub fn History.add(edit self, take file: Delivery) {
+  claim 1 <= @accepted.size <= max_files
+
+  file.fields.retain((name, field) => field.is_numeric() or @has_field(name))
+  @accepted.retain(earlier => earlier.fields != file.fields)
+  @accepted.push(file)
+  if @accepted.size > max_files { @accepted.remove_range(0, @accepted.size - max_files) }
+}
+
+pub fn History.has_field(self, name: Str) -> Bool { @accepted.any(file => file.fields.has(name)) }
+
+pub fn History.field_names(self) -> List<Text> {
+  Set.of(@accepted.flat_map(file => file.fields.keys())).keys()
+}
+
+// The field in each accepted file that has it.
+pub fn History.past(self, name: Str) -> List<Field> {
+  @accepted.filter_map(file => file.fields.get(name))
+}
+
+fn path_in(folder: Path) -> Path { "{folder}/history.json" }
+
+// Only a history that isn't there is empty. Treating a damaged one so would erase it.
+pub fn load(folder: Path) -> History {
+  path = path_in(folder)
+  saved = io.read(path) catch io.Error { reason: :missing, .. } { return History { accepted: [] } }
+  json.decode_saved<History>(saved) catch e {
+    fail Unreadable { path: path.display(), reason: "{e}" }
+  }
+}
+
+pub fn save(folder: Path, updated: History) {
+  io.save(path_in(folder), json.pretty(json.encode(updated)) + "\n")
+}

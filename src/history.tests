@@ -1,0 +1,25 @@
+import ./cell
+import ./samples { field_of, file_of, history_of }
+
+test "the newest 30 files are kept" {
+  files = List.filled_by(35, day => file_of([F64(day)]))
+  expect history_of(files).accepted == files[5..]
+}
+
+test "a file that's checked twice counts once" {
+  (first, second) = (file_of([1.0]), file_of([2.0]))
+  again = Delivery { ..first, name: "copy.csv" }
+  expect history_of([first, second, again]).accepted == [second, again]
+}
+
+test "a field is kept from the first file in which it's numeric" {
+  (words, blank) = (file_of([cell.text, 1.0]), file_of([cell.missing]))
+  expect history_of([words, blank]).field_names() == []
+  expect history_of([words, file_of([1.0]), blank]).past("x")
+    == [field_of([1.0]), field_of([cell.missing])]
+}
+
+test "any file's figures read back as they were saved" (values: List<F64>) {
+  saved = history_of([file_of(values + [9999.0, F64.max_value(), F64.min_value()])])
+  expect json.decode_saved<History>(json.pretty(json.encode(saved))) == saved
+}
