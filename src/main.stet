@@ -2,17 +2,35 @@
 import cli
 import io
 import system
+import ./complaint { Complaint }
+import ./delivery { Delivery }
 import ./export { BadHeader }
+import ./history
+import ./judge
 import ./profile { Profile }
 import ./report
 
+// The history is only saved after a judgment that found nothing wrong, and nothing else is written.
+claim before history.save(_, _) { last judge.complaints returned found and found.is_empty() }
+claim never uses files except [files.read, io.make_folders, io.lock, history.save]
+
+const exit_rejected: u8 = 1
 const exit_trouble: u8 = 2
 
-// Summarizes the numeric fields of a CSV file.
+// Checks a daily CSV export against the ones that were accepted before.
 type Command =
-  | summary(file: cli.File)  // print each numeric field's figures
+  | check(file: cli.File, Check)  // judge a file, and add it to the history if it's accepted
+  | summary(file: cli.File)       // print each numeric field's figures
+
+data Check {
+  history: cli.File,  // the folder that keeps the history
+  dry_run: Bool,      // give the verdict, but leave the history as it is
+}
 
 Command is cli.Cli
+Check is cli.Cli { history as "--history FOLDER" }
+
+data Verdict { complaints: List<Complaint>, earlier_files: Int }
 
 fn summarize(file: cli.File) -> u8 {
   source = export.open(file.path())
@@ -20,11 +38,57 @@ fn summarize(file: cli.File) -> u8 {
   0
 }
 
+fn check(file: cli.File, options: Check) -> u8 {
+  claim if succeeds and result == exit_rejected { history.save never called }
+  claim if options.dry_run { history.save never called }
+  claim if succeeds and result == 0 and not options.dry_run { history.save returned _ }
+
+  source = export.open(file.path()) catch BadHeader(problem) {
+    io.write_stdout(report.header_verdict(problem))
+    return exit_rejected
+  }
+
+  found = Profile.of(source)
+  today = Delivery.of(file.text(), source.names, found)
+  folder = options.history.path()
+  verdict = if options.dry_run { try_out(today, folder) } else { submit(today, folder) }
+
+  var text = report.summary(file.text(), source.names, found)
+  for each in verdict.complaints { text.add(report.complaint_text(each)) }
+  text.add(report.verdict(verdict.complaints.size, verdict.earlier_files))
+  io.write_stdout(text)
+  if verdict.complaints.is_empty() { 0 } else { exit_rejected }
+}
+
+fn try_out(today: Delivery, folder: Path) -> Verdict {
+  earlier = history.load(folder)
+  Verdict { complaints: judge.complaints(today, earlier), earlier_files: earlier.accepted.size }
+}
+
+// The lock is held from the load to the save, so a file is judged by the history that it joins.
+fn submit(today: Delivery, folder: Path) -> Verdict {
+  io.make_folders(folder)
+  _lock = io.lock("{folder}/")
+  var kept = history.load(folder)
+  verdict = Verdict { complaints: judge.complaints(today, kept), earlier_files: kept.accepted.size }
+  if verdict.complaints.is_empty() {
+    kept.add(today)
+    history.save(folder, kept)
+  }
+
+  verdict
+}
+
+fn run(command: Command) -> u8 {
+  match command {
+    :check(file, options) => check(file, options)
+    :summary(file) => summarize(file)
+  }
+}
+
 fn main() -> u8 {
   command = cli.read<Command>("healthcheck") catch e { return cli.report(e) }
-  match command {
-    :summary(file) => summarize(file)
-  } catch e {
+  run(command) catch e {
     io.report(exit_trouble, "healthcheck: {system.unquoted_line("{e}")}")
   }
 }

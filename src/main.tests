@@ -1,5 +1,7 @@
 // These tests run the real main on a simulated machine.
-import server/scenarios { CommandResult, run_command, write_file }
+import server/scenarios {
+  CommandResult, check_all_or_nothing, check_concurrent, read_file, run_command, write_file,
+}
 
 fn with_tool(scene: fn()) { scenarios.run(main, autostart: false, scene) }
 
@@ -58,5 +60,79 @@ test "a file that can't be summarized" with scenarios {
 
     expect run_command("summary x")
       == CommandResult { exit_code: 2, stderr: "healthcheck: \"x\": no such file or folder\n" }
+  })
+}
+
+const history_file = "kept/history.json"
+
+fn check_of(contents: Str, options: Str = "") -> CommandResult {
+  write_file("day.csv", contents)
+  run_command("check day.csv --history kept {options}")
+}
+
+fn last_line(outcome: CommandResult) -> Text { outcome.stdout.lines().last() else "" }
+
+// Files that are much alike, and differ in the order of their rows.
+fn healthy(day: Int) -> Text {
+  "id,temp\n" + List.filled_by(20, at => "r{at},{10 + (at * 7 + day) % 20}\n").join("")
+}
+
+test "an accepted file joins the history, and a rejected one leaves it as it was" with scenarios {
+  with_tool(() => {
+    first = check_of(healthy(1))
+    expect (first.exit_code, last_line(first))
+      == (0, "ACCEPTED: no complaints with no history to compare it with.")
+    saved = read_file(history_file)
+    expect saved is not none
+
+    for bad in [healthy(2) + "r,1,2\n", healthy(2).replace("temp", "heat"), "id,temp\n", ""] {
+      rejected = check_of(bad)
+      expect rejected.exit_code == 1 and last_line(rejected).starts_with("REJECTED: ")
+      expect read_file(history_file) == saved
+    }
+
+    expect check_of(healthy(2), "--dry-run").exit_code == 0
+    expect read_file(history_file) == saved
+    expect last_line(check_of(healthy(2))) == "ACCEPTED: no complaints against 1 accepted file."
+    expect last_line(check_of(healthy(3))) == "ACCEPTED: no complaints against 2 accepted files."
+  })
+}
+
+test "a damaged history is reported, and isn't replaced" with scenarios {
+  with_tool(() => {
+    _ = check_of(healthy(1))
+    saved = read_file(history_file) else panic("it was accepted")
+    for damaged in [saved.first_bytes(50), "", "\{}", saved.replace(`"count": 20`, `"count": 0`)] {
+      write_file(history_file, damaged)
+      outcome = check_of(healthy(2))
+      expect outcome.exit_code == 2 and outcome.stderr.contains("isn't a history that can be read")
+      expect read_file(history_file) == damaged
+    }
+  })
+}
+
+table Concurrent | arguments: Str {
+  good           | "check good.csv --history kept"
+  other          | "check other.csv --history kept"
+  renamed        | "check renamed.csv --history kept"
+  dry_run        | "check renamed.csv --history kept --dry-run"
+}
+
+// Whichever of good.csv and renamed.csv comes first has the other rejected.
+test "two checks at once act as if one ran after the other" with scenarios {
+  (first, second) = (each(Concurrent.all), each(Concurrent.all))
+  with_tool(() => {
+    write_file("good.csv", healthy(1))
+    write_file("other.csv", healthy(2))
+    write_file("renamed.csv", healthy(3).replace("temp", "heat"))
+    check_concurrent(first.arguments, second.arguments)
+  })
+}
+
+test "whatever fails, the history is the old one or the new one" with scenarios {
+  with_tool(() => {
+    _ = check_of(healthy(1))
+    write_file("next.csv", healthy(2))
+    check_all_or_nothing("check next.csv --history kept")
   })
 }

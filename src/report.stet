@@ -1,6 +1,8 @@
 // The text that the command prints.
 import printf
 import unicode
+import ./complaint { Complaint }
+import ./export { BadHeader }
 import ./profile { Profile }
 
 pub fn summary(file_name: Str, names: [Text], found: Profile) -> Text {
@@ -54,3 +56,23 @@ fn rounded(number: F64) -> Text { printf.format_double(number, 'g', 6) }
 
 // Adding 0 turns -0 into 0.
 fn two_places(number: F64) -> Text { (number.round_to(2) + 0.0).to_fixed(2) }
+
+pub fn complaint_text(about: Complaint) -> Text {
+  subject = if about.field is some(name) { "{name}: " } else { "" }
+  "\n" + line("{subject}{about.kind.label}: {about.detail}")
+}
+
+pub fn verdict(complaints: Int, earlier_files: Int) -> Text {
+  basis = if earlier_files == 0 {
+    "with no history to compare it with"
+  } else {
+    "against {earlier_files.with_noun("accepted file", "accepted files")}"
+  }
+
+  if complaints == 0 { return "\nACCEPTED: no complaints {basis}.\n" }
+  "\nREJECTED: {complaints.with_noun("complaint", "complaints")} {basis}. The history is unchanged.\n"
+}
+
+pub fn header_verdict(problem: BadHeader) -> Text {
+  line("REJECTED: {problem}. The history is unchanged.")
+}

@@ -1,0 +1,51 @@
+// Decides what's wrong with a file. One that draws no complaint is accepted.
+import ./complaint { Complaint }
+import ./delivery { Delivery }
+import ./history { History }
+
+pub fn complaints(today: Delivery, earlier: History) -> List<Complaint> {
+  // An empty or broken file is never accepted, whatever the history holds.
+  claim if today.rows == 0 or today.bad_rows > 0 { not result.is_empty() }
+
+  var found = List<Complaint>()
+  if today.bad_rows > 0 {
+    detail = "{today.bad_rows.with_noun("row has", "rows have")} the wrong number of cells or a stray quote"
+    found.push(Complaint { kind: :bad_rows, detail })
+  }
+
+  if today.rows == 0 {
+    found.push(Complaint { kind: :no_rows, detail: "there's nothing to read below the header" })
+    return found
+  }
+
+  if size_complaint(today, earlier) is some(small) { found.push(small) }
+  found.append(field_complaints(today, earlier))
+  found
+}
+
+// A transfer that was cut short can leave rows that are all healthy.
+fn size_complaint(today: Delivery, earlier: History) -> Complaint? {
+  fewest = try earlier.accepted.map(file => file.rows).min()
+  if 2 * today.rows >= fewest { return none }
+  detail =
+    "{today.rows.with_commas()}, where no accepted file had fewer than {fewest.with_commas()}"
+  Complaint { kind: :few_rows, detail }
+}
+
+fn field_complaints(today: Delivery, earlier: History) -> List<Complaint> {
+  known = earlier.field_names()
+  if known.is_empty() and not today.fields.any((_, field) => field.is_numeric()) {
+    return [
+      Complaint { kind: :no_numbers, detail: "no field is numeric, so there's nothing to judge" },
+    ]
+  }
+
+  var found = List<Complaint>()
+  for name in known {
+    if not today.fields.has(name) {
+      found.push(Complaint { kind: :field_gone, detail: "the header doesn't name it", field: name })
+    }
+  }
+
+  found
+}
