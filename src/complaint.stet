@@ -8,5 +8,8 @@ pub table Kind | label: Str {
   field_gone   | "field gone"
 }
 
+// Which rows bear a complaint out.
+pub type Evidence = header | last_row | bad_rows
+
 // `field` is none if it's about the file as a whole.
-pub data Complaint { kind: Kind, detail: Text, field: Text? = none }
+pub data Complaint { kind: Kind, detail: Text, evidence: Evidence, field: Text? = none }

@@ -19,6 +19,7 @@ pub type Export {
   file: io.File,
   size: Size,
   body_start: Size,
+  pub readonly header: List<u8>,   // as it's written
   pub readonly names: List<Text>,  // of the columns
 }
 
@@ -34,8 +35,14 @@ pub fn open(path: Path) -> Export {
   var cursor = Cursor { at: 0, row: 1 }
   first = read_lines(file, size, edit cursor, usual_piece_bytes) else fail BadHeader.absent
   header_size = first_row_size(first.text)
-  names = column_names(first.text[..header_size])
-  Export { file, size, body_start: min(header_size, size), names }
+  header = first.text[..header_size]
+  Export {
+    file,
+    size,
+    body_start: min(header_size, size),
+    header: copy header.trim_end(),
+    names: column_names(header),
+  }
 }
 
 // Runs `f` on each piece below the header, and passes the results to `add` in the file's order. The

@@ -10,11 +10,16 @@ pub fn complaints(today: Delivery, earlier: History) -> List<Complaint> {
   var found = List<Complaint>()
   if today.bad_rows > 0 {
     detail = "{today.bad_rows.with_noun("row has", "rows have")} the wrong number of cells or a stray quote"
-    found.push(Complaint { kind: :bad_rows, detail })
+    found.push(Complaint { kind: :bad_rows, detail, evidence: :bad_rows })
   }
 
   if today.rows == 0 {
-    found.push(Complaint { kind: :no_rows, detail: "there's nothing to read below the header" })
+    found.push(Complaint {
+      kind: :no_rows,
+      detail: "there's nothing to read below the header",
+      evidence: :header,
+    })
+
     return found
   }
 
@@ -29,21 +34,30 @@ fn size_complaint(today: Delivery, earlier: History) -> Complaint? {
   if 2 * today.rows >= fewest { return none }
   detail =
     "{today.rows.with_commas()}, where no accepted file had fewer than {fewest.with_commas()}"
-  Complaint { kind: :few_rows, detail }
+  Complaint { kind: :few_rows, detail, evidence: :last_row }
 }
 
 fn field_complaints(today: Delivery, earlier: History) -> List<Complaint> {
   known = earlier.field_names()
   if known.is_empty() and not today.fields.any((_, field) => field.is_numeric()) {
     return [
-      Complaint { kind: :no_numbers, detail: "no field is numeric, so there's nothing to judge" },
+      Complaint {
+        kind: :no_numbers,
+        detail: "no field is numeric, so there's nothing to judge",
+        evidence: :header,
+      },
     ]
   }
 
   var found = List<Complaint>()
   for name in known {
     if not today.fields.has(name) {
-      found.push(Complaint { kind: :field_gone, detail: "the header doesn't name it", field: name })
+      found.push(Complaint {
+        kind: :field_gone,
+        detail: "the header doesn't name it",
+        evidence: :header,
+        field: name,
+      })
     }
   }
 

@@ -4,6 +4,7 @@ import io
 import system
 import ./complaint { Complaint }
 import ./delivery { Delivery }
+import ./examples
 import ./export { BadHeader }
 import ./history
 import ./judge
@@ -54,7 +55,10 @@ fn check(file: cli.File, options: Check) -> u8 {
   verdict = if options.dry_run { try_out(today, folder) } else { submit(today, folder) }
 
   var text = report.summary(file.text(), source.names, found)
-  for each in verdict.complaints { text.add(report.complaint_text(each)) }
+  for at, shown in examples.find(source, verdict.complaints) {
+    text.add(report.complaint_text(verdict.complaints[at], shown))
+  }
+
   text.add(report.verdict(verdict.complaints.size, verdict.earlier_files))
   io.write_stdout(text)
   if verdict.complaints.is_empty() { 0 } else { exit_rejected }

@@ -136,3 +136,28 @@ test "whatever fails, the history is the old one or the new one" with scenarios 
     check_all_or_nothing("check next.csv --history kept")
   })
 }
+
+// What's printed below the table.
+fn findings(outcome: CommandResult) -> List<Text> {
+  outcome.stdout.split_text("\n\n").list()[2..].map(part => Text(part.trim_end()))
+}
+
+test "each complaint about a file's structure shows its rows" with scenarios {
+  with_tool(() => {
+    _ = check_of(healthy(1))
+    expect findings(
+      check_of("id,heat\na,1\nb\nc,1,{"é".repeat(60)}\nd,\"1\"x\nx\ne,2\nf,\"3\ng,4\n")
+    )
+      == [
+        """
+          malformed rows: 5 rows have the wrong number of cells or a stray quote
+            row 3: b
+            row 4: c,1,{"é".repeat(48)}...
+            row 5: d,"1"x
+          """,
+        "too few rows: 2, where no accepted file had fewer than 20\n  row 7: e,2",
+        "temp: field gone: the header doesn't name it\n  row 1: id,heat",
+        "REJECTED: 3 complaints against 1 accepted file. The history is unchanged.",
+      ]
+  })
+}

@@ -2,6 +2,7 @@
 import printf
 import unicode
 import ./complaint { Complaint }
+import ./examples { Example }
 import ./export { BadHeader }
 import ./profile { Profile }
 
@@ -57,9 +58,11 @@ fn rounded(number: F64) -> Text { printf.format_double(number, 'g', 6) }
 // Adding 0 turns -0 into 0.
 fn two_places(number: F64) -> Text { (number.round_to(2) + 0.0).to_fixed(2) }
 
-pub fn complaint_text(about: Complaint) -> Text {
+pub fn complaint_text(about: Complaint, shown: [Example]) -> Text {
   subject = if about.field is some(name) { "{name}: " } else { "" }
-  "\n" + line("{subject}{about.kind.label}: {about.detail}")
+  var text = "\n" + line("{subject}{about.kind.label}: {about.detail}")
+  for example in shown { text.add(line("  row {example.row}: {example.text}")) }
+  text
 }
 
 pub fn verdict(complaints: Int, earlier_files: Int) -> Text {
