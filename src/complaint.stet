@@ -1,4 +1,5 @@
 // What can be wrong with a file.
+import ./cell
 
 pub table Kind | label: Str {
   no_rows      | "no rows"
@@ -6,10 +7,22 @@ pub table Kind | label: Str {
   bad_rows     | "malformed rows"
   no_numbers   | "no numbers"
   field_gone   | "field gone"
+  missing      | "missing values"
+  text         | "not a number"
 }
 
 // Which rows bear a complaint out.
-pub type Evidence = header | last_row | bad_rows
+pub type Evidence = header | last_row | bad_rows | cells(Wanted)
+
+// Which cells of the complaint's field do.
+pub type Wanted = missing | text
+
+pub fn Wanted.matches(self, value: F64) -> Bool {
+  match self {
+    :missing => cell.is_missing(value)
+    :text => cell.is_text(value)
+  }
+}
 
 // `field` is none if it's about the file as a whole.
 pub data Complaint { kind: Kind, detail: Text, evidence: Evidence, field: Text? = none }

@@ -55,4 +55,6 @@ fn ordinary_figures(column: Column) -> Figures? {
   }
 }
 
+pub fn Field.cells(self) -> Int { @numbers + @missing + @text }
+
 pub fn Field.is_numeric(self) -> Bool { profile.is_numeric(@numbers, @text) }

@@ -23,7 +23,7 @@ pub type Export {
   pub readonly names: List<Text>,  // of the columns
 }
 
-pub type Piece { pub readonly text: List<u8>, pub readonly grid: Grid, columns: Size }
+pub type Piece { pub readonly text: List<u8>, pub readonly grid: Grid }
 
 // Where the next piece starts. The header is row 1.
 data Cursor { at: Size, row: Int }
@@ -63,7 +63,7 @@ pub fn Export.fold<S: Copy + Owned, R: Copy + Owned>(
       initial,
       (take lines) => {
         cells = Grid.of(lines.text, columns, lines.first_row)
-        f(Piece { text: take lines.text, grid: cells, columns })
+        f(Piece { text: take lines.text, grid: cells })
       },
       (edit total, take part) => add(edit total, part),
     )
@@ -72,14 +72,14 @@ pub fn Export.fold<S: Copy + Owned, R: Copy + Owned>(
   })
 }
 
-// Passes `f` each column's position and cells, which line up with `grid.rows`.
-pub fn Piece.each_column(self, f: fn(Size, [F64], [Span])) {
+// Passes `f` the cells of each of these columns, which line up with `grid.rows`.
+pub fn Piece.each_column(self, from: Size, to: Size, f: fn([F64], [Span])) {
   var spans = List.filled(@grid.rows.size, Span { start: 0, end: 0 })
   var values = List.filled(spans.size, 0.0)
-  for column in 0..@columns {
+  for column in from..to {
     @grid.find_column(@text, column, edit spans)
     numbers.read_cells(@text, spans, edit values)
-    f(column, values, spans)
+    f(values, spans)
   }
 }
 

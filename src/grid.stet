@@ -9,7 +9,7 @@ pub data BadRow { row: Int, span: Span }
 
 // The cells of some whole rows. Blank lines have row numbers, but are neither good nor bad.
 pub type Grid {
-  columns: Size,
+  pub readonly columns: Size,
   starts: List<Size>,                 // Where each cell starts, and then where another would.
   first_cells: List<Size> = [],       // For each good row, its first cell's place in `starts`.
   pub readonly rows: List<Int> = [],  // For each good row, its number.

@@ -2,6 +2,7 @@
 import ./complaint { Complaint }
 import ./delivery { Delivery }
 import ./history { History }
+import ./oddities
 
 pub fn complaints(today: Delivery, earlier: History) -> List<Complaint> {
   // An empty or broken file is never accepted, whatever the history holds.
@@ -58,6 +59,13 @@ fn field_complaints(today: Delivery, earlier: History) -> List<Complaint> {
         evidence: :header,
         field: name,
       })
+    }
+  }
+
+  for name, field in today.fields {
+    past = earlier.past(name)
+    if field.is_numeric() or not past.is_empty() {
+      found.append(oddities.complaints(name, field, past))
     }
   }
 

@@ -26,3 +26,27 @@ test "a field may be added, but may not go" {
   expect kinds(wider, [counting(100)]) == []
   expect kinds(counting(100), [wider]) == [:field_gone]
 }
+
+// A thousand cells, of which the first few are `odd`.
+fn with_some(odd: F64, count: Int) -> Delivery {
+  file_of(List.filled_by(1000, at => if at < count { odd } else { F64(at % 10) }))
+}
+
+test "missing cells are a complaint once their share jumps" {
+  earlier = [with_some(cell.missing, 50), with_some(cell.missing, 60)]
+  expect kinds(with_some(cell.missing, each(0, 100)), earlier) == []
+  expect kinds(with_some(cell.missing, each(200, 1000)), earlier) == [:missing]
+  expect kinds(with_some(cell.missing, 900), []) == []
+}
+
+test "a field that's mostly missing can still get worse" {
+  expect kinds(with_some(cell.missing, 950), [with_some(cell.missing, 700)]) == [:missing]
+  expect kinds(with_some(cell.missing, 1000), [with_some(cell.missing, 990)]) == [:missing]
+}
+
+test "any text is a complaint in a field that never had it" {
+  expect kinds(with_some(cell.text, 1), []) == [:text]
+  expect kinds(with_some(cell.text, each(1, 1000)), [counting(1000)]) == [:text]
+  expect kinds(with_some(cell.text, 8), [with_some(cell.text, 5)]) == []
+  expect kinds(with_some(cell.text, 80), [with_some(cell.text, 5)]) == [:text]
+}

@@ -35,7 +35,7 @@ data Verdict { complaints: List<Complaint>, earlier_files: Int }
 
 fn summarize(file: cli.File) -> u8 {
   source = export.open(file.path())
-  io.write_stdout(report.summary(file.text(), source.names, Profile.of(source)))
+  io.write_stdout(report.overview(file.text(), source.names, Profile.of(source)))
   0
 }
 
@@ -54,7 +54,7 @@ fn check(file: cli.File, options: Check) -> u8 {
   folder = options.history.path()
   verdict = if options.dry_run { try_out(today, folder) } else { submit(today, folder) }
 
-  var text = report.summary(file.text(), source.names, found)
+  var text = report.overview(file.text(), source.names, found)
   for at, shown in examples.find(source, verdict.complaints) {
     text.add(report.complaint_text(verdict.complaints[at], shown))
   }

@@ -17,11 +17,12 @@ test "a summary has each numeric field's figures" with scenarios {
       stdout: """
         day.csv: 4 rows
         Left out: 1 malformed row
-        Not numeric: site, note
+        Not numeric: site
 
         field     numbers  missing  text  min  row  max  row  mean   spread  skew
         temp, C         3        1     0    1    6    4    2     2  1.41421  0.71
         column 3        3        0     1    1    2    1    2     1        0  0.00
+        note            0        4     0
 
         """,
     }
@@ -47,7 +48,8 @@ test "a name can't control the terminal" with scenarios {
 
 test "a file that can't be summarized" with scenarios {
   with_tool(() => {
-    expect summary_of("a,b") == CommandResult { stdout: "day.csv: 0 rows\nNot numeric: a, b\n" }
+    expect summary_of("a,b\nx,y") == CommandResult { stdout: "day.csv: 1 row\nNot numeric: a, b\n" }
+    expect summary_of("a,b").stdout.starts_with("day.csv: 0 rows\n")
     for (contents, message) in [
       ("", "the file has no header row"),
       ("\n1\n", "the file has no header row"),
@@ -159,5 +161,19 @@ test "each complaint about a file's structure shows its rows" with scenarios {
         "temp: field gone: the header doesn't name it\n  row 1: id,heat",
         "REJECTED: 3 complaints against 1 accepted file. The history is unchanged.",
       ]
+  })
+}
+
+test "a complaint about cells shows them" with scenarios {
+  with_tool(() => {
+    _ = check_of(healthy(1))
+    expect findings(check_of(healthy(1).replace("r2,25", "r2,ERR")))[0]
+      == "temp: not a number: 1 of 20 rows (5%) with text, usually 0%\n  row 4 has \"ERR\": r2,ERR"
+    expect findings(check_of("id,temp\n" + "a,\nb,NA\n".repeat(10)))[0] == """
+      temp: missing values: 20 of 20 rows (100%) with no value, usually 0%
+        row 2 has "": a,
+        row 3 has "NA": b,NA
+        row 4 has "": a,
+      """
   })
 }

@@ -26,7 +26,11 @@ pub fn Profile.of(source: Export) -> Profile {
 
 fn of_piece(piece: Piece) -> Profile {
   var columns = List<Column>()
-  piece.each_column((_, values, _) => columns.push(Column.of(values, piece.grid.rows)))
+  piece.each_column(
+    0,
+    piece.grid.columns,
+    (values, _) => columns.push(Column.of(values, piece.grid.rows)),
+  )
   Profile { rows: piece.grid.rows.size, bad_rows: piece.grid.bad_rows.size, columns }
 }
 

@@ -5,8 +5,10 @@ import ./complaint { Complaint }
 import ./examples { Example }
 import ./export { BadHeader }
 import ./profile { Profile }
+import ./summary { Summary }
+import ./wording { rounded, two_places }
 
-pub fn summary(file_name: Str, names: [Text], found: Profile) -> Text {
+pub fn overview(file_name: Str, names: [Text], found: Profile) -> Text {
   var table: List<List<Text>> = [
     ["field", "numbers", "missing", "text", "min", "row", "max", "row", "mean", "spread", "skew"],
   ]
@@ -14,22 +16,9 @@ pub fn summary(file_name: Str, names: [Text], found: Profile) -> Text {
   var others = List<Text>()
   for at, column in found.columns {
     tally = column.summary.tally
-    if profile.is_numeric(tally.numbers, tally.text)
-        and (tally.lowest, tally.highest, column.summary.shape)
-          is (some(low), some(high), some(shape)) {
-      table.push([
-        names[at],
-        "{tally.numbers}",
-        "{tally.missing}",
-        "{tally.text}",
-        "{low.value}",
-        "{low.row}",
-        "{high.value}",
-        "{high.row}",
-        rounded(shape.mean),
-        rounded(shape.spread),
-        two_places(shape.skew),
-      ])
+    is_empty = tally.numbers + tally.text == 0
+    if is_empty or profile.is_numeric(tally.numbers, tally.text) {
+      table.push(table_row(names[at], column.summary))
     } else {
       others.push(names[at])
     }
@@ -50,18 +39,27 @@ pub fn summary(file_name: Str, names: [Text], found: Profile) -> Text {
   text
 }
 
+fn table_row(name: Str, folded: Summary) -> List<Text> {
+  tally = folded.tally
+  counts: List<Text> = [name, "{tally.numbers}", "{tally.missing}", "{tally.text}"]
+  (some(low), some(high), some(shape)) =
+    (tally.lowest, tally.highest, folded.shape) else return counts
+  counts
+    + ["{low.value}", "{low.row}", "{high.value}", "{high.row}"]
+    + [rounded(shape.mean), rounded(shape.spread), two_places(shape.skew)]
+}
+
 // Names and cells come from the file, so they mustn't be able to control a terminal or add a line.
 fn line(text: Str) -> Text { "{printf.replace_control_chars(text)}\n" }
-
-fn rounded(number: F64) -> Text { printf.format_double(number, 'g', 6) }
-
-// Adding 0 turns -0 into 0.
-fn two_places(number: F64) -> Text { (number.round_to(2) + 0.0).to_fixed(2) }
 
 pub fn complaint_text(about: Complaint, shown: [Example]) -> Text {
   subject = if about.field is some(name) { "{name}: " } else { "" }
   var text = "\n" + line("{subject}{about.kind.label}: {about.detail}")
-  for example in shown { text.add(line("  row {example.row}: {example.text}")) }
+  for example in shown {
+    cell = if example.cell is some(written) { " has \"{written}\"" } else { "" }
+    text.add(line("  row {example.row}{cell}: {example.text}"))
+  }
+
   text
 }
 

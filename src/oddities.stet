@@ -1,0 +1,59 @@
+// Complaints about cells that hold no measurement.
+import ./complaint { Complaint, Kind, Wanted }
+import ./delivery { Field }
+import ./usual { Usual, sigmas }
+import ./wording { percent }
+
+// How many of a field's cells are of some sort.
+data Rate { count: Int, cells: Int }
+
+fn Rate.share(self) -> F64 { F64(@count) / F64(@cells) }
+
+// How many of a field's cells are of some sort, today and in each accepted file.
+data Rates { today: Rate, past: List<Rate> }
+
+fn Rates.of(today: Field, past: [Field], count: fn(Field) -> Int) -> Rates {
+  Rates {
+    today: Rate { count: count(today), cells: today.cells() },
+    past: past.map(field => Rate { count: count(field), cells: field.cells() }),
+  }
+}
+
+fn Rates.usual(self) -> Usual { Usual.of(@past.map(rate => rate.share())) }
+
+fn Rates.is_new(self) -> Bool { @today.count > 0 and @past.all(rate => rate.count == 0) }
+
+// The share may double and gain a point, or go halfway to all of the cells if that's less. On top
+// of that comes the error of sampling, which matters in a small file.
+fn Rates.has_jumped(self) -> Bool {
+  if @past.is_empty() { return false }
+  if @today.count == @today.cells { return @past.all(rate => rate.count < rate.cells) }
+
+  normal = @usual()
+  floor = min(normal.center + 0.01, (1.0 - normal.center) / 2.0)
+  past_cells = @past.sum(rate => F64(rate.cells))
+  chance = (@past.sum(rate => F64(rate.count)) + 1.0) / (past_cells + 2.0)
+  error = (chance * (1.0 - chance) * (1.0 / F64(@today.cells) + 1.0 / past_cells)).sqrt()
+  @today.share() > normal.center + normal.leeway(floor) + sigmas * error
+}
+
+fn Rates.complaint(self, name: Str, kind: Kind, what: Str, wanted: Wanted) -> Complaint {
+  var detail = "{@today.count.with_commas()} of {@today.cells.with_noun("row", "rows")} ({percent(@today.share())}) {what}"
+  if not @past.is_empty() { detail.add(", usually {percent(@usual().center)}") }
+  Complaint { kind, detail, evidence: :cells(wanted), field: name }
+}
+
+pub fn complaints(name: Str, today: Field, past: [Field]) -> List<Complaint> {
+  var found = List<Complaint>()
+  missing = Rates.of(today, past, field => field.missing)
+  if missing.has_jumped() {
+    found.push(missing.complaint(name, :missing, "with no value", :missing))
+  }
+
+  text = Rates.of(today, past, field => field.text)
+  if text.is_new() or text.has_jumped() {
+    found.push(text.complaint(name, :text, "with text", :text))
+  }
+
+  found
+}
