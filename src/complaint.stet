@@ -9,18 +9,20 @@ pub table Kind | label: Str {
   field_gone   | "field gone"
   missing      | "missing values"
   text         | "not a number"
+  placeholder  | "placeholder"
 }
 
 // Which rows bear a complaint out.
 pub type Evidence = header | last_row | bad_rows | cells(Wanted)
 
 // Which cells of the complaint's field do.
-pub type Wanted = missing | text
+pub type Wanted = missing | text | equal(F64)
 
 pub fn Wanted.matches(self, value: F64) -> Bool {
   match self {
     :missing => cell.is_missing(value)
     :text => cell.is_text(value)
+    :equal(wanted) => value == wanted
   }
 }
 

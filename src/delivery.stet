@@ -57,4 +57,8 @@ fn ordinary_figures(column: Column) -> Figures? {
 
 pub fn Field.cells(self) -> Int { @numbers + @missing + @text }
 
+pub fn Field.count_of(self, placeholder: F64) -> Int {
+  @placeholders.filter(each => each.value == placeholder).sum(each => each.count)
+}
+
 pub fn Field.is_numeric(self) -> Bool { profile.is_numeric(@numbers, @text) }

@@ -50,3 +50,25 @@ test "any text is a complaint in a field that never had it" {
   expect kinds(with_some(cell.text, 8), [with_some(cell.text, 5)]) == []
   expect kinds(with_some(cell.text, 80), [with_some(cell.text, 5)]) == [:text]
 }
+
+test "one placeholder is enough, with or without a history" {
+  today = with_some(each(9999.0, -9999.0, -999.0, 999.9, -99.0, 65_535.0, -32_768.0), each(1, 1000))
+  expect kinds(today, []) == [:placeholder]
+  expect kinds(today, [counting(1000)]) == [:placeholder]
+}
+
+test "a placeholder that accepted files had passes at its usual rate" {
+  expect kinds(with_some(9999.0, 25), [with_some(9999.0, 20)]) == []
+  expect kinds(with_some(9999.0, 200), [with_some(9999.0, 20)]) == [:placeholder]
+}
+
+// Air pressures from 980 to 1029, with some more of 999.
+fn pressures(extra: Int) -> Delivery {
+  file_of(List.filled_by(1000, at => if at < extra { 999.0 } else { F64(980 + at % 50) }))
+}
+
+test "999 among the real values is only a placeholder when it spikes" {
+  expect kinds(pressures(0), []) == []
+  expect kinds(pressures(40), [pressures(0)]) == []
+  expect kinds(pressures(150), [pressures(0)]) == [:placeholder]
+}

@@ -1,6 +1,7 @@
 // Complaints about cells that hold no measurement.
 import ./complaint { Complaint, Kind, Wanted }
 import ./delivery { Field }
+import ./placeholders { Sighting }
 import ./usual { Usual, sigmas }
 import ./wording { percent }
 
@@ -37,6 +38,11 @@ fn Rates.has_jumped(self) -> Bool {
   @today.share() > normal.center + normal.leeway(floor) + sigmas * error
 }
 
+// A value among the real measurements is more common on some days, so it takes more than a jump.
+fn Rates.has_spiked(self) -> Bool {
+  @has_jumped() and @today.count >= 5 and @today.share() > 5.0 * @usual().center
+}
+
 fn Rates.complaint(self, name: Str, kind: Kind, what: Str, wanted: Wanted) -> Complaint {
   var detail = "{@today.count.with_commas()} of {@today.cells.with_noun("row", "rows")} ({percent(@today.share())}) {what}"
   if not @past.is_empty() { detail.add(", usually {percent(@usual().center)}") }
@@ -55,5 +61,30 @@ pub fn complaints(name: Str, today: Field, past: [Field]) -> List<Complaint> {
     found.push(text.complaint(name, :text, "with text", :text))
   }
 
+  for Sighting { value, .. } in today.placeholders {
+    rates = Rates.of(today, past, field => field.count_of(value))
+    is_suspect = if stands_apart(value, today, past) {
+      rates.is_new() or rates.has_jumped()
+    } else {
+      rates.has_spiked()
+    }
+
+    if is_suspect {
+      found.push(rates.complaint(name, :placeholder, "with {value}", :equal(value)))
+    }
+  }
+
   found
+}
+
+// Whether the value is clear of every ordinary number that the field has had. 999 is a placeholder
+// among temperatures, but not among air pressures.
+fn stands_apart(value: F64, today: Field, past: [Field]) -> Bool {
+  is_clear_of(value, today) and past.all(field => is_clear_of(value, field))
+}
+
+fn is_clear_of(value: F64, field: Field) -> Bool {
+  figures = field.ordinary else return true
+  margin = max(figures.spread, value.abs() / 100.0)
+  value < figures.low - margin or value > figures.high + margin
 }
