@@ -1,5 +1,6 @@
 // What can be wrong with a file.
 import ./cell
+import ./placeholders
 
 pub table Kind | label: Str {
   no_rows      | "no rows"
@@ -10,21 +11,29 @@ pub table Kind | label: Str {
   missing      | "missing values"
   text         | "not a number"
   placeholder  | "placeholder"
+  mean         | "mean drifted"
+  outliers     | "outliers"
+  spread       | "spread drifted"
+  skew         | "skew drifted"
 }
 
 // Which rows bear a complaint out.
 pub type Evidence = header | last_row | bad_rows | cells(Wanted)
 
 // Which cells of the complaint's field do.
-pub type Wanted = missing | text | equal(F64)
+pub type Wanted = missing | text | equal(F64) | between(F64, F64) | outside(F64, F64)
 
 pub fn Wanted.matches(self, value: F64) -> Bool {
   match self {
     :missing => cell.is_missing(value)
     :text => cell.is_text(value)
     :equal(wanted) => value == wanted
+    :between(low, high) => low <= value <= high and is_ordinary(value)
+    :outside(low, high) => (value < low or value > high) and is_ordinary(value)
   }
 }
+
+fn is_ordinary(value: F64) -> Bool { cell.is_number(value) and not placeholders.is_known(value) }
 
 // `field` is none if it's about the file as a whole.
 pub data Complaint { kind: Kind, detail: Text, evidence: Evidence, field: Text? = none }

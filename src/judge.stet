@@ -1,6 +1,7 @@
 // Decides what's wrong with a file. One that draws no complaint is accepted.
 import ./complaint { Complaint }
 import ./delivery { Delivery }
+import ./drift
 import ./history { History }
 import ./oddities
 
@@ -64,8 +65,10 @@ fn field_complaints(today: Delivery, earlier: History) -> List<Complaint> {
 
   for name, field in today.fields {
     past = earlier.past(name)
-    if field.is_numeric() or not past.is_empty() {
-      found.append(oddities.complaints(name, field, past))
+    if not field.is_numeric() and past.is_empty() { continue }
+    found.append(oddities.complaints(name, field, past))
+    if field.ordinary is some(figures) {
+      found.append(drift.complaints(name, figures, past.filter_map(day => day.ordinary)))
     }
   }
 

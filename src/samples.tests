@@ -1,4 +1,6 @@
 // Made-up fields and files, for the tests of the history and of the judging.
+import random
+import ./cell
 import ./delivery { Delivery, Field }
 import ./history { History }
 import ./profile { Column }
@@ -21,4 +23,38 @@ pub fn history_of(files: [Delivery]) -> History {
   var all = History { accepted: [] }
   for file in files { all.add(file) }
   all
+}
+
+// Kinds of field that real exports have.
+pub type Source =
+  | temperature
+  | humidity
+  | pressure
+  | wind
+  | rain
+  | latency
+  | returns
+  | rare_flag
+  | gappy
+  | constant
+
+// A day's healthy readings. Those of the weather are a little higher on some days than on others.
+pub fn Source.day(self, edit rng: random.Rng, rows: Int) -> List<F64> {
+  weather = 0.15 * rng.normal()
+  List.filled_by(rows, _ => match self {
+    :temperature => (12.0 + 5.0 * (rng.normal() + weather)).round_to(1)
+    :humidity => F64(rng.below(101))
+    :pressure => (1013.0 + 8.0 * (rng.normal() + weather)).round()
+    :wind => (1.0 + 0.5 * (rng.normal() + weather)).exp()
+    :rain => if rng.chance(0.8) { 0.0 } else { (-3.0 * (1.0 - rng.float()).ln()).round_to(1) }
+    :latency => (3.0 + 1.5 * rng.normal()).exp()
+    :returns => rng.normal() / (List.filled_by(4, _ => rng.normal().powi(2)).sum() / 4.0).sqrt()
+    :rare_flag => if rng.chance(0.02) { 1.0 } else { 0.0 }
+    :gappy => if rng.chance(0.3) { cell.missing } else { 50.0 + rng.normal() }
+    :constant => 0.1
+  })
+}
+
+pub fn Source.history(self, edit rng: random.Rng, days: Int, rows: Int) -> History {
+  history_of(List.filled_by(days, _ => file_of(@day(edit rng, rows))))
 }

@@ -1,0 +1,60 @@
+import random
+import ./judge
+import ./samples { Source, file_of }
+
+// Judges a day from the source, after `spoil` has had each cell and its place.
+fn kinds(source: Source, days: Int, spoil: fn(Int, F64) -> F64) -> List<Kind> {
+  var rng = random.new(days)
+  earlier = source.history(edit rng, days, 1000)
+  healthy = source.day(edit rng, 1000)
+  values = List.filled_by(healthy.size, at => spoil(at, healthy[at]))
+  found = judge.complaints(file_of(values), earlier)
+  for each in found {
+    expect each.evidence is :cells(wanted) and values.any(value => wanted.matches(value))
+  }
+
+  found.map(each => each.kind)
+}
+
+test "a month of healthy files is accepted" {
+  (source, rows) = (each(Source.all), each(300, 2000))
+  var rng = random.new(rows), earlier = source.history(edit rng, 0, rows)
+  for _ in 0..35 {
+    today = file_of(source.day(edit rng, rows))
+    expect judge.complaints(today, earlier) == []
+    earlier.add(today)
+  }
+}
+
+test "a slow seasonal change is followed" {
+  var rng = random.new(1), earlier = samples.history_of([])
+  for day in 0..120 {
+    today = file_of(Source.temperature.day(edit rng, 300).map(x => x + 0.2 * F64(day)))
+    expect judge.complaints(today, earlier) == []
+    earlier.add(today)
+  }
+}
+
+test "a shifted mean" {
+  shift = each(-6.0, 6.0, 1000.0)
+  expect kinds(:temperature, 20, (_, x) => x + shift) == [:mean]
+  expect kinds(:constant, 1, (_, _) => 0.11) == [:mean]
+}
+
+test "a short history allows more" {
+  expect kinds(:temperature, 1, (_, x) => x + 6.0) == []
+  expect kinds(:temperature, 1, (_, x) => x + 12.0) == [:mean]
+}
+
+test "a wider or narrower spread" {
+  factor = each(0.5, 1.7)
+  expect kinds(:temperature, 20, (_, x) => 12.0 + factor * (x - 12.0)) == [:spread]
+}
+
+test "a mirrored skew" { expect kinds(:wind, 20, (_, x) => 6.2 - x) == [:skew] }
+
+test "one wild row is an outlier, however far it drags the mean" {
+  wild = each(200.0, -200.0, 1e9, F64.max_value())
+  expect kinds(:temperature, each(1, 20), (at, x) => if at == 500 { wild } else { x })
+    == [:outliers]
+}
