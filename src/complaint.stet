@@ -11,6 +11,7 @@ pub table Kind | label: Str {
   missing      | "missing values"
   text         | "not a number"
   placeholder  | "placeholder"
+  stuck        | "stuck value"
   mean         | "mean drifted"
   outliers     | "outliers"
   spread       | "spread drifted"
@@ -21,13 +22,20 @@ pub table Kind | label: Str {
 pub type Evidence = header | last_row | bad_rows | cells(Wanted)
 
 // Which cells of the complaint's field do.
-pub type Wanted = missing | text | equal(F64) | between(F64, F64) | outside(F64, F64)
+pub type Wanted =
+  | missing
+  | text
+  | equal(F64)
+  | run(F64, from_row: Int)
+  | between(F64, F64)
+  | outside(F64, F64)
 
-pub fn Wanted.matches(self, value: F64) -> Bool {
+pub fn Wanted.matches(self, value: F64, row: Int) -> Bool {
   match self {
     :missing => cell.is_missing(value)
     :text => cell.is_text(value)
     :equal(wanted) => value == wanted
+    :run(wanted, from_row) => value == wanted and row >= from_row
     :between(low, high) => low <= value <= high and is_ordinary(value)
     :outside(low, high) => (value < low or value > high) and is_ordinary(value)
   }

@@ -10,7 +10,8 @@ fn kinds(source: Source, days: Int, spoil: fn(Int, F64) -> F64) -> List<Kind> {
   values = List.filled_by(healthy.size, at => spoil(at, healthy[at]))
   found = judge.complaints(file_of(values), earlier)
   for each in found {
-    expect each.evidence is :cells(wanted) and values.any(value => wanted.matches(value))
+    expect each.evidence is :cells(wanted)
+      and List.filled_by(values.size, at => wanted.matches(values[at], at + 2)).has(true)
   }
 
   found.map(each => each.kind)
@@ -57,4 +58,30 @@ test "one wild row is an outlier, however far it drags the mean" {
   wild = each(200.0, -200.0, 1e9, F64.max_value())
   expect kinds(:temperature, each(1, 20), (at, x) => if at == 500 { wild } else { x })
     == [:outliers]
+}
+
+test "a value that sticks for a while, even at the usual mean" {
+  (source, days) = (each(Source.temperature, :wind, :gappy), each(1, 20))
+  usual_value = match source {
+    :temperature => 12.0
+    :wind => 3.0
+    else => 50.0
+  }
+
+  end = each(460, 1000)
+  expect kinds(source, days, (at, x) => if 400 <= at < end and not x.is_nan() {
+    usual_value
+  } else {
+    x
+  }) == [:stuck]
+}
+
+test "a run of nine isn't stuck" {
+  expect kinds(:wind, 20, (at, x) => if at < 9 { 3.0 } else { x }) == []
+  expect kinds(:wind, 20, (at, x) => if at < 10 { 3.0 } else { x }) == [:stuck]
+}
+
+test "a constant field isn't stuck in a larger file" {
+  earlier = samples.history_of([file_of(List.filled(100, 5.0))])
+  expect judge.complaints(file_of(List.filled(1000, 5.0)), earlier) == []
 }

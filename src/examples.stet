@@ -51,7 +51,7 @@ fn in_column(piece: Piece, column: Size, wanted: Wanted) -> List<Example> {
     column + 1,
     (values, spans) => for at, value in values {
       if found.size == max_examples { break }
-      if wanted.matches(value) {
+      if wanted.matches(value, piece.grid.rows[at]) {
         found.push(Example { ..good_row(piece, at), cell: shortened(spans[at].within(piece.text)) })
       }
     },

@@ -15,7 +15,7 @@ const known: List<F64> =
   nines + nines.map(value => -value) + [-99.0, -99.9, -99.99] + integer_limits
 
 // How often a column has one of those numbers. It may still be a real measurement.
-pub data Sighting { value: F64, count: Int }
+pub data Sighting { value: F64, count: Size }
 
 pub fn is_known(value: F64) -> Bool { known.has(value) }
 

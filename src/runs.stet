@@ -3,7 +3,7 @@
 import ./cell
 
 // `row` is where it starts.
-pub data Run { value: F64, length: Int, row: Int }
+pub data Run { value: F64, length: Size, row: Int }
 
 // The first and last runs may go on in the neighboring pieces. The earliest wins a tie for longest.
 pub data Runs { first: Run, last: Run, longest: Run }
