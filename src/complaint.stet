@@ -12,6 +12,7 @@ pub table Kind | label: Str {
   text         | "not a number"
   placeholder  | "placeholder"
   stuck        | "stuck value"
+  units        | "changed units"
   mean         | "mean drifted"
   outliers     | "outliers"
   spread       | "spread drifted"

@@ -2,6 +2,7 @@
 import ./baseline { Baseline }
 import ./complaint { Complaint, Kind, Wanted }
 import ./delivery { Figures }
+import ./units
 import ./wording { rounded, two_places }
 
 pub fn complaints(name: Str, today: Figures, past: [Figures]) -> List<Complaint> {
@@ -29,6 +30,12 @@ fn stuck(name: Str, today: Figures, past: [Figures]) -> Complaint? {
 
 // One fault usually moves several figures, so this names only the one that explains the others.
 fn drifted(name: Str, today: Figures, normal: Baseline) -> Complaint? {
+  if units.explanation(today, normal) is some(change) {
+    detail =
+      "looks like {change} (mean {rounded(today.mean)}, usually {rounded(normal.mean.center)})"
+    return about(name, :units, detail, :between(today.low, today.high))
+  }
+
   (least, most) = normal.limits(today)
   has_outliers = today.low < least or today.high > most
 

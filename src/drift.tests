@@ -85,3 +85,8 @@ test "a constant field isn't stuck in a larger file" {
   earlier = samples.history_of([file_of(List.filled(100, 5.0))])
   expect judge.complaints(file_of(List.filled(1000, 5.0)), earlier) == []
 }
+
+test "changed units are one complaint, though every figure moves" {
+  expect kinds(:temperature, each(1, 20), (_, x) => 1.8 * x + 32.0) == [:units]
+  expect kinds(each(Source.all), each(1, 20), (_, x) => 1000.0 * x) == [:units]
+}
