@@ -30,6 +30,10 @@ pub fn Delivery.of(name: Str, column_names: [Text], found: Profile) -> Delivery 
   Delivery { name, rows: found.rows, bad_rows: found.bad_rows, fields }
 }
 
+pub fn Delivery.drop_fields(edit self, names: [Text]) {
+  @fields.retain((name, _) => not names.has(name))
+}
+
 pub fn Field.of(column: Column) -> Field {
   tally = column.summary.tally
   Field {

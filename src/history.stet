@@ -21,9 +21,13 @@ pub fn History.add(edit self, take file: Delivery) {
   claim 1 <= @accepted.size <= max_files
 
   file.fields.retain((name, field) => field.is_numeric() or @has_field(name))
-  @accepted.retain(earlier => earlier.fields != file.fields)
+  @accepted.retain(earlier => earlier.rows != file.rows or earlier.fields != file.fields)
   @accepted.push(file)
   if @accepted.size > max_files { @accepted.remove_range(0, @accepted.size - max_files) }
+}
+
+pub fn History.forget(edit self, names: [Text]) {
+  for edit file in @accepted { file.drop_fields(names) }
 }
 
 pub fn History.has_field(self, name: Str) -> Bool { @accepted.any(file => file.fields.has(name)) }

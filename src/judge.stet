@@ -5,7 +5,8 @@ import ./drift
 import ./history { History }
 import ./oddities
 
-pub fn complaints(today: Delivery, earlier: History) -> List<Complaint> {
+// The fields in `exempt` draw no complaints.
+pub fn complaints(today: Delivery, earlier: History, exempt: [Text] = []) -> List<Complaint> {
   // An empty or broken file is never accepted, whatever the history holds.
   claim if today.rows == 0 or today.bad_rows > 0 { not result.is_empty() }
 
@@ -26,7 +27,10 @@ pub fn complaints(today: Delivery, earlier: History) -> List<Complaint> {
   }
 
   if size_complaint(today, earlier) is some(small) { found.push(small) }
-  found.append(field_complaints(today, earlier))
+  for each in field_complaints(today, earlier) {
+    if each.field is not some(name) or not exempt.has(name) { found.push(each) }
+  }
+
   found
 }
 

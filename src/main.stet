@@ -6,7 +6,7 @@ import ./complaint { Complaint }
 import ./delivery { Delivery }
 import ./examples
 import ./export { BadHeader }
-import ./history
+import ./history { History }
 import ./judge
 import ./profile { Profile }
 import ./report
@@ -24,12 +24,17 @@ type Command =
   | summary(file: cli.File)       // print each numeric field's figures
 
 data Check {
-  history: cli.File,  // the folder that keeps the history
-  dry_run: Bool,      // give the verdict, but leave the history as it is
+  history: cli.File,    // the folder that keeps the history
+  dry_run: Bool,        // give the verdict, but leave the history as it is
+  ignore: List<Text>,   // neither judge nor record this field, such as a serial number
+  relearn: List<Text>,  // this field has changed on purpose: start its history again from this file
 }
 
 Command is cli.Cli
-Check is cli.Cli { history as "--history FOLDER" }
+
+Check is cli.Cli {
+  history as "--history FOLDER", ignore as "--ignore FIELD", relearn as "--relearn FIELD"
+}
 
 data Verdict { complaints: List<Complaint>, earlier_files: Int }
 
@@ -51,8 +56,11 @@ fn check(file: cli.File, options: Check) -> u8 {
 
   found = Profile.of(source)
   today = Delivery.of(file.text(), source.names, found)
-  folder = options.history.path()
-  verdict = if options.dry_run { try_out(today, folder) } else { submit(today, folder) }
+  verdict = if options.dry_run {
+    judged(today, history.load(options.history.path()), options)
+  } else {
+    submit(today, options)
+  }
 
   var text = report.overview(file.text(), source.names, found)
   for at, shown in examples.find(source, verdict.complaints) {
@@ -64,18 +72,23 @@ fn check(file: cli.File, options: Check) -> u8 {
   if verdict.complaints.is_empty() { 0 } else { exit_rejected }
 }
 
-fn try_out(today: Delivery, folder: Path) -> Verdict {
-  earlier = history.load(folder)
-  Verdict { complaints: judge.complaints(today, earlier), earlier_files: earlier.accepted.size }
+fn judged(today: Delivery, earlier: History, options: Check) -> Verdict {
+  Verdict {
+    complaints: judge.complaints(today, earlier, options.ignore + options.relearn),
+    earlier_files: earlier.accepted.size,
+  }
 }
 
 // The lock is held from the load to the save, so a file is judged by the history that it joins.
-fn submit(today: Delivery, folder: Path) -> Verdict {
+fn submit(take today: Delivery, options: Check) -> Verdict {
+  folder = options.history.path()
   io.make_folders(folder)
   _lock = io.lock("{folder}/")
   var kept = history.load(folder)
-  verdict = Verdict { complaints: judge.complaints(today, kept), earlier_files: kept.accepted.size }
+  verdict = judged(today, kept, options)
   if verdict.complaints.is_empty() {
+    kept.forget(options.relearn)
+    today.drop_fields(options.ignore)
     kept.add(today)
     history.save(folder, kept)
   }

@@ -177,3 +177,40 @@ test "a complaint about cells shows them" with scenarios {
       """
   })
 }
+
+// Two fields, each of which starts from a number of its own.
+fn levels(a: Int, b: Int) -> Text {
+  "a,b\n" + List.filled_by(50, at => "{a + at % 7},{b + at % 5}\n").join("")
+}
+
+test "an ignored field is neither judged nor recorded" with scenarios {
+  with_tool(() => {
+    _ = check_of(levels(10, 10))
+    expect check_of(levels(500, 500), "--ignore a").exit_code == 1
+    expect check_of(levels(500, 10), "--ignore a").exit_code == 0
+    expect check_of(levels(500, 10)).exit_code == 1
+    expect check_of(levels(10, 10)).exit_code == 0
+  })
+}
+
+test "a field is only relearned from a file that's accepted" with scenarios {
+  with_tool(() => {
+    _ = check_of(levels(10, 10))
+    saved = read_file(history_file)
+    expect check_of(levels(500, 500), "--relearn a").exit_code == 1
+    expect read_file(history_file) == saved
+
+    expect check_of(levels(500, 10), "--relearn a").exit_code == 0
+    expect check_of(levels(501, 10)).exit_code == 0
+    expect check_of(levels(10, 10)).exit_code == 1
+    expect check_of(levels(500, 500)).exit_code == 1
+  })
+}
+
+test "relearning lets a field be renamed" with scenarios {
+  with_tool(() => {
+    _ = check_of(levels(10, 10))
+    expect check_of(levels(10, 10).replace("a,", "c,"), "--relearn a").exit_code == 0
+    expect check_of(levels(11, 10).replace("a,", "c,")).exit_code == 0
+  })
+}
