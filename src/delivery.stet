@@ -20,7 +20,7 @@ pub data Field {
   text: Size,
   placeholders: List<Sighting>,
   ordinary: Figures?,
-}
+} where placeholders.sum(each => i128(each.count)) <= numbers
 
 pub data Delivery { name: Text, rows: Size, bad_rows: Size, fields: Map<Text, Field> }
 

@@ -8,6 +8,9 @@ pub const max_files = 30
 
 // The oldest file is first.
 pub data History { accepted: List<Delivery> }
+  where accepted.all(file => file.fields.all((_, field) => field.cells() > 0)),
+    "a field has no cells"
+
 pub History is Json { is_saved = true }
 
 pub data Unreadable { path: Text, reason: Text }

@@ -1,4 +1,5 @@
 import ./cell
+import ./judge
 import ./samples { field_of, file_of, history_of }
 
 test "the newest 30 files are kept" {
@@ -10,6 +11,15 @@ test "a file that's checked twice counts once" {
   (first, second) = (file_of([1.0]), file_of([2.0]))
   again = Delivery { ..first, name: "copy.csv" }
   expect history_of([first, second, again]).accepted == [second, again]
+}
+
+test "a history of extreme figures can still judge" (a: List<F64>, b: List<F64>, c: List<F64>) {
+  earlier = history_of([file_of(a + [1.0]), file_of(b + [F64.max_value(), F64.min_value()])])
+  for each in judge.complaints(file_of(c), earlier) {
+    if each.evidence is :cells(wanted) {
+      expect List.filled_by(c.size, at => wanted.matches(c[at], at + 2)).has(true)
+    }
+  }
 }
 
 test "a field is kept from the first file in which it's numeric" {

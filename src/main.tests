@@ -104,7 +104,14 @@ test "a damaged history is reported, and isn't replaced" with scenarios {
   with_tool(() => {
     _ = check_of(healthy(1))
     saved = read_file(history_file) else panic("it was accepted")
-    for damaged in [saved.first_bytes(50), "", "\{}", saved.replace(`"count": 20`, `"count": 0`)] {
+    for damaged in [
+      saved.first_bytes(50),
+      "",
+      "\{}",
+      saved.replace(`"count": 20`, `"count": 0`),
+      saved.replace(`"numbers": 20`, `"numbers": 0`),
+      saved.replace(`"placeholders": []`, `"placeholders": [{"value": 999, "count": 21}]`),
+    ] {
       write_file(history_file, damaged)
       outcome = check_of(healthy(2))
       expect outcome.exit_code == 2 and outcome.stderr.contains("isn't a history that can be read")
