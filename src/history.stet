@@ -22,6 +22,7 @@ Unreadable is Shown {
 // Adds a file as the newest. A file that's checked twice counts once, whatever its name.
 pub fn History.add(edit self, take file: Delivery) {
   claim 1 <= @accepted.size <= max_files
+  claim @accepted.last()?.name == old file.name
 
   file.fields.retain((name, field) => field.is_numeric() or @has_field(name))
   @accepted.retain(earlier => earlier.rows != file.rows or earlier.fields != file.fields)

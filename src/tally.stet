@@ -95,6 +95,25 @@ pub fn Tally.add(edit self, later: Tally) {
   claim @missing == old @missing + later.missing
   claim @text == old @text + later.text
 
+  // The earlier extreme stands, row and all, unless the later one beats it outright.
+  claim identical(@lowest, match (old @lowest, later.lowest) {
+    (some(first), some(second)) => if second.value < first.value {
+      some(second)
+    } else {
+      some(first)
+    }
+    (only, none) | (none, only) => only
+  })
+
+  claim identical(@highest, match (old @highest, later.highest) {
+    (some(first), some(second)) => if second.value > first.value {
+      some(second)
+    } else {
+      some(first)
+    }
+    (only, none) | (none, only) => only
+  })
+
   @numbers += later.numbers
   @missing += later.missing
   @text += later.text
