@@ -4,20 +4,14 @@ import ./profile { Column, Profile }
 import ./runs { Run }
 
 // A field's ordinary numbers, which are those that aren't known placeholders.
-pub data Figures {
-  count: Size,
-  low: F64,
-  high: F64,
-  mean: F64,
-  spread: F64,
-  skew: F64,
-  longest_run: Run,
-} where count > 0, low <= mean <= high, spread >= 0.0
+pub data Figures { count: Size, low: F64, high: F64, mean: F64, spread: F64, skew: F64 }
+  where count > 0, low <= mean <= high, spread >= 0.0
 
 pub data Field {
   numbers: Size,
   missing: Size,
   text: Size,
+  longest_run: Run?,
   placeholders: List<Sighting>,
   ordinary: Figures?,
 } where placeholders.sum(each => i128(each.count)) <= numbers
@@ -40,6 +34,7 @@ pub fn Field.of(column: Column) -> Field {
     numbers: tally.numbers,
     missing: tally.missing,
     text: tally.text,
+    longest_run: column.runs?.longest,
     placeholders: column.sightings,
     ordinary: ordinary_figures(column),
   }
@@ -55,7 +50,6 @@ fn ordinary_figures(column: Column) -> Figures? {
     mean: shape.mean,
     spread: shape.spread,
     skew: shape.skew,
-    longest_run: (try column.runs).longest,
   }
 }
 

@@ -5,31 +5,9 @@ import ./delivery { Figures }
 import ./units
 import ./wording { rounded, two_places }
 
-pub fn complaints(name: Str, today: Figures, past: [Figures]) -> List<Complaint> {
-  normal = Baseline.of(past) else return []
-  if (stuck(name, today, past) else drifted(name, today, normal)) is some(found) {
-    [found]
-  } else {
-    []
-  }
-}
-
-const shortest_stuck_run = 10
-
-// Chance doesn't make a run four times as long as any before. A field that has kept one value for
-// a quarter of an accepted file, as rainfall can, may do so for any length.
-fn stuck(name: Str, today: Figures, past: [Figures]) -> Complaint? {
-  run = today.longest_run
-  record = try past.map(day => day.longest_run.length).max()
-  if run.length < shortest_stuck_run or run.length < 4 * record { return none }
-  if past.any(day => 4 * day.longest_run.length >= day.count) { return none }
-
-  detail = "{run.value} comes {run.length.with_commas()} times running from row {run.row}, and no accepted file had a run above {record.with_commas()}"
-  about(name, :stuck, detail, :run(run.value, run.row))
-}
-
 // One fault usually moves several figures, so this names only the one that explains the others.
-fn drifted(name: Str, today: Figures, normal: Baseline) -> Complaint? {
+pub fn complaint_about(name: Str, today: Figures, past: [Figures]) -> Complaint? {
+  normal = try Baseline.of(past)
   if units.explanation(today, normal) is some(change) {
     detail =
       "looks like {change} (mean {rounded(today.mean)}, usually {rounded(normal.mean.center)})"

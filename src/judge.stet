@@ -1,6 +1,6 @@
 // Decides what's wrong with a file. One that draws no complaint is accepted.
 import ./complaint { Complaint }
-import ./delivery { Delivery }
+import ./delivery { Delivery, Field }
 import ./drift
 import ./history { History }
 import ./oddities
@@ -69,11 +69,21 @@ fn field_complaints(today: Delivery, earlier: History) -> List<Complaint> {
 
   for name, field in today.fields {
     past = earlier.past(name)
-    if not field.is_numeric() and past.is_empty() { continue }
-    found.append(oddities.complaints(name, field, past))
-    if field.ordinary is some(figures) {
-      found.append(drift.complaints(name, figures, past.filter_map(day => day.ordinary)))
+    if field.is_numeric() or not past.is_empty() {
+      found.append(content_complaints(name, field, past))
     }
+  }
+
+  found
+}
+
+fn content_complaints(name: Str, today: Field, past: [Field]) -> List<Complaint> {
+  var found = oddities.complaints(name, today, past)
+
+  // A stuck value drags the other figures with it.
+  if today.ordinary is some(figures) and not found.any(about => about.kind is :stuck) {
+    past_figures = past.filter_map(day => day.ordinary)
+    if drift.complaint_about(name, figures, past_figures) is some(about) { found.push(about) }
   }
 
   found

@@ -62,9 +62,17 @@ test "a placeholder that accepted files had passes at its usual rate" {
   expect kinds(with_some(9999.0, 200), [with_some(9999.0, 20)]) == [:placeholder]
 }
 
-// Air pressures from 980 to 1029, with some more of 999.
-fn pressures(extra: Int) -> Delivery {
-  file_of(List.filled_by(1000, at => if at < extra { 999.0 } else { F64(980 + at % 50) }))
+// Air pressures from 980 to 1029, with some more of 999 that are `step` rows apart.
+fn pressures(extra: Int, step: Int = 3) -> Delivery {
+  file_of(List.filled_by(1000, at => if at % step == 0 and at / step < extra {
+    999.0
+  } else {
+    F64(980 + at % 50)
+  }))
+}
+
+test "a sensor can stick at 999 too" {
+  expect kinds(pressures(40, step: 1), [pressures(0)]) == [:stuck]
 }
 
 test "999 among the real values is only a placeholder when it spikes" {

@@ -1,4 +1,5 @@
-// Complaints about cells that hold no measurement.
+// Complaints about cells that hold no measurement: missing ones, text, placeholders and stuck
+// values.
 import ./complaint { Complaint, Kind, Wanted }
 import ./delivery { Field }
 import ./placeholders { Sighting }
@@ -74,7 +75,27 @@ pub fn complaints(name: Str, today: Field, past: [Field]) -> List<Complaint> {
     }
   }
 
+  if stuck(name, today, past, found) is some(about) { found.push(about) }
   found
+}
+
+const shortest_stuck_run = 10
+
+// Chance doesn't make a run four times as long as any before. A field that has kept one value for
+// a quarter of an accepted file, as rainfall can, may do so for any length.
+fn stuck(name: Str, today: Field, past: [Field], others: [Complaint]) -> Complaint? {
+  run = try today.longest_run
+  record = try past.filter_map(day => day.longest_run?.length).max()
+  if run.length < shortest_stuck_run or run.length < 4 * record { return none }
+  if past.any(day => day.longest_run is some(long) and 4 * long.length >= day.numbers) {
+    return none
+  }
+
+  if others.any(about => about.evidence == :cells(:equal(run.value))) { return none }
+
+  detail = "{run.value} comes {run.length.with_commas()} times running from row {run.row}, "
+    + "and no accepted file had a run above {record.with_commas()}"
+  Complaint { kind: :stuck, detail, evidence: :cells(:run(run.value, run.row)), field: name }
 }
 
 // Whether the value is clear of every ordinary number that the field has had. 999 is a placeholder

@@ -6,11 +6,11 @@ import ./summary { Summary }
 
 pub data Column {
   summary: Summary = Summary {},
+  runs: Runs? = none,
   sightings: List<Sighting> = [],
 
-  // These two leave out the sighted placeholders, which would swamp every other sign of drift.
+  // This leaves out the sighted placeholders, which would swamp every other sign of drift.
   ordinary: Summary = Summary {},
-  runs: Runs? = none,
 }
 
 // `rows` counts the good rows, which are the only ones that the columns describe.
@@ -45,12 +45,13 @@ pub fn Column.of(values: [F64], rows: [Int]) -> Column {
   (some(low), some(high)) = (summary.tally.lowest, summary.tally.highest)
     else return Column { summary, ordinary: summary }
   sightings = placeholders.find(values, low.value, high.value)
-  if sightings.is_empty() {
-    return Column { summary, ordinary: summary, runs: Runs.of(values, rows) }
+  ordinary = if sightings.is_empty() {
+    summary
+  } else {
+    Summary.of(placeholders.without(values, sightings), rows)
   }
 
-  rest = placeholders.without(values, sightings)
-  Column { summary, sightings, ordinary: Summary.of(rest, rows), runs: Runs.of(rest, rows) }
+  Column { summary, runs: Runs.of(values, rows), sightings, ordinary }
 }
 
 fn Column.add(edit self, later: Column) {

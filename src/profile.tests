@@ -19,5 +19,5 @@ test "placeholders are counted, and set apart from the ordinary numbers" (
   ordinary = values.filter(x => x.abs() < 999.0)
   expect column.ordinary.tally.numbers == ordinary.size
   expect column.ordinary.tally.highest.map(high => high.value) == ordinary.max_by(x => x)
-  expect column.runs is not some(found) or found.longest.value.abs() < 999.0
+  expect column.runs == Runs.of(values, rows)
 }
