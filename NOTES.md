@@ -1,9 +1,12 @@
 # Notes
 
 ## Open questions
-- SPEC.md doesn't name the export's format. It's taken to be CSV with a header row.
+- SPEC.md doesn't name the export's format. It's taken to be CSV with commas and a header row.
 - SPEC.md doesn't say who accepts a file. A file that draws no complaint is accepted, and joins the
-  history in the same run.
+  history in the same run. Nobody can force a file in, but `--ignore` and `--relearn` exempt a field.
+- SPEC.md gives no limits for drift. Those below were tuned on simulated data, and not on real exports.
+- Is yesterday's file, sent again, a bad delivery? For now it's judged like any other, so that a
+  check can be run twice. It counts once in the history.
 
 ## Rules that must always hold
 1. A rejected file never changes the history that later files are judged by.
@@ -14,3 +17,44 @@
    ordinary day's file isn't.
 5. Every complaint shows rows of the file that bear it out.
 6. The history is never lost or half written, whether a run crashes or two run at once.
+
+## Reading a file
+- A row's number counts blank lines, but not line breaks inside quotes.
+- A blank line is skipped, unless the file has one column, where it's a missing cell.
+- A row with the wrong number of cells, or a stray quote, is malformed and enters no figure.
+- Quotes and spaces around a number are dropped. `inf`, `1e999` and `1,5` are text.
+- Numbers are held as 64-bit floats, so integers beyond 2^53 are rounded.
+- Fields are matched by name, in any order. One with no name is called `column N`.
+- A field is numeric if it has more numbers than text. It's judged from the first file in which it
+  is, for as long as the history has it. A new field is no complaint.
+
+## Judging a file
+- A file is rejected if it has a malformed row, no rows, or under half the rows of the smallest
+  accepted file, or lacks a field that the history has. So is a first file with no numeric field.
+- A header that's absent, isn't CSV or repeats a name rejects the file, with just that message.
+- A field with no history is only checked for text, and for placeholders that stand apart. So look
+  over the first file yourself.
+- A share of cells *jumps* if it's more than double the usual plus one point, or over halfway from
+  the usual to all, or is all of the cells for the first time.
+- Missing cells are a complaint if their share jumps. Text is too, or if the field never had any.
+- The known placeholders are listed in src/placeholders.stet. One that stands apart from the field's
+  other numbers is treated like text. One that's among them needs a jump, five rows and five times
+  its usual share.
+- The table includes placeholders in its figures. The checks for units and drift leave them out.
+- A value is stuck if it comes at least ten times running, and four times as long as any run in the
+  history. Missing cells don't end a run. A field that once kept a value for a quarter of an
+  accepted file is never stuck.
+- The mean may move by half a spread, the spread by a factor of 1.25, and the skew by 0.5 or half of
+  itself. With n files in the history, those are widened 1 + 2/n times.
+- A share, mean, spread or skew may also move by four of its own standard deviations from file to
+  file, if that's more. Small files and long tails get a further allowance for sampling.
+- A number is an outlier if it's beyond the history's range by more than that range's width, which is
+  widened for a short history, a skewed field or a small file.
+- Drift is put down to units if undoing a conversion in src/units.stet makes the field usual again.
+- A field gets at most one complaint of stuck value, units, mean, outliers, spread and skew.
+- A complaint shows its first three rows at most, each cut to 100 bytes.
+- A name that's given to `--ignore` or `--relearn` needn't be in the file.
+
+## The history
+- A history that can't be read is trouble, with exit code 2, and is left as it is.
+- It's saved before the verdict is printed, so a file may be in it even if the output was lost.

@@ -28,3 +28,8 @@ expect_text err 'no such file or folder'
 
 expect_exit 0 "$PROGRAM" --help
 expect_text out usage
+
+expect_exit 0 "$PROGRAM" check day.csv --history kept
+printf 'site,temp\nA,4\nB,9999\nC,2\n' > next.csv
+expect_exit 1 "$PROGRAM" check next.csv --history kept
+expect_text out 'row 3 has "9999": B,9999'
