@@ -28,9 +28,11 @@ fn unquoted(written: [u8]) -> [u8] {
   if written.size >= 2 and written[0] == '"' { written[1..written.size - 1] } else { written }
 }
 
-// Sets each of `values` to what `read_cell` gives for the span at the same position.
+// Sets each of `values` to what `read_cell` gives for the span at the same position. The spans are
+// in order.
 pub simd fn read_cells(text: [u8], spans: [Span], edit values: [F64]) {
   require values.size == spans.size
+  require spans.last() is not some(last) or last.end <= text.size
 
   var at: Size = 0, words = [u64(0); batch], sizes = [u64(0); batch]
   while at + batch <= spans.size and spans[at + batch - 1].start + 8 <= text.size {
