@@ -19,6 +19,7 @@ pub type Export {
   file: io.File,
   size: Size,
   body_start: Size,
+  piece_bytes: Size,
   pub readonly header: List<u8>,   // as it's written
   pub readonly names: List<Text>,  // of the columns
 }
@@ -29,19 +30,23 @@ pub type Piece { pub readonly text: List<u8>, pub readonly grid: Grid }
 data Cursor { at: Size, row: Int }
 data Lines { text: List<u8>, first_row: Int }
 
-pub fn open(path: Path) -> Export {
+// Only tests set `piece_bytes`.
+pub fn open(path: Path, piece_bytes: Size? = none) -> Export {
   file = io.open(path)
   size = file.size()
   var cursor = Cursor { at: 0, row: 1 }
   first = read_lines(file, size, edit cursor, usual_piece_bytes) else fail BadHeader.absent
   header_size = first_row_size(first.text)
   header = first.text[..header_size]
+  names = column_names(header)
   Export {
     file,
     size,
     body_start: min(header_size, size),
+    piece_bytes: piece_bytes
+      else (names.size * piece_bytes_per_column).clamp(usual_piece_bytes, largest_piece_bytes),
     header: copy header.trim_end(),
-    names: column_names(header),
+    names,
   }
 }
 
@@ -54,11 +59,10 @@ pub fn Export.fold<S: Copy + Owned, R: Copy + Owned>(
   add: concurrent fn(edit S, take R),
 ) -> S {
   columns = @names.size
-  piece_bytes = (columns * piece_bytes_per_column).clamp(usual_piece_bytes, largest_piece_bytes)
   @file.fail_if_changed(() => {
     (total, _) = cores.fold_stream(
       Cursor { at: @body_start, row: 2 },
-      (edit cursor) => read_lines(@file, @size, edit cursor, piece_bytes),
+      (edit cursor) => read_lines(@file, @size, edit cursor, @piece_bytes),
       :in_order,
       initial,
       (take lines) => {

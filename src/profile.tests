@@ -1,4 +1,8 @@
+import random
+import system { FakeDisk }
 import ./columns { awkward_column, rows_for }
+import ./numbers
+import ./plain
 
 test "placeholders are counted, and set apart from the ordinary numbers" (
   seed: u32,
@@ -20,4 +24,59 @@ test "placeholders are counted, and set apart from the ordinary numbers" (
   expect column.ordinary.tally.numbers == ordinary.size
   expect column.ordinary.tally.highest.map(high => high.value) == ordinary.max_by(x => x)
   expect column.runs == Runs.of(values, rows)
+}
+
+// Joins pieces of the whole rows that fit in `piece_bytes`, or in double that if none does, and so
+// on. Where they're cut decides the last bits of the sums, and those are saved in the history.
+fn plain_profile(body: Str, columns: Int, piece_bytes: Int) -> Profile {
+  lines = plain.lines(if body.is_empty() or body.ends_with("\n") { body } else { "{body}\n" })
+  var whole = Profile { columns: List.filled(columns, Column {}) }, first = 0
+  while first < lines.size {
+    start = if first == 0 { 0 } else { lines[first - 1].end }
+    var size = piece_bytes
+    while lines[first].end > start + size { size *= 2 }
+    piece = lines[first..].filter(line => min(line.end, body.size) <= start + size)
+
+    good = List.filled_by(piece.size, at => at).filter(at => piece[at].is_good(columns))
+    whole.rows += good.size
+    whole.bad_rows += piece.count(line => line.is_bad(columns))
+    for at, edit column in whole.columns {
+      values = good.map(line => numbers.read_cell(piece[line].cells[at]))
+      column.add(Column.of(values, good.map(line => 2 + first + line)))
+    }
+
+    first += piece.size
+  }
+
+  whole
+}
+
+fn expect_plain_profile(contents: Str, piece_bytes: Size) {
+  Fs.files["day.csv"] = copy contents.bytes
+  source = export.open("day.csv", piece_bytes)
+  found = Profile.of(source)
+  wanted = plain_profile(contents.cut('\n').1 else "", source.names.size, piece_bytes)
+  expect (found.rows, found.bad_rows) == (wanted.rows, wanted.bad_rows)
+  expect found.columns == wanted.columns
+}
+
+with Fs, Disk, FileInfo, FileControl = FakeDisk.new()
+
+test "a made-up export has the plain reader's figures, to the last bit" (seed: u32, rows: u8) {
+  var rng = random.new(seed)
+  columns = 1 + rng.below(5)
+  header = List.filled_by(columns, at => "c{at}").join(",")
+  contents = "{header}\n{plain.any_rows(edit rng, columns, rows)}"
+  expect_plain_profile(
+    if rng.chance(0.2) { contents.trim_end() } else { contents },
+    (16 + rng.below(16)) << rng.below(10),
+  )
+}
+
+const sample_files = embed "../samples/"
+
+test "so do the sample files" {
+  for (_, contents) in sample_files {
+    expect_plain_profile(contents.utf8_lossy(), each(100, 1000, 10_000))
+  }
 }
