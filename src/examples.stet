@@ -1,58 +1,83 @@
 // Finds the rows to show for each complaint. That takes a second pass over the file, which spares
-// the first from keeping rows that an accepted file would never need.
+// the first from keeping rows that an accepted file would never need. It goes in
+// rounds of growing size, and stops once every complaint has its rows.
 import ./complaint { Complaint, Wanted }
-import ./export { Export, Piece }
+import ./export { Export, Piece, Stretch }
 
 const max_examples = 3
 const max_shown_bytes = 100
+const most_stretches_per_round = 64
 
 pub data Example { row: Int, text: Text, cell: Text? = none }
 
-// Returns a list for each complaint.
-pub fn find(source: Export, complaints: [Complaint]) -> List<List<Example>> {
-  from_header = complaints.map(about => in_header(source, about))
-  if complaints.all(about => about.evidence is :header) { return from_header }
-
+// Returns a list for each complaint. `stretches` are those of the first pass.
+pub fn find(source: Export, stretches: [Stretch], complaints: [Complaint]) -> List<List<Example>> {
   columns = Map.of_pairs(List.filled_by(source.names.size, at => (source.names[at], at)))
-  source.fold(
-    from_header,
-    piece => complaints.map(about => in_piece(piece, about, columns)),
-    (edit found, take later) => for at, about in complaints {
-      keep(edit found[at], later[at], about)
-    },
-  )
+  var found = complaints.map(about => in_header(source, about))
+  var from = 0, round = 1
+  while from < stretches.size {
+    open =
+      List.filled_by(complaints.size, at => at).filter(at => wants_more(complaints[at], found[at]))
+    if open.is_empty() { break }
+
+    to = min(from + round, stretches.size)
+    for later in source.read_again(
+      stretches[from..to],
+      (piece, first_row) => open.map(at => in_piece(piece, first_row, complaints[at], columns)),
+    ) {
+      for place, at in open { keep(edit found[at], later[place], complaints[at]) }
+    }
+
+    (from, round) = (to, min(4 * round, most_stretches_per_round))
+  }
+
+  found
+}
+
+fn wants_more(about: Complaint, found: [Example]) -> Bool {
+  about.evidence is not :header and found.size < max_examples
 }
 
 fn in_header(source: Export, about: Complaint) -> List<Example> {
   if about.evidence is :header { [Example { row: 1, text: shortened(source.header) }] } else { [] }
 }
 
-fn in_piece(piece: Piece, about: Complaint, columns: Map<Text, Int>) -> List<Example> {
+fn in_piece(
+  piece: Piece,
+  first_row: Int,
+  about: Complaint,
+  columns: Map<Text, Int>,
+) -> List<Example> {
   match about.evidence {
     :header => []
     :cells(wanted) => {
       name = about.field else panic("a complaint about cells has a field")
-      in_column(piece, columns.get(name) else panic("its field is in the file"), wanted)
+      in_column(piece, first_row, columns.get(name) else panic("its field is in the file"), wanted)
     }
     :last_row => if piece.grid.rows.is_empty() {
       []
     } else {
-      [good_row(piece, piece.grid.rows.size - 1)]
+      [good_row(piece, first_row, piece.grid.rows.size - 1)]
     }
-    :bad_rows => piece.grid.bad_rows.first_items(max_examples)
-      .map(bad => Example { row: bad.row, text: shortened(bad.span.within(piece.text)) })
+    :bad_rows => piece.grid.bad_rows.first_items(max_examples).map(bad => Example {
+      row: first_row + bad.row,
+      text: shortened(bad.span.within(piece.text)),
+    })
   }
 }
 
-fn in_column(piece: Piece, column: Size, wanted: Wanted) -> List<Example> {
+fn in_column(piece: Piece, first_row: Int, column: Size, wanted: Wanted) -> List<Example> {
   var found = List<Example>()
   piece.each_column(
     column,
     column + 1,
     (values, spans) => for at, value in values {
       if found.size == max_examples { break }
-      if wanted.matches(value, piece.grid.rows[at]) {
-        found.push(Example { ..good_row(piece, at), cell: shortened(spans[at].within(piece.text)) })
+      if wanted.matches(value, first_row + piece.grid.rows[at]) {
+        found.push(Example {
+          ..good_row(piece, first_row, at),
+          cell: shortened(spans[at].within(piece.text)),
+        })
       }
     },
   )
@@ -65,9 +90,9 @@ fn keep(edit found: List<Example>, later: [Example], about: Complaint) {
   found.extend(later.first_items(max_examples - found.size))
 }
 
-fn good_row(piece: Piece, at: Int) -> Example {
+fn good_row(piece: Piece, first_row: Int, at: Int) -> Example {
   Example {
-    row: piece.grid.rows[at],
+    row: first_row + piece.grid.rows[at],
     text: shortened(piece.grid.row_span(piece.text, at).within(piece.text)),
   }
 }

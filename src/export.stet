@@ -3,6 +3,7 @@
 import cores
 import csv
 import io
+import ./cutting { Cutting }
 import ./grid { Grid }
 import ./numbers { Span }
 
@@ -12,6 +13,13 @@ const usual_piece_bytes = 256 << 10
 // A wide file gets larger pieces, so that each has enough rows to fill some vectors.
 const piece_bytes_per_column = 1 << 10
 const largest_piece_bytes = 8 << 20
+
+// Handing out several pieces at once saves time, but their figures are all held until they're
+// added.
+const most_pieces_per_stretch = 8
+const columns_per_stretch = 128
+
+const header_window_bytes = 4 << 10
 
 pub type BadHeader = absent | not_csv | repeats(Text)
 
@@ -26,23 +34,30 @@ pub type Export {
 
 pub type Piece { pub readonly text: List<u8>, pub readonly grid: Grid }
 
-// Where the next piece starts. The header is row 1.
-data Cursor { at: Size, row: Int }
-data Lines { text: List<u8>, first_row: Int }
+// Some pieces that come one after another, which one core reads. The header is row 1.
+pub data Stretch { start: Size, first_row: Int, cutting: Cutting }
+
+// What was made of a piece, and how many rows it has, including the blank and the bad.
+data Part<R> { made: R, rows: Size }
+
+// What's been made of the file so far.
+data Progress<S> { total: S, stretches: List<Stretch> = [], next_row: Int = 2 }
+
+type WrongGuess {}
 
 // Only tests set `piece_bytes`.
 pub fn open(path: Path, piece_bytes: Size? = none) -> Export {
   file = io.open(path)
   size = file.size()
-  var cursor = Cursor { at: 0, row: 1 }
-  first = read_lines(file, size, edit cursor, usual_piece_bytes) else fail BadHeader.absent
-  header_size = first_row_size(first.text)
-  header = first.text[..header_size]
+  if size == 0 { fail BadHeader.absent }
+  var first = cutting.read(file, 0, Cutting.counted.piece_end(file, size, 0, header_window_bytes))
+  if first.last() != '\n' { first.push('\n') }
+  header = first[..first_row_size(first)]
   names = column_names(header)
   Export {
     file,
     size,
-    body_start: min(header_size, size),
+    body_start: min(header.size, size),
     piece_bytes: piece_bytes
       else (names.size * piece_bytes_per_column).clamp(usual_piece_bytes, largest_piece_bytes),
     header: copy header.trim_end(),
@@ -52,28 +67,102 @@ pub fn open(path: Path, piece_bytes: Size? = none) -> Export {
 
 // Runs `f` on each piece below the header, and passes the results to `add` in the file's order. The
 // pieces don't depend on the number of cores, so neither does the rounding of a sum.
+//
+// A piece numbers its rows from 0, and `add` is told which row of the file that is. The stretches
+// are for `read_again`.
 pub fn Export.fold<S: Copy + Owned, R: Copy + Owned>(
   self,
   initial: S,
   f: concurrent fn(Piece) -> R,
-  add: concurrent fn(edit S, take R),
-) -> S {
-  columns = @names.size
-  @file.fail_if_changed(() => {
-    (total, _) = cores.fold_stream(
-      Cursor { at: @body_start, row: 2 },
-      (edit cursor) => read_lines(@file, @size, edit cursor, @piece_bytes),
-      :in_order,
-      initial,
-      (take lines) => {
-        cells = Grid.of(lines.text, columns, lines.first_row)
-        f(Piece { text: take lines.text, grid: cells })
-      },
-      (edit total, take part) => add(edit total, part),
-    )
-
-    total
+  add: concurrent fn(edit S, take R, Int),
+) -> (S, List<Stretch>) {
+  Progress { total, stretches, .. } = @file.fail_if_changed(() => {
+    @fold_by(:guessed, initial, f, add) catch WrongGuess(_) {
+      @fold_by(:counted, initial, f, add) catch WrongGuess(_) { fail @file.error(:changed) }
+    }
   })
+
+  (total, stretches)
+}
+
+fn Export.fold_by<S: Copy + Owned, R: Copy + Owned>(
+  self,
+  how: Cutting,
+  initial: S,
+  f: concurrent fn(Piece) -> R,
+  add: concurrent fn(edit S, take R, Int),
+) -> Progress<S> {
+  (progress, _) = cores.fold_stream(
+    @body_start,
+    (edit start) => {
+      if start == @size { return none }
+      cuts = @cuts(start, how)
+      start = cuts[cuts.size - 1]
+      cuts
+    },
+    :in_order,
+    Progress { total: initial },
+    (take cuts) => {
+      var parts = List<Part<R>>()
+      @each_piece(cuts, piece => parts.push(Part { made: f(piece), rows: piece.grid.lines }))
+      (cuts[0], parts)
+    },
+    (edit progress, take done) => {
+      (start, parts) = take done
+      progress.stretches.push(Stretch { start, first_row: progress.next_row, cutting: how })
+      for Part { made, rows } in take parts {
+        add(edit progress.total, made, progress.next_row)
+        progress.next_row += rows
+      }
+    },
+  )
+
+  progress
+}
+
+// Returns what `f` makes of each piece of these stretches, given the number of its first row.
+pub fn Export.read_again<R: Copy + Owned>(
+  self,
+  stretches: [Stretch],
+  f: concurrent fn(Piece, Int) -> R,
+) -> List<R> {
+  @file.fail_if_changed(
+    () => cores
+      .map(stretches, stretch => {
+        var made = List<R>(), first_row = stretch.first_row
+        @each_piece(@cuts(stretch.start, stretch.cutting), piece => {
+          made.push(f(piece, first_row))
+          first_row += piece.grid.lines
+        }) catch WrongGuess(_) {
+          fail @file.error(:changed)
+        }
+
+        made
+      })
+      .flatten()
+  )
+}
+
+// Where each piece of a stretch starts, and then where the last one ends.
+fn Export.cuts(self, start: Size, how: Cutting) -> List<Size> {
+  pieces = (columns_per_stretch / @names.size).clamp(1, most_pieces_per_stretch)
+  var cuts: List<Size> = [start], end = start
+  while cuts.size <= pieces and end < @size {
+    end = how.piece_end(@file, @size, end, @piece_bytes)
+    cuts.push(end)
+  }
+
+  cuts
+}
+
+fn Export.each_piece(self, cuts: [Size], f: fn(Piece)) {
+  for at in 1..cuts.size {
+    var text = cutting.read(@file, cuts[at - 1], cuts[at])
+    if text.last() != '\n' { text.push('\n') }
+    cells = Grid.of(text, @names.size)
+    if cells.ends_in_quotes and cuts[at] < @size { fail WrongGuess {} }
+    f(Piece { text, grid: cells })
+  }
 }
 
 // Passes `f` the cells of each of these columns, which line up with `grid.rows`.
@@ -84,32 +173,6 @@ pub fn Piece.each_column(self, from: Size, to: Size, f: fn([F64], [Span])) {
     @grid.find_column(@text, column, edit spans)
     numbers.read_cells(@text, spans, edit values)
     f(values, spans)
-  }
-}
-
-// Reads about `piece_bytes` of whole rows, or more if it takes that to get one.
-fn read_lines(file: io.File, size: Size, edit cursor: Cursor, piece_bytes: Size) -> Lines? {
-  left = size - cursor.at
-  if left == 0 { return none }
-
-  var wanted = min(piece_bytes, left)
-  loop {
-    var text = file.read_exact(cursor.at, wanted) else fail file.error(:changed)
-    (rows, end) = grid.whole_rows(text)
-    first_row = cursor.row
-    if wanted == left {
-      if text.last() != '\n' { text.push('\n') }
-      cursor.at = size
-      return Lines { text, first_row }
-    }
-
-    if rows > 0 {
-      text.truncate(end)
-      cursor = Cursor { at: cursor.at + end, row: first_row + rows }
-      return Lines { text, first_row }
-    }
-
-    wanted = min(2 * wanted, left)
   }
 }
 

@@ -14,16 +14,17 @@ pub type Grid {
   first_cells: List<Size> = [],       // For each good row, its first cell's place in `starts`.
   pub readonly rows: List<Int> = [],  // For each good row, its number.
   pub readonly bad_rows: List<BadRow> = [],
+  pub readonly lines: Size,  // How many rows there are of any kind.
+  pub readonly ends_in_quotes: Bool = false,
 }
 
-// `text` starts with row `first_row`, and ends with a newline.
-pub fn Grid.of(text: [u8], columns: Size, first_row: Int) -> Grid {
+// `text` ends with a newline. Its first row is row 0.
+pub fn Grid.of(text: [u8], columns: Size) -> Grid {
   require text.last() == '\n'
 
   Separators { starts, row_ends, stray_quotes } = take separators(text)
-  var grid = Grid { columns, starts }, first: Size = 0, strays_seen = 0
-  for index, end in row_ends {
-    row = first_row + index
+  var grid = Grid { columns, starts, lines: row_ends.size }, first: Size = 0, strays_seen = 0
+  for row, end in row_ends {
     span = line_span(text, grid.starts[first], grid.starts[end])
     var is_good = end - first == columns
     while stray_quotes.get(strays_seen) is some(at) and at < span.end {
@@ -44,7 +45,8 @@ pub fn Grid.of(text: [u8], columns: Size, first_row: Int) -> Grid {
   // A quote that's never closed makes one row of all the rest.
   if grid.starts[first] < text.size {
     span = line_span(text, grid.starts[first], text.size)
-    grid.bad_rows.push(BadRow { row: first_row + row_ends.size, span })
+    grid.bad_rows.push(BadRow { row: row_ends.size, span })
+    grid.ends_in_quotes = true
   }
 
   grid
@@ -77,15 +79,15 @@ inline fn line_span(text: [u8], start: Size, next: Size) -> Span {
   }
 }
 
-// Returns how many whole rows `text` has, and where the last of them ends.
-pub simd fn whole_rows(text: [u8]) -> (Size, Size) {
-  var count: Size = 0, end: Size = 0
-  each_block(text, (at, block) => {
-    count += block.newlines.count_ones()
+// Where the last whole row ends. `is_quoted` says whether the text starts in quotes, and then
+// whether it ends in them.
+pub simd fn last_row_end(text: [u8], edit is_quoted: Bool) -> Size? {
+  var end: Size = 0
+  each_block(text, edit is_quoted, (at, block) => {
     if block.newlines != 0 { end = at + block.newlines.bit_width() }
   })
 
-  (count, end)
+  if end == 0 { none } else { end }
 }
 
 // `row_ends` has, for each row, the place in `starts` of the cell after its last.
@@ -93,7 +95,8 @@ data Separators { starts: List<Size>, row_ends: List<Size>, stray_quotes: List<S
 
 simd fn separators(text: [u8]) -> Separators {
   var starts: List<Size> = [0], row_ends = List<Size>(), stray_quotes = List<Size>()
-  each_block(text, (at, block) => {
+  var is_quoted = false
+  each_block(text, edit is_quoted, (at, block) => {
     both = block.commas | block.newlines
     each_bit(block.newlines, k => row_ends.push(starts.size - 1 + (both <<% (63 - k)).count_ones()))
     each_bit(both, k => starts.push(at + k + 1))
@@ -118,8 +121,8 @@ fn may_close(text: [u8], at: Size) -> Bool {
 data Block { commas: u64, newlines: u64, opening_quotes: u64, closing_quotes: u64 }
 
 // Passes `f` each block of the text, and where it starts.
-inline fn each_block(text: [u8], f: fn(Size, Block)) {
-  var at: Size = 0, is_quoted = false
+inline fn each_block(text: [u8], edit is_quoted: Bool, f: fn(Size, Block)) {
+  var at: Size = 0
   while at + 64 <= text.size {
     f(at, classify(text[at..at + 64], edit is_quoted))
     at += 64

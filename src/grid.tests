@@ -3,8 +3,8 @@ import random
 
 // The good rows' numbers and cells, as they're written.
 fn good_rows(text: Str, columns: Size) -> List<(Int, List<Text>)> {
-  grid = Grid.of(text, columns, 2)
-  var rows = grid.rows.map(row => (row, List<Text>()))
+  grid = Grid.of(text, columns)
+  var rows = grid.rows.map(row => (row + 2, List<Text>()))
   var spans = List.filled(rows.size, Span { start: 0, end: 0 })
   for column in 0..columns {
     grid.find_column(text, column, edit spans)
@@ -15,7 +15,7 @@ fn good_rows(text: Str, columns: Size) -> List<(Int, List<Text>)> {
 }
 
 fn bad_rows(text: Str, columns: Size) -> List<(Int, Text)> {
-  Grid.of(text, columns, 2).bad_rows.map(bad => (bad.row, bad.span.within(text).utf8_lossy()))
+  Grid.of(text, columns).bad_rows.map(bad => (bad.row + 2, bad.span.within(text).utf8_lossy()))
 }
 
 const samples: List<Text> = [
@@ -33,8 +33,11 @@ test "the cells that were written are found, wherever the blocks fall" (seed: u3
 
   expect good_rows(text, columns) == written
   expect bad_rows(text, columns) == []
-  expect whole_rows(text) == (written.size, text.size)
-  expect whole_rows(text + "1,\"half\nof a row") == (written.size, text.size)
+  expect Grid.of(text, columns).lines == written.size
+
+  var is_quoted = false
+  expect last_row_end(text, edit is_quoted) == text.size and not is_quoted
+  expect last_row_end(text + "1,\"half\nof a row", edit is_quoted) == text.size and is_quoted
 }
 
 test "a text has bad rows just when the csv library refuses it" (seed: u32) {

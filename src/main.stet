@@ -63,7 +63,7 @@ fn check(file: cli.File, options: Check) -> u8 {
   }
 
   var text = report.overview(file.text(), source.names, found)
-  for at, shown in examples.find(source, verdict.complaints) {
+  for at, shown in examples.find(source, found.stretches, verdict.complaints) {
     text.add(report.complaint_text(verdict.complaints[at], shown))
   }
 

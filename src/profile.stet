@@ -1,5 +1,5 @@
 // All that one pass over an export finds out.
-import ./export { Export, Piece }
+import ./export { Export, Piece, Stretch }
 import ./placeholders { Sighting }
 import ./runs { Runs }
 import ./summary { Summary }
@@ -14,14 +14,21 @@ pub data Column {
 }
 
 // `rows` counts the good rows, which are the only ones that the columns describe.
-pub data Profile { rows: Int = 0, bad_rows: Int = 0, columns: List<Column> }
+pub data Profile {
+  rows: Int = 0,
+  bad_rows: Int = 0,
+  columns: List<Column>,
+  stretches: List<Stretch> = [],
+}
 
 pub fn Profile.of(source: Export) -> Profile {
-  source.fold(
+  (whole, stretches) = source.fold(
     Profile { columns: List.filled(source.names.size, Column {}) },
     piece => of_piece(piece),
-    (edit whole, take part) => whole.add(part),
+    (edit whole, take part, first_row) => whole.add(part, first_row),
   )
+
+  Profile { ..whole, stretches }
 }
 
 fn of_piece(piece: Piece) -> Profile {
@@ -34,10 +41,14 @@ fn of_piece(piece: Piece) -> Profile {
   Profile { rows: piece.grid.rows.size, bad_rows: piece.grid.bad_rows.size, columns }
 }
 
-fn Profile.add(edit self, later: Profile) {
+// `later` numbers its rows from 0, which is row `first_row` of the file.
+fn Profile.add(edit self, take later: Profile, first_row: Int) {
   @rows += later.rows
   @bad_rows += later.bad_rows
-  for at, column in later.columns { @columns[at].add(column) }
+  for at, edit column in later.columns {
+    column.move_down(first_row)
+    @columns[at].add(column)
+  }
 }
 
 pub fn Column.of(values: [F64], rows: [Int]) -> Column {
@@ -52,6 +63,12 @@ pub fn Column.of(values: [F64], rows: [Int]) -> Column {
   }
 
   Column { summary, runs: Runs.of(values, rows), sightings, ordinary }
+}
+
+fn Column.move_down(edit self, rows: Int) {
+  @summary.tally.move_down(rows)
+  @ordinary.tally.move_down(rows)
+  if edit @runs is some(found) { found.move_down(rows) }
 }
 
 fn Column.add(edit self, later: Column) {

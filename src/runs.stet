@@ -46,6 +46,12 @@ fn final_run(values: [F64], rows: [Int], length: Int) -> Run {
   Run { value: values[at], length, row: rows[at] }
 }
 
+pub fn Runs.move_down(edit self, rows: Int) {
+  @first.row += rows
+  @last.row += rows
+  @longest.row += rows
+}
+
 pub fn join(earlier: Runs?, later: Runs?) -> Runs? {
   (some(a), some(b)) = (earlier, later) else return earlier else later
   if a.last.value != b.first.value {

@@ -89,6 +89,11 @@ simd fn first_place(values: [F64], wanted: F64) -> Int {
   at + (values[at..].find(wanted) else panic("an extreme is one of the values"))
 }
 
+pub fn Tally.move_down(edit self, rows: Int) {
+  if edit @lowest is some(extreme) { extreme.row += rows }
+  if edit @highest is some(extreme) { extreme.row += rows }
+}
+
 // Adds the tally of rows that come after this one's.
 pub fn Tally.add(edit self, later: Tally) {
   claim @numbers == old @numbers + later.numbers

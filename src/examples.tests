@@ -1,0 +1,54 @@
+import random
+import system { FakeDisk }
+import ./complaint { Evidence }
+import ./numbers
+import ./plain { Line }
+import ./profile { Profile }
+
+// The examples that a look at every line finds, for a complaint about the first column.
+fn plain_examples(lines: [Line], columns: Int, evidence: Evidence) -> List<Example> {
+  var found = List<Example>()
+  for at, line in lines {
+    example = Example { row: at + 2, text: shortened(line.text) }
+    match evidence {
+      :header => {}
+      :last_row => if line.is_good(columns) { found = [example] }
+      :bad_rows => if line.is_bad(columns) { found.push(example) }
+      :cells(wanted) => {
+        if line.is_good(columns) and wanted.matches(numbers.read_cell(line.cells[0]), at + 2) {
+          found.push(Example { ..example, cell: shortened(line.cells[0]) })
+        }
+      }
+    }
+  }
+
+  copy found.first_items(3)
+}
+
+test "the examples are those that a plain reader finds, wherever they are" (seed: u32, rows: u8)
+    with Fs, Disk, FileInfo, FileControl = FakeDisk.new() {
+  var rng = random.new(seed)
+  columns = 1 + rng.below(3)
+  body = plain.any_rows(edit rng, columns, rows)
+  header = List.filled_by(columns, at => "c{at}").join(",")
+  Fs.files["day.csv"] = concat(["{header}\n", body])
+  source = export.open("day.csv", 16 << rng.below(8))
+
+  all: List<Evidence> = [
+    :last_row,
+    :bad_rows,
+    :cells(:missing),
+    :cells(:text),
+    :cells(:equal(9999.0)),
+    :cells(:run(1.5, rng.below(260))),
+    :cells(:between(0.0, 5.0)),
+    :cells(:outside(-1.0, 900.0)),
+  ]
+
+  some_evidence = all.filter(_ => rng.chance(0.4))
+  complaints =
+    some_evidence.map(evidence => Complaint { kind: :mean, detail: "", evidence, field: "c0" })
+  lines = plain.lines(body)
+  expect find(source, Profile.of(source).stretches, complaints)
+    == some_evidence.map(evidence => plain_examples(lines, columns, evidence))
+}
