@@ -2,7 +2,8 @@
 // the first from keeping rows that an accepted file would never need. It goes in
 // rounds of growing size, and stops once every complaint has its rows.
 import ./complaint { Complaint, Wanted }
-import ./export { Export, Piece, Stretch }
+import ./export { Export, Stretch }
+import ./piece { Piece }
 
 const max_examples = 3
 const max_shown_bytes = 100
@@ -23,7 +24,9 @@ pub fn find(source: Export, stretches: [Stretch], complaints: [Complaint]) -> Li
     to = min(from + round, stretches.size)
     for later in source.read_again(
       stretches[from..to],
-      (piece, first_row) => open.map(at => in_piece(piece, first_row, complaints[at], columns)),
+      (edit piece, first_row) => open.map(
+        at => in_piece(piece, first_row, complaints[at], columns)
+      ),
     ) {
       for place, at in open { keep(edit found[at], later[place], complaints[at]) }
     }
@@ -54,30 +57,21 @@ fn in_piece(
       name = about.field else panic("a complaint about cells has a field")
       in_column(piece, first_row, columns.get(name) else panic("its field is in the file"), wanted)
     }
-    :last_row => if piece.grid.rows.is_empty() {
-      []
-    } else {
-      [good_row(piece, first_row, piece.grid.rows.size - 1)]
-    }
-    :bad_rows => piece.grid.bad_rows.first_items(max_examples).map(bad => Example {
-      row: first_row + bad.row,
-      text: shortened(bad.span.within(piece.text)),
-    })
+    :last_row => piece.grid.rows.last_items(1).map(row => whole_row(piece, first_row, row))
+    :bad_rows =>
+      piece.grid.bad_rows.first_items(max_examples).map(row => whole_row(piece, first_row, row))
   }
 }
 
 fn in_column(piece: Piece, first_row: Int, column: Size, wanted: Wanted) -> List<Example> {
   var found = List<Example>()
-  piece.each_column(
+  piece.each_batch(
     column,
-    column + 1,
-    (values, spans) => for at, value in values {
+    (rows, cells, values) => for at, row in rows {
       if found.size == max_examples { break }
-      if wanted.matches(value, first_row + piece.grid.rows[at]) {
-        found.push(Example {
-          ..good_row(piece, first_row, at),
-          cell: shortened(spans[at].within(piece.text)),
-        })
+      if wanted.matches(values[at], first_row + row) {
+        written = cells.span(at).within(piece.text())
+        found.push(Example { ..whole_row(piece, first_row, row), cell: shortened(written) })
       }
     },
   )
@@ -90,11 +84,9 @@ fn keep(edit found: List<Example>, later: [Example], about: Complaint) {
   found.extend(later.first_items(max_examples - found.size))
 }
 
-fn good_row(piece: Piece, first_row: Int, at: Int) -> Example {
-  Example {
-    row: first_row + piece.grid.rows[at],
-    text: shortened(piece.grid.row_span(piece.text, at).within(piece.text)),
-  }
+fn whole_row(piece: Piece, first_row: Int, row: Int) -> Example {
+  text = piece.text()
+  Example { row: first_row + row, text: shortened(piece.grid.row_span(text, row).within(text)) }
 }
 
 // The start of the first line.

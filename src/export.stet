@@ -4,8 +4,7 @@ import cores
 import csv
 import io
 import ./cutting { Cutting }
-import ./grid { Grid }
-import ./numbers { Span }
+import ./piece { Piece }
 
 // A piece, with the lists that are made from it, should fit in a core's own cache.
 const usual_piece_bytes = 256 << 10
@@ -31,8 +30,6 @@ pub type Export {
   pub readonly header: List<u8>,   // as it's written
   pub readonly names: List<Text>,  // of the columns
 }
-
-pub type Piece { pub readonly text: List<u8>, pub readonly grid: Grid }
 
 // Some pieces that come one after another, which one core reads. The header is row 1.
 pub data Stretch { start: Size, first_row: Int, cutting: Cutting }
@@ -73,7 +70,7 @@ pub fn open(path: Path, piece_bytes: Size? = none) -> Export {
 pub fn Export.fold<S: Copy + Owned, R: Copy + Owned>(
   self,
   initial: S,
-  f: concurrent fn(Piece) -> R,
+  f: concurrent fn(edit Piece) -> R,
   add: concurrent fn(edit S, take R, Int),
 ) -> (S, List<Stretch>) {
   Progress { total, stretches, .. } = @file.fail_if_changed(() => {
@@ -89,7 +86,7 @@ fn Export.fold_by<S: Copy + Owned, R: Copy + Owned>(
   self,
   how: Cutting,
   initial: S,
-  f: concurrent fn(Piece) -> R,
+  f: concurrent fn(edit Piece) -> R,
   add: concurrent fn(edit S, take R, Int),
 ) -> Progress<S> {
   (progress, _) = cores.fold_stream(
@@ -104,7 +101,11 @@ fn Export.fold_by<S: Copy + Owned, R: Copy + Owned>(
     Progress { total: initial },
     (take cuts) => {
       var parts = List<Part<R>>()
-      @each_piece(cuts, piece => parts.push(Part { made: f(piece), rows: piece.grid.lines }))
+      @each_piece(cuts, (edit piece) => parts.push(Part {
+        made: f(edit piece),
+        rows: piece.grid.lines,
+      }))
+
       (cuts[0], parts)
     },
     (edit progress, take done) => {
@@ -124,14 +125,14 @@ fn Export.fold_by<S: Copy + Owned, R: Copy + Owned>(
 pub fn Export.read_again<R: Copy + Owned>(
   self,
   stretches: [Stretch],
-  f: concurrent fn(Piece, Int) -> R,
+  f: concurrent fn(edit Piece, Int) -> R,
 ) -> List<R> {
   @file.fail_if_changed(
     () => cores
       .map(stretches, stretch => {
         var made = List<R>(), first_row = stretch.first_row
-        @each_piece(@cuts(stretch.start, stretch.cutting), piece => {
-          made.push(f(piece, first_row))
+        @each_piece(@cuts(stretch.start, stretch.cutting), (edit piece) => {
+          made.push(f(edit piece, first_row))
           first_row += piece.grid.lines
         }) catch WrongGuess(_) {
           fail @file.error(:changed)
@@ -155,24 +156,12 @@ fn Export.cuts(self, start: Size, how: Cutting) -> List<Size> {
   cuts
 }
 
-fn Export.each_piece(self, cuts: [Size], f: fn(Piece)) {
+fn Export.each_piece(self, cuts: [Size], f: fn(edit Piece)) {
+  var piece = Piece.new(@names.size, room: min(@piece_bytes, @size))
   for at in 1..cuts.size {
-    var text = cutting.read(@file, cuts[at - 1], cuts[at])
-    if text.last() != '\n' { text.push('\n') }
-    cells = Grid.of(text, @names.size)
-    if cells.ends_in_quotes and cuts[at] < @size { fail WrongGuess {} }
-    f(Piece { text, grid: cells })
-  }
-}
-
-// Passes `f` the cells of each of these columns, which line up with `grid.rows`.
-pub fn Piece.each_column(self, from: Size, to: Size, f: fn([F64], [Span])) {
-  var spans = List.filled(@grid.rows.size, Span { start: 0, end: 0 })
-  var values = List.filled(spans.size, 0.0)
-  for column in from..to {
-    @grid.find_column(@text, column, edit spans)
-    numbers.read_cells(@text, spans, edit values)
-    f(values, spans)
+    piece.load(@file, cuts[at - 1], cuts[at])
+    if piece.grid.ends_in_quotes and cuts[at] < @size { fail WrongGuess {} }
+    f(edit piece)
   }
 }
 

@@ -1,21 +1,33 @@
 import csv
 import random
 
+fn grid_of(text: Str, columns: Size) -> Grid {
+  var grid = Grid.new(columns)
+  grid.scan("what an \"earlier\" text leaves,\nmustn't matter,,,,,,\n".repeat(9))
+  grid.scan(text)
+  grid
+}
+
 // The good rows' numbers and cells, as they're written.
 fn good_rows(text: Str, columns: Size) -> List<(Int, List<Text>)> {
-  grid = Grid.of(text, columns)
-  var rows = grid.rows.map(row => (row + 2, List<Text>()))
-  var spans = List.filled(rows.size, Span { start: 0, end: 0 })
-  for column in 0..columns {
-    grid.find_column(text, column, edit spans)
-    for at, span in spans { rows[at].1.push(span.within(text).utf8_lossy()) }
+  grid = grid_of(text, columns)
+  var rows = grid.rows.map(row => (row + 2, List<Text>())), walk = Walk.new()
+  for first in 0..rows.size by batch {
+    walk.start(grid, first)
+    for _ in 0..columns {
+      walk.step(grid, text)
+      for at in first..min(first + batch, rows.size) {
+        rows[at].1.push(walk.cells().span(at - first).within(text).utf8_lossy())
+      }
+    }
   }
 
   rows
 }
 
 fn bad_rows(text: Str, columns: Size) -> List<(Int, Text)> {
-  Grid.of(text, columns).bad_rows.map(bad => (bad.row + 2, bad.span.within(text).utf8_lossy()))
+  grid = grid_of(text, columns)
+  grid.bad_rows.map(row => (row + 2, grid.row_span(text, row).within(text).utf8_lossy()))
 }
 
 const samples: List<Text> = [
@@ -33,7 +45,7 @@ test "the cells that were written are found, wherever the blocks fall" (seed: u3
 
   expect good_rows(text, columns) == written
   expect bad_rows(text, columns) == []
-  expect Grid.of(text, columns).lines == written.size
+  expect grid_of(text, columns).lines == written.size
 
   var is_quoted = false
   expect last_row_end(text, edit is_quoted) == text.size and not is_quoted
@@ -62,4 +74,16 @@ test "with one column, a blank line is an empty cell" {
 test "stray quotes can't join rows unnoticed" {
   expect bad_rows("1,5\" pipe\n2,6\" pipe\n3,x\n", 2) == [(2, "1,5\" pipe\n2,6\" pipe")]
   expect bad_rows("1,x\n2,\"open\n3,y\n", 2) == [(3, "2,\"open\n3,y")]
+}
+
+test "cells of every size are found, wherever they start" {
+  for size in 0..200 {
+    cells: List<Text> = ["a".repeat(size % 9), "b".repeat(size), "c".repeat(199 - size)]
+    expect good_rows("{cells.join(",")}\r\n1,2,3\n", 3) == [(2, cells), (3, ["1", "2", "3"])]
+  }
+}
+
+test "more rows than the lists had room for" {
+  expect good_rows("\n".repeat(2000), 1).map(((row, _)) => row)
+    == List.filled_by(2000, at => at + 2)
 }

@@ -2,16 +2,13 @@
 //
 // Most cells of an export are decimals of at most eight bytes. Each of those fits in a 64-bit lane,
 // and a vector of them is converted at once. Any other cell goes to `read_cell`.
-import masks
 import ./cell
+import ./grid { Cells, batch }
 
-const batch = 64  // One bit of a mask for each cell.
+// A text needs this many bytes after its last cell, since cells are loaded as whole words.
+pub const padding = 8
+
 const missing_words: List<Text> = ["na", "n/a", "nan", "null", "none"]
-
-// Where a cell is in a piece of the file.
-pub data Span { start: Size, end: Size }
-
-pub fn Span.within(self, text: [u8]) -> [u8] { text[@start..@end] }
 
 // Says what any cell means. It's also the plain version that the vector code has to match.
 pub fn read_cell(written: [u8]) -> F64 {
@@ -28,33 +25,19 @@ fn unquoted(written: [u8]) -> [u8] {
   if written.size >= 2 and written[0] == '"' { written[1..written.size - 1] } else { written }
 }
 
-// Sets each of `values` to what `read_cell` gives for the span at the same position. The spans are
-// in order.
-pub simd fn read_cells(text: [u8], spans: [Span], edit values: [F64]) {
-  require values.size == spans.size
-  require spans.last() is not some(last) or last.end <= text.size
+// Sets each of `values` to what `read_cell` gives for the cell at the same position.
+pub simd fn read_cells(text: [u8], cells: Cells, edit values: [F64]) {
+  require values.size == cells.starts.size
 
-  var at: Size = 0, words = [u64(0); batch], sizes = [u64(0); batch]
-  while at + batch <= spans.size and spans[at + batch - 1].start + 8 <= text.size {
-    for k, span in spans[at..at + batch] {
-      words[k] = text.load_le64(span.start)
-      sizes[k] = u64.wrap(span.end - span.start)
-    }
-
-    edit read = values[at..at + batch]
-    for k in 0..batch { read[k] = short_decimal(words[k], sizes[k]) }
-
-    var unread = masks.bitmask_x64(k => cell.is_text(read[k]))
-    while unread != 0 {
-      k = masks.first_set_bit(unread)
-      read[k] = read_cell(spans[at + k].within(text))
-      unread = masks.clear_first_set_bit(unread)
-    }
-
-    at += batch
+  var words = [u64(0); batch]
+  for k in 0..cells.starts.size { words[k] = text.load_le64(cells.starts[k]) }
+  for k in 0..cells.starts.size {
+    values[k] = short_decimal(words[k], u64.wrap(cells.nexts[k] - cells.starts[k] - 1))
   }
 
-  for i in at..spans.size { values[i] = read_cell(spans[i].within(text)) }
+  for k, edit value in values {
+    if cell.is_text(value) { value = read_cell(cells.span(k).within(text)) }
+  }
 }
 
 const every_byte: u64 = 0x0101_0101_0101_0101

@@ -2,17 +2,20 @@ import random
 
 // Reads the cells as a column, and expects the very bits that `read_cell` gives.
 fn expect_plain_answers(cells: [List<u8>]) {
-  var text = List<u8>(), spans = List<Span>()
-  for written in cells {
-    spans.push(Span { start: text.size, end: text.size + written.size })
-    text.extend(written)
-    text.push(',')
-  }
+  for chunk in cells.chunks(batch) {
+    var text = List<u8>(), edges: List<grid.Offset> = [0]
+    for at in 0..chunk.size.round_up(grid.lanes) {
+      text.extend(chunk[at % chunk.size])
+      text.push(',')
+      edges.push(text.size)
+    }
 
-  var values = List.filled(cells.size, 0.0)
-  read_cells(text, spans, edit values)
-  for at, written in cells {
-    expect (written, values[at].bits()) == (written, read_cell(written).bits())
+    text.grow_by(padding, '7')
+    var values = List.filled(edges.size - 1, 0.0)
+    read_cells(text, Cells { starts: edges[..values.size], nexts: edges[1..] }, edit values)
+    for at, written in chunk {
+      expect (written, values[at].bits()) == (written, read_cell(written).bits())
+    }
   }
 }
 

@@ -1,5 +1,6 @@
 // All that one pass over an export finds out.
-import ./export { Export, Piece, Stretch }
+import ./export { Export, Stretch }
+import ./piece { Piece }
 import ./placeholders { Sighting }
 import ./runs { Runs }
 import ./summary { Summary }
@@ -24,20 +25,16 @@ pub data Profile {
 pub fn Profile.of(source: Export) -> Profile {
   (whole, stretches) = source.fold(
     Profile { columns: List.filled(source.names.size, Column {}) },
-    piece => of_piece(piece),
+    (edit piece) => of_piece(edit piece),
     (edit whole, take part, first_row) => whole.add(part, first_row),
   )
 
   Profile { ..whole, stretches }
 }
 
-fn of_piece(piece: Piece) -> Profile {
-  var columns = List<Column>()
-  piece.each_column(
-    0,
-    piece.grid.columns,
-    (values, _) => columns.push(Column.of(values, piece.grid.rows)),
-  )
+fn of_piece(edit piece: Piece) -> Profile {
+  piece.read_columns()
+  columns = List.filled_by(piece.grid.columns, at => Column.of(piece.column(at), piece.grid.rows))
   Profile { rows: piece.grid.rows.size, bad_rows: piece.grid.bad_rows.size, columns }
 }
 

@@ -1,0 +1,69 @@
+// Some whole rows of an export, and the numbers in them. A core loads one piece after another into
+// the same memory.
+import io
+import ./grid { Cells, Grid, Walk, batch, lanes }
+import ./numbers
+
+pub type Piece {
+  buffer: List<u8>,
+  size: Size = 0,
+  pub readonly grid: Grid,
+  values: List<F64> = [],  // A column after another.
+}
+
+// It has room for this many bytes, and grows if it needs more.
+pub fn Piece.new(columns: Size, room: Size) -> Piece {
+  Piece { buffer: List.filled(room + 1 + numbers.padding, 0), grid: Grid.new(columns) }
+}
+
+pub fn Piece.load(edit self, file: io.File, start: Size, end: Size) {
+  require start < end
+
+  @size = end - start
+  if @buffer.size < @size + 1 + numbers.padding {
+    @buffer = List.filled(@size + 1 + numbers.padding, 0)
+  }
+
+  if file.read_at(start, edit @buffer[..@size]) < @size { fail file.error(:changed) }
+  if @buffer[@size - 1] != '\n' {
+    @buffer[@size] = '\n'
+    @size += 1
+  }
+
+  @grid.scan(@buffer[..@size])
+}
+
+pub fn Piece.text(self) -> [u8] { @buffer[..@size] }
+
+// Reads every cell of the good rows, for `column` to return.
+pub fn Piece.read_columns(edit self) {
+  stride = @stride()
+  @values.grow_to(stride * @grid.columns, 0.0)
+  var walk = Walk.new()
+  for first in 0..@grid.rows.size by batch {
+    walk.start(@grid, first)
+    for column in 0..@grid.columns {
+      walk.step(@grid, @buffer)
+      at = column * stride + first
+      numbers.read_cells(@buffer, walk.cells(), edit @values[at..at + walk.cells().starts.size])
+    }
+  }
+}
+
+// The values line up with `grid.rows`.
+pub fn Piece.column(self, column: Size) -> [F64] {
+  @values[column * @stride()..][..@grid.rows.size]
+}
+
+fn Piece.stride(self) -> Size { @grid.rows.size.round_up(lanes) }
+
+// Reads just one column, and passes `f` each batch's row numbers, cells and values.
+pub fn Piece.each_batch(self, column: Size, f: fn([Int], Cells, [F64])) {
+  var walk = Walk.new(), values = [0.0; batch]
+  for first in 0..@grid.rows.size by batch {
+    walk.start(@grid, first)
+    for _ in 0..=column { walk.step(@grid, @buffer) }
+    numbers.read_cells(@buffer, walk.cells(), edit values[..walk.cells().starts.size])
+    f(@grid.rows[first..].first_items(batch), walk.cells(), values)
+  }
+}
