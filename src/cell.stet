@@ -5,6 +5,9 @@
 pub const missing = F64.nan()
 pub const text = F64.infinity()
 
+// What vector code gives for a cell that it leaves to the plain parser. No fold sees it.
+pub const unread = -F64.infinity()
+
 pub inline fn is_number(value: F64) -> Bool { value.abs() < F64.infinity() }
 pub inline fn is_missing(value: F64) -> Bool { value.is_nan() }
 pub inline fn is_text(value: F64) -> Bool { value.abs() == F64.infinity() }

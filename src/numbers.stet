@@ -1,12 +1,15 @@
 // Reads the cells of a column as numbers.
 //
-// Most cells of an export are decimals of at most eight bytes. Each of those fits in a 64-bit lane,
-// and a vector of them is converted at once. Any other cell goes to `read_cell`.
-import ./cell
-import ./grid { Cells, batch }
+// A column's cells are usually all written alike, so vector code for that form reads a batch of
+// them. Any cell that it can't be sure of goes to `read_cell`.
+import masks
+import ./cell { unread }
+import ./decimals
+import ./grid { Cells, lanes }
+import ./words
 
 // A text needs this many bytes after its last cell, since cells are loaded as whole words.
-pub const padding = 8
+pub const padding = 8 * words.most_words
 
 const missing_words: List<Text> = ["na", "n/a", "nan", "null", "none"]
 
@@ -25,61 +28,122 @@ fn unquoted(written: [u8]) -> [u8] {
   if written.size >= 2 and written[0] == '"' { written[1..written.size - 1] } else { written }
 }
 
+// The kinds of cell that there's vector code for. A cost is roughly the cycles for a batch.
+table Form | cost: Int {
+  short    | 300
+  medium   | 500
+  long     | 700
+}
+
+const cost_of_one_cell = 100
+
+// Reads one column, and learns how its cells are written.
+pub type Reader { form: Form = :short, missing: Spelling = Spelling.of("NA"), patience: Int = 0 }
+
+// A way to write a missing cell, in up to eight bytes. `mask` covers those.
+data Spelling { word: u64, mask: u64, size: Int }
+
+fn Spelling.of(written: [u8]) -> Spelling {
+  require written.size <= 8
+
+  Spelling {
+    word: written.load_le64_padded(),
+    mask: words.first_bytes(u64.max_value(), written.size),
+    size: written.size,
+  }
+}
+
+inline fn Spelling.matches(self, first_word: u64, size: Int) -> Bool {
+  (size == 0) | ((size == @size) & ((first_word & @mask) == @word))
+}
+
+pub fn Reader.new() -> Reader { Reader {} }
+
+// A column that no form suits shouldn't have them all tried on every batch.
+const batches_between_tries = 32
+
 // Sets each of `values` to what `read_cell` gives for the cell at the same position.
-pub simd fn read_cells(text: [u8], cells: Cells, edit values: [F64]) {
+pub fn Reader.read(edit self, text: [u8], cells: Cells, edit values: [F64]) {
   require values.size == cells.starts.size
 
-  var words = [u64(0); batch]
-  for k in 0..cells.starts.size { words[k] = text.load_le64(cells.starts[k]) }
-  for k in 0..cells.starts.size {
-    values[k] = short_decimal(words[k], u64.wrap(cells.nexts[k] - cells.starts[k] - 1))
+  if @patience > 0 { @patience -= 1 }
+  if @form.read(text, cells, @missing, edit values) { return }
+  if @patience == 0 and count_unread(values) > 1 {
+    @patience = batches_between_tries
+    @form = cheapest_form(text, cells, @missing, edit values)
   }
 
-  for k, edit value in values {
-    if cell.is_text(value) { value = read_cell(cells.span(k).within(text)) }
+  @read_rest(text, cells, edit values)
+}
+
+// Leaves `values` as that form reads them.
+fn cheapest_form(text: [u8], cells: Cells, missing: Spelling, edit values: [F64]) -> Form {
+  var best = Form.short, least = Int.max_value(), last = best
+  for form in Form.all {
+    if form.cost >= least { break }
+    _ = form.read(text, cells, missing, edit values)
+    cost = form.cost + cost_of_one_cell * count_unread(values)
+    if cost < least { (best, least) = (form, cost) }
+    last = form
+  }
+
+  if last != best { _ = best.read(text, cells, missing, edit values) }
+
+  best
+}
+
+simd fn count_unread(values: [F64]) -> Int {
+  var count = 0
+  for value in values { count += Int(value == unread) }
+  count
+}
+
+simd fn Reader.read_rest(edit self, text: [u8], cells: Cells, edit values: [F64]) {
+  var at = 0
+  while at + lanes <= values.size {
+    var left = masks.bitmask_x16(k => values[at + k % lanes] == unread) & 0xff
+    while left != 0 {
+      k = at + left.trailing_zeros()
+      written = cells.span(k).within(text)
+      values[k] = read_cell(written)
+      if cell.is_missing(values[k]) and 1 <= written.size <= 8 { @missing = Spelling.of(written) }
+      left &= left - 1
+    }
+
+    at += lanes
   }
 }
 
-const every_byte: u64 = 0x0101_0101_0101_0101
-const low_bits = every_byte * 0x7f
-const high_bits = every_byte * 0x80
-
-// Reads the first `size` bytes of `word`, without a branch. It knows an empty cell, and up to eight
-// bytes that are digits, apart from a leading minus and one point. All else comes out as text.
-inline fn short_decimal(word: u64, size: u64) -> F64 {
-  // Turn the digits into their values and the minus into a 0, and pad with leading 0s to 8 bytes.
-  is_negative = (word & 0xff) == '-'
-  unsigned = word ^ (every_byte * '0') ^ (if is_negative { u64('-' ^ '0') } else { 0 })
-  padded = unsigned <<% Int((0 -% (size <<% 3)) & 63)
-
-  // `point` has a 1 in each byte that's a point. Close the first one's gap from the left.
-  others = padded ^ (every_byte * ('.' ^ '0'))
-  point = (~(((others & low_bits) +% low_bits) | others) & high_bits) >> 7
-  has_point = point != 0
-  first = point & (0 -% point)
-  closed = ((padded & (first -% 1)) <<% 8) | (padded & (0 -% (first <<% 8)))
-  digits = if has_point { closed } else { padded }
-
-  // Each mask tests one bit of the number of places. Both sides of the division are exact, so it
-  // rounds just as a full parser does.
-  tens = if (first & 0x00ff_00ff_00ff_00ff) != 0 { 10.0 } else { 1.0 }
-  hundreds = if (first & 0x0000_ffff_0000_ffff) != 0 { tens * 100.0 } else { tens }
-  divisor = if (first & 0x0000_0000_ffff_ffff) != 0 { hundreds * 10_000.0 } else { hundreds }
-  magnitude = eight_digits(digits) / divisor
-  number = if is_negative { -magnitude } else { magnitude }
-
-  are_digits = (((digits +% (every_byte * 0x76)) | digits) & high_bits) == 0
-  has_digit = size > u64(is_negative) +% u64(has_point)
-  other = if size == 0 { cell.missing } else { cell.text }
-  if are_digits & has_digit & (size <= 8) { number } else { other }
+// Returns whether it read every cell. It leaves the others as `unread`.
+fn Form.read(self, text: [u8], cells: Cells, missing: Spelling, edit values: [F64]) -> Bool {
+  match self {
+    :short => read_decimals<0>(text, cells, missing, edit values)
+    :medium => read_decimals<1>(text, cells, missing, edit values)
+    :long => read_decimals<2>(text, cells, missing, edit values)
+  }
 }
 
-// The number whose decimal digits are the bytes of `digits`, from the lowest byte to the highest.
-inline fn eight_digits(digits: u64) -> F64 {
-  twos = (digits *% 10 +% (digits >> 8)) & 0x00ff_00ff_00ff_00ff
-  fours = (twos *% 100 +% (twos >> 16)) & 0x0000_ffff_0000_ffff
-  eight = (fours & 0xffff) *% 10_000 +% (fours >> 32)
+simd fn read_decimals<tails>(
+  text: [u8],
+  cells: Cells,
+  missing: Spelling,
+  edit values: [F64],
+) -> Bool {
+  require values.size == cells.starts.size
 
-  // AVX2 can't convert a 64-bit integer, so put it in the mantissa of 2^52.
-  F64.from_bits(eight | 0x4330_0000_0000_0000) - 4_503_599_627_370_496.0
+  var at = 0, least = [0.0; lanes]
+  while at + lanes <= values.size {
+    sizes = words.sizes_at(cells, at)
+    loaded = words.load<tails + 1>(text, cells, at)
+    var read = decimals.read<tails>(loaded, sizes)
+    for k in 0..lanes {
+      read[k] = if missing.matches(loaded[0][k], sizes[k]) { cell.missing } else { read[k] }
+      least[k] = if read[k] < least[k] { read[k] } else { least[k] }
+    }
+
+    for k in 0..lanes { values[at + k] = read[k] }
+    at += lanes
+  }
+
+  masks.bitmask_x16(k => least[k % lanes] == unread) == 0
 }

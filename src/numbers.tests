@@ -1,21 +1,50 @@
 import random
 
-// Reads the cells as a column, and expects the very bits that `read_cell` gives.
-fn expect_plain_answers(cells: [List<u8>]) {
-  for chunk in cells.chunks(batch) {
-    var text = List<u8>(), edges: List<grid.Offset> = [0]
-    for at in 0..chunk.size.round_up(grid.lanes) {
-      text.extend(chunk[at % chunk.size])
-      text.push(',')
-      edges.push(text.size)
-    }
+// Passes `f` the cells as a batch, repeating them to fill a whole vector.
+fn as_batch(chunk: [List<u8>], f: fn([u8], Cells, edit [F64])) -> List<F64> {
+  var text = List<u8>(), edges: List<grid.Offset> = [0]
+  for at in 0..chunk.size.round_up(lanes) {
+    text.extend(chunk[at % chunk.size])
+    text.push(',')
+    edges.push(text.size)
+  }
 
-    text.grow_by(padding, '7')
-    var values = List.filled(edges.size - 1, 0.0)
-    read_cells(text, Cells { starts: edges[..values.size], nexts: edges[1..] }, edit values)
-    for at, written in chunk {
-      expect (written, values[at].bits()) == (written, read_cell(written).bits())
+  text.grow_by(padding, '7')
+  var values = List.filled(edges.size - 1, 0.0)
+  f(text, Cells { starts: edges[..values.size], nexts: edges[1..] }, edit values)
+  values
+}
+
+fn read_as(form: Form, chunk: [List<u8>]) -> List<F64> {
+  as_batch(chunk, (text, cells, edit values) => {
+    is_whole = form.read(text, cells, Spelling.of("NA"), edit values)
+    expect is_whole == not values.has(unread)
+  })
+}
+
+// Expects the very bits that `read_cell` gives, from a column's reader and from each form.
+fn expect_plain_answers(all: [List<u8>]) {
+  var reader = Reader.new()
+  for chunk in all.chunks(grid.batch) {
+    wanted = chunk.map(written => read_cell(written).bits())
+    column =
+      as_batch(chunk, (text, cells, edit values) => { reader.read(text, cells, edit values) })
+
+    for at, written in chunk { expect (written, column[at].bits()) == (written, wanted[at]) }
+    for form in Form.all {
+      for at, value in read_as(form, chunk)[..chunk.size] {
+        if value != unread {
+          expect (form, chunk[at], value.bits()) == (form, chunk[at], wanted[at])
+        }
+      }
     }
+  }
+}
+
+fn expect_vector_code_reads(form: Form, all: [Text]) {
+  for written in all {
+    expect (written, read_as(form, [copy written.bytes])[0].bits())
+      == (written, read_cell(written).bits())
   }
 }
 
@@ -32,9 +61,44 @@ test "text isn't a number, and isn't missing" {
 }
 
 test "the vector code reads short decimals itself" {
-  for written in ["0", "-7", "12.5", "-.25", "3.", "99999999", "-1013.25"] {
-    expect short_decimal(written.bytes.load_le64_padded(), u64(written.size)) == written.to_float()
+  expect_vector_code_reads(each(Form.short, :medium, :long), [
+    "0", "-7", "12.5", "-.25", "-0", "-1013.25", "", "NA",
+  ])
+  expect_vector_code_reads(:short, ["99999999"])
+}
+
+test "and longer ones" {
+  expect_vector_code_reads(each(Form.medium, :long), [
+    "-122.419416", "1234567.5", "1800000000", "-0.1234567890123",
+  ])
+  expect_vector_code_reads(:long, [
+    "0.5833820394550312", "-1013.2500000000001", "0.00012345678901234567",
+  ])
+}
+
+test "a reader takes up its column's form, and its word for a missing cell" {
+  var reader = Reader.new()
+  chunk = List.filled_by(40, at => concat([if at == 5 { "null" } else { "-122.4194{at}" }]))
+  _ = as_batch(chunk, (text, cells, edit values) => {
+    reader.read(text, cells, edit values)
+    expect reader.form == :medium
+    expect reader.form.read(text, cells, reader.missing, edit values)
+  })
+}
+
+// A whole number that's halfway between two floats is hardest to round, with its neighbors.
+test "long decimals that are at or next to a tie" (seed: u32) {
+  var rng = random.new(seed), cells = List<List<u8>>()
+  for _ in 0..20 {
+    tie = ((1 << 53) + 2 * rng.below(1 << 52) + 1) << rng.below(9)
+    cells.push(concat(["{tie + rng.below(3) - 1}"]))
+
+    // The tie above a float from 1 to 2, cut to 21 places.
+    above_one = i128(2 * rng.below(1 << 52) + 1) * 476_837_158_203_125 / (1 << 32)
+    cells.push(concat(["1.{"{above_one + rng.below(2)}".pad_start(21, '0')}"]))
   }
+
+  expect_plain_answers(cells)
 }
 
 test "every short string of digits, signs, points and their neighbors" {
@@ -54,8 +118,9 @@ test "every short string of digits, signs, points and their neighbors" {
 
 test "decimals of every size, some with a damaged byte" (seed: u32, count: u8) {
   var rng = random.new(seed), cells = List<List<u8>>()
+  longest = each(11, 26)
   for _ in 0..count {
-    var written = List.filled_by(1 + rng.below(11), _ => '0' + u8(rng.below(10)))
+    var written = List.filled_by(1 + rng.below(longest), _ => '0' + u8(rng.below(10)))
     if rng.below(3) > 0 { written[rng.below(written.size)] = '.' }
     if rng.below(3) == 0 { written[0] = '-' }
     if rng.below(5) == 0 { written[rng.below(written.size)] = u8(rng.below(256)) }

@@ -2,18 +2,23 @@
 // the same memory.
 import io
 import ./grid { Cells, Grid, Walk, batch, lanes }
-import ./numbers
+import ./numbers { Reader }
 
 pub type Piece {
   buffer: List<u8>,
   size: Size = 0,
   pub readonly grid: Grid,
+  readers: List<Reader>,   // One for each column.
   values: List<F64> = [],  // A column after another.
 }
 
 // It has room for this many bytes, and grows if it needs more.
 pub fn Piece.new(columns: Size, room: Size) -> Piece {
-  Piece { buffer: List.filled(room + 1 + numbers.padding, 0), grid: Grid.new(columns) }
+  Piece {
+    buffer: List.filled(room + 1 + numbers.padding, 0),
+    grid: Grid.new(columns),
+    readers: List.filled(columns, Reader.new()),
+  }
 }
 
 pub fn Piece.load(edit self, file: io.File, start: Size, end: Size) {
@@ -45,7 +50,8 @@ pub fn Piece.read_columns(edit self) {
     for column in 0..@grid.columns {
       walk.step(@grid, @buffer)
       at = column * stride + first
-      numbers.read_cells(@buffer, walk.cells(), edit @values[at..at + walk.cells().starts.size])
+      cells = walk.cells()
+      @readers[column].read(@buffer, cells, edit @values[at..at + cells.starts.size])
     }
   }
 }
@@ -59,11 +65,12 @@ fn Piece.stride(self) -> Size { @grid.rows.size.round_up(lanes) }
 
 // Reads just one column, and passes `f` each batch's row numbers, cells and values.
 pub fn Piece.each_batch(self, column: Size, f: fn([Int], Cells, [F64])) {
-  var walk = Walk.new(), values = [0.0; batch]
+  var walk = Walk.new(), reader = Reader.new(), values = [0.0; batch]
   for first in 0..@grid.rows.size by batch {
     walk.start(@grid, first)
     for _ in 0..=column { walk.step(@grid, @buffer) }
-    numbers.read_cells(@buffer, walk.cells(), edit values[..walk.cells().starts.size])
-    f(@grid.rows[first..].first_items(batch), walk.cells(), values)
+    cells = walk.cells()
+    reader.read(@buffer, cells, edit values[..cells.starts.size])
+    f(@grid.rows[first..].first_items(batch), cells, values)
   }
 }

@@ -1,0 +1,157 @@
+// Converts a vector of decimals at once, without a branch, to just what a full parser gives.
+//
+// A cell's first word is its *head*, which may have a minus and a point. Up to two more words are
+// its *tails*, which have only digits, and are padded with zeros. Any other cell is left unread.
+import ./cell
+import ./grid { lanes }
+import ./words { Floats, Ints, Words, every_byte, first_bytes, map_bytes, shift_down }
+
+const zeros = every_byte * '0'
+const point: u8 = '.' ^ '0'
+
+// Larger powers of ten aren't exact as floats.
+const largest_power = 22
+const small_powers: [F64; 8] = [1e0, 1e1, 1e2, 1e3, 1e4, 1e5, 1e6, 1e7]
+const large_powers: [F64; 8] = [1e0, 1e8, 1e16, 0.0, 0.0, 0.0, 0.0, 0.0]
+
+pub inline fn read<tails>(loaded: [Words; tails + 1], sizes: Ints) -> Floats {
+  head = read_head<tails>(loaded[0], sizes)
+  var flaws = copy head.flaws, digits = copy head.digits, last_digits = [0.0; lanes]
+  for tail in 1..=tails {
+    var word = [u64(0); lanes]
+    for k in 0..lanes {
+      word[k] = first_bytes(loaded[tail][k] ^ zeros, max(sizes[k] - 8 * tail, 0))
+    }
+
+    excess = map_bytes(word, byte => byte.saturating_sub(9))
+    for k in 0..lanes { flaws[k] |= excess[k] }
+    last_digits = eight_digits_forward(word)
+    if tail == 1 {
+      for k in 0..lanes { digits[k] = digits[k].mul_add(1e8, last_digits[k]) }
+    }
+  }
+
+  var places = copy head.places
+  if tails > 0 {
+    for k in 0..lanes {
+      places[k] = 8 * tails + if head.has_point[k] { places[k] } else { 8 - max(sizes[k], 8) }
+    }
+  }
+
+  divisors = if tails == 0 { look_up(small_powers, places) } else { powers_of_ten(places) }
+  var numbers = [0.0; lanes]
+  for k in 0..lanes {
+    // Both sides of the division are exact, so it rounds just as a full parser does.
+    var is_read = (flaws[k] == 0) & head.has_digit[k], magnitude = digits[k] / divisors[k]
+    if tails > 0 {
+      is_read = is_read & (sizes[k] <= 8 * tails + 8) & (digits[k] < 9e15)
+    }
+
+    if tails > 1 {
+      (low, high) = quotient_bounds(digits[k], last_digits[k], divisors[k])
+      magnitude = low
+      is_read = is_read & (low == high) & (places[k] <= largest_power)
+    }
+
+    number = if head.is_negative[k] { -magnitude } else { magnitude }
+    numbers[k] = if is_read { number } else { cell.unread }
+  }
+
+  numbers
+}
+
+inline fn powers_of_ten(exponents: Ints) -> Floats {
+  var eights = [0; lanes], powers = look_up(small_powers, exponents)
+  for k in 0..lanes { eights[k] = exponents[k] >> 3 }
+  large = look_up(large_powers, eights)
+  for k in 0..lanes { powers[k] *= large[k] }
+  powers
+}
+
+// Goes by the lowest three bits of each index.
+inline fn look_up(table: [F64; 8], indexes: Ints) -> Floats {
+  var found = [0.0; lanes]
+  for k in 0..lanes { found[k] = table[indexes[k] & 7] }
+  found
+}
+
+// `digits` is the number without its point, and `places` is how many of them followed it, or 8 if
+// there was none. A lane of `flaws` is 0 if its head is well formed.
+data Head {
+  digits: Floats,
+  places: Ints,
+  flaws: Words,
+  is_negative: [Bool; lanes],
+  has_point: [Bool; lanes],
+  has_digit: [Bool; lanes],
+}
+
+inline fn read_head<tails>(written: Words, sizes: Ints) -> Head {
+  // Turn the digits into their values and the minus into a 0, and put the last of them lowest.
+  var is_negative = [false; lanes], has_digit = [false; lanes], backward = [u64(0); lanes]
+  for k in 0..lanes {
+    is_negative[k] = (written[k] & 0xff) == '-'
+    values = written[k] ^ if is_negative[k] { zeros ^ u64('-' ^ '0') } else { zeros }
+    unused = 64 - 8 * if tails == 0 { sizes[k] } else { min(sizes[k], 8) }
+    backward[k] = shift_down(values.swap_bytes(), unused)
+    has_digit[k] = u64.wrap(unused) < if is_negative[k] { 56 } else { 64 }
+  }
+
+  // Close the gap of the last point. Any other is left, and is a flaw.
+  points = map_bytes(backward, byte => u8(byte == point))
+  var digits = [u64(0); lanes], places = [0; lanes], has_point = [false; lanes]
+  for k in 0..lanes {
+    after_point = points[k] -% 1
+    digits[k] = (backward[k] & after_point) | ((backward[k] >> 8) & ~after_point)
+    places[k] = after_point.count_ones() >> 3
+    has_point[k] = points[k] != 0
+  }
+
+  // So is a point at the cell's end, since it may have no digit before it.
+  var flaws = map_bytes(digits, byte => byte.saturating_sub(9))
+  for k in 0..lanes { flaws[k] |= points[k] & u64((tails == 0) | (sizes[k] <= 8)) }
+  Head { digits: eight_digits_backward(digits), places, flaws, is_negative, has_point, has_digit }
+}
+
+inline fn eight_digits_forward(digits: Words) -> Floats { eight_digits(digits, is_forward: true) }
+inline fn eight_digits_backward(digits: Words) -> Floats { eight_digits(digits, is_forward: false) }
+
+// The numbers whose decimal digits are the words' bytes. Each step is one multiply-and-add.
+inline fn eight_digits(digits: Words, is_forward: Bool) -> Floats {
+  bytes = words.bytes_of(digits)
+  var weights = [i8(0); 64], twos = [i16(0); 32], fours = [i32(0); 16], numbers = [0.0; lanes]
+  for k in 0..64 {
+    weights[k] = if (k % 2 == 0) == is_forward { 10 } else { 1 }
+  }
+
+  for k in 0..32 {
+    sum = i32(bytes[2 * k]) * i32(weights[2 * k]) + i32(bytes[2 * k + 1]) * i32(weights[2 * k + 1])
+    twos[k] = i16(sum.clamp(-32_768, 32_767))  // It's never so large, but the instruction clamps.
+  }
+
+  (first, second): (i32, i32) = if is_forward { (100, 1) } else { (1, 100) }
+  for k in 0..16 {
+    fours[k] = i32(twos[2 * k]) * first + i32(twos[2 * k + 1]) * second
+  }
+
+  var packed = [u8(0); 64]
+  for k in 0..16 { packed.store_le32(4 * k, u32.wrap(fours[k])) }
+  for k in 0..lanes {
+    pair = packed.load_le64(8 * k)
+    (low, high) = (pair & 0xffff_ffff, pair >> 32)
+    numbers[k] = F64(Int(if is_forward { low * 10_000 + high } else { high * 10_000 + low }))
+  }
+
+  numbers
+}
+
+// Two roundings of `(upper * 1e8 + lower) / divisor`, whose top is too long for a float. All three
+// are exact whole numbers. The true rounding is between the two, which hardly ever differ.
+inline fn quotient_bounds(upper: F64, lower: F64, divisor: F64) -> (F64, F64) {
+  rounded = upper.mul_add(1e8, lower)
+  lost = upper.mul_add(1e8, -rounded) + lower
+  inverse = 1.0 / divisor
+  estimate = rounded * inverse
+  correction = ((-estimate).mul_add(divisor, rounded) + lost) * inverse
+  (correction.mul_add(1.0 - 1e-9, estimate), correction.mul_add(1.0 + 1e-9, estimate))
+}
