@@ -7,6 +7,7 @@ import ./grid { lanes }
 import ./words { Floats, Ints, Words, every_byte, first_bytes, map_bytes, shift_down }
 
 const zeros = every_byte * '0'
+const exponent_zero: u64 = 0x3030_2b65  // e+00
 const point: u8 = '.' ^ '0'
 
 // Larger powers of ten aren't exact as floats.
@@ -15,8 +16,90 @@ const small_powers: [F64; 8] = [1e0, 1e1, 1e2, 1e3, 1e4, 1e5, 1e6, 1e7]
 const large_powers: [F64; 8] = [1e0, 1e8, 1e16, 0.0, 0.0, 0.0, 0.0, 0.0]
 
 pub inline fn read<tails>(loaded: [Words; tails + 1], sizes: Ints) -> Floats {
+  parts = take_apart<tails>(loaded, sizes)
+  divisors = if tails == 0 {
+    look_up(small_powers, parts.places)
+  } else {
+    powers_of_ten(parts.places)
+  }
+
+  var numbers = [0.0; lanes]
+  for k in 0..lanes {
+    // Both sides of the division are exact, so it rounds just as a full parser does.
+    var is_read = parts.is_sound[k], magnitude = parts.digits[k] / divisors[k]
+    if tails > 1 {
+      (low, high) = quotient_bounds(parts.digits[k], parts.last_digits[k], divisors[k])
+      magnitude = low
+      is_read = is_read & (low == high) & (parts.places[k] <= largest_power)
+    }
+
+    number = if parts.is_negative[k] { -magnitude } else { magnitude }
+    numbers[k] = if is_read { number } else { cell.unread }
+  }
+
+  numbers
+}
+
+// Reads cells that may also end in an exponent as C writes it, such as e-06. `endings` has each
+// one's last four bytes.
+pub inline fn read_scientific<tails>(
+  loaded: [Words; tails + 1],
+  endings: Words,
+  sizes: Ints,
+) -> Floats {
+  require tails <= 1
+
+  // This makes the e a 0, the sign 0 for plus and 6 for minus, and the digits their values.
+  var values = [u64(0); lanes], exponents = [0; lanes], mantissa_sizes = [0; lanes]
+  for k in 0..lanes { values[k] = (endings[k] | 0x20) ^ exponent_zero }
+  excess = map_bytes(values, byte => byte.saturating_sub(9))
+  for k in 0..lanes {
+    is_negative = (values[k] & 0xffff) == 0x0600
+    has_exponent = (is_negative | ((values[k] & 0xffff) == 0)) & (excess[k] == 0) & (sizes[k] > 4)
+    size = Int(((values[k] >> 16) & 0xff) * 10 + ((values[k] >> 24) & 0xff))
+    exponents[k] = if not has_exponent { 0 } else if is_negative { -size } else { size }
+    mantissa_sizes[k] = if has_exponent { sizes[k] - 4 } else { sizes[k] }
+  }
+
+  parts = take_apart<tails>(loaded, mantissa_sizes)
+  var shifts = [0; lanes], distances = [0; lanes], numbers = [0.0; lanes]
+  for k in 0..lanes {
+    shifts[k] = exponents[k] - parts.places[k]
+    distances[k] = shifts[k].abs()
+  }
+
+  powers = powers_of_ten(distances)
+  for k in 0..lanes {
+    magnitude = if shifts[k] > 0 {
+      parts.digits[k] * powers[k]
+    } else {
+      parts.digits[k] / powers[k]
+    }
+
+    number = if parts.is_negative[k] { -magnitude } else { magnitude }
+    numbers[k] = if parts.is_sound[k] & (distances[k] <= largest_power) {
+      number
+    } else {
+      cell.unread
+    }
+  }
+
+  numbers
+}
+
+// `digits` is a decimal's head and first tail as a whole number, and `last_digits` its second tail.
+// `places` is how many digits of all those come after the point.
+data Parts {
+  digits: Floats,
+  last_digits: Floats,
+  places: Ints,
+  is_negative: [Bool; lanes],
+  is_sound: [Bool; lanes],
+}
+
+inline fn take_apart<tails>(loaded: [Words; tails + 1], sizes: Ints) -> Parts {
   head = read_head<tails>(loaded[0], sizes)
-  var flaws = copy head.flaws, digits = copy head.digits, last_digits = [0.0; lanes]
+  var flaws = copy head.flaws, digits = head.digits, last_digits = [0.0; lanes]
   for tail in 1..=tails {
     var word = [u64(0); lanes]
     for k in 0..lanes {
@@ -31,33 +114,16 @@ pub inline fn read<tails>(loaded: [Words; tails + 1], sizes: Ints) -> Floats {
     }
   }
 
-  var places = copy head.places
-  if tails > 0 {
-    for k in 0..lanes {
-      places[k] = 8 * tails + if head.has_point[k] { places[k] } else { 8 - max(sizes[k], 8) }
-    }
-  }
-
-  divisors = if tails == 0 { look_up(small_powers, places) } else { powers_of_ten(places) }
-  var numbers = [0.0; lanes]
+  var places = head.places, is_sound = [false; lanes]
   for k in 0..lanes {
-    // Both sides of the division are exact, so it rounds just as a full parser does.
-    var is_read = (flaws[k] == 0) & head.has_digit[k], magnitude = digits[k] / divisors[k]
+    is_sound[k] = (flaws[k] == 0) & head.has_digit[k]
     if tails > 0 {
-      is_read = is_read & (sizes[k] <= 8 * tails + 8) & (digits[k] < 9e15)
+      places[k] = 8 * tails + if head.has_point[k] { places[k] } else { 8 - max(sizes[k], 8) }
+      is_sound[k] = is_sound[k] & (sizes[k] <= 8 * tails + 8) & (digits[k] < 9e15)
     }
-
-    if tails > 1 {
-      (low, high) = quotient_bounds(digits[k], last_digits[k], divisors[k])
-      magnitude = low
-      is_read = is_read & (low == high) & (places[k] <= largest_power)
-    }
-
-    number = if head.is_negative[k] { -magnitude } else { magnitude }
-    numbers[k] = if is_read { number } else { cell.unread }
   }
 
-  numbers
+  Parts { digits, last_digits, places, is_negative: head.is_negative, is_sound }
 }
 
 inline fn powers_of_ten(exponents: Ints) -> Floats {
@@ -75,8 +141,8 @@ inline fn look_up(table: [F64; 8], indexes: Ints) -> Floats {
   found
 }
 
-// `digits` is the number without its point, and `places` is how many of them followed it, or 8 if
-// there was none. A lane of `flaws` is 0 if its head is well formed.
+// `digits` is the number without its point, and `places` is how many of them followed it. A lane
+// of `flaws` is 0 if its head is well formed.
 data Head {
   digits: Floats,
   places: Ints,
@@ -103,7 +169,7 @@ inline fn read_head<tails>(written: Words, sizes: Ints) -> Head {
   for k in 0..lanes {
     after_point = points[k] -% 1
     digits[k] = (backward[k] & after_point) | ((backward[k] >> 8) & ~after_point)
-    places[k] = after_point.count_ones() >> 3
+    places[k] = (after_point.count_ones() >> 3) & 7
     has_point[k] = points[k] != 0
   }
 

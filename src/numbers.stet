@@ -6,7 +6,7 @@ import masks
 import ./cell { unread }
 import ./decimals
 import ./grid { Cells, lanes }
-import ./words
+import ./words { Floats, Ints, Words }
 
 // A text needs this many bytes after its last cell, since cells are loaded as whole words.
 pub const padding = 8 * words.most_words
@@ -29,10 +29,12 @@ fn unquoted(written: [u8]) -> [u8] {
 }
 
 // The kinds of cell that there's vector code for. A cost is roughly the cycles for a batch.
-table Form | cost: Int {
-  short    | 300
-  medium   | 500
-  long     | 700
+table Form          | cost: Int {
+  short             | 300
+  medium            | 500
+  short_scientific  | 600
+  long              | 700
+  medium_scientific | 800
 }
 
 const cost_of_one_cell = 100
@@ -120,6 +122,8 @@ fn Form.read(self, text: [u8], cells: Cells, missing: Spelling, edit values: [F6
     :short => read_decimals<0>(text, cells, missing, edit values)
     :medium => read_decimals<1>(text, cells, missing, edit values)
     :long => read_decimals<2>(text, cells, missing, edit values)
+    :short_scientific => read_scientific<0>(text, cells, missing, edit values)
+    :medium_scientific => read_scientific<1>(text, cells, missing, edit values)
   }
 }
 
@@ -129,19 +133,47 @@ simd fn read_decimals<tails>(
   missing: Spelling,
   edit values: [F64],
 ) -> Bool {
+  read_vectors<tails + 1>(
+    text,
+    cells,
+    missing,
+    edit values,
+    (_, loaded, sizes) => decimals.read<tails>(loaded, sizes),
+  )
+}
+
+simd fn read_scientific<tails>(
+  text: [u8],
+  cells: Cells,
+  missing: Spelling,
+  edit values: [F64],
+) -> Bool {
+  read_vectors<tails + 1>(text, cells, missing, edit values, (at, loaded, sizes) => {
+    decimals.read_scientific<tails>(loaded, words.load_endings(text, cells, at), sizes)
+  })
+}
+
+// Passes `read` each vector's place in the batch, and its cells' first `n` words and sizes.
+inline fn read_vectors<n>(
+  text: [u8],
+  cells: Cells,
+  missing: Spelling,
+  edit values: [F64],
+  read: fn(Int, [Words; n], Ints) -> Floats,
+) -> Bool {
   require values.size == cells.starts.size
 
   var at = 0, least = [0.0; lanes]
   while at + lanes <= values.size {
     sizes = words.sizes_at(cells, at)
-    loaded = words.load<tails + 1>(text, cells, at)
-    var read = decimals.read<tails>(loaded, sizes)
+    loaded = words.load<n>(text, cells, at)
+    var found = read(at, loaded, sizes)
     for k in 0..lanes {
-      read[k] = if missing.matches(loaded[0][k], sizes[k]) { cell.missing } else { read[k] }
-      least[k] = if read[k] < least[k] { read[k] } else { least[k] }
+      found[k] = if missing.matches(loaded[0][k], sizes[k]) { cell.missing } else { found[k] }
+      least[k] = if found[k] < least[k] { found[k] } else { least[k] }
     }
 
-    for k in 0..lanes { values[at + k] = read[k] }
+    for k in 0..lanes { values[at + k] = found[k] }
     at += lanes
   }
 

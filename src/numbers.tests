@@ -76,6 +76,31 @@ test "and longer ones" {
   ])
 }
 
+test "and those with an exponent" {
+  expect_vector_code_reads(each(Form.short_scientific, :medium_scientific), [
+    "6.507e-06", "-1E+20", "0.000186", "12",
+  ])
+  expect_vector_code_reads(:medium_scientific, ["-6.507123e-06", "0.0001864"])
+}
+
+test "exponents of every size, some with a damaged byte" (seed: u32, count: u8) {
+  var rng = random.new(seed), cells = List<List<u8>>()
+  for _ in 0..count {
+    var written = List.filled_by(rng.below(18), _ => '0' + u8(rng.below(10)))
+    if written.size > 0 and rng.chance(0.8) { written[rng.below(min(written.size, 3))] = '.' }
+    if rng.chance(0.3) { written.insert(0, '-') }
+    written.extend(["e-", "e+", "E-", "E+", "e"][rng.below(5)])
+    written.extend(rng.below(40).zero_pad(2))
+    if rng.chance(0.3) {
+      written[written.size - 1 - rng.below(3)] = u8(rng.below(256))
+    }
+
+    cells.push(written)
+  }
+
+  expect_plain_answers(cells)
+}
+
 test "a reader takes up its column's form, and its word for a missing cell" {
   var reader = Reader.new()
   chunk = List.filled_by(40, at => concat([if at == 5 { "null" } else { "-122.4194{at}" }]))

@@ -24,6 +24,14 @@ pub inline fn load<n>(text: [u8], cells: Cells, at: Int) -> [Words; n] {
   loaded
 }
 
+// Loads the last four bytes of each cell that has so many.
+pub inline fn load_endings(text: [u8], cells: Cells, at: Int) -> Words {
+  var loaded = [u64(0); lanes]
+  for k in 0..lanes { loaded[k] = text.load_le64(max(cells.nexts[at + k] - 5, 0)) }
+  for k in 0..lanes { loaded[k] &= 0xffff_ffff }
+  loaded
+}
+
 pub inline fn sizes_at(cells: Cells, at: Int) -> Ints {
   var sizes = [0; lanes]
   for k in 0..lanes { sizes[k] = cells.nexts[at + k] - cells.starts[at + k] - 1 }
