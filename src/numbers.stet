@@ -6,6 +6,7 @@ import masks
 import ./cell { unread }
 import ./decimals
 import ./grid { Cells, lanes }
+import ./labels
 import ./words { Floats, Ints, Words }
 
 // A text needs this many bytes after its last cell, since cells are loaded as whole words.
@@ -31,6 +32,7 @@ fn unquoted(written: [u8]) -> [u8] {
 // The kinds of cell that there's vector code for. A cost is roughly the cycles for a batch.
 table Form          | cost: Int {
   short             | 300
+  label             | 350
   medium            | 500
   short_scientific  | 600
   long              | 700
@@ -120,6 +122,7 @@ simd fn Reader.read_rest(edit self, text: [u8], cells: Cells, edit values: [F64]
 fn Form.read(self, text: [u8], cells: Cells, missing: Spelling, edit values: [F64]) -> Bool {
   match self {
     :short => read_decimals<0>(text, cells, missing, edit values)
+    :label => read_labels(text, cells, missing, edit values)
     :medium => read_decimals<1>(text, cells, missing, edit values)
     :long => read_decimals<2>(text, cells, missing, edit values)
     :short_scientific => read_scientific<0>(text, cells, missing, edit values)
@@ -151,6 +154,16 @@ simd fn read_scientific<tails>(
   read_vectors<tails + 1>(text, cells, missing, edit values, (at, loaded, sizes) => {
     decimals.read_scientific<tails>(loaded, words.load_endings(text, cells, at), sizes)
   })
+}
+
+simd fn read_labels(text: [u8], cells: Cells, missing: Spelling, edit values: [F64]) -> Bool {
+  read_vectors<1>(
+    text,
+    cells,
+    missing,
+    edit values,
+    (_, loaded, sizes) => labels.read(loaded[0], sizes),
+  )
 }
 
 // Passes `read` each vector's place in the batch, and its cells' first `n` words and sizes.

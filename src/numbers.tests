@@ -101,6 +101,42 @@ test "exponents of every size, some with a damaged byte" (seed: u32, count: u8) 
   expect_plain_answers(cells)
 }
 
+test "the vector code knows names, dates and times for text" {
+  expect_vector_code_reads(:label, [
+    "Oslo", "Nairobi", "S1", "\"Hill, north\"", "é", "2027-01-06T07:00", "\"6/1/2027\"", "07:00",
+    "NA",
+  ])
+}
+
+test "words and numbers amid spaces and quotes, some with a damaged byte" (seed: u32, count: u8) {
+  var rng = random.new(seed), cells = List<List<u8>>()
+  parts = [
+    "NA", "n/a", "NaN", "null", "None", "inf", "1", "1e-5", "+", "-", "x", "", " ", "\t", "  ",
+  ]
+  for _ in 0..count {
+    content = List.filled_by(rng.below(5), _ => parts[rng.below(parts.size)]).join("")
+    var written = concat([if rng.chance(0.3) { "\"{content}\"" } else { content }])
+    if rng.chance(0.3) {
+      written.insert(rng.below(written.size + 1), u8(rng.below(256)))
+    }
+
+    cells.push(written)
+  }
+
+  expect_plain_answers(cells)
+}
+
+test "any byte before, in or after a number or a missing word" {
+  written = each("12", "1e5", "null", "\"na\"").bytes
+  for at in 0..=written.size {
+    expect_plain_answers(List.filled_by(256, byte => concat([
+      written[..at],
+      [u8(byte)],
+      written[at..],
+    ])))
+  }
+}
+
 test "a reader takes up its column's form, and its word for a missing cell" {
   var reader = Reader.new()
   chunk = List.filled_by(40, at => concat([if at == 5 { "null" } else { "-122.4194{at}" }]))
