@@ -59,7 +59,8 @@ pub fn Column.of(values: [F64], rows: [Int]) -> Column {
     Summary.of(placeholders.without(values, sightings), rows)
   }
 
-  Column { summary, runs: Runs.of(values, rows), sightings, ordinary }
+  found = Runs.of(values, rows, may_have_text: summary.tally.text > 0)
+  Column { summary, runs: found, sightings, ordinary }
 }
 
 fn Column.move_down(edit self, rows: Int) {

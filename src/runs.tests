@@ -1,3 +1,4 @@
+import random
 import ./columns { awkward_column, rows_for }
 
 fn plain_runs(values: [F64], rows: [Int]) -> Runs? {
@@ -39,4 +40,32 @@ test "the runs match a plain list of them, however the column is cut" (
 test "a run goes on across missing cells" {
   values = [1.0, 4.0, cell.missing, 4.0, 4.0, 2.0]
   expect Runs.of(values, [2, 3, 4, 5, 6, 7])?.longest == Run { value: 4.0, length: 3, row: 3 }
+}
+
+test "a few runs and gaps among many different numbers" (seed: u32, size: u8) {
+  var rng = random.new(seed), values = List.filled_by(3 * Int(size), at => F64(at))
+  for at in 1..values.size {
+    if rng.chance(0.02) { values[at] = values[max(at - 1 - rng.below(3), 0)] }
+    if rng.chance(0.03) {
+      values[at] = if rng.chance(0.9) { cell.missing } else { cell.text }
+    }
+
+    if at > 1 and values[at - 1] == values[at - 2] and rng.chance(0.5) {
+      values[at] = values[at - 1]
+    }
+  }
+
+  rows = rows_for(values)
+  expect Runs.of(values, rows) == plain_runs(values, rows)
+}
+
+test "the vector search finds a run anywhere by itself, across up to three gaps" {
+  (length, gaps) = (each(2, 3), each(0..4))
+  for start in 4..80 - length - gaps {
+    var values = List.filled_by(80, at => F64(at))
+    if length == 3 { values[1] = 0.0 }
+    values[start..start + length + gaps].fill(0.5)
+    values[start + 1..start + 1 + gaps].fill(cell.missing)
+    expect longest_if_repeats_are_rare(values, 0) == (length, start + length + gaps)
+  }
 }
