@@ -13,10 +13,14 @@ pub inline fn is_number(value: F64) -> Bool { value.abs() < F64.infinity() }
 pub inline fn is_missing(value: F64) -> Bool { value.is_nan() }
 pub inline fn is_text(value: F64) -> Bool { value.abs() == F64.infinity() }
 
+// The column, with its text made missing.
+pub simd fn without_text(values: [F64]) -> List<F64> {
+  values.map(value => if is_number(value) { value } else { missing })
+}
+
 pub const lanes = 8
 
-// Passes the cells to `f` a vector at a time. The last vector is filled out with text, which isn't
-// a number and isn't missing, so no fold counts it.
+// Passes the cells to `f` a vector at a time. The last vector is filled out with missing cells.
 pub inline fn each_vector(values: [F64], f: fn([F64; lanes])) {
   var at: Size = 0
   while at + lanes <= values.size {
@@ -26,7 +30,7 @@ pub inline fn each_vector(values: [F64], f: fn([F64; lanes])) {
     at += lanes
   }
 
-  var last = [text; lanes]
+  var last = [missing; lanes]
   for k, value in values[at..] { last[k] = value }
   f(last)
 }

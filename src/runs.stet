@@ -13,7 +13,7 @@ pub fn Runs.of(values: [F64], rows: [Int], may_have_text: Bool = true) -> Runs? 
   require rows.size == values.size
 
   if may_have_text {
-    return Runs.of(without_text(values), rows, may_have_text: false)
+    return Runs.of(cell.without_text(values), rows, may_have_text: false)
   }
 
   start = try values.find_where(value => cell.is_number(value))
@@ -31,10 +31,6 @@ pub fn Runs.of(values: [F64], rows: [Int], may_have_text: Bool = true) -> Runs? 
     last: final_run(values, rows, last_length),
     longest: final_run(values[..longest_end], rows, longest),
   }
-}
-
-simd fn without_text(values: [F64]) -> List<F64> {
-  values.map(value => if cell.is_number(value) { value } else { cell.missing })
 }
 
 // How many times the number at `start` comes running from there, and where the next other one is.

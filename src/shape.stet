@@ -7,14 +7,18 @@ import ./cell { lanes }
 // The spread is the population's standard deviation, and the skew its third standardized moment.
 pub data Shape { mean: F64, spread: F64, skew: F64 }
 
-// Folds the numbers in a column. There are `count` of them, from `low` to `high`.
-pub fn Shape.of(values: [F64], count: Int, low: F64, high: F64) -> Shape {
+// Folds the numbers in a column. There are `count` of them, from `low` to `high`, which add up to
+// `sum` unless that has overflowed.
+pub fn Shape.of(values: [F64], count: Int, sum: F64, low: F64, high: F64) -> Shape {
   require count > 0
 
   if low == high { return Shape { mean: low, spread: 0.0, skew: 0.0 } }
   scale = scale_for(low, high)
   n = F64(count)
-  center = scaled_sum(values, scale) / n
+
+  // Scaling the sum rounds just as scaling each number does, away from the ends of a float's range.
+  is_in_range = sum.is_finite() and (sum * scale).abs() > 1e-100
+  center = (if is_in_range { sum * scale } else { scaled_sum(values, scale) }) / n
 
   // `center` is off by the sum's rounding, which the first powers measure.
   (firsts, squares, cubes) = centered_sums(values, scale, center)

@@ -7,10 +7,13 @@ pub data Summary { tally: Tally = Tally {}, shape: Shape? = none }
 
 // Folds a column of cells, where `rows` has each cell's row number.
 pub fn Summary.of(values: [F64], rows: [Int]) -> Summary {
-  counted = Tally.of(values, rows)
+  (counted, sum) = Tally.of(values, rows)
   (some(lowest), some(highest)) = (counted.lowest, counted.highest)
     else return Summary { tally: counted }
-  Summary { tally: counted, shape: Shape.of(values, counted.numbers, lowest.value, highest.value) }
+  Summary {
+    tally: counted,
+    shape: Shape.of(values, counted.numbers, sum, lowest.value, highest.value),
+  }
 }
 
 // Adds the summary of rows that come after this one's.

@@ -77,3 +77,15 @@ test "any cells have a finite shape, with the mean between the extremes" (
     expect found.tally.highest is some(highest) and mean <= highest.value
   }
 }
+
+test "the tally's sum gives the very shape that a sum of scaled numbers does" (
+  seed: u32,
+  size: u8,
+) {
+  var rng = random.new(seed)
+  units = List.filled_by(2, _ => [1.0, 1e-3, 1e307, 1e-300, 1e-320][rng.below(5)])
+  values = List.filled_by(Int(size) + 1, _ => (rng.float() * 9.0 - 4.0) * units[rng.below(2)])
+  Summary { tally, shape } = Summary.of(values, rows_for(values))
+  (some(low), some(high)) = (tally.lowest, tally.highest) else panic("there are numbers")
+  expect shape == Shape.of(values, tally.numbers, F64.infinity(), low.value, high.value)
+}

@@ -1,6 +1,5 @@
 // The exact part of a field's summary: its counts, and its extremes with their rows.
-import masks
-import ./cell { lanes }
+import ./cell { block, lanes }
 
 pub data Extreme { value: F64, row: Int }
 
@@ -13,31 +12,28 @@ pub data Tally {
   highest: Extreme? = none,
 }
 
-// Tallies a column of cells, where `rows` has each cell's row number.
-pub fn Tally.of(values: [F64], rows: [Int]) -> Tally {
+// Tallies a column of cells, where `rows` has each cell's row number. It also returns the numbers'
+// sum, which costs little in the same pass, and may have overflowed.
+pub fn Tally.of(values: [F64], rows: [Int]) -> (Tally, F64) {
   require rows.size == values.size
   tested claim same as plain_tally
 
-  (numbers, missing, low, high) = count_and_bound(values)
+  Sweep { numbers, missing, low, high, sum } = sweep(values)
   text = values.size - numbers - missing
-  if numbers == 0 { return Tally { missing, text } }
+  if numbers == 0 { return (Tally { missing, text }, sum) }
 
   // Searching for the extremes afterward keeps row numbers out of the lanes, and settles ties.
   (low_at, high_at) = (first_place(values, low), first_place(values, high))
-  Tally {
-    numbers,
-    missing,
-    text,
-    lowest: Extreme { value: values[low_at], row: rows[low_at] },
-    highest: Extreme { value: values[high_at], row: rows[high_at] },
-  }
+  lowest = Extreme { value: values[low_at], row: rows[low_at] }
+  highest = Extreme { value: values[high_at], row: rows[high_at] }
+  (Tally { numbers, missing, text, lowest, highest }, sum)
 }
 
 // The plain loop that `Tally.of` has to match.
-fn plain_tally(values: [F64], rows: [Int]) -> Tally {
+fn plain_tally(values: [F64], rows: [Int]) -> (Tally, F64) {
   require rows.size == values.size
 
-  var tally = Tally {}
+  var tally = Tally {}, sums = [0.0; lanes]
   for at, value in values {
     if value.is_nan() {
       tally.missing += 1
@@ -45,27 +41,53 @@ fn plain_tally(values: [F64], rows: [Int]) -> Tally {
       tally.text += 1
     } else {
       tally.numbers += 1
+      sums[at % lanes] += value
       here = Extreme { value, row: rows[at] }
       if tally.lowest is not some(lowest) or value < lowest.value { tally.lowest = here }
       if tally.highest is not some(highest) or value > highest.value { tally.highest = here }
     }
   }
 
-  tally
+  (tally, sums.sum())
 }
 
-// Returns how many cells are numbers and how many are missing, and the least and greatest number.
-simd fn count_and_bound(values: [F64]) -> (Int, Int, F64, F64) {
-  var numbers = [0; lanes], missing = [0; lanes]
+// How many cells are numbers and how many are missing, and the numbers' extremes and sum.
+data Sweep { numbers: Int, missing: Int, low: F64, high: F64, sum: F64 }
+
+fn sweep(values: [F64]) -> Sweep {
+  // A column that doesn't start with text usually has none.
+  if values.first() is some(first) and not cell.is_text(first) {
+    found = sweep_without_text(values)
+    if found.low > -F64.infinity() and found.high < F64.infinity() { return found }
+  }
+
+  (text, missing) = count_text_and_missing(values)
+  has_numbers = text + missing < values.size
+  Sweep { ..sweep_without_text(if has_numbers { cell.without_text(values) } else { [] }), missing }
+}
+
+simd fn count_text_and_missing(values: [F64]) -> (Int, Int) {
+  var text = 0, missing = 0
+  for value in values {
+    text += Int(cell.is_text(value))
+    missing += Int(cell.is_missing(value))
+  }
+
+  (text, missing)
+}
+
+// If there's text after all, one of the extremes is infinite.
+simd fn sweep_without_text(values: [F64]) -> Sweep {
+  var numbers = [0; lanes], sums = [0.0; lanes]
   var low = [F64.infinity(); lanes], high = [-F64.infinity(); lanes]
   cell.each_vector(values, vector => {
     for k in 0..lanes {
       value = vector[k]
-      is_number = cell.is_number(value)
+      is_number = not cell.is_missing(value)
       numbers[k] = numbers[k] +% Int(is_number)
-      missing[k] = missing[k] +% Int(cell.is_missing(value))
-      low[k] = if is_number & (value < low[k]) { value } else { low[k] }
-      high[k] = if is_number & (value > high[k]) { value } else { high[k] }
+      sums[k] = if is_number { sums[k] + value } else { sums[k] }
+      low[k] = if value < low[k] { value } else { low[k] }
+      high[k] = if value > high[k] { value } else { high[k] }
     }
   })
 
@@ -75,15 +97,23 @@ simd fn count_and_bound(values: [F64]) -> (Int, Int, F64, F64) {
     if high[k] > greatest { greatest = high[k] }
   }
 
-  (numbers.sum(), missing.sum(), least, greatest)
+  count = numbers.sum()
+  Sweep {
+    numbers: count,
+    missing: values.size - count,
+    low: least,
+    high: greatest,
+    sum: sums.sum(),
+  }
 }
 
 simd fn first_place(values: [F64], wanted: F64) -> Int {
   var at: Size = 0
-  while at + 16 <= values.size {
-    found = masks.bitmask_x16(k => values[at + k] == wanted)
+  while at + block <= values.size {
+    near = values[at..at + block]
+    found = cell.bitmask(k => near[k] == wanted)
     if found != 0 { return at + found.trailing_zeros() }
-    at += 16
+    at += block
   }
 
   at + (values[at..].find(wanted) else panic("an extreme is one of the values"))

@@ -1,5 +1,7 @@
 import ./columns { awkward_column, rows_for }
 
+fn tally_of(values: [F64], rows: [Int]) -> Tally { Tally.of(values, rows).0 }
+
 // Unlike `==`, this tells 0 from -0.
 fn is_same(a: Tally, b: Tally) -> Bool {
   a == b
@@ -14,12 +16,12 @@ test "the vector tally matches the plain loop, however the column is cut" (
 ) {
   values = awkward_column(seed, size)
   rows = rows_for(values)
-  expect is_same(Tally.of(values, rows), plain_tally(values, rows))
+  expect is_same(tally_of(values, rows), plain_tally(values, rows).0)
 
   at = Int(cut) % (values.size + 1)
-  var joined = Tally.of(values[..at], rows[..at])
-  joined.add(Tally.of(values[at..], rows[at..]))
-  expect is_same(joined, plain_tally(values, rows))
+  var joined = tally_of(values[..at], rows[..at])
+  joined.add(tally_of(values[at..], rows[at..]))
+  expect is_same(joined, plain_tally(values, rows).0)
 }
 
 test "the earliest row wins a tie, whichever lanes the two are in" {
@@ -28,16 +30,16 @@ test "the earliest row wins a tie, whichever lanes the two are in" {
       var values = List.filled(20, 5.0)
       (values[first], values[second]) = (1.0, 1.0)
       rows = rows_for(values)
-      expect Tally.of(values, rows).lowest == Extreme { value: 1.0, row: rows[first] }
+      expect tally_of(values, rows).lowest == Extreme { value: 1.0, row: rows[first] }
 
       (values[first], values[second]) = (9.0, 9.0)
-      expect Tally.of(values, rows).highest == Extreme { value: 9.0, row: rows[first] }
+      expect tally_of(values, rows).highest == Extreme { value: 9.0, row: rows[first] }
     }
   }
 }
 
 test "a column with no numbers has no extremes" {
-  expect Tally.of([], []) == Tally {}
-  expect Tally.of([cell.missing, cell.text, cell.missing], [2, 3, 4])
+  expect tally_of([], []) == Tally {}
+  expect tally_of([cell.missing, cell.text, cell.missing], [2, 3, 4])
     == Tally { missing: 2, text: 1 }
 }
