@@ -2,7 +2,7 @@
 //
 // A piece has the whole rows that fit in its window of the file. If none does, the window doubles.
 import io
-import ./grid
+import ./marks
 
 // A newline ends a row unless it's in quotes, which takes reading all the bytes before it to know.
 // Few exports have such a newline, so it's quicker to guess that a window's last one ends a row,
@@ -45,7 +45,7 @@ fn last_row_end(file: io.File, from: Size, to: Size, edit is_quoted: Bool) -> Si
   var found: Size? = none
   for start in from..to by largest_look_bytes {
     text = read(file, start, min(start + largest_look_bytes, to))
-    if grid.last_row_end(text, edit is_quoted) is some(end) { found = start + end }
+    if marks.last_row_end(text, edit is_quoted) is some(end) { found = start + end }
   }
 
   found

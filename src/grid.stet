@@ -1,9 +1,9 @@
 // Finds the rows and cells of CSV text.
 //
-// A comma or a newline separates cells if an even number of quotes come before it. One pass marks
-// those with a bit each, 64 bytes at a time, and lists the rows. The cells are never listed: a
-// `Walk` follows the bits along a batch of rows side by side, and so gives a column at a time.
+// One pass marks the separators and lists the rows. The cells are never listed: a `Walk` follows
+// the marks along a batch of rows side by side, and so gives a column at a time.
 import masks
+import ./marks { Chunk, Offset, chunk_bytes }
 
 // A batch's text and lists should fit in a core's first cache.
 pub const batch = 128
@@ -33,21 +33,23 @@ pub fn Grid.new(columns: Size) -> Grid { Grid { columns } }
 pub fn Grid.scan(edit self, text: [u8]) {
   require text.last() == '\n'
 
-  @separators.grow_to(text.size / 8 + 16, 0)
-  var place = Place {}, stray_quotes = List<Size>(), last = [u8(0); 64]
-  whole = text.size.round_down(64)
-  last[..text.size - whole].copy_from(text[whole..])
-  while place.at < text.size {
-    @line_starts.grow_to(place.lines + 512, 0)
-    @cells_before.grow_to(@line_starts.size, 0)
-    mark(text, last, edit place, edit @separators, edit @line_starts, edit @cells_before)
-    each_bit(place.suspects, k => {
-      at = place.at - 64 + k
-      if is_stray(text, at, is_opening: ((place.inside >> k) & 1) != 0) { stray_quotes.push(at) }
-    })
+  @separators.grow_to(text.size.round_up(chunk_bytes) / 8 + 8, 0)
+  var chunk = Chunk.new(), stray_quotes = List<Size>()
+  @lines = 0
+  for start in 0..text.size by chunk_bytes {
+    chunk.mark(text, start, edit stray_quotes)
+    room = @lines + 1 + chunk.row_count() + lanes
+    @line_starts.grow_to(room, 0)
+    @cells_before.grow_to(room, 0)
+    chunk.save(edit @separators[start / 8..][..chunk_bytes / 8])
+    @lines += chunk.list_rows(
+      start,
+      edit @line_starts[@lines + 1..room],
+      edit @cells_before[@lines + 1..room],
+    )
   }
 
-  (@lines, @ends_in_quotes) = (place.lines, place.inside >> 63 != 0)
+  @ends_in_quotes = chunk.is_quoted
   @sort_rows(text, stray_quotes)
 }
 
@@ -99,125 +101,6 @@ pub fn Grid.row_span(self, text: [u8], row: Int) -> Span {
     end: if next - start >= 2 and text[next - 2] == '\r' { next - 2 } else { next - 1 },
   }
 }
-
-// How far `mark` has got. `inside` and `suspects` have a bit for each byte of its last block.
-data Place { at: Size = 0, lines: Size = 0, cells: Size = 0, inside: u64 = 0, suspects: u64 = 0 }
-
-// Marks the separators and lists the rows, until the text ends, the lists are nearly full, or a
-// block has a quote that may be stray. `last` is the text's last, partial block, padded.
-simd fn mark(
-  text: [u8],
-  last: [u8; 64],
-  edit place: Place,
-  edit separators: [u8],
-  edit line_starts: [Offset],
-  edit cells_before: [Offset],
-) {
-  require cells_before.size == line_starts.size
-
-  var here = place
-  here.suspects = 0
-  while here.at + 64 <= text.size and here.lines + 65 < line_starts.size and here.suspects == 0 {
-    mark_block(
-      text[here.at..here.at + 64],
-      edit here,
-      edit separators,
-      edit line_starts,
-      edit cells_before,
-    )
-  }
-
-  if here.at < text.size and here.lines + 65 < line_starts.size and here.suspects == 0 {
-    mark_block(last, edit here, edit separators, edit line_starts, edit cells_before)
-  }
-
-  place = here
-}
-
-inline fn mark_block(
-  text: [u8],
-  edit place: Place,
-  edit separators: [u8],
-  edit line_starts: [Offset],
-  edit cells_before: [Offset],
-) {
-  require text.size == 64
-
-  var bytes = [u8(0); 64]
-  for k in 0..64 { bytes[k] = text[k] }
-  quotes = masks.bitmask_x64(k => bytes[k] == '"')
-  var newlines = masks.bitmask_x64(k => bytes[k] == '\n')
-  var both = masks.bitmask_x64(k => bytes[k] == ',') | newlines
-  if (quotes | place.inside) != 0 {
-    inside = quoted_bytes(quotes, place.inside >> 63 != 0)
-    neighbors = both | quotes
-    place.suspects = quotes & ~((inside & (neighbors <<% 1)) | (~inside & (neighbors >> 1)))
-    place.inside = inside
-    newlines &= ~inside
-    both &= ~inside
-  }
-
-  separators.store_le64(place.at >> 3, both)
-
-  // Whether a block has a newline is hard to predict, so the first is stored even if there's none.
-  loop {
-    line_starts[place.lines + 1] = place.at + newlines.trailing_zeros() + 1
-    cells_before[place.lines + 1] = place.cells + (both & (newlines ^ (newlines -% 1))).count_ones()
-    place.lines += Int(newlines != 0)
-    newlines = masks.clear_first_set_bit(newlines)
-    if newlines == 0 { break }
-  }
-
-  place.cells += both.count_ones()
-  place.at += 64
-}
-
-// Has a bit for each byte that comes after an odd number of quotes, counting itself.
-inline fn quoted_bytes(quotes: u64, starts_quoted: Bool) -> u64 {
-  var inside = quotes
-  for step in 0..6 { inside ^= inside <<% (1 << step) }
-  if starts_quoted { ~inside } else { inside }
-}
-
-// A doubled quote inside a cell counts as one that closes and one that opens.
-fn is_stray(text: [u8], at: Size, is_opening: Bool) -> Bool {
-  if is_opening {
-    at > 0 and text[at - 1] is not ',' | '\n' | '"'
-  } else {
-    text[at + 1..] is not [',' | '\n' | '"', ..] | ['\r', '\n', ..]
-  }
-}
-
-// Where the last whole row ends. `is_quoted` says whether the text starts in quotes, and then
-// whether it ends in them.
-pub simd fn last_row_end(text: [u8], edit is_quoted: Bool) -> Size? {
-  var end: Size = 0, at: Size = 0
-  while at + 64 <= text.size {
-    inside = quoted_bytes(masks.bitmask_x64(k => text[at + k] == '"'), is_quoted)
-    newlines = masks.bitmask_x64(k => text[at + k] == '\n') & ~inside
-    end = if newlines != 0 { at + newlines.bit_width() } else { end }
-    is_quoted = inside >> 63 != 0
-    at += 64
-  }
-
-  for i in at..text.size {
-    if text[i] == '"' { is_quoted = not is_quoted }
-    if text[i] == '\n' and not is_quoted { end = i + 1 }
-  }
-
-  if end == 0 { none } else { end }
-}
-
-inline fn each_bit(mask: u64, f: fn(masks.Lane64)) {
-  var left = mask
-  while left != 0 {
-    f(left.trailing_zeros())
-    left = masks.clear_first_set_bit(left)
-  }
-}
-
-// A place in a text, or a little past it.
-pub type Offset = Int where 0 <= it < 1 << 57
 
 // One column's cells in a batch of rows. Each ends one byte before its `next`. The last row is
 // repeated to fill a whole vector.

@@ -1,5 +1,6 @@
 import csv
 import random
+import ./plain
 
 fn grid_of(text: Str, columns: Size) -> Grid {
   var grid = Grid.new(columns)
@@ -48,8 +49,8 @@ test "the cells that were written are found, wherever the blocks fall" (seed: u3
   expect grid_of(text, columns).lines == written.size
 
   var is_quoted = false
-  expect last_row_end(text, edit is_quoted) == text.size and not is_quoted
-  expect last_row_end(text + "1,\"half\nof a row", edit is_quoted) == text.size and is_quoted
+  expect marks.last_row_end(text, edit is_quoted) == text.size and not is_quoted
+  expect marks.last_row_end(text + "1,\"half\nof a row", edit is_quoted) == text.size and is_quoted
 }
 
 test "a text has bad rows just when the csv library refuses it" (seed: u32) {
@@ -86,4 +87,27 @@ test "cells of every size are found, wherever they start" {
 test "more rows than the lists had room for" {
   expect good_rows("\n".repeat(2000), 1).map(((row, _)) => row)
     == List.filled_by(2000, at => at + 2)
+}
+
+test "long and short rows over several chunks are those of the plain reader" (seed: u32) {
+  var rng = random.new(seed), text = ""
+  columns = 1 + rng.below(12)
+  padding = "x".repeat(rng.below(3) * 40)
+  while text.size < 9000 {
+    text.add(plain.any_rows(edit rng, columns, 20).replace("\n", "\n{padding}"))
+    if rng.chance(0.1) { text.add("\"{",\n".repeat(rng.below(2500))}\"") }
+  }
+
+  text.add("\n")
+  var good = List<(Int, List<Text>)>(), bad = List<(Int, Text)>()
+  for at, line in plain.lines(text) {
+    if line.is_good(columns) {
+      good.push((at + 2, line.cells.map(cell => cell.utf8_lossy())))
+    }
+
+    if line.is_bad(columns) { bad.push((at + 2, line.text.utf8_lossy())) }
+  }
+
+  expect good_rows(text, columns) == good
+  expect bad_rows(text, columns) == bad
 }

@@ -1,8 +1,9 @@
 import random
+import ./marks { Offset }
 
 // Passes `f` the cells as a batch, repeating them to fill a whole vector.
 fn as_batch(chunk: [List<u8>], f: fn([u8], Cells, edit [F64])) -> List<F64> {
-  var text = List<u8>(), edges: List<grid.Offset> = [0]
+  var text = List<u8>(), edges: List<Offset> = [0]
   for at in 0..chunk.size.round_up(lanes) {
     text.extend(chunk[at % chunk.size])
     text.push(',')

@@ -1,0 +1,236 @@
+// Marks the separators in CSV text with a bit each, and lists where its rows end.
+//
+// A comma or a newline separates cells if an even number of quotes come before it. A *block* is the
+// 64 bytes that a word of bits covers, and the work goes in stages over a *chunk* of 64 blocks.
+import masks
+import ./cell
+
+const lanes = 8
+const blocks = 64
+pub const chunk_bytes = 64 * blocks
+
+// A place in a text, or a little past it.
+pub type Offset = Int where 0 <= it < 1 << 57
+
+type Bits = [u64; blocks]
+
+// It's moved along a text, from the start.
+pub type Chunk {
+  commas: Bits = [0; blocks],
+  newlines: Bits = [0; blocks],
+  quotes: Bits = [0; blocks],
+  pub readonly is_quoted: Bool = false,  // At its end.
+  cells_before: Size = 0,
+}
+
+pub fn Chunk.new() -> Chunk { Chunk {} }
+
+// Marks the chunk that begins at `start`, and adds where it has quotes that CSV doesn't allow.
+pub inline fn Chunk.mark(edit self, text: [u8], start: Size, edit stray_quotes: List<Size>) {
+  with_quotes = if start + chunk_bytes <= text.size {
+    @classify(text[start..start + chunk_bytes])
+  } else {
+    @classify_last(text[start..])
+  }
+
+  if @is_quoted or with_quotes != 0 { @drop_quoted(with_quotes, text, start, edit stray_quotes) }
+}
+
+// Returns a bit for each block that has quotes.
+simd fn Chunk.classify(edit self, text: [u8]) -> u64 {
+  require text.size == chunk_bytes
+
+  for group in 0..blocks by lanes {
+    for step in 0..lanes {
+      block = group + step
+      var bytes = [u8(0); 64]
+      for k in 0..64 { bytes[k] = text[64 * block + k] }
+      @commas[block] = masks.bitmask_x64(k => bytes[k] == ',')
+      @newlines[block] = masks.bitmask_x64(k => bytes[k] == '\n')
+      @quotes[block] = masks.bitmask_x64(k => bytes[k] == '"')
+    }
+  }
+
+  cell.bitmask(block => @quotes[block] != 0)
+}
+
+fn Chunk.classify_last(edit self, text: [u8]) -> u64 {
+  var padded = [u8(0); chunk_bytes]
+  padded[..text.size].copy_from(text)
+  @classify(padded)
+}
+
+simd fn Chunk.drop_quoted(
+  edit self,
+  with_quotes: u64,
+  text: [u8],
+  start: Size,
+  edit stray_quotes: List<Size>,
+) {
+  var block = if @is_quoted { 0 } else { with_quotes.trailing_zeros() }
+  while block < blocks {
+    quotes = @quotes[block]
+    inside = quoted_bytes(quotes, @is_quoted)
+
+    // A quote that opens just after one of these, or closes just before one, needs no closer look.
+    edges = @commas[block] | @newlines[block] | quotes
+    var suspects = quotes & ~((inside & (edges <<% 1)) | (~inside & (edges >> 1)))
+    while suspects != 0 {
+      k = suspects.trailing_zeros()
+      at = start + 64 * block + k
+      if is_stray(text, at, is_opening: ((inside >> k) & 1) != 0) { stray_quotes.push(at) }
+      suspects = masks.clear_first_set_bit(suspects)
+    }
+
+    @commas[block] &= ~inside
+    @newlines[block] &= ~inside
+    @is_quoted = (inside >> 63) != 0
+    block += 1 + if @is_quoted { 0 } else { ((with_quotes >> block) >> 1).trailing_zeros() }
+  }
+}
+
+pub simd fn Chunk.row_count(self) -> Int {
+  var counts = [0; lanes]
+  for group in 0..blocks by lanes {
+    for k in 0..lanes { counts[k] += @newlines[group + k].count_ones() }
+  }
+
+  counts.sum()
+}
+
+pub simd fn Chunk.save(self, edit separators: [u8]) {
+  require separators.size == chunk_bytes / 8
+
+  for group in 0..blocks by lanes {
+    var bits = [u64(0); lanes]
+    for k in 0..lanes { bits[k] = @commas[group + k] | @newlines[group + k] }
+    for k in 0..lanes { separators.store_le64(8 * (group + k), bits[k]) }
+  }
+}
+
+// For each set of lanes, a byte with the place of each one in it.
+const packings: List<u64> = List.filled_by(256, set => {
+  var places: u64 = 0
+  for k in reverse 0..lanes {
+    if ((set >> k) & 1) != 0 { places = (places << 8) | u64(k) }
+  }
+
+  places
+})
+
+// Lists where each row's next starts, and how many cells come before that, and returns how many
+// rows there are. The lists need room for a vector more.
+pub simd fn Chunk.list_rows(
+  edit self,
+  start: Size,
+  edit nexts: [Offset],
+  edit cells_before: [Offset],
+) -> Size {
+  require cells_before.size == nexts.size
+
+  var count: Size = 0, cells = @cells_before
+  if cell.bitmask(block => (@newlines[block] & (@newlines[block] -% 1)) != 0) != 0 {
+    for block in 0..blocks {
+      var newlines = @newlines[block]
+      both = newlines | @commas[block]
+      while newlines != 0 {
+        passed = newlines ^ (newlines -% 1)
+        nexts[count] = start + 64 * block + passed.count_ones()
+        cells_before[count] = cells + (both & passed).count_ones()
+        count += 1
+        newlines = masks.clear_first_set_bit(newlines)
+      }
+
+      cells += both.count_ones()
+    }
+  } else {
+    // No block ends two rows, so each has a lane, and those that end one are packed together.
+    with_row = cell.bitmask(block => @newlines[block] != 0)
+    for group in 0..blocks by lanes {
+      var ends: [Offset; lanes] = [0; lanes], before: [Offset; lanes] = [0; lanes]
+      var in_block = [0; lanes], in_row = [0; lanes]
+      for k in 0..lanes {
+        newline = @newlines[group + k]
+        both = newline | @commas[group + k]
+        passed = newline ^ (newline -% 1)
+        ends[k] = start + 64 * (group + k) + passed.count_ones()
+        (in_block[k], in_row[k]) = (both.count_ones(), (both & passed).count_ones())
+      }
+
+      earlier = totals_before(in_block)
+      for k in 0..lanes { before[k] = cells + earlier[k] + in_row[k] }
+      for k in 0..lanes { in_block[k] += earlier[k] }
+      cells += in_block[lanes - 1]
+      set = Int((with_row >> group) & 0xff)
+      packing = packings[set]
+      var places = [0; lanes]
+      for k in 0..lanes { places[k] = Int((packing >> (8 * k)) & 7) }
+      edit some_nexts = nexts[count..count + lanes]
+      for k in 0..lanes { some_nexts[k] = ends[places[k]] }
+      edit some_before = cells_before[count..count + lanes]
+      for k in 0..lanes { some_before[k] = before[places[k]] }
+      count += set.count_ones()
+    }
+  }
+
+  @cells_before = cells
+  count
+}
+
+// For each lane, the sum of those before it.
+inline fn totals_before(counts: [Int; lanes]) -> [Int; lanes] {
+  var ones = [0; lanes], twos = [0; lanes], fours = [0; lanes], all = [0; lanes]
+  for k in 0..lanes {
+    ones[k] = if k >= 1 { counts[k - 1] } else { 0 }
+  }
+
+  for k in 0..lanes {
+    twos[k] = ones[k] + if k >= 1 { ones[k - 1] } else { 0 }
+  }
+
+  for k in 0..lanes {
+    fours[k] = twos[k] + if k >= 2 { twos[k - 2] } else { 0 }
+  }
+
+  for k in 0..lanes {
+    all[k] = fours[k] + if k >= 4 { fours[k - 4] } else { 0 }
+  }
+
+  all
+}
+
+// Has a bit for each byte that comes after an odd number of quotes, counting itself.
+inline fn quoted_bytes(quotes: u64, starts_quoted: Bool) -> u64 {
+  var inside = quotes
+  for step in 0..6 { inside ^= inside <<% (1 << step) }
+  if starts_quoted { ~inside } else { inside }
+}
+
+// A doubled quote inside a cell counts as one that closes and one that opens.
+fn is_stray(text: [u8], at: Size, is_opening: Bool) -> Bool {
+  if is_opening {
+    at > 0 and text[at - 1] is not ',' | '\n' | '"'
+  } else {
+    text[at + 1..] is not [',' | '\n' | '"', ..] | ['\r', '\n', ..]
+  }
+}
+
+// Where the last whole row ends. `is_quoted` says whether the text starts in quotes, and then
+// whether it ends in them.
+pub simd fn last_row_end(text: [u8], edit is_quoted: Bool) -> Size? {
+  var end: Size = 0, at: Size = 0
+  while at + 64 <= text.size {
+    inside = quoted_bytes(masks.bitmask_x64(k => text[at + k] == '"'), is_quoted)
+    newlines = masks.bitmask_x64(k => text[at + k] == '\n') & ~inside
+    end = if newlines != 0 { at + newlines.bit_width() } else { end }
+    is_quoted = inside >> 63 != 0
+    at += 64
+  }
+
+  for i in at..text.size {
+    if text[i] == '"' { is_quoted = not is_quoted }
+    if text[i] == '\n' and not is_quoted { end = i + 1 }
+  }
+
+  if end == 0 { none } else { end }
+}
