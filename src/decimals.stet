@@ -185,23 +185,26 @@ inline fn eight_digits_backward(digits: Words) -> Floats { eight_digits(digits, 
 // The numbers whose decimal digits are the words' bytes. Each step is one multiply-and-add.
 inline fn eight_digits(digits: Words, is_forward: Bool) -> Floats {
   bytes = words.bytes_of(digits)
-  var weights = [i8(0); 64], twos = [i16(0); 32], fours = [i32(0); 16], numbers = [0.0; lanes]
-  for k in 0..64 {
+  var weights = [i8(0); 8 * lanes]
+  var twos = [i16(0); 4 * lanes]
+  var fours = [i32(0); 2 * lanes]
+  var numbers = [0.0; lanes]
+  for k in 0..8 * lanes {
     weights[k] = if (k % 2 == 0) == is_forward { 10 } else { 1 }
   }
 
-  for k in 0..32 {
+  for k in 0..4 * lanes {
     sum = i32(bytes[2 * k]) * i32(weights[2 * k]) + i32(bytes[2 * k + 1]) * i32(weights[2 * k + 1])
     twos[k] = i16(sum.clamp(-32_768, 32_767))  // It's never so large, but the instruction clamps.
   }
 
   (first, second): (i32, i32) = if is_forward { (100, 1) } else { (1, 100) }
-  for k in 0..16 {
+  for k in 0..2 * lanes {
     fours[k] = i32(twos[2 * k]) * first + i32(twos[2 * k + 1]) * second
   }
 
-  var packed = [u8(0); 64]
-  for k in 0..16 { packed.store_le32(4 * k, u32.wrap(fours[k])) }
+  var packed = [u8(0); 8 * lanes]
+  for k in 0..2 * lanes { packed.store_le32(4 * k, u32.wrap(fours[k])) }
   for k in 0..lanes {
     pair = packed.load_le64(8 * k)
     (low, high) = (pair & 0xffff_ffff, pair >> 32)

@@ -7,7 +7,7 @@ import ./marks { Chunk, Offset, chunk_bytes }
 
 // A batch's text and lists should fit in a core's first cache.
 pub const batch = 128
-pub const lanes = 8
+pub const lanes = 16
 
 // Where a cell or a row is in a piece of the file.
 pub data Span { start: Size, end: Size }
@@ -38,7 +38,7 @@ pub fn Grid.scan(edit self, text: [u8]) {
   @lines = 0
   for start in 0..text.size by chunk_bytes {
     chunk.mark(text, start, edit stray_quotes)
-    room = @lines + 1 + chunk.row_count() + lanes
+    room = @lines + 1 + chunk.row_count() + marks.lanes
     @line_starts.grow_to(room, 0)
     @cells_before.grow_to(room, 0)
     chunk.save(edit @separators[start / 8..][..chunk_bytes / 8])
@@ -110,6 +110,14 @@ pub fn Cells.span(self, at: Int) -> Span { Span { start: @starts[at], end: @next
 
 // A batch of good rows, which is crossed a column at a time.
 pub type Walk {
+  // The heap keeps these aligned for vectors, and the stack may not.
+  rows: Box<Rows> = Box.of(Rows {}),
+  has_run_out: Bool = true,
+  count: Int where 0 <= it <= batch = 0,
+  column: Size = 0,
+}
+
+data Rows {
   // Where the cells start in the even columns, and in the odd ones.
   edges: [[Offset; batch]; 2] = [[0; batch]; 2],
 
@@ -117,9 +125,6 @@ pub type Walk {
   // passed, and are all fetched again when any row's have run out.
   bases: [Size; batch] = [0; batch],
   ahead: [u64; batch] = [u64(0); batch],
-  has_run_out: Bool = true,
-  count: Int where 0 <= it <= batch = 0,
-  column: Size = 0,
 }
 
 pub fn Walk.new() -> Walk { Walk {} }
@@ -130,7 +135,7 @@ pub fn Walk.start(edit self, grid: Grid, first: Size) {
 
   rows = grid.rows[first..].first_items(batch)
   (@count, @column, @has_run_out) = (rows.size.round_up(lanes), 0, true)
-  edit starts = @edges[0]
+  edit starts = @rows.edges[0]
   if rows[rows.size - 1] - rows[0] == rows.size - 1 {
     starts[..rows.size].copy_from(grid.line_starts[rows[0]..rows[0] + rows.size])
   } else {
@@ -142,16 +147,49 @@ pub fn Walk.start(edit self, grid: Grid, first: Size) {
 
 // The column that the last step came to.
 pub fn Walk.cells(self) -> Cells {
-  Cells { starts: @edges[(@column + 1) % 2][..@count], nexts: @edges[@column % 2][..@count] }
+  Cells {
+    starts: @rows.edges[(@column + 1) % 2][..@count],
+    nexts: @rows.edges[@column % 2][..@count],
+  }
 }
 
 pub simd fn Walk.step(edit self, grid: Grid, text: [u8]) {
   require @column < grid.columns
 
-  has_long_cell = @has_run_out and not @fetch(grid.separators)
+  (count, side) = (@count, (@column + 1) % 2)
+  edit rows = @rows
+  var has_long_cell = false
+  if @has_run_out {
+    has_long_cell = not rows.fetch(grid.separators, 1 - side, count)
+  }
+
+  @has_run_out = not rows.advance(side, count)
   @column += 1
+  if has_long_cell { @measure_long_cells(grid.separators) }
+  if @column == grid.columns { @rows.drop_carriage_returns(text, side, count) }
+}
+
+type Side = Int where 0 <= it <= 1
+
+// Returns whether every row has its next separator at hand, as `advance` does.
+inline fn Rows.fetch(edit self, separators: [u8], side: Side, count: Int) -> Bool {
   var least = [u64.max_value(); lanes], at = 0
-  (count, side) = (@count, @column % 2)
+  while at + lanes <= count {
+    var starts: [Size; lanes] = [0; lanes], ahead = [u64(0); lanes]
+    for k in 0..lanes { ahead[k] = separators.load_le64(@edges[side][at + k] >> 3) }
+    for k in 0..lanes { starts[k] = @edges[side][at + k] }
+    for k in 0..lanes { ahead[k] >>= starts[k] & 7 }
+    for k in 0..lanes { least[k] = min(least[k], ahead[k]) }
+    for k in 0..lanes { @ahead[at + k] = ahead[k] }
+    for k in 0..lanes { @bases[at + k] = starts[k] }
+    at += lanes
+  }
+
+  masks.bitmask_x16(k => least[k] == 0) == 0
+}
+
+inline fn Rows.advance(edit self, side: Side, count: Int) -> Bool {
+  var least = [u64.max_value(); lanes], at = 0
   while at + lanes <= count {
     var ahead = [u64(0); lanes]
     for k in 0..lanes { ahead[k] = @ahead[at + k] }
@@ -165,30 +203,15 @@ pub simd fn Walk.step(edit self, grid: Grid, text: [u8]) {
     at += lanes
   }
 
-  @has_run_out = masks.bitmask_x16(k => least[k % lanes] == 0) != 0
-  if has_long_cell { @measure_long_cells(grid.separators) }
-  if @column == grid.columns { @drop_carriage_returns(text) }
-}
-
-// Returns whether every row now has its next separator at hand.
-inline fn Walk.fetch(edit self, separators: [u8]) -> Bool {
-  starts = @edges[@column % 2][..@count]
-  for k, start in starts {
-    @ahead[k] = separators.load_le64(start >> 3) >> (start & 7)
-    @bases[k] = start
-  }
-
-  var least = u64.max_value()
-  for bits in @ahead[..@count] { least = min(least, bits) }
-  least != 0
+  masks.bitmask_x16(k => least[k] == 0) == 0
 }
 
 // A cell that's longer than the bits at hand has come out as 64 bytes, with its separator.
 fn Walk.measure_long_cells(edit self, separators: [u8]) {
-  for k, edit next in @edges[@column % 2][..@count] {
-    if next - @bases[k] < 64 { continue }
-    var at = @bases[k] >> 3
-    var bits = separators.load_le64(at) & (u64.max_value() <<% (@bases[k] & 7))
+  for k, edit next in @rows.edges[@column % 2][..@count] {
+    if next - @rows.bases[k] < 64 { continue }
+    var at = @rows.bases[k] >> 3
+    var bits = separators.load_le64(at) & (u64.max_value() <<% (@rows.bases[k] & 7))
     while bits == 0 {
       at += 8
       bits = separators.load_le64(at)
@@ -198,8 +221,8 @@ fn Walk.measure_long_cells(edit self, separators: [u8]) {
   }
 }
 
-inline fn Walk.drop_carriage_returns(edit self, text: [u8]) {
-  for edit next in @edges[@column % 2][..@count] {
+inline fn Rows.drop_carriage_returns(edit self, text: [u8], side: Side, count: Int) {
+  for edit next in @edges[side][..count] {
     if next >= 2 and text[next - 2] == '\r' { next -= 1 }
   }
 }

@@ -5,20 +5,22 @@
 import masks
 import ./cell
 
-const lanes = 8
+pub const lanes = 8
 const blocks = 64
 pub const chunk_bytes = 64 * blocks
 
 // A place in a text, or a little past it.
 pub type Offset = Int where 0 <= it < 1 << 57
 
-type Bits = [u64; blocks]
+data Bits {
+  commas: [u64; blocks] = [0; blocks],
+  newlines: [u64; blocks] = [0; blocks],
+  quotes: [u64; blocks] = [0; blocks],
+}
 
 // It's moved along a text, from the start.
 pub type Chunk {
-  commas: Bits = [0; blocks],
-  newlines: Bits = [0; blocks],
-  quotes: Bits = [0; blocks],
+  bits: Box<Bits> = Box.of(Bits {}),     // The heap keeps these aligned for vectors.
   pub readonly is_quoted: Bool = false,  // At its end.
   cells_before: Size = 0,
 }
@@ -45,13 +47,13 @@ simd fn Chunk.classify(edit self, text: [u8]) -> u64 {
       block = group + step
       var bytes = [u8(0); 64]
       for k in 0..64 { bytes[k] = text[64 * block + k] }
-      @commas[block] = masks.bitmask_x64(k => bytes[k] == ',')
-      @newlines[block] = masks.bitmask_x64(k => bytes[k] == '\n')
-      @quotes[block] = masks.bitmask_x64(k => bytes[k] == '"')
+      @bits.commas[block] = masks.bitmask_x64(k => bytes[k] == ',')
+      @bits.newlines[block] = masks.bitmask_x64(k => bytes[k] == '\n')
+      @bits.quotes[block] = masks.bitmask_x64(k => bytes[k] == '"')
     }
   }
 
-  cell.bitmask(block => @quotes[block] != 0)
+  cell.bitmask(block => @bits.quotes[block] != 0)
 }
 
 fn Chunk.classify_last(edit self, text: [u8]) -> u64 {
@@ -69,11 +71,11 @@ simd fn Chunk.drop_quoted(
 ) {
   var block = if @is_quoted { 0 } else { with_quotes.trailing_zeros() }
   while block < blocks {
-    quotes = @quotes[block]
+    quotes = @bits.quotes[block]
     inside = quoted_bytes(quotes, @is_quoted)
 
     // A quote that opens just after one of these, or closes just before one, needs no closer look.
-    edges = @commas[block] | @newlines[block] | quotes
+    edges = @bits.commas[block] | @bits.newlines[block] | quotes
     var suspects = quotes & ~((inside & (edges <<% 1)) | (~inside & (edges >> 1)))
     while suspects != 0 {
       k = suspects.trailing_zeros()
@@ -82,8 +84,8 @@ simd fn Chunk.drop_quoted(
       suspects = masks.clear_first_set_bit(suspects)
     }
 
-    @commas[block] &= ~inside
-    @newlines[block] &= ~inside
+    @bits.commas[block] &= ~inside
+    @bits.newlines[block] &= ~inside
     @is_quoted = (inside >> 63) != 0
     block += 1 + if @is_quoted { 0 } else { ((with_quotes >> block) >> 1).trailing_zeros() }
   }
@@ -92,7 +94,7 @@ simd fn Chunk.drop_quoted(
 pub simd fn Chunk.row_count(self) -> Int {
   var counts = [0; lanes]
   for group in 0..blocks by lanes {
-    for k in 0..lanes { counts[k] += @newlines[group + k].count_ones() }
+    for k in 0..lanes { counts[k] += @bits.newlines[group + k].count_ones() }
   }
 
   counts.sum()
@@ -103,7 +105,10 @@ pub simd fn Chunk.save(self, edit separators: [u8]) {
 
   for group in 0..blocks by lanes {
     var bits = [u64(0); lanes]
-    for k in 0..lanes { bits[k] = @commas[group + k] | @newlines[group + k] }
+    for k in 0..lanes {
+      bits[k] = @bits.commas[group + k] | @bits.newlines[group + k]
+    }
+
     for k in 0..lanes { separators.store_le64(8 * (group + k), bits[k]) }
   }
 }
@@ -129,10 +134,10 @@ pub simd fn Chunk.list_rows(
   require cells_before.size == nexts.size
 
   var count: Size = 0, cells = @cells_before
-  if cell.bitmask(block => (@newlines[block] & (@newlines[block] -% 1)) != 0) != 0 {
+  if cell.bitmask(block => (@bits.newlines[block] & (@bits.newlines[block] -% 1)) != 0) != 0 {
     for block in 0..blocks {
-      var newlines = @newlines[block]
-      both = newlines | @commas[block]
+      var newlines = @bits.newlines[block]
+      both = newlines | @bits.commas[block]
       while newlines != 0 {
         passed = newlines ^ (newlines -% 1)
         nexts[count] = start + 64 * block + passed.count_ones()
@@ -145,13 +150,13 @@ pub simd fn Chunk.list_rows(
     }
   } else {
     // No block ends two rows, so each has a lane, and those that end one are packed together.
-    with_row = cell.bitmask(block => @newlines[block] != 0)
+    with_row = cell.bitmask(block => @bits.newlines[block] != 0)
     for group in 0..blocks by lanes {
       var ends: [Offset; lanes] = [0; lanes], before: [Offset; lanes] = [0; lanes]
       var in_block = [0; lanes], in_row = [0; lanes]
       for k in 0..lanes {
-        newline = @newlines[group + k]
-        both = newline | @commas[group + k]
+        newline = @bits.newlines[group + k]
+        both = newline | @bits.commas[group + k]
         passed = newline ^ (newline -% 1)
         ends[k] = start + 64 * (group + k) + passed.count_ones()
         (in_block[k], in_row[k]) = (both.count_ones(), (both & passed).count_ones())

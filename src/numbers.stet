@@ -105,7 +105,7 @@ simd fn count_unread(values: [F64]) -> Int {
 simd fn Reader.read_rest(edit self, text: [u8], cells: Cells, edit values: [F64]) {
   var at = 0
   while at + lanes <= values.size {
-    var left = masks.bitmask_x16(k => values[at + k % lanes] == unread) & 0xff
+    var left = masks.bitmask_x16(k => values[at + k] == unread)
     while left != 0 {
       k = at + left.trailing_zeros()
       written = cells.span(k).within(text)
@@ -190,5 +190,5 @@ inline fn read_vectors<n>(
     at += lanes
   }
 
-  masks.bitmask_x16(k => least[k % lanes] == unread) == 0
+  masks.bitmask_x16(k => least[k] == unread) == 0
 }
