@@ -3,6 +3,7 @@
 // A cell's first word is its *head*, which may have a minus and a point. Up to two more words are
 // its *tails*, which have only digits, and are padded with zeros. Any other cell is left unread.
 import ./cell
+import ./weights { Weights, join_digits }
 import ./grid { lanes }
 import ./words { Floats, Ints, Words, every_byte, first_bytes, map_bytes, shift_down }
 
@@ -108,7 +109,7 @@ inline fn take_apart<tails>(loaded: [Words; tails + 1], sizes: Ints) -> Parts {
 
     excess = map_bytes(word, byte => byte.saturating_sub(9))
     for k in 0..lanes { flaws[k] |= excess[k] }
-    last_digits = eight_digits_forward(word)
+    last_digits = join_digits(word, Weights.forward())
     if tail == 1 {
       for k in 0..lanes { digits[k] = digits[k].mul_add(1e8, last_digits[k]) }
     }
@@ -169,49 +170,21 @@ inline fn read_head<tails>(written: Words, sizes: Ints) -> Head {
   for k in 0..lanes {
     after_point = points[k] -% 1
     digits[k] = (backward[k] & after_point) | ((backward[k] >> 8) & ~after_point)
-    places[k] = (after_point.count_ones() >> 3) & 7
+    places[k] = (after_point & every_byte).count_ones() & 7
     has_point[k] = points[k] != 0
   }
 
   // So is a point at the cell's end, since it may have no digit before it.
   var flaws = map_bytes(digits, byte => byte.saturating_sub(9))
   for k in 0..lanes { flaws[k] |= points[k] & u64((tails == 0) | (sizes[k] <= 8)) }
-  Head { digits: eight_digits_backward(digits), places, flaws, is_negative, has_point, has_digit }
-}
-
-inline fn eight_digits_forward(digits: Words) -> Floats { eight_digits(digits, is_forward: true) }
-inline fn eight_digits_backward(digits: Words) -> Floats { eight_digits(digits, is_forward: false) }
-
-// The numbers whose decimal digits are the words' bytes. Each step is one multiply-and-add.
-inline fn eight_digits(digits: Words, is_forward: Bool) -> Floats {
-  bytes = words.bytes_of(digits)
-  var weights = [i8(0); 8 * lanes]
-  var twos = [i16(0); 4 * lanes]
-  var fours = [i32(0); 2 * lanes]
-  var numbers = [0.0; lanes]
-  for k in 0..8 * lanes {
-    weights[k] = if (k % 2 == 0) == is_forward { 10 } else { 1 }
+  Head {
+    digits: join_digits(digits, Weights.backward()),
+    places,
+    flaws,
+    is_negative,
+    has_point,
+    has_digit,
   }
-
-  for k in 0..4 * lanes {
-    sum = i32(bytes[2 * k]) * i32(weights[2 * k]) + i32(bytes[2 * k + 1]) * i32(weights[2 * k + 1])
-    twos[k] = i16(sum.clamp(-32_768, 32_767))  // It's never so large, but the instruction clamps.
-  }
-
-  (first, second): (i32, i32) = if is_forward { (100, 1) } else { (1, 100) }
-  for k in 0..2 * lanes {
-    fours[k] = i32(twos[2 * k]) * first + i32(twos[2 * k + 1]) * second
-  }
-
-  var packed = [u8(0); 8 * lanes]
-  for k in 0..2 * lanes { packed.store_le32(4 * k, u32.wrap(fours[k])) }
-  for k in 0..lanes {
-    pair = packed.load_le64(8 * k)
-    (low, high) = (pair & 0xffff_ffff, pair >> 32)
-    numbers[k] = F64(Int(if is_forward { low * 10_000 + high } else { high * 10_000 + low }))
-  }
-
-  numbers
 }
 
 // Two roundings of `(upper * 1e8 + lower) / divisor`, whose top is too long for a float. All three
