@@ -5,9 +5,8 @@
 import ./cell
 import ./weights { Weights, join_digits }
 import ./grid { lanes }
-import ./words { Floats, Ints, Words, every_byte, first_bytes, map_bytes, shift_down }
+import ./words { Floats, Ints, Words, digit_values, every_byte, first_bytes, map_bytes, shift_down }
 
-const zeros = every_byte * '0'
 const exponent_zero: u64 = 0x3030_2b65  // e+00
 const point: u8 = '.' ^ '0'
 
@@ -104,7 +103,7 @@ inline fn take_apart<tails>(loaded: [Words; tails + 1], sizes: Ints) -> Parts {
   for tail in 1..=tails {
     var word = [u64(0); lanes]
     for k in 0..lanes {
-      word[k] = first_bytes(loaded[tail][k] ^ zeros, max(sizes[k] - 8 * tail, 0))
+      word[k] = first_bytes(digit_values(loaded[tail][k]), max(sizes[k] - 8 * tail, 0))
     }
 
     excess = map_bytes(word, byte => byte.saturating_sub(9))
@@ -158,7 +157,7 @@ inline fn read_head<tails>(written: Words, sizes: Ints) -> Head {
   var is_negative = [false; lanes], has_digit = [false; lanes], backward = [u64(0); lanes]
   for k in 0..lanes {
     is_negative[k] = (written[k] & 0xff) == '-'
-    values = written[k] ^ if is_negative[k] { zeros ^ u64('-' ^ '0') } else { zeros }
+    values = digit_values(written[k], is_negative[k])
     unused = 64 - 8 * if tails == 0 { sizes[k] } else { min(sizes[k], 8) }
     backward[k] = shift_down(values.swap_bytes(), unused)
     has_digit[k] = u64.wrap(unused) < if is_negative[k] { 56 } else { 64 }

@@ -5,6 +5,7 @@
 import masks
 import ./cell { unread }
 import ./decimals
+import ./fixed { Layout }
 import ./grid { Cells, lanes }
 import ./labels
 import ./words { Floats, Ints, Words }
@@ -31,6 +32,8 @@ fn unquoted(written: [u8]) -> [u8] {
 
 // The kinds of cell that there's vector code for. A cost is roughly the cycles for a batch.
 table Form          | cost: Int {
+  whole             | 180
+  fixed             | 200
   short             | 300
   label             | 350
   medium            | 500
@@ -42,7 +45,9 @@ table Form          | cost: Int {
 const cost_of_one_cell = 100
 
 // Reads one column, and learns how its cells are written.
-pub type Reader { form: Form = :short, missing: Spelling = Spelling.of("NA"), patience: Int = 0 }
+pub type Reader { form: Form = :whole, habits: Habits = Habits {}, patience: Int = 0 }
+
+data Habits { missing: Spelling = Spelling.of("NA"), layout: Layout = Layout.of(1) }
 
 // A way to write a missing cell, in up to eight bytes. `mask` covers those.
 data Spelling { word: u64, mask: u64, size: Int }
@@ -71,27 +76,36 @@ pub fn Reader.read(edit self, text: [u8], cells: Cells, edit values: [F64]) {
   require values.size == cells.starts.size
 
   if @patience > 0 { @patience -= 1 }
-  if @form.read(text, cells, @missing, edit values) { return }
+  if @form.read(text, cells, @habits, edit values) { return }
   if @patience == 0 and count_unread(values) > 1 {
     @patience = batches_between_tries
-    @form = cheapest_form(text, cells, @missing, edit values)
+    if likely_places(text, cells) is some(places) { @habits.layout = Layout.of(places) }
+    @form = cheapest_form(text, cells, @habits, edit values)
   }
 
   @read_rest(text, cells, edit values)
 }
 
+// The most that any of the first few cells has, since the others may have dropped zeros.
+fn likely_places(text: [u8], cells: Cells) -> fixed.Places? {
+  List
+    .filled_by(min(cells.starts.size, 4), at => cells.span(at))
+    .filter_map(span => fixed.places_in(span.within(text)))
+    .max()
+}
+
 // Leaves `values` as that form reads them.
-fn cheapest_form(text: [u8], cells: Cells, missing: Spelling, edit values: [F64]) -> Form {
-  var best = Form.short, least = Int.max_value(), last = best
+fn cheapest_form(text: [u8], cells: Cells, habits: Habits, edit values: [F64]) -> Form {
+  var best = Form.whole, least = Int.max_value(), last = best
   for form in Form.all {
     if form.cost >= least { break }
-    _ = form.read(text, cells, missing, edit values)
+    _ = form.read(text, cells, habits, edit values)
     cost = form.cost + cost_of_one_cell * count_unread(values)
     if cost < least { (best, least) = (form, cost) }
     last = form
   }
 
-  if last != best { _ = best.read(text, cells, missing, edit values) }
+  if last != best { _ = best.read(text, cells, habits, edit values) }
 
   best
 }
@@ -110,7 +124,10 @@ simd fn Reader.read_rest(edit self, text: [u8], cells: Cells, edit values: [F64]
       k = at + left.trailing_zeros()
       written = cells.span(k).within(text)
       values[k] = read_cell(written)
-      if cell.is_missing(values[k]) and 1 <= written.size <= 8 { @missing = Spelling.of(written) }
+      if cell.is_missing(values[k]) and 1 <= written.size <= 8 {
+        @habits.missing = Spelling.of(written)
+      }
+
       left &= left - 1
     }
 
@@ -119,27 +136,45 @@ simd fn Reader.read_rest(edit self, text: [u8], cells: Cells, edit values: [F64]
 }
 
 // Returns whether it read every cell. It leaves the others as `unread`.
-fn Form.read(self, text: [u8], cells: Cells, missing: Spelling, edit values: [F64]) -> Bool {
+fn Form.read(self, text: [u8], cells: Cells, habits: Habits, edit values: [F64]) -> Bool {
   match self {
-    :short => read_decimals<0>(text, cells, missing, edit values)
-    :label => read_labels(text, cells, missing, edit values)
-    :medium => read_decimals<1>(text, cells, missing, edit values)
-    :long => read_decimals<2>(text, cells, missing, edit values)
-    :short_scientific => read_scientific<0>(text, cells, missing, edit values)
-    :medium_scientific => read_scientific<1>(text, cells, missing, edit values)
+    :whole => read_whole(text, cells, habits, edit values)
+    :fixed => read_fixed(text, cells, habits, edit values)
+    :short => read_decimals<0>(text, cells, habits, edit values)
+    :label => read_labels(text, cells, habits, edit values)
+    :medium => read_decimals<1>(text, cells, habits, edit values)
+    :long => read_decimals<2>(text, cells, habits, edit values)
+    :short_scientific => read_scientific<0>(text, cells, habits, edit values)
+    :medium_scientific => read_scientific<1>(text, cells, habits, edit values)
   }
 }
 
-simd fn read_decimals<tails>(
-  text: [u8],
-  cells: Cells,
-  missing: Spelling,
-  edit values: [F64],
-) -> Bool {
+simd fn read_whole(text: [u8], cells: Cells, habits: Habits, edit values: [F64]) -> Bool {
+  read_vectors<1>(
+    text,
+    cells,
+    habits,
+    edit values,
+    (_, loaded, sizes) => fixed.read_whole(loaded[0], sizes),
+  )
+}
+
+simd fn read_fixed(text: [u8], cells: Cells, habits: Habits, edit values: [F64]) -> Bool {
+  layout = copy habits.layout
+  read_vectors<1>(
+    text,
+    cells,
+    habits,
+    edit values,
+    (_, loaded, sizes) => fixed.read(loaded[0], sizes, layout),
+  )
+}
+
+simd fn read_decimals<tails>(text: [u8], cells: Cells, habits: Habits, edit values: [F64]) -> Bool {
   read_vectors<tails + 1>(
     text,
     cells,
-    missing,
+    habits,
     edit values,
     (_, loaded, sizes) => decimals.read<tails>(loaded, sizes),
   )
@@ -148,19 +183,19 @@ simd fn read_decimals<tails>(
 simd fn read_scientific<tails>(
   text: [u8],
   cells: Cells,
-  missing: Spelling,
+  habits: Habits,
   edit values: [F64],
 ) -> Bool {
-  read_vectors<tails + 1>(text, cells, missing, edit values, (at, loaded, sizes) => {
+  read_vectors<tails + 1>(text, cells, habits, edit values, (at, loaded, sizes) => {
     decimals.read_scientific<tails>(loaded, words.load_endings(text, cells, at), sizes)
   })
 }
 
-simd fn read_labels(text: [u8], cells: Cells, missing: Spelling, edit values: [F64]) -> Bool {
+simd fn read_labels(text: [u8], cells: Cells, habits: Habits, edit values: [F64]) -> Bool {
   read_vectors<1>(
     text,
     cells,
-    missing,
+    habits,
     edit values,
     (_, loaded, sizes) => labels.read(loaded[0], sizes),
   )
@@ -170,7 +205,7 @@ simd fn read_labels(text: [u8], cells: Cells, missing: Spelling, edit values: [F
 inline fn read_vectors<n>(
   text: [u8],
   cells: Cells,
-  missing: Spelling,
+  habits: Habits,
   edit values: [F64],
   read: fn(Int, [Words; n], Ints) -> Floats,
 ) -> Bool {
@@ -182,7 +217,12 @@ inline fn read_vectors<n>(
     loaded = words.load<n>(text, cells, at)
     var found = read(at, loaded, sizes)
     for k in 0..lanes {
-      found[k] = if missing.matches(loaded[0][k], sizes[k]) { cell.missing } else { found[k] }
+      found[k] = if habits.missing.matches(loaded[0][k], sizes[k]) {
+        cell.missing
+      } else {
+        found[k]
+      }
+
       least[k] = if found[k] < least[k] { found[k] } else { least[k] }
     }
 

@@ -16,12 +16,15 @@ fn as_batch(chunk: [List<u8>], f: fn([u8], Cells, edit [F64])) -> List<F64> {
   values
 }
 
-fn read_as(form: Form, chunk: [List<u8>]) -> List<F64> {
+fn read_as(form: Form, chunk: [List<u8>], places: fixed.Places = 1) -> List<F64> {
   as_batch(chunk, (text, cells, edit values) => {
-    is_whole = form.read(text, cells, Spelling.of("NA"), edit values)
+    is_whole = form.read(text, cells, Habits { layout: Layout.of(places) }, edit values)
     expect is_whole == not values.has(unread)
   })
 }
+
+const every_form: List<(Form, Int)> =
+  Form.all.map(form => (form, 1)) + List.filled_by(6, at => (Form.fixed, at + 2))
 
 // Expects the very bits that `read_cell` gives, from a column's reader and from each form.
 fn expect_plain_answers(all: [List<u8>]) {
@@ -32,8 +35,8 @@ fn expect_plain_answers(all: [List<u8>]) {
       as_batch(chunk, (text, cells, edit values) => { reader.read(text, cells, edit values) })
 
     for at, written in chunk { expect (written, column[at].bits()) == (written, wanted[at]) }
-    for form in Form.all {
-      for at, value in read_as(form, chunk)[..chunk.size] {
+    for (form, places) in every_form {
+      for at, value in read_as(form, chunk, places)[..chunk.size] {
         if value != unread {
           expect (form, chunk[at], value.bits()) == (form, chunk[at], wanted[at])
         }
@@ -66,6 +69,16 @@ test "the vector code reads short decimals itself" {
     "0", "-7", "12.5", "-.25", "-0", "-1013.25", "", "NA",
   ])
   expect_vector_code_reads(:short, ["99999999"])
+}
+
+test "and those with a fixed number of places" {
+  expect_vector_code_reads(:whole, ["0", "-0", "-7", "99999999", "-1234567", "", "NA"])
+  places = each(1..=7)
+  for written in ["98765432", "-8765432"] {
+    (before, after) = (written[..7 - places], written[8 - places..])
+    expect read_as(:fixed, [concat(["{before}.{after}"])], places)[0]
+      == "{before}.{after}".to_float()
+  }
 }
 
 test "and longer ones" {
@@ -144,7 +157,7 @@ test "a reader takes up its column's form, and its word for a missing cell" {
   _ = as_batch(chunk, (text, cells, edit values) => {
     reader.read(text, cells, edit values)
     expect reader.form == :medium
-    expect reader.form.read(text, cells, reader.missing, edit values)
+    expect reader.form.read(text, cells, reader.habits, edit values)
   })
 }
 

@@ -17,7 +17,19 @@ pub inline fn Weights.forward() -> Weights {
   Weights { ones: 0x010a_010a_010a_010a, twos: 0x0001_0064_0001_0064, fours: 0x0001_2710 }
 }
 
-// The last digit is.
+// Likewise, where the byte at this place is 0 and isn't a digit. In each round, whatever comes just
+// before it weighs a tenth as much.
+pub fn Weights.forward_without(at: Int) -> Weights {
+  require 0 <= at < 8
+
+  var weights = Weights.forward()
+  if at % 2 == 1 { weights.ones -= 9 << (8 * (at - 1)) }
+  if at % 4 >= 2 { weights.twos -= 90 << (32 * (at / 4)) }
+  if at >= 4 { weights.fours -= 9000 }
+  weights
+}
+
+// The last digit is the lowest byte.
 pub inline fn Weights.backward() -> Weights {
   Weights { ones: 0x0a01_0a01_0a01_0a01, twos: 0x0064_0001_0064_0001, fours: 0x2710_0001 }
 }

@@ -5,7 +5,7 @@ import ./grid { Cells, lanes }
 pub type Words = [u64; lanes]
 pub type Ints = [Int; lanes]
 pub type Floats = [F64; lanes]
-pub type Bytes64 = [u8; 8 * lanes]
+pub type WordBytes = [u8; 8 * lanes]
 
 pub const every_byte: u64 = 0x0101_0101_0101_0101
 
@@ -40,16 +40,27 @@ pub inline fn sizes_at(cells: Cells, at: Int) -> Ints {
 
 // Applies `f` to each byte of the words.
 pub inline fn map_bytes(words: Words, f: fn(u8) -> u8) -> Words {
-  var bytes = bytes_of(words), mapped = [u64(0); lanes]
+  var bytes = bytes_of(words)
   for k in 0..8 * lanes { bytes[k] = f(bytes[k]) }
-  for k in 0..lanes { mapped[k] = bytes.load_le64(8 * k) }
-  mapped
+  words_of(bytes)
 }
 
-pub inline fn bytes_of(words: Words) -> Bytes64 {
+pub inline fn words_of(bytes: WordBytes) -> Words {
+  var words = [u64(0); lanes]
+  for k in 0..lanes { words[k] = bytes.load_le64(8 * k) }
+  words
+}
+
+pub inline fn bytes_of(words: Words) -> WordBytes {
   var bytes = [u8(0); 8 * lanes]
   for k in 0..lanes { bytes.store_le64(8 * k, words[k]) }
   bytes
+}
+
+// Turns each digit into its value, and a leading minus into a 0. Any other byte comes out above 9.
+pub inline fn digit_values(word: u64, is_negative: Bool = false) -> u64 {
+  zeros = every_byte * '0'
+  word ^ if is_negative { zeros ^ u64('-' ^ '0') } else { zeros }
 }
 
 // These two give 0 for a count that's negative or too large.
