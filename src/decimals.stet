@@ -2,7 +2,9 @@
 //
 // A cell's first word is its *head*, which may have a minus and a point. Up to two more words are
 // its *tails*, which have only digits, and are padded with zeros. Any other cell is left unread.
+import arrays
 import ./cell
+import ./inverse { Inverse }
 import ./weights { Weights, join_digits }
 import ./grid { lanes }
 import ./words { Floats, Ints, Words, digit_values, every_byte, first_bytes, map_bytes, shift_down }
@@ -13,28 +15,35 @@ const point: u8 = '.' ^ '0'
 // Larger powers of ten aren't exact as floats.
 const largest_power = 22
 const small_powers: [F64; 8] = [1e0, 1e1, 1e2, 1e3, 1e4, 1e5, 1e6, 1e7]
+const rough_inverses = arrays.map(small_powers, power => Inverse.of(power).rough)
+const rest_of_inverses = arrays.map(small_powers, power => Inverse.of(power).rest)
 const large_powers: [F64; 8] = [1e0, 1e8, 1e16, 0.0, 0.0, 0.0, 0.0, 0.0]
 
 pub inline fn read<tails>(loaded: [Words; tails + 1], sizes: Ints) -> Floats {
   parts = take_apart<tails>(loaded, sizes)
-  divisors = if tails == 0 {
-    look_up(small_powers, parts.places)
+  var numbers = [0.0; lanes], is_read = copy parts.is_sound
+  if tails == 0 {
+    (rough, rest) = (look_up(rough_inverses, parts.places), look_up(rest_of_inverses, parts.places))
+    for k in 0..lanes {
+      numbers[k] = Inverse { rough: rough[k], rest: rest[k] }.times(parts.digits[k])
+    }
   } else {
-    powers_of_ten(parts.places)
+    divisors = powers_of_ten(parts.places)
+    for k in 0..lanes {
+      if tails == 1 {
+        // Both sides of the division are exact, so it rounds just as a full parser does.
+        numbers[k] = parts.digits[k] / divisors[k]
+      } else {
+        (low, high) = quotient_bounds(parts.digits[k], parts.last_digits[k], divisors[k])
+        numbers[k] = low
+        is_read[k] = is_read[k] & (low == high) & (parts.places[k] <= largest_power)
+      }
+    }
   }
 
-  var numbers = [0.0; lanes]
   for k in 0..lanes {
-    // Both sides of the division are exact, so it rounds just as a full parser does.
-    var is_read = parts.is_sound[k], magnitude = parts.digits[k] / divisors[k]
-    if tails > 1 {
-      (low, high) = quotient_bounds(parts.digits[k], parts.last_digits[k], divisors[k])
-      magnitude = low
-      is_read = is_read & (low == high) & (parts.places[k] <= largest_power)
-    }
-
-    number = if parts.is_negative[k] { -magnitude } else { magnitude }
-    numbers[k] = if is_read { number } else { cell.unread }
+    number = if parts.is_negative[k] { -numbers[k] } else { numbers[k] }
+    numbers[k] = if is_read[k] { number } else { cell.unread }
   }
 
   numbers

@@ -4,6 +4,7 @@
 // it elsewhere is left unread.
 import ./cell
 import ./grid { lanes }
+import ./inverse { Inverse }
 import ./weights { Weights, join_digits }
 import ./words { Floats, Ints, Words, bytes_of, digit_values, every_byte, shift_up, words_of }
 
@@ -14,10 +15,15 @@ pub type Layout {
   point: u64,    // This turns the point into a 0.
   largest: u64,  // What each byte may then be.
   weights: Weights,
-  divisor: F64,
+  inverse: Inverse,  // Of the power of ten that the places stand for.
 }
 
-const whole = Layout { point: 0, largest: 9 * every_byte, weights: Weights.forward(), divisor: 1.0 }
+const whole = Layout {
+  point: 0,
+  largest: 9 * every_byte,
+  weights: Weights.forward(),
+  inverse: Inverse.of(1.0),
+}
 
 pub fn Layout.of(places: Places) -> Layout {
   at = 7 - places
@@ -25,7 +31,7 @@ pub fn Layout.of(places: Places) -> Layout {
     point: u64('.' ^ '0') << (8 * at),
     largest: (9 * every_byte) & ~(0xff << (8 * at)),
     weights: Weights.forward_without(at),
-    divisor: F64.from_decimal(1, places),
+    inverse: Inverse.of(F64.from_decimal(1, places)),
   }
 }
 
@@ -58,15 +64,10 @@ inline fn convert(written: Words, sizes: Ints, layout: Layout, has_point: Bool) 
   for k in 0..8 * lanes { excess[k] = excess[k].saturating_sub(largest[k]) }
   flaws = words_of(excess)
   for k in 0..lanes {
-    var is_read = flaws[k] == 0, number = numbers[k]
-    if not has_point {
-      is_read = is_read & (u64.wrap(unused[k]) < if is_negative[k] { 56 } else { 64 })
-      number = if is_negative[k] { -number } else { number }
-    } else {
-      number /= if is_negative[k] { -layout.divisor } else { layout.divisor }
-    }
-
-    numbers[k] = if is_read { number } else { cell.unread }
+    has_digit = has_point | (u64.wrap(unused[k]) < if is_negative[k] { 56 } else { 64 })
+    magnitude = if has_point { layout.inverse.times(numbers[k]) } else { numbers[k] }
+    number = if is_negative[k] { -magnitude } else { magnitude }
+    numbers[k] = if (flaws[k] == 0) & has_digit { number } else { cell.unread }
   }
 
   numbers

@@ -1,4 +1,5 @@
 import random
+import ./inverse { Inverse }
 import ./marks { Offset }
 
 // Passes `f` the cells as a batch, repeating them to fill a whole vector.
@@ -203,4 +204,15 @@ test "decimals of every size, some with a damaged byte" (seed: u32, count: u8) {
   }
 
   expect_plain_answers(cells)
+}
+
+test "multiplying by an inverse rounds as dividing does" (seed: u32) {
+  var rng = random.new(seed)
+  for places in 0..8 {
+    divisor = F64.from_decimal(1, places)
+    for _ in 0..50 {
+      number = F64(rng.below(100_000_000))
+      expect Inverse.of(divisor).times(number) == number / divisor
+    }
+  }
 }
