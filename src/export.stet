@@ -42,6 +42,15 @@ data Progress<S> { total: S, stretches: List<Stretch> = [], next_row: Int = 2 }
 
 type WrongGuess {}
 
+// A core leaves its piece here between stretches, so that the memory needn't be made and cleared
+// again.
+type Shelf { spares: List<Piece> = [] }
+
+fn Shelf.take_one(edit self) -> Piece? { @spares.pop() }
+fn Shelf.put(edit self, take spare: Piece) { @spares.push(spare) }
+
+locked port Spares = Shelf { take_one, put }
+
 // Only tests set `piece_bytes`.
 pub fn open(path: Path, piece_bytes: Size? = none) -> Export {
   file = io.open(path)
@@ -74,8 +83,10 @@ pub fn Export.fold<S: Copy + Owned, R: Copy + Owned>(
   add: concurrent fn(edit S, take R, Int),
 ) -> (S, List<Stretch>) {
   Progress { total, stretches, .. } = @file.fail_if_changed(() => {
-    @fold_by(:guessed, initial, f, add) catch WrongGuess(_) {
-      @fold_by(:counted, initial, f, add) catch WrongGuess(_) { fail @file.error(:changed) }
+    with Spares = Shelf {} {
+      @fold_by(:guessed, initial, f, add) catch WrongGuess(_) {
+        @fold_by(:counted, initial, f, add) catch WrongGuess(_) { fail @file.error(:changed) }
+      }
     }
   })
 
@@ -127,21 +138,21 @@ pub fn Export.read_again<R: Copy + Owned>(
   stretches: [Stretch],
   f: concurrent fn(edit Piece, Int) -> R,
 ) -> List<R> {
-  @file.fail_if_changed(
-    () => cores
-      .map(stretches, stretch => {
-        var made = List<R>(), first_row = stretch.first_row
-        @each_piece(@cuts(stretch.start, stretch.cutting), (edit piece) => {
-          made.push(f(edit piece, first_row))
-          first_row += piece.grid.lines
-        }) catch WrongGuess(_) {
-          fail @file.error(:changed)
-        }
+  made = with Spares = Shelf {} {
+    @file.fail_if_changed(() => cores.map(stretches, stretch => {
+      var parts = List<R>(), first_row = stretch.first_row
+      @each_piece(@cuts(stretch.start, stretch.cutting), (edit piece) => {
+        parts.push(f(edit piece, first_row))
+        first_row += piece.grid.lines
+      }) catch WrongGuess(_) {
+        fail @file.error(:changed)
+      }
 
-        made
-      })
-      .flatten()
-  )
+      parts
+    }))
+  }
+
+  made.flatten()
 }
 
 // Where each piece of a stretch starts, and then where the last one ends.
@@ -157,12 +168,15 @@ fn Export.cuts(self, start: Size, how: Cutting) -> List<Size> {
 }
 
 fn Export.each_piece(self, cuts: [Size], f: fn(edit Piece)) {
-  var piece = Piece.new(@names.size, room: min(@piece_bytes, @size))
+  var piece = Spares.take_one() else Piece.new(@names.size, room: min(@piece_bytes, @size))
+  piece.forget_forms()
   for at in 1..cuts.size {
     piece.load(@file, cuts[at - 1], cuts[at])
     if piece.grid.ends_in_quotes and cuts[at] < @size { fail WrongGuess {} }
     f(edit piece)
   }
+
+  Spares.put(piece)
 }
 
 fn first_row_size(text: [u8]) -> Size {

@@ -21,6 +21,9 @@ pub fn Piece.new(columns: Size, room: Size) -> Piece {
   }
 }
 
+// A reader only leaves a form that fails it, so it should start over now and then.
+pub fn Piece.forget_forms(edit self) { @readers.fill(Reader.new()) }
+
 pub fn Piece.load(edit self, file: io.File, start: Size, end: Size) {
   require start < end
 
@@ -43,7 +46,12 @@ pub fn Piece.text(self) -> [u8] { @buffer[..@size] }
 // Reads every cell of the good rows, for `column` to return.
 pub fn Piece.read_columns(edit self) {
   stride = @stride()
-  @values.grow_to(stride * @grid.columns, 0.0)
+  needed = stride * @grid.columns
+  if @values.size < needed {
+    @values = []  // This frees the old list first. The next piece may have a few more rows.
+    @values = List.filled((needed + needed / 16).round_up(lanes), 0.0)
+  }
+
   var walk = Walk.new()
   for first in 0..@grid.rows.size by batch {
     walk.start(@grid, first)
