@@ -6,7 +6,7 @@ import masks
 import ./marks { Chunk, Offset, chunk_bytes }
 
 // A batch's text and lists should fit in a core's first cache.
-pub const batch = 128
+pub const batch = 256
 pub const lanes = 16
 
 // Where a cell or a row is in a piece of the file.

@@ -21,7 +21,7 @@ pub fn Shape.of(values: [F64], count: Int, sum: F64, low: F64, high: F64) -> Sha
   center = (if is_in_range { sum * scale } else { scaled_sum(values, scale) }) / n
 
   // `center` is off by the sum's rounding, which the first powers measure.
-  (firsts, squares, cubes) = centered_sums(values, scale, center)
+  (firsts, squares, cubes) = centered_sums(values, scale, center, is_in_range)
   error = firsts / n
   Moments {
     mean: center + error,
@@ -83,11 +83,25 @@ simd fn scaled_sum(values: [F64], scale: F64) -> F64 {
   sums.sum()
 }
 
-simd fn centered_sums(values: [F64], scale: F64, center: F64) -> (F64, F64, F64) {
+simd fn centered_sums(
+  values: [F64],
+  scale: F64,
+  center: F64,
+  is_in_range: Bool,
+) -> (F64, F64, F64) {
+  // In range, it makes no difference whether the product is rounded before the center is taken off.
+  if is_in_range {
+    power_sums(values, value => value.mul_add(scale, -center))
+  } else {
+    power_sums(values, value => value * scale - center)
+  }
+}
+
+inline fn power_sums(values: [F64], centered: fn(F64) -> F64) -> (F64, F64, F64) {
   var firsts = [0.0; lanes], squares = [0.0; lanes], cubes = [0.0; lanes]
   cell.each_vector(values, vector => {
     for k in 0..lanes {
-      distance = if cell.is_number(vector[k]) { vector[k] * scale - center } else { 0.0 }
+      distance = if cell.is_number(vector[k]) { centered(vector[k]) } else { 0.0 }
       firsts[k] += distance
       squares[k] += distance * distance
       cubes[k] += distance * distance * distance

@@ -61,19 +61,21 @@ fn sweep(values: [F64]) -> Sweep {
     if found.low > -F64.infinity() and found.high < F64.infinity() { return found }
   }
 
-  (text, missing) = count_text_and_missing(values)
-  has_numbers = text + missing < values.size
-  Sweep { ..sweep_without_text(if has_numbers { cell.without_text(values) } else { [] }), missing }
+  (numbers, text) = count_numbers_and_text(values)
+  found = sweep_without_text(if numbers > 0 { cell.without_text(values) } else { [] })
+  Sweep { ..found, missing: values.size - numbers - text }
 }
 
-simd fn count_text_and_missing(values: [F64]) -> (Int, Int) {
-  var text = 0, missing = 0
-  for value in values {
-    text += Int(cell.is_text(value))
-    missing += Int(cell.is_missing(value))
-  }
+simd fn count_numbers_and_text(values: [F64]) -> (Int, Int) {
+  var numbers = [0; lanes], text = [0; lanes]
+  cell.each_vector(values, vector => {
+    for k in 0..lanes {
+      numbers[k] = numbers[k] +% Int(cell.is_number(vector[k]))
+      text[k] = text[k] +% Int(cell.is_text(vector[k]))
+    }
+  })
 
-  (text, missing)
+  (numbers.sum(), text.sum())
 }
 
 // If there's text after all, one of the extremes is infinite.
