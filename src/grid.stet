@@ -102,9 +102,10 @@ pub fn Grid.row_span(self, text: [u8], row: Int) -> Span {
   }
 }
 
-// One column's cells in a batch of rows. Each ends one byte before its `next`. The last row is
-// repeated to fill a whole vector.
-pub data Cells { starts: [Offset], nexts: [Offset] } where nexts.size == starts.size <= batch
+// One column's cells in a batch of rows. Each ends one byte before its `next`. After `count`
+// rows, the last is repeated to fill a whole vector.
+pub data Cells { starts: [Offset], nexts: [Offset], count: Size }
+  where count <= starts.size <= batch, nexts.size == starts.size
 
 pub fn Cells.span(self, at: Int) -> Span { Span { start: @starts[at], end: @nexts[at] - 1 } }
 
@@ -113,7 +114,7 @@ pub type Walk {
   // The heap keeps these aligned for vectors, and the stack may not.
   rows: Box<Rows> = Box.of(Rows {}),
   has_run_out: Bool = true,
-  count: Int where 0 <= it <= batch = 0,
+  count: Int where 0 <= it <= batch = 0,  // Of the rows, before the last is repeated.
   column: Size = 0,
 }
 
@@ -134,7 +135,7 @@ pub fn Walk.start(edit self, grid: Grid, first: Size) {
   require first < grid.rows.size
 
   rows = grid.rows[first..].first_items(batch)
-  (@count, @column, @has_run_out) = (rows.size.round_up(lanes), 0, true)
+  (@count, @column, @has_run_out) = (rows.size, 0, true)
   edit starts = @rows.edges[0]
   if rows[rows.size - 1] - rows[0] == rows.size - 1 {
     starts[..rows.size].copy_from(grid.line_starts[rows[0]..rows[0] + rows.size])
@@ -142,21 +143,23 @@ pub fn Walk.start(edit self, grid: Grid, first: Size) {
     for k, row in rows { starts[k] = grid.line_starts[row] }
   }
 
-  starts[rows.size..@count].fill(starts[rows.size - 1])
+  starts[rows.size..rows.size.round_up(lanes)].fill(starts[rows.size - 1])
 }
 
 // The column that the last step came to.
 pub fn Walk.cells(self) -> Cells {
+  filled = @count.round_up(lanes)
   Cells {
-    starts: @rows.edges[(@column + 1) % 2][..@count],
-    nexts: @rows.edges[@column % 2][..@count],
+    starts: @rows.edges[(@column + 1) % 2][..filled],
+    nexts: @rows.edges[@column % 2][..filled],
+    count: @count,
   }
 }
 
 pub simd fn Walk.step(edit self, grid: Grid, text: [u8]) {
   require @column < grid.columns
 
-  (count, side) = (@count, (@column + 1) % 2)
+  (count, side) = (@count.round_up(lanes), (@column + 1) % 2)
   edit rows = @rows
   var has_long_cell = false
   if @has_run_out {
@@ -219,6 +222,9 @@ fn Walk.measure_long_cells(edit self, separators: [u8]) {
 
     next = 8 * at + bits.trailing_zeros() + 1
   }
+
+  edit nexts = @rows.edges[@column % 2]
+  nexts[@count..@count.round_up(lanes)].fill(nexts[@count - 1])
 }
 
 inline fn Rows.drop_carriage_returns(edit self, text: [u8], side: Side, count: Int) {

@@ -71,13 +71,13 @@ pub fn Reader.new() -> Reader { Reader {} }
 // A column that no form suits shouldn't have them all tried on every batch.
 const batches_between_tries = 32
 
-// Sets each of `values` to what `read_cell` gives for the cell at the same position.
+// Sets the first `cells.count` of `values` to what `read_cell` gives for those cells.
 pub fn Reader.read(edit self, text: [u8], cells: Cells, edit values: [F64]) {
   require values.size == cells.starts.size
 
   if @patience > 0 { @patience -= 1 }
   if @form.read(text, cells, @habits, edit values) { return }
-  if @patience == 0 and count_unread(values) > 1 {
+  if @patience == 0 and count_unread(values[..cells.count]) > 1 {
     @patience = batches_between_tries
     if likely_places(text, cells) is some(places) { @habits.layout = Layout.of(places) }
     @form = cheapest_form(text, cells, @habits, edit values)
@@ -89,7 +89,7 @@ pub fn Reader.read(edit self, text: [u8], cells: Cells, edit values: [F64]) {
 // The most that any of the first few cells has, since the others may have dropped zeros.
 fn likely_places(text: [u8], cells: Cells) -> fixed.Places? {
   List
-    .filled_by(min(cells.starts.size, 4), at => cells.span(at))
+    .filled_by(min(cells.count, 4), at => cells.span(at))
     .filter_map(span => fixed.places_in(span.within(text)))
     .max()
 }
@@ -100,7 +100,7 @@ fn cheapest_form(text: [u8], cells: Cells, habits: Habits, edit values: [F64]) -
   for form in Form.all {
     if form.cost >= least { break }
     _ = form.read(text, cells, habits, edit values)
-    cost = form.cost + cost_of_one_cell * count_unread(values)
+    cost = form.cost + cost_of_one_cell * count_unread(values[..cells.count])
     if cost < least { (best, least) = (form, cost) }
     last = form
   }
@@ -122,6 +122,7 @@ simd fn Reader.read_rest(edit self, text: [u8], cells: Cells, edit values: [F64]
     var left = masks.bitmask_x16(k => values[at + k] == unread)
     while left != 0 {
       k = at + left.trailing_zeros()
+      if k >= cells.count { return }
       written = cells.span(k).within(text)
       values[k] = read_cell(written)
       if cell.is_missing(values[k]) and 1 <= written.size <= 8 {

@@ -13,7 +13,7 @@ fn as_batch(chunk: [List<u8>], f: fn([u8], Cells, edit [F64])) -> List<F64> {
 
   text.grow_by(padding, '7')
   var values = List.filled(edges.size - 1, 0.0)
-  f(text, Cells { starts: edges[..values.size], nexts: edges[1..] }, edit values)
+  f(text, Cells { starts: edges[..values.size], nexts: edges[1..], count: chunk.size }, edit values)
   values
 }
 
