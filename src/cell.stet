@@ -30,6 +30,7 @@ pub inline fn each_vector(values: [F64], f: fn([F64; lanes])) {
     at += lanes
   }
 
+  if at == values.size { return }
   var last = [missing; lanes]
   for k, value in values[at..] { last[k] = value }
   f(last)

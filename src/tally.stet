@@ -18,12 +18,13 @@ pub fn Tally.of(values: [F64], rows: [Int]) -> (Tally, F64) {
   require rows.size == values.size
   tested claim same as plain_tally
 
-  Sweep { numbers, missing, low, high, sum } = sweep(values)
+  Sweep { numbers, missing, low, high, low_from, high_from, sum } = sweep(values)
   text = values.size - numbers - missing
   if numbers == 0 { return (Tally { missing, text }, sum) }
 
   // Searching for the extremes afterward keeps row numbers out of the lanes, and settles ties.
-  (low_at, high_at) = (first_place(values, low), first_place(values, high))
+  low_at = low_from + first_place(values[low_from..], low)
+  high_at = high_from + first_place(values[high_from..], high)
   lowest = Extreme { value: values[low_at], row: rows[low_at] }
   highest = Extreme { value: values[high_at], row: rows[high_at] }
   (Tally { numbers, missing, text, lowest, highest }, sum)
@@ -51,8 +52,19 @@ fn plain_tally(values: [F64], rows: [Int]) -> (Tally, F64) {
   (tally, sums.sum())
 }
 
-// How many cells are numbers and how many are missing, and the numbers' extremes and sum.
-data Sweep { numbers: Int, missing: Int, low: F64, high: F64, sum: F64 }
+// How many cells are numbers and how many are missing, and the numbers' extremes and sum. Each
+// extreme first comes in the section that starts at its `from`.
+data Sweep {
+  numbers: Int,
+  missing: Int,
+  low: F64,
+  high: F64,
+  low_from: Int,
+  high_from: Int,
+  sum: F64,
+}
+
+const section = 2 * block
 
 fn sweep(values: [F64]) -> Sweep {
   // A column that doesn't start with text usually has none.
@@ -82,21 +94,36 @@ simd fn count_numbers_and_text(values: [F64]) -> (Int, Int) {
 simd fn sweep_without_text(values: [F64]) -> Sweep {
   var numbers = [0; lanes], sums = [0.0; lanes]
   var low = [F64.infinity(); lanes], high = [-F64.infinity(); lanes]
-  cell.each_vector(values, vector => {
+  var low_from = [0; lanes], high_from = [0; lanes]
+  for from in 0..values.size by section {
+    (earlier_low, earlier_high) = (low, high)
+    cell.each_vector(values[from..].first_items(section), vector => {
+      for k in 0..lanes {
+        value = vector[k]
+        is_number = not cell.is_missing(value)
+        numbers[k] = numbers[k] +% Int(is_number)
+        sums[k] = if is_number { sums[k] + value } else { sums[k] }
+        low[k] = if value < low[k] { value } else { low[k] }
+        high[k] = if value > high[k] { value } else { high[k] }
+      }
+    })
+
     for k in 0..lanes {
-      value = vector[k]
-      is_number = not cell.is_missing(value)
-      numbers[k] = numbers[k] +% Int(is_number)
-      sums[k] = if is_number { sums[k] + value } else { sums[k] }
-      low[k] = if value < low[k] { value } else { low[k] }
-      high[k] = if value > high[k] { value } else { high[k] }
+      low_from[k] = if low[k] < earlier_low[k] { from } else { low_from[k] }
+      high_from[k] = if high[k] > earlier_high[k] { from } else { high_from[k] }
     }
-  })
+  }
 
   var least = low[0], greatest = high[0]
   for k in 1..lanes {
     if low[k] < least { least = low[k] }
     if high[k] > greatest { greatest = high[k] }
+  }
+
+  var least_from = values.size, greatest_from = values.size
+  for k in 0..lanes {
+    least_from = min(least_from, if low[k] == least { low_from[k] } else { values.size })
+    greatest_from = min(greatest_from, if high[k] == greatest { high_from[k] } else { values.size })
   }
 
   count = numbers.sum()
@@ -105,6 +132,8 @@ simd fn sweep_without_text(values: [F64]) -> Sweep {
     missing: values.size - count,
     low: least,
     high: greatest,
+    low_from: least_from,
+    high_from: greatest_from,
     sum: sums.sum(),
   }
 }

@@ -38,6 +38,18 @@ test "the earliest row wins a tie, whichever lanes the two are in" {
   }
 }
 
+test "and whichever sections" {
+  places = [0, 5, 127, 128, 130, 255, 256, 261, 299]
+  (first, second) = (each(places), each(places))
+  var values = List.filled_by(300, at => F64(1 + at % 7))
+  rows = rows_for(values)
+  (values[first], values[second]) = (0.0, -0.0)
+  expect tally_of(values, rows).lowest?.row == rows[min(first, second)]
+
+  (values[first], values[second]) = (9.0, 9.0)
+  expect tally_of(values, rows).highest?.row == rows[min(first, second)]
+}
+
 test "a column with no numbers has no extremes" {
   expect tally_of([], []) == Tally {}
   expect tally_of([cell.missing, cell.text, cell.missing], [2, 3, 4])
