@@ -1,6 +1,6 @@
 // Finds the rows to show for each complaint. That takes a second pass over the file, which spares
-// the first from keeping rows that an accepted file would never need. It goes in
-// rounds of growing size, and stops once every complaint has its rows.
+// the first from keeping rows that an accepted file would never need. It goes in rounds of growing
+// size, and stops once every complaint has its rows.
 import ./complaint { Complaint, Wanted }
 import ./export { Export, Stretch }
 import ./piece { Piece }
@@ -22,12 +22,13 @@ pub fn find(source: Export, stretches: [Stretch], complaints: [Complaint]) -> Li
     if open.is_empty() { break }
 
     to = min(from + round, stretches.size)
-    for later in source.read_again(
+    asked = open.map(at => complaints[at])
+    searches = cell_searches(asked, columns)
+    parts = source.read_again(
       stretches[from..to],
-      (edit piece, first_row) => open.map(
-        at => in_piece(piece, first_row, complaints[at], columns)
-      ),
-    ) {
+      (edit piece, first_row) => in_piece(piece, first_row, asked, searches),
+    )
+    for later in parts {
       for place, at in open { keep(edit found[at], later[place], complaints[at]) }
     }
 
@@ -45,36 +46,48 @@ fn in_header(source: Export, about: Complaint) -> List<Example> {
   if about.evidence is :header { [Example { row: 1, text: shortened(source.header) }] } else { [] }
 }
 
+// What the complaint at this place wants of a column.
+data Search { place: Int, column: Int, wanted: Wanted }
+
+// They're in the columns' order, so that one walk along the rows serves them all.
+fn cell_searches(complaints: [Complaint], columns: Map<Text, Int>) -> List<Search> {
+  var searches = List<Search>()
+  for place, about in complaints {
+    :cells(wanted) = about.evidence else continue
+    name = about.field else panic("a complaint about cells has a field")
+    column = columns.get(name) else panic("its field is in the file")
+    searches.push(Search { place, column, wanted })
+  }
+
+  searches.sorted_by(search => search.column)
+}
+
 fn in_piece(
   piece: Piece,
   first_row: Int,
-  about: Complaint,
-  columns: Map<Text, Int>,
-) -> List<Example> {
-  match about.evidence {
-    :header => []
-    :cells(wanted) => {
-      name = about.field else panic("a complaint about cells has a field")
-      in_column(piece, first_row, columns.get(name) else panic("its field is in the file"), wanted)
+  complaints: [Complaint],
+  searches: [Search],
+) -> List<List<Example>> {
+  var found = complaints.map(about => {
+    rows = match about.evidence {
+      :header | :cells(_) => piece.grid.rows[..0]
+      :last_row => piece.grid.rows.last_items(1)
+      :bad_rows => piece.grid.bad_rows.first_items(max_examples)
     }
-    :last_row => piece.grid.rows.last_items(1).map(row => whole_row(piece, first_row, row))
-    :bad_rows =>
-      piece.grid.bad_rows.first_items(max_examples).map(row => whole_row(piece, first_row, row))
-  }
-}
 
-fn in_column(piece: Piece, first_row: Int, column: Size, wanted: Wanted) -> List<Example> {
-  var found = List<Example>()
-  piece.each_batch(
-    column,
-    (rows, cells, values) => for at, row in rows {
-      if found.size == max_examples { break }
+    rows.map(row => whole_row(piece, first_row, row))
+  })
+
+  piece.each_batch(searches.map(search => search.column), (which, rows, cells, values) => {
+    Search { place, wanted, .. } = searches[which]
+    for at, row in rows {
+      if found[place].size == max_examples { break }
       if wanted.matches(values[at], first_row + row) {
         written = cells.span(at).within(piece.text())
-        found.push(Example { ..whole_row(piece, first_row, row), cell: shortened(written) })
+        found[place].push(Example { ..whole_row(piece, first_row, row), cell: shortened(written) })
       }
-    },
-  )
+    }
+  })
 
   found
 }

@@ -5,8 +5,8 @@ import ./numbers
 import ./plain { Line }
 import ./profile { Profile }
 
-// The examples that a look at every line finds, for a complaint about the first column.
-fn plain_examples(lines: [Line], columns: Int, evidence: Evidence) -> List<Example> {
+// The examples that a look at every line finds.
+fn plain_examples(lines: [Line], columns: Int, evidence: Evidence, column: Int) -> List<Example> {
   var found = List<Example>()
   for at, line in lines {
     example = Example { row: at + 2, text: shortened(line.text) }
@@ -15,8 +15,8 @@ fn plain_examples(lines: [Line], columns: Int, evidence: Evidence) -> List<Examp
       :last_row => if line.is_good(columns) { found = [example] }
       :bad_rows => if line.is_bad(columns) { found.push(example) }
       :cells(wanted) => {
-        if line.is_good(columns) and wanted.matches(numbers.read_cell(line.cells[0]), at + 2) {
-          found.push(Example { ..example, cell: shortened(line.cells[0]) })
+        if line.is_good(columns) and wanted.matches(numbers.read_cell(line.cells[column]), at + 2) {
+          found.push(Example { ..example, cell: shortened(line.cells[column]) })
         }
       }
     }
@@ -45,10 +45,15 @@ test "the examples are those that a plain reader finds, wherever they are" (seed
     :cells(:outside(-1.0, 900.0)),
   ]
 
-  some_evidence = all.filter(_ => rng.chance(0.4))
-  complaints =
-    some_evidence.map(evidence => Complaint { kind: :mean, detail: "", evidence, field: "c0" })
+  asked = all.filter(_ => rng.chance(0.4)).map(evidence => (evidence, rng.below(columns)))
+  complaints = asked.map(((evidence, column)) => Complaint {
+    kind: :mean,
+    detail: "",
+    evidence,
+    field: "c{column}",
+  })
+
   lines = plain.lines(body)
   expect find(source, Profile.of(source).stretches, complaints)
-    == some_evidence.map(evidence => plain_examples(lines, columns, evidence))
+    == asked.map(((evidence, column)) => plain_examples(lines, columns, evidence, column))
 }

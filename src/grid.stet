@@ -115,7 +115,7 @@ pub type Walk {
   rows: Box<Rows> = Box.of(Rows {}),
   has_run_out: Bool = true,
   count: Int where 0 <= it <= batch = 0,  // Of the rows, before the last is repeated.
-  column: Size = 0,
+  pub readonly columns_passed: Size = 0,
 }
 
 data Rows {
@@ -135,7 +135,7 @@ pub fn Walk.start(edit self, grid: Grid, first: Size) {
   require first < grid.rows.size
 
   rows = grid.rows[first..].first_items(batch)
-  (@count, @column, @has_run_out) = (rows.size, 0, true)
+  (@count, @columns_passed, @has_run_out) = (rows.size, 0, true)
   edit starts = @rows.edges[0]
   if rows[rows.size - 1] - rows[0] == rows.size - 1 {
     starts[..rows.size].copy_from(grid.line_starts[rows[0]..rows[0] + rows.size])
@@ -150,16 +150,16 @@ pub fn Walk.start(edit self, grid: Grid, first: Size) {
 pub fn Walk.cells(self) -> Cells {
   filled = @count.round_up(lanes)
   Cells {
-    starts: @rows.edges[(@column + 1) % 2][..filled],
-    nexts: @rows.edges[@column % 2][..filled],
+    starts: @rows.edges[(@columns_passed + 1) % 2][..filled],
+    nexts: @rows.edges[@columns_passed % 2][..filled],
     count: @count,
   }
 }
 
 pub simd fn Walk.step(edit self, grid: Grid, text: [u8]) {
-  require @column < grid.columns
+  require @columns_passed < grid.columns
 
-  (count, side) = (@count.round_up(lanes), (@column + 1) % 2)
+  (count, side) = (@count.round_up(lanes), (@columns_passed + 1) % 2)
   edit rows = @rows
   var has_long_cell = false
   if @has_run_out {
@@ -167,9 +167,9 @@ pub simd fn Walk.step(edit self, grid: Grid, text: [u8]) {
   }
 
   @has_run_out = not rows.advance(side, count)
-  @column += 1
+  @columns_passed += 1
   if has_long_cell { @measure_long_cells(grid.separators) }
-  if @column == grid.columns { @rows.drop_carriage_returns(text, side, count) }
+  if @columns_passed == grid.columns { @rows.drop_carriage_returns(text, side, count) }
 }
 
 type Side = Int where 0 <= it <= 1
@@ -211,7 +211,7 @@ inline fn Rows.advance(edit self, side: Side, count: Int) -> Bool {
 
 // A cell that's longer than the bits at hand has come out as 64 bytes, with its separator.
 fn Walk.measure_long_cells(edit self, separators: [u8]) {
-  for k, edit next in @rows.edges[@column % 2][..@count] {
+  for k, edit next in @rows.edges[@columns_passed % 2][..@count] {
     if next - @rows.bases[k] < 64 { continue }
     var at = @rows.bases[k] >> 3
     var bits = separators.load_le64(at) & (u64.max_value() <<% (@rows.bases[k] & 7))
@@ -223,7 +223,7 @@ fn Walk.measure_long_cells(edit self, separators: [u8]) {
     next = 8 * at + bits.trailing_zeros() + 1
   }
 
-  edit nexts = @rows.edges[@column % 2]
+  edit nexts = @rows.edges[@columns_passed % 2]
   nexts[@count..@count.round_up(lanes)].fill(nexts[@count - 1])
 }
 

@@ -71,14 +71,19 @@ pub fn Piece.column(self, column: Size) -> [F64] {
 
 fn Piece.stride(self) -> Size { @grid.rows.size.round_up(lanes) }
 
-// Reads just one column, and passes `f` each batch's row numbers, cells and values.
-pub fn Piece.each_batch(self, column: Size, f: fn([Int], Cells, [F64])) {
-  var walk = Walk.new(), reader = Reader.new(), values = [0.0; batch]
+// Reads just these columns, and passes `f` each one's place among them, with a batch's row numbers,
+// cells and values.
+pub fn Piece.each_batch(self, columns: [Int], f: fn(Int, [Int], Cells, [F64])) {
+  require columns.is_sorted()
+
+  var walk = Walk.new(), readers = List.filled(columns.size, Reader.new()), values = [0.0; batch]
   for first in 0..@grid.rows.size by batch {
     walk.start(@grid, first)
-    for _ in 0..=column { walk.step(@grid, @buffer) }
-    cells = walk.cells()
-    reader.read(@buffer, cells, edit values[..cells.starts.size])
-    f(@grid.rows[first..].first_items(batch), cells, values)
+    for place, column in columns {
+      for _ in walk.columns_passed..=column { walk.step(@grid, @buffer) }
+      cells = walk.cells()
+      readers[place].read(@buffer, cells, edit values[..cells.starts.size])
+      f(place, @grid.rows[first..].first_items(batch), cells, values)
+    }
   }
 }
