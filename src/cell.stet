@@ -1,7 +1,6 @@
 // A cell of the export, held in one F64 so that a column of them can be folded in vectors.
 //
 // A finite value is the cell's number, NaN is a missing cell, and an infinity is a cell of text.
-import masks
 
 pub const missing = F64.nan()
 pub const text = F64.infinity()
@@ -34,20 +33,4 @@ pub inline fn each_vector(values: [F64], f: fn([F64; lanes])) {
   var last = [missing; lanes]
   for k, value in values[at..] { last[k] = value }
   f(last)
-}
-
-pub const block = 64
-
-// Has a bit for each cell of a block. For a test of floats, it's quicker than `masks.bitmask_x64`.
-pub inline fn bitmask(is_set: fn(masks.Lane64) -> Bool) -> u64 {
-  var bits = [u64(0); lanes], all: u64 = 0
-  for vector in 0..block / lanes {
-    for k in 0..lanes {
-      at = vector * lanes + k
-      bits[k] |= if is_set(at) { u64(1) << at } else { 0 }
-    }
-  }
-
-  for k in 0..lanes { all |= bits[k] }
-  all
 }

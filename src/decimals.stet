@@ -2,11 +2,10 @@
 //
 // A cell's first word is its *head*, which may have a minus and a point. Up to two more words are
 // its *tails*, which have only digits, and are padded with zeros. Any other cell is left unread.
-import arrays
 import ./cell
+import ./grid { lanes }
 import ./inverse { Inverse }
 import ./weights { Weights, join_digits }
-import ./grid { lanes }
 import ./words { Floats, Ints, Words, digit_values, every_byte, first_bytes, map_bytes, shift_down }
 
 const exponent_zero: u64 = 0x3030_2b65  // e+00
@@ -15,9 +14,15 @@ const point: u8 = '.' ^ '0'
 // Larger powers of ten aren't exact as floats.
 const largest_power = 22
 const small_powers: [F64; 8] = [1e0, 1e1, 1e2, 1e3, 1e4, 1e5, 1e6, 1e7]
-const rough_inverses = arrays.map(small_powers, power => Inverse.of(power).rough)
-const rest_of_inverses = arrays.map(small_powers, power => Inverse.of(power).rest)
+const rough_inverses = for_small_powers(power => Inverse.of(power).rough)
+const rest_of_inverses = for_small_powers(power => Inverse.of(power).rest)
 const large_powers: [F64; 8] = [1e0, 1e8, 1e16, 0.0, 0.0, 0.0, 0.0, 0.0]
+
+fn for_small_powers(f: fn(F64) -> F64) -> [F64; 8] {
+  var table = small_powers
+  for edit entry in table { entry = f(entry) }
+  table
+}
 
 pub inline fn read<tails>(loaded: [Words; tails + 1], sizes: Ints) -> Floats {
   parts = take_apart<tails>(loaded, sizes)

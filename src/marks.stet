@@ -3,7 +3,7 @@
 // A comma or a newline separates cells if an even number of quotes come before it. A *block* is the
 // 64 bytes that a word of bits covers, and the work goes in stages over a *chunk* of 64 blocks.
 import masks
-import ./cell
+import ./bitmask
 
 pub const lanes = 8
 const blocks = 64
@@ -53,7 +53,7 @@ simd fn Chunk.classify(edit self, text: [u8]) -> u64 {
     }
   }
 
-  cell.bitmask(block => @bits.quotes[block] != 0)
+  bitmask.of(block => @bits.quotes[block] != 0)
 }
 
 fn Chunk.classify_last(edit self, text: [u8]) -> u64 {
@@ -134,7 +134,7 @@ pub simd fn Chunk.list_rows(
   require cells_before.size == nexts.size
 
   var count: Size = 0, cells = @cells_before
-  if cell.bitmask(block => (@bits.newlines[block] & (@bits.newlines[block] -% 1)) != 0) != 0 {
+  if bitmask.of(block => (@bits.newlines[block] & (@bits.newlines[block] -% 1)) != 0) != 0 {
     for block in 0..blocks {
       var newlines = @bits.newlines[block]
       both = newlines | @bits.commas[block]
@@ -150,7 +150,7 @@ pub simd fn Chunk.list_rows(
     }
   } else {
     // No block ends two rows, so each has a lane, and those that end one are packed together.
-    with_row = cell.bitmask(block => @bits.newlines[block] != 0)
+    with_row = bitmask.of(block => @bits.newlines[block] != 0)
     for group in 0..blocks by lanes {
       var ends: [Offset; lanes] = [0; lanes], before: [Offset; lanes] = [0; lanes]
       var in_block = [0; lanes], in_row = [0; lanes]

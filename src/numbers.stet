@@ -30,16 +30,17 @@ fn unquoted(written: [u8]) -> [u8] {
   if written.size >= 2 and written[0] == '"' { written[1..written.size - 1] } else { written }
 }
 
-// The kinds of cell that there's vector code for. A cost is roughly the cycles for a batch.
+// The kinds of cell that there's vector code for. A cost is roughly the cycles for a batch,
+// and the cheapest come first.
 table Form          | cost: Int {
-  whole             | 180
-  fixed             | 200
-  short             | 300
-  label             | 350
-  medium            | 500
-  short_scientific  | 600
-  long              | 700
-  medium_scientific | 800
+  whole             | 400
+  fixed             | 450
+  short             | 600
+  label             | 650
+  medium            | 1000
+  short_scientific  | 1100
+  long              | 1400
+  medium_scientific | 1600
 }
 
 const cost_of_one_cell = 100

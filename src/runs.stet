@@ -1,6 +1,7 @@
 // The longest run of one number in a column, which is how a stuck value shows. Cells that aren't
 // numbers are passed over, since a stuck sensor can have gaps too.
-import ./cell { block }
+import ./bitmask { block }
+import ./cell
 
 // `row` is where it starts.
 pub data Run { value: F64, length: Size, row: Int }
@@ -68,7 +69,7 @@ simd fn longest_if_repeats_are_rare(values: [F64], start: Size) -> (Size, Size)?
   (longest, longest_end)
 }
 
-// These three give `a` if `b` is missing, or the other way around for `or_else`.
+// These two give `a` if either is missing.
 inline fn lesser(a: F64, b: F64) -> F64 {
   if b < a { b } else { a }
 }
@@ -88,7 +89,7 @@ inline fn skip_until(values: [F64], from: Size, pair: fn(F64, F64, F64) -> (F64,
   while 0 <= last_block and at < values.size - 2 {
     start = min(at, last_block)  // The last block overlaps the one before.
     near = values[start..start + block + 2]
-    found = cell.bitmask(k => {
+    found = bitmask.of(k => {
       (left, right) = pair(near[k], near[k + 1], near[k + 2])
       left == right
     }) >> (at - start)

@@ -1,5 +1,6 @@
 // The exact part of a field's summary: its counts, and its extremes with their rows.
-import ./cell { block, lanes }
+import ./bitmask { block }
+import ./cell { lanes }
 
 pub data Extreme { value: F64, row: Int }
 
@@ -82,8 +83,8 @@ simd fn count_numbers_and_text(values: [F64]) -> (Int, Int) {
   var numbers = [0; lanes], text = [0; lanes]
   cell.each_vector(values, vector => {
     for k in 0..lanes {
-      numbers[k] = numbers[k] +% Int(cell.is_number(vector[k]))
-      text[k] = text[k] +% Int(cell.is_text(vector[k]))
+      numbers[k] += Int(cell.is_number(vector[k]))
+      text[k] += Int(cell.is_text(vector[k]))
     }
   })
 
@@ -142,7 +143,7 @@ simd fn first_place(values: [F64], wanted: F64) -> Int {
   var at: Size = 0
   while at + block <= values.size {
     near = values[at..at + block]
-    found = cell.bitmask(k => near[k] == wanted)
+    found = bitmask.of(k => near[k] == wanted)
     if found != 0 { return at + found.trailing_zeros() }
     at += block
   }
