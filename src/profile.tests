@@ -1,6 +1,8 @@
+import io
 import random
 import system { FakeDisk }
 import ./columns { awkward_column, rows_for }
+import ./cutting { Cutting }
 import ./numbers
 import ./plain
 
@@ -79,4 +81,26 @@ test "so do the sample files" {
   for (_, contents) in sample_files {
     expect_plain_profile(contents.utf8_lossy(), each(100, 1000, 10_000))
   }
+}
+
+fn cuttings(contents: Str) -> List<Cutting> {
+  expect_plain_profile(contents, 32)
+  Profile.of(export.open("day.csv", 32)).stretches.map(stretch => stretch.cutting)
+}
+
+test "the cuts are guessed, until a newline in quotes makes a guess wrong" {
+  rows = "a,b\n" + "1,\"x, y\"\n".repeat(70)
+  expect cuttings(rows) == [:guessed, :guessed, :guessed]
+  expect cuttings("{rows}2,\"{"z\n".repeat(40)}\"\n3,x\n").all(how => how is :counted)
+}
+
+test "however the cores take turns with the spare pieces, the figures are the same" {
+  var rng = random.new(1)
+  Fs.files["day.csv"] = concat(["a,b\n", plain.any_rows(edit rng, 2, 60)])
+  source = export.open("day.csv", 24)
+  wanted = Profile.of(source)
+  simulate(() => {
+    found = Profile.of(source) catch io.Error(_) { return }  // The simulated disk can fail.
+    expect found == wanted
+  })
 }
