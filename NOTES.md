@@ -56,5 +56,7 @@
 - A name that's given to `--ignore` or `--relearn` needn't be in the file.
 
 ## The history
+- A file that's sent again counts once only if its figures are the same to the last bit. So the places
+  where a file is cut into pieces, and the order of its sums, stay the same from version to version.
 - A history that can't be read is trouble, with exit code 2, and is left as it is.
 - It's saved before the verdict is printed, so a file may be in it even if the output was lost.

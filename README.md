@@ -51,10 +51,17 @@ figures, in history.json.
 The header is row 1. A cell is missing if it's blank, or says NA, N/A, NaN, null or none. The spread
 is the population's standard deviation. NOTES.md has the rules that a file is judged by.
 
+## Speed
 Cells are found, parsed and folded with SIMD, a piece of the file at a time on each core. On four
-cores, a 1 GB file of 14 million rows takes about 0.6 s and 7 MB of memory, or twice the time if it's
-rejected. Memory grows with the longest row, and an unclosed quote makes one row of all the rest. The
-input has to be a file, and not a pipe.
+cores with AVX-512, a cached 2.5 GB file of 20 million rows takes about 0.4 s and 6 MB of memory, or
+twice the time with only AVX2. slow/load.py writes such files.
+
+- A rejected file is read again only until each complaint has its three rows. So one that has fewer
+  to show, or shows the last row, has all of the file read twice.
+- A line break in quotes can make the check start again, in a slower way.
+- Numbers in quotes, or padded with spaces, are parsed one at a time.
+- Memory grows with the longest row, and an unclosed quote makes one row of all the rest.
+- The input has to be a file, and not a pipe.
 
 ## What's proved
 - The history is only saved after a judgment with no complaints. A check that ends as rejected, or
@@ -67,8 +74,11 @@ input has to be a file, and not a pipe.
 - After a file is added, the history has at most 30, and the last has that file's name.
 
 ## What's only tested
-- Within a piece, the SIMD counts, extremes and row numbers match a plain loop, and the SIMD number
-  parser matches a plain one bit for bit. The built program matches Python on four million rows.
+- Within a piece, the SIMD counts, extremes, runs and row numbers match a plain loop, and each SIMD
+  number parser matches a plain one bit for bit.
+- The rows, cells and example rows that are found, and where a file is cut into pieces, match a
+  reader that goes a byte at a time. So do the row numbers once the pieces are joined.
+- The built program matches Python on four million rows, and on 4,000 numbers of many forms.
 - The mean, spread and skew match the textbook formulas on the numbers alone, up to rounding, so
   missing values don't enter them.
 - Each kind of fault draws its complaint, with rows that bear it out, and simulated months of ten
