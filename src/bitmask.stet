@@ -7,6 +7,8 @@ const lanes = 8
 
 // Has a bit for each item that passes.
 pub inline fn of(is_set: fn(masks.Lane64) -> Bool) -> u64 {
+  claim every at in 0..block { (((result >> at) & 1) == 1) == is_set(at) }
+
   var bits = [u64(0); lanes], all: u64 = 0
   for vector in 0..block / lanes {
     for k in 0..lanes {

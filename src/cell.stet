@@ -31,6 +31,13 @@ pub inline fn each_vector(values: [F64], f: fn([F64; lanes])) {
 
   if at == values.size { return }
   var last = [missing; lanes]
-  for k, value in values[at..] { last[k] = value }
+  for k, value in values[at..] {
+    invariant every j in 0..lanes {
+      identical(last[j], if j < k { values[at + j] } else { missing })
+    }
+
+    last[k] = value
+  }
+
   f(last)
 }

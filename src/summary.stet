@@ -7,6 +7,8 @@ pub data Summary { tally: Tally = Tally {}, shape: Shape? = none }
 
 // Folds a column of cells, where `rows` has each cell's row number.
 pub fn Summary.of(values: [F64], rows: [Int]) -> Summary {
+  require rows.size == values.size
+
   (counted, sum) = Tally.of(values, rows)
   (some(lowest), some(highest)) = (counted.lowest, counted.highest)
     else return Summary { tally: counted }
