@@ -3,23 +3,29 @@ import ./export { Export, Stretch }
 import ./piece { Piece }
 import ./placeholders { Sighting }
 import ./runs { Runs }
-import ./summary { Summary }
+import ./summary { Folded, Summary }
 
 pub data Column {
-  summary: Summary = Summary {},
+  summary: Summary = Summary.empty(),
   runs: Runs? = none,
   sightings: List<Sighting> = [],
 
   // This leaves out the sighted placeholders, which would swamp every other sign of drift.
-  ordinary: Summary = Summary {},
+  ordinary: Summary = Summary.empty(),
 }
 
 // `rows` counts the good rows, which are the only ones that the columns describe.
-pub data Profile {
-  rows: Int = 0,
-  bad_rows: Int = 0,
-  columns: List<Column>,
-  stretches: List<Stretch> = [],
+pub type Profile {
+  pub readonly rows: Int = 0,
+  pub readonly bad_rows: Int = 0,
+  pub readonly columns: List<Column>,
+  pub readonly stretches: List<Stretch> = [],
+}
+  // Each field counts each good row once: as a number, as missing or as text.
+  claim every column in @columns { column.cell_count() == @rows }
+
+spec fn Column.cell_count(self) -> Int {
+  @summary.tally.numbers + @summary.tally.missing + @summary.tally.text
 }
 
 pub fn Profile.of(source: Export) -> Profile {
@@ -33,6 +39,12 @@ pub fn Profile.of(source: Export) -> Profile {
 }
 
 fn of_piece(edit piece: Piece) -> Profile {
+  claim result.rows == piece.grid.rows.size and result.bad_rows == piece.grid.bad_rows.size
+  claim result.columns.size == piece.grid.columns
+  claim every at, column in result.columns {
+    identical(column.summary.cells, Folded { values: piece.column(at), rows: piece.grid.rows })
+  }
+
   piece.read_columns()
   columns = List.filled_by(piece.grid.columns, at => Column.of(piece.column(at), piece.grid.rows))
   Profile { rows: piece.grid.rows.size, bad_rows: piece.grid.bad_rows.size, columns }
@@ -40,15 +52,46 @@ fn of_piece(edit piece: Piece) -> Profile {
 
 // `later` numbers its rows from 0, which is row `first_row` of the file.
 fn Profile.add(edit self, take later: Profile, first_row: Int) {
+  require later.columns.size == @columns.size
+  claim @rows == old @rows + old later.rows and @bad_rows == old @bad_rows + old later.bad_rows
+  claim @columns.size == old @columns.size
+  claim every at, column in @columns {
+    column.continues((old @columns)[at], (old later.columns)[at], first_row)
+  }
+
   @rows += later.rows
   @bad_rows += later.bad_rows
-  for at, edit column in later.columns {
+  var added = take later.columns
+  spec pieces = added
+  for at, edit column in added {
+    invariant @columns.size == pieces.size and added.size == pieces.size
+    invariant every i in 0..at {
+      @columns[i].continues((old @columns)[i], pieces[i], first_row)
+        and @columns[i].cell_count() == @rows
+    }
+
+    invariant every i in at..pieces.size {
+      identical(@columns[i], (old @columns)[i]) and identical(added[i], pieces[i])
+    }
+
     column.move_down(first_row)
     @columns[at].add(column)
   }
 }
 
+// It has the cells of `earlier`, and then those of `later`, whose row 0 has become `first_row`.
+spec fn Column.continues(self, earlier: Column, later: Column, first_row: Int) -> Bool {
+  identical(@summary.cells, earlier.summary.cells.then(later.summary.cells.moved_down(first_row)))
+    and identical(
+      @ordinary.cells,
+      earlier.ordinary.cells.then(later.ordinary.cells.moved_down(first_row)),
+    )
+}
+
 pub fn Column.of(values: [F64], rows: [Int]) -> Column {
+  claim identical(result.summary.cells, Folded { values, rows })
+  claim result.cell_count() == rows.size
+
   summary = Summary.of(values, rows)
   (some(low), some(high)) = (summary.tally.lowest, summary.tally.highest)
     else return Column { summary, ordinary: summary }
@@ -64,12 +107,18 @@ pub fn Column.of(values: [F64], rows: [Int]) -> Column {
 }
 
 fn Column.move_down(edit self, rows: Int) {
-  @summary.tally.move_down(rows)
-  @ordinary.tally.move_down(rows)
+  claim identical(@summary.cells, (old @summary.cells).moved_down(rows))
+  claim identical(@ordinary.cells, (old @ordinary.cells).moved_down(rows))
+
+  @summary.move_down(rows)
+  @ordinary.move_down(rows)
   if edit @runs is some(found) { found.move_down(rows) }
 }
 
 fn Column.add(edit self, later: Column) {
+  claim identical(@summary.cells, (old @summary.cells).then(later.summary.cells))
+  claim identical(@ordinary.cells, (old @ordinary.cells).then(later.ordinary.cells))
+
   @summary.add(later.summary)
   placeholders.add(edit @sightings, later.sightings)
   @ordinary.add(later.ordinary)

@@ -5,6 +5,8 @@ import ./columns { awkward_column, rows_for }
 import ./cutting { Cutting }
 import ./numbers
 import ./plain
+import ./shape { Shape }
+import ./tally { Tally }
 
 test "placeholders are counted, and set apart from the ordinary numbers" (
   seed: u32,
@@ -53,13 +55,30 @@ fn plain_profile(body: Str, columns: Int, piece_bytes: Int) -> Profile {
   whole
 }
 
+// All of a column but the cells that only proofs keep, which have no `==`.
+data Stored {
+  summary: (Tally, Shape?),
+  runs: Runs?,
+  sightings: List<Sighting>,
+  ordinary: (Tally, Shape?),
+}
+
+fn Profile.stored_columns(self) -> List<Stored> {
+  @columns.map(column => Stored {
+    summary: (column.summary.tally, column.summary.shape),
+    runs: column.runs,
+    sightings: column.sightings,
+    ordinary: (column.ordinary.tally, column.ordinary.shape),
+  })
+}
+
 fn expect_plain_profile(contents: Str, piece_bytes: Size) {
   Fs.files["day.csv"] = copy contents.bytes
   source = export.open("day.csv", piece_bytes)
   found = Profile.of(source)
   wanted = plain_profile(contents.cut('\n').1 else "", source.names.size, piece_bytes)
   expect (found.rows, found.bad_rows) == (wanted.rows, wanted.bad_rows)
-  expect found.columns == wanted.columns
+  expect found.stored_columns() == wanted.stored_columns()
 }
 
 with Fs, Disk, FileInfo, FileControl = FakeDisk.new()
@@ -101,6 +120,7 @@ test "however the cores take turns with the spare pieces, the figures are the sa
   wanted = Profile.of(source)
   simulate(() => {
     found = Profile.of(source) catch io.Error(_) { return }  // The simulated disk can fail.
-    expect found == wanted
+    expect (found.rows, found.bad_rows) == (wanted.rows, wanted.bad_rows)
+    expect found.stored_columns() == wanted.stored_columns() and found.stretches == wanted.stretches
   })
 }

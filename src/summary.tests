@@ -13,7 +13,7 @@ fn plain_shape(numbers: [F64]) -> Shape? {
 }
 
 fn in_pieces(values: [F64], size: Int) -> Summary {
-  var whole = Summary {}
+  var whole = Summary.empty()
   for piece in values.chunks(size) { whole.add(Summary.of(piece, rows_for(piece))) }
   whole
 }
@@ -85,7 +85,7 @@ test "the tally's sum gives the very shape that a sum of scaled numbers does" (
   var rng = random.new(seed)
   units = List.filled_by(2, _ => [1.0, 1e-3, 1e307, 1e-300, 1e-320][rng.below(5)])
   values = List.filled_by(Int(size) + 1, _ => (rng.float() * 9.0 - 4.0) * units[rng.below(2)])
-  Summary { tally, shape } = Summary.of(values, rows_for(values))
+  Summary { tally, shape, .. } = Summary.of(values, rows_for(values))
   (some(low), some(high)) = (tally.lowest, tally.highest) else panic("there are numbers")
   expect shape == Shape.of(values, tally.numbers, F64.infinity(), low.value, high.value)
 }

@@ -112,6 +112,12 @@ fn plain_tally(values: [F64], rows: [Int]) -> (Tally, F64) {
   (tally, sums.sum())
 }
 
+// Cells have only one tally, which is the plain loop's.
+pub proof fn describing_is_matching_the_plain_loop(tally: Tally, values: [F64], rows: [Int]) {
+  require tally.describes(values, rows)
+  claim identical(tally, plain_tally(values, rows).0)
+}
+
 // How many cells are numbers and how many are missing, and the numbers' extremes and sum. Each
 // extreme first comes in the section that starts at its `from`.
 data Sweep {
@@ -302,35 +308,47 @@ simd fn first_place(values: [F64], wanted: F64) -> Int {
   at + (values[at..].find(wanted) else panic("an extreme is one of the values"))
 }
 
+// Only the extremes' rows differ, and by this many.
+pub spec fn Tally.is_moved(self, from: Tally, rows: Int) -> Bool {
+  (@numbers, @missing, @text) == (from.numbers, from.missing, from.text)
+    and is_moved(@lowest, from.lowest, rows)
+    and is_moved(@highest, from.highest, rows)
+}
+
+spec fn is_moved(to: Extreme?, from: Extreme?, rows: Int) -> Bool {
+  was = from else return to is none
+  to is some(now) and identical(now.value, was.value) and now.row == was.row + rows
+}
+
 pub fn Tally.move_down(edit self, rows: Int) {
+  claim @is_moved(old self, rows)
+
   if edit @lowest is some(extreme) { extreme.row += rows }
   if edit @highest is some(extreme) { extreme.row += rows }
 }
 
+// The counts add up, and the earlier extreme stands, row and all, unless the later one beats it.
+pub spec fn Tally.is_join_of(self, earlier: Tally, later: Tally) -> Bool {
+  lowest = match (earlier.lowest, later.lowest) {
+    (some(a), some(b)) => some(if b.value < a.value { b } else { a })
+    (only, none) | (none, only) => only
+  }
+
+  highest = match (earlier.highest, later.highest) {
+    (some(a), some(b)) => some(if b.value > a.value { b } else { a })
+    (only, none) | (none, only) => only
+  }
+
+  @numbers == earlier.numbers + later.numbers
+    and @missing == earlier.missing + later.missing
+    and @text == earlier.text + later.text
+    and identical(@lowest, lowest)
+    and identical(@highest, highest)
+}
+
 // Adds the tally of rows that come after this one's.
 pub fn Tally.add(edit self, later: Tally) {
-  claim @numbers == old @numbers + later.numbers
-  claim @missing == old @missing + later.missing
-  claim @text == old @text + later.text
-
-  // The earlier extreme stands, row and all, unless the later one beats it outright.
-  claim identical(@lowest, match (old @lowest, later.lowest) {
-    (some(first), some(second)) => if second.value < first.value {
-      some(second)
-    } else {
-      some(first)
-    }
-    (only, none) | (none, only) => only
-  })
-
-  claim identical(@highest, match (old @highest, later.highest) {
-    (some(first), some(second)) => if second.value > first.value {
-      some(second)
-    } else {
-      some(first)
-    }
-    (only, none) | (none, only) => only
-  })
+  claim @is_join_of(old self, later)
 
   @numbers += later.numbers
   @missing += later.missing

@@ -186,3 +186,30 @@ proof fn text_changes_nothing(values: [F64], cleared: [F64], found: Sweep) {
     values[..n].count(value => value.is_finite()) == cleared[..n].count(value => value.is_finite())
   }
 }
+
+pub proof fn moving_keeps_it_right(was: Tally, now: Tally, values: [F64], rows: [Int], down: Int) {
+  require was.describes(values, rows), now.is_moved(was, down)
+  claim now.describes(values, rows.map(row => row + down))
+}
+
+pub proof fn joining_keeps_it_right(
+  whole: Tally,
+  earlier: Tally,
+  a: [F64],
+  a_rows: [Int],
+  later: Tally,
+  b: [F64],
+  b_rows: [Int],
+) {
+  require earlier.describes(a, a_rows), later.describes(b, b_rows), whole.is_join_of(earlier, later)
+  claim whole.describes(a + b, a_rows + b_rows)
+
+  (values, rows) = (a + b, a_rows + b_rows)
+  prove every i in 0..a.size { identical(values[i], a[i]) and rows[i] == a_rows[i] }
+  prove every i in 0..b.size {
+    identical(values[a.size + i], b[i]) and rows[a.size + i] == b_rows[i]
+  }
+
+  prove is_lowest(whole.lowest, values, rows)
+  prove is_highest(whole.highest, values, rows)
+}
