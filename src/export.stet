@@ -74,13 +74,12 @@ pub fn open(path: Path, piece_bytes: Size? = none) -> Export {
 // Runs `f` on each piece below the header, and passes the results to `add` in the file's order. The
 // pieces don't depend on the number of cores, so neither does the rounding of a sum.
 //
-// A piece numbers its rows from 0, and `add` is told which row of the file that is. The stretches
-// are for `read_again`.
+// A piece numbers its rows from 0. The stretches are for `read_again`.
 pub fn Export.fold<S: Copy + Owned, R: Copy + Owned>(
   self,
   initial: S,
   f: concurrent fn(edit Piece) -> R,
-  add: concurrent fn(edit S, take R, Int),
+  add: concurrent fn(edit S, take R),
 ) -> (S, List<Stretch>) {
   Progress { total, stretches, .. } = @file.fail_if_changed(() => {
     with Spares = Shelf {} {
@@ -98,7 +97,7 @@ fn Export.fold_by<S: Copy + Owned, R: Copy + Owned>(
   how: Cutting,
   initial: S,
   f: concurrent fn(edit Piece) -> R,
-  add: concurrent fn(edit S, take R, Int),
+  add: concurrent fn(edit S, take R),
 ) -> Progress<S> {
   (progress, _) = cores.fold_stream(
     @body_start,
@@ -123,7 +122,7 @@ fn Export.fold_by<S: Copy + Owned, R: Copy + Owned>(
       (start, parts) = take done
       progress.stretches.push(Stretch { start, first_row: progress.next_row, cutting: how })
       for Part { made, rows } in take parts {
-        add(edit progress.total, made, progress.next_row)
+        add(edit progress.total, made)
         progress.next_row += rows
       }
     },

@@ -26,6 +26,14 @@ pub type Grid {
   line_starts: List<Offset> = [0],   // For each row, and then for the one that would follow.
   cells_before: List<Offset> = [0],  // Likewise.
 }
+  claim are_in_order(@rows, @lines)
+
+// Each row's number is above those before it, and below `end`.
+pub spec fn are_in_order(rows: [Int], end: Int) -> Bool {
+  every j, row in rows {
+    0 <= row < end and every i in 0..j { rows[i] < row }
+  }
+}
 
 pub fn Grid.new(columns: Size) -> Grid { Grid { columns } }
 
@@ -36,6 +44,8 @@ pub fn Grid.scan(edit self, text: [u8]) {
   @separators.grow_to(text.size.round_up(chunk_bytes) / 8 + 8, 0)
   var chunk = Chunk.new(), stray_quotes = List<Size>()
   @lines = 0
+  @rows.clear()
+  @bad_rows.clear()
   for start in 0..text.size by chunk_bytes {
     chunk.mark(text, start, edit stray_quotes)
     room = @lines + 1 + chunk.row_count() + marks.lanes
@@ -54,13 +64,15 @@ pub fn Grid.scan(edit self, text: [u8]) {
 }
 
 fn Grid.sort_rows(edit self, text: [u8], stray_quotes: [Size]) {
-  @rows.clear()
-  @bad_rows.clear()
+  proved require @rows.is_empty()
+
   if stray_quotes.is_empty() and all_have(@columns, @cells_before[..@lines + 1]) {
     count_up(edit @rows, @lines)
   } else {
     var strays_seen = 0
     for row in 0..@lines {
+      invariant are_in_order(@rows, row)
+
       var is_good = @cells_before[row + 1] - @cells_before[row] == @columns
       while stray_quotes.get(strays_seen) is some(at) and at < @line_starts[row + 1] {
         is_good = false
@@ -89,6 +101,8 @@ simd fn all_have(columns: Size, cells_before: [Offset]) -> Bool {
 }
 
 simd fn count_up(edit rows: List<Int>, count: Size) {
+  claim rows == old rows + range_list(0, count)
+
   for row in 0..count { rows.push(row) }
 }
 

@@ -1,5 +1,6 @@
 // All that one pass over an export finds out.
 import ./export { Export, Stretch }
+import ./grid
 import ./piece { Piece }
 import ./placeholders { Sighting }
 import ./runs { Runs }
@@ -20,45 +21,67 @@ pub type Profile {
   pub readonly bad_rows: Int = 0,
   pub readonly columns: List<Column>,
   pub readonly stretches: List<Stretch> = [],
+  next_row: Size,  // The number of the line that would come next.
 }
   // Each field counts each good row once: as a number, as missing or as text.
   claim every column in @columns { column.cell_count() == @rows }
+  // The cells are in their rows' order, so the first of two that tie has the lower row number.
+  claim every column in @columns { grid.are_in_order(column.summary.cells.rows, @next_row) }
 
 spec fn Column.cell_count(self) -> Int {
   @summary.tally.numbers + @summary.tally.missing + @summary.tally.text
 }
 
+// No number that was read beats an extreme, or ties with it in an earlier row.
+pub proof fn earliest_row_wins(whole: Profile) {
+  claim every column in whole.columns { column.summary.has_unbeaten_extremes() }
+}
+
 pub fn Profile.of(source: Export) -> Profile {
   (whole, stretches) = source.fold(
-    Profile { columns: List.filled(source.names.size, Column {}) },
+    Profile.of_header(source.names.size),
     (edit piece) => of_piece(edit piece),
-    (edit whole, take part, first_row) => whole.add(part, first_row),
+    (edit whole, take part) => whole.add(part),
   )
 
   Profile { ..whole, stretches }
 }
 
+// The header is row 1.
+fn Profile.of_header(columns: Size) -> Profile {
+  claim (result.rows, result.bad_rows, result.next_row) == (0, 0, 2)
+
+  Profile { columns: List.filled(columns, Column {}), next_row: 2 }
+}
+
 fn of_piece(edit piece: Piece) -> Profile {
   claim result.rows == piece.grid.rows.size and result.bad_rows == piece.grid.bad_rows.size
-  claim result.columns.size == piece.grid.columns
+  claim result.columns.size == piece.grid.columns and result.next_row == piece.grid.lines
   claim every at, column in result.columns {
     identical(column.summary.cells, Folded { values: piece.column(at), rows: piece.grid.rows })
   }
 
   piece.read_columns()
   columns = List.filled_by(piece.grid.columns, at => Column.of(piece.column(at), piece.grid.rows))
-  Profile { rows: piece.grid.rows.size, bad_rows: piece.grid.bad_rows.size, columns }
+  Profile {
+    rows: piece.grid.rows.size,
+    bad_rows: piece.grid.bad_rows.size,
+    columns,
+    next_row: piece.grid.lines,
+  }
 }
 
-// `later` numbers its rows from 0, which is row `first_row` of the file.
-fn Profile.add(edit self, take later: Profile, first_row: Int) {
+// `later` numbers its rows from 0, which becomes this one's `next_row`.
+fn Profile.add(edit self, take later: Profile) {
   require later.columns.size == @columns.size
   claim @rows == old @rows + old later.rows and @bad_rows == old @bad_rows + old later.bad_rows
-  claim @columns.size == old @columns.size
+  claim @columns.size == old @columns.size and @next_row == old @next_row + old later.next_row
   claim every at, column in @columns {
-    column.continues((old @columns)[at], (old later.columns)[at], first_row)
+    column.continues((old @columns)[at], (old later.columns)[at], old @next_row)
   }
 
+  first_row = @next_row
+  @next_row += later.next_row
   @rows += later.rows
   @bad_rows += later.bad_rows
   var added = take later.columns
@@ -68,6 +91,7 @@ fn Profile.add(edit self, take later: Profile, first_row: Int) {
     invariant every i in 0..at {
       @columns[i].continues((old @columns)[i], pieces[i], first_row)
         and @columns[i].cell_count() == @rows
+        and grid.are_in_order(@columns[i].summary.cells.rows, @next_row)
     }
 
     invariant every i in at..pieces.size {

@@ -34,7 +34,7 @@ test "placeholders are counted, and set apart from the ordinary numbers" (
 // on. Where they're cut decides the last bits of the sums, and those are saved in the history.
 fn plain_profile(body: Str, columns: Int, piece_bytes: Int) -> Profile {
   lines = plain.lines(if body.is_empty() or body.ends_with("\n") { body } else { "{body}\n" })
-  var whole = Profile { columns: List.filled(columns, Column {}) }, first = 0
+  var whole = Profile.of_header(columns), first = 0
   while first < lines.size {
     start = if first == 0 { 0 } else { lines[first - 1].end }
     var size = piece_bytes

@@ -23,6 +23,17 @@ pub type Summary {
   // It takes a number to have a mean.
   claim (@shape is none) == (@tally.numbers == 0)
 
+pub spec fn Summary.has_unbeaten_extremes(self) -> Bool {
+  every at, value in @cells.values {
+    if value.is_finite() {
+      @tally.lowest is some(low)
+        and @tally.highest is some(high)
+        and (low.value < value or (low.value == value and low.row <= @cells.rows[at]))
+        and (high.value > value or (high.value == value and high.row <= @cells.rows[at]))
+    }
+  }
+}
+
 pub fn Summary.empty() -> Summary {
   claim result.cells.values.is_empty()
 
