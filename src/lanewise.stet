@@ -12,6 +12,9 @@ pub spec fn cell_at(values: [F64], n: Int, k: Int) -> F64 {
 
 // Adds up `term` of each number in a lane of the first `n` vectors. Other cells are passed over.
 pub spec fn sum(values: [F64], n: Int, k: Int, term: fn(F64) -> F64) -> F64 {
+  // It's never -0, so vector code may add 0 in place of passing over a cell.
+  claim identical(result + 0.0, result)
+
   if n <= 0 { return 0.0 }
   (so_far, value) = (sum(values, n - 1, k, term), cell_at(values, n - 1, k))
   if value.is_finite() { so_far + term(value) } else { so_far }
@@ -22,17 +25,39 @@ pub spec fn total(values: [F64], term: fn(F64) -> F64) -> F64 {
   range_list(0, lanes).map(k => sum(values, vectors(values), k, term)).sum()
 }
 
+pub spec fn are_sums(sums: [F64; lanes], values: [F64], n: Int, term: fn(F64) -> F64) -> Bool {
+  every k in 0..lanes { identical(sums[k], sum(values, n, k, term)) }
+}
+
 pub proof fn sums_add_up(values: [F64], sums: [F64; lanes], term: fn(F64) -> F64) {
-  require every k in 0..lanes { identical(sums[k], sum(values, vectors(values), k, term)) }
+  require are_sums(sums, values, vectors(values), term)
   claim identical(sums.sum(), total(values, term))
 
   prove identical(sums[..], range_list(0, lanes).map(k => sum(values, vectors(values), k, term)))
 }
 
-// They differ at most in which cells are missing and which are text.
+// The numbers in a lane of the first `n` vectors, without the cells between them.
+pub spec fn numbers(values: [F64], n: Int, k: Int) -> [F64] {
+  if n <= 0 { return [] }
+  (so_far, value) = (numbers(values, n - 1, k), cell_at(values, n - 1, k))
+  if value.is_finite() { so_far + [value] } else { so_far }
+}
+
+spec fn sum_in_order(items: [F64], term: fn(F64) -> F64) -> F64 {
+  last = items.last() else return 0.0
+  sum_in_order(items[..items.size - 1], term) + term(last)
+}
+
+proof fn sum_is_of_the_numbers(values: [F64], n: Int, k: Int, term: fn(F64) -> F64) {
+  claim identical(sum(values, n, k, term), sum_in_order(numbers(values, n, k), term))
+
+  if n > 0 { sum_is_of_the_numbers(values, n - 1, k, term) }
+}
+
+// Each lane has the same numbers in the same order, whatever other cells come between them.
 pub spec fn have_same_numbers(a: [F64], b: [F64]) -> Bool {
-  a.size == b.size and every i in 0..a.size {
-    if a[i].is_finite() or b[i].is_finite() { identical(a[i], b[i]) }
+  every k in 0..lanes {
+    identical(numbers(a, vectors(a), k), numbers(b, vectors(b), k))
   }
 }
 
@@ -40,8 +65,11 @@ pub proof fn same_numbers_add_alike(a: [F64], b: [F64], term: fn(F64) -> F64) {
   require have_same_numbers(a, b)
   claim identical(total(a, term), total(b, term))
 
-  prove every n in 0..vectors(a) + 1 {
-    every k in 0..lanes { identical(sum(a, n, k, term), sum(b, n, k, term)) }
+  prove every k in 0..lanes {
+    identical(sum(a, vectors(a), k, term), sum(b, vectors(b), k, term))
+  } by {
+    sum_is_of_the_numbers(a, vectors(a), k, term)
+    sum_is_of_the_numbers(b, vectors(b), k, term)
   }
 }
 

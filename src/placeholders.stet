@@ -1,5 +1,6 @@
 // The numbers that systems write when they have no measurement.
 import ./cell { lanes }
+import ./lanewise
 
 // 99 and -1 aren't here, since so many fields have them as real values.
 const nines: List<F64> = [
@@ -17,12 +18,34 @@ const known: List<F64> =
 // How often a column has one of those numbers. It may still be a real measurement.
 pub data Sighting { value: F64, count: Size }
 
-pub fn is_known(value: F64) -> Bool { known.has(value) }
+pub fn is_known(value: F64) -> Bool {
+  claim if result { value.is_finite() }
+
+  known.has(value)
+}
+
+spec fn is_sighting(found: Sighting, values: [F64]) -> Bool {
+  is_known(found.value) and found.count == values.count(value => value == found.value)
+}
+
+pub spec fn is_sighted(value: F64, found: [Sighting]) -> Bool {
+  any each in found { each.value == value }
+}
 
 // Counts them in a column whose numbers run from `low` to `high`, which usually rules them all out.
 pub fn find(values: [F64], low: F64, high: F64) -> List<Sighting> {
+  claim every each in result { is_sighting(each, values) }
+  claim every value in values {
+    if is_known(value) and low <= value <= high { is_sighted(value, result) }
+  }
+
   var found = List<Sighting>()
-  for value in known {
+  for at, value in known {
+    invariant every each in found { is_sighting(each, values) }
+    invariant every each in values {
+      if known[..at].has(each) and low <= each <= high { is_sighted(each, found) }
+    }
+
     count = if low <= value <= high { count_equal(values, value) } else { 0 }
     if count > 0 { found.push(Sighting { value, count }) }
   }
@@ -45,8 +68,16 @@ pub fn add(edit found: List<Sighting>, more: [Sighting]) {
 
 // The column, with those cells made missing.
 pub simd fn without(values: [F64], found: [Sighting]) -> List<F64> {
+  claim result.size == values.size and every i, value in values {
+    identical(result[i], if is_sighted(value, found) { cell.missing } else { value })
+  }
+
   var rest = copy values
-  for sighting in found {
+  for at, sighting in found {
+    invariant rest.size == values.size and every i, each in values {
+      identical(rest[i], if is_sighted(each, found[..at]) { cell.missing } else { each })
+    }
+
     unwanted = sighting.value
     for edit value in rest {
       value = if value == unwanted { cell.missing } else { value }
@@ -57,8 +88,21 @@ pub simd fn without(values: [F64], found: [Sighting]) -> List<F64> {
 }
 
 simd fn count_equal(values: [F64], wanted: F64) -> Int {
+  claim result == values.count(value => value == wanted)
+
   var counts = [0; lanes]
+  spec var n = 0
   cell.each_vector(values, vector => {
+    invariant every k in 0..lanes { 0 <= counts[k] <= n }
+    invariant counts.sum() == lanewise.count(values, n, value => value == wanted)
+
+    prove n * lanes < values.size
+    prove every k in 0..lanes { identical(vector[k], lanewise.cell_at(values, n, k)) } by {
+      cases k
+    }
+
+    proof lanewise.count_one_more(values, n, vector, value => value == wanted)
+    spec n += 1
     for k in 0..lanes { counts[k] = counts[k] +% Int(vector[k] == wanted) }
   })
 

@@ -1,4 +1,5 @@
 // All that one pass over an export finds out.
+import ./cell
 import ./export { Export, Stretch }
 import ./grid
 import ./piece { Piece }
@@ -103,23 +104,42 @@ fn Profile.add(edit self, take later: Profile) {
   }
 }
 
-// It has the cells of `earlier`, and then those of `later`, whose row 0 has become `first_row`.
 spec fn Column.continues(self, earlier: Column, later: Column, first_row: Int) -> Bool {
-  identical(@summary.cells, earlier.summary.cells.then(later.summary.cells.moved_down(first_row)))
-    and identical(
-      @ordinary.cells,
-      earlier.ordinary.cells.then(later.ordinary.cells.moved_down(first_row)),
-    )
+  continues(@summary, earlier.summary, later.summary, first_row)
+    and continues(@ordinary, earlier.ordinary, later.ordinary, first_row)
+}
+
+// It sums up the cells of `earlier`, and then those of `later`, whose row 0 has become `first_row`.
+spec fn continues(whole: Summary, earlier: Summary, later: Summary, first_row: Int) -> Bool {
+  identical(whole.cells, earlier.cells.then(later.cells.moved_down(first_row)))
+    and whole.has_joined_shape(earlier, later)
 }
 
 pub fn Column.of(values: [F64], rows: [Int]) -> Column {
   claim identical(result.summary.cells, Folded { values, rows })
   claim result.cell_count() == rows.size
 
+  // The ordinary cells are the same, but for the known placeholders, which are made missing.
+  claim result.ordinary.cells.rows == rows
+  claim every at, value in values {
+    identical(
+      result.ordinary.cells.values[at],
+      if placeholders.is_known(value) { cell.missing } else { value },
+    )
+  }
+
   summary = Summary.of(values, rows)
   (some(low), some(high)) = (summary.tally.lowest, summary.tally.highest)
     else return Column { summary, ordinary: summary }
   sightings = placeholders.find(values, low.value, high.value)
+  prove every value in values {
+    if value.is_finite() { low.value <= value <= high.value }
+  }
+
+  prove every value in values {
+    placeholders.is_sighted(value, sightings) == placeholders.is_known(value)
+  }
+
   ordinary = if sightings.is_empty() {
     summary
   } else {
@@ -142,6 +162,8 @@ fn Column.move_down(edit self, rows: Int) {
 fn Column.add(edit self, later: Column) {
   claim identical(@summary.cells, (old @summary.cells).then(later.summary.cells))
   claim identical(@ordinary.cells, (old @ordinary.cells).then(later.ordinary.cells))
+  claim @summary.has_joined_shape(old @summary, later.summary)
+  claim @ordinary.has_joined_shape(old @ordinary, later.ordinary)
 
   @summary.add(later.summary)
   placeholders.add(edit @sightings, later.sightings)

@@ -3,6 +3,7 @@
 // Each is taken about the mean, so a small spread survives a large mean, and in units of a power of
 // two near the largest number, so that no square or cube overflows.
 import ./cell { lanes }
+import ./lanewise { are_sums, total }
 
 // The spread is the population's standard deviation, and the skew its third standardized moment.
 pub data Shape { mean: F64, spread: F64, skew: F64 }
@@ -28,6 +29,32 @@ pub fn Shape.of(values: [F64], count: Int, sum: F64, low: F64, high: F64) -> Sha
     second: squares / n - error * error,
     third: cubes / n - 3.0 * error * squares / n + 2.0 * error * error * error,
   }.shape(scale, low, high)
+}
+
+// Missing cells and text can be added to any lane, or taken out of it, and no bit of the shape
+// changes. (Moving a number to another lane changes the order of the sums, and so their rounding.)
+pub proof fn only_numbers_enter(a: [F64], b: [F64], count: Int, low: F64, high: F64) {
+  require count > 0
+  require lanewise.have_same_numbers(a, b)
+  claim identical(
+    Shape.of(a, count, total(a, value => value), low, high),
+    Shape.of(b, count, total(b, value => value), low, high),
+  )
+
+  lanewise.same_numbers_add_alike(a, b, value => value)
+  prove every scale: F64 {
+    identical(total(a, value => value * scale), total(b, value => value * scale))
+  } by {
+    lanewise.same_numbers_add_alike(a, b, value => value * scale)
+  }
+
+  prove every centered: Centering {
+    identical(power_totals(a, centered), power_totals(b, centered))
+  } by {
+    lanewise.same_numbers_add_alike(a, b, x => centered.at(x))
+    lanewise.same_numbers_add_alike(a, b, x => centered.at(x) * centered.at(x))
+    lanewise.same_numbers_add_alike(a, b, x => centered.at(x) * centered.at(x) * centered.at(x))
+  }
 }
 
 // Combines the shapes of two sets of numbers, which together run from `low` to `high`.
@@ -73,14 +100,43 @@ fn scale_for(low: F64, high: F64) -> F64 {
 }
 
 simd fn scaled_sum(values: [F64], scale: F64) -> F64 {
+  claim identical(result, total(values, value => value * scale))
+
   var sums = [0.0; lanes]
+  spec var n = 0
   cell.each_vector(values, vector => {
+    invariant are_sums(sums, values, n, value => value * scale)
+
+    prove n * lanes < values.size
+    prove every k in 0..lanes { identical(vector[k], lanewise.cell_at(values, n, k)) } by {
+      cases k
+    }
+
+    spec n += 1
     for k in 0..lanes {
       sums[k] += if cell.is_number(vector[k]) { vector[k] * scale } else { 0.0 }
     }
   })
 
+  proof lanewise.sums_add_up(values, sums, value => value * scale)
   sums.sum()
+}
+
+// How a number becomes its distance from the center.
+data Centering { scale: F64, center: F64, is_in_range: Bool }
+
+// In range, it makes no difference whether the product is rounded before the center is taken off.
+inline fn Centering.at(self, value: F64) -> F64 {
+  if @is_in_range { value.mul_add(@scale, -@center) } else { value * @scale - @center }
+}
+
+// The first, second and third powers of the numbers' distances, each added up.
+spec fn power_totals(values: [F64], centered: Centering) -> (F64, F64, F64) {
+  (
+    total(values, x => centered.at(x)),
+    total(values, x => centered.at(x) * centered.at(x)),
+    total(values, x => centered.at(x) * centered.at(x) * centered.at(x)),
+  )
 }
 
 simd fn centered_sums(
@@ -89,24 +145,42 @@ simd fn centered_sums(
   center: F64,
   is_in_range: Bool,
 ) -> (F64, F64, F64) {
-  // In range, it makes no difference whether the product is rounded before the center is taken off.
+  claim identical(result, power_totals(values, Centering { scale, center, is_in_range }))
+
+  // Each case gets a loop of its own.
   if is_in_range {
-    power_sums(values, value => value.mul_add(scale, -center))
+    power_sums(values, Centering { scale, center, is_in_range: true })
   } else {
-    power_sums(values, value => value * scale - center)
+    power_sums(values, Centering { scale, center, is_in_range: false })
   }
 }
 
-inline fn power_sums(values: [F64], centered: fn(F64) -> F64) -> (F64, F64, F64) {
+inline fn power_sums(values: [F64], centered: Centering) -> (F64, F64, F64) {
+  claim identical(result, power_totals(values, centered))
+
   var firsts = [0.0; lanes], squares = [0.0; lanes], cubes = [0.0; lanes]
+  spec var n = 0
   cell.each_vector(values, vector => {
+    invariant are_sums(firsts, values, n, x => centered.at(x))
+    invariant are_sums(squares, values, n, x => centered.at(x) * centered.at(x))
+    invariant are_sums(cubes, values, n, x => centered.at(x) * centered.at(x) * centered.at(x))
+
+    prove n * lanes < values.size
+    prove every k in 0..lanes { identical(vector[k], lanewise.cell_at(values, n, k)) } by {
+      cases k
+    }
+
+    spec n += 1
     for k in 0..lanes {
-      distance = if cell.is_number(vector[k]) { centered(vector[k]) } else { 0.0 }
+      distance = if cell.is_number(vector[k]) { centered.at(vector[k]) } else { 0.0 }
       firsts[k] += distance
       squares[k] += distance * distance
       cubes[k] += distance * distance * distance
     }
   })
 
+  proof lanewise.sums_add_up(values, firsts, x => centered.at(x))
+  proof lanewise.sums_add_up(values, squares, x => centered.at(x) * centered.at(x))
+  proof lanewise.sums_add_up(values, cubes, x => centered.at(x) * centered.at(x) * centered.at(x))
   (firsts.sum(), squares.sum(), cubes.sum())
 }

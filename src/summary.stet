@@ -1,9 +1,12 @@
 // A column's tally and shape, which can be built up a piece of the file at a time.
+import ./lanewise
 import ./shape { Shape }
 import ./tally { Tally }
 
 // Some of a column's cells in order, with each one's row number. Only proofs keep them.
 pub spec data Folded { values: List<F64>, rows: List<Int> }
+
+pub spec fn Folded.numbers(self) -> Int { @values.count(value => value.is_finite()) }
 
 pub spec fn Folded.moved_down(self, rows: Int) -> Folded {
   Folded { values: @values, rows: @rows.map(row => row + rows) }
@@ -45,6 +48,22 @@ pub fn Summary.of(values: [F64], rows: [Int]) -> Summary {
   require rows.size == values.size
   claim identical(result.cells, Folded { values, rows })
 
+  // The shape is given the count, the sum and the extremes of the numbers alone.
+  claim if result.tally.lowest is some(low) and result.tally.highest is some(high) {
+    identical(
+      result.shape,
+      some(
+        Shape.of(
+          values,
+          result.cells.numbers(),
+          lanewise.total(values, value => value),
+          low.value,
+          high.value,
+        )
+      ),
+    )
+  }
+
   cells: ProofOnly<Folded> = proof_only(Folded { values, rows })
   (counted, sum) = Tally.of(values, rows)
   (some(lowest), some(highest)) = (counted.lowest, counted.highest)
@@ -64,12 +83,25 @@ pub fn Summary.move_down(edit self, rows: Int) {
   @cells = proof_only(@cells.moved_down(rows))
 }
 
+// Each side weighs as much as it has numbers, whatever other cells it has. So one without a number
+// leaves the other's mean, spread and skew as they were.
+pub spec fn Summary.has_joined_shape(self, earlier: Summary, later: Summary) -> Bool {
+  match (earlier.shape, later.shape) {
+    (some(a), some(b)) => @tally.lowest is some(low)
+      and @tally.highest is some(high)
+      and identical(
+        @shape,
+        some(shape.join(a, earlier.tally.numbers, b, later.tally.numbers, low.value, high.value)),
+      )
+    (only, none) | (none, only) => identical(@shape, only)
+  }
+}
+
 // Adds the summary of rows that come after this one's.
 pub fn Summary.add(edit self, later: Summary) {
   claim identical(@cells, (old @cells).then(later.cells))
 
-  // Rows without a number leave the mean, the spread and the skew as they were.
-  claim if later.shape is none { identical(@shape, old @shape) }
+  claim @has_joined_shape(old self, later)
 
   count = @tally.numbers
   @tally.add(later.tally)

@@ -176,10 +176,20 @@ proof fn cell_is_covered(values: [F64], found: Lanes, whole: Sweep, i: Int) {
 
 // `cleared` is the column with its text made missing.
 proof fn text_changes_nothing(values: [F64], cleared: [F64], found: Sweep) {
-  require lanewise.have_same_numbers(values, cleared)
+  require cleared.size == values.size
+  require every i, value in values {
+    identical(cleared[i], if value.is_finite() { value } else { cell.missing })
+  }
+
   claim values.count(value => value.is_finite()) == cleared.count(value => value.is_finite())
   claim identical(lanewise.total(values, value => value), lanewise.total(cleared, value => value))
   claim if found.has_extremes_of(cleared) { found.has_extremes_of(values) }
+
+  prove every n in 0..lanewise.vectors(values) + 1 {
+    every k in 0..lanes {
+      identical(lanewise.numbers(values, n, k), lanewise.numbers(cleared, n, k))
+    }
+  }
 
   lanewise.same_numbers_add_alike(values, cleared, value => value)
   prove every n in 0..values.size + 1 {
