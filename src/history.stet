@@ -19,18 +19,27 @@ Unreadable is Shown {
   fn text(self) -> Text { "{@path} isn't a history that can be read: {@reason}" }
 }
 
-// Adds a file as the newest. A file that's checked twice counts once, whatever its name.
-pub fn History.add(edit self, take file: Delivery) {
+// Adds a file as the newest. A file that's checked twice counts once, whatever its name. The
+// earlier files lose the fields in `relearned`.
+pub fn History.add(edit self, take file: Delivery, relearned: [Text] = []) {
   claim 1 <= @accepted.size <= max_files
   claim @accepted.last()?.name == old file.name
 
-  file.fields.retain((name, field) => field.is_numeric() or @has_field(name))
-  @accepted.retain(earlier => earlier.rows != file.rows or earlier.fields != file.fields)
+  file.fields.retain(
+    (name, field) => field.is_numeric() or (@has_field(name) and not relearned.has(name))
+  )
+
+  // An earlier copy of the file may look the same only with the relearned fields, or only without.
+  @accepted.retain(earlier => differ(earlier, file))
+  @forget(relearned)
+  @accepted.retain(earlier => differ(earlier, file))
   @accepted.push(file)
   if @accepted.size > max_files { @accepted.remove_range(0, @accepted.size - max_files) }
 }
 
-pub fn History.forget(edit self, names: [Text]) {
+fn differ(a: Delivery, b: Delivery) -> Bool { a.rows != b.rows or a.fields != b.fields }
+
+fn History.forget(edit self, names: [Text]) {
   for edit file in @accepted { file.drop_fields(names) }
 }
 

@@ -87,9 +87,8 @@ fn submit(take today: Delivery, options: Check) -> Verdict {
   var kept = history.load(folder)
   verdict = judged(today, kept, options)
   if verdict.complaints.is_empty() {
-    kept.forget(options.relearn)
     today.drop_fields(options.ignore)
-    kept.add(today)
+    kept.add(today, options.relearn)
     history.save(folder, kept)
   }
 

@@ -221,3 +221,14 @@ test "relearning lets a field be renamed" with scenarios {
     expect check_of(levels(11, 10).replace("a,", "c,")).exit_code == 0
   })
 }
+
+test "a check that's run twice leaves the history as one run does" with scenarios {
+  options = each("", "--ignore a", "--relearn a", "--relearn a --ignore b")
+  with_tool(() => {
+    _ = check_of(levels(10, 10))
+    expect check_of(levels(11, 11), options).exit_code == 0
+    saved = read_file(history_file)
+    expect check_of(levels(11, 11), options).exit_code == 0
+    expect read_file(history_file) == saved
+  })
+}
