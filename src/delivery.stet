@@ -24,8 +24,14 @@ pub fn Delivery.of(name: Str, column_names: [Text], found: Profile) -> Delivery 
   Delivery { name, rows: found.rows, bad_rows: found.bad_rows, fields }
 }
 
-pub fn Delivery.drop_fields(edit self, names: [Text]) {
+pub fn Delivery.without(take self, names: [Text]) -> Delivery {
+  claim (result.name, result.rows, result.bad_rows) == (old @name, old @rows, old @bad_rows)
+  claim every name: Text {
+    identical(result.fields.get(name), if names.has(name) { none } else { (old @fields).get(name) })
+  }
+
   @fields.retain((name, _) => not names.has(name))
+  self
 }
 
 pub fn Field.of(column: Column) -> Field {

@@ -19,11 +19,42 @@ Unreadable is Shown {
   fn text(self) -> Text { "{@path} isn't a history that can be read: {@reason}" }
 }
 
+// It has the file's own figures, for each field that's numeric or that the history goes on judging.
+spec fn is_record_of(
+  record: Delivery,
+  file: Delivery,
+  earlier: History,
+  relearned: [Text],
+) -> Bool {
+  (record.name, record.rows, record.bad_rows) == (file.name, file.rows, file.bad_rows)
+    and (every name, _ in record.fields { file.fields.has(name) })
+    and every name, field in file.fields {
+      is_judged = not relearned.has(name) and any day in earlier.accepted { day.fields.has(name) }
+      identical(
+        record.fields.get(name),
+        if field.numbers > field.text or is_judged { some(field) } else { none },
+      )
+    }
+}
+
+spec fn is_copy(a: Delivery, b: Delivery) -> Bool { a.rows == b.rows and a.fields == b.fields }
+
 // Adds a file as the newest. A file that's checked twice counts once, whatever its name. The
 // earlier files lose the fields in `relearned`.
 pub fn History.add(edit self, take file: Delivery, relearned: [Text] = []) {
-  claim 1 <= @accepted.size <= max_files
-  claim @accepted.last()?.name == old file.name
+  claim 1 <= @accepted.size <= 30
+  claim @accepted.last() is some(newest) and is_record_of(newest, old file, old self, relearned)
+
+  // The others are the latest 29 that aren't copies of it, in their order and with their figures.
+  claim @accepted.last() is some(newest)
+    and identical(
+      @accepted[..@accepted.size - 1],
+      (old @accepted)
+        .filter(earlier => not is_copy(earlier, newest))
+        .map(earlier => earlier.without(relearned))
+        .filter(earlier => not is_copy(earlier, newest))
+        .last_items(29),
+    )
 
   file.fields.retain(
     (name, field) => field.is_numeric() or (@has_field(name) and not relearned.has(name))
@@ -40,7 +71,9 @@ pub fn History.add(edit self, take file: Delivery, relearned: [Text] = []) {
 fn differ(a: Delivery, b: Delivery) -> Bool { a.rows != b.rows or a.fields != b.fields }
 
 fn History.forget(edit self, names: [Text]) {
-  for edit file in @accepted { file.drop_fields(names) }
+  claim identical(@accepted, (old @accepted).map(file => file.without(names)))
+
+  for edit file in @accepted { file = file.without(names) }
 }
 
 pub fn History.has_field(self, name: Str) -> Bool { @accepted.any(file => file.fields.has(name)) }

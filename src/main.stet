@@ -87,8 +87,7 @@ fn submit(take today: Delivery, options: Check) -> Verdict {
   var kept = history.load(folder)
   verdict = judged(today, kept, options)
   if verdict.complaints.is_empty() {
-    today.drop_fields(options.ignore)
-    kept.add(today, options.relearn)
+    kept.add(today.without(options.ignore), options.relearn)
     history.save(folder, kept)
   }
 
