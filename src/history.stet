@@ -68,6 +68,12 @@ pub fn History.add(edit self, take file: Delivery, relearned: [Text] = []) {
   if @accepted.size > max_files { @accepted.remove_range(0, @accepted.size - max_files) }
 }
 
+// What `add` makes of it, for claims to name.
+pub fn History.with_file(take self, file: Delivery, relearned: [Text]) -> History {
+  @add(file, relearned)
+  self
+}
+
 fn differ(a: Delivery, b: Delivery) -> Bool { a.rows != b.rows or a.fields != b.fields }
 
 fn History.forget(edit self, names: [Text]) {
@@ -91,6 +97,14 @@ fn path_in(folder: Path) -> Path { "{folder}/history.json" }
 
 // Only a history that isn't there is empty. Treating a damaged one so would erase it.
 pub fn load(folder: Path) -> History {
+  claim before io.read(from, _) { from == path_in(folder) }
+  claim if succeeds {
+    (last io.read returned bytes
+        and json.decode_saved<History>(bytes) returns held
+        and identical(result, held))
+      or (io.read failed io.Error { reason: :missing, .. } and result.accepted.is_empty())
+  }
+
   path = path_in(folder)
   saved = io.read(path) catch io.Error { reason: :missing, .. } { return History { accepted: [] } }
   json.decode_saved<History>(saved) catch e {
@@ -98,6 +112,12 @@ pub fn load(folder: Path) -> History {
   }
 }
 
+fn written(kept: History) -> Text { json.pretty(json.encode(kept)) + "\n" }
+
 pub fn save(folder: Path, updated: History) {
-  io.save(path_in(folder), json.pretty(json.encode(updated)) + "\n")
+  claim before io.save(to, bytes, _) { to == path_in(folder) and bytes == written(updated) }
+  claim if succeeds { io.save returned _ }
+  claim never uses files except [io.save]
+
+  io.save(path_in(folder), written(updated))
 }

@@ -15,6 +15,15 @@ import ./report
 claim before history.save(_, _) { last judge.complaints returned found and found.is_empty() }
 claim never uses files except [files.read, io.make_folders, io.lock, history.save]
 
+// Only the check that the command line asks for saves it.
+claim never uses history.save except [check]
+
+claim before check(file, options) {
+  any cli.read<Command>(_, _, _, _, _) returned asked {
+    identical(asked, Command.check(file, options))
+  }
+}
+
 const exit_rejected: u8 = 1
 const exit_trouble: u8 = 2
 
@@ -48,6 +57,36 @@ fn check(file: cli.File, options: Check) -> u8 {
   claim if succeeds and result == exit_rejected { history.save never called }
   claim if options.dry_run { history.save never called }
   claim if succeeds and result == 0 and not options.dry_run { history.save returned _ }
+  claim if succeeds {
+    (result == 0) == (last judge.complaints returned drawn and drawn.is_empty())
+  }
+
+  // The file that's judged is the one that was named, as it was read.
+  claim before export.open(path, piece_bytes) { path == file.path() and piece_bytes is none }
+  claim before Profile.of(read_from) {
+    any export.open returned opened { identical(read_from, opened) }
+  }
+
+  claim before judge.complaints(given, _, _) {
+    last Profile.of returned figures and any export.open returned opened {
+      identical(given, Delivery.of(file.text(), opened.names, figures))
+    }
+  }
+
+  // It's judged by the history in the named folder, and only the named fields are exempt.
+  claim before judge.complaints(_, earlier, exempt) {
+    last history.load(folder) returned loaded
+      and folder == options.history.path()
+      and identical(earlier, loaded)
+      and exempt == options.ignore + options.relearn
+  }
+
+  // What's saved there is that history with that file.
+  claim before history.save(folder, saved) {
+    folder == options.history.path()
+      and last judge.complaints(given, earlier, _) returned _
+      and identical(saved, earlier.with_file(given.without(options.ignore), options.relearn))
+  }
 
   source = export.open(file.path()) catch BadHeader(problem) {
     io.write_stdout(report.header_verdict(problem))
