@@ -18,9 +18,47 @@ pub data Field {
 
 pub data Delivery { name: Text, rows: Size, bad_rows: Size, fields: Map<Text, Field> }
 
+spec fn are_distinct(names: [Text]) -> Bool {
+  every j, name in names {
+    every i in 0..j { names[i] != name }
+  }
+}
+
+// Each column's figures are under its own name.
+spec fn has_columns(fields: Map<Text, Field>, names: [Text], columns: [Column]) -> Bool {
+  columns.size <= names.size and every at, column in columns {
+    fields.get(names[at]) is some(field) and field.has_figures_of(column)
+  }
+}
+
+spec fn Field.has_figures_of(self, column: Column) -> Bool {
+  (all, rest) = (column.summary.tally, column.ordinary.tally)
+  @numbers == all.numbers
+    and @missing == all.missing
+    and @text == all.text
+    and identical(@longest_run, column.runs?.longest)
+    and identical(@placeholders, column.sightings)
+    and match (@ordinary, column.ordinary.shape, rest.lowest, rest.highest) {
+      (some(kept), some(shape), some(low), some(high)) => kept.count == rest.numbers
+        and identical((kept.low, kept.high), (low.value, high.value))
+        and identical((kept.mean, kept.spread, kept.skew), (shape.mean, shape.spread, shape.skew))
+      else => @ordinary is none and rest.numbers == 0
+    }
+}
+
 pub fn Delivery.of(name: Str, column_names: [Text], found: Profile) -> Delivery {
+  claim result.name == name and result.rows == found.rows and result.bad_rows == found.bad_rows
+  claim if are_distinct(column_names) { has_columns(result.fields, column_names, found.columns) }
+
   var fields = Map<Text, Field>()
-  for at, column in found.columns { fields[column_names[at]] = Field.of(column) }
+  for at, column in found.columns {
+    invariant if are_distinct(column_names) {
+      has_columns(fields, column_names, found.columns[..at])
+    }
+
+    fields[column_names[at]] = Field.of(column)
+  }
+
   Delivery { name, rows: found.rows, bad_rows: found.bad_rows, fields }
 }
 

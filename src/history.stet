@@ -85,6 +85,8 @@ fn History.forget(edit self, names: [Text]) {
 pub fn History.has_field(self, name: Str) -> Bool { @accepted.any(file => file.fields.has(name)) }
 
 pub fn History.field_names(self) -> List<Text> {
+  claim every name: Text { result.has(name) == @has_field(name) }
+
   Set.of(@accepted.flat_map(file => file.fields.keys())).keys()
 }
 

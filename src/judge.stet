@@ -10,6 +10,16 @@ pub fn complaints(today: Delivery, earlier: History, exempt: [Text] = []) -> Lis
   // An empty or broken file is never accepted, whatever the history holds.
   claim if today.rows == 0 or today.bad_rows > 0 { not result.is_empty() }
 
+  // A field that's named draws no complaint, and every other has to pass for a file to be accepted.
+  claim every about in result { about.field is not some(name) or not exempt.has(name) }
+  claim if result.is_empty() {
+    every name, field in today.fields { exempt.has(name) or not is_faulty(name, field, earlier) }
+  }
+
+  claim if result.is_empty() {
+    every name in earlier.field_names() { exempt.has(name) or today.fields.has(name) }
+  }
+
   var found = List<Complaint>()
   if today.bad_rows > 0 {
     detail = "{today.bad_rows.with_noun("row has", "rows have")} the wrong number of cells or a stray quote"
@@ -27,10 +37,10 @@ pub fn complaints(today: Delivery, earlier: History, exempt: [Text] = []) -> Lis
   }
 
   if size_complaint(today, earlier) is some(small) { found.push(small) }
-  for each in field_complaints(today, earlier) {
-    if each.field is not some(name) or not exempt.has(name) { found.push(each) }
-  }
-
+  found.append(
+    field_complaints(today, earlier)
+      .filter(each => each.field is not some(name) or not exempt.has(name))
+  )
   found
 }
 
@@ -43,7 +53,25 @@ fn size_complaint(today: Delivery, earlier: History) -> Complaint? {
   Complaint { kind: :few_rows, detail, evidence: :last_row }
 }
 
+// One of them is about this field, or about the whole file.
+spec fn covers(found: [Complaint], name: Str) -> Bool {
+  any about in found { about.field is none or about.field == name }
+}
+
+// Whether a field is one that's judged, and draws a complaint against its own past.
+fn is_faulty(name: Str, field: Field, earlier: History) -> Bool {
+  past = earlier.past(name)
+  (field.numbers > field.text or not past.is_empty())
+    and not content_complaints(name, field, past).is_empty()
+}
+
 fn field_complaints(today: Delivery, earlier: History) -> List<Complaint> {
+  claim every name, field in today.fields {
+    if is_faulty(name, field, earlier) { covers(result, name) }
+  }
+
+  claim every name in earlier.field_names() { today.fields.has(name) or covers(result, name) }
+
   known = earlier.field_names()
   if known.is_empty() and not today.fields.any((_, field) => field.is_numeric()) {
     return [
@@ -56,7 +84,9 @@ fn field_complaints(today: Delivery, earlier: History) -> List<Complaint> {
   }
 
   var found = List<Complaint>()
-  for name in known {
+  for at, name in known {
+    invariant every each in known[..at] { today.fields.has(each) or covers(found, each) }
+
     if not today.fields.has(name) {
       found.push(Complaint {
         kind: :field_gone,
@@ -68,6 +98,11 @@ fn field_complaints(today: Delivery, earlier: History) -> List<Complaint> {
   }
 
   for name, field in today.fields {
+    invariant every each in known { today.fields.has(each) or covers(found, each) }
+    invariant every each, figures in today.fields {
+      if not _rest.has(each) and is_faulty(each, figures, earlier) { covers(found, each) }
+    }
+
     past = earlier.past(name)
     if field.is_numeric() or not past.is_empty() {
       found.append(content_complaints(name, field, past))
@@ -78,6 +113,8 @@ fn field_complaints(today: Delivery, earlier: History) -> List<Complaint> {
 }
 
 fn content_complaints(name: Str, today: Field, past: [Field]) -> List<Complaint> {
+  claim every about in result { about.field == name }
+
   var found = oddities.complaints(name, today, past)
 
   // A stuck value drags the other figures with it.
