@@ -71,8 +71,6 @@ fn Grid.sort_rows(edit self, text: [u8], stray_quotes: [Size]) {
   } else {
     var strays_seen = 0
     for row in 0..@lines {
-      invariant are_in_order(@rows, row)
-
       var is_good = @cells_before[row + 1] - @cells_before[row] == @columns
       while stray_quotes.get(strays_seen) is some(at) and at < @line_starts[row + 1] {
         is_good = false

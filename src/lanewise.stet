@@ -32,8 +32,6 @@ pub spec fn are_sums(sums: [F64; lanes], values: [F64], n: Int, term: fn(F64) ->
 pub proof fn sums_add_up(values: [F64], sums: [F64; lanes], term: fn(F64) -> F64) {
   require are_sums(sums, values, vectors(values), term)
   claim identical(sums.sum(), total(values, term))
-
-  prove identical(sums[..], range_list(0, lanes).map(k => sum(values, vectors(values), k, term)))
 }
 
 // The numbers in a lane of the first `n` vectors, without the cells between them.
@@ -69,7 +67,7 @@ pub proof fn same_numbers_add_alike(a: [F64], b: [F64], term: fn(F64) -> F64) {
     identical(sum(a, vectors(a), k, term), sum(b, vectors(b), k, term))
   } by {
     sum_is_of_the_numbers(a, vectors(a), k, term)
-    sum_is_of_the_numbers(b, vectors(b), k, term)
+    sum_is_of_the_numbers(b, vectors(b), k, term)  // Likewise.
   }
 }
 

@@ -41,7 +41,6 @@ pub fn find(values: [F64], low: F64, high: F64) -> List<Sighting> {
 
   var found = List<Sighting>()
   for at, value in known {
-    invariant every each in found { is_sighting(each, values) }
     invariant every each in values {
       if known[..at].has(each) and low <= each <= high { is_sighted(each, found) }
     }
@@ -73,11 +72,7 @@ pub simd fn without(values: [F64], found: [Sighting]) -> List<F64> {
   }
 
   var rest = copy values
-  for at, sighting in found {
-    invariant rest.size == values.size and every i, each in values {
-      identical(rest[i], if is_sighted(each, found[..at]) { cell.missing } else { each })
-    }
-
+  for sighting in found {
     unwanted = sighting.value
     for edit value in rest {
       value = if value == unwanted { cell.missing } else { value }

@@ -153,6 +153,7 @@ pub fn Column.of(values: [F64], rows: [Int]) -> Column {
 fn Column.move_down(edit self, rows: Int) {
   claim identical(@summary.cells, (old @summary.cells).moved_down(rows))
   claim identical(@ordinary.cells, (old @ordinary.cells).moved_down(rows))
+  claim identical((@summary.shape, @ordinary.shape), (old @summary.shape, old @ordinary.shape))
 
   @summary.move_down(rows)
   @ordinary.move_down(rows)

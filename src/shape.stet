@@ -108,9 +108,7 @@ simd fn scaled_sum(values: [F64], scale: F64) -> F64 {
     invariant are_sums(sums, values, n, value => value * scale)
 
     prove n * lanes < values.size
-    prove every k in 0..lanes { identical(vector[k], lanewise.cell_at(values, n, k)) } by {
-      cases k
-    }
+    prove every k in 0..lanes { identical(vector[k], lanewise.cell_at(values, n, k)) }
 
     spec n += 1
     for k in 0..lanes {

@@ -79,7 +79,6 @@ pub fn Summary.move_down(edit self, rows: Int) {
   claim identical(@cells, (old @cells).moved_down(rows)) and identical(@shape, old @shape)
 
   @tally.move_down(rows)
-  proof tally.moving_keeps_it_right(old @tally, @tally, @cells.values, @cells.rows, rows)
   @cells = proof_only(@cells.moved_down(rows))
 }
 
@@ -100,7 +99,6 @@ pub spec fn Summary.has_joined_shape(self, earlier: Summary, later: Summary) -> 
 // Adds the summary of rows that come after this one's.
 pub fn Summary.add(edit self, later: Summary) {
   claim identical(@cells, (old @cells).then(later.cells))
-
   claim @has_joined_shape(old self, later)
 
   count = @tally.numbers

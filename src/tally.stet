@@ -194,13 +194,12 @@ simd fn sweep_without_text(values: [F64]) -> Sweep {
     earlier = found
     spec var done = 0
     cell.each_vector(values[from..].first_items(section), vector => {
-      invariant n * lanes == from + done and found.has_folded(values, n)
-      invariant found.has_sections(values)
+      // After `n` vectors, each lane holds what a plain loop over its own cells would.
+      invariant n * lanes == from + done
+        and found.has_folded(values, n)
+        and found.has_sections(values)
 
-      prove n * lanes < values.size
-      prove every k in 0..lanes { identical(vector[k], lanewise.cell_at(values, n, k)) } by {
-        cases k
-      }
+      prove every k in 0..lanes { identical(vector[k], lanewise.cell_at(values, n, k)) }
 
       spec before = found
       found.add(vector)

@@ -83,11 +83,6 @@ proof fn folds_one_more(values: [F64], n: Size, vector: [F64; lanes], before: La
   prove every k in 0..lanes {
     now.numbers[k] == before.numbers[k] + Int(not vector[k].is_nan())
   }
-
-  prove every k in 0..lanes + 1 {
-    now.numbers[..k].sum()
-      == before.numbers[..k].sum() + vector[..k].count(value => not value.is_nan())
-  }
 }
 
 spec fn is_least(least: F64, lows: [F64]) -> Bool {
@@ -131,7 +126,6 @@ proof fn lanes_join_up(values: [F64], found: Lanes, whole: Sweep) {
   claim whole.is_quick_sweep_of(values)
 
   n = lanewise.vectors(values)
-  prove not whole.low.is_nan() and not whole.high.is_nan()
   prove every i in 0..values.size {
     not (values[i] < whole.low)
       and not (values[i] > whole.high)
@@ -155,7 +149,6 @@ proof fn lanes_join_up(values: [F64], found: Lanes, whole: Sweep) {
     count_same(values, value => value.is_finite(), value => not value.is_nan())
     prove whole.numbers == values.count(value => value.is_finite())
     prove whole.low > -F64.infinity() and whole.high < F64.infinity()
-    prove whole.numbers == 0 or (whole.low.is_finite() and whole.high.is_finite())
   }
 }
 
@@ -170,8 +163,6 @@ proof fn cell_is_covered(values: [F64], found: Lanes, whole: Sweep, i: Int) {
   lanewise.extremes_bound_the_lane(values, lanewise.vectors(values), k)
   lanewise.extremes_bound_the_lane(values, found.low_from[k] / lanes, k)
   lanewise.extremes_bound_the_lane(values, found.high_from[k] / lanes, k)
-  prove not (values[i] < found.low[k]) and not (values[i] > found.high[k])
-  prove whole.low <= found.low[k] and whole.high >= found.high[k]
 }
 
 // `cleared` is the column with its text made missing.
@@ -184,22 +175,6 @@ proof fn text_changes_nothing(values: [F64], cleared: [F64], found: Sweep) {
   claim values.count(value => value.is_finite()) == cleared.count(value => value.is_finite())
   claim identical(lanewise.total(values, value => value), lanewise.total(cleared, value => value))
   claim if found.has_extremes_of(cleared) { found.has_extremes_of(values) }
-
-  prove every n in 0..lanewise.vectors(values) + 1 {
-    every k in 0..lanes {
-      identical(lanewise.numbers(values, n, k), lanewise.numbers(cleared, n, k))
-    }
-  }
-
-  lanewise.same_numbers_add_alike(values, cleared, value => value)
-  prove every n in 0..values.size + 1 {
-    values[..n].count(value => value.is_finite()) == cleared[..n].count(value => value.is_finite())
-  }
-}
-
-pub proof fn moving_keeps_it_right(was: Tally, now: Tally, values: [F64], rows: [Int], down: Int) {
-  require was.describes(values, rows), now.is_moved(was, down)
-  claim now.describes(values, rows.map(row => row + down))
 }
 
 pub proof fn joining_keeps_it_right(
@@ -215,10 +190,6 @@ pub proof fn joining_keeps_it_right(
   claim whole.describes(a + b, a_rows + b_rows)
 
   (values, rows) = (a + b, a_rows + b_rows)
-  prove every i in 0..a.size { identical(values[i], a[i]) and rows[i] == a_rows[i] }
-  prove every i in 0..b.size {
-    identical(values[a.size + i], b[i]) and rows[a.size + i] == b_rows[i]
-  }
 
   prove is_lowest(whole.lowest, values, rows)
   prove is_highest(whole.highest, values, rows)
