@@ -1,4 +1,5 @@
 import random
+import ./cell
 import ./judge
 import ./samples { Source, file_of }
 
@@ -89,4 +90,65 @@ test "a constant field isn't stuck in a larger file" {
 test "changed units are one complaint, though every figure moves" {
   expect kinds(:temperature, each(1, 20), (_, x) => 1.8 * x + 32.0) == [:units]
   expect kinds(each(Source.all), each(1, 20), (_, x) => 1000.0 * x) == [:units]
+}
+
+// A file so large that sampling adds nothing to a limit.
+const steady = Figures {
+  count: 1_000_000_000_000,
+  low: 60.0,
+  high: 140.0,
+  mean: 100.0,
+  spread: 10.0,
+  skew: 0.0,
+}
+
+// `moved` makes a file that has gone this fraction of the way to a limit.
+fn expect_limit(kind: Kind, past: [Figures], moved: fn(F64) -> Figures) {
+  expect complaint_about("x", moved(0.99), past) is none
+  expect complaint_about("x", moved(1.01), past)?.kind == kind
+}
+
+test "each limit is where NOTES.md puts it, on both sides" {
+  (days, widening) = each((1, 3.0), (2, 2.0), (20, 1.1))
+  (past, step) = (List.filled(days, steady), each(-1.0, 1.0) * widening)
+  expect_limit(:mean, past, part => Figures { ..steady, mean: 100.0 + 5.0 * step * part })
+  expect_limit(:spread, past, part => Figures {
+    ..steady,
+    spread: 10.0 * F64(1.25).pow(step * part),
+  })
+
+  expect_limit(:skew, past, part => Figures { ..steady, skew: 0.5 * step * part })
+  expect_limit(:outliers, past, part => Figures { ..steady, low: 60.0 - 80.0 * widening * part })
+  expect_limit(:outliers, past, part => Figures { ..steady, high: 140.0 + 80.0 * widening * part })
+
+  skewed = List.filled(days, Figures { ..steady, skew: 4.0 })
+  expect_limit(:skew, skewed, part => Figures { ..steady, skew: 4.0 + 2.0 * step * part })
+}
+
+test "a mean may move by four of its own standard deviations" {
+  past =
+    List.filled_by(20, day => Figures { ..steady, mean: if day % 2 == 0 { 98.0 } else { 102.0 } })
+  expect_limit(:mean, past, part => Figures { ..steady, mean: 100.0 + 8.0 * part })
+}
+
+// Which of these cells the complaint about such a file would show.
+fn shown(today: Figures, cells: [F64]) -> List<F64> {
+  some(:cells(wanted)) =
+    complaint_about("x", today, List.filled(20, steady))?.evidence else panic("it has drifted")
+  cells.filter(value => wanted.matches(value, 2))
+}
+
+test "the rows that are shown are those on the side that has drifted" {
+  cells = [60.0, 75.0, 85.0, 100.0, 115.0, 125.0, 140.0, cell.missing, cell.text]
+  expect shown(Figures { ..steady, mean: 110.0 }, cells) == [125.0, 140.0]
+  expect shown(Figures { ..steady, mean: 90.0 }, cells) == [60.0, 75.0]
+  expect shown(Figures { ..steady, spread: 15.0 }, cells) == [140.0]
+  expect shown(Figures { ..steady, spread: 15.0, skew: -0.1 }, cells) == [60.0]
+  expect shown(Figures { ..steady, skew: 1.0 }, cells) == [125.0, 140.0]
+  expect shown(Figures { ..steady, skew: -1.0 }, cells) == [60.0, 75.0]
+}
+
+test "only outliers are shown as outliers, and no placeholder is" {
+  cells = [-500.0, 0.0, 100.0, 200.0, 500.0, 9999.0, cell.missing, cell.text]
+  expect shown(Figures { ..steady, low: -500.0, high: 500.0 }, cells) == [-500.0, 500.0]
 }

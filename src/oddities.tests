@@ -1,0 +1,64 @@
+// Each limit that NOTES.md gives for odd cells, from both sides.
+import ./delivery { Figures }
+import ./runs { Run }
+
+// In a file of this many cells, sampling adds nothing to a limit.
+const huge = 1_000_000_000_000
+
+// A field of air pressures, among which 999 is a real value.
+fn pressures(cells: Size, missing: Size = 0, nines: Size = 0, run: Size = 1) -> Field {
+  numbers = cells - missing
+  Field {
+    numbers,
+    missing,
+    text: 0,
+    longest_run: Run { value: 1000.0, length: run, row: 50 },
+    placeholders: if nines > 0 { [Sighting { value: 999.0, count: nines }] } else { [] },
+    ordinary: Figures {
+      count: numbers - nines,
+      low: 980.0,
+      high: 1020.0,
+      mean: 1000.0,
+      spread: 8.0,
+      skew: 0.0,
+    },
+  }
+}
+
+fn kinds(today: Field, earlier: Field) -> List<Kind> {
+  complaints("x", today, [earlier]).map(about => about.kind)
+}
+
+test "a share may double and gain a point, or go halfway to all" {
+  (usual_share, limit) = each((0, 10), (100, 210), (800, 900))  // In thousandths.
+  thousandth = huge / 1000
+  earlier = pressures(huge, missing: usual_share * thousandth)
+  expect kinds(pressures(huge, missing: (limit - 1) * thousandth), earlier) == []
+  expect kinds(pressures(huge, missing: (limit + 1) * thousandth), earlier) == [:missing]
+}
+
+test "a placeholder among real values needs five rows, and five times its usual share" {
+  expect kinds(pressures(100, nines: 4), pressures(huge)) == []
+  expect kinds(pressures(100, nines: 5), pressures(huge)) == [:placeholder]
+
+  earlier = pressures(1_000_000, nines: 20_000)
+  expect kinds(pressures(1_000_000, nines: 99_000), earlier) == []
+  expect kinds(pressures(1_000_000, nines: 101_000), earlier) == [:placeholder]
+}
+
+test "a stuck run is four times as long as any before" {
+  expect kinds(pressures(1000, run: 19), pressures(1000, run: 5)) == []
+  expect kinds(pressures(1000, run: 20), pressures(1000, run: 5)) == [:stuck]
+}
+
+test "a field that once kept a value for a quarter of a file is never stuck" {
+  expect kinds(pressures(1000, run: 1000), pressures(1000, run: 249)) == [:stuck]
+  expect kinds(pressures(1000, run: 1000), pressures(1000, run: 250)) == []
+}
+
+test "a stuck value is shown from where its run starts" {
+  :cells(wanted) = complaints("x", pressures(1000, run: 20), [pressures(1000)])[0].evidence
+    else panic("it's about cells")
+  expect wanted.matches(1000.0, 50)
+  expect not wanted.matches(1000.0, 49) and not wanted.matches(1001.0, 50)
+}
