@@ -58,5 +58,7 @@
 ## The history
 - A file that's sent again counts once only if its figures are the same to the last bit. So the places
   where a file is cut into pieces, and the order of its sums, stay the same from version to version.
+- A check that's run twice in a row counts once, with `--ignore` or `--relearn` too. A file that's
+  sent again with other fields ignored, or after one of its fields was relearned, counts again.
 - A history that can't be read is trouble, with exit code 2, and is left as it is.
 - It's saved before the verdict is printed, so a file may be in it even if the output was lost.

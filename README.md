@@ -64,25 +64,54 @@ twice the time with only AVX2. slow/load.py writes such files.
 - The input has to be a file, and not a pipe.
 
 ## What's proved
-- The history is only saved after a judgment with no complaints. A check that ends as rejected, or
-  is a dry run, never saves it, and any other check that ends as accepted has saved it.
+**The figures.** These proofs start from the cells that were found and parsed in each piece of the
+file. Finding and parsing them, and handing each piece on once and in order, are only tested.
+- A field's counts, extremes and their row numbers are exactly those of a plain loop over its cells,
+  in the SIMD code and after any number of pieces are joined. No cell beats an extreme, or ties with
+  it in an earlier row. Each field's numbers, missing cells and text add up to the good rows.
+- Only numbers enter a mean, a spread or a skew. The SIMD sums pass over every other cell, a piece
+  weighs as much as it has numbers, and one with none changes nothing. That the formulas are the
+  right ones is only tested.
+- The same holds of the figures that drift is judged on, which also leave out the known placeholders.
+  Each column's figures reach the judge under its own name, if the header repeats none.
+
+**The verdict.** What draws a complaint about a field's cells is only tested.
+- The file that's judged is the one that was opened and read by the given name. It's judged by the
+  history that was loaded from the given folder, which is what history.json decodes to, or is empty
+  if that file isn't there.
+- A file is accepted just when it draws no complaint. One that was found to have no rows, or a
+  malformed row, draws one.
+- A field that's given to `--ignore` or `--relearn` draws none. No other is exempt: in an accepted
+  file, every other field of the history is there, and it and every other numeric field have passed.
+
+**The history.** That its JSON reads back the same is only tested.
+- It's only saved after a judgment with no complaints. A check that ends as rejected, or is a dry
+  run, never saves it, and any other check that ends as accepted has saved it.
+- What's saved, in the same folder, is the history that was loaded with the judged file last. That
+  has its own figures for each field that's numeric or still in the history, but for ignored ones.
+- The earlier files keep their order and every figure, but for relearned fields. One only goes if it
+  has the new file's figures, or is the oldest beyond 30.
 - No other file is written, apart from making and locking the history's folder.
-- A file that was found to have no rows, or a malformed row, draws a complaint. Finding those rows
-  is only tested.
-- When two pieces of a file are joined, their counts add up, and the earlier extreme keeps its row
-  unless the later one beats it. A piece with no mean leaves the mean, spread and skew as they were.
-- After a file is added, the history has at most 30, and the last has that file's name.
+
+The proofs don't rule out a panic. Sizes, indexes and overflow are checked at run time wherever the
+compiler can't prove them, and so is the sense of a history's figures, such as a mean between the
+extremes.
 
 ## What's only tested
-- Within a piece, the SIMD counts, extremes, runs and row numbers match a plain loop, and each SIMD
-  number parser matches a plain one bit for bit.
+- Each SIMD number parser matches a plain one bit for bit. The runs of one value, and a whole file's
+  counts of placeholders, match a plain loop.
 - The rows, cells and example rows that are found, and where a file is cut into pieces, match a
-  reader that goes a byte at a time. So do the row numbers once the pieces are joined.
-- The built program matches Python on four million rows, and on 4,000 numbers of many forms.
-- The mean, spread and skew match the textbook formulas on the numbers alone, up to rounding, so
-  missing values don't enter them.
-- Each kind of fault draws its complaint, with rows that bear it out, and simulated months of ten
-  kinds of healthy field are accepted. The limits are statistical, so a healthy file can still be
-  rejected, most of all if it's small or has a field with very long tails.
+  reader that goes a byte at a time.
+- The report prints those figures and the verdict.
+- The built program, with its real vector instructions, matches Python on four million rows, on
+  4,000 numbers of many forms, and on guessed cuts with ties up to 100,000 rows apart in columns
+  that change form partway. That only tries the instructions of the machine that runs the tests.
+- Four files of different shapes give the figures that an earlier version saved for them, to the last
+  bit. So a change to the pieces' size or to the order of a sum fails test/resent.py.
+- The mean, spread and skew match the textbook formulas, up to rounding.
+- Each kind of fault draws its complaint, with rows that bear it out, and the limits for shares,
+  runs and drift are tried from both sides. Simulated months of ten kinds of healthy field are
+  accepted. The limits are statistical, so a healthy file can still be rejected, most of all if it's
+  small or has a field with very long tails.
 - The history is the old one or the new one after a crash, a power cut or a failing disk, and two
   checks at once act as if one came first.
