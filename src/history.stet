@@ -86,13 +86,24 @@ fn History.forget(edit self, names: [Text]) {
 pub fn History.has_field(self, name: Str) -> Bool { @accepted.any(file => file.fields.has(name)) }
 
 pub fn History.field_names(self) -> List<Text> {
-  claim every name: Text { result.has(name) == @has_field(name) }
+  claim every name: Text {
+    result.has(name) == any file in @accepted { file.fields.has(name) }
+  }
 
   Set.of(@accepted.flat_map(file => file.fields.keys())).keys()
 }
 
 // The field in each accepted file that has it.
 pub fn History.past(self, name: Str) -> List<Field> {
+  claim result.size == @accepted.count(file => file.fields.has(name))
+  claim every file in @accepted {
+    file.fields.get(name) is not some(field) or any day in result { identical(day, field) }
+  }
+
+  claim every day in result {
+    any file in @accepted { identical(file.fields.get(name), some(day)) }
+  }
+
   @accepted.filter_map(file => file.fields.get(name))
 }
 

@@ -10,6 +10,9 @@ pub fn complaints(today: Delivery, earlier: History, exempt: [Text] = []) -> Lis
   // An empty or broken file is never accepted, whatever the history holds.
   claim if today.rows == 0 or today.bad_rows > 0 { not result.is_empty() }
 
+  // Nor is one with under half the rows of every accepted file.
+  claim if is_short(today, earlier) { not result.is_empty() }
+
   // A field that's named draws no complaint, and every other has to pass for a file to be accepted.
   claim every about in result { about.field is not some(name) or not exempt.has(name) }
   claim if result.is_empty() {
@@ -44,8 +47,14 @@ pub fn complaints(today: Delivery, earlier: History, exempt: [Text] = []) -> Lis
   found
 }
 
+spec fn is_short(today: Delivery, earlier: History) -> Bool {
+  not earlier.accepted.is_empty() and every file in earlier.accepted { 2 * today.rows < file.rows }
+}
+
 // A transfer that was cut short can leave rows that are all healthy.
 fn size_complaint(today: Delivery, earlier: History) -> Complaint? {
+  claim (result is not none) == is_short(today, earlier)
+
   fewest = try earlier.accepted.map(file => file.rows).min()
   if 2 * today.rows >= fewest { return none }
   detail =
