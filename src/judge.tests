@@ -80,3 +80,29 @@ test "999 among the real values is only a placeholder when it spikes" {
   expect kinds(pressures(40), [pressures(0)]) == []
   expect kinds(pressures(150), [pressures(0)]) == [:placeholder]
 }
+
+// Judges a file by a full history, in which one file is like it and the rest are not. The first
+// of the 31 ages out, but it starts the field's history, which a file with no numbers can't.
+fn expect_excused_by_one_file(kind: Kind, today: Delivery, place: Int) {
+  var earlier = List.filled_by(31, day => counting(1000 + day))
+  expect kinds(today, earlier) == [kind]
+  earlier[1 + place] = today
+  expect kinds(today, earlier) == []
+}
+
+test "every accepted file counts, however old it is" {
+  place = each(0, 15, 29)
+  expect_excused_by_one_file(:few_rows, counting(400), place)
+  expect_excused_by_one_file(:text, with_some(cell.text, 1), place)
+  expect_excused_by_one_file(:missing, with_some(cell.missing, 1000), place)
+  expect_excused_by_one_file(:placeholder, with_some(9999.0, 1), place)
+  expect_excused_by_one_file(:stuck, with_some(4.0, 20), place)
+  expect_excused_by_one_file(:outliers, with_some(each(-20.0, 30.0), 1), place)
+}
+
+test "999 is a real value if it's in the range of even one accepted file" {
+  var earlier = List.filled_by(30, day => counting(1000 + day))
+  expect kinds(with_some(999.0, 1), earlier) == [:placeholder]
+  earlier[each(0, 15, 29)] = with_some(1000.0, 1)
+  expect kinds(with_some(999.0, 1), earlier) == []
+}
