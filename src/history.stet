@@ -63,9 +63,11 @@ pub fn History.add(edit self, take file: Delivery, relearned: [Text] = []) {
   // An earlier copy of the file may look the same only with the relearned fields, or only without.
   // allow(slow-guard): it's one pass over the history in a run.
   @accepted.retain(earlier => differ(earlier, file))
-  @forget(relearned)
+  @forget(relearned)  // allow(slow-guard): likewise.
   @accepted.retain(earlier => differ(earlier, file))
   @accepted.push(file)  // allow(slow-guard): likewise.
+
+  // allow(slow-guard): likewise.
   if @accepted.size > max_files { @accepted.remove_range(0, @accepted.size - max_files) }
 }
 
