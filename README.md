@@ -79,8 +79,10 @@ file. Finding and parsing them, and handing each piece on once and in order, are
 - The file that's judged is the one that was opened and read by the given name. It's judged by the
   history that was loaded from the given folder, which is what history.json decodes to, or is empty
   if that file isn't there.
-- A file is accepted just when it draws no complaint. One that was found to have no rows, or a
-  malformed row, draws one.
+- A file is accepted just when it draws no complaint. One that was found to have no rows, a
+  malformed row, or under half the rows of the smallest accepted file, draws one.
+- A field's checks are given its figures from every accepted file that has it, and no others. That
+  they go on to use the oldest as well as the newest is only tested.
 - A field that's given to `--ignore` or `--relearn` draws none. No other is exempt: in an accepted
   file, every other field of the history is there, and it and every other numeric field have passed.
 
