@@ -146,7 +146,6 @@ proof fn lanes_join_up(values: [F64], found: Lanes, whole: Sweep) {
   prove whole.high == -F64.infinity() or values.has(whole.high)
   if has_no_text(values) {
     lanewise.sums_add_up(values, found.sums, value => value)
-    count_same(values, value => value.is_finite(), value => not value.is_nan())
     prove whole.numbers == values.count(value => value.is_finite())
     prove whole.low > -F64.infinity() and whole.high < F64.infinity()
   }
