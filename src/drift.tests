@@ -92,6 +92,10 @@ test "changed units are one complaint, though every figure moves" {
   expect kinds(each(Source.all), each(1, 20), (_, x) => 1000.0 * x) == [:units]
 }
 
+test "latencies in seconds in place of milliseconds" {
+  expect kinds(:latency, 30, (_, x) => x / 1000.0) == [:units]
+}
+
 // A file so large that sampling adds nothing to a limit.
 const steady = Figures {
   count: 1_000_000_000_000,
