@@ -96,6 +96,22 @@ test "latencies in seconds in place of milliseconds" {
   expect kinds(:latency, 30, (_, x) => x / 1000.0) == [:units]
 }
 
+test "a metric prefix is caught either way, in any kind of field, size of file and length of history" {
+  (source, rows, days) = (each(Source.all), each(24, 96, 1000), each(1, 5, 30))
+  var rng = random.new(rows + days)
+  earlier = source.history(edit rng, days, rows)
+  healthy = source.day(edit rng, rows)
+
+  // Zeros are the same in every unit, and so give nothing to go by.
+  if healthy.all(x => x == 0.0) or earlier.past("x").all(day => day.ordinary?.high == 0.0) {
+    return
+  }
+
+  for factor in [1e-6, 1e-3, 1e3, 1e6] {
+    expect judge.complaints(file_of(healthy.map(x => x * factor)), earlier) != []
+  }
+}
+
 // A file so large that sampling adds nothing to a limit.
 const steady = Figures {
   count: 1_000_000_000_000,
