@@ -48,6 +48,8 @@
   itself. With n files in the history, those are widened 1 + 2/n times.
 - A share, mean, spread or skew may also move by four of its own standard deviations from file to
   file, if that's more. Small files and long tails get a further allowance for sampling.
+- Whatever those allow, a spread can't be under the history's narrowest divided by the square of its
+  allowed factor, with sampling's allowance. Spreads of 0, as on a dry day, are left out of that rule.
 - A number is an outlier if it's beyond the history's range by more than that range's width, which is
   widened for a short history, a skewed field or a small file.
 - Drift is put down to units if undoing a conversion in src/units.stet makes the field usual again.

@@ -12,6 +12,7 @@ pub type Baseline {
   pub readonly low: F64,
   pub readonly high: F64,
   count: F64,
+  narrowest_spread: F64,  // It's only 0 if they all are.
   pull_on_spread: F64,
   pull_on_skew: F64,
 
@@ -30,6 +31,7 @@ pub fn Baseline.of(past: [Figures]) -> Baseline? {
     low: low.low,
     high: high.high,
     count: past.sum(day => F64(day.count)),
+    narrowest_spread: past.map(day => day.spread).filter(spread => spread > 0.0).min() else 0.0,
     pull_on_spread: past.sum(day => pull(day, 2)) / days,
     pull_on_skew: past.sum(day => pull(day, 3)) / days,
     caution: 1.0 + 2.0 / days,
@@ -51,7 +53,11 @@ pub fn Baseline.allows_spread(self, today: Figures) -> Bool {
   error = sigmas * (0.5 + @skew.center * @skew.center).sqrt() * @sampling(today) + @pull_on_spread
   least = normal - @spread.leeway(normal - normal / factor) - normal * error
   most = normal + @spread.leeway(normal * (factor - 1.0)) + normal * (error + pull(today, 2))
-  least <= today.spread <= most
+
+  // In a small file or with a long tail, `least` is below 0, and alone would let the values shrink
+  // by any factor. A spread of just 0, as on a dry day, isn't one that has shrunk.
+  has_collapsed = 0.0 < today.spread < @narrowest_spread / (factor + error).powi(2)
+  least <= today.spread <= most and not has_collapsed
 }
 
 // The floor is 0.5, or half the usual skew if that's more.

@@ -101,6 +101,7 @@ test "a metric prefix is caught either way, in any kind of field, size of file a
   var rng = random.new(rows + days)
   earlier = source.history(edit rng, days, rows)
   healthy = source.day(edit rng, rows)
+  expect judge.complaints(file_of(healthy), earlier) == []
 
   // Zeros are the same in every unit, and so give nothing to go by.
   if healthy.all(x => x == 0.0) or earlier.past("x").all(day => day.ordinary?.high == 0.0) {
@@ -149,6 +150,16 @@ test "a mean may move by four of its own standard deviations" {
   past =
     List.filled_by(20, day => Figures { ..steady, mean: if day % 2 == 0 { 98.0 } else { 102.0 } })
   expect_limit(:mean, past, part => Figures { ..steady, mean: 100.0 + 8.0 * part })
+}
+
+test "however much a spread varies, it can't fall far below the narrowest, except to 0" {
+  past = List.filled_by(20, day => Figures { ..steady, spread: 10.0 * F64(day % 3) })
+  expect_limit(:spread, past, part => Figures {
+    ..steady,
+    spread: 10.0 / F64(1.25).pow(2.2 * part),
+  })
+
+  expect complaint_about("x", Figures { ..steady, spread: 0.0 }, past) is none
 }
 
 // Which of these cells the complaint about such a file would show.
