@@ -61,6 +61,12 @@ test "one wild row is an outlier, however far it drags the mean" {
     == [:outliers]
 }
 
+test "-9999 among readings from 0 to 50,000" {
+  readings = List.filled_by(1000, at => 50.0 * F64(at))
+  found = judge.complaints(file_of(readings + [-9999.0]), samples.history_of([file_of(readings)]))
+  expect found.map(about => about.kind) == [:placeholder]
+}
+
 test "a value that sticks for a while, even at the usual mean" {
   (source, days) = (each(Source.temperature, :wind, :gappy), each(1, 20))
   usual_value = match source {
