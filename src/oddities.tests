@@ -1,6 +1,7 @@
 // Each limit that NOTES.md gives for odd cells, from both sides.
 import ./delivery { Figures }
 import ./runs { Run }
+import ./samples { field_of }
 
 // In a file of this many cells, sampling adds nothing to a limit.
 const huge = 1_000_000_000_000
@@ -44,6 +45,20 @@ test "a placeholder among real values needs five rows, and five times its usual 
   earlier = pressures(1_000_000, nines: 20_000)
   expect kinds(pressures(1_000_000, nines: 99_000), earlier) == []
   expect kinds(pressures(1_000_000, nines: 101_000), earlier) == [:placeholder]
+}
+
+// Readings that start this far from `value`, and go on away from it for `width`.
+fn readings_beyond(value: F64, gap: F64, width: F64) -> List<F64> {
+  List.filled_by(100, at => value + gap + width * F64(at) / 101.0)
+}
+
+test "one placeholder that's well outside a field's range is caught, however wide that range is" {
+  value = each(-99.0, 999.0, -999.9, 9999.0, -9999.0, -32_768.0, 65_535.0, 2_147_483_647.0)
+  size = value.abs() * each(-1.0, 1.0)
+  readings = readings_beyond(value, size * each(0.11, 1.0, 7.0), size * each(0.01, 1.0, 1000.0))
+  past = List.filled(each(0, 30), field_of(readings))
+  expect complaints("x", field_of(readings + [value]), past).map(about => about.evidence)
+    == [:cells(:equal(value))]
 }
 
 test "a stuck run is four times as long as any before" {
