@@ -40,6 +40,8 @@
 - The known placeholders are listed in src/placeholders.stet. One that stands apart from the field's
   other numbers is treated like text. One that's among them needs a jump, five rows and five times
   its usual share.
+- A placeholder *stands apart* if it's outside the field's range, today and in each accepted file, by
+  more than a spread. That margin is at least 1% of the placeholder, and at most 10%.
 - The table includes placeholders in its figures. The checks for units and drift leave them out.
 - A value is stuck if it comes at least ten times running, and four times as long as any run in the
   history. Missing cells don't end a run. A field that once kept a value for a quarter of an

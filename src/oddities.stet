@@ -106,6 +106,8 @@ fn stands_apart(value: F64, today: Field, past: [Field]) -> Bool {
 
 fn is_clear_of(value: F64, field: Field) -> Bool {
   figures = field.ordinary else return true
-  margin = max(figures.spread, value.abs() / 100.0)
+
+  // Without the cap, -9999 would be among readings from 0 to 50,000.
+  margin = figures.spread.clamp(value.abs() / 100.0, value.abs() / 10.0)
   value < figures.low - margin or value > figures.high + margin
 }

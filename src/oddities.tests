@@ -61,6 +61,12 @@ test "one placeholder that's well outside a field's range is caught, however wid
     == [:cells(:equal(value))]
 }
 
+test "one that's just outside a wide range may be a real reading" {
+  side = each(-1.0, 1.0)
+  readings = readings_beyond(999.0, 90.0 * side, 900.0 * side)
+  expect kinds(field_of(readings + [999.0]), field_of(readings)) == []
+}
+
 test "a stuck run is four times as long as any before" {
   expect kinds(pressures(1000, run: 19), pressures(1000, run: 5)) == []
   expect kinds(pressures(1000, run: 20), pressures(1000, run: 5)) == [:stuck]
