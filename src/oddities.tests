@@ -77,6 +77,11 @@ test "a field that once kept a value for a quarter of a file is never stuck" {
   expect kinds(pressures(1000, run: 1000), pressures(1000, run: 250)) == []
 }
 
+test "a sensor that gave three readings on its first day can still stick" {
+  past = [pressures(1000, missing: 997)] + List.filled(20, pressures(1000))
+  expect complaints("x", pressures(1000, run: 300), past).map(about => about.kind) == [:stuck]
+}
+
 test "a stuck value is shown from where its run starts" {
   :cells(wanted) = complaints("x", pressures(1000, run: 20), [pressures(1000)])[0].evidence
     else panic("it's about cells")
