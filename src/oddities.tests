@@ -1,4 +1,5 @@
 // Each limit that NOTES.md gives for odd cells, from both sides.
+import ./cell
 import ./delivery { Figures }
 import ./runs { Run }
 import ./samples { field_of }
@@ -80,6 +81,19 @@ test "a field that once kept a value for a quarter of a file is never stuck" {
 test "a sensor that gave three readings on its first day can still stick" {
   past = [pressures(1000, missing: 997)] + List.filled(20, pressures(1000))
   expect complaints("x", pressures(1000, run: 300), past).map(about => about.kind) == [:stuck]
+}
+
+test "no day with a handful of readings hides a stuck value, wherever it is in the history" {
+  (readings, cells) = (each(0..10), each(10, 1000))
+  run = each(1..=max(readings, 1))
+  values =
+    List.filled_by(cells, at => if at < readings { F64(max(at, run - 1)) } else { cell.missing })
+  today = pressures(1000, run: 300)
+  if run == 1 and readings > 0 { expect kinds(today, field_of(values)) == [:stuck] }
+
+  var past = List.filled(each(1, 29), pressures(1000))
+  past.insert(each(0, past.size), field_of(values))
+  expect complaints("x", today, past).map(about => about.kind) == [:stuck]
 }
 
 test "a stuck value is shown from where its run starts" {
