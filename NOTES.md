@@ -44,8 +44,8 @@
   more than a spread. That margin is at least 1% of the placeholder, and at most 10%.
 - The table includes placeholders in its figures. The checks for units and drift leave them out.
 - A value is stuck if it comes at least ten times running, and four times as long as any run in the
-  history. Missing cells don't end a run. A field that once kept a value for a quarter of an
-  accepted file is never stuck.
+  history. Missing cells don't end a run. A field is never stuck if it once repeated a value for a
+  quarter of its numbers in an accepted file, or of its average count of numbers if that's more.
 - The mean may move by half a spread, the spread by a factor of 1.25, and the skew by 0.5 or half of
   itself. With n files in the history, those are widened 1 + 2/n times.
 - A share, mean, spread or skew may also move by four of its own standard deviations from file to

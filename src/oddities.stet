@@ -81,21 +81,28 @@ pub fn complaints(name: Str, today: Field, past: [Field]) -> List<Complaint> {
 
 const shortest_stuck_run = 10
 
-// Chance doesn't make a run four times as long as any before. A field that has kept one value for
-// a quarter of an accepted file, as rainfall can, may do so for any length.
+// Chance doesn't make a run four times as long as any before.
 fn stuck(name: Str, today: Field, past: [Field], others: [Complaint]) -> Complaint? {
   run = try today.longest_run
   record = try past.filter_map(day => day.longest_run?.length).max()
   if run.length < shortest_stuck_run or run.length < 4 * record { return none }
-  if past.any(day => day.longest_run is some(long) and 4 * long.length >= day.numbers) {
-    return none
-  }
-
+  if keeps_values(past) { return none }
   if others.any(about => about.evidence == :cells(:equal(run.value))) { return none }
 
   detail = "{run.value} comes {run.length.with_commas()} times running from row {run.row}, "
     + "and no accepted file had a run above {record.with_commas()}"
   Complaint { kind: :stuck, detail, evidence: :cells(:run(run.value, run.row)), field: name }
+}
+
+// A field that has kept one value for a quarter of a day's readings, as rainfall can, may do so for
+// any length. A day with few readings doesn't show that, so it's measured as one of the usual size.
+fn keeps_values(past: [Field]) -> Bool {
+  usual_numbers = past.sum(day => F64(day.numbers)) / F64(past.size)
+  past.any(day => {
+    day.longest_run is some(run)
+      and run.length > 1
+      and F64(4 * run.length) >= max(F64(day.numbers), usual_numbers)
+  })
 }
 
 // Whether the value is clear of every ordinary number that the field has had. 999 is a placeholder

@@ -78,6 +78,10 @@ test "a field that once kept a value for a quarter of a file is never stuck" {
   expect kinds(pressures(1000, run: 1000), pressures(1000, run: 250)) == []
 }
 
+test "nor is one that always has few readings, and keeps its value through them" {
+  expect kinds(pressures(1000, missing: 985, run: 15), pressures(1000, missing: 997, run: 3)) == []
+}
+
 test "a sensor that gave three readings on its first day can still stick" {
   past = [pressures(1000, missing: 997)] + List.filled(20, pressures(1000))
   expect complaints("x", pressures(1000, run: 300), past).map(about => about.kind) == [:stuck]
