@@ -39,6 +39,15 @@ test "rows keep their numbers from piece to piece, even past a row that's longer
   })
 }
 
+test "an inch mark costs only its own row" with scenarios {
+  with_tool(() => {
+    printed =
+      summary_of("item,x\na,1\n12\" pipe,2\nb,100\nc,-5\n6\" nail,3\nd,700\n").stdout.lines()
+    expect printed[..2] == ["day.csv: 4 rows", "Left out: 2 malformed rows"]
+    expect printed[5].words().list()[..8] == ["x", "4", "0", "0", "-5", "5", "700", "7"]
+  })
+}
+
 test "a name can't control the terminal" with scenarios {
   with_tool(() => {
     printed = summary_of("\"a\u{1b}[2J\nb\",c\u{1b}\nx,1\n").stdout
