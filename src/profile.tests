@@ -94,6 +94,32 @@ test "a made-up export has the plain reader's figures, to the last bit" (seed: u
   )
 }
 
+// This doesn't use the plain reader, which could share a mistake.
+test "a damaged row takes no other with it, however the file is cut" (seed: u32, rows: u8) {
+  var rng = random.new(seed), damaged = "a,b\n", blanked = "a,b\n", faults = 0
+  sound = ["x", `""`, `"x,y"`, `"5"" pipe"`, "\"two\nlines\""]
+  broken = [`5"`, `5" pipe`, `5""`, `5"""`, `2" by 4"`, `"5" pipe"`, `"a"b`, ` "a`, "x,y"]
+  for _ in 0..Int(rows) {
+    if rng.chance(0.2) {
+      more_quotes = `"`.repeat(if rng.chance(0.2) { rng.below(200) } else { 0 })
+      damaged.add("{rng.below(1000)},{broken[rng.below(broken.size)]}{more_quotes}\n")
+      blanked.add("\n")
+      faults += 1
+    } else {
+      row = "{rng.below(1000)},{sound[rng.below(sound.size)]}\n"
+      damaged.add(row)
+      blanked.add(row)
+    }
+  }
+
+  Fs.files["damaged.csv"] = damaged.into_bytes()
+  Fs.files["blanked.csv"] = blanked.into_bytes()
+  found = Profile.of(export.open("damaged.csv", (16 + rng.below(16)) << rng.below(10)))
+  wanted = Profile.of(export.open("blanked.csv"))
+  expect (found.rows, found.bad_rows) == (Int(rows) - faults, faults)
+  expect found.columns[0].summary.tally == wanted.columns[0].summary.tally
+}
+
 const sample_files = embed "../samples/"
 
 test "so do the sample files" {
