@@ -22,6 +22,7 @@
 - A row's number counts blank lines, but not line breaks inside quotes.
 - A blank line is skipped, unless the file has one column, where it's a missing cell.
 - A row with the wrong number of cells, or a stray quote, is malformed and enters no figure.
+- Quotes only open at a cell's start, so an inch mark, as in `12" pipe`, costs just its own row.
 - Quotes and spaces around a number are dropped. `inf`, `1e999` and `1,5` are text.
 - Numbers are held as 64-bit floats, so integers beyond 2^53 are rounded.
 - Fields are matched by name, in any order. One with no name is called `column N`.

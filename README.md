@@ -60,7 +60,8 @@ twice the time with only AVX2. slow/load.py writes such files.
   to show, or shows the last row, has all of the file read twice.
 - A line break in quotes can make the check start again, in a slower way.
 - Numbers in quotes, or padded with spaces, are parsed one at a time.
-- Memory grows with the longest row, and an unclosed quote makes one row of all the rest.
+- Memory grows with the longest row, and a cell that starts with a quote and never closes it makes
+  one row of all the rest.
 - The input has to be a file, and not a pipe.
 
 ## What's proved

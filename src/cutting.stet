@@ -2,7 +2,7 @@
 //
 // A piece has the whole rows that fit in its window of the file. If none does, the window doubles.
 import io
-import ./marks
+import ./marks { Quoting }
 
 // A newline ends a row unless it's in quotes, which takes reading all the bytes before it to know.
 // Few exports have such a newline, so it's quicker to guess that a window's last one ends a row,
@@ -16,11 +16,11 @@ const largest_look_bytes = 64 << 10
 pub fn Cutting.piece_end(self, file: io.File, size: Size, start: Size, window: Size) -> Size {
   require window > 0
 
-  var from = start, to = start + window, is_quoted = false
+  var from = start, to = start + window, quoting = Quoting {}
   while to < size {
     found = match self {
       :guessed => last_line_end(file, from, to)
-      :counted => last_row_end(file, from, to, edit is_quoted)
+      :counted => last_row_end(file, from, to, edit quoting)
     }
 
     if found is some(end) { return end }
@@ -41,11 +41,11 @@ fn last_line_end(file: io.File, from: Size, to: Size) -> Size? {
   none
 }
 
-fn last_row_end(file: io.File, from: Size, to: Size, edit is_quoted: Bool) -> Size? {
+fn last_row_end(file: io.File, from: Size, to: Size, edit quoting: Quoting) -> Size? {
   var found: Size? = none
   for start in from..to by largest_look_bytes {
     text = read(file, start, min(start + largest_look_bytes, to))
-    if marks.last_row_end(text, edit is_quoted) is some(end) { found = start + end }
+    if marks.last_row_end(text, edit quoting) is some(end) { found = start + end }
   }
 
   found

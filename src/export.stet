@@ -19,6 +19,7 @@ const most_pieces_per_stretch = 8
 const columns_per_stretch = 128
 
 const header_window_bytes = 4 << 10
+const byte_order_mark = "\u{feff}"
 
 pub type BadHeader = absent | not_csv | repeats(Text)
 
@@ -56,7 +57,12 @@ pub fn open(path: Path, piece_bytes: Size? = none) -> Export {
   file = io.open(path)
   size = file.size()
   if size == 0 { fail BadHeader.absent }
-  var first = cutting.read(file, 0, Cutting.counted.piece_end(file, size, 0, header_window_bytes))
+
+  // A quote just after the mark is still at a cell's start.
+  has_mark = cutting.read(file, 0, min(byte_order_mark.size, size)).starts_with(byte_order_mark)
+  start = if has_mark { byte_order_mark.size } else { 0 }
+  end = Cutting.counted.piece_end(file, size, start, header_window_bytes)
+  var first = cutting.read(file, 0, end)
   if first.last() != '\n' { first.push('\n') }
   header = first[..first_row_size(first)]
   names = column_names(header)

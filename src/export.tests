@@ -8,3 +8,8 @@ test "the pieces are the size that they've always been" {
   Fs.files["day.csv"] = concat(["a", ",".repeat(columns - 1), "\n"])
   expect open("day.csv").piece_bytes == bytes
 }
+
+test "a long header may start with a byte-order mark and a quote" {
+  Fs.files["day.csv"] = concat(["\u{feff}\"a\nb\",", "c".repeat(header_window_bytes), "\n1,2\n"])
+  expect open("day.csv").names == ["a\nb", "c".repeat(header_window_bytes)]
+}

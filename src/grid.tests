@@ -48,9 +48,10 @@ test "the cells that were written are found, wherever the blocks fall" (seed: u3
   expect bad_rows(text, columns) == []
   expect grid_of(text, columns).lines == written.size
 
-  var is_quoted = false
-  expect marks.last_row_end(text, edit is_quoted) == text.size and not is_quoted
-  expect marks.last_row_end(text + "1,\"half\nof a row", edit is_quoted) == text.size and is_quoted
+  var quoting = marks.Quoting {}
+  expect marks.last_row_end(text, edit quoting) == text.size and not quoting.is_quoted
+  expect marks.last_row_end(text + "1,\"half\nof a row", edit quoting) == text.size
+    and quoting.is_quoted
 }
 
 test "a text has bad rows just when the csv library refuses it" (seed: u32) {
@@ -73,8 +74,18 @@ test "with one column, a blank line is an empty cell" {
 }
 
 test "stray quotes can't join rows unnoticed" {
-  expect bad_rows("1,5\" pipe\n2,6\" pipe\n3,x\n", 2) == [(2, "1,5\" pipe\n2,6\" pipe")]
+  expect bad_rows("1,5\" pipe\n2,6\" pipe\n3,x\n", 2) == [(2, "1,5\" pipe"), (3, "2,6\" pipe")]
   expect bad_rows("1,x\n2,\"open\n3,y\n", 2) == [(3, "2,\"open\n3,y")]
+}
+
+test "the last row's end is the plain reader's, wherever the search is resumed" (seed: u32) {
+  var rng = random.new(seed), quoting = marks.Quoting {}
+  text = List.filled_by(400, _ => "x,\n\"\""[rng.below(5)])
+  cut = rng.below(text.size)
+  early = marks.last_row_end(text[..cut], edit quoting)
+  late = marks.last_row_end(text[cut..], edit quoting).map(end => cut + end)
+  wanted = plain.lines(concat([text, "\n"])).filter(line => line.end <= text.size).last()?.end
+  expect (late else early else 0) == (wanted else 0)
 }
 
 test "cells of every size are found, wherever they start" {

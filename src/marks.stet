@@ -1,7 +1,8 @@
 // Marks the separators in CSV text with a bit each, and lists where its rows end.
 //
-// A comma or a newline separates cells if an even number of quotes come before it. A *block* is the
-// 64 bytes that a word of bits covers, and the work goes in stages over a *chunk* of 64 blocks.
+// A comma or a newline separates cells unless it's in quotes, which only open at a cell's start. A
+// *block* is the 64 bytes that a word of bits covers, and the work goes in stages over a *chunk* of
+// 64 blocks.
 import masks
 import ./bitmask
 
@@ -72,15 +73,20 @@ simd fn Chunk.drop_quoted(
   var block = if @is_quoted { 0 } else { with_quotes.trailing_zeros() }
   while block < blocks {
     quotes = @bits.quotes[block]
-    inside = quoted_bytes(quotes, @is_quoted)
+    separators = @bits.commas[block] | @bits.newlines[block]
+    from = start + 64 * block
+    may_open = (quotes & 1) != 0 and may_open_at(text, from, stray_quotes)
+    (inside, literal) =
+      quoted_bytes(quotes, separators, Quoting { is_quoted: @is_quoted, may_open })
 
-    // A quote that opens just after one of these, or closes just before one, needs no closer look.
-    edges = @bits.commas[block] | @bits.newlines[block] | quotes
-    var suspects = quotes & ~((inside & (edges <<% 1)) | (~inside & (edges >> 1)))
+    // A quote that closes just before a separator or another quote needs no closer look.
+    var suspects = literal | (quotes & ~inside & ~((separators | quotes) >> 1))
     while suspects != 0 {
       k = suspects.trailing_zeros()
-      at = start + 64 * block + k
-      if is_stray(text, at, is_opening: ((inside >> k) & 1) != 0) { stray_quotes.push(at) }
+      if ((literal >> k) & 1) != 0 or not may_close_at(text, from + k) {
+        stray_quotes.push(from + k)
+      }
+
       suspects = masks.clear_first_set_bit(suspects)
     }
 
@@ -204,37 +210,58 @@ inline fn totals_before(counts: [Int; lanes]) -> [Int; lanes] {
   all
 }
 
-// Has a bit for each byte that comes after an odd number of quotes, counting itself.
-inline fn quoted_bytes(quotes: u64, starts_quoted: Bool) -> u64 {
-  var inside = quotes
-  for step in 0..6 { inside ^= inside <<% (1 << step) }
-  if starts_quoted { ~inside } else { inside }
-}
+// How things stand just before a byte. By default, it's the first of a row.
+//
+// A quote may open after a separator or a closing quote. So a doubled quote inside a cell counts as
+// one that closes and one that opens.
+pub data Quoting { is_quoted: Bool = false, may_open: Bool = true }
 
-// A doubled quote inside a cell counts as one that closes and one that opens.
-fn is_stray(text: [u8], at: Size, is_opening: Bool) -> Bool {
-  if is_opening {
-    at > 0 and text[at - 1] is not ',' | '\n' | '"'
-  } else {
-    text[at + 1..] is not [',' | '\n' | '"', ..] | ['\r', '\n', ..]
+// Marks a block's bytes that are in quotes, counting the opening one. It also marks the *literal*
+// quotes, such as an inch mark, which come where none may open and so enclose nothing.
+inline fn quoted_bytes(quotes: u64, separators: u64, before: Quoting) -> (u64, u64) {
+  var paired = quotes
+  loop {
+    var inside = paired
+    for step in 0..6 { inside ^= inside <<% (1 << step) }
+    if before.is_quoted { inside = ~inside }
+
+    misplaced = paired & inside & ~(((separators | paired) <<% 1) | u64(before.may_open))
+    if misplaced == 0 { return (inside, quotes ^ paired) }
+
+    // Only the first is sure, since the later ones pair up differently without it.
+    paired ^= u64(1) << misplaced.trailing_zeros()
   }
 }
 
-// Where the last whole row ends. `is_quoted` says whether the text starts in quotes, and then
-// whether it ends in them.
-pub simd fn last_row_end(text: [u8], edit is_quoted: Bool) -> Size? {
+// `stray_quotes` are those before it.
+fn may_open_at(text: [u8], at: Size, stray_quotes: [Size]) -> Bool {
+  at == 0 or (text[at - 1] is ',' | '\n' | '"' and stray_quotes.last() != at - 1)
+}
+
+fn may_close_at(text: [u8], at: Size) -> Bool {
+  text[at + 1..] is [',' | '\n' | '"', ..] | ['\r', '\n', ..]
+}
+
+// Where the last whole row ends. It moves `quoting` from the text's start to its end.
+pub simd fn last_row_end(text: [u8], edit quoting: Quoting) -> Size? {
   var end: Size = 0, at: Size = 0
   while at + 64 <= text.size {
-    inside = quoted_bytes(masks.bitmask_x64(k => text[at + k] == '"'), is_quoted)
-    newlines = masks.bitmask_x64(k => text[at + k] == '\n') & ~inside
-    end = if newlines != 0 { at + newlines.bit_width() } else { end }
-    is_quoted = inside >> 63 != 0
+    quotes = masks.bitmask_x64(k => text[at + k] == '"')
+    newlines = masks.bitmask_x64(k => text[at + k] == '\n')
+    separators = newlines | masks.bitmask_x64(k => text[at + k] == ',')
+    (inside, literal) = quoted_bytes(quotes, separators, quoting)
+    row_ends = newlines & ~inside
+    end = if row_ends != 0 { at + row_ends.bit_width() } else { end }
+    quoting.is_quoted = inside >> 63 != 0
+    quoting.may_open = (separators | (quotes ^ literal)) >> 63 != 0
     at += 64
   }
 
   for i in at..text.size {
-    if text[i] == '"' { is_quoted = not is_quoted }
-    if text[i] == '\n' and not is_quoted { end = i + 1 }
+    is_paired = text[i] == '"' and (quoting.is_quoted or quoting.may_open)
+    if is_paired { quoting.is_quoted = not quoting.is_quoted }
+    quoting.may_open = is_paired or text[i] is ',' | '\n'
+    if text[i] == '\n' and not quoting.is_quoted { end = i + 1 }
   }
 
   if end == 0 { none } else { end }

@@ -12,16 +12,17 @@ pub fn Line.is_bad(self, columns: Int) -> Bool { not @is_good(columns) and not @
 pub fn lines(text: [u8]) -> List<Line> {
   var found = List<Line>(), cells = List<List<u8>>()
   var line_start = 0, cell_start = 0, is_quoted = false, has_bad_quote = false
+  var last_paired = -1
   for at, byte in text {
     if byte == '"' {
       is_allowed = if is_quoted {
         text[at + 1..] is [',' | '\n' | '"', ..] | ['\r', '\n', ..]
       } else {
-        at == 0 or text[at - 1] is ',' | '\n' | '"'
+        at == cell_start or last_paired == at - 1
       }
 
       has_bad_quote = has_bad_quote or not is_allowed
-      is_quoted = not is_quoted
+      if is_quoted or is_allowed { (is_quoted, last_paired) = (not is_quoted, at) }
     } else if byte == ',' and not is_quoted {
       cells.push(copy text[cell_start..at])
       cell_start = at + 1
