@@ -1,3 +1,4 @@
+import io
 import random
 import system { FakeDisk }
 import ./complaint { Evidence }
@@ -56,4 +57,14 @@ test "the examples are those that a plain reader finds, wherever they are" (seed
   lines = plain.lines(body)
   expect find(source, Profile.of(source).stretches, complaints)
     == asked.map(((evidence, column)) => plain_examples(lines, columns, evidence, column))
+}
+
+test "a file that's overwritten after it was judged is trouble"
+    with Fs, Disk, FileInfo, FileControl = FakeDisk.new() {
+  io.save("day.csv", "x\n1\n9999\n")
+  source = export.open("day.csv")
+  stretches = Profile.of(source).stretches
+  io.open_to_write("day.csv").write_at(0, "x\n1\n2\n3\n4\n5\n")
+  about = Complaint { kind: :placeholder, detail: "", evidence: :cells(:equal(9999.0)), field: "x" }
+  expect find(source, stretches, [about]) fails io.Error { reason: :changed, .. }
 }
