@@ -1,4 +1,6 @@
+import io
 import system { FakeDisk }
+import tasks
 
 with Fs, Disk, FileInfo, FileControl = FakeDisk.new()
 
@@ -12,4 +14,36 @@ test "the pieces are the size that they've always been" {
 test "a long header may start with a byte-order mark and a quote" {
   Fs.files["day.csv"] = concat(["\u{feff}\"a\nb\",", "c".repeat(header_window_bytes), "\n1,2\n"])
   expect open("day.csv").names == ["a\nb", "c".repeat(header_window_bytes)]
+}
+
+test "every pass reads the file as it was opened, or fails" {
+  io.save("day.csv", "a,b\n1,2\n")
+  source = open("day.csv")
+  (_, stretches) = source.fold(0, (edit _piece) => 0, (edit _total, take _part) => {})
+  _ = tasks.sleep(1s)
+
+  contents = each("", "a,b\n", "b,a\n1,2\n", "a,b\n3,4\n", "a,b\n1,2\n3,4\n")
+  file = io.open_to_write("day.csv")
+  file.resize(0)
+  file.write_at(0, contents)
+  expect source.fold(0, (edit _piece) => 0, (edit _total, take _part) => {}) fails io.Error {
+    reason: :changed,
+    ..,
+  }
+
+  expect source.read_again(stretches, (edit _piece, row) => row) fails io.Error {
+    reason: :changed,
+    ..,
+  }
+}
+
+test "a file that has another renamed over it is still read whole" {
+  io.save("day.csv", "a,b\n1,2\n")
+  source = open("day.csv")
+  io.save("day.csv", "c\n")
+  expect source.fold(
+    0,
+    (edit piece) => piece.grid.rows.size,
+    (edit total, take rows) => { total += rows },
+  ).0 == 1
 }
