@@ -25,6 +25,7 @@
 - Quotes only open at a cell's start, so an inch mark, as in `12" pipe`, costs just its own row.
 - Quotes and spaces around a number are dropped. `inf`, `1e999` and `1,5` are text.
 - Numbers are held as 64-bit floats, so integers beyond 2^53 are rounded.
+- A file whose size or time changes between its opening and its last read is trouble, with exit code 2.
 - Fields are matched by name, in any order. One with no name is called `column N`.
 - A field is numeric if it has more numbers than text. It's judged from the first file in which it
   is, for as long as the history has it. A new field is no complaint.

@@ -3,6 +3,7 @@
 import cores
 import csv
 import io
+import system { FileTime }
 import ./cutting { Cutting }
 import ./piece { Piece }
 
@@ -26,6 +27,7 @@ pub type BadHeader = absent | not_csv | repeats(Text)
 pub type Export {
   file: io.File,
   size: Size,
+  modified: FileTime,
   body_start: Size,
   piece_bytes: Size,
   pub readonly header: List<u8>,   // as it's written
@@ -55,7 +57,7 @@ locked port Spares = Shelf { take_one, put }
 // Only tests set `piece_bytes`.
 pub fn open(path: Path, piece_bytes: Size? = none) -> Export {
   file = io.open(path)
-  size = file.size()
+  (size, modified) = (file.size(), file.stat().modified)
   if size == 0 { fail BadHeader.absent }
 
   // A quote just after the mark is still at a cell's start.
@@ -69,6 +71,7 @@ pub fn open(path: Path, piece_bytes: Size? = none) -> Export {
   Export {
     file,
     size,
+    modified,
     body_start: min(header.size, size),
     piece_bytes: piece_bytes
       else (names.size * piece_bytes_per_column).clamp(usual_piece_bytes, largest_piece_bytes),
@@ -87,7 +90,7 @@ pub fn Export.fold<S: Copy + Owned, R: Copy + Owned>(
   f: concurrent fn(edit Piece) -> R,
   add: concurrent fn(edit S, take R),
 ) -> (S, List<Stretch>) {
-  Progress { total, stretches, .. } = @file.fail_if_changed(() => {
+  Progress { total, stretches, .. } = @fail_if_changed(() => {
     with Spares = Shelf {} {
       @fold_by(:guessed, initial, f, add) catch WrongGuess(_) {
         @fold_by(:counted, initial, f, add) catch WrongGuess(_) { fail @file.error(:changed) }
@@ -144,7 +147,7 @@ pub fn Export.read_again<R: Copy + Owned>(
   f: concurrent fn(edit Piece, Int) -> R,
 ) -> List<R> {
   made = with Spares = Shelf {} {
-    @file.fail_if_changed(() => cores.map(stretches, stretch => {
+    @fail_if_changed(() => cores.map(stretches, stretch => {
       var parts = List<R>(), first_row = stretch.first_row
       @each_piece(@cuts(stretch.start, stretch.cutting), (edit piece) => {
         parts.push(f(edit piece, first_row))
@@ -158,6 +161,15 @@ pub fn Export.read_again<R: Copy + Owned>(
   }
 
   made.flatten()
+}
+
+// The header and both passes have to be of the same contents, so this counts any change since the
+// file was opened.
+fn Export.fail_if_changed<T: Owned>(self, pass: fn() -> T fails io.Error) -> T {
+  made = pass()
+  now = @file.stat()
+  if now.size != @size or now.modified != @modified { fail @file.error(:changed) }
+  made
 }
 
 // Where each piece of a stretch starts, and then where the last one ends.
