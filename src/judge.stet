@@ -116,6 +116,9 @@ fn field_complaints(today: Delivery, earlier: History) -> List<Complaint> {
     if field.is_numeric() or not past.is_empty() {
       found.append(content_complaints(name, field, past))
     }
+
+    // Without this step, the invariant takes a long search.
+    prove if is_faulty(name, field, earlier) { covers(found, name) }
   }
 
   found
