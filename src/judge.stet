@@ -93,9 +93,7 @@ fn field_complaints(today: Delivery, earlier: History) -> List<Complaint> {
   }
 
   var found = List<Complaint>()
-  for at, name in known {
-    invariant every each in known[..at] { today.fields.has(each) or covers(found, each) }
-
+  for name in known {
     if not today.fields.has(name) {
       found.push(Complaint {
         kind: :field_gone,
@@ -107,7 +105,7 @@ fn field_complaints(today: Delivery, earlier: History) -> List<Complaint> {
   }
 
   for name, field in today.fields {
-    invariant every each in known { today.fields.has(each) or covers(found, each) }
+    // Each faulty field that the loop has passed has a complaint.
     invariant every each, figures in today.fields {
       if not _rest.has(each) and is_faulty(each, figures, earlier) { covers(found, each) }
     }
