@@ -76,7 +76,8 @@ file. Finding and parsing them, and handing each piece on once and in order, are
 - The same holds of the figures that drift is judged on, which also leave out the known placeholders.
   Each column's figures reach the judge under its own name, if the header repeats none.
 
-**The verdict.** What draws a complaint about a field's cells is only tested.
+**The verdict.** That a faulty field draws a complaint, and that a healthy file draws none, are only
+tested. So is the rejection of a bad header, which comes before any of this.
 - The file that's judged is the one that was opened and read by the given name. It's judged by the
   history that was loaded from the given folder, which is what history.json decodes to, or is empty
   if that file isn't there.
@@ -85,7 +86,7 @@ file. Finding and parsing them, and handing each piece on once and in order, are
 - A field's checks are given its figures from every accepted file that has it, and no others. That
   they go on to use the oldest as well as the newest is only tested.
 - A field that's given to `--ignore` or `--relearn` draws none. No other is exempt: in an accepted
-  file, every other field of the history is there, and it and every other numeric field have passed.
+  file, the history's other fields are all there, and they and any new numeric ones passed their checks.
 
 **The history.** That its JSON reads back the same is only tested.
 - It's only saved after a judgment with no complaints. A check that ends as rejected, or is a dry
@@ -115,6 +116,9 @@ extremes.
 - Each kind of fault draws its complaint, with rows that bear it out, and the limits for shares,
   runs and drift are tried from both sides. Simulated months of ten kinds of healthy field are
   accepted. The limits are statistical, so a healthy file can still be rejected, most of all if it's
-  small or has a field with very long tails.
+  small or has a field with very long tails. In such a file, units that change by a factor of 1,000
+  are nearly always caught, but a factor of 10 is often missed, and one of 100 sometimes.
+- A malformed row takes no good row with it, unless it opens a quote and doesn't close it. A file
+  that's overwritten between its opening and its last read ends the check with exit code 2.
 - The history is the old one or the new one after a crash, a power cut or a failing disk, and two
   checks at once act as if one came first.
