@@ -1,24 +1,12 @@
 # Notes
 
 ## Open questions
-- SPEC.md doesn't name the export's format. It's taken to be CSV with commas and a header row.
-- SPEC.md doesn't say who accepts a file. A file that draws no complaint is accepted, and joins the
-  history in the same run. Nobody can force a file in, but `--ignore` and `--relearn` exempt a field.
-- SPEC.md gives no limits for drift. Those below were tuned on simulated data, and not on real exports.
 - Is yesterday's file, sent again, a bad delivery? For now it's judged like any other, so that a
   check can be run twice. It counts once in the history.
-- Should a placeholder inside a field's range count sooner? Among readings from 0 to 50,000, 9999 can
-  fill 1% of the rows unnoticed. A tighter limit would also catch a real price of 9999.
 - Should a run of placeholders count as a run? It does, so an outage that's let in by `--relearn` can
   turn off the field's check for stuck values for 30 files.
-- Should rows be grouped, as by station? They aren't, so one stuck sensor is missed if its rows
-  alternate with others'.
 - What should a file's size say? One that has lost 45% of its rows, or has them all twice, is
   accepted. An export that has halved for good is rejected until it's given a new history folder.
-- How should a field such as showery rainfall be judged? Like any other for now, so a wet day after
-  only dry ones is rejected. It needs `--relearn` or `--ignore`.
-- Need other encodings be read? Names are taken as UTF-8, so two that differ only in bytes that aren't
-  UTF-8 count as a repeat.
 
 ## Rules that must always hold
 1. A rejected file never changes the history that later files are judged by.

@@ -51,6 +51,17 @@ figures, in history.json.
 The header is row 1. A cell is missing if it's blank, or says NA, N/A, NaN, null or none. The spread
 is the population's standard deviation. NOTES.md has the rules that a file is judged by.
 
+## Limits
+- The format is CSV with commas and a header row, with names in UTF-8. Two names that differ only in
+  bytes that aren't UTF-8 count as the same.
+- A file that draws no complaint is accepted, and joins the history in the same run. Nobody is asked.
+- The limits for drift are fixed. They were tuned on simulated data, and not on real exports.
+- A placeholder inside a field's range is only caught once its share spikes. Among readings from 0
+  to 50,000, 9999 can fill 1% of the rows unnoticed.
+- Showery fields have no rule of their own, so a wet day after only dry ones is rejected. It needs
+  `--relearn` or `--ignore`.
+- Rows aren't grouped, as by station, so a stuck sensor is missed if its rows alternate with others'.
+
 ## Speed
 Cells are found, parsed and folded with SIMD, a piece of the file at a time on each core. On four
 cores with AVX-512, a cached 2.5 GB file of 20 million rows takes about 0.4 s and 6 MB of memory, or
