@@ -241,3 +241,56 @@ test "a check that's run twice leaves the history as one run does" with scenario
     expect read_file(history_file) == saved
   })
 }
+
+// Checks a file of temperatures, which are given with spaces between them.
+fn check_temps(name: Str, temps: Str, options: Str = "") -> CommandResult {
+  var contents = "time,temp\n"
+  for at, temp in temps.words().list() { contents.add("t{at + 1},{temp}\n") }
+  write_file(name, contents)
+  run_command("check {name} --history kept {options}")
+}
+
+test "an outage doesn't hide a stuck sensor" with scenarios {
+  with_tool(() => {
+    outage = "-9999 ".repeat(14)
+    monday = """
+      12.6 12.7 16.3 10.4 {outage} 19.4 15.1 13.8 15.3 14.2 14.3 19.1 15.4 16.3 14.6 13.8 19.9
+      12.1 12.1 16.3 19.6 13.1 10.1 16.3 14.2 15.9 15.4 15.6 14.1 17.6 15.1 14.1 16.5 12.9 14.1
+      """
+    expect check_temps("mon.csv", monday, "--relearn temp") == CommandResult {
+      stdout: """
+        mon.csv: 48 rows
+        Not numeric: time
+
+        field  numbers  missing  text    min  row   max  row      mean   spread   skew
+        temp        48        0     0  -9999    6  19.9   31  -2905.79  4551.64  -0.92
+
+        ACCEPTED: no complaints with no history to compare it with.
+
+        """,
+    }
+
+    tuesday = """
+      17.1 14.8 {outage} 11.6 14.5 17.6 17.1 16.2 11.2 19.7 16.1 16.5 11.6 12.1 12.6 18.8
+      {"15.2 ".repeat(10)} 13.8 15.8 11.9 12.9 15.6 19.2 16.5 17.3 15.5
+      """
+    expect check_temps("tue.csv", tuesday) == CommandResult {
+      exit_code: 1,
+      stdout: """
+        tue.csv: 48 rows
+        Not numeric: time
+
+        field  numbers  missing  text    min  row   max  row      mean   spread   skew
+        temp        48        0     0  -9999    4  19.7   24  -2905.58  4551.77  -0.92
+
+        temp: stuck value: 15.2 comes 10 times running from row 31, and no accepted file had a run above 2
+          row 31 has "15.2": t30,15.2
+          row 32 has "15.2": t31,15.2
+          row 33 has "15.2": t32,15.2
+
+        REJECTED: 1 complaint against 1 accepted file. The history is unchanged.
+
+        """,
+    }
+  })
+}
