@@ -106,3 +106,29 @@ test "a stuck value is shown from where its run starts" {
   expect wanted.matches(1000.0, 50)
   expect not wanted.matches(1000.0, 49) and not wanted.matches(1001.0, 50)
 }
+
+// A hundred readings that all differ, but for a run of 15.2, with an outage before or after them.
+fn day_with(run: Size, outage: [F64] = [], is_outage_first: Bool = false) -> Field {
+  readings = List.filled_by(100, at => if at < run { 15.2 } else { F64(at) })
+  field_of(if is_outage_first { outage + readings } else { readings + outage })
+}
+
+fn stuck_details(today: Field, past: [Field]) -> List<Text> {
+  complaints("x", today, past).filter(about => about.kind is :stuck).map(about => about.detail)
+}
+
+test "no run of placeholders, today or in the history, hides a stuck reading" {
+  placeholder = each(-9999.0, 999.9, 65_535.0)
+  (record, run) = each((1, 10), (5, 20))
+  var past = List.filled(each(0, 10), day_with(1))
+  earlier = day_with(record, List.filled(each(0, 6, 40, 500), placeholder), each(false, true))
+  past.insert(each(0, past.size), earlier)
+
+  (outage, is_first) = (List.filled(each(0, run, 30, 5000), placeholder), each(false, true))
+  row = 2 + if is_first { outage.size } else { 0 }
+  expect stuck_details(day_with(run, outage, is_first), past) == [
+    "15.2 comes {run} times running from row {row}, and no accepted file had a run above {record}",
+  ]
+  expect not stuck_details(day_with(run - 1, outage, is_first), past)
+    .any(detail => detail.starts_with("15.2"))
+}
