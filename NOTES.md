@@ -3,8 +3,6 @@
 ## Open questions
 - Is yesterday's file, sent again, a bad delivery? For now it's judged like any other, so that a
   check can be run twice. It counts once in the history.
-- Should a run of placeholders count as a run? It does, so an outage that's let in by `--relearn` can
-  turn off the field's check for stuck values for 30 files.
 - What should a file's size say? One that has lost 45% of its rows, or has them all twice, is
   accepted. An export that has halved for good is rejected until it's given a new history folder.
 
@@ -17,6 +15,9 @@
    ordinary day's file isn't.
 5. Every complaint shows rows of the file that bear it out.
 6. The history is never lost or half written, whether a run crashes or two run at once.
+7. No run of placeholders, today or in the history, hides a stuck reading.
+8. A history that an earlier version saved still opens, and a file that's in it still counts once
+   when it's checked again.
 
 ## Reading a file
 - A row's number counts blank lines, but not line breaks inside quotes.
@@ -46,8 +47,13 @@
   more than a spread. That margin is at least 1% of the placeholder, and at most 10%.
 - The table includes placeholders in its figures. The checks for units and drift leave them out.
 - A value is stuck if it comes at least ten times running, and four times as long as any run in the
-  history. Missing cells don't end a run. A field is never stuck if it once repeated a value for a
-  quarter of its numbers in an accepted file, or of its average count of numbers if that's more.
+  history. It's never stuck if the field once repeated a value for a quarter of its numbers in an
+  accepted file, or of its average count of numbers if that's more.
+- For an *ordinary* value, which is one that isn't a known placeholder, only the history's runs of
+  ordinary values count in that. For a placeholder, all runs do. If both are stuck, the ordinary one
+  is named. A placeholder ends a run, and a missing cell doesn't.
+- A file that an earlier version saved with only a placeholder's run has no ordinary run on record.
+  Until some accepted file has one, there's nothing to measure by, as in a field with no history.
 - The mean may move by half a spread, the spread by a factor of 1.25, and the skew by 0.5 or half of
   itself. With n files in the history, those are widened 1 + 2/n times.
 - A share, mean, spread or skew may also move by four of its own standard deviations from file to

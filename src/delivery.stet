@@ -12,6 +12,10 @@ pub data Field {
   missing: Size,
   text: Size,
   longest_run: Run?,
+
+  // The longest run of an ordinary value, if `longest_run` is a placeholder's. Earlier versions
+  // didn't save it.
+  hidden_run: Run? = none,
   placeholders: List<Sighting>,
   ordinary: Figures?,
 } where placeholders.sum(each => i128(each.count)) <= numbers
@@ -37,6 +41,10 @@ spec fn Field.has_figures_of(self, column: Column) -> Bool {
     and @missing == all.missing
     and @text == all.text
     and identical(@longest_run, column.runs?.longest)
+    and identical(@hidden_run, match column.runs {
+      some(found) if not found.longest.is_ordinary() => found.longest_ordinary
+      else => none
+    })
     and identical(@placeholders, column.sightings)
     and match (@ordinary, column.ordinary.shape, rest.lowest, rest.highest) {
       (some(kept), some(shape), some(low), some(high)) => kept.count == rest.numbers
@@ -79,9 +87,15 @@ pub fn Field.of(column: Column) -> Field {
     missing: tally.missing,
     text: tally.text,
     longest_run: column.runs?.longest,
+    hidden_run: hidden_run(column),
     placeholders: column.sightings,
     ordinary: ordinary_figures(column),
   }
+}
+
+fn hidden_run(column: Column) -> Run? {
+  found = try column.runs
+  if found.longest.is_ordinary() { none } else { found.longest_ordinary }
 }
 
 fn ordinary_figures(column: Column) -> Figures? {
@@ -98,6 +112,10 @@ fn ordinary_figures(column: Column) -> Figures? {
 }
 
 pub fn Field.cells(self) -> Int { @numbers + @missing + @text }
+
+pub fn Field.longest_ordinary_run(self) -> Run? {
+  if @longest_run is some(run) and run.is_ordinary() { run } else { @hidden_run }
+}
 
 pub fn Field.count_of(self, placeholder: F64) -> Int {
   @placeholders.filter(each => each.value == placeholder).sum(each => each.count)

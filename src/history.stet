@@ -37,7 +37,15 @@ spec fn is_record_of(
     }
 }
 
-spec fn is_copy(a: Delivery, b: Delivery) -> Bool { a.rows == b.rows and a.fields == b.fields }
+// They have the same figures, but for any hidden runs that an earlier version didn't save.
+spec fn is_copy(saved: Delivery, file: Delivery) -> Bool {
+  saved.rows == file.rows
+    and (every name, _ in saved.fields { file.fields.has(name) })
+    and every name, field in file.fields {
+      saved.fields.get(name) is some(kept)
+        and (kept == field or kept == Field { ..field, hidden_run: none })
+    }
+}
 
 // Adds a file as the newest. A file that's checked twice counts once, whatever its name. The
 // earlier files lose the fields in `relearned`.
@@ -77,7 +85,16 @@ pub fn History.with_file(take self, file: Delivery, relearned: [Text]) -> Histor
   self
 }
 
-fn differ(a: Delivery, b: Delivery) -> Bool { a.rows != b.rows or a.fields != b.fields }
+fn differ(saved: Delivery, file: Delivery) -> Bool {
+  claim result == not is_copy(saved, file)
+
+  saved.rows != file.rows
+    or saved.fields.any((name, _) => not file.fields.has(name))
+    or file.fields.any((name, field) => {
+      kept = saved.fields.get(name) else return true
+      kept != field and kept != Field { ..field, hidden_run: none }
+    })
+}
 
 fn History.forget(edit self, names: [Text]) {
   claim identical(@accepted, (old @accepted).map(file => file.without(names)))

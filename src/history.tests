@@ -33,3 +33,22 @@ test "any file's figures read back as they were saved" (values: List<F64>) {
   saved = history_of([file_of(values + [9999.0, F64.max_value(), F64.min_value()])])
   expect json.decode_saved<History>(json.pretty(json.encode(saved))) == saved
 }
+
+test "a file that was saved with only a placeholder's run still counts once" {
+  var kept = json.decode_saved<History>(
+    `{"accepted": [{"name": "day.csv", "rows": 3, "bad_rows": 0, "fields": {"x": {"numbers": 3,`
+      + `"missing": 0, "text": 0, "longest_run": {"value": 9999, "length": 2, "row": 2},`
+      + `"placeholders": [{"value": 9999, "count": 2}],`
+      + `"ordinary": {"count": 1, "low": 4, "high": 4, "mean": 4, "spread": 0, "skew": 0}}}}]}`
+  )
+
+  file = file_of([9999.0, 9999.0, 4.0])
+  kept.add(file)
+  expect kept.accepted == [file]
+}
+
+test "files that differ only in their hidden runs both count" {
+  outage = List.filled(3, 9999.0)
+  files = [file_of(outage + [1.0, 1.0, 3.0, 3.0]), file_of(outage + [1.0, 3.0, 1.0, 3.0])]
+  expect history_of(files).accepted == files
+}

@@ -3,6 +3,7 @@
 import ./complaint { Complaint, Kind, Wanted }
 import ./delivery { Field }
 import ./placeholders { Sighting }
+import ./runs { Run }
 import ./usual { Usual, sigmas }
 import ./wording { percent }
 
@@ -79,15 +80,24 @@ pub fn complaints(name: Str, today: Field, past: [Field]) -> List<Complaint> {
   found
 }
 
+// Ordinary values are measured only against each other, so that no outage can hide a stuck reading.
+fn stuck(name: Str, today: Field, past: [Field], others: [Complaint]) -> Complaint? {
+  if stuck_run(name, today, past, day => day.longest_ordinary_run()) is some(about) { return about }
+
+  run = try today.longest_run
+  if run.is_ordinary() { return none }
+  if others.any(about => about.evidence == :cells(:equal(run.value))) { return none }
+  stuck_run(name, today, past, day => day.longest_run)
+}
+
 const shortest_stuck_run = 10
 
 // Chance doesn't make a run four times as long as any before.
-fn stuck(name: Str, today: Field, past: [Field], others: [Complaint]) -> Complaint? {
-  run = try today.longest_run
-  record = try past.filter_map(day => day.longest_run?.length).max()
+fn stuck_run(name: Str, today: Field, past: [Field], run_of: fn(Field) -> Run?) -> Complaint? {
+  run = try run_of(today)
+  record = try past.filter_map(day => run_of(day)?.length).max()
   if run.length < shortest_stuck_run or run.length < 4 * record { return none }
-  if keeps_values(past) { return none }
-  if others.any(about => about.evidence == :cells(:equal(run.value))) { return none }
+  if keeps_values(past, run_of) { return none }
 
   detail = "{run.value} comes {run.length.with_commas()} times running from row {run.row}, "
     + "and no accepted file had a run above {record.with_commas()}"
@@ -96,10 +106,10 @@ fn stuck(name: Str, today: Field, past: [Field], others: [Complaint]) -> Complai
 
 // A field that has kept one value for a quarter of a day's readings, as rainfall can, may do so for
 // any length. A day with few readings doesn't show that, so it's measured as one of the usual size.
-fn keeps_values(past: [Field]) -> Bool {
+fn keeps_values(past: [Field], run_of: fn(Field) -> Run?) -> Bool {
   usual_numbers = past.sum(day => F64(day.numbers)) / F64(past.size)
   past.any(day => {
-    day.longest_run is some(run)
+    run_of(day) is some(run)
       and run.length > 1
       and F64(4 * run.length) >= max(F64(day.numbers), usual_numbers)
   })

@@ -132,3 +132,34 @@ test "no run of placeholders, today or in the history, hides a stuck reading" {
   expect not stuck_details(day_with(run - 1, outage, is_first), past)
     .any(detail => detail.starts_with("15.2"))
 }
+
+// 999 is among the real values, and is common, so only a run of it can be a complaint.
+fn run_of_nines(length: Size, hidden: Size? = none) -> Field {
+  Field {
+    ..pressures(1000, nines: 300),
+    longest_run: Run { value: 999.0, length, row: 2 },
+    hidden_run: hidden.map(run => Run { value: 1000.0, length: run, row: 500 }),
+  }
+}
+
+test "a placeholder's run is measured against runs of both kinds" {
+  earlier = each(pressures(1000, nines: 300, run: 5), run_of_nines(5, hidden: 1), run_of_nines(5))
+  expect kinds(run_of_nines(19, hidden: 1), earlier) == []
+  expect kinds(run_of_nines(20, hidden: 1), earlier) == [:stuck]
+}
+
+test "if both kinds are stuck, the ordinary one is named" {
+  past = [run_of_nines(2, hidden: 1)]
+  expect stuck_details(run_of_nines(50, hidden: 9), past)
+    == ["999 comes 50 times running from row 2, and no accepted file had a run above 2"]
+  expect stuck_details(run_of_nines(50, hidden: 10), past)
+    == ["1000 comes 10 times running from row 500, and no accepted file had a run above 1"]
+}
+
+test "a file that was saved with only a placeholder's run is passed over" {
+  (saved, today) = (run_of_nines(each(2, 120, 300)), pressures(1000, run: 12))
+  expect stuck_details(today, [saved]) == []
+  expect stuck_details(today, [saved, pressures(1000, run: 4)]) == []
+  expect stuck_details(today, [saved, pressures(1000, run: 3)])
+    == ["1000 comes 12 times running from row 50, and no accepted file had a run above 3"]
+}

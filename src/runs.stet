@@ -2,12 +2,15 @@
 // numbers are passed over, since a stuck sensor can have gaps too.
 import ./bitmask { block }
 import ./cell
+import ./placeholders
 
 // `row` is where it starts.
 pub data Run { value: F64, length: Size, row: Int }
 
+pub fn Run.is_ordinary(self) -> Bool { not placeholders.is_known(@value) }
+
 // The first and last runs may go on in the neighboring pieces. The earliest wins a tie for longest.
-pub data Runs { first: Run, last: Run, longest: Run }
+pub data Runs { first: Run, last: Run, longest: Run, longest_ordinary: Run? }
 
 // Returns none if the column has no numbers. It's quicker if it's known to have no text.
 pub fn Runs.of(values: [F64], rows: [Int], may_have_text: Bool = true) -> Runs? {
@@ -26,12 +29,30 @@ pub fn Runs.of(values: [F64], rows: [Int], may_have_text: Bool = true) -> Runs? 
     (last_length, last_value) = (last_length + 1, value)
   }
 
-  (longest, longest_end) = longest_if_repeats_are_rare(values, start) else longest_of_any(values)
+  longest = longest_where(values, rows, _ => true) else panic("there's a number")
   Runs {
     first: Run { value: values[start], length: first_length, row: rows[start] },
     last: final_run(values, rows, last_length),
-    longest: final_run(values[..longest_end], rows, longest),
+    longest,
+    longest_ordinary: if longest.is_ordinary() {
+      longest
+    } else {
+      // The first test spares each cell of an outage a search of the known placeholders.
+      longest_where(
+        values,
+        rows,
+        value => value != longest.value and not placeholders.is_known(value),
+      )
+    },
   }
+}
+
+// The longest run of a number that counts. One that doesn't count still ends a run.
+fn longest_where(values: [F64], rows: [Int], counts: fn(F64) -> Bool) -> Run? {
+  start = try values.find_where(value => cell.is_number(value) and counts(value))
+  (length, end) =
+    longest_if_repeats_are_rare(values, start, counts) else longest_of_any(values, counts)
+  final_run(values[..end], rows, length)
 }
 
 // How many times the number at `start` comes running from there, and where the next other one is.
@@ -49,8 +70,12 @@ inline fn run_from(values: [F64], start: Size) -> (Size, Size) {
 inline fn may_continue(value: F64, next: F64) -> Bool { not ((value < next) | (value > next)) }
 
 // The longest run's length and end. It only measures the runs that the next two cells don't rule
-// out, and gives up if there are many of those. The first number is at `start`.
-simd fn longest_if_repeats_are_rare(values: [F64], start: Size) -> (Size, Size)? {
+// out, and gives up if there are many of those. The first number that counts is at `start`.
+simd fn longest_if_repeats_are_rare(
+  values: [F64],
+  start: Size,
+  counts: fn(F64) -> Bool,
+) -> (Size, Size)? {
   var longest: Size = 1, longest_end = start + 1, at = start, tries_left = 8 + values.size / 32
   while at < values.size {
     at = if longest == 1 {
@@ -62,7 +87,7 @@ simd fn longest_if_repeats_are_rare(values: [F64], start: Size) -> (Size, Size)?
     if at == values.size { break }
     if tries_left == 0 { return none }
     (length, end) = run_from(values, at)
-    if length > longest { (longest, longest_end) = (length, end) }
+    if length > longest and counts(values[at]) { (longest, longest_end) = (length, end) }
     (at, tries_left) = (end, tries_left - 1)
   }
 
@@ -107,7 +132,7 @@ inline fn skip_until(values: [F64], from: Size, pair: fn(F64, F64, F64) -> (F64,
   values.size
 }
 
-fn longest_of_any(values: [F64]) -> (Size, Size) {
+fn longest_of_any(values: [F64], counts: fn(F64) -> Bool) -> (Size, Size) {
   var previous = cell.missing, length = 0, longest = 0, longest_end = 0
   for at, value in values {
     if not cell.is_number(value) { continue }
@@ -115,7 +140,7 @@ fn longest_of_any(values: [F64]) -> (Size, Size) {
     // A mask in place of a branch, since repeats come at random.
     length = (length & -Int(value == previous)) + 1
     previous = value
-    if length > longest { (longest, longest_end) = (length, at + 1) }
+    if length > longest and counts(value) { (longest, longest_end) = (length, at + 1) }
   }
 
   (longest, longest_end)
@@ -136,22 +161,38 @@ pub fn Runs.move_down(edit self, rows: Int) {
   @first.row += rows
   @last.row += rows
   @longest.row += rows
+  if edit @longest_ordinary is some(run) { run.row += rows }
 }
 
 pub fn join(earlier: Runs?, later: Runs?) -> Runs? {
   (some(a), some(b)) = (earlier, later) else return earlier else later
   if a.last.value != b.first.value {
-    return Runs { first: a.first, last: b.last, longest: longer(a.longest, b.longest) }
+    return Runs {
+      first: a.first,
+      last: b.last,
+      longest: longer(a.longest, b.longest),
+      longest_ordinary: longer_if_any(a.longest_ordinary, b.longest_ordinary),
+    }
   }
 
   bridge = Run { ..a.last, length: a.last.length + b.first.length }
+  ordinary_bridge: Run? = if bridge.is_ordinary() { bridge } else { none }
   Runs {
     first: if a.first.row == a.last.row { bridge } else { a.first },
     last: if b.first.row == b.last.row { bridge } else { b.last },
     longest: longer(longer(a.longest, bridge), b.longest),
+    longest_ordinary: longer_if_any(
+      longer_if_any(a.longest_ordinary, ordinary_bridge),
+      b.longest_ordinary,
+    ),
   }
 }
 
 fn longer(earlier: Run, later: Run) -> Run {
   if later.length > earlier.length { later } else { earlier }
+}
+
+fn longer_if_any(earlier: Run?, later: Run?) -> Run? {
+  (some(a), some(b)) = (earlier, later) else return earlier else later
+  longer(a, b)
 }

@@ -13,10 +13,13 @@ fn plain_runs(values: [F64], rows: [Int]) -> Runs? {
   }
 
   greatest = try all.map(run => run.length).max()
+  ordinary = all.filter(run => not placeholders.is_known(run.value))
+  greatest_ordinary = ordinary.map(run => run.length).max()
   Runs {
     first: all[0],
     last: all[all.size - 1],
     longest: try all.first_where(run => run.length == greatest),
+    longest_ordinary: ordinary.first_where(run => run.length == greatest_ordinary),
   }
 }
 
@@ -42,6 +45,12 @@ test "a run goes on across missing cells" {
   expect Runs.of(values, [2, 3, 4, 5, 6, 7])?.longest == Run { value: 4.0, length: 3, row: 3 }
 }
 
+test "a placeholder ends a run of an ordinary value" {
+  values = [4.0, 4.0, 9999.0, 9999.0, 9999.0, 4.0, 4.0]
+  expect Runs.of(values, rows_for(values))?.longest_ordinary
+    == Run { value: 4.0, length: 2, row: 2 }
+}
+
 test "a few runs and gaps among many different numbers" (seed: u32, size: u8) {
   var rng = random.new(seed), values = List.filled_by(3 * Int(size), at => F64(at))
   for at in 1..values.size {
@@ -57,6 +66,14 @@ test "a few runs and gaps among many different numbers" (seed: u32, size: u8) {
 
   rows = rows_for(values)
   expect Runs.of(values, rows) == plain_runs(values, rows)
+
+  for at in 0..values.size {
+    if rng.chance(0.01) {
+      values[at..min(at + rng.below(9), values.size)].fill([-9999.0, 999.9][rng.below(2)])
+    }
+  }
+
+  expect Runs.of(values, rows) == plain_runs(values, rows)
 }
 
 test "the vector search finds a run anywhere by itself, across up to three gaps" {
@@ -66,6 +83,6 @@ test "the vector search finds a run anywhere by itself, across up to three gaps"
     if length == 3 { values[1] = 0.0 }
     values[start..start + length + gaps].fill(0.5)
     values[start + 1..start + 1 + gaps].fill(cell.missing)
-    expect longest_if_repeats_are_rare(values, 0) == (length, start + length + gaps)
+    expect longest_if_repeats_are_rare(values, 0, _ => true) == (length, start + length + gaps)
   }
 }
