@@ -294,3 +294,59 @@ test "an outage doesn't hide a stuck sensor" with scenarios {
     }
   })
 }
+
+// Seven days of temperatures, as an earlier version saved them.
+fn write_week() {
+  days = [
+    (22, 15.6, 10.1, 19.2, 15.10909090909091, 2.5188217106252986, -0.25754767545458995),
+    (20, 14.3, 11.1, 19.6, 14.765, 2.290911390691486, 0.2790542153216037),
+    (24, 15.9, 11.3, 18.3, 14.604166666666668, 1.967968319245906, 0.36650150796375414),
+    (21, 13.2, 12.3, 19.3, 14.476190476190476, 1.6684480276177855, 0.8771157142188039),
+    (23, 17.8, 10.6, 20.1, 14.621739130434783, 1.9833999183964126, 0.7147029717383898),
+    (22, 16.6, 11.9, 19.3, 15.15909090909091, 1.821253087826444, 0.24452717844079566),
+    (24, 16.9, 11.3, 19.6, 14.8625, 1.8245575947792567, 0.5592208577703396),
+  ]
+
+  var files = List<Text>()
+  for at, (rows, first, low, high, mean, spread, skew) in days {
+    files.push("""
+      \{"name": "day{at + 1}.csv", "rows": {rows}, "bad_rows": 0, "fields": \{"temp": \{
+        "numbers": {rows}, "missing": 0, "text": 0,
+        "longest_run": \{"value": {first}, "length": 1, "row": 2}, "placeholders": [],
+        "ordinary": \{"count": {rows}, "low": {low}, "high": {high},
+          "mean": {mean}, "spread": {spread}, "skew": {skew}}}}}
+      """)
+  }
+
+  write_file(history_file, "\{\"accepted\": [{files.join(", ")}]}")
+}
+
+const day_seven = """
+  16.9 13.4 15.6 15.7 11.3 17.5 14.3 19.6 15.3 13.5 14.9 16.2
+  16.7 14.9 13.2 13.6 13.3 12.9 15.1 13.3 13.2 14.6 14.3 17.4
+  """
+
+test "yesterday's file is rejected under today's name" with scenarios {
+  with_tool(() => {
+    write_week()
+    saved = read_file(history_file)
+    expect check_temps("day8.csv", day_seven) == CommandResult {
+      exit_code: 1,
+      stdout: """
+        day8.csv: 24 rows
+        Not numeric: time
+
+        field  numbers  missing  text   min  row   max  row     mean   spread  skew
+        temp        24        0     0  11.3    6  19.6    9  14.8625  1.82456  0.56
+
+        sent again: its figures are those of day7.csv
+          row 25: t24,17.4
+
+        REJECTED: 1 complaint against 7 accepted files. The history is unchanged.
+
+        """,
+    }
+
+    expect read_file(history_file) == saved
+  })
+}
