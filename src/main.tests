@@ -350,3 +350,44 @@ test "yesterday's file is rejected under today's name" with scenarios {
     expect read_file(history_file) == saved
   })
 }
+
+// Ways to deliver old measurements that don't look the same byte for byte.
+type Disguise = plain | new_dates | swapped_columns | windows_lines
+
+// `serial` differs in every delivery, and `dry` is the same in all of them.
+fn delivery(day: Int, sent_on: Int, disguise: Disguise = :plain) -> Text {
+  date = if disguise is :new_dates { sent_on } else { day }
+  var rows: List<List<Text>> = [["date", "temp", "dry", "serial"]]
+  for at in 0..20 {
+    rows.push(["jan{date}", "{10 + (at * 7 + day) % 20}", "0", "{sent_on}"])
+  }
+
+  ending = if disguise is :windows_lines { "\r\n" } else { "\n" }
+  rows
+    .map(row => (if disguise is :swapped_columns { row.reversed() } else { row }).join(","))
+    .join(ending)
+}
+
+test "no accepted day's measurements pass again under another name" with scenarios {
+  options = "--history kept --ignore serial {each("", "--dry-run", "--relearn temp")}"
+  with_tool(() => {
+    for day in 1..=3 {
+      write_file("{day}.csv", delivery(day, sent_on: day))
+      expect run_command("check {day}.csv --history kept --ignore serial").exit_code == 0
+    }
+
+    saved = read_file(history_file)
+    for day in 1..=3 {
+      for disguise in Disguise.all {
+        write_file("4.csv", delivery(day, sent_on: 4, disguise))
+        outcome = run_command("check 4.csv {options}")
+        expect outcome.exit_code == 1 and read_file(history_file) == saved
+        expect findings(outcome)[0]
+          .starts_with("sent again: its figures are those of {day}.csv\n  row 21: ")
+      }
+    }
+
+    write_file("4.csv", delivery(4, sent_on: 4))
+    expect run_command("check 4.csv {options}").exit_code == 0
+  })
+}
