@@ -1,8 +1,6 @@
 # Notes
 
 ## Open questions
-- Is yesterday's file, sent again, a bad delivery? For now it's judged like any other, so that a
-  check can be run twice. It counts once in the history.
 - What should a file's size say? One that has lost 45% of its rows, or has them all twice, is
   accepted. An export that has halved for good is rejected until it's given a new history folder.
 
@@ -34,6 +32,13 @@
 ## Judging a file
 - A file is rejected if it has a malformed row, no rows, or under half the rows of the smallest
   accepted file, or lacks a field that the history has. So is a first file with no numeric field.
+- A file is *sent again*, and rejected, if its figures as they'd be saved are those of a file in the
+  history. The latest such file is named. It isn't if one of them has the same name, exactly as it
+  was typed, or if no field to be saved has two different ordinary numbers.
+- A field that isn't saved, such as a date, doesn't make it another file. One that's saved for only
+  one of the two does, as when only one check ignored it.
+- Complaints about the whole file come first: malformed rows, and then its size or being sent again,
+  which show its last row.
 - A header that's absent, isn't CSV or repeats a name rejects the file, with just that message.
 - A field with no history is only checked for text, and for placeholders that stand apart. So look
   over the first file yourself.
@@ -68,9 +73,10 @@
 - A name that's given to `--ignore` or `--relearn` needn't be in the file.
 
 ## The history
-- A file that's sent again counts once only if its figures are the same to the last bit. So the places
-  where a file is cut into pieces, and the order of its sums, stay the same from version to version.
-- A check that's run twice in a row counts once, with `--ignore` or `--relearn` too. A file that's
-  sent again with other fields ignored, or after one of its fields was relearned, counts again.
+- A file is only known again if its figures are the same to the last bit. So the places where a file
+  is cut into pieces, and the order of its sums, stay the same from version to version.
+- An accepted file replaces any that has its figures, so a check that's run twice in a row counts
+  once, with `--ignore` or `--relearn` too. A file that comes again with other fields ignored, or
+  after one of its fields was relearned, counts again.
 - A history that can't be read is trouble, with exit code 2, and is left as it is.
 - It's saved before the verdict is printed, so a file may be in it even if the output was lost.

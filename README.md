@@ -2,7 +2,7 @@
 
 Summarizes each numeric field of a daily CSV export, and says which have drifted from the files
 that were accepted before. It recognizes changed units, stuck values and placeholders such as 9999,
-and shows example rows for each complaint.
+as well as an old file under a new name, and shows example rows for each complaint.
 
 ## Running it
 Build it with `stet build -o tmp/healthcheck`, and give it three days of sample data:
@@ -46,6 +46,7 @@ figures, in history.json.
 | get the verdict without changing the history | `--dry-run` |
 | pass over a field that's meant to differ each day, such as a serial number | `--ignore FIELD` |
 | let a field change for good, or go, by starting its history again from this file | `--relearn FIELD` |
+| let in a file that has the same figures as an earlier one | `--allow-repeat` |
 | print only the table | `tmp/healthcheck summary samples/monday.csv` |
 
 The header is row 1. A cell is missing if it's blank, or says NA, N/A, NaN, null or none. The spread
@@ -55,6 +56,8 @@ is the population's standard deviation. NOTES.md has the rules that a file is ju
 - The format is CSV with commas and a header row, with names in UTF-8. Two names that differ only in
   bytes that aren't UTF-8 count as the same.
 - A file that draws no complaint is accepted, and joins the history in the same run. Nobody is asked.
+- A stale file under the same name isn't caught, since that looks like a check that's run twice. Nor
+  is a copy of a file that has left the history, and one whose rows have moved can be missed.
 - The limits for drift are fixed. They were tuned on simulated data, and not on real exports.
 - A placeholder inside a field's range is only caught once its share spikes. Among readings from 0
   to 50,000, 9999 can fill 1% of the rows unnoticed.

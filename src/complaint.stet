@@ -5,6 +5,7 @@ import ./placeholders
 pub table Kind | label: Str {
   no_rows      | "no rows"
   few_rows     | "too few rows"
+  sent_again   | "sent again"
   bad_rows     | "malformed rows"
   no_numbers   | "no numbers"
   field_gone   | "field gone"

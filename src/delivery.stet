@@ -117,6 +117,9 @@ pub fn Field.longest_ordinary_run(self) -> Run? {
   if @longest_run is some(run) and run.is_ordinary() { run } else { @hidden_run }
 }
 
+// Whether it has two different ordinary numbers.
+pub fn Field.varies(self) -> Bool { @ordinary is some(figures) and figures.low < figures.high }
+
 pub fn Field.count_of(self, placeholder: F64) -> Int {
   @placeholders.filter(each => each.value == placeholder).sum(each => each.count)
 }

@@ -38,13 +38,30 @@ spec fn is_record_of(
 }
 
 // They have the same figures, but for any hidden runs that an earlier version didn't save.
-spec fn is_copy(saved: Delivery, file: Delivery) -> Bool {
+pub spec fn is_copy(saved: Delivery, file: Delivery) -> Bool {
   saved.rows == file.rows
     and (every name, _ in saved.fields { file.fields.has(name) })
     and every name, field in file.fields {
       saved.fields.get(name) is some(kept)
         and (kept == field or kept == Field { ..field, hidden_run: none })
     }
+}
+
+// The file as it would be saved.
+pub fn History.record_of(self, take file: Delivery, relearned: [Text]) -> Delivery {
+  claim is_record_of(result, old file, self, relearned)
+
+  file.fields.retain(
+    (name, field) => field.is_numeric() or (@has_field(name) and not relearned.has(name))
+  )
+  file
+}
+
+// The names of the accepted files that have the record's figures, oldest first.
+pub fn History.names_of_copies(self, record: Delivery) -> List<Text> {
+  claim result == @accepted.filter(file => is_copy(file, record)).map(file => file.name)
+
+  @accepted.filter(file => not differ(file, record)).map(file => file.name)
 }
 
 // Adds a file as the newest. A file that's checked twice counts once, whatever its name. The
@@ -64,16 +81,14 @@ pub fn History.add(edit self, take file: Delivery, relearned: [Text] = []) {
         .last_items(29),
     )
 
-  file.fields.retain(
-    (name, field) => field.is_numeric() or (@has_field(name) and not relearned.has(name))
-  )
+  record = @record_of(file, relearned)
 
   // An earlier copy of the file may look the same only with the relearned fields, or only without.
   // allow(slow-guard): it's one pass over the history in a run.
-  @accepted.retain(earlier => differ(earlier, file))
+  @accepted.retain(earlier => differ(earlier, record))
   @forget(relearned)  // allow(slow-guard): likewise.
-  @accepted.retain(earlier => differ(earlier, file))
-  @accepted.push(file)  // allow(slow-guard): likewise.
+  @accepted.retain(earlier => differ(earlier, record))
+  @accepted.push(record)  // allow(slow-guard): likewise.
 
   // allow(slow-guard): likewise.
   if @accepted.size > max_files { @accepted.remove_range(0, @accepted.size - max_files) }

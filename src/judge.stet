@@ -5,22 +5,45 @@ import ./drift
 import ./history { History }
 import ./oddities
 
-// The fields in `exempt` draw no complaints.
-pub fn complaints(today: Delivery, earlier: History, exempt: [Text] = []) -> List<Complaint> {
+// What a check has been asked to let through.
+pub data Waivers {
+  ignored: List<Text> = [],
+  relearned: List<Text> = [],
+  allow_repeat: Bool = false,
+}
+
+fn Waivers.exempts(self, name: Str) -> Bool {
+  claim result == (@ignored + @relearned).has(name)
+
+  @ignored.has(name) or @relearned.has(name)
+}
+
+pub fn complaints(
+  today: Delivery,
+  earlier: History,
+  waived: Waivers = Waivers {},
+) -> List<Complaint> {
   // An empty or broken file is never accepted, whatever the history holds.
   claim if today.rows == 0 or today.bad_rows > 0 { not result.is_empty() }
 
   // Nor is one with under half the rows of every accepted file.
   claim if is_short(today, earlier) { not result.is_empty() }
 
+  // Nor is one that's sent again, unless that's allowed.
+  claim if is_stale(as_saved(today, earlier, waived), earlier) and not waived.allow_repeat {
+    not result.is_empty()
+  }
+
   // A field that's named draws no complaint, and every other has to pass for a file to be accepted.
-  claim every about in result { about.field is not some(name) or not exempt.has(name) }
+  claim every about in result { about.field is not some(name) or not waived.exempts(name) }
   claim if result.is_empty() {
-    every name, field in today.fields { exempt.has(name) or not is_faulty(name, field, earlier) }
+    every name, field in today.fields {
+      waived.exempts(name) or not is_faulty(name, field, earlier)
+    }
   }
 
   claim if result.is_empty() {
-    every name in earlier.field_names() { exempt.has(name) or today.fields.has(name) }
+    every name in earlier.field_names() { waived.exempts(name) or today.fields.has(name) }
   }
 
   var found = List<Complaint>()
@@ -39,12 +62,44 @@ pub fn complaints(today: Delivery, earlier: History, exempt: [Text] = []) -> Lis
     return found
   }
 
+  if not waived.allow_repeat
+      and repeat_complaint(as_saved(today, earlier, waived), earlier) is some(about) {
+    found.push(about)
+  }
+
   if size_complaint(today, earlier) is some(small) { found.push(small) }
   found.append(
     field_complaints(today, earlier)
-      .filter(each => each.field is not some(name) or not exempt.has(name))
+      .filter(each => each.field is not some(name) or not waived.exempts(name))
   )
   found
+}
+
+fn as_saved(today: Delivery, earlier: History, waived: Waivers) -> Delivery {
+  earlier.record_of(today.without(waived.ignored), waived.relearned)
+}
+
+// Some field varies, and the history has the same figures, but only under other names.
+spec fn is_stale(record: Delivery, earlier: History) -> Bool {
+  (any _, field in record.fields {
+    field.ordinary is some(figures) and figures.low != figures.high
+  })
+    and (any file in earlier.accepted { history.is_copy(file, record) })
+    and every file in earlier.accepted {
+      file.name != record.name or not history.is_copy(file, record)
+    }
+}
+
+fn repeat_complaint(record: Delivery, earlier: History) -> Complaint? {
+  claim (result is not none) == is_stale(record, earlier)
+
+  // Two dry days have the same figures, though neither is a copy.
+  if not record.fields.any((_, field) => field.varies()) { return none }
+
+  names = earlier.names_of_copies(record)
+  if names.has(record.name) { return none }  // It's a check that's run twice.
+  latest = try names.last()
+  Complaint { kind: :sent_again, detail: "its figures are those of {latest}", evidence: :last_row }
 }
 
 spec fn is_short(today: Delivery, earlier: History) -> Bool {

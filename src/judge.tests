@@ -106,3 +106,54 @@ test "999 is a real value if it's in the range of even one accepted file" {
   earlier[each(0, 15, 29)] = with_some(1000.0, 1)
   expect kinds(with_some(999.0, 1), earlier) == []
 }
+
+fn named(name: Str, file: Delivery) -> Delivery { Delivery { ..file, name } }
+
+fn details(today: Delivery, accepted: [Delivery], waived: Waivers = Waivers {}) -> List<Text> {
+  complaints(today, History { accepted }, waived).map(about => about.detail)
+}
+
+// A history comes to hold copies when the field that told them apart is relearned.
+test "the latest copy is named, unless any copy has the file's own name" {
+  file = counting(100)
+  earlier = [named("a", file), named("b", file), named("c", counting(101))]
+  expect details(named(each("c", "d"), file), earlier) == ["its figures are those of b"]
+  expect details(named(each("a", "b"), file), earlier) == []
+}
+
+test "a copy is only stale if a field that's saved has two different ordinary numbers" {
+  var file = file_of(each([0.0, -0.0], [4.0, cell.missing, 4.0], [4.0, 9999.0], [999.0, 9999.0]))
+  file.fields["note"] = samples.field_of([1.0, 2.0, cell.text, cell.text])
+  earlier = history_of([named("a", file)]).accepted
+  file.fields["serial"] = samples.field_of([1.0, 2.0])
+  expect details(file, earlier, Waivers { ignored: ["serial"] }) == []
+
+  file.fields["y"] = samples.field_of([1.0, 2.0])
+  expect details(file, history_of([named("a", file)]).accepted) == ["its figures are those of a"]
+}
+
+test "one field that's fresh makes it another file" {
+  var file = counting(100)
+  file.fields["y"] = samples.field_of([1.0, 2.0, 3.0])
+  earlier = [named("a", file)]
+  file.fields["y"] = samples.field_of([1.0, 2.0, 3.001])
+  expect details(file, earlier) == []
+}
+
+test "a file that was saved with only a placeholder's run can be sent again too" {
+  file = file_of([9999.0, 9999.0, 4.0, 5.0])
+  var saved = named("a", file)
+  saved.fields["x"] = Field { ..samples.field_of([9999.0, 9999.0, 4.0, 5.0]), hidden_run: none }
+  expect saved.fields != file.fields and kinds(file, [saved]) == [:sent_again]
+}
+
+test "being sent again comes after malformed rows, and before any field's complaint" {
+  var wider = counting(101)
+  wider.fields["y"] = samples.field_of([1.0])
+  earlier = history_of([named("a", counting(100)), wider])
+  today = Delivery { ..counting(100), bad_rows: 1 }
+  expect complaints(today, earlier).map(about => about.kind)
+    == [:bad_rows, :sent_again, :field_gone]
+  expect complaints(today, earlier, Waivers { allow_repeat: true }).map(about => about.kind)
+    == [:bad_rows, :field_gone]
+}

@@ -7,7 +7,7 @@ import ./delivery { Delivery }
 import ./examples
 import ./export { BadHeader }
 import ./history { History }
-import ./judge
+import ./judge { Waivers }
 import ./profile { Profile }
 import ./report
 
@@ -37,6 +37,7 @@ data Check {
   dry_run: Bool,        // give the verdict, but leave the history as it is
   ignore: List<Text>,   // neither judge nor record this field, such as a serial number
   relearn: List<Text>,  // this field has changed on purpose: start its history again from this file
+  allow_repeat: Bool,   // let the file have the same figures as an earlier one
 }
 
 Command is cli.Cli
@@ -73,12 +74,13 @@ fn check(file: cli.File, options: Check) -> u8 {
     }
   }
 
-  // It's judged by the history in the named folder, and only the named fields are exempt.
-  claim before judge.complaints(_, earlier, exempt) {
+  // It's judged by the history in the named folder, and only what was asked for is waived.
+  claim before judge.complaints(_, earlier, waived) {
     last history.load(folder) returned loaded
       and folder == options.history.path()
       and identical(earlier, loaded)
-      and exempt == options.ignore + options.relearn
+      and (waived.ignored, waived.relearned) == (options.ignore, options.relearn)
+      and waived.allow_repeat == options.allow_repeat
   }
 
   // What's saved there is that history with that file.
@@ -112,8 +114,14 @@ fn check(file: cli.File, options: Check) -> u8 {
 }
 
 fn judged(today: Delivery, earlier: History, options: Check) -> Verdict {
+  waived = Waivers {
+    ignored: options.ignore,
+    relearned: options.relearn,
+    allow_repeat: options.allow_repeat,
+  }
+
   Verdict {
-    complaints: judge.complaints(today, earlier, options.ignore + options.relearn),
+    complaints: judge.complaints(today, earlier, waived),
     earlier_files: earlier.accepted.size,
   }
 }

@@ -1,4 +1,5 @@
 // These tests run the real main on a simulated machine.
+import json
 import server/scenarios {
   CommandResult, check_all_or_nothing, check_concurrent, read_file, run_command, write_file,
 }
@@ -132,15 +133,17 @@ test "a damaged history is reported, and isn't replaced" with scenarios {
 table Concurrent | arguments: Str {
   good           | "check good.csv --history kept"
   other          | "check other.csv --history kept"
+  resent         | "check resent.csv --history kept"
   renamed        | "check renamed.csv --history kept"
   dry_run        | "check renamed.csv --history kept --dry-run"
 }
 
-// Whichever of good.csv and renamed.csv comes first has the other rejected.
+// Whichever of good.csv, resent.csv and renamed.csv comes first has the others rejected.
 test "two checks at once act as if one ran after the other" with scenarios {
   (first, second) = (each(Concurrent.all), each(Concurrent.all))
   with_tool(() => {
     write_file("good.csv", healthy(1))
+    write_file("resent.csv", healthy(1))
     write_file("other.csv", healthy(2))
     write_file("renamed.csv", healthy(3).replace("temp", "heat"))
     check_concurrent(first.arguments, second.arguments)
@@ -389,5 +392,47 @@ test "no accepted day's measurements pass again under another name" with scenari
 
     write_file("4.csv", delivery(4, sent_on: 4))
     expect run_command("check 4.csv {options}").exit_code == 0
+  })
+}
+
+fn saved_names() -> List<Text> {
+  saved = read_file(history_file) else panic("there's a history")
+  json.decode_saved<History>(saved).accepted.map(file => file.name)
+}
+
+test "--allow-repeat lets it in, and it counts once" with scenarios {
+  with_tool(() => {
+    write_week()
+    expect check_temps("day8.csv", day_seven, "--allow-repeat") == CommandResult {
+      stdout: """
+        day8.csv: 24 rows
+        Not numeric: time
+
+        field  numbers  missing  text   min  row   max  row     mean   spread  skew
+        temp        24        0     0  11.3    6  19.6    9  14.8625  1.82456  0.56
+
+        ACCEPTED: no complaints against 7 accepted files.
+
+        """,
+    }
+
+    expect saved_names()[5..] == ["day6.csv", "day8.csv"]
+  })
+}
+
+test "only the same name, exactly as it was typed, is a check that's run twice" with scenarios {
+  with_tool(() => {
+    write_week()
+    names = saved_names()
+    expect check_temps(each("./day7.csv", "Day7.csv", "day6.csv"), day_seven).exit_code == 1
+    expect check_temps("day7.csv", day_seven).exit_code == 0
+    expect saved_names() == names
+  })
+}
+
+test "dry days are all accepted, and count once" with scenarios {
+  with_tool(() => {
+    for name in ["mon.csv", "tue.csv"] { expect check_temps(name, "0 0 NA 0").exit_code == 0 }
+    expect saved_names() == ["tue.csv"]
   })
 }
