@@ -245,11 +245,15 @@ test "a check that's run twice leaves the history as one run does" with scenario
   })
 }
 
-// Checks a file of temperatures, which are given with spaces between them.
+// A row for each temperature. They're given with spaces between them.
+fn rows_of(temps: Str) -> Text {
+  var rows = ""
+  for at, temp in temps.words().list() { rows.add("t{at + 1},{temp}\n") }
+  rows
+}
+
 fn check_temps(name: Str, temps: Str, options: Str = "") -> CommandResult {
-  var contents = "time,temp\n"
-  for at, temp in temps.words().list() { contents.add("t{at + 1},{temp}\n") }
-  write_file(name, contents)
+  write_file(name, "time,temp\n{rows_of(temps)}")
   run_command("check {name} --history kept {options}")
 }
 
@@ -434,5 +438,62 @@ test "dry days are all accepted, and count once" with scenarios {
   with_tool(() => {
     for name in ["mon.csv", "tue.csv"] { expect check_temps(name, "0 0 NA 0").exit_code == 0 }
     expect saved_names() == ["tue.csv"]
+  })
+}
+
+test "a file that's cut short is rejected" with scenarios {
+  with_tool(() => {
+    write_week()
+    _ = check_temps("day8.csv", day_seven, "--allow-repeat")
+    saved = read_file(history_file)
+    cut = "13.2 15.4 14.9 12.3 16.5 15.3 10.7 16.2 16.9 13.4 18.5 15.3 12.6 16.1"
+    expect check_temps("cut.csv", cut, "--allow-repeat") == CommandResult {
+      exit_code: 1,
+      stdout: """
+        cut.csv: 14 rows
+        Not numeric: time
+
+        field  numbers  missing  text   min  row   max  row     mean   spread   skew
+        temp        14        0     0  10.7    8  18.5   12  14.8071  2.03416  -0.28
+
+        too few rows: 14, where no accepted file had fewer than 20
+          row 15: t14,16.1
+
+        REJECTED: 1 complaint against 7 accepted files. The history is unchanged.
+
+        """,
+    }
+
+    expect read_file(history_file) == saved
+  })
+}
+
+test "so is one that has its rows twice" with scenarios {
+  with_tool(() => {
+    write_week()
+    saved = read_file(history_file)
+    rows = rows_of("""
+      14.3 12.3 10.6 15.5 13.5 16.3 15.8 13.9 18.6 18.5
+      16.5 14.3 14.2 18.4 15.9 14.4 12.5 15.3 13.2 16.5
+      """)
+    write_file("twice.csv", "time,temp\n{rows}{rows}")
+    expect run_command("check twice.csv --history kept") == CommandResult {
+      exit_code: 1,
+      stdout: """
+        twice.csv: 40 rows
+        Not numeric: time
+
+        field  numbers  missing  text   min  row   max  row    mean   spread  skew
+        temp        40        0     0  10.6    4  18.6   10  15.025  2.07747  0.00
+
+        too many rows: 40, where no accepted file had more than 24
+          row 41: t20,16.5
+
+        REJECTED: 1 complaint against 7 accepted files. The history is unchanged.
+
+        """,
+    }
+
+    expect read_file(history_file) == saved
   })
 }
