@@ -26,8 +26,8 @@ pub fn complaints(
   // An empty or broken file is never accepted, whatever the history holds.
   claim if today.rows == 0 or today.bad_rows > 0 { not result.is_empty() }
 
-  // Nor is one with under half the rows of every accepted file.
-  claim if is_short(today, earlier) { not result.is_empty() }
+  // Nor is one that's much smaller or larger than every accepted file.
+  claim if is_short(today, earlier) or is_long(today, earlier) { not result.is_empty() }
 
   // Nor is one that's sent again, unless that's allowed.
   claim if is_stale(as_saved(today, earlier, waived), earlier) and not waived.allow_repeat {
@@ -103,12 +103,22 @@ fn repeat_complaint(record: Delivery, earlier: History) -> Complaint? {
 }
 
 spec fn is_short(today: Delivery, earlier: History) -> Bool {
-  not earlier.accepted.is_empty() and every file in earlier.accepted { 2 * today.rows < file.rows }
+  not earlier.accepted.is_empty() and every file in earlier.accepted {
+    if earlier.accepted.size < 7 {
+      2 * today.rows < file.rows
+    } else {
+      4 * today.rows < 3 * file.rows
+    }
+  }
+}
+
+spec fn is_long(today: Delivery, earlier: History) -> Bool {
+  earlier.accepted.size >= 7 and every file in earlier.accepted { 2 * today.rows > 3 * file.rows }
 }
 
 // A transfer that was cut short can leave rows that are all healthy.
 fn size_complaint(today: Delivery, earlier: History) -> Complaint? {
-  claim (result is not none) == is_short(today, earlier)
+  claim (result is not none) == (is_short(today, earlier) or is_long(today, earlier))
 
   fewest = try earlier.accepted.map(file => file.rows).min()
   if 2 * today.rows >= fewest { return none }
