@@ -1,8 +1,8 @@
 # Notes
 
 ## Open questions
-- What should a file's size say? One that has lost 45% of its rows, or has them all twice, is
-  accepted. An export that has halved for good is rejected until it's given a new history folder.
+- What should a file's size say? An export that has halved for good is rejected until it's given a
+  new history folder.
 
 ## Rules that must always hold
 1. A rejected file never changes the history that later files are judged by.
@@ -30,8 +30,11 @@
   is, for as long as the history has it. A new field is no complaint.
 
 ## Judging a file
-- A file is rejected if it has a malformed row, no rows, or under half the rows of the smallest
-  accepted file, or lacks a field that the history has. So is a first file with no numeric field.
+- A file is rejected if it has a malformed row or no rows, or lacks a field that the history has. So
+  is a first file with no numeric field.
+- Once the history has seven files, a file is rejected if it has under three quarters of the rows of
+  the smallest, or over one and a half times those of the largest. Until then, the only limit is
+  half of the smallest. A file that's exactly at a limit passes.
 - A file is *sent again*, and rejected, if its figures as they'd be saved are those of a file in the
   history. The latest such file is named. It isn't if one of them has the same name, exactly as it
   was typed, or if no field to be saved has two different ordinary numbers.

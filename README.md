@@ -2,7 +2,8 @@
 
 Summarizes each numeric field of a daily CSV export, and says which have drifted from the files
 that were accepted before. It recognizes changed units, stuck values and placeholders such as 9999,
-as well as an old file under a new name, and shows example rows for each complaint.
+as well as files that are cut short, doubled or sent again, and shows example rows for each
+complaint.
 
 ## Running it
 Build it with `stet build -o tmp/healthcheck`, and give it three days of sample data:

@@ -5,6 +5,7 @@ import ./placeholders
 pub table Kind | label: Str {
   no_rows      | "no rows"
   few_rows     | "too few rows"
+  many_rows    | "too many rows"
   sent_again   | "sent again"
   bad_rows     | "malformed rows"
   no_numbers   | "no numbers"

@@ -67,7 +67,7 @@ pub fn complaints(
     found.push(about)
   }
 
-  if size_complaint(today, earlier) is some(small) { found.push(small) }
+  if size_complaint(today, earlier) is some(about) { found.push(about) }
   found.append(
     field_complaints(today, earlier)
       .filter(each => each.field is not some(name) or not waived.exempts(name))
@@ -116,15 +116,28 @@ spec fn is_long(today: Delivery, earlier: History) -> Bool {
   earlier.accepted.size >= 7 and every file in earlier.accepted { 2 * today.rows > 3 * file.rows }
 }
 
-// A transfer that was cut short can leave rows that are all healthy.
+// It takes this many files to show how much an export's size varies.
+const week = 7
+
+// A transfer that was cut short or doubled can leave rows that are all healthy.
 fn size_complaint(today: Delivery, earlier: History) -> Complaint? {
   claim (result is not none) == (is_short(today, earlier) or is_long(today, earlier))
 
-  fewest = try earlier.accepted.map(file => file.rows).min()
-  if 2 * today.rows >= fewest { return none }
-  detail =
-    "{today.rows.with_commas()}, where no accepted file had fewer than {fewest.with_commas()}"
-  Complaint { kind: :few_rows, detail, evidence: :last_row }
+  sizes = earlier.accepted.map(file => file.rows)
+  (rows, fewest, most) = (today.rows, try sizes.min(), try sizes.max())
+  has_week = sizes.size >= week
+  too_few = if has_week { 4 * rows < 3 * fewest } else { 2 * rows < fewest }
+  if too_few {
+    detail = "{rows.with_commas()}, where no accepted file had fewer than {fewest.with_commas()}"
+    return Complaint { kind: :few_rows, detail, evidence: :last_row }
+  }
+
+  if has_week and 2 * rows > 3 * most {
+    detail = "{rows.with_commas()}, where no accepted file had more than {most.with_commas()}"
+    return Complaint { kind: :many_rows, detail, evidence: :last_row }
+  }
+
+  none
 }
 
 // One of them is about this field, or about the whole file.

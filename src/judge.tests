@@ -20,6 +20,23 @@ test "a file needs half as many rows as the smallest accepted one" {
   expect kinds(counting(49), [counting(300), counting(100)]) == [:few_rows]
 }
 
+test "with under seven files, there's no other limit" {
+  earlier = List.filled_by(6, day => counting(100 + day))
+  expect kinds(counting(each(50, 1000)), earlier) == []
+  expect kinds(counting(49), earlier) == [:few_rows]
+}
+
+test "from seven files on, it needs three quarters of the smallest, and at most 1.5 times the largest" {
+  (smallest, largest, least, most) = each((100, 200, 75, 300), (101, 201, 76, 301))
+  var earlier = List.filled_by(each(5, 28), day => counting(150 + day))
+  earlier.insert(each(0, earlier.size), counting(smallest))
+  earlier.insert(each(0, earlier.size), counting(largest))
+  expect kinds(counting(least - 1), earlier) == [:few_rows]
+  expect kinds(counting(least), earlier) == []
+  expect kinds(counting(most), earlier) == []
+  expect kinds(counting(most + 1), earlier) == [:many_rows]
+}
+
 test "a field may be added, but may not go" {
   var wider = counting(100)
   wider.fields["y"] = samples.field_of(List.filled(100, 1.0))
@@ -93,6 +110,7 @@ fn expect_excused_by_one_file(kind: Kind, today: Delivery, place: Int) {
 test "every accepted file counts, however old it is" {
   place = each(0, 15, 29)
   expect_excused_by_one_file(:few_rows, counting(400), place)
+  expect_excused_by_one_file(:many_rows, counting(2000), place)
   expect_excused_by_one_file(:text, with_some(cell.text, 1), place)
   expect_excused_by_one_file(:missing, with_some(cell.missing, 1000), place)
   expect_excused_by_one_file(:placeholder, with_some(9999.0, 1), place)
@@ -156,4 +174,14 @@ test "being sent again comes after malformed rows, and before any field's compla
     == [:bad_rows, :sent_again, :field_gone]
   expect complaints(today, earlier, Waivers { allow_repeat: true }).map(about => about.kind)
     == [:bad_rows, :field_gone]
+}
+
+test "so does a file's size" {
+  earlier = List.filled(7, counting(1440))
+  today = Delivery { ..with_some(cell.text, 1), rows: 2880, bad_rows: 1 }
+  expect details(today, earlier) == [
+    "1 row has the wrong number of cells or a stray quote",
+    "2,880, where no accepted file had more than 1,440",
+    "1 of 1,000 rows (0.1%) with text, usually 0%",
+  ]
 }
