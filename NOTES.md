@@ -1,9 +1,5 @@
 # Notes
 
-## Open questions
-- What should a file's size say? An export that has halved for good is rejected until it's given a
-  new history folder.
-
 ## Rules that must always hold
 1. A rejected file never changes the history that later files are judged by.
 2. Counts, extremes and their row numbers are exactly what a plain loop finds, and the earliest row
@@ -16,6 +12,7 @@
 7. No run of placeholders, today or in the history, hides a stuck reading.
 8. A history that an earlier version saved still opens, and a file that's in it still counts once
    when it's checked again.
+9. `--allow-size` and `--allow-repeat` each waive only their own complaints.
 
 ## Reading a file
 - A row's number counts blank lines, but not line breaks inside quotes.
@@ -35,6 +32,8 @@
 - Once the history has seven files, a file is rejected if it has under three quarters of the rows of
   the smallest, or over one and a half times those of the largest. Until then, the only limit is
   half of the smallest. A file that's exactly at a limit passes.
+- `--allow-size` waives `too few rows` and `too many rows` for one check, but not `no rows`. A file
+  that's accepted so joins the history like any other, and its size counts from then on.
 - A file is *sent again*, and rejected, if its figures as they'd be saved are those of a file in the
   history. The latest such file is named. It isn't if one of them has the same name, exactly as it
   was typed, or if no field to be saved has two different ordinary numbers.
