@@ -47,6 +47,7 @@ figures, in history.json.
 | get the verdict without changing the history | `--dry-run` |
 | pass over a field that's meant to differ each day, such as a serial number | `--ignore FIELD` |
 | let a field change for good, or go, by starting its history again from this file | `--relearn FIELD` |
+| let in a file that's meant to be much smaller or larger, such as a weekend's | `--allow-size` |
 | let in a file that has the same figures as an earlier one | `--allow-repeat` |
 | print only the table | `tmp/healthcheck summary samples/monday.csv` |
 
@@ -59,6 +60,8 @@ is the population's standard deviation. NOTES.md has the rules that a file is ju
 - A file that draws no complaint is accepted, and joins the history in the same run. Nobody is asked.
 - A stale file under the same name isn't caught, since that looks like a check that's run twice. Nor
   is a copy of a file that has left the history, and one whose rows have moved can be missed.
+- A size that's let in by `--allow-size` counts for every day of the week. While a weekend's file is
+  in the history, a weekday's can be cut to that size unnoticed.
 - The limits for drift are fixed. They were tuned on simulated data, and not on real exports.
 - A placeholder inside a field's range is only caught once its share spikes. Among readings from 0
   to 50,000, 9999 can fill 1% of the rows unnoticed.

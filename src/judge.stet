@@ -9,6 +9,7 @@ import ./oddities
 pub data Waivers {
   ignored: List<Text> = [],
   relearned: List<Text> = [],
+  allow_size: Bool = false,
   allow_repeat: Bool = false,
 }
 
@@ -26,8 +27,10 @@ pub fn complaints(
   // An empty or broken file is never accepted, whatever the history holds.
   claim if today.rows == 0 or today.bad_rows > 0 { not result.is_empty() }
 
-  // Nor is one that's much smaller or larger than every accepted file.
-  claim if is_short(today, earlier) or is_long(today, earlier) { not result.is_empty() }
+  // Nor is one that's much smaller or larger than every accepted file, unless that's allowed.
+  claim if (is_short(today, earlier) or is_long(today, earlier)) and not waived.allow_size {
+    not result.is_empty()
+  }
 
   // Nor is one that's sent again, unless that's allowed.
   claim if is_stale(as_saved(today, earlier, waived), earlier) and not waived.allow_repeat {
@@ -67,7 +70,7 @@ pub fn complaints(
     found.push(about)
   }
 
-  if size_complaint(today, earlier) is some(about) { found.push(about) }
+  if not waived.allow_size and size_complaint(today, earlier) is some(about) { found.push(about) }
   found.append(
     field_complaints(today, earlier)
       .filter(each => each.field is not some(name) or not waived.exempts(name))

@@ -185,3 +185,19 @@ test "so does a file's size" {
     "1 of 1,000 rows (0.1%) with text, usually 0%",
   ]
 }
+
+test "each option waives its own complaints and no others" {
+  var wider = counting(101)
+  wider.fields["y"] = samples.field_of([1.0])
+  earlier = History { accepted: List.filled(each(1, 6), named("a", counting(100))) + [wider] }
+  file = each(counting(each(0, 10, 100, 102, 1000)), with_some(each(cell.text, 9999.0), 1))
+  today = Delivery { ..file, bad_rows: each(0, 1) }
+  named_fields = each(Waivers {}, Waivers { ignored: ["y"] }, Waivers { relearned: ["y"] })
+  (allow_size, allow_repeat) = (each(false, true), each(false, true))
+  expect complaints(today, earlier, Waivers { ..named_fields, allow_size, allow_repeat })
+    == complaints(today, earlier, named_fields).filter(about => match about.kind {
+      :few_rows | :many_rows => not allow_size
+      :sent_again => not allow_repeat
+      else => true
+    })
+}

@@ -37,6 +37,7 @@ data Check {
   dry_run: Bool,        // give the verdict, but leave the history as it is
   ignore: List<Text>,   // neither judge nor record this field, such as a serial number
   relearn: List<Text>,  // this field has changed on purpose: start its history again from this file
+  allow_size: Bool,     // let the file have far fewer or more rows than the earlier ones
   allow_repeat: Bool,   // let the file have the same figures as an earlier one
 }
 
@@ -80,7 +81,7 @@ fn check(file: cli.File, options: Check) -> u8 {
       and folder == options.history.path()
       and identical(earlier, loaded)
       and (waived.ignored, waived.relearned) == (options.ignore, options.relearn)
-      and waived.allow_repeat == options.allow_repeat
+      and (waived.allow_size, waived.allow_repeat) == (options.allow_size, options.allow_repeat)
   }
 
   // What's saved there is that history with that file.
@@ -117,6 +118,7 @@ fn judged(today: Delivery, earlier: History, options: Check) -> Verdict {
   waived = Waivers {
     ignored: options.ignore,
     relearned: options.relearn,
+    allow_size: options.allow_size,
     allow_repeat: options.allow_repeat,
   }
 

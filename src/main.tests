@@ -497,3 +497,60 @@ test "so is one that has its rows twice" with scenarios {
     expect read_file(history_file) == saved
   })
 }
+
+const saturday = "17.2 15.3 14.3 15.5 18.7 15.8 12.1 18.2"
+
+test "--allow-size lets a weekend's file in, and its size counts from then on" with scenarios {
+  with_tool(() => {
+    write_week()
+    sunday = "15.5 22.1 14.8 14.4 15.8 13.8"
+    expect check_temps("sun.csv", sunday).exit_code == 1
+    expect check_temps("sat.csv", saturday, "--allow-size") == CommandResult {
+      stdout: """
+        sat.csv: 8 rows
+        Not numeric: time
+
+        field  numbers  missing  text   min  row   max  row     mean   spread   skew
+        temp         8        0     0  12.1    8  18.7    6  15.8875  2.01087  -0.33
+
+        ACCEPTED: no complaints against 7 accepted files.
+
+        """,
+    }
+
+    expect check_temps("sun.csv", sunday) == CommandResult {
+      stdout: """
+        sun.csv: 6 rows
+        Not numeric: time
+
+        field  numbers  missing  text   min  row   max  row     mean   spread  skew
+        temp         6        0     0  13.8    7  22.1    3  16.0667  2.77829  1.56
+
+        ACCEPTED: no complaints against 8 accepted files.
+
+        """,
+    }
+  })
+}
+
+test "neither option lets in another kind of bad file, or lets it change the history"
+    with scenarios {
+  others = each("", "--dry-run", "--ignore time", "--relearn time")
+  with_tool(() => {
+    write_week()
+    saved = read_file(history_file)
+    for (temps, options, label) in [
+      ("", "--allow-size --allow-repeat", "no rows"),
+      ("{saturday} 1,2", "--allow-size --allow-repeat", "malformed rows"),
+      ("{saturday} 9999", "--allow-size --allow-repeat", "temp: placeholder"),
+      (saturday, "--allow-repeat", "too few rows"),
+      ("{day_seven} {day_seven}", "--allow-repeat", "too many rows"),
+      (day_seven, "--allow-size", "sent again"),
+    ] {
+      outcome = check_temps("next.csv", temps, "{options} {others}")
+      expect outcome.exit_code == 1 and read_file(history_file) == saved
+      expect outcome.stdout.contains("\n\n{label}: ")
+      expect last_line(outcome).starts_with("REJECTED: 1 complaint ")
+    }
+  })
+}
