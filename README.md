@@ -99,8 +99,14 @@ tested. So is the rejection of a bad header, which comes before any of this.
 - The file that's judged is the one that was opened and read by the given name. It's judged by the
   history that was loaded from the given folder, which is what history.json decodes to, or is empty
   if that file isn't there.
-- A file is accepted just when it draws no complaint. One that was found to have no rows, a
-  malformed row, or under half the rows of the smallest accepted file, draws one.
+- A file is accepted just when it draws no complaint. One that was found to have no rows or a
+  malformed row draws one, whatever the options.
+- So does one whose rows are outside the limits in NOTES.md, unless `--allow-size` is given, and one
+  that NOTES.md calls sent again, unless `--allow-repeat` is. Each of those options takes away only
+  its own complaints. Their wording, and which earlier file is named, are only tested.
+- The check for stuck values names an ordinary value's run of ten or more, whatever runs of
+  placeholders there are, if the history has ordinary runs and each is at most a quarter as long and
+  under a quarter of its day's numbers. Finding each file's longest ordinary run is only tested.
 - A field's checks are given its figures from every accepted file that has it, and no others. That
   they go on to use the oldest as well as the newest is only tested.
 - A field that's given to `--ignore` or `--relearn` draws none. No other is exempt: in an accepted
@@ -112,7 +118,8 @@ tested. So is the rejection of a bad header, which comes before any of this.
 - What's saved, in the same folder, is the history that was loaded with the judged file last. That
   has its own figures for each field that's numeric or still in the history, but for ignored ones.
 - The earlier files keep their order and every figure, but for relearned fields. One only goes if it
-  has the new file's figures, or is the oldest beyond 30.
+  has the new file's figures, or is the oldest beyond 30. An ordinary run that an earlier version
+  didn't save is no difference.
 - No other file is written, apart from making and locking the history's folder.
 
 The proofs don't rule out a panic. Sizes, indexes and overflow are checked at run time wherever the

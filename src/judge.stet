@@ -19,6 +19,15 @@ fn Waivers.exempts(self, name: Str) -> Bool {
   @ignored.has(name) or @relearned.has(name)
 }
 
+fn Waivers.waives(self, about: Complaint) -> Bool {
+  if about.field is some(name) { return @exempts(name) }
+  match about.kind {
+    :few_rows | :many_rows => @allow_size
+    :sent_again => @allow_repeat
+    else => false
+  }
+}
+
 pub fn complaints(
   today: Delivery,
   earlier: History,
@@ -33,7 +42,8 @@ pub fn complaints(
   }
 
   // Nor is one that's sent again, unless that's allowed.
-  claim if is_stale(as_saved(today, earlier, waived), earlier) and not waived.allow_repeat {
+  claim if is_stale(earlier.record_of(today.without(waived.ignored), waived.relearned), earlier)
+      and not waived.allow_repeat {
     not result.is_empty()
   }
 
@@ -49,6 +59,31 @@ pub fn complaints(
     every name in earlier.field_names() { waived.exempts(name) or today.fields.has(name) }
   }
 
+  record = earlier.record_of(today.without(waived.ignored), waived.relearned)
+  faults(today, record, earlier).filter(about => not waived.waives(about))
+}
+
+// Each of the two options takes away its own complaints, and leaves the rest as they are.
+pub proof fn options_waive_only_their_own(today: Delivery, earlier: History, waived: Waivers) {
+  spec without = Waivers { ..waived, allow_size: false, allow_repeat: false }
+  claim every about: Complaint {
+    is_among(about, complaints(today, earlier, waived))
+      == (is_among(about, complaints(today, earlier, without)) and not is_allowed(about, waived))
+  }
+}
+
+spec fn is_among(about: Complaint, found: [Complaint]) -> Bool {
+  any each in found { identical(each, about) }
+}
+
+spec fn is_allowed(about: Complaint, waived: Waivers) -> Bool {
+  about.field is none
+    and ((waived.allow_size and about.kind is :few_rows | :many_rows)
+      or (waived.allow_repeat and about.kind is :sent_again))
+}
+
+// Every complaint, before any is waived. `record` is the file as it would be saved.
+fn faults(today: Delivery, record: Delivery, earlier: History) -> List<Complaint> {
   var found = List<Complaint>()
   if today.bad_rows > 0 {
     detail = "{today.bad_rows.with_noun("row has", "rows have")} the wrong number of cells or a stray quote"
@@ -65,21 +100,10 @@ pub fn complaints(
     return found
   }
 
-  if not waived.allow_repeat
-      and repeat_complaint(as_saved(today, earlier, waived), earlier) is some(about) {
-    found.push(about)
-  }
-
-  if not waived.allow_size and size_complaint(today, earlier) is some(about) { found.push(about) }
-  found.append(
-    field_complaints(today, earlier)
-      .filter(each => each.field is not some(name) or not waived.exempts(name))
-  )
+  if repeat_complaint(record, earlier) is some(about) { found.push(about) }
+  if size_complaint(today, earlier) is some(about) { found.push(about) }
+  found.append(field_complaints(today, earlier))
   found
-}
-
-fn as_saved(today: Delivery, earlier: History, waived: Waivers) -> Delivery {
-  earlier.record_of(today.without(waived.ignored), waived.relearned)
 }
 
 // Some field varies, and the history has the same figures, but only under other names.
@@ -95,6 +119,7 @@ spec fn is_stale(record: Delivery, earlier: History) -> Bool {
 
 fn repeat_complaint(record: Delivery, earlier: History) -> Complaint? {
   claim (result is not none) == is_stale(record, earlier)
+  claim if result is some(about) { about.kind is :sent_again and about.field is none }
 
   // Two dry days have the same figures, though neither is a copy.
   if not record.fields.any((_, field) => field.varies()) { return none }
@@ -125,6 +150,7 @@ const week = 7
 // A transfer that was cut short or doubled can leave rows that are all healthy.
 fn size_complaint(today: Delivery, earlier: History) -> Complaint? {
   claim (result is not none) == (is_short(today, earlier) or is_long(today, earlier))
+  claim if result is some(about) { about.kind is :few_rows | :many_rows and about.field is none }
 
   sizes = earlier.accepted.map(file => file.rows)
   (rows, fewest, most) = (today.rows, try sizes.min(), try sizes.max())
@@ -156,6 +182,7 @@ fn is_faulty(name: Str, field: Field, earlier: History) -> Bool {
 }
 
 fn field_complaints(today: Delivery, earlier: History) -> List<Complaint> {
+  claim every about in result { about.field is not none or about.kind is :no_numbers }
   claim every name, field in today.fields {
     if is_faulty(name, field, earlier) { covers(result, name) }
   }

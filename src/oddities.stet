@@ -51,7 +51,26 @@ fn Rates.complaint(self, name: Str, kind: Kind, what: Str, wanted: Wanted) -> Co
   Complaint { kind, detail, evidence: :cells(wanted), field: name }
 }
 
+// The run is far longer than the earlier ones of its kind, and each of those was under a quarter of
+// its day's numbers. The limit on a count is so that it's exact as a float.
+spec fn is_unexcused(run: Run, past: [Field], run_of: fn(Field) -> Run?) -> Bool {
+  run.length >= 10 and (any day in past { run_of(day) is not none }) and every day in past {
+    run_of(day) is not some(earlier)
+      or (run.length >= 4 * earlier.length and 4 * earlier.length < day.numbers <= 1 << 53)
+  }
+}
+
+spec fn calls_stuck(about: Complaint, run: Run) -> Bool {
+  about.kind is :stuck and identical(about.evidence, :cells(:run(run.value, run.row)))
+}
+
 pub fn complaints(name: Str, today: Field, past: [Field]) -> List<Complaint> {
+  // No run of placeholders, today or in the history, hides a stuck reading.
+  claim if today.longest_ordinary_run() is some(run)
+      and is_unexcused(run, past, day => day.longest_ordinary_run()) {
+    any about in result { calls_stuck(about, run) }
+  }
+
   var found = List<Complaint>()
   missing = Rates.of(today, past, field => field.missing)
   if missing.has_jumped() {
@@ -82,6 +101,11 @@ pub fn complaints(name: Str, today: Field, past: [Field]) -> List<Complaint> {
 
 // Ordinary values are measured only against each other, so that no outage can hide a stuck reading.
 fn stuck(name: Str, today: Field, past: [Field], others: [Complaint]) -> Complaint? {
+  claim if today.longest_ordinary_run() is some(run)
+      and is_unexcused(run, past, day => day.longest_ordinary_run()) {
+    result is some(about) and calls_stuck(about, run)
+  }
+
   if stuck_run(name, today, past, day => day.longest_ordinary_run()) is some(about) { return about }
 
   run = try today.longest_run
@@ -94,6 +118,10 @@ const shortest_stuck_run = 10
 
 // Chance doesn't make a run four times as long as any before.
 fn stuck_run(name: Str, today: Field, past: [Field], run_of: fn(Field) -> Run?) -> Complaint? {
+  claim if run_of(today) is some(run) and is_unexcused(run, past, run_of) {
+    result is some(about) and calls_stuck(about, run)
+  }
+
   run = try run_of(today)
   record = try past.filter_map(day => run_of(day)?.length).max()
   if run.length < shortest_stuck_run or run.length < 4 * record { return none }
@@ -107,6 +135,12 @@ fn stuck_run(name: Str, today: Field, past: [Field], run_of: fn(Field) -> Run?) 
 // A field that has kept one value for a quarter of a day's readings, as rainfall can, may do so for
 // any length. A day with few readings doesn't show that, so it's measured as one of the usual size.
 fn keeps_values(past: [Field], run_of: fn(Field) -> Run?) -> Bool {
+  claim if result {
+    any day in past {
+      run_of(day) is some(run) and not (4 * run.length < day.numbers <= 1 << 53)
+    }
+  }
+
   usual_numbers = past.sum(day => F64(day.numbers)) / F64(past.size)
   past.any(day => {
     run_of(day) is some(run)
