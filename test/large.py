@@ -71,8 +71,14 @@ printed = run(0, "check", "monday.csv", "--history", "kept")
 columns = list(zip(*csv.reader(io.StringIO(HEADER + healthy, newline=""))))
 for name, *cells in columns[1:]:
     expect_plain_figures(printed, name, cells)
-os.remove("monday.csv")
 saved = open("kept/history.json").read()
+
+# The same file comes again under another name.
+os.rename("monday.csv", "stale.csv")
+printed = run(1, "check", "stale.csv", "--history", "kept")
+expected = f"sent again: its figures are those of monday.csv\n  row {COPIES * ROWS + 1}: "
+assert expected in printed, printed
+os.remove("stale.csv")
 
 # The next day is in Fahrenheit, and near its end has one placeholder and a stuck value.
 rows = make_rows(2)
