@@ -1,7 +1,8 @@
 """Writes the load that the program is tuned on: python3 slow/load.py PROGRAM FOLDER
 
 FOLDER gets healthy.csv and rejected.csv, of 20 million rows and 2.5 GB each, and a history of 30
-accepted files. Time `PROGRAM check FOLDER/healthy.csv --history COPY` on a copy of FOLDER/history.
+smaller files. Time `PROGRAM check FOLDER/healthy.csv --history COPY --allow-size` on a copy of
+FOLDER/history.
 """
 import multiprocessing
 import os
