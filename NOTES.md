@@ -36,7 +36,8 @@
   that's accepted so joins the history like any other, and its size counts from then on.
 - A file is *sent again*, and rejected, if its figures as they'd be saved are those of a file in the
   history. The latest such file is named. It isn't if one of them has the same name, exactly as it
-  was typed, or if no field to be saved has two different ordinary numbers.
+  was typed, or if no field to be saved has two different ordinary numbers. `--allow-repeat` waives
+  the complaint.
 - A field that isn't saved, such as a date, doesn't make it another file. One that's saved for only
   one of the two does, as when only one check ignored it.
 - Complaints about the whole file come first: malformed rows, and then its size or being sent again,
