@@ -140,6 +140,7 @@ table Concurrent | arguments: Str {
 
 // Whichever of good.csv, resent.csv and renamed.csv comes first has the others rejected.
 test "two checks at once act as if one ran after the other" with scenarios {
+  set_time_limit(120s)
   (first, second) = (each(Concurrent.all), each(Concurrent.all))
   with_tool(() => {
     write_file("good.csv", healthy(1))
