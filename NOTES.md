@@ -1,18 +1,27 @@
 # Notes
 
+## Open questions
+- Should a station that's given to `--relearn-group` stay regular? For now it's like a new one, so
+  its absence isn't noticed until each of the last seven files has saved it again.
+- Should a file keep its groups when it's checked again without `--by`, or by another field? For now
+  the new record replaces the old one whole, so they're lost.
+
 ## Rules that must always hold
-1. A rejected file never changes the history that later files are judged by.
-2. Counts, extremes and their row numbers are exactly what a plain loop finds, and the earliest row
-   wins a tie.
+1. A rejected file never changes the history that later files are judged by, or any group's.
+2. Counts, extremes and their row numbers are exactly what a plain loop finds, over the file's rows
+   or a group's, and the earliest row wins a tie.
 3. A missing value never enters an average, a spread or a skew.
 4. A file with changed units, a stuck value or a placeholder such as 9999 is rejected, and an
    ordinary day's file isn't.
-5. Every complaint shows rows of the file that bear it out.
+5. Every complaint shows rows of the file that bear it out. Groups' complaints after the tenth are
+   only counted.
 6. The history is never lost or half written, whether a run crashes or two run at once.
 7. No run of placeholders, today or in the history, hides a stuck reading.
 8. A history that an earlier version saved still opens, and a file that's in it still counts once
    when it's checked again.
 9. `--allow-size` and `--allow-repeat` each waive only their own complaints.
+10. A group is judged only on its own rows and history.
+11. `--by` never lets in a file that's rejected without it.
 
 ## Reading a file
 - A row's number counts blank lines, but not line breaks inside quotes.
@@ -75,7 +84,37 @@
 - A complaint shows its first three rows at most, each cut to 100 bytes.
 - A name that's given to `--ignore` or `--relearn` needn't be in the file.
 
+## Groups
+- With `--by FIELD`, a *group* is the good rows with the same text in FIELD, once quotes and
+  surrounding spaces are dropped. A doubled quote stands for one. `7` and `07` differ, `NA` is a
+  name, and a row where it's blank counts only in the whole file.
+- A header without FIELD, or over 1,000 groups of any size, is trouble, with exit code 2.
+- Groups are listed in the byte order of their names, and row numbers are always the file's. In a
+  summary, a group's table has the fields of the whole file's, except FIELD.
+- A group of 20 rows or more is judged, and saved if the file is accepted. Each field but FIELD gets
+  the checks on cells and numbers, as if the group's rows were a file, against that group in the
+  accepted files that saved it. So a run goes on across other groups' rows.
+- A field's history in a group starts with the first file in which it's numeric in that group. Until
+  it has one, it draws no complaint there.
+- A group's complaint of missing values, text or a placeholder needs five such cells. Each
+  placeholder is counted by itself.
+- A group is *regular* if each of the last seven accepted files that were checked by FIELD saved it,
+  or each of them if there are one to six. It draws `too few rows` if it has under half of its fewest
+  rows in those files, even if it or the whole file has none. That shows its last row, or the header
+  if it's absent. `--allow-size` waives it.
+- Groups' complaints follow all others, group by group, with size first and then fields in the
+  header's order. Each shows only its group's rows. After ten, the rest become one line that names
+  each of their groups once. The verdict counts them all.
+- `--ignore` and `--relearn` reach every group. `--relearn` reaches the saved ones too, whichever
+  field they're by, and even without `--by`. Giving FIELD to either doesn't stop the grouping.
+- A group that's given to `--relearn-group` draws no complaint. If the file is accepted, the earlier
+  files that were checked by FIELD lose that group. It needn't be in the file. Without `--by`, the
+  option is trouble.
+
 ## The history
+- A file that was saved without `--by`, or by another field, counts only for the whole file.
+- Groups play no part in whether a file is sent again or counts once. So checking an accepted file
+  again with `--by` replaces it with one that has groups.
 - A file is only known again if its figures are the same to the last bit. So the places where a file
   is cut into pieces, and the order of its sums, stay the same from version to version.
 - An accepted file replaces any that has its figures, so a check that's run twice in a row counts
