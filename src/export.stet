@@ -14,6 +14,9 @@ const usual_piece_bytes = 256 << 10
 const piece_bytes_per_column = 1 << 10
 const largest_piece_bytes = 8 << 20
 
+// A coarse piece has about 16,000 rows, so that it still has a good many for each group.
+const coarse_bytes_per_column = 128 << 10
+
 // Handing out several pieces at once saves time, but their figures are all held until they're
 // added.
 const most_pieces_per_stretch = 8
@@ -30,12 +33,16 @@ pub type Export {
   modified: FileTime,
   body_start: Size,
   piece_bytes: Size,
+  coarse_piece_bytes: Size,
   pub readonly header: List<u8>,   // as it's written
   pub readonly names: List<Text>,  // of the columns
 }
 
+// How large the pieces are. Coarse ones are handed out one at a time.
+pub type Grain = fine | coarse
+
 // Some pieces that come one after another, which one core reads. The header is row 1.
-pub data Stretch { start: Size, first_row: Int, cutting: Cutting }
+pub data Stretch { start: Size, first_row: Int, cutting: Cutting, grain: Grain }
 
 // What was made of a piece, and how many rows it has, including the blank and the bad.
 data Part<R> { made: R, rows: Size }
@@ -75,6 +82,8 @@ pub fn open(path: Path, piece_bytes: Size? = none) -> Export {
     body_start: min(header.size, size),
     piece_bytes: piece_bytes
       else (names.size * piece_bytes_per_column).clamp(usual_piece_bytes, largest_piece_bytes),
+    coarse_piece_bytes: piece_bytes
+      else (names.size * coarse_bytes_per_column).clamp(usual_piece_bytes, largest_piece_bytes),
     header: copy header.trim_end(),
     names,
   }
@@ -89,11 +98,14 @@ pub fn Export.fold<S: Copy + Owned, R: Copy + Owned>(
   initial: S,
   f: concurrent fn(edit Piece) -> R,
   add: concurrent fn(edit S, take R),
+  grain: Grain = :fine,
 ) -> (S, List<Stretch>) {
   Progress { total, stretches, .. } = @fail_if_changed(() => {
     with Spares = Shelf {} {
-      @fold_by(:guessed, initial, f, add) catch WrongGuess(_) {
-        @fold_by(:counted, initial, f, add) catch WrongGuess(_) { fail @file.error(:changed) }
+      @fold_by(:guessed, grain, initial, f, add) catch WrongGuess(_) {
+        @fold_by(:counted, grain, initial, f, add) catch WrongGuess(_) {
+          fail @file.error(:changed)
+        }
       }
     }
   })
@@ -104,6 +116,7 @@ pub fn Export.fold<S: Copy + Owned, R: Copy + Owned>(
 fn Export.fold_by<S: Copy + Owned, R: Copy + Owned>(
   self,
   how: Cutting,
+  grain: Grain,
   initial: S,
   f: concurrent fn(edit Piece) -> R,
   add: concurrent fn(edit S, take R),
@@ -112,7 +125,7 @@ fn Export.fold_by<S: Copy + Owned, R: Copy + Owned>(
     @body_start,
     (edit start) => {
       if start == @size { return none }
-      cuts = @cuts(start, how)
+      cuts = @cuts(start, how, grain)
       start = cuts[cuts.size - 1]
       cuts
     },
@@ -129,7 +142,7 @@ fn Export.fold_by<S: Copy + Owned, R: Copy + Owned>(
     },
     (edit progress, take done) => {
       (start, parts) = take done
-      progress.stretches.push(Stretch { start, first_row: progress.next_row, cutting: how })
+      progress.stretches.push(Stretch { start, first_row: progress.next_row, cutting: how, grain })
       for Part { made, rows } in take parts {
         add(edit progress.total, made)
         progress.next_row += rows
@@ -149,7 +162,7 @@ pub fn Export.read_again<R: Copy + Owned>(
   made = with Spares = Shelf {} {
     @fail_if_changed(() => cores.map(stretches, stretch => {
       var parts = List<R>(), first_row = stretch.first_row
-      @each_piece(@cuts(stretch.start, stretch.cutting), (edit piece) => {
+      @each_piece(@cuts(stretch.start, stretch.cutting, stretch.grain), (edit piece) => {
         parts.push(f(edit piece, first_row))
         first_row += piece.grid.lines
       }) catch WrongGuess(_) {
@@ -173,11 +186,15 @@ fn Export.fail_if_changed<T: Owned>(self, pass: fn() -> T fails io.Error) -> T {
 }
 
 // Where each piece of a stretch starts, and then where the last one ends.
-fn Export.cuts(self, start: Size, how: Cutting) -> List<Size> {
-  pieces = (columns_per_stretch / @names.size).clamp(1, most_pieces_per_stretch)
+fn Export.cuts(self, start: Size, how: Cutting, grain: Grain) -> List<Size> {
+  (pieces, bytes) = match grain {
+    :fine => ((columns_per_stretch / @names.size).clamp(1, most_pieces_per_stretch), @piece_bytes)
+    :coarse => (1, @coarse_piece_bytes)
+  }
+
   var cuts: List<Size> = [start], end = start
   while cuts.size <= pieces and end < @size {
-    end = how.piece_end(@file, @size, end, @piece_bytes)
+    end = how.piece_end(@file, @size, end, bytes)
     cuts.push(end)
   }
 

@@ -26,6 +26,12 @@ pub fn read_cell(written: [u8]) -> F64 {
   }
 }
 
+// A cell as a name, without its quotes and the spaces around it.
+pub fn read_name(written: [u8]) -> Text {
+  content = unquoted(written).trim()
+  if content.has('"') { content.replace(`""`, `"`).utf8_lossy() } else { content.utf8_lossy() }
+}
+
 fn unquoted(written: [u8]) -> [u8] {
   if written.size >= 2 and written[0] == '"' { written[1..written.size - 1] } else { written }
 }

@@ -71,6 +71,21 @@ pub fn Piece.column(self, column: Size) -> [F64] {
 
 fn Piece.stride(self) -> Size { @grid.rows.size.round_up(lanes) }
 
+// A column's cells as names, which line up with `grid.rows`.
+pub fn Piece.names(self, column: Size) -> List<Text> {
+  var walk = Walk.new(), found = List<Text>()
+  for first in 0..@grid.rows.size by batch {
+    walk.start(@grid, first)
+    for _ in 0..=column { walk.step(@grid, @buffer) }
+    cells = walk.cells()
+    for at in 0..cells.count {
+      found.push(numbers.read_name(cells.span(at).within(@buffer)))
+    }
+  }
+
+  found
+}
+
 // Reads just these columns, and passes `f` each one's place among them, with a batch's row numbers,
 // cells and values.
 pub fn Piece.each_batch(self, columns: [Int], f: fn(Int, [Int], Cells, [F64])) {

@@ -1,4 +1,4 @@
-// All that one pass over an export finds out.
+// All that one pass over an export finds out about its rows, or about some of them.
 import ./cell
 import ./export { Export, Stretch }
 import ./grid
@@ -49,7 +49,7 @@ pub fn Profile.of(source: Export) -> Profile {
 }
 
 // The header is row 1.
-fn Profile.of_header(columns: Size) -> Profile {
+pub fn Profile.of_header(columns: Size) -> Profile {
   claim (result.rows, result.bad_rows, result.next_row) == (0, 0, 2)
 
   Profile { columns: List.filled(columns, Column {}), next_row: 2 }
@@ -72,8 +72,26 @@ fn of_piece(edit piece: Piece) -> Profile {
   }
 }
 
+// Only the good rows at these places in `grid.rows`, of a piece whose columns have been read.
+pub fn Profile.of_some(piece: Piece, places: [Int]) -> Profile {
+  rows = places.map(place => piece.grid.rows[place])
+  columns = List.filled_by(piece.grid.columns, at => {
+    values = piece.column(at)
+    Column.of(places.map(place => values[place]), rows)
+  })
+
+  Profile { rows: places.size, columns, next_row: piece.grid.lines }
+}
+
+// Passes over the lines before this one, none of which is its own.
+pub fn Profile.skip_to(edit self, row: Size) {
+  require row >= @next_row
+
+  @next_row = row
+}
+
 // `later` numbers its rows from 0, which becomes this one's `next_row`.
-fn Profile.add(edit self, take later: Profile) {
+pub fn Profile.add(edit self, take later: Profile) {
   require later.columns.size == @columns.size
   claim @rows == old @rows + old later.rows and @bad_rows == old @bad_rows + old later.bad_rows
   claim @columns.size == old @columns.size and @next_row == old @next_row + old later.next_row
