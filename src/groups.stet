@@ -8,6 +8,9 @@ import ./profile { Profile }
 
 const max_groups = 1000
 
+// A group with fewer rows is neither judged nor saved.
+pub const fewest_judged_rows = 20
+
 pub type CannotGroup = no_field(Text) | too_many(Text)
 
 CannotGroup is Shown {
@@ -57,7 +60,7 @@ fn joined(take earlier: Split?, take later: Split?) -> Split? {
 
 // `later` numbers its rows from 0, which becomes this one's `next_row`.
 fn Split.add(edit self, take later: Split) {
-  for name, part in later.by_name {
+  for name, part in take later.by_name {
     edit group = @by_name.get_or_insert_by(name, () => Profile.of_header(part.columns.size))
     group.skip_to(@next_row)
     group.add(part)

@@ -5,7 +5,8 @@ import system
 import ./complaint { Complaint }
 import ./delivery { Delivery }
 import ./examples
-import ./export { BadHeader }
+import ./export { BadHeader, Export }
+import ./groups { Groups }
 import ./history { History }
 import ./judge { Waivers }
 import ./profile { Profile }
@@ -29,8 +30,8 @@ const exit_trouble: u8 = 2
 
 // Checks a daily CSV export against the ones that were accepted before.
 type Command =
-  | check(file: cli.File, Check)  // judge a file, and add it to the history if it's accepted
-  | summary(file: cli.File)       // print each numeric field's figures
+  | check(file: cli.File, Check)        // judge a file, and add it to the history if it's accepted
+  | summary(file: cli.File, Summarize)  // print each numeric field's figures
 
 data Check {
   history: cli.File,    // the folder that keeps the history
@@ -41,7 +42,13 @@ data Check {
   allow_repeat: Bool,   // let the file have the same figures as an earlier one
 }
 
+data Summarize {
+  // also give the figures of each group of rows that share this field, such as a station
+  by: Text?,
+}
+
 Command is cli.Cli
+Summarize is cli.Cli { by as "--by FIELD" }
 
 Check is cli.Cli {
   history as "--history FOLDER", ignore as "--ignore FIELD", relearn as "--relearn FIELD"
@@ -49,9 +56,15 @@ Check is cli.Cli {
 
 data Verdict { complaints: List<Complaint>, earlier_files: Int }
 
-fn summarize(file: cli.File) -> u8 {
+fn groups_in(source: Export, by: Text?) -> Groups? { Groups.of(source, try by) }
+
+fn summarize(file: cli.File, options: Summarize) -> u8 {
   source = export.open(file.path())
-  io.write_stdout(report.overview(file.text(), source.names, Profile.of(source)))
+  grouped = groups_in(source, options.by)
+  found = Profile.of(source)
+  var text = report.overview(file.text(), source.names, found, grouped)
+  if grouped is some(all) { text.add(report.group_tables(source.names, found, all)) }
+  io.write_stdout(text)
   0
 }
 
@@ -104,7 +117,7 @@ fn check(file: cli.File, options: Check) -> u8 {
     submit(today, options)
   }
 
-  var text = report.overview(file.text(), source.names, found)
+  var text = report.overview(file.text(), source.names, found, none)
   for at, shown in examples.find(source, found.stretches, verdict.complaints) {
     text.add(report.complaint_text(verdict.complaints[at], shown))
   }
@@ -146,7 +159,7 @@ fn submit(take today: Delivery, options: Check) -> Verdict {
 fn run(command: Command) -> u8 {
   match command {
     :check(file, options) => check(file, options)
-    :summary(file) => summarize(file)
+    :summary(file, options) => summarize(file, options)
   }
 }
 

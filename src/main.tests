@@ -1,14 +1,15 @@
 // These tests run the real main on a simulated machine.
 import json
+import printf
 import server/scenarios {
   CommandResult, check_all_or_nothing, check_concurrent, read_file, run_command, write_file,
 }
 
 fn with_tool(scene: fn()) { scenarios.run(main, autostart: false, scene) }
 
-fn summary_of(contents: Str) -> CommandResult {
+fn summary_of(contents: Str, options: Str = "") -> CommandResult {
   write_file("day.csv", contents)
-  run_command("summary day.csv")
+  run_command("summary day.csv {options}")
 }
 
 test "a summary has each numeric field's figures" with scenarios {
@@ -72,6 +73,101 @@ test "a file that can't be summarized" with scenarios {
 
     expect run_command("summary x")
       == CommandResult { exit_code: 2, stderr: "healthcheck: \"x\": no such file or folder\n" }
+  })
+}
+
+test "a summary by a field has each group's figures too" with scenarios {
+  with_tool(() => {
+    write_file(
+      "few.csv",
+      """
+        time,station,temp,volts
+        t1,b,14.5,3.1
+        t1,7,10,3.3
+        t1,07,20,
+        t2,"b",12,3.2
+        t2, 7 ,11,3.4
+        t2,,99,3.0
+        t3,b,14.5,NA
+        t3,7,1,2,3
+        t3,NA,16,3.3
+        t4,b,12,3.6
+        t4,7,15,3.3
+
+        """,
+    )
+    expect run_command("summary few.csv --by station") == CommandResult {
+      stdout: """
+        few.csv: 10 rows
+        Left out: 1 malformed row
+        Not numeric: time, station
+        By station: 4 groups, 4 too small to judge
+
+        field  numbers  missing  text  min  row  max  row   mean    spread  skew
+        temp        10        0     0   10    3   99    7   22.4   25.6786  2.61
+        volts        8        2     0    3    7  3.6   11  3.275  0.171391  0.24
+
+        station 07: 1 row
+
+        field  numbers  missing  text  min  row  max  row  mean  spread  skew
+        temp         1        0     0   20    4   20    4    20       0  0.00
+        volts        0        1     0
+
+        station 7: 3 rows
+
+        field  numbers  missing  text  min  row  max  row     mean     spread  skew
+        temp         3        0     0   10    3   15   12       12    2.16025  0.60
+        volts        3        0     0  3.3    3  3.4    6  3.33333  0.0471405  0.71
+
+        station NA: 1 row
+
+        field  numbers  missing  text  min  row  max  row  mean  spread  skew
+        temp         1        0     0   16   10   16   10    16       0  0.00
+        volts        1        0     0  3.3   10  3.3   10   3.3       0  0.00
+
+        station b: 4 rows
+
+        field  numbers  missing  text  min  row   max  row   mean    spread  skew
+        temp         4        0     0   12    5  14.5    2  13.25      1.25  0.00
+        volts        3        1     0  3.1    2   3.6   11    3.3  0.216025  0.60
+
+        """,
+    }
+  })
+}
+
+test "a group's table has the whole file's fields, but for the one that names it" with scenarios {
+  with_tool(() => {
+    printed = summary_of("id,x,note\n10,1,a\n10,2,b\n9,ERR,3\n", "--by id").stdout
+    expect printed.split_text("\n\n").list()[4..] == [
+      "id 9: 1 row",
+      "field  numbers  missing  text  min  row  max  row  mean  spread  skew\nx            0        0     1\n",
+    ]
+
+    expect summary_of("id\n" + "é\n".repeat(20) + "\"z\u{1b}\"\n\n".repeat(19), "--by id").stdout
+      == """
+        day.csv: 58 rows
+        Not numeric: id
+        By id: 2 groups, 1 too small to judge
+
+        id {printf.replace_control_chars("z\u{1b}")}: 19 rows
+
+        id é: 20 rows
+
+        """
+  })
+}
+
+test "a summary can't be by a field that's absent, or that has over 1,000 groups" with scenarios {
+  with_tool(() => {
+    contents = "id\n" + List.filled_by(1001, at => "{at}\n").join("")
+    for (field, message) in [
+      ("site", "the header row has no field named site"),
+      ("id", "id has over 1,000 groups"),
+    ] {
+      expect summary_of(contents, "--by {field}")
+        == CommandResult { exit_code: 2, stderr: "healthcheck: {message}\n" }
+    }
   })
 }
 

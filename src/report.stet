@@ -4,39 +4,64 @@ import unicode
 import ./complaint { Complaint }
 import ./examples { Example }
 import ./export { BadHeader }
-import ./profile { Profile }
+import ./groups { Groups }
+import ./profile { Column, Profile }
 import ./summary { Summary }
 import ./wording { rounded, two_places }
 
-pub fn overview(file_name: Str, names: [Text], found: Profile) -> Text {
-  var table: List<List<Text>> = [
-    ["field", "numbers", "missing", "text", "min", "row", "max", "row", "mean", "spread", "skew"],
-  ]
-
-  var others = List<Text>()
-  for at, column in found.columns {
-    tally = column.summary.tally
-    is_empty = tally.numbers + tally.text == 0
-    if is_empty or profile.is_numeric(tally.numbers, tally.text) {
-      table.push(table_row(names[at], column.summary))
-    } else {
-      others.push(names[at])
-    }
-  }
-
+pub fn overview(file_name: Str, names: [Text], found: Profile, grouped: Groups?) -> Text {
   var text = line("{file_name}: {found.rows.with_noun("row", "rows")}")
   if found.bad_rows > 0 {
     text.add(line("Left out: {found.bad_rows.with_noun("malformed row", "malformed rows")}"))
   }
 
+  others = columns_of(found).filter(at => not is_listed(found.columns[at])).map(at => names[at])
   if not others.is_empty() { text.add(line("Not numeric: {others.join(", ")}")) }
-  if table.size > 1 {
-    alignments =
-      List.filled_by(table[0].size, at => if at == 0 { unicode.Align.left } else { :right })
-    text.add("\n{unicode.format_table(table, alignments)}")
+  if grouped is some(all) { text.add(group_count(all)) }
+  text + table_of(names, found, listed_columns(found))
+}
+
+fn group_count(all: Groups) -> Text {
+  small = all.by_name.count((_, group) => group.rows < groups.fewest_judged_rows)
+  unjudged = if small > 0 { ", {small.with_commas()} too small to judge" } else { "" }
+  line("By {all.field}: {all.by_name.size.with_noun("group", "groups")}{unjudged}")
+}
+
+// Each group's table has the fields of the whole file's, but for the one that names the groups.
+pub fn group_tables(names: [Text], whole: Profile, all: Groups) -> Text {
+  listed = listed_columns(whole).filter(at => names[at] != all.field)
+  var text = ""
+  for name in all.by_name.keys().sorted() {
+    group = all.by_name.get(name) else panic("it's one of the keys")
+    text.add("\n" + line("{all.field} {name}: {group.rows.with_noun("row", "rows")}"))
+    text.add(table_of(names, group, listed))
   }
 
   text
+}
+
+fn columns_of(found: Profile) -> List<Int> { List.filled_by(found.columns.size, at => at) }
+
+fn listed_columns(found: Profile) -> List<Int> {
+  columns_of(found).filter(at => is_listed(found.columns[at]))
+}
+
+fn is_listed(column: Column) -> Bool {
+  tally = column.summary.tally
+  is_empty = tally.numbers + tally.text == 0
+  is_empty or profile.is_numeric(tally.numbers, tally.text)
+}
+
+fn table_of(names: [Text], found: Profile, columns: [Int]) -> Text {
+  if columns.is_empty() { return "" }
+  var table: List<List<Text>> = [
+    ["field", "numbers", "missing", "text", "min", "row", "max", "row", "mean", "spread", "skew"],
+  ]
+
+  for at in columns { table.push(table_row(names[at], found.columns[at].summary)) }
+  alignments =
+    List.filled_by(table[0].size, at => if at == 0 { unicode.Align.left } else { :right })
+  "\n{unicode.format_table(table, alignments)}"
 }
 
 fn table_row(name: Str, folded: Summary) -> List<Text> {
