@@ -1,4 +1,5 @@
 // What's kept of a file: the figures that it's judged on, and that later files are judged by.
+import ./groups { Groups }
 import ./placeholders { Sighting }
 import ./profile { Column, Profile }
 import ./runs { Run }
@@ -20,7 +21,20 @@ pub data Field {
   ordinary: Figures?,
 } where placeholders.sum(each => i128(each.count)) <= numbers
 
-pub data Delivery { name: Text, rows: Size, bad_rows: Size, fields: Map<Text, Field> }
+// It doesn't have the field that names it.
+pub data Group { rows: Size, fields: Map<Text, Field> }
+  where fields.all((_, field) => field.cells() > 0), "a group's field has no cells"
+
+// The groups that a file's rows fall into by this field.
+pub data Grouping { field: Text, groups: Map<Text, Group> }
+
+pub data Delivery {
+  name: Text,
+  rows: Size,
+  bad_rows: Size,
+  fields: Map<Text, Field>,
+  by: Grouping? = none,
+}
 
 spec fn are_distinct(names: [Text]) -> Bool {
   every j, name in names {
@@ -54,9 +68,32 @@ spec fn Field.has_figures_of(self, column: Column) -> Bool {
     }
 }
 
-pub fn Delivery.of(name: Str, column_names: [Text], found: Profile) -> Delivery {
+pub fn Delivery.of(name: Str, column_names: [Text], found: Profile, grouped: Groups?) -> Delivery {
   claim result.name == name and result.rows == found.rows and result.bad_rows == found.bad_rows
   claim if are_distinct(column_names) { has_columns(result.fields, column_names, found.columns) }
+
+  Delivery {
+    name,
+    rows: found.rows,
+    bad_rows: found.bad_rows,
+    fields: fields_of(column_names, found),
+    by: grouped.map(all => Grouping.of(column_names, all)),
+  }
+}
+
+fn Grouping.of(column_names: [Text], all: Groups) -> Grouping {
+  var by_name = Map<Text, Group>()
+  for name in all.by_name.keys().sorted() {
+    found = all.by_name.get(name) else panic("it's one of the keys")
+    group = Group { rows: found.rows, fields: fields_of(column_names, found) }
+    by_name[name] = group.without([all.field])
+  }
+
+  Grouping { field: all.field, groups: by_name }
+}
+
+fn fields_of(column_names: [Text], found: Profile) -> Map<Text, Field> {
+  claim if are_distinct(column_names) { has_columns(result, column_names, found.columns) }
 
   var fields = Map<Text, Field>()
   for at, column in found.columns {
@@ -67,15 +104,25 @@ pub fn Delivery.of(name: Str, column_names: [Text], found: Profile) -> Delivery 
     fields[column_names[at]] = Field.of(column)
   }
 
-  Delivery { name, rows: found.rows, bad_rows: found.bad_rows, fields }
+  fields
 }
 
+// Its groups lose those fields too.
 pub fn Delivery.without(take self, names: [Text]) -> Delivery {
   claim (result.name, result.rows, result.bad_rows) == (old @name, old @rows, old @bad_rows)
   claim every name: Text {
     identical(result.fields.get(name), if names.has(name) { none } else { (old @fields).get(name) })
   }
 
+  @fields.retain((name, _) => not names.has(name))
+  if edit @by is some(grouping) {
+    for _, edit group in grouping.groups { group = group.without(names) }
+  }
+
+  self
+}
+
+fn Group.without(take self, names: [Text]) -> Group {
   @fields.retain((name, _) => not names.has(name))
   self
 }

@@ -1,7 +1,8 @@
 // The files that have been accepted, which are kept as JSON in a folder of their own.
 import io
 import json { Json }
-import ./delivery { Delivery, Field }
+import ./delivery { Delivery, Field, Group, Grouping }
+import ./groups
 
 // About a month, so that what's usual can follow the seasons.
 pub const max_files = 30
@@ -54,7 +55,23 @@ pub fn History.record_of(self, take file: Delivery, relearned: [Text]) -> Delive
   file.fields.retain(
     (name, field) => field.is_numeric() or (@has_field(name) and not relearned.has(name))
   )
+  if edit file.by is some(grouping) { grouping = @grouping_record(grouping, relearned) }
   file
+}
+
+// The groups that are large enough to judge, each with the fields that a file of its rows would
+// save.
+fn History.grouping_record(self, take today: Grouping, relearned: [Text]) -> Grouping {
+  today.groups.retain((_, group) => group.rows >= groups.fewest_judged_rows)
+  for name, edit group in today.groups {
+    past = @group_past(today.field, name)
+    group.fields.retain((field_name, field) => {
+      field.is_numeric()
+        or (not past.of_field(field_name).is_empty() and not relearned.has(field_name))
+    })
+  }
+
+  today
 }
 
 // The names of the accepted files that have the record's figures, oldest first.
@@ -139,6 +156,25 @@ pub fn History.past(self, name: Str) -> List<Field> {
   }
 
   @accepted.filter_map(file => file.fields.get(name))
+}
+
+// A group in each accepted file that was checked by its field, oldest first. It's none in those
+// that didn't save it.
+pub data GroupPast { days: List<Group?> }
+
+pub fn History.group_past(self, field: Str, name: Str) -> GroupPast {
+  var days = List<Group?>()
+  for file in @accepted {
+    if file.by is some(grouping) and grouping.field == field {
+      days.push(grouping.groups.get(name))
+    }
+  }
+
+  GroupPast { days }
+}
+
+pub fn GroupPast.of_field(self, name: Str) -> List<Field> {
+  @days.filter_map(day => (try day).fields.get(name))
 }
 
 fn path_in(folder: Path) -> Path { "{folder}/history.json" }

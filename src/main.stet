@@ -35,6 +35,7 @@ type Command =
 
 data Check {
   history: cli.File,    // the folder that keeps the history
+  by: Text?,            // also judge each group of rows that share this field, such as a station
   dry_run: Bool,        // give the verdict, but leave the history as it is
   ignore: List<Text>,   // neither judge nor record this field, such as a serial number
   relearn: List<Text>,  // this field has changed on purpose: start its history again from this file
@@ -51,7 +52,10 @@ Command is cli.Cli
 Summarize is cli.Cli { by as "--by FIELD" }
 
 Check is cli.Cli {
-  history as "--history FOLDER", ignore as "--ignore FIELD", relearn as "--relearn FIELD"
+  history as "--history FOLDER",
+  by as "--by FIELD",
+  ignore as "--ignore FIELD",
+  relearn as "--relearn FIELD"
 }
 
 data Verdict { complaints: List<Complaint>, earlier_files: Int }
@@ -83,9 +87,11 @@ fn check(file: cli.File, options: Check) -> u8 {
   }
 
   claim before judge.complaints(given, _, _) {
-    last Profile.of returned figures and any export.open returned opened {
-      identical(given, Delivery.of(file.text(), opened.names, figures))
-    }
+    last Profile.of returned figures
+      and last groups_in returned all
+      and any export.open returned opened {
+        identical(given, Delivery.of(file.text(), opened.names, figures, all))
+      }
   }
 
   // It's judged by the history in the named folder, and only what was asked for is waived.
@@ -109,15 +115,16 @@ fn check(file: cli.File, options: Check) -> u8 {
     return exit_rejected
   }
 
+  grouped = groups_in(source, options.by)
   found = Profile.of(source)
-  today = Delivery.of(file.text(), source.names, found)
+  today = Delivery.of(file.text(), source.names, found, grouped)
   verdict = if options.dry_run {
     judged(today, history.load(options.history.path()), options)
   } else {
     submit(today, options)
   }
 
-  var text = report.overview(file.text(), source.names, found, none)
+  var text = report.overview(file.text(), source.names, found, grouped)
   for at, shown in examples.find(source, found.stretches, verdict.complaints) {
     text.add(report.complaint_text(verdict.complaints[at], shown))
   }

@@ -651,3 +651,83 @@ test "neither option lets in another kind of bad file, or lets it change the his
     }
   })
 }
+
+// Each station has 20 readings that start from its own level. They take turns, in the given order.
+fn stations(day: Int, starts: [(Text, Int)]) -> Text {
+  var text = "time,station,temp,volts\n"
+  for at in 0..20 {
+    for (name, start) in starts {
+      text.add("t{at},{name},{start + (at * 7 + day) % 20},{(at + day) % 3}\n")
+    }
+  }
+
+  text
+}
+
+const usual_starts: List<(Text, Int)> = [("b", 10), ("a", 110)]
+
+// For each file, its groups and their fields, as in "station a(temp) b(temp)".
+fn saved_groups() -> List<Text> {
+  saved = read_file(history_file) else panic("there's a history")
+  json.decode_saved<History>(saved).accepted.map(file => {
+    by = file.by else return ""
+    by.field + by.groups.map((name, group) => " {name}({group.fields.keys().join(" ")})").join("")
+  })
+}
+
+test "a group is saved if it has 20 rows, with the fields that are numeric in it" with scenarios {
+  with_tool(() => {
+    others = "t,c,50,NA\n".repeat(20) + "t,d,50,1\n".repeat(19) + "t,,50,1\n".repeat(20)
+    outcome = check_of(stations(1, usual_starts) + others, "--by station")
+    expect outcome.stdout.lines()[1..4]
+      == ["Not numeric: time, station", "By station: 4 groups, 1 too small to judge", ""]
+    expect saved_groups() == ["station a(temp volts) b(temp volts) c(temp)"]
+  })
+}
+
+test "groups play no part in whether a file is sent again or counts once" with scenarios {
+  with_tool(() => {
+    contents = stations(1, usual_starts)
+    write_file("copy.csv", contents)
+    for (options, saved) in [
+      ("", ""),
+      ("--by station", "station a(temp volts) b(temp volts)"),
+      ("--by time", "time"),
+      ("", ""),
+    ] {
+      expect check_of(contents, options).exit_code == 0 and saved_groups() == [saved]
+      expect findings(run_command("check copy.csv --history kept --by station"))[0]
+        .starts_with("sent again: ")
+    }
+  })
+}
+
+test "--ignore and --relearn reach the groups that are saved" with scenarios {
+  with_tool(() => {
+    _ = check_of(stations(1, usual_starts), "--by station")
+    _ = check_of(stations(2, usual_starts), "--by station --ignore volts --ignore station")
+    expect saved_groups() == ["station a(temp volts) b(temp volts)", "station a(temp) b(temp)"]
+
+    _ = check_of(stations(3, usual_starts), "--relearn temp {each("", "--by time")}")
+    expect saved_groups()[..2] == ["station a(volts) b(volts)", "station a() b()"]
+  })
+}
+
+test "a check can't be by a field that's absent, or that has over 1,000 groups" with scenarios {
+  with_tool(() => {
+    field = each("site", "id")
+    outcome = check_of("id\n" + List.filled_by(1001, at => "{at}\n").join(""), "--by {field}")
+    expect (outcome.exit_code, outcome.stdout) == (2, "") and outcome.stderr.contains(field)
+    expect read_file(history_file) is none
+  })
+}
+
+test "a history with a damaged group is reported" with scenarios {
+  with_tool(() => {
+    _ = check_of(stations(1, usual_starts), "--by station")
+    saved = read_file(history_file) else panic("it was accepted")
+    write_file(history_file, saved.replace(`"numbers": 20`, `"numbers": 0`))
+    expect check_of(stations(2, usual_starts), "--by station").stderr
+      .contains("a group's field has no cells")
+  })
+}
