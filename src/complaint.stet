@@ -46,5 +46,14 @@ pub fn Wanted.matches(self, value: F64, row: Int) -> Bool {
 
 fn is_ordinary(value: F64) -> Bool { cell.is_number(value) and not placeholders.is_known(value) }
 
-// `field` is none if it's about the file as a whole.
-pub data Complaint { kind: Kind, detail: Text, evidence: Evidence, field: Text? = none }
+// The rows that have this name in this field.
+pub data GroupName { field: Text, name: Text }
+
+// `field` is none if it's about the file, or the group, as a whole.
+pub data Complaint {
+  kind: Kind,
+  detail: Text,
+  evidence: Evidence,
+  field: Text? = none,
+  group: GroupName? = none,
+}

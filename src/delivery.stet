@@ -107,6 +107,8 @@ fn fields_of(column_names: [Text], found: Profile) -> Map<Text, Field> {
   fields
 }
 
+pub fn Delivery.ungrouped(self) -> Delivery { Delivery { ..self, by: none } }
+
 // Its groups lose those fields too.
 pub fn Delivery.without(take self, names: [Text]) -> Delivery {
   claim (result.name, result.rows, result.bad_rows) == (old @name, old @rows, old @bad_rows)

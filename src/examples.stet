@@ -11,7 +11,8 @@ const most_stretches_per_round = 64
 
 pub data Example { row: Int, text: Text, cell: Text? = none }
 
-// Returns a list for each complaint. `stretches` are those of the first pass.
+// Returns a list for each complaint. `stretches` are those of the first pass. Any groups that the
+// complaints are about are by the same field.
 pub fn find(source: Export, stretches: [Stretch], complaints: [Complaint]) -> List<List<Example>> {
   columns = Map.of_pairs(List.filled_by(source.names.size, at => (source.names[at], at)))
   var found = complaints.map(about => in_header(source, about))
@@ -24,9 +25,10 @@ pub fn find(source: Export, stretches: [Stretch], complaints: [Complaint]) -> Li
     to = min(from + round, stretches.size)
     asked = open.map(at => complaints[at])
     searches = cell_searches(asked, columns)
+    by = grouping_column(asked, columns)
     parts = source.read_again(
       stretches[from..to],
-      (edit piece, first_row) => in_piece(piece, first_row, asked, searches),
+      (edit piece, first_row) => in_piece(piece, first_row, asked, searches, by),
     )
     for later in parts {
       for place, at in open { keep(edit found[at], later[place], complaints[at]) }
@@ -62,12 +64,24 @@ fn cell_searches(complaints: [Complaint], columns: Map<Text, Int>) -> List<Searc
   searches.sorted_by(search => search.column)
 }
 
+fn grouping_column(complaints: [Complaint], columns: Map<Text, Int>) -> Int? {
+  group = try complaints.filter_map(about => about.group).first()
+  columns.get(group.field) else panic("the groups' field is in the file")
+}
+
+// Whether it's about the good row at this place, where `names` has each one's group.
+fn covers(about: Complaint, names: [Text], place: Int) -> Bool {
+  about.group is not some(group) or names[place] == group.name
+}
+
 fn in_piece(
   piece: Piece,
   first_row: Int,
   complaints: [Complaint],
   searches: [Search],
+  by: Int?,
 ) -> List<List<Example>> {
+  names = by.map(column => piece.names(column)) else []
   var found = complaints.map(about => {
     rows = match about.evidence {
       :header | :cells(_) => piece.grid.rows[..0]
@@ -78,11 +92,12 @@ fn in_piece(
     rows.map(row => whole_row(piece, first_row, row))
   })
 
-  piece.each_batch(searches.map(search => search.column), (which, rows, cells, values) => {
+  piece.each_batch(searches.map(search => search.column), (which, first, cells, values) => {
     Search { place, wanted, .. } = searches[which]
-    for at, row in rows {
+    for at, row in piece.grid.rows[first..][..cells.count] {
       if found[place].size == max_examples { break }
-      if wanted.matches(values[at], first_row + row) {
+      if wanted.matches(values[at], first_row + row)
+          and covers(complaints[place], names, first + at) {
         written = cells.span(at).within(piece.text())
         found[place].push(Example { ..whole_row(piece, first_row, row), cell: shortened(written) })
       }

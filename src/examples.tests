@@ -1,15 +1,26 @@
 import io
 import random
 import system { FakeDisk }
-import ./complaint { Evidence }
+import ./complaint { Evidence, GroupName }
 import ./numbers
 import ./plain { Line }
 import ./profile { Profile }
 
-// The examples that a look at every line finds.
-fn plain_examples(lines: [Line], columns: Int, evidence: Evidence, column: Int) -> List<Example> {
+// The examples that a look at every line finds. A group is a column and a name in it.
+fn plain_examples(
+  lines: [Line],
+  columns: Int,
+  evidence: Evidence,
+  column: Int,
+  group: (Int, Text)? = none,
+) -> List<Example> {
   var found = List<Example>()
   for at, line in lines {
+    if group is some((by, name))
+        and not (line.is_good(columns) and numbers.read_name(line.cells[by]) == name) {
+      continue
+    }
+
     example = Example { row: at + 2, text: shortened(line.text) }
     match evidence {
       :header => {}
@@ -57,6 +68,33 @@ test "the examples are those that a plain reader finds, wherever they are" (seed
   lines = plain.lines(body)
   expect find(source, Profile.of(source).stretches, complaints)
     == asked.map(((evidence, column)) => plain_examples(lines, columns, evidence, column))
+}
+
+test "a group's examples are its own rows" (seed: u32, rows: u8)
+    with Fs, Disk, FileInfo, FileControl = FakeDisk.new() {
+  var rng = random.new(seed), body = ""
+  ids = ["a", " a", `"a"`, "b", "ab", "", "\n", "a,"]
+  for _ in 0..3 * Int(rows) {
+    body.add("{plain.Style.repeating.cell(edit rng)},{ids[rng.below(ids.size)]}\n")
+  }
+
+  Fs.files["day.csv"] = concat(["x,id\n", body])
+  source = export.open("day.csv", 16 << rng.below(12))
+  all: List<Evidence> = [:cells(:missing), :cells(:run(1.5, rng.below(800)))]
+  names: List<Text?> = [none, "a", "b", "absent"]
+  asked = names.flat_map(name => all.map(evidence => (evidence, name))).filter(_ => rng.chance(0.5))
+  complaints = asked.map(((evidence, whose)) => Complaint {
+    kind: :mean,
+    detail: "",
+    evidence,
+    field: "x",
+    group: whose.map(name => GroupName { field: "id", name }),
+  })
+
+  lines = plain.lines(body)
+  expect find(source, Profile.of(source).stretches, complaints) == asked.map(
+    ((evidence, whose)) => plain_examples(lines, 2, evidence, 0, whose.map(name => (1, name)))
+  )
 }
 
 test "a file that's overwritten after it was judged is trouble"

@@ -2,6 +2,7 @@
 import ./complaint { Complaint }
 import ./delivery { Delivery, Field }
 import ./drift
+import ./group_judge
 import ./history { History }
 import ./oddities
 
@@ -42,8 +43,10 @@ pub fn complaints(
   }
 
   // Nor is one that's sent again, unless that's allowed.
-  claim if is_stale(earlier.record_of(today.without(waived.ignored), waived.relearned), earlier)
-      and not waived.allow_repeat {
+  claim if is_stale(
+    earlier.record_of(today.ungrouped().without(waived.ignored), waived.relearned),
+    earlier,
+  ) and not waived.allow_repeat {
     not result.is_empty()
   }
 
@@ -59,8 +62,11 @@ pub fn complaints(
     every name in earlier.field_names() { waived.exempts(name) or today.fields.has(name) }
   }
 
-  record = earlier.record_of(today.without(waived.ignored), waived.relearned)
-  faults(today, record, earlier).filter(about => not waived.waives(about))
+  whole = today.ungrouped()
+  record = earlier.record_of(whole.without(waived.ignored), waived.relearned)
+  var found = faults(whole, record, earlier)
+  if today.by is some(grouping) { found.append(group_judge.faults(grouping, earlier)) }
+  found.filter(about => not waived.waives(about))
 }
 
 // Each of the two options takes away its own complaints, and leaves the rest as they are.
@@ -82,7 +88,7 @@ spec fn is_allowed(about: Complaint, waived: Waivers) -> Bool {
       or (waived.allow_repeat and about.kind is :sent_again))
 }
 
-// Every complaint, before any is waived. `record` is the file as it would be saved.
+// Every complaint about the whole file, before any is waived. `record` is it as it would be saved.
 fn faults(today: Delivery, record: Delivery, earlier: History) -> List<Complaint> {
   var found = List<Complaint>()
   if today.bad_rows > 0 {
@@ -230,7 +236,7 @@ fn field_complaints(today: Delivery, earlier: History) -> List<Complaint> {
   found
 }
 
-fn content_complaints(name: Str, today: Field, past: [Field]) -> List<Complaint> {
+pub fn content_complaints(name: Str, today: Field, past: [Field]) -> List<Complaint> {
   claim every about in result { about.field == name }
 
   var found = oddities.complaints(name, today, past)

@@ -4,6 +4,7 @@ import printf
 import server/scenarios {
   CommandResult, check_all_or_nothing, check_concurrent, read_file, run_command, write_file,
 }
+import ./week
 
 fn with_tool(scene: fn()) { scenarios.run(main, autostart: false, scene) }
 
@@ -729,5 +730,67 @@ test "a history with a damaged group is reported" with scenarios {
     write_file(history_file, saved.replace(`"numbers": 20`, `"numbers": 0`))
     expect check_of(stations(2, usual_starts), "--by station").stderr
       .contains("a group's field has no cells")
+  })
+}
+
+fn check_stations(name: Str, readings: Str, options: Str = "") -> CommandResult {
+  write_file(name, week.export_of(readings))
+  run_command("check {name} --history kept --by station {options}")
+}
+
+test "a station that's stuck, reads high or has placeholders is caught among the others"
+    with scenarios {
+  with_tool(() => {
+    expect check_stations("mon.csv", week.monday) == CommandResult {
+      stdout: """
+        mon.csv: 242 rows
+        Not numeric: time, station
+        By station: 13 groups, 1 too small to judge
+
+        field  numbers  missing  text  min  row  max  row     mean   spread  skew
+        temp       242        0     0  8.5   26   23  146  15.4632  3.55934  0.03
+
+        ACCEPTED: no complaints with no history to compare it with.
+
+        """,
+    }
+
+    saved = read_file(history_file)
+    expect check_stations("tue.csv", week.tuesday) == CommandResult {
+      exit_code: 1,
+      stdout: """
+        tue.csv: 242 rows
+        Not numeric: time, station
+        By station: 13 groups, 1 too small to judge
+
+        field  numbers  missing  text  min  row   max  row     mean   spread  skew
+        temp       242        0     0  8.5  110  9999  190  387.174  1889.08  4.89
+
+        temp: placeholder: 9 of 242 rows (3.72%) with 9999, usually 0%
+          row 190 has "9999": t16,S08,9999
+          row 201 has "9999": t17,S07,9999
+          row 202 has "9999": t17,S08,9999
+
+        station S03: temp: stuck value: 12.2 comes 12 times running from row 100, and no accepted file had a run above 2
+          row 100 has "12.2": t9,S03,12.2
+          row 112 has "12.2": t10,S03,12.2
+          row 125 has "12.2": t11,S03,12.2
+
+        station S05: temp: mean drifted: 18.98, usually 13.995
+          row 6 has "20.7": t1,S05,20.7
+          row 151 has "20.2": t13,S05,20.2
+          row 175 has "20.0": t15,S05,20.0
+
+        station S08: temp: placeholder: 5 of 20 rows (25%) with 9999, usually 0%
+          row 190 has "9999": t16,S08,9999
+          row 202 has "9999": t17,S08,9999
+          row 214 has "9999": t18,S08,9999
+
+        REJECTED: 4 complaints against 1 accepted file. The history is unchanged.
+
+        """,
+    }
+
+    expect read_file(history_file) == saved
   })
 }

@@ -86,9 +86,9 @@ pub fn Piece.names(self, column: Size) -> List<Text> {
   found
 }
 
-// Reads just these columns, and passes `f` each one's place among them, with a batch's row numbers,
-// cells and values.
-pub fn Piece.each_batch(self, columns: [Int], f: fn(Int, [Int], Cells, [F64])) {
+// Reads just these columns, and passes `f` each one's place among them, with a batch's first place
+// in `grid.rows`, and its cells and values.
+pub fn Piece.each_batch(self, columns: [Int], f: fn(Int, Size, Cells, [F64])) {
   require columns.is_sorted()
 
   var walk = Walk.new(), readers = List.filled(columns.size, Reader.new()), values = [0.0; batch]
@@ -98,7 +98,7 @@ pub fn Piece.each_batch(self, columns: [Int], f: fn(Int, [Int], Cells, [F64])) {
       for _ in walk.columns_passed..=column { walk.step(@grid, @buffer) }
       cells = walk.cells()
       readers[place].read(@buffer, cells, edit values[..cells.starts.size])
-      f(place, @grid.rows[first..].first_items(batch), cells, values)
+      f(place, first, cells, values)
     }
   }
 }

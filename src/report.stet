@@ -78,8 +78,9 @@ fn table_row(name: Str, folded: Summary) -> List<Text> {
 fn line(text: Str) -> Text { "{printf.replace_control_chars(text)}\n" }
 
 pub fn complaint_text(about: Complaint, shown: [Example]) -> Text {
+  group = if about.group is some(whose) { "{whose.field} {whose.name}: " } else { "" }
   subject = if about.field is some(name) { "{name}: " } else { "" }
-  var text = "\n" + line("{subject}{about.kind.label}: {about.detail}")
+  var text = "\n" + line("{group}{subject}{about.kind.label}: {about.detail}")
   for example in shown {
     cell = if example.cell is some(written) { " has \"{written}\"" } else { "" }
     text.add(line("  row {example.row}{cell}: {example.text}"))

@@ -1,7 +1,7 @@
 // Made-up fields and files, for the tests of the history and of the judging.
 import random
 import ./cell
-import ./delivery { Delivery, Field }
+import ./delivery { Delivery, Field, Group, Grouping }
 import ./history { History }
 import ./profile { Column }
 
@@ -16,6 +16,18 @@ pub fn file_of(values: [F64]) -> Delivery {
     rows: values.size,
     bad_rows: 0,
     fields: Map.of_pairs([("x", field_of(values))]),
+  }
+}
+
+// A file whose groups have these values of x. Its own figures are healthy, and differ each day.
+pub fn grouped_file(day: Int, groups: [(Text, List<F64>)], by: Str = "id") -> Delivery {
+  by_name = Map.of(
+    groups,
+    ((name, values)) => (name, Group { rows: values.size, fields: file_of(values).fields }),
+  )
+  Delivery {
+    ..file_of(List.filled_by(1000 + day, at => F64(at % 10))),
+    by: Grouping { field: by, groups: by_name },
   }
 }
 

@@ -1,0 +1,87 @@
+import random
+import ./cell
+import ./delivery { Delivery }
+import ./judge { Waivers }
+import ./samples { Source, file_of, grouped_file, history_of }
+
+fn labels(today: Delivery, earlier: [Delivery], waived: Waivers = Waivers {}) -> List<Text> {
+  judge.complaints(today, history_of(earlier), waived)
+    .map(about => "{about.group?.name else "file"}: {about.kind.label}")
+}
+
+fn around(level: Int, rows: Int = 40) -> List<F64> {
+  List.filled_by(rows, at => F64(level + at % 10))
+}
+
+test "a group is judged by its own past, and a new one just joins" {
+  earlier = [grouped_file(1, [("a", around(100)), ("b", around(200))])]
+  wild = List.filled(10, 9999.0) + List.filled(10, cell.text) + around(5000)
+  expect labels(grouped_file(2, [("b", around(200)), ("a", around(100)), ("c", wild)]), earlier)
+    == []
+  expect labels(grouped_file(2, [("b", around(100)), ("a", around(120))]), earlier)
+    == ["a: mean drifted", "b: mean drifted"]
+}
+
+test "it takes 20 rows to be judged" {
+  earlier = [grouped_file(1, [("a", around(100, rows: 20))])]
+  expect labels(grouped_file(2, [("a", around(120, rows: 19))]), earlier) == []
+  expect labels(grouped_file(2, [("a", around(120, rows: 20))]), earlier) == ["a: mean drifted"]
+}
+
+test "files that are by another field, or by none, aren't its past" {
+  other = grouped_file(1, [("a", around(100))], by: "site")
+  expect labels(grouped_file(2, [("a", around(120))]), [each(other, other.ungrouped())]) == []
+}
+
+test "missing values, text and a placeholder each need five cells" {
+  (odd, label) =
+    each((cell.missing, "missing values"), (cell.text, "not a number"), (9999.0, "placeholder"))
+  earlier = [grouped_file(1, [("a", around(100, rows: 10_000))]), grouped_file(2, [])]
+  others = List.filled(4, -9999.0) + around(100)
+  expect labels(grouped_file(3, [("a", List.filled(4, odd) + others)]), earlier) == []
+  expect labels(grouped_file(3, [("a", List.filled(5, odd) + others)]), earlier) == ["a: {label}"]
+}
+
+test "a field's history in a group starts once it's numeric there, and goes on though it isn't" {
+  blank = List.filled(40, cell.missing)
+  var days = [(1, blank), (2, around(100)), (3, blank)].map(((day, values)) => grouped_file(day, [
+    ("a", values),
+  ]))
+  expect labels(grouped_file(4, [("a", List.filled(40, cell.text))]), days[..1]) == []
+  expect labels(days[2], days[..2]) == ["a: missing values"]
+  expect history_of(days).group_past("id", "a").of_field("x").map(day => day.numbers) == [40, 0]
+
+  var relearned = history_of(days[..2])
+  relearned.add(days[2], ["x"])
+  expect relearned.group_past("id", "a").of_field("x") == []
+}
+
+test "a field that's ignored or relearned draws no complaint in any group" {
+  earlier = [grouped_file(1, [("a", around(100))])]
+  today = grouped_file(2, [("a", around(120))])
+  expect labels(today, earlier, each(Waivers { ignored: ["x"] }, Waivers { relearned: ["x"] }))
+    == []
+  expect labels(today, earlier, Waivers { ignored: ["id", "a"], relearned: ["id", "a"] })
+    == ["a: mean drifted"]
+}
+
+test "a group draws the complaints that a file of its rows would, whatever the others do" (
+  seed: u32,
+  own: Source,
+  today: Source,
+  other: Source,
+) {
+  var rng = random.new(seed), alone = List<Delivery>(), mixed = List<Delivery>()
+  for day in 0..2 + rng.below(4) {
+    values = own.day(edit rng, 200 + day)
+    alone.push(file_of(values))
+    mixed.push(grouped_file(day, [("a", other.day(edit rng, 200)), ("b", values)]))
+  }
+
+  values = today.day(edit rng, 199)
+  file = grouped_file(9, [("a", own.day(edit rng, 20)), ("b", values)])
+  group = GroupName { field: "id", name: "b" }
+  expect judge.complaints(file, history_of(mixed)).filter(about => about.group == group)
+    == judge.complaints(file_of(values), history_of(alone))
+      .map(about => Complaint { ..about, group })
+}

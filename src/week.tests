@@ -1,0 +1,62 @@
+// A week of readings from a dozen stations. Each has a column, and each time has a line.
+
+// The export, with a row for each reading, time by time. A dash is a row that isn't there.
+pub fn export_of(readings: Str) -> Text {
+  lines = readings.lines().map(line => line.words().list())
+  var text = "time,station,temp\n"
+  for time in 1..lines.size {
+    for at, temp in lines[time] {
+      if temp != "-" { text.add("t{time},{lines[0][at]},{temp}\n") }
+    }
+  }
+
+  text
+}
+
+pub const monday = """
+  S01  S02  S03  S04  S05  S06  S07  S08  S09  S10  S11  S12  mobile
+  12.3 10.3 12.4 13.1 14.8 13.6 15.6 16.2 16.9 18.2 19.5 20.7 -
+  9.1  11.4 11.5 9.8  15.2 14.6 15.3 17.3 18.2 19.1 19.1 21.2 -
+  8.5  12.4 10.7 12.8 14.0 15.2 15.8 17.5 14.4 18.8 19.7 20.4 -
+  11.4 9.9  11.8 10.8 14.1 13.2 14.3 19.2 18.6 18.9 20.0 19.4 -
+  8.8  11.3 9.7  13.1 12.1 15.0 14.7 18.6 18.9 18.3 18.0 20.1 -
+  9.8  9.9  12.2 13.9 13.8 14.4 16.7 16.6 18.7 18.5 21.5 20.6 -
+  8.8  11.0 11.2 11.9 13.7 15.6 13.7 16.8 17.7 18.7 20.7 19.5 -
+  10.5 10.6 12.0 12.7 13.5 14.3 16.3 19.0 19.0 19.8 20.5 20.4 -
+  10.5 13.0 10.6 13.7 14.9 15.2 16.7 18.3 20.2 20.2 21.6 21.3 -
+  10.8 11.1 12.2 12.5 14.6 16.4 15.8 17.2 18.6 19.0 20.9 21.2 16.6
+  10.0 10.5 11.9 13.2 12.4 15.5 15.9 14.8 18.1 17.0 19.7 19.9 -
+  10.2 12.5 11.8 13.4 12.1 15.7 16.9 18.0 17.1 19.7 21.6 23.0 -
+  9.9  12.4 11.8 13.1 13.5 14.8 16.2 17.1 18.2 19.4 19.2 20.1 -
+  12.3 10.8 12.7 13.0 13.3 15.3 14.8 16.2 18.5 17.5 20.0 22.0 -
+  9.9  11.0 13.0 13.2 15.2 16.0 16.0 17.5 18.3 19.7 20.2 22.2 -
+  9.2  11.2 11.6 12.5 16.1 13.6 15.9 15.9 16.7 18.9 21.0 21.3 -
+  9.4  10.9 13.5 14.0 13.2 15.9 17.2 16.3 17.3 21.8 19.9 21.1 -
+  9.8  10.6 11.3 14.8 13.9 14.8 15.0 17.3 17.3 19.1 19.7 20.8 -
+  9.8  11.9 12.4 12.8 14.0 14.3 15.1 16.6 16.4 19.4 19.6 21.3 -
+  10.3 11.3 12.8 11.8 15.5 14.6 17.4 17.2 18.3 17.4 19.1 21.0 14.4
+  """
+
+pub const tuesday = """
+  S01  S02  S03  S04  S05  S06  S07  S08  S09  S10  S11  S12  mobile
+  10.2 10.2 10.9 12.8 20.7 14.5 17.7 16.2 17.8 19.7 19.2 21.1 -
+  8.6  11.7 13.2 12.3 19.2 14.6 13.8 19.7 18.6 19.8 20.4 21.2 -
+  12.4 9.2  11.7 12.6 18.8 15.7 15.3 15.7 16.9 19.5 21.0 21.8 -
+  11.6 10.5 13.0 13.7 18.8 14.2 16.9 16.3 17.7 18.0 21.7 20.9 -
+  9.5  10.8 11.8 13.1 17.3 13.8 16.5 18.1 17.0 19.1 19.4 18.7 -
+  9.7  9.9  12.9 12.8 19.0 13.5 16.1 15.1 18.2 20.4 18.8 21.9 -
+  11.4 10.8 13.1 13.1 18.5 13.0 14.9 15.5 20.4 19.3 19.8 19.6 -
+  11.7 9.8  13.5 14.1 19.1 14.3 16.0 15.7 18.6 20.7 20.9 22.0 -
+  9.3  11.3 12.2 12.5 19.7 17.5 16.1 17.0 16.1 19.2 19.1 19.6 -
+  8.5  11.1 12.2 13.7 18.8 15.0 17.5 17.8 18.8 20.5 20.2 20.0 17.4
+  10.5 9.1  12.2 13.4 18.2 15.8 16.0 17.1 15.6 18.1 19.2 21.9 -
+  9.2  11.7 12.2 12.4 18.3 14.1 13.8 16.5 19.7 19.9 19.5 22.4 -
+  10.4 9.6  12.2 14.2 20.2 15.8 15.0 17.8 19.1 17.6 19.4 20.4 -
+  10.1 12.1 12.2 13.8 19.5 14.9 16.4 16.1 17.4 19.7 21.0 21.5 -
+  10.5 11.9 12.2 15.0 20.0 14.5 14.5 15.2 17.8 19.4 20.0 21.6 -
+  9.6  10.1 12.2 14.4 19.2 16.8 15.3 9999 18.4 18.2 21.6 19.4 -
+  8.5  11.0 12.2 12.5 19.0 13.0 9999 9999 18.8 18.9 18.9 20.0 -
+  9.3  11.7 12.2 15.2 18.3 15.9 9999 9999 18.5 18.9 20.9 21.2 -
+  8.6  12.7 12.2 11.9 17.8 15.5 9999 9999 17.4 19.5 19.6 20.6 -
+  9.1  13.1 12.2 13.3 19.2 15.7 9999 9999 17.6 19.6 20.1 22.4 12.7
+  """
