@@ -74,6 +74,15 @@ fn covers(about: Complaint, names: [Text], place: Int) -> Bool {
   about.group is not some(group) or names[place] == group.name
 }
 
+// The last of the good rows that it's about, if there are any.
+fn last_covered(about: Complaint, names: [Text], rows: [Int]) -> [Int] {
+  for place in reverse 0..rows.size {
+    if covers(about, names, place) { return rows[place..place + 1] }
+  }
+
+  rows[..0]
+}
+
 fn in_piece(
   piece: Piece,
   first_row: Int,
@@ -85,7 +94,7 @@ fn in_piece(
   var found = complaints.map(about => {
     rows = match about.evidence {
       :header | :cells(_) => piece.grid.rows[..0]
-      :last_row => piece.grid.rows.last_items(1)
+      :last_row => last_covered(about, names, piece.grid.rows)
       :bad_rows => piece.grid.bad_rows.first_items(max_examples)
     }
 

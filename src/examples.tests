@@ -80,7 +80,7 @@ test "a group's examples are its own rows" (seed: u32, rows: u8)
 
   Fs.files["day.csv"] = concat(["x,id\n", body])
   source = export.open("day.csv", 16 << rng.below(12))
-  all: List<Evidence> = [:cells(:missing), :cells(:run(1.5, rng.below(800)))]
+  all: List<Evidence> = [:last_row, :cells(:missing), :cells(:run(1.5, rng.below(800)))]
   names: List<Text?> = [none, "a", "b", "absent"]
   asked = names.flat_map(name => all.map(evidence => (evidence, name))).filter(_ => rng.chance(0.5))
   complaints = asked.map(((evidence, whose)) => Complaint {

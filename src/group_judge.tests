@@ -85,3 +85,63 @@ test "a group draws the complaints that a file of its rows would, whatever the o
     == judge.complaints(file_of(values), history_of(alone))
       .map(about => Complaint { ..about, group })
 }
+
+// A file for each size of group a. One that has under 20 rows isn't saved.
+fn days_with(sizes: [Int]) -> List<Delivery> {
+  List.filled_by(sizes.size, day => grouped_file(day, [("a", around(100, sizes[day]))]))
+}
+
+fn size_details(rows: Int, earlier: [Delivery]) -> List<Text> {
+  today = grouped_file(99, if rows == 0 { [] } else { [("a", around(100, rows))] })
+  judge.complaints(today, history_of(earlier)).map(about => about.detail)
+}
+
+test "a regular group needs half of its fewest rows in the last seven files" {
+  earlier = days_with([20, 2400, 2001, 2400, 2400, 2400, 2400, 2400])
+  expect size_details(each(1001, 10_000), earlier) == []
+  expect size_details(1000, earlier) == ["1,000, where recent files had at least 2,001"]
+  expect size_details(1000, earlier[..7]) == []
+  expect size_details(10, earlier[..1]) == []
+  expect size_details(9, earlier[..1]) == ["9, where recent files had at least 20"]
+}
+
+test "it's only regular if each of those saved it" {
+  expect size_details(0, []) == []
+  (files, gap) = (each(2, 7, 8, 30), each(1, 2, 7, 8))
+  earlier = days_with(List.filled_by(files, day => if day == files - gap { 19 } else { 40 }))
+  expect size_details(0, earlier).is_empty() == (gap <= min(files, 7))
+}
+
+test "files that are by another field, or by none, aren't among the seven" {
+  others = List.filled_by(7, day => grouped_file(10 + day, [("b", around(100))], by: "site"))
+  earlier = days_with([40])
+    + if each(true, false) { others } else { others.map(file => file.ungrouped()) }
+  expect size_details(0, earlier) == ["0, where recent files had at least 40"]
+}
+
+test "groups come last, in byte order and with size first, and --allow-size waives only that" {
+  names: List<Text> = ["é", "a", "B", "9", "10"]
+  earlier = [grouped_file(1, names.map(name => (name, around(100, rows: 100))))]
+  today = Delivery {
+    ..grouped_file(2, [("a", around(120)), ("9", around(120, rows: 100))]),
+    bad_rows: 1,
+  }
+
+  expect labels(today, earlier) == [
+    "file: malformed rows",
+    "10: too few rows",
+    "9: mean drifted",
+    "B: too few rows",
+    "a: too few rows",
+    "a: mean drifted",
+    "é: too few rows",
+  ]
+  expect labels(today, earlier, Waivers { allow_size: true })
+    == ["file: malformed rows", "9: mean drifted", "a: mean drifted"]
+  expect labels(today.ungrouped(), earlier) == ["file: malformed rows"]
+}
+
+test "a file with no rows lacks its regular groups too" {
+  expect labels(Delivery { ..grouped_file(2, []), rows: 0 }, days_with([40]))
+    == ["file: no rows", "a: too few rows"]
+}

@@ -158,6 +158,18 @@ pub fn History.past(self, name: Str) -> List<Field> {
   @accepted.filter_map(file => file.fields.get(name))
 }
 
+// The groups by this field that any accepted file has saved.
+pub fn History.group_names(self, field: Str) -> List<Text> {
+  var names = Set<Text>()
+  for file in @accepted {
+    if file.by is some(grouping) and grouping.field == field {
+      names.extend(grouping.groups.keys())
+    }
+  }
+
+  names.keys()
+}
+
 // A group in each accepted file that was checked by its field, oldest first. It's none in those
 // that didn't save it.
 pub data GroupPast { days: List<Group?> }

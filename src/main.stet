@@ -34,13 +34,13 @@ type Command =
   | summary(file: cli.File, Summarize)  // print each numeric field's figures
 
 data Check {
-  history: cli.File,    // the folder that keeps the history
-  by: Text?,            // also judge each group of rows that share this field, such as a station
-  dry_run: Bool,        // give the verdict, but leave the history as it is
-  ignore: List<Text>,   // neither judge nor record this field, such as a serial number
+  history: cli.File,  // the folder that keeps the history
+  by: Text?,  // also judge each group of rows that share this field, such as a station
+  dry_run: Bool,  // give the verdict, but leave the history as it is
+  ignore: List<Text>,  // neither judge nor record this field, such as a serial number
   relearn: List<Text>,  // this field has changed on purpose: start its history again from this file
-  allow_size: Bool,     // let the file have far fewer or more rows than the earlier ones
-  allow_repeat: Bool,   // let the file have the same figures as an earlier one
+  allow_size: Bool,  // let the file have far fewer or more rows than before, or a group far fewer
+  allow_repeat: Bool,  // let the file have the same figures as an earlier one
 }
 
 data Summarize {

@@ -794,3 +794,32 @@ test "a station that's stuck, reads high or has placeholders is caught among the
     expect read_file(history_file) == saved
   })
 }
+
+test "so is one that's absent, or has under half of its rows" with scenarios {
+  with_tool(() => {
+    _ = check_stations("mon.csv", week.monday)
+    saved = read_file(history_file)
+    expect check_stations("wed.csv", week.wednesday) == CommandResult {
+      exit_code: 1,
+      stdout: """
+        wed.csv: 201 rows
+        Not numeric: time, station
+        By station: 12 groups, 3 too small to judge
+
+        field  numbers  missing  text  min  row   max  row    mean  spread   skew
+        temp       201        0     0  8.2  166  23.3  110  16.096  3.5119  -0.25
+
+        station S02: too few rows: 0, where recent files had at least 20
+          row 1: time,station,temp
+
+        station S04: too few rows: 9, where recent files had at least 20
+          row 92: t9,S04,13.2
+
+        REJECTED: 2 complaints against 1 accepted file. The history is unchanged.
+
+        """,
+    }
+
+    expect read_file(history_file) == saved
+  })
+}

@@ -60,3 +60,27 @@ pub const tuesday = """
   8.6  12.7 12.2 11.9 17.8 15.5 9999 9999 17.4 19.5 19.6 20.6 -
   9.1  13.1 12.2 13.3 19.2 15.7 9999 9999 17.6 19.6 20.1 22.4 12.7
   """
+
+pub const wednesday = """
+  S01  S03  S04  S05  S06  S07  S08  S09  S10  S11  S12  mobile
+  8.8  12.5 13.2 14.6 14.1 16.1 16.5 16.1 18.7 19.1 22.5 -
+  9.2  13.0 13.0 12.6 15.2 15.2 18.7 16.9 18.2 17.2 20.3 -
+  11.9 11.0 13.3 13.7 15.0 18.5 19.1 19.6 20.7 19.1 19.0 -
+  10.8 12.0 12.9 14.7 15.6 16.3 17.5 17.8 18.6 21.4 20.7 -
+  12.0 12.1 14.1 13.5 14.8 15.6 17.0 18.7 21.1 20.5 19.9 -
+  9.2  12.7 13.9 14.3 15.4 16.5 17.4 18.7 19.2 19.0 22.0 -
+  11.4 11.8 11.8 14.5 14.7 17.5 18.1 17.5 18.5 19.4 21.6 -
+  9.0  10.6 14.1 14.5 13.8 15.2 17.1 18.3 16.1 20.2 22.5 -
+  9.5  13.2 13.2 14.2 15.6 14.7 16.3 16.8 17.8 19.7 19.9 -
+  11.6 12.8 -    13.8 14.8 16.2 17.5 17.2 18.1 21.0 23.3 21.7
+  10.9 11.8 -    14.7 -    15.6 19.1 17.1 18.6 18.6 21.8 -
+  8.6  13.1 -    13.7 -    16.2 17.9 17.0 18.8 17.8 20.6 -
+  10.5 11.4 -    13.0 -    15.4 17.9 18.0 19.7 19.4 21.1 -
+  8.7  11.8 -    12.4 -    16.2 18.4 16.9 17.3 19.6 20.2 -
+  10.5 12.0 -    14.5 -    15.7 17.8 17.9 20.6 19.4 21.9 -
+  8.3  13.3 -    14.4 -    15.2 16.4 19.2 19.5 21.2 20.3 -
+  8.2  12.5 -    13.2 -    16.6 16.7 17.4 17.0 18.7 20.2 -
+  9.3  12.1 -    13.7 -    15.3 16.3 15.6 20.0 19.1 21.7 -
+  9.5  12.2 -    14.2 -    17.4 16.5 19.5 19.5 19.0 21.7 -
+  11.0 10.3 -    12.6 -    15.9 16.3 19.1 19.2 20.4 21.4 12.5
+  """
