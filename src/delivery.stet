@@ -124,6 +124,15 @@ pub fn Delivery.without(take self, names: [Text]) -> Delivery {
   self
 }
 
+// Groups by another field stay, whatever their names.
+pub fn Delivery.without_groups(take self, field: Str, names: [Text]) -> Delivery {
+  if edit @by is some(grouping) and grouping.field == field {
+    grouping.groups.retain((name, _) => not names.has(name))
+  }
+
+  self
+}
+
 fn Group.without(take self, names: [Text]) -> Group {
   @fields.retain((name, _) => not names.has(name))
   self

@@ -145,3 +145,11 @@ test "a file with no rows lacks its regular groups too" {
   expect labels(Delivery { ..grouped_file(2, []), rows: 0 }, days_with([40]))
     == ["file: no rows", "a: too few rows"]
 }
+
+test "a group that's relearned draws no complaint, and the others still do" {
+  names: List<Text> = ["a", "b", "c", "x"]
+  earlier = [grouped_file(1, names.map(name => (name, around(100))))]
+  today = Delivery { ..grouped_file(2, [("a", around(120)), ("c", around(120))]), bad_rows: 1 }
+  expect labels(today, earlier, Waivers { relearned_groups: ["a", "b", "unknown"] })
+    == ["file: malformed rows", "c: mean drifted", "x: too few rows"]
+}

@@ -111,8 +111,14 @@ pub fn History.add(edit self, take file: Delivery, relearned: [Text] = []) {
   if @accepted.size > max_files { @accepted.remove_range(0, @accepted.size - max_files) }
 }
 
-// What `add` makes of it, for claims to name.
-pub fn History.with_file(take self, file: Delivery, relearned: [Text]) -> History {
+// What `add` makes of it, once the groups in `relearned_groups` have lost their past.
+pub fn History.with_file(
+  take self,
+  take file: Delivery,
+  relearned: [Text],
+  relearned_groups: [Text],
+) -> History {
+  if file.by is some(grouping) { @forget_groups(grouping.field, relearned_groups) }
   @add(file, relearned)
   self
 }
@@ -132,6 +138,10 @@ fn History.forget(edit self, names: [Text]) {
   claim identical(@accepted, (old @accepted).map(file => file.without(names)))
 
   for edit file in @accepted { file = file.without(names) }
+}
+
+fn History.forget_groups(edit self, field: Str, names: [Text]) {
+  for edit file in @accepted { file = file.without_groups(field, names) }
 }
 
 pub fn History.has_field(self, name: Str) -> Bool { @accepted.any(file => file.fields.has(name)) }

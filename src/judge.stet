@@ -10,6 +10,7 @@ import ./oddities
 pub data Waivers {
   ignored: List<Text> = [],
   relearned: List<Text> = [],
+  relearned_groups: List<Text> = [],
   allow_size: Bool = false,
   allow_repeat: Bool = false,
 }
@@ -21,6 +22,7 @@ fn Waivers.exempts(self, name: Str) -> Bool {
 }
 
 fn Waivers.waives(self, about: Complaint) -> Bool {
+  if about.group is some(group) and @relearned_groups.has(group.name) { return true }
   if about.field is some(name) { return @exempts(name) }
   match about.kind {
     :few_rows | :many_rows => @allow_size

@@ -39,9 +39,10 @@ data Check {
   dry_run: Bool,  // give the verdict, but leave the history as it is
   ignore: List<Text>,  // neither judge nor record this field, such as a serial number
   relearn: List<Text>,  // this field has changed on purpose: start its history again from this file
+  relearn_group: List<Text>,  // this group is replaced or retired: start its history again
   allow_size: Bool,  // let the file have far fewer or more rows than before, or a group far fewer
   allow_repeat: Bool,  // let the file have the same figures as an earlier one
-}
+} where by is not none or relearn_group.is_empty(), "--relearn-group needs --by"
 
 data Summarize {
   // also give the figures of each group of rows that share this field, such as a station
@@ -55,7 +56,8 @@ Check is cli.Cli {
   history as "--history FOLDER",
   by as "--by FIELD",
   ignore as "--ignore FIELD",
-  relearn as "--relearn FIELD"
+  relearn as "--relearn FIELD",
+  relearn_group as "--relearn-group NAME"
 }
 
 data Verdict { complaints: List<Complaint>, earlier_files: Int }
@@ -100,6 +102,7 @@ fn check(file: cli.File, options: Check) -> u8 {
       and folder == options.history.path()
       and identical(earlier, loaded)
       and (waived.ignored, waived.relearned) == (options.ignore, options.relearn)
+      and waived.relearned_groups == options.relearn_group
       and (waived.allow_size, waived.allow_repeat) == (options.allow_size, options.allow_repeat)
   }
 
@@ -107,7 +110,10 @@ fn check(file: cli.File, options: Check) -> u8 {
   claim before history.save(folder, saved) {
     folder == options.history.path()
       and last judge.complaints(given, earlier, _) returned _
-      and identical(saved, earlier.with_file(given.without(options.ignore), options.relearn))
+      and identical(
+        saved,
+        earlier.with_file(given.without(options.ignore), options.relearn, options.relearn_group),
+      )
   }
 
   source = export.open(file.path()) catch BadHeader(problem) {
@@ -138,6 +144,7 @@ fn judged(today: Delivery, earlier: History, options: Check) -> Verdict {
   waived = Waivers {
     ignored: options.ignore,
     relearned: options.relearn,
+    relearned_groups: options.relearn_group,
     allow_size: options.allow_size,
     allow_repeat: options.allow_repeat,
   }
@@ -153,11 +160,11 @@ fn submit(take today: Delivery, options: Check) -> Verdict {
   folder = options.history.path()
   io.make_folders(folder)
   _lock = io.lock("{folder}/")
-  var kept = history.load(folder)
+  kept = history.load(folder)
   verdict = judged(today, kept, options)
   if verdict.complaints.is_empty() {
-    kept.add(today.without(options.ignore), options.relearn)
-    history.save(folder, kept)
+    updated = kept.with_file(today.without(options.ignore), options.relearn, options.relearn_group)
+    history.save(folder, updated)
   }
 
   verdict

@@ -823,3 +823,66 @@ test "so is one that's absent, or has under half of its rows" with scenarios {
     expect read_file(history_file) == saved
   })
 }
+
+const thursdays_options = "--relearn-group S05 --allow-size"
+
+test "a station can be replaced, and others may come and go" with scenarios {
+  with_tool(() => {
+    _ = check_stations("mon.csv", week.monday)
+    expect check_stations("thu.csv", week.thursday, thursdays_options) == CommandResult {
+      stdout: """
+        thu.csv: 242 rows
+        Not numeric: time, station
+        By station: 13 groups, 1 too small to judge
+
+        field  numbers  missing  text  min  row   max  row    mean   spread   skew
+        temp       242        0     0  7.7   74  23.8   49  16.855  3.75457  -0.41
+
+        ACCEPTED: no complaints against 1 accepted file.
+
+        """,
+    }
+
+    expect check_stations("fri.csv", week.friday) == CommandResult {
+      stdout: """
+        fri.csv: 222 rows
+        Not numeric: time, station
+        By station: 12 groups, 1 too small to judge
+
+        field  numbers  missing  text  min  row   max  row     mean   spread   skew
+        temp       222        0     0    8  201  24.2  145  16.3829  3.56203  -0.41
+
+        ACCEPTED: no complaints against 2 accepted files.
+
+        """,
+    }
+  })
+}
+
+test "a group is only relearned from a file that's accepted, and only by the same field"
+    with scenarios {
+  with_tool(() => {
+    by_site = stations(1, usual_starts).replace("station", "site")
+    _ = check_of(by_site, "--by site")
+    _ = check_of(stations(2, usual_starts), "--by station")
+    saved = read_file(history_file)
+    swapped = stations(3, [("a", 10), ("c", 110)])
+    for (options, exit_code) in [
+      ("--by station --relearn-group a", u8(1)),
+      ("--by station --relearn-group b", 1),
+      ("--by station --relearn-group a --relearn-group b --dry-run", 0),
+      ("--relearn-group a --relearn-group b", 2),
+    ] {
+      expect check_of(swapped, options).exit_code == exit_code and read_file(history_file) == saved
+    }
+
+    for _ in 0..2 {
+      expect check_of(swapped, "--by station --relearn-group a --relearn-group b").exit_code == 0
+      expect saved_groups()
+        == ["site a(temp volts) b(temp volts)", "station", "station a(temp volts) c(temp volts)"]
+    }
+
+    expect findings(check_of(stations(4, usual_starts), "--by station"))[0]
+      .starts_with("station a: temp: mean drifted: 119.5, usually 19.5")
+  })
+}

@@ -84,3 +84,51 @@ pub const wednesday = """
   9.5  12.2 -    14.2 -    17.4 16.5 19.5 19.5 19.0 21.7 -
   11.0 10.3 -    12.6 -    15.9 16.3 19.1 19.2 20.4 21.4 12.5
   """
+
+pub const thursday = """
+  S01  S03  S04  S05  S06  S07  S08  S09  S10  S11  S12  S13  mobile
+  8.7  10.6 11.1 20.0 15.8 17.3 17.8 17.5 19.2 19.5 22.4 19.6 -
+  10.4 12.7 14.2 18.4 16.4 17.1 15.4 19.8 17.8 18.6 21.9 21.3 -
+  10.2 11.0 14.6 20.5 15.1 17.6 17.0 18.3 18.7 18.7 20.7 21.0 -
+  10.4 11.4 14.3 19.4 16.8 15.6 16.6 17.3 19.2 19.8 21.0 23.8 -
+  10.8 12.4 12.7 18.7 14.8 16.1 17.6 19.0 19.0 19.2 21.0 21.8 -
+  9.7  11.9 11.2 20.3 15.7 16.8 16.1 18.2 20.3 19.8 19.9 21.9 -
+  7.7  12.4 11.6 19.7 16.1 16.6 17.7 19.5 19.2 21.4 20.8 21.3 -
+  9.7  12.4 12.3 19.4 15.3 17.6 18.8 17.5 18.8 19.8 20.4 23.8 -
+  11.2 10.6 12.4 19.0 16.6 14.7 18.5 16.6 19.4 18.8 20.6 19.6 -
+  10.6 11.0 10.9 18.9 15.0 14.5 17.5 17.9 17.9 19.2 18.5 22.7 21.5
+  8.9  12.2 11.5 17.8 16.4 15.7 17.5 17.3 17.8 19.0 21.6 23.8 -
+  9.9  13.2 12.1 18.6 13.9 14.6 18.2 17.1 18.5 19.1 22.1 22.3 -
+  11.8 11.1 14.0 18.9 14.4 16.4 16.2 19.2 19.7 18.2 22.3 21.6 -
+  10.2 12.0 11.4 19.1 15.8 16.3 14.9 18.3 21.0 19.6 20.2 21.0 -
+  10.2 12.4 13.7 19.6 13.9 15.8 15.9 17.8 20.2 19.3 20.7 23.6 -
+  7.7  12.7 13.6 17.5 15.2 17.3 17.1 20.0 18.0 19.4 21.5 22.9 -
+  9.1  12.3 13.6 18.3 12.8 16.8 15.9 18.1 18.5 20.4 22.5 22.4 -
+  10.0 11.3 13.4 19.9 15.1 15.9 17.6 17.4 18.0 19.5 22.8 23.7 -
+  10.8 12.8 12.2 19.3 14.9 16.7 17.9 19.6 19.8 18.2 20.7 21.9 -
+  10.2 11.6 12.6 19.3 14.0 15.4 17.1 18.3 18.1 21.5 21.4 22.6 16.7
+  """
+
+pub const friday = """
+  S01  S03  S04  S05  S06  S07  S08  S09  S10  S11  S12  mobile
+  8.8  10.8 11.5 20.3 16.9 16.5 17.1 19.4 20.0 17.7 20.9 -
+  9.6  11.4 14.6 18.6 15.4 17.2 17.2 18.0 18.0 18.8 22.1 -
+  11.1 13.5 12.8 18.2 15.1 17.3 17.5 18.5 18.9 20.9 19.1 -
+  11.5 12.7 11.1 18.2 14.6 15.9 18.2 17.4 19.1 19.3 20.8 -
+  10.4 10.8 13.8 19.5 14.2 17.3 16.3 17.6 19.5 21.4 20.6 -
+  10.4 12.7 13.1 18.3 14.9 17.2 17.4 17.8 19.8 18.6 21.6 -
+  8.9  11.2 12.8 18.3 15.0 15.0 17.3 18.6 19.5 19.4 21.8 -
+  9.4  13.3 12.6 19.6 16.6 18.0 18.7 17.2 19.3 20.5 21.7 -
+  9.9  10.7 13.7 19.3 14.4 17.8 17.0 17.4 19.6 20.4 21.7 -
+  10.8 13.2 13.3 18.2 14.0 16.6 17.9 16.6 19.6 19.9 21.3 16.1
+  8.7  11.8 13.3 21.3 15.1 16.8 16.3 19.6 20.0 18.9 21.0 -
+  9.6  13.8 12.7 16.1 12.6 17.1 17.9 17.2 19.5 19.6 22.7 -
+  10.8 11.9 11.5 19.3 16.7 17.2 17.3 19.0 18.2 18.9 24.2 -
+  8.2  10.6 11.3 18.2 14.2 16.0 16.9 18.8 20.4 20.2 19.2 -
+  11.7 12.3 13.8 18.3 17.4 15.3 16.1 18.1 19.3 18.2 23.0 -
+  10.5 11.8 12.6 19.9 15.1 17.0 16.8 17.5 18.7 19.2 20.7 -
+  10.3 13.3 10.7 18.8 14.9 14.2 19.0 17.0 17.6 17.7 21.4 -
+  9.2  11.8 13.7 19.0 14.6 14.1 17.3 15.9 19.2 20.0 21.0 -
+  8.0  12.4 12.7 18.2 13.7 15.4 16.1 18.2 21.1 21.3 20.1 -
+  9.9  12.7 13.0 19.7 14.3 14.7 18.0 19.9 21.5 20.0 19.8 11.9
+  """
