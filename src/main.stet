@@ -131,10 +131,12 @@ fn check(file: cli.File, options: Check) -> u8 {
   }
 
   var text = report.overview(file.text(), source.names, found, grouped)
-  for at, shown in examples.find(source, found.stretches, verdict.complaints) {
+  in_full = report.shown_count(verdict.complaints)
+  for at, shown in examples.find(source, found.stretches, verdict.complaints[..in_full]) {
     text.add(report.complaint_text(verdict.complaints[at], shown))
   }
 
+  text.add(report.not_shown(verdict.complaints[in_full..]))
   text.add(report.verdict(verdict.complaints.size, verdict.earlier_files))
   io.write_stdout(text)
   if verdict.complaints.is_empty() { 0 } else { exit_rejected }

@@ -886,3 +886,113 @@ test "a group is only relearned from a file that's accepted, and only by the sam
       .starts_with("station a: temp: mean drifted: 119.5, usually 19.5")
   })
 }
+
+test "after ten, the groups' complaints become one line" with scenarios {
+  with_tool(() => {
+    _ = check_stations("mon.csv", week.monday)
+    _ = check_stations("thu.csv", week.thursday, thursdays_options)
+    _ = check_stations("fri.csv", week.friday)
+    saved = read_file(history_file)
+    expect check_stations("sat.csv", week.saturday) == CommandResult {
+      exit_code: 1,
+      stdout: """
+        sat.csv: 262 rows
+        Not numeric: time, station
+        By station: 14 groups, 1 too small to judge
+
+        field  numbers  missing  text  min  row   max  row     mean   spread   skew
+        temp       262        0     0   17  132  73.4   66  60.9546  7.91751  -1.25
+
+        temp: changed units: looks like Fahrenheit in place of Celsius (mean 60.9546, usually 16.2337)
+          row 2 has "48.7": t1,S01,48.7
+          row 3 has "48.4": t1,S02,48.4
+          row 4 has "53.8": t1,S03,53.8
+
+        station S01: temp: changed units: looks like Fahrenheit in place of Celsius (mean 49.675, usually 9.95333)
+          row 2 has "48.7": t1,S01,48.7
+          row 15 has "47.8": t2,S01,47.8
+          row 28 has "52.5": t3,S01,52.5
+
+        station S02: temp: changed units: looks like Fahrenheit in place of Celsius (mean 51.37, usually 11.2)
+          row 3 has "48.4": t1,S02,48.4
+          row 16 has "50.9": t2,S02,50.9
+          row 29 has "51.3": t3,S02,51.3
+
+        station S03: temp: changed units: looks like Fahrenheit in place of Celsius (mean 53.54, usually 11.9633)
+          row 4 has "53.8": t1,S03,53.8
+          row 17 has "52.3": t2,S03,52.3
+          row 30 has "55.6": t3,S03,55.6
+
+        station S04: temp: changed units: looks like Fahrenheit in place of Celsius (mean 54.85, usually 12.735)
+          row 5 has "56.3": t1,S04,56.3
+          row 18 has "56.1": t2,S04,56.1
+          row 31 has "55.4": t3,S04,55.4
+
+        station S05: temp: changed units: looks like Fahrenheit in place of Celsius (mean 66.49, usually 18.9975)
+          row 6 has "66.6": t1,S05,66.6
+          row 19 has "61.7": t2,S05,61.7
+          row 32 has "65.7": t3,S05,65.7
+
+        station S06: temp: changed units: looks like Fahrenheit in place of Celsius (mean 58.715, usually 15.0283)
+          row 7 has "57.7": t1,S06,57.7
+          row 20 has "59.5": t2,S06,59.5
+          row 33 has "58.3": t3,S06,58.3
+
+        station S07: temp: changed units: looks like Fahrenheit in place of Celsius (mean 60.505, usually 16.1117)
+          row 8 has "62.4": t1,S07,62.4
+          row 21 has "60.8": t2,S07,60.8
+          row 34 has "58.3": t3,S07,58.3
+
+        station S08: temp: changed units: looks like Fahrenheit in place of Celsius (mean 62.29, usually 17.1867)
+          row 9 has "63.9": t1,S08,63.9
+          row 22 has "62.2": t2,S08,62.2
+          row 35 has "62.1": t3,S08,62.1
+
+        station S09: temp: changed units: looks like Fahrenheit in place of Celsius (mean 65.425, usually 18.03)
+          row 10 has "64.9": t1,S09,64.9
+          row 23 has "65.1": t2,S09,65.1
+          row 36 has "64.6": t3,S09,64.6
+
+        station S10: temp: changed units: looks like Fahrenheit in place of Celsius (mean 65.925, usually 19.1217)
+          row 11 has "67.3": t1,S10,67.3
+          row 24 has "63.7": t2,S10,63.7
+          row 37 has "68.7": t3,S10,68.7
+
+        Not shown: 3 complaints about S11, S12, S13
+
+        REJECTED: 14 complaints against 3 accepted files. The history is unchanged.
+
+        """,
+    }
+
+    by_site = run_command("check sat.csv --history kept --by site")
+    expect by_site.exit_code == 2 and by_site.stderr.contains("site")
+    expect read_file(history_file) == saved
+  })
+}
+
+test "that line names each group once, and is only there if it's needed" with scenarios {
+  (count, options, rest) = each(
+    (5, "", ""),
+    (7, "", "Not shown: 4 complaints about s5, s6"),
+    (11, "--ignore volts", "Not shown: 1 complaint about s9"),
+  )
+
+  with_tool(() => {
+    // Rows with no station keep the whole file's figures as they were.
+    (usual, blank) =
+      (List.filled_by(count, at => (Text("s{at}"), 10)), List.filled(9, (Text(""), 10)))
+    rows = stations(1, usual + blank)
+    _ = check_of(rows + "t,,NA,NA\n".repeat(20 * count), "--by station")
+    failed = usual.map(((name, _)) => "t,{name},NA,NA\n".repeat(20)).join("")
+    printed = findings(
+      check_of(
+        stations(2, List.filled(count + 9, (Text(""), 10))) + failed,
+        "--by station {options}",
+      )
+    )
+    expect printed[0].starts_with("station s0: temp: missing values: ")
+    expect printed[10..printed.size - 1].join("") == rest
+    expect printed[..10].all(part => part.starts_with("station s"))
+  })
+}

@@ -77,6 +77,20 @@ fn table_row(name: Str, folded: Summary) -> List<Text> {
 // Names and cells come from the file, so they mustn't be able to control a terminal or add a line.
 fn line(text: Str) -> Text { "{printf.replace_control_chars(text)}\n" }
 
+const most_group_complaints = 10
+
+// How many are printed in full. Groups' complaints come last.
+pub fn shown_count(complaints: [Complaint]) -> Size {
+  min(complaints.size, complaints.count(about => about.group is none) + most_group_complaints)
+}
+
+pub fn not_shown(rest: [Complaint]) -> Text {
+  if rest.is_empty() { return "" }
+  names = Set.of(rest.filter_map(about => about.group?.name)).keys()
+  "\n"
+    + line("Not shown: {rest.size.with_noun("complaint", "complaints")} about {names.join(", ")}")
+}
+
 pub fn complaint_text(about: Complaint, shown: [Example]) -> Text {
   group = if about.group is some(whose) { "{whose.field} {whose.name}: " } else { "" }
   subject = if about.field is some(name) { "{name}: " } else { "" }

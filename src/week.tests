@@ -132,3 +132,27 @@ pub const friday = """
   8.0  12.4 12.7 18.2 13.7 15.4 16.1 18.2 21.1 21.3 20.1 -
   9.9  12.7 13.0 19.7 14.3 14.7 18.0 19.9 21.5 20.0 19.8 11.9
   """
+
+pub const saturday = """
+  S01  S02  S03  S04  S05  S06  S07  S08  S09  S10  S11  S12  S13  mobile
+  48.7 48.4 53.8 56.3 66.6 57.7 62.4 63.9 64.9 67.3 67.8 70.5 72.5 -
+  47.8 50.9 52.3 56.1 61.7 59.5 60.8 62.2 65.1 63.7 68.4 68.5 70.5 -
+  52.5 51.3 55.6 55.4 65.7 58.3 58.3 62.1 64.6 68.7 69.4 71.2 70.0 -
+  48.7 52.5 54.5 53.6 68.0 57.9 61.3 61.7 65.7 67.8 69.8 68.2 72.0 -
+  54.0 51.8 54.5 55.6 65.3 62.1 63.7 61.3 65.3 69.4 68.9 70.0 73.4 -
+  51.4 49.6 52.2 58.3 65.3 59.0 59.7 66.0 62.2 66.6 67.3 69.3 69.4 -
+  48.6 51.4 54.1 52.2 66.4 57.6 60.8 61.9 64.2 65.8 68.9 69.8 68.7 -
+  45.7 49.3 54.1 52.5 64.4 62.2 60.3 62.2 64.9 67.3 67.1 70.0 68.0 -
+  50.5 52.9 50.5 57.0 69.6 54.5 60.4 65.1 65.7 64.9 66.9 69.1 72.9 -
+  48.6 49.1 53.8 54.0 69.3 57.2 61.3 62.2 61.7 65.3 64.4 70.5 69.8 17.0
+  50.4 51.3 52.3 53.6 65.5 59.5 60.1 65.5 68.4 62.6 68.2 66.0 72.1 -
+  49.1 50.5 50.2 55.4 64.8 58.5 59.2 59.9 65.7 65.8 67.1 69.4 71.1 -
+  50.9 55.0 54.9 54.7 66.4 57.9 59.2 62.6 66.0 67.1 64.8 68.7 72.9 -
+  50.9 53.1 53.6 55.0 69.4 60.1 60.3 60.4 64.6 61.7 68.2 70.3 71.4 -
+  48.2 53.1 52.3 53.6 66.6 58.3 57.6 63.5 64.9 67.1 67.3 69.1 70.7 -
+  49.8 52.3 55.0 55.9 63.9 57.0 59.2 58.6 67.5 64.0 66.6 71.1 72.1 -
+  46.2 49.5 53.4 54.9 66.6 57.9 59.9 61.9 67.3 67.3 65.5 70.0 70.9 -
+  47.7 50.4 54.3 54.1 66.0 58.8 64.0 61.0 66.7 65.3 66.2 70.2 70.0 -
+  53.4 51.8 53.6 52.5 67.8 58.1 58.6 63.7 65.5 65.1 68.2 65.3 71.6 -
+  50.4 53.2 55.8 56.3 70.5 62.2 63.0 60.1 67.6 65.7 68.7 69.1 70.2 21.2
+  """
