@@ -71,6 +71,7 @@ spec fn Field.has_figures_of(self, column: Column) -> Bool {
 pub fn Delivery.of(name: Str, column_names: [Text], found: Profile, grouped: Groups?) -> Delivery {
   claim result.name == name and result.rows == found.rows and result.bad_rows == found.bad_rows
   claim if are_distinct(column_names) { has_columns(result.fields, column_names, found.columns) }
+  claim identical(result.by, grouped.map(all => Grouping.of(column_names, all)))
 
   Delivery {
     name,
@@ -81,15 +82,46 @@ pub fn Delivery.of(name: Str, column_names: [Text], found: Profile, grouped: Gro
   }
 }
 
+// It has each column's figures under that column's name, but for the one that names the groups.
+spec fn Group.has_figures_of(self, found: Profile, names: [Text], by: Str) -> Bool {
+  @rows == found.rows and not @fields.has(by) and every at, column in found.columns {
+    names.get(at) is some(name)
+      and (name == by or (@fields.get(name) is some(field) and field.has_figures_of(column)))
+  }
+}
+
 fn Grouping.of(column_names: [Text], all: Groups) -> Grouping {
+  claim result.field == all.field and every name, _ in result.groups { all.by_name.has(name) }
+  claim if are_distinct(column_names) {
+    every name, found in all.by_name {
+      result.groups.get(name) is some(group)
+        and group.has_figures_of(found, column_names, all.field)
+    }
+  }
+
   var by_name = Map<Text, Group>()
-  for name in all.by_name.keys().sorted() {
+  names = all.by_name.keys().sorted()
+  for at, name in names {
+    invariant every each, _ in by_name { all.by_name.has(each) }
+    invariant if are_distinct(column_names) {
+      every each in names[..at] {
+        all.by_name.get(each) is some(own)
+          and by_name.get(each) is some(group)
+          and group.has_figures_of(own, column_names, all.field)
+      }
+    }
+
     found = all.by_name.get(name) else panic("it's one of the keys")
-    group = Group { rows: found.rows, fields: fields_of(column_names, found) }
-    by_name[name] = group.without([all.field])
+    by_name[name] = Group.of(column_names, found, all.field)
   }
 
   Grouping { field: all.field, groups: by_name }
+}
+
+fn Group.of(column_names: [Text], found: Profile, by: Str) -> Group {
+  claim if are_distinct(column_names) { result.has_figures_of(found, column_names, by) }
+
+  Group { rows: found.rows, fields: fields_of(column_names, found) }.without([by])
 }
 
 fn fields_of(column_names: [Text], found: Profile) -> Map<Text, Field> {
@@ -109,11 +141,24 @@ fn fields_of(column_names: [Text], found: Profile) -> Map<Text, Field> {
 
 pub fn Delivery.ungrouped(self) -> Delivery { Delivery { ..self, by: none } }
 
+// It has none if it's by another field.
+pub fn Delivery.group_names(self, field: Str) -> List<Text> {
+  if @by is some(grouping) and grouping.field == field { grouping.groups.keys() } else { [] }
+}
+
 // Its groups lose those fields too.
 pub fn Delivery.without(take self, names: [Text]) -> Delivery {
   claim (result.name, result.rows, result.bad_rows) == (old @name, old @rows, old @bad_rows)
   claim every name: Text {
     identical(result.fields.get(name), if names.has(name) { none } else { (old @fields).get(name) })
+  }
+
+  claim result.by?.field == (old @by)?.field
+  claim every name: Text {
+    identical(
+      result.by?.groups.get(name),
+      (old @by)?.groups.get(name).map(group => group.without(names)),
+    )
   }
 
   @fields.retain((name, _) => not names.has(name))
@@ -126,6 +171,16 @@ pub fn Delivery.without(take self, names: [Text]) -> Delivery {
 
 // Groups by another field stay, whatever their names.
 pub fn Delivery.without_groups(take self, field: Str, names: [Text]) -> Delivery {
+  claim identical(result.ungrouped(), (old self).ungrouped())
+    and result.by?.field == (old @by)?.field
+  claim every name: Text {
+    is_dropped = result.by?.field == field and names.has(name)
+    identical(
+      result.by?.groups.get(name),
+      if is_dropped { none } else { (old @by)?.groups.get(name) },
+    )
+  }
+
   if edit @by is some(grouping) and grouping.field == field {
     grouping.groups.retain((name, _) => not names.has(name))
   }
@@ -134,6 +189,12 @@ pub fn Delivery.without_groups(take self, field: Str, names: [Text]) -> Delivery
 }
 
 fn Group.without(take self, names: [Text]) -> Group {
+  claim result.rows == old @rows
+  claim every name: Text {
+    identical(result.fields.get(name), if names.has(name) { none } else { (old @fields).get(name) })
+  }
+
+  // allow(slow-guard): it's one pass over the group's fields.
   @fields.retain((name, _) => not names.has(name))
   self
 }

@@ -3,6 +3,7 @@
 // They take a pass of their own, in coarser pieces than the whole file's. Those can't change size,
 // and have too few rows of each group to be worth folding.
 import ./export { Export }
+import ./grid
 import ./piece { Piece }
 import ./profile { Profile }
 
@@ -41,29 +42,85 @@ pub fn Groups.of(source: Export, field: Str) -> Groups {
 data Split { by_name: Map<Text, Profile>, next_row: Size }
 
 fn of_piece(edit piece: Piece, column: Size) -> Split? {
-  names = piece.names(column)
-  var members = List.filled_by(names.size, place => place).group_by(place => names[place])
-  members.retain((name, _) => not name.is_empty())
+  piece.read_columns()
+  split(piece, piece.names(column))
+}
+
+// `places` are just those that have this name, in order.
+spec fn are_places_of(places: [Int], name: Str, names: [Text]) -> Bool {
+  grid.are_in_order(places, names.size)
+    and every place, each in names { places.has(place) == (each == name) }
+}
+
+fn places_by_name(names: [Text]) -> Map<Text, List<Int>> {
+  claim every name: Text { result.has(name) == (name != "" and names.has(name)) }
+  claim every name, places in result { are_places_of(places, name, names) }
+
+  var found = Map<Text, List<Int>>()
+  for place, name in names {
+    invariant every each: Text { found.has(each) == (each != "" and names[..place].has(each)) }
+    invariant every each, places in found { are_places_of(places, each, names[..place]) }
+
+    if name != "" { found.get_or_insert(name, []).push(place) }
+  }
+
+  found
+}
+
+// `names` has each good row's group.
+fn split(piece: Piece, names: [Text]) -> Split? {
+  require names.size == piece.grid.rows.size
+  claim (result is none) == (places_by_name(names).size > 1000)
+  claim if result is some(found) {
+    found.next_row == piece.grid.lines
+      and (every name, _ in found.by_name { places_by_name(names).has(name) })
+      and every name, places in places_by_name(names) {
+        found.by_name.get(name) is some(group) and group.is_of_some(piece, places)
+      }
+  }
+
+  members = places_by_name(names)
   if members.size > max_groups { return none }
 
-  piece.read_columns()
   var by_name = Map<Text, Profile>()
   for name, places in members { by_name[name] = Profile.of_some(piece, places) }
   Split { by_name, next_row: piece.grid.lines }
 }
 
-fn joined(take earlier: Split?, take later: Split?) -> Split? {
+fn joined(take earlier: Split?, later: Split?) -> Split? {
   var whole = try earlier
   whole.add(try later)
   if whole.by_name.size > max_groups { none } else { whole }
 }
 
 // `later` numbers its rows from 0, which becomes this one's `next_row`.
-fn Split.add(edit self, take later: Split) {
-  for name, part in take later.by_name {
+fn Split.add(edit self, later: Split) {
+  claim @next_row == old @next_row + later.next_row
+
+  // Each group goes on with its own rows, and the others are left alone.
+  claim every name, part in later.by_name {
+    earlier = (old @by_name).get(name) else Profile.of_header(part.columns.size)
+    @by_name.get(name) is some(group) and group.continues(earlier, part, old @next_row)
+  }
+
+  claim every name: Text {
+    later.by_name.has(name) or identical(@by_name.get(name), (old @by_name).get(name))
+  }
+
+  for name, part in later.by_name {
+    invariant every each, own in later.by_name {
+      earlier = (old @by_name).get(each) else Profile.of_header(own.columns.size)
+      _rest.has(each)
+        or (@by_name.get(each) is some(done) and done.continues(earlier, own, @next_row))
+    }
+
+    invariant every each: Text {
+      (later.by_name.has(each) and not _rest.has(each))
+        or identical(@by_name.get(each), (old @by_name).get(each))
+    }
+
     edit group = @by_name.get_or_insert_by(name, () => Profile.of_header(part.columns.size))
-    group.skip_to(@next_row)
-    group.add(part)
+    group.add_from(@next_row, part)
   }
 
   @next_row += later.next_row

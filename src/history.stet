@@ -38,6 +38,25 @@ spec fn is_record_of(
     }
 }
 
+// It has each group of 20 rows or more, and no other.
+spec fn has_groups_of(record: Grouping?, file: Grouping?) -> Bool {
+  (some(kept), some(today)) = (record, file) else return record is none and file is none
+  kept.field == today.field
+    and (every name, _ in kept.groups {
+      today.groups.get(name) is some(group) and group.rows >= 20
+    })
+    and every name, group in today.groups {
+      group.rows < 20 or (kept.groups.get(name) is some(saved) and is_part_of(saved, group))
+    }
+}
+
+// It has only the group's own figures, and has those of each numeric field.
+spec fn is_part_of(saved: Group, group: Group) -> Bool {
+  saved.rows == group.rows
+    and (every name, field in saved.fields { identical(group.fields.get(name), some(field)) })
+    and every name, field in group.fields { field.numbers <= field.text or saved.fields.has(name) }
+}
+
 // They have the same figures, but for any hidden runs that an earlier version didn't save.
 pub spec fn is_copy(saved: Delivery, file: Delivery) -> Bool {
   saved.rows == file.rows
@@ -51,6 +70,7 @@ pub spec fn is_copy(saved: Delivery, file: Delivery) -> Bool {
 // The file as it would be saved.
 pub fn History.record_of(self, take file: Delivery, relearned: [Text]) -> Delivery {
   claim is_record_of(result, old file, self, relearned)
+  claim has_groups_of(result.by, old file.by)
 
   file.fields.retain(
     (name, field) => field.is_numeric() or (@has_field(name) and not relearned.has(name))
@@ -62,6 +82,8 @@ pub fn History.record_of(self, take file: Delivery, relearned: [Text]) -> Delive
 // The groups that are large enough to judge, each with the fields that a file of its rows would
 // save.
 fn History.grouping_record(self, take today: Grouping, relearned: [Text]) -> Grouping {
+  claim has_groups_of(result, old today)
+
   today.groups.retain((_, group) => group.rows >= groups.fewest_judged_rows)
   for name, edit group in today.groups {
     past = @group_past(today.field, name)
@@ -86,6 +108,7 @@ pub fn History.names_of_copies(self, record: Delivery) -> List<Text> {
 pub fn History.add(edit self, take file: Delivery, relearned: [Text] = []) {
   claim 1 <= @accepted.size <= 30
   claim @accepted.last() is some(newest) and is_record_of(newest, old file, old self, relearned)
+  claim @accepted.last() is some(newest) and has_groups_of(newest.by, old file.by)
 
   // The others are the latest 29 that aren't copies of it, in their order and with their figures.
   claim @accepted.last() is some(newest)
@@ -141,6 +164,8 @@ fn History.forget(edit self, names: [Text]) {
 }
 
 fn History.forget_groups(edit self, field: Str, names: [Text]) {
+  claim identical(@accepted, (old @accepted).map(file => file.without_groups(field, names)))
+
   for edit file in @accepted { file = file.without_groups(field, names) }
 }
 
@@ -170,14 +195,13 @@ pub fn History.past(self, name: Str) -> List<Field> {
 
 // The groups by this field that any accepted file has saved.
 pub fn History.group_names(self, field: Str) -> List<Text> {
-  var names = Set<Text>()
-  for file in @accepted {
-    if file.by is some(grouping) and grouping.field == field {
-      names.extend(grouping.groups.keys())
+  claim every name: Text {
+    result.has(name) == any file in @accepted {
+      file.by is some(grouping) and grouping.field == field and grouping.groups.has(name)
     }
   }
 
-  names.keys()
+  Set.of(@accepted.flat_map(file => file.group_names(field))).keys()
 }
 
 // A group in each accepted file that was checked by its field, oldest first. It's none in those
@@ -185,6 +209,11 @@ pub fn History.group_names(self, field: Str) -> List<Text> {
 pub data GroupPast { days: List<Group?> }
 
 pub fn History.group_past(self, field: Str, name: Str) -> GroupPast {
+  claim identical(
+    result.days,
+    @accepted.filter(file => file.by?.field == field).map(file => file.by?.groups.get(name)),
+  )
+
   var days = List<Group?>()
   for file in @accepted {
     if file.by is some(grouping) and grouping.field == field {
@@ -196,6 +225,8 @@ pub fn History.group_past(self, field: Str, name: Str) -> GroupPast {
 }
 
 pub fn GroupPast.of_field(self, name: Str) -> List<Field> {
+  claim identical(result, @days.filter_map(day => day?.fields.get(name)))
+
   @days.filter_map(day => (try day).fields.get(name))
 }
 

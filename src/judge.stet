@@ -64,11 +64,49 @@ pub fn complaints(
     every name in earlier.field_names() { waived.exempts(name) or today.fields.has(name) }
   }
 
-  whole = today.ungrouped()
-  record = earlier.record_of(whole.without(waived.ignored), waived.relearned)
-  var found = faults(whole, record, earlier)
+  // The whole file draws the complaints that it would without its groups.
+  claim every about: Complaint {
+    about.group is not none
+      or is_among(about, result)
+        == (is_among(about, faults(today.ungrouped(), earlier, waived.ignored, waived.relearned))
+          and not waived.waives(about))
+  }
+
+  // A group draws just the complaints that its own figures and past give, but for any that's
+  // waived.
+  claim every about: Complaint {
+    about.group is not some(group)
+      or is_among(about, result)
+        == (today.by is some(grouping)
+          and group_judge.is_drawn(about, grouping, earlier)
+          and not waived.relearned_groups.has(group.name)
+          and not is_allowed(about, waived)
+          and (about.field is not some(name) or not waived.exempts(name)))
+  }
+
+  // A regular group can't go missing, or lose over half of its rows, unless that's allowed.
+  claim if result.is_empty() and today.by is some(grouping) and not waived.allow_size {
+    every name: Text {
+      waived.relearned_groups.has(name) or not group_judge.is_short(name, grouping, earlier)
+    }
+  }
+
+  var found = faults(today.ungrouped(), earlier, waived.ignored, waived.relearned)
   if today.by is some(grouping) { found.append(group_judge.faults(grouping, earlier)) }
   found.filter(about => not waived.waives(about))
+}
+
+// Groups only add complaints of their own, whichever of them are relearned.
+pub proof fn groups_let_nothing_in(today: Delivery, earlier: History, waived: Waivers) {
+  spec without = Waivers { ..waived, relearned_groups: [] }
+  claim if complaints(today.ungrouped(), earlier, without) returns alone
+      and complaints(today, earlier, waived) returns grouped {
+    every about: Complaint {
+      is_among(about, alone) == (is_among(about, grouped) and about.group is none)
+    }
+  }
+
+  prove identical(today.ungrouped().ungrouped(), today.ungrouped())
 }
 
 // Each of the two options takes away its own complaints, and leaves the rest as they are.
@@ -80,7 +118,7 @@ pub proof fn options_waive_only_their_own(today: Delivery, earlier: History, wai
   }
 }
 
-spec fn is_among(about: Complaint, found: [Complaint]) -> Bool {
+pub spec fn is_among(about: Complaint, found: [Complaint]) -> Bool {
   any each in found { identical(each, about) }
 }
 
@@ -90,8 +128,15 @@ spec fn is_allowed(about: Complaint, waived: Waivers) -> Bool {
       or (waived.allow_repeat and about.kind is :sent_again))
 }
 
-// Every complaint about the whole file, before any is waived. `record` is it as it would be saved.
-fn faults(today: Delivery, record: Delivery, earlier: History) -> List<Complaint> {
+// Every complaint about the whole file, before any is waived.
+fn faults(
+  today: Delivery,
+  earlier: History,
+  ignored: [Text],
+  relearned: [Text],
+) -> List<Complaint> {
+  claim every about in result { about.group is none }
+
   var found = List<Complaint>()
   if today.bad_rows > 0 {
     detail = "{today.bad_rows.with_noun("row has", "rows have")} the wrong number of cells or a stray quote"
@@ -108,6 +153,7 @@ fn faults(today: Delivery, record: Delivery, earlier: History) -> List<Complaint
     return found
   }
 
+  record = earlier.record_of(today.without(ignored), relearned)
   if repeat_complaint(record, earlier) is some(about) { found.push(about) }
   if size_complaint(today, earlier) is some(about) { found.push(about) }
   found.append(field_complaints(today, earlier))
@@ -127,7 +173,9 @@ spec fn is_stale(record: Delivery, earlier: History) -> Bool {
 
 fn repeat_complaint(record: Delivery, earlier: History) -> Complaint? {
   claim (result is not none) == is_stale(record, earlier)
-  claim if result is some(about) { about.kind is :sent_again and about.field is none }
+  claim if result is some(about) {
+    about.kind is :sent_again and about.field is none and about.group is none
+  }
 
   // Two dry days have the same figures, though neither is a copy.
   if not record.fields.any((_, field) => field.varies()) { return none }
@@ -158,7 +206,9 @@ const week = 7
 // A transfer that was cut short or doubled can leave rows that are all healthy.
 fn size_complaint(today: Delivery, earlier: History) -> Complaint? {
   claim (result is not none) == (is_short(today, earlier) or is_long(today, earlier))
-  claim if result is some(about) { about.kind is :few_rows | :many_rows and about.field is none }
+  claim if result is some(about) {
+    about.kind is :few_rows | :many_rows and about.field is none and about.group is none
+  }
 
   sizes = earlier.accepted.map(file => file.rows)
   (rows, fewest, most) = (today.rows, try sizes.min(), try sizes.max())
@@ -191,6 +241,7 @@ fn is_faulty(name: Str, field: Field, earlier: History) -> Bool {
 
 fn field_complaints(today: Delivery, earlier: History) -> List<Complaint> {
   claim every about in result { about.field is not none or about.kind is :no_numbers }
+  claim every about in result { about.group is none }
   claim every name, field in today.fields {
     if is_faulty(name, field, earlier) { covers(result, name) }
   }
@@ -239,7 +290,7 @@ fn field_complaints(today: Delivery, earlier: History) -> List<Complaint> {
 }
 
 pub fn content_complaints(name: Str, today: Field, past: [Field]) -> List<Complaint> {
-  claim every about in result { about.field == name }
+  claim every about in result { about.field == name and about.group is none }
 
   var found = oddities.complaints(name, today, past)
 

@@ -88,6 +88,10 @@ fn check(file: cli.File, options: Check) -> u8 {
     any export.open returned opened { identical(read_from, opened) }
   }
 
+  claim before groups_in(read_from, by) {
+    by == options.by and any export.open returned opened { identical(read_from, opened) }
+  }
+
   claim before judge.complaints(given, _, _) {
     last Profile.of returned figures
       and last groups_in returned all

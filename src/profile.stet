@@ -72,8 +72,22 @@ fn of_piece(edit piece: Piece) -> Profile {
   }
 }
 
+// Its cells are just the piece's at these places, in order and with their own row numbers.
+pub spec fn Profile.is_of_some(self, piece: Piece, places: [Int]) -> Bool {
+  @rows == places.size and @columns.size == piece.grid.columns and every at, column in @columns {
+    cells = column.summary.cells
+    cells.values.size == places.size and every k, place in places {
+      identical(cells.values.get(k), piece.column(at).get(place))
+        and cells.rows.get(k) == piece.grid.rows.get(place)
+    }
+  }
+}
+
 // Only the good rows at these places in `grid.rows`, of a piece whose columns have been read.
 pub fn Profile.of_some(piece: Piece, places: [Int]) -> Profile {
+  proved require grid.are_in_order(places, piece.grid.rows.size)
+  claim result.is_of_some(piece, places)
+
   rows = places.map(place => piece.grid.rows[place])
   columns = List.filled_by(piece.grid.columns, at => {
     values = piece.column(at)
@@ -83,15 +97,27 @@ pub fn Profile.of_some(piece: Piece, places: [Int]) -> Profile {
   Profile { rows: places.size, columns, next_row: piece.grid.lines }
 }
 
-// Passes over the lines before this one, none of which is its own.
-pub fn Profile.skip_to(edit self, row: Size) {
-  require row >= @next_row
+// It has the cells of `earlier`, and then those of `later`, whose row 0 has become `first_row`.
+pub spec fn Profile.continues(self, earlier: Profile, later: Profile, first_row: Int) -> Bool {
+  @rows == earlier.rows + later.rows
+    and @columns.size == earlier.columns.size
+    and @columns.size == later.columns.size
+    and every at, column in @columns {
+      column.continues(earlier.columns[at], later.columns[at], first_row)
+    }
+}
 
-  @next_row = row
+// Adds `later`, whose row 0 becomes `first_row`. None of the lines between them is this one's.
+pub fn Profile.add_from(edit self, first_row: Size, take later: Profile) {
+  require first_row >= @next_row
+  claim @continues(old self, old later, first_row)
+
+  @next_row = first_row
+  @add(later)
 }
 
 // `later` numbers its rows from 0, which becomes this one's `next_row`.
-pub fn Profile.add(edit self, take later: Profile) {
+fn Profile.add(edit self, take later: Profile) {
   require later.columns.size == @columns.size
   claim @rows == old @rows + old later.rows and @bad_rows == old @bad_rows + old later.bad_rows
   claim @columns.size == old @columns.size and @next_row == old @next_row + old later.next_row
