@@ -102,7 +102,6 @@ fn Grouping.of(column_names: [Text], all: Groups) -> Grouping {
   var by_name = Map<Text, Group>()
   names = all.by_name.keys().sorted()
   for at, name in names {
-    invariant every each, _ in by_name { all.by_name.has(each) }
     invariant if are_distinct(column_names) {
       every each in names[..at] {
         all.by_name.get(each) is some(own)

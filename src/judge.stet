@@ -105,8 +105,6 @@ pub proof fn groups_let_nothing_in(today: Delivery, earlier: History, waived: Wa
       is_among(about, alone) == (is_among(about, grouped) and about.group is none)
     }
   }
-
-  prove identical(today.ungrouped().ungrouped(), today.ungrouped())
 }
 
 // Each of the two options takes away its own complaints, and leaves the rest as they are.
