@@ -996,3 +996,25 @@ test "that line names each group once, and is only there if it's needed" with sc
     expect printed[..10].all(part => part.starts_with("station s"))
   })
 }
+
+// Whichever of 1.csv and 2.csv comes first has the other rejected, unless its groups are relearned.
+test "two checks by a field at once act as if one ran after the other" with scenarios {
+  second =
+    each("--by station", "--by station --relearn-group a --relearn-group b", "--relearn temp")
+  with_tool(() => {
+    write_file("1.csv", stations(1, usual_starts))
+    write_file("2.csv", stations(2, [("a", 10), ("b", 110)]))
+    check_concurrent(
+      "check 1.csv --history kept --by station",
+      "check 2.csv --history kept {second}",
+    )
+  })
+}
+
+test "whatever fails, the groups' history is the old one or the new one" with scenarios {
+  with_tool(() => {
+    _ = check_of(stations(1, usual_starts), "--by station")
+    write_file("next.csv", stations(2, usual_starts))
+    check_all_or_nothing("check next.csv --history kept --by station --relearn-group a")
+  })
+}
