@@ -47,12 +47,29 @@ figures, in history.json.
 | get the verdict without changing the history | `--dry-run` |
 | pass over a field that's meant to differ each day, such as a serial number | `--ignore FIELD` |
 | let a field change for good, or go, by starting its history again from this file | `--relearn FIELD` |
-| let in a file that's meant to be much smaller or larger, such as a weekend's | `--allow-size` |
+| let in a file that's meant to be much smaller or larger, such as a weekend's, or to lack a station | `--allow-size` |
 | let in a file that has the same figures as an earlier one | `--allow-repeat` |
-| print only the table | `tmp/healthcheck summary samples/monday.csv` |
+| also judge each station, or other group of rows, by its own history | `--by FIELD` |
+| let a station be replaced or retired, by starting its history again from this file | `--by FIELD --relearn-group NAME` |
+| print only the table, and with `--by` each group's too | `tmp/healthcheck summary samples/monday.csv` |
 
 The header is row 1. A cell is missing if it's blank, or says NA, N/A, NaN, null or none. The spread
 is the population's standard deviation. NOTES.md has the rules that a file is judged by.
+
+If an export interleaves stations, one that's stuck, reads high or is absent hardly moves the whole
+file's figures. With `--by station`, the rows that have the same text in that field are a group,
+which is judged as well as the file:
+
+    station S02: too few rows: 0, where recent files had at least 20
+      row 1: time,station,temp
+
+    station S05: temp: mean drifted: 18.98, usually 13.995
+      row 6 has "20.7": t1,S05,20.7
+      row 151 has "20.2": t13,S05,20.2
+      row 175 has "20.0": t15,S05,20.0
+
+A present history carries on. To give its files groups, check them again with `--by`, oldest first
+and under the same names.
 
 ## Limits
 - The format is CSV with commas and a header row, with names in UTF-8. Two names that differ only in
@@ -67,7 +84,18 @@ is the population's standard deviation. NOTES.md has the rules that a file is ju
   to 50,000, 9999 can fill 1% of the rows unnoticed.
 - Showery fields have no rule of their own, so a wet day after only dry ones is rejected. It needs
   `--relearn` or `--ignore`.
-- Rows aren't grouped, as by station, so a stuck sensor is missed if its rows alternate with others'.
+- Without `--by`, a stuck sensor is missed if its rows alternate with others'.
+- `--by` takes one field, and at most 1,000 groups. More is trouble, with exit code 2. Groups' names
+  are in UTF-8, as the header's are. A row whose name is blank counts only in the whole file.
+- A group with under 20 rows isn't judged or saved. A new group, or a field that's new in one, joins
+  unchecked, so look it over with `summary --by`. Up to four missing cells, cells of text or
+  placeholders of one value draw no complaint in a group.
+- A group's absence is only noticed if each of the last seven files that were checked by that field
+  saved it. So after a day on which it's let off or too small, or once it's new or relearned, it can
+  go unnoticed for the next seven files. A group is never rejected for having too many rows.
+- Only the first ten of the groups' complaints are printed in full. Any one rejects the file, so the
+  more groups there are, the likelier it is that a healthy file is rejected.
+- An earlier version can read a history that has groups, but drops them when it saves.
 
 ## Speed
 Cells are found, parsed and folded with SIMD, a piece of the file at a time on each core. On four
@@ -81,6 +109,12 @@ twice the time with only AVX2. slow/load.py writes such files.
 - Memory grows with the longest row, and a cell that starts with a quote and never closes it makes
   one row of all the rest.
 - The input has to be a file, and not a pipe.
+- `--by` reads the file once more, and holds no rows beyond the pieces at hand. A file like that one
+  takes 3 to 4 s and 40 MB in 200 groups, or 7 to 8 s and 70 MB in 1,000. Memory grows with the
+  groups times the fields: 1,000 groups of 300 fields take about 550 MB.
+- The history grows likewise, and every check reads all of it, even without `--by`. Thirty files of
+  200 groups and 12 fields make 45 MB, which add 0.3 s and take 120 MB of memory. With 1,000 groups,
+  that's 220 MB, 2 s and 550 MB.
 
 ## What's proved
 **The figures.** These proofs start from the cells that were found and parsed in each piece of the
@@ -93,6 +127,10 @@ file. Finding and parsing them, and handing each piece on once and in order, are
   right ones is only tested.
 - The same holds of the figures that drift is judged on, which also leave out the known placeholders.
   Each column's figures reach the judge under its own name, if the header repeats none.
+- In each piece, a group gets just the cells of the rows that have its name, in order and with their
+  row numbers. Joining a piece adds those to that group, and changes no other. So its counts and
+  extremes are a plain loop's too, and they reach the judge under its name. Reading the names, and
+  the limit of 1,000 groups in a whole file, are only tested.
 
 **The verdict.** That a faulty field draws a complaint, and that a healthy file draws none, are only
 tested. So is the rejection of a bad header, which comes before any of this.
@@ -111,15 +149,26 @@ tested. So is the rejection of a bad header, which comes before any of this.
   they go on to use the oldest as well as the newest is only tested.
 - A field that's given to `--ignore` or `--relearn` draws none. No other is exempt: in an accepted
   file, the history's other fields are all there, and they and any new numeric ones passed their checks.
+- Given the same history, the complaints about the whole file are the same with `--by` as without,
+  whichever groups are relearned. So `--by` lets no file in.
+- A group's complaints depend only on its own figures, and on that group in the accepted files that
+  were checked by the same field. They all count, but for those that an option waives, and a group
+  that's given to `--relearn-group` draws none. Nor does a field that has no history in the group, or
+  any field in a group of under 20 rows. That its other fields get their checks, the five cells, and
+  the order of the complaints are only tested.
+- A group draws `too few rows` just when it's regular and has under half of its fewest rows, as
+  NOTES.md says. That rejects the file, unless `--allow-size` is given or the group is relearned.
 
 **The history.** That its JSON reads back the same is only tested.
-- It's only saved after a judgment with no complaints. A check that ends as rejected, or is a dry
+- It's only saved after a judgment with no complaints, about the file or any group. A check that ends as rejected, or is a dry
   run, never saves it, and any other check that ends as accepted has saved it.
 - What's saved, in the same folder, is the history that was loaded with the judged file last. That
   has its own figures for each field that's numeric or still in the history, but for ignored ones.
-- The earlier files keep their order and every figure, but for relearned fields. One only goes if it
-  has the new file's figures, or is the oldest beyond 30. An ordinary run that an earlier version
-  didn't save is no difference.
+- With `--by`, it also has just the groups of 20 rows or more, each with its own figures for every
+  field that's numeric in it and isn't ignored. Which other fields a group keeps is only tested.
+- The earlier files keep their order and every figure, but for relearned fields, and relearned groups
+  by the same field. One only goes if it has the new file's figures, whatever its groups, or is the
+  oldest beyond 30. An ordinary run that an earlier version didn't save is no difference.
 - No other file is written, apart from making and locking the history's folder.
 
 The proofs don't rule out a panic. Sizes, indexes and overflow are checked at run time wherever the
@@ -135,6 +184,9 @@ extremes.
 - The built program, with its real vector instructions, matches Python on four million rows, on
   4,000 numbers of many forms, and on guessed cuts with ties up to 100,000 rows apart in columns
   that change form partway. That only tries the instructions of the machine that runs the tests.
+- Each group's figures and example rows match a plain loop over its rows, however the file is cut,
+  and it draws the complaints that a file of those rows would. The built program matches Python on
+  20 million rows in 200 groups.
 - Four files of different shapes give the figures that an earlier version saved for them, to the last
   bit. So a change to the pieces' size or to the order of a sum fails test/resent.py.
 - The mean, spread and skew match the textbook formulas, up to rounding.
