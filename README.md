@@ -68,8 +68,8 @@ which is judged as well as the file:
       row 151 has "20.2": t13,S05,20.2
       row 175 has "20.0": t15,S05,20.0
 
-A present history carries on. To give its files groups, check them again with `--by`, oldest first
-and under the same names.
+A present history carries on, though its files count only for the whole file. One of them gets its
+groups if it's checked again with `--by`, under the same name, and is accepted.
 
 ## Limits
 - The format is CSV with commas and a header row, with names in UTF-8. Two names that differ only in

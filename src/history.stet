@@ -134,10 +134,10 @@ pub fn History.add(edit self, take file: Delivery, relearned: [Text] = []) {
   if @accepted.size > max_files { @accepted.remove_range(0, @accepted.size - max_files) }
 }
 
-// What `add` makes of it, once the groups in `relearned_groups` have lost their past.
+// What `forget_groups` and then `add` make of it, for claims to name.
 pub fn History.with_file(
   take self,
-  take file: Delivery,
+  file: Delivery,
   relearned: [Text],
   relearned_groups: [Text],
 ) -> History {
@@ -163,7 +163,7 @@ fn History.forget(edit self, names: [Text]) {
   for edit file in @accepted { file = file.without(names) }
 }
 
-fn History.forget_groups(edit self, field: Str, names: [Text]) {
+pub fn History.forget_groups(edit self, field: Str, names: [Text]) {
   claim identical(@accepted, (old @accepted).map(file => file.without_groups(field, names)))
 
   for edit file in @accepted { file = file.without_groups(field, names) }

@@ -62,7 +62,11 @@ Check is cli.Cli {
 
 data Verdict { complaints: List<Complaint>, earlier_files: Int }
 
-fn groups_in(source: Export, by: Text?) -> Groups? { Groups.of(source, try by) }
+fn groups_in(source: Export, by: Text?) -> Groups? {
+  claim if succeeds { result?.field == by }
+
+  Groups.of(source, try by)
+}
 
 fn summarize(file: cli.File, options: Summarize) -> u8 {
   source = export.open(file.path())
@@ -166,11 +170,13 @@ fn submit(take today: Delivery, options: Check) -> Verdict {
   folder = options.history.path()
   io.make_folders(folder)
   _lock = io.lock("{folder}/")
-  kept = history.load(folder)
+  var kept = history.load(folder)
   verdict = judged(today, kept, options)
   if verdict.complaints.is_empty() {
-    updated = kept.with_file(today.without(options.ignore), options.relearn, options.relearn_group)
-    history.save(folder, updated)
+    file = today.without(options.ignore)
+    if file.by is some(grouping) { kept.forget_groups(grouping.field, options.relearn_group) }
+    kept.add(file, options.relearn)
+    history.save(folder, kept)
   }
 
   verdict
