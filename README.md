@@ -95,7 +95,7 @@ groups if it's checked again with `--by`, under the same name, and is accepted.
   go unnoticed for the next seven files. A group is never rejected for having too many rows.
 - Only the first ten of the groups' complaints are printed in full. Any one rejects the file, so the
   more groups there are, the likelier it is that a healthy file is rejected.
-- An earlier version can read a history that has groups, but drops them when it saves.
+- An earlier version can't read a history that has groups, and leaves it as it is.
 
 ## Speed
 Cells are found, parsed and folded with SIMD, a piece of the file at a time on each core. On four
