@@ -1,10 +1,8 @@
 # Notes
 
 ## Open questions
-- Should a station that's given to `--relearn-group` stay regular? For now it's like a new one, so
-  its absence isn't noticed until each of the last seven files has saved it again.
-- Should a file keep its groups when it's checked again without `--by`, or by another field? For now
-  the new record replaces the old one whole, so they're lost.
+- With `--replaces`, should a new file that has the figures of a file that remains still take that
+  one's place? For now it does, as in any check, since otherwise those figures would count twice.
 
 ## Rules that must always hold
 1. A rejected file never changes the history that later files are judged by, or any group's.
@@ -22,6 +20,9 @@
 9. `--allow-size` and `--allow-repeat` each waive only their own complaints.
 10. A group is judged only on its own rows and history.
 11. `--by` never lets in a file that's rejected without it.
+12. With `--replaces`, a file gets exactly the report that it would if the history held only the
+    files that remain.
+13. `--replaces` never drops or alters any other accepted file.
 
 ## Reading a file
 - A row's number counts blank lines, but not line breaks inside quotes.
@@ -122,3 +123,14 @@
   after one of its fields was relearned, counts again.
 - A history that can't be read is trouble, with exit code 2, and is left as it is.
 - It's saved before the verdict is printed, so a file may be in it even if the output was lost.
+
+## Replacing a file
+- `--replaces NAME` takes out the latest accepted file that was checked as NAME, exactly as it was
+  typed, with its groups. NAME may be the new file's own, and needn't be on disk.
+- Every check and the verdict's count use only the files that remain. If none does, the new file is
+  a first file.
+- The old file only goes for good if the new one is accepted, and it isn't a dry run.
+- The new file joins the files that remain as it would any history. So it still replaces one that
+  has its figures, and `--relearn` and `--relearn-group` still reach them all.
+- A NAME that no accepted file has is trouble, with exit code 2, even if the new file's header is
+  bad. So is giving the option twice, even with the same NAME.

@@ -91,8 +91,11 @@ groups if it's checked again with `--by`, under the same name, and is accepted.
   unchecked, so look it over with `summary --by`. Up to four missing cells, cells of text or
   placeholders of one value draw no complaint in a group.
 - A group's absence is only noticed if each of the last seven files that were checked by that field
-  saved it. So after a day on which it's let off or too small, or once it's new or relearned, it can
-  go unnoticed for the next seven files. A group is never rejected for having too many rows.
+  saved it. So after a day on which it's let off or too small, it can go unnoticed for the next
+  seven files. A group is never rejected for having too many rows.
+- A relearned group is like a new one, so its absence isn't noticed until each of those files has
+  saved it.
+- An accepted file that's checked again without `--by`, or by another field, loses its groups.
 - Only the first ten of the groups' complaints are printed in full. Any one rejects the file, so the
   more groups there are, the likelier it is that a healthy file is rejected.
 - An earlier version can't read a history that has groups, and leaves it as it is.
