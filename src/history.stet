@@ -20,6 +20,12 @@ Unreadable is Shown {
   fn text(self) -> Text { "{@path} isn't a history that can be read: {@reason}" }
 }
 
+pub data UnknownFile { name: Text }
+
+UnknownFile is Shown {
+  fn text(self) -> Text { "the history has no accepted file named {@name}" }
+}
+
 // It has the file's own figures, for each field that's numeric or that the history goes on judging.
 spec fn is_record_of(
   record: Delivery,
@@ -144,6 +150,12 @@ pub fn History.with_file(
   if file.by is some(grouping) { @forget_groups(grouping.field, relearned_groups) }
   @add(file, relearned)
   self
+}
+
+// Takes out the latest file that was checked under this name.
+pub fn History.withdraw(edit self, name: Str) {
+  at = @accepted.find_last_where(file => file.name == name) else fail UnknownFile { name }
+  _ = @accepted.remove(at)
 }
 
 fn differ(saved: Delivery, file: Delivery) -> Bool {

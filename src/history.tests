@@ -52,3 +52,17 @@ test "files that differ only in their hidden runs both count" {
   files = [file_of(outage + [1.0, 1.0, 3.0, 3.0]), file_of(outage + [1.0, 3.0, 1.0, 3.0])]
   expect history_of(files).accepted == files
 }
+
+test "only the latest file of a name is withdrawn" {
+  names: List<Text> = ["a.csv", "b.csv", "a.csv", "c.csv"]
+  files = List.filled_by(4, day => Delivery { ..file_of([F64(day)]), name: names[day] })
+  var kept = history_of(files)
+  kept.withdraw("a.csv")
+  expect kept.accepted == [files[0], files[1], files[3]]
+  kept.withdraw("a.csv")
+  expect kept.accepted == [files[1], files[3]]
+
+  name = each("a.csv", "./b.csv", "B.csv", "b", "")
+  expect kept.withdraw(name) fails UnknownFile { .. }
+  expect kept.accepted == [files[1], files[3]]
+}
