@@ -42,7 +42,11 @@ data Check {
   relearn_group: List<Text>,  // this group is replaced or retired: start its history again
   allow_size: Bool,  // let the file have far fewer or more rows than before, or a group far fewer
   allow_repeat: Bool,  // let the file have the same figures as an earlier one
+  replaces: Replaced,  // this accepted file was faulty: judge without it, and take its place
 } where by is not none or relearn_group.is_empty(), "--relearn-group needs --by"
+
+// It's a list because an optional would keep the last of two names, and say nothing.
+type Replaced = List<Text> where it.size <= 1, "can only be given once"
 
 data Summarize {
   // also give the figures of each group of rows that share this field, such as a station
@@ -57,7 +61,8 @@ Check is cli.Cli {
   by as "--by FIELD",
   ignore as "--ignore FIELD",
   relearn as "--relearn FIELD",
-  relearn_group as "--relearn-group NAME"
+  relearn_group as "--relearn-group NAME",
+  replaces as "--replaces NAME"
 }
 
 data Verdict { complaints: List<Complaint>, earlier_files: Int }
@@ -125,6 +130,8 @@ fn check(file: cli.File, options: Check) -> u8 {
   }
 
   source = export.open(file.path()) catch BadHeader(problem) {
+    // A name that the history lacks is trouble, whatever the file holds.
+    if not options.replaces.is_empty() { _ = remaining_history(options) }
     io.write_stdout(report.header_verdict(problem))
     return exit_rejected
   }
@@ -133,7 +140,7 @@ fn check(file: cli.File, options: Check) -> u8 {
   found = Profile.of(source)
   today = Delivery.of(file.text(), source.names, found, grouped)
   verdict = if options.dry_run {
-    judged(today, history.load(options.history.path()), options)
+    judged(today, remaining_history(options), options)
   } else {
     submit(today, options)
   }
@@ -148,6 +155,13 @@ fn check(file: cli.File, options: Check) -> u8 {
   text.add(report.verdict(verdict.complaints.size, verdict.earlier_files))
   io.write_stdout(text)
   if verdict.complaints.is_empty() { 0 } else { exit_rejected }
+}
+
+// The history without the file that's being replaced. What's on disk still has it.
+fn remaining_history(options: Check) -> History {
+  var kept = history.load(options.history.path())
+  if options.replaces is [name] { kept.withdraw(name) }
+  kept
 }
 
 fn judged(today: Delivery, earlier: History, options: Check) -> Verdict {
@@ -170,7 +184,7 @@ fn submit(take today: Delivery, options: Check) -> Verdict {
   folder = options.history.path()
   io.make_folders(folder)
   _lock = io.lock("{folder}/")
-  var kept = history.load(folder)
+  var kept = remaining_history(options)
   verdict = judged(today, kept, options)
   if verdict.complaints.is_empty() {
     file = today.without(options.ignore)
@@ -189,8 +203,22 @@ fn run(command: Command) -> u8 {
   }
 }
 
+// std/cli says that any list can be repeated, which isn't so of --replaces.
+fn print_help(lines: [LogLine]) -> u8 {
+  for line in lines {
+    text = "{line}"
+    is_single = text.trim_start().starts_with("--replaces ")
+    Console.print(if is_single { text.trim_suffix(" (can be repeated)") } else { text })
+  }
+
+  0
+}
+
 fn main() -> u8 {
-  command = cli.read<Command>("healthcheck") catch e { return cli.report(e) }
+  command = cli.read<Command>("healthcheck", prints_help: false) catch e {
+    return if e.reason is :help { print_help(e.help) } else { cli.report(e) }
+  }
+
   run(command) catch e {
     io.report(exit_trouble, "healthcheck: {system.unquoted_line("{e}")}")
   }

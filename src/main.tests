@@ -4,6 +4,7 @@ import printf
 import server/scenarios {
   CommandResult, check_all_or_nothing, check_concurrent, read_file, run_command, write_file,
 }
+import ./corrections
 import ./week
 
 fn with_tool(scene: fn()) { scenarios.run(main, autostart: false, scene) }
@@ -1016,5 +1017,127 @@ test "whatever fails, the groups' history is the old one or the new one" with sc
     _ = check_of(stations(1, usual_starts), "--by station")
     write_file("next.csv", stations(2, usual_starts))
     check_all_or_nothing("check next.csv --history kept --by station --relearn-group a")
+  })
+}
+
+test "a corrected file replaces a short one, whose size then no longer counts" with scenarios {
+  with_tool(() => {
+    write_file(history_file, corrections.with_short_tuesday())
+    accepted = CommandResult {
+      stdout: """
+        tue-full.csv: 40 rows
+        Not numeric: time
+
+        field  numbers  missing  text   min  row   max  row     mean  spread   skew
+        temp        40        0     0  10.1   21  19.1   19  15.0925  2.0979  -0.31
+
+        ACCEPTED: no complaints against 2 accepted files.
+
+        """,
+    }
+
+    options = "--replaces tue.csv"
+    expect check_temps("tue-full.csv", corrections.full_tuesday, "{options} --dry-run") == accepted
+    expect read_file(history_file) == corrections.with_short_tuesday()
+    expect check_temps("tue-full.csv", corrections.full_tuesday, options) == accepted
+    expect saved_names() == ["mon.csv", "wed.csv", "tue-full.csv"]
+
+    expect check_temps("thu.csv", corrections.short_thursday) == CommandResult {
+      exit_code: 1,
+      stdout: """
+        thu.csv: 12 rows
+        Not numeric: time
+
+        field  numbers  missing  text   min  row  max  row     mean   spread  skew
+        temp        12        0     0  12.9    5   17   11  14.8083  1.27113  0.17
+
+        too few rows: 12, where no accepted file had fewer than 40
+          row 13: t12,16.2
+
+        REJECTED: 1 complaint against 3 accepted files. The history is unchanged.
+
+        """,
+    }
+  })
+}
+
+test "--replaces needs just one name, which the history has" with scenarios {
+  dry_run = each("", "--dry-run")
+  with_tool(() => {
+    write_file(history_file, corrections.with_short_tuesday())
+    _ = check_temps("tue-full.csv", corrections.full_tuesday, "--replaces tue.csv")
+    saved = read_file(history_file)
+    for (options, message) in [
+      ("--replaces tue.csv", "the history has no accepted file named tue.csv"),
+      ("--replaces ./mon.csv", "the history has no accepted file named ./mon.csv"),
+      ("--replaces mon.csv --replaces wed.csv", "--replaces: can only be given once"),
+      ("--replaces mon.csv --replaces mon.csv", "--replaces: can only be given once"),
+    ] {
+      for outcome in [
+        check_temps("fri.csv", corrections.friday, "{options} {dry_run}"),
+        check_of("a,a\n1,2\n", "{options} {dry_run}"),
+      ] {
+        expect (outcome.exit_code, outcome.stdout) == (2, "") and outcome.stderr.contains(message)
+      }
+
+      expect read_file(history_file) == saved
+    }
+  })
+}
+
+test "the help doesn't say that --replaces can be repeated" with scenarios {
+  with_tool(() => {
+    help = run_command("check --help")
+    expect help.exit_code == 0 and help.stdout.contains("\n  --replaces NAME ")
+    repeated = help.stdout.lines().filter(line => line.ends_with("(can be repeated)"))
+    expect repeated.map(line => line.words().list()[0])
+      == ["--ignore", "--relearn", "--relearn-group"]
+  })
+}
+
+test "the latest file of that name goes, with its groups" with scenarios {
+  with_tool(() => {
+    write_file(history_file, corrections.with_high_station())
+    expect check_stations("export.csv", corrections.mended_station, "--replaces export.csv")
+      == CommandResult {
+        stdout: """
+          export.csv: 80 rows
+          Not numeric: time, station
+          By station: 4 groups
+
+          field  numbers  missing  text   min  row   max  row     mean   spread  skew
+          temp        80        0     0  10.5    2  20.3   51  14.5225  1.97395  0.44
+
+          ACCEPTED: no complaints against 1 accepted file.
+
+          """,
+      }
+
+    expect saved_groups() == [
+      "station S01(temp) S02(temp) S03(temp)",
+      "station S01(temp) S02(temp) S03(temp) S04(temp)",
+    ]
+  })
+}
+
+test "a file that replaces the only one is a first file, and isn't sent again" with scenarios {
+  with_tool(() => {
+    write_file(history_file, corrections.in_fahrenheit())
+    for (name, replaced) in [("fixed.csv", "mon.csv"), ("mon.csv", "fixed.csv")] {
+      expect check_temps(name, corrections.in_celsius, "--replaces {replaced}") == CommandResult {
+        stdout: """
+          {name}: 40 rows
+          Not numeric: time
+
+          field  numbers  missing  text   min  row   max  row     mean   spread   skew
+          temp        40        0     0  10.3    7  18.6   30  14.5075  2.27491  -0.11
+
+          ACCEPTED: no complaints with no history to compare it with.
+
+          """,
+      }
+
+      expect saved_names() == [name]
+    }
   })
 }
