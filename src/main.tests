@@ -498,10 +498,12 @@ test "no accepted day's measurements pass again under another name" with scenari
   })
 }
 
-fn saved_names() -> List<Text> {
+fn saved_files() -> List<Delivery> {
   saved = read_file(history_file) else panic("there's a history")
-  json.decode_saved<History>(saved).accepted.map(file => file.name)
+  json.decode_saved<History>(saved).accepted
 }
+
+fn saved_names() -> List<Text> { saved_files().map(file => file.name) }
 
 test "--allow-repeat lets it in, and it counts once" with scenarios {
   with_tool(() => {
@@ -1139,5 +1141,97 @@ test "a file that replaces the only one is a first file, and isn't sent again" w
 
       expect saved_names() == [name]
     }
+  })
+}
+
+// Day 3 was let in without station b, so while it's there, b isn't regular and sizes are halved.
+fn accept_eight_days() {
+  for day in 1..=8 {
+    write_file("{day}.csv", stations(day, if day == 3 { usual_starts[1..] } else { usual_starts }))
+    waived = if day == 3 { "--allow-size --ignore temp" } else { "" }
+    expect run_command("check {day}.csv --history kept --by station {waived}").exit_code == 0
+  }
+}
+
+test "a check goes as it would if the history held only the files that remain" with scenarios {
+  set_time_limit(120s)
+  options = each(
+    "",
+    "--by station",
+    "--by station --dry-run",
+    "--by station --allow-size --allow-repeat",
+    "--by station --relearn-group a --relearn volts --ignore temp",
+  )
+
+  with_tool(() => {
+    accept_eight_days()
+    saved = read_file(history_file) else panic("they were accepted")
+    files = saved_files()
+    for day in [1, 3, 8] {
+      others = json.encode(History { accepted: files[..day - 1] + files[day..] })
+      for contents in [
+        stations(9, usual_starts),
+        stations(9, usual_starts[1..]),
+        stations(9, [("a", 10), ("b", 110)]),
+        stations(8, usual_starts),
+        "",
+      ] {
+        write_file(history_file, others)
+        expected = check_of(contents, options)
+        joined = read_file(history_file)
+
+        write_file(history_file, saved)
+        expect check_of(contents, "{options} --replaces {day}.csv") == expected
+        expect read_file(history_file) == if joined == others { some(saved) } else { joined }
+      }
+    }
+  })
+}
+
+test "a station is regular again once the file that lacked it is replaced" with scenarios {
+  with_tool(() => {
+    accept_eight_days()
+    lacking = stations(9, [("c", 10), ("a", 110)])
+    expect check_of(lacking, "--by station --dry-run").exit_code == 0
+    expect findings(check_of(lacking, "--by station --replaces 3.csv")) == [
+      "station b: too few rows: 0, where recent files had at least 20\n  row 1: time,station,temp,volts",
+      "REJECTED: 1 complaint against 7 accepted files. The history is unchanged.",
+    ]
+  })
+}
+
+test "a full history loses only the file that's replaced" with scenarios {
+  day = each(0, 12, 29)
+  with_tool(() => {
+    for at in 0..30 {
+      write_file("{at}.csv", stations(at, usual_starts) + "t,,70,1\n".repeat(at / 20))
+      expect run_command("check {at}.csv --history kept --by station").exit_code == 0
+    }
+
+    before = saved_files()
+    expect check_of(stations(30, usual_starts) + "t,,71,1\n", "--replaces {day}.csv").exit_code == 0
+    expect saved_files()[..29] == before[..day] + before[day + 1..]
+    expect saved_names()[29..] == ["day.csv"]
+  })
+}
+
+// Whichever replaces 1.csv first leaves nothing for another to replace.
+test "a replacement and another check at once act as if one ran after the other" with scenarios {
+  second = each("", "--replaces 1.csv", "--replaces 2.csv", "--replaces 1.csv --dry-run")
+  with_tool(() => {
+    for day in 1..=3 { write_file("{day}.csv", healthy(day)) }
+    _ = run_command("check 1.csv --history kept")
+    check_concurrent(
+      "check 2.csv --history kept --replaces 1.csv",
+      "check 3.csv --history kept {second}",
+    )
+  })
+}
+
+test "whatever fails, the history has either the faulty file or its correction" with scenarios {
+  with_tool(() => {
+    _ = check_of(healthy(1))
+    write_file("next.csv", healthy(2))
+    check_all_or_nothing("check next.csv --history kept --replaces day.csv")
   })
 }

@@ -33,3 +33,12 @@ expect_exit 0 "$PROGRAM" check day.csv --history kept
 printf 'site,temp\nA,4\nB,9999\nC,2\n' > next.csv
 expect_exit 1 "$PROGRAM" check next.csv --history kept
 expect_text out 'row 3 has "9999": B,9999'
+
+# A name is matched as it was typed, even if it isn't UTF-8 or the file has gone.
+odd=$(printf './caf\351 1.csv')
+mv day.csv "$odd"
+expect_exit 0 "$PROGRAM" check "$odd" --history odd
+mv "$odd" day.csv
+expect_exit 2 "$PROGRAM" check day.csv --history odd --replaces "$(printf './caf\350 1.csv')"
+expect_exit 0 "$PROGRAM" check day.csv --history odd --replaces "$odd"
+expect_text out 'with no history to compare it with'
