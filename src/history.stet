@@ -152,8 +152,20 @@ pub fn History.with_file(
   self
 }
 
+// It lacks the latest file of that name, and has every other just as it was, in order.
+pub spec fn is_rest_of(rest: History, whole: History, name: Str) -> Bool {
+  any at, file in whole.accepted {
+    file.name == name
+      and (every later in whole.accepted[at + 1..] { later.name != name })
+      and identical(rest.accepted, whole.accepted[..at] + whole.accepted[at + 1..])
+  }
+}
+
 // Takes out the latest file that was checked under this name.
 pub fn History.withdraw(edit self, name: Str) {
+  claim fails == every file in old @accepted { file.name != name }
+  claim if succeeds { is_rest_of(self, old self, name) }
+
   at = @accepted.find_last_where(file => file.name == name) else fail UnknownFile { name }
   _ = @accepted.remove(at)
 }

@@ -109,14 +109,23 @@ fn check(file: cli.File, options: Check) -> u8 {
       }
   }
 
-  // It's judged by the history in the named folder, and only what was asked for is waived.
+  // It's judged by the history in the named folder, less any file that it replaces, and only what
+  // was asked for is waived.
   claim before judge.complaints(_, earlier, waived) {
     last history.load(folder) returned loaded
       and folder == options.history.path()
-      and identical(earlier, loaded)
+      and match options.replaces.first() {
+        none => identical(earlier, loaded)
+        some(name) => history.is_rest_of(earlier, loaded, name)
+      }
       and (waived.ignored, waived.relearned) == (options.ignore, options.relearn)
       and waived.relearned_groups == options.relearn_group
       and (waived.allow_size, waived.allow_repeat) == (options.allow_size, options.allow_repeat)
+  }
+
+  // There's no verdict unless that history has the file that's to be replaced.
+  claim if succeeds and options.replaces.first() is some(name) {
+    last history.load returned loaded and any day in loaded.accepted { day.name == name }
   }
 
   // What's saved there is that history with that file.
