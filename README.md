@@ -49,6 +49,7 @@ figures, in history.json.
 | let a field change for good, or go, by starting its history again from this file | `--relearn FIELD` |
 | let in a file that's meant to be much smaller or larger, such as a weekend's, or to lack a station | `--allow-size` |
 | let in a file that has the same figures as an earlier one | `--allow-repeat` |
+| let a corrected file take the place of a faulty one that was accepted | `--replaces NAME` |
 | also judge each station, or other group of rows, by its own history | `--by FIELD` |
 | let a station be replaced or retired, by starting its history again from this file | `--by FIELD --relearn-group NAME` |
 | print only the table, and with `--by` each group's too | `tmp/healthcheck summary samples/monday.csv` |
@@ -71,6 +72,16 @@ which is judged as well as the file:
 A present history carries on, though its files count only for the whole file. One of them gets its
 groups if it's checked again with `--by`, under the same name, and is accepted.
 
+If a faulty delivery was accepted, it goes on counting as usual. When its correction comes, give the
+name under which the faulty one was checked, exactly as it was typed:
+
+    tmp/healthcheck check tuesday-fixed.csv --history tmp/history --replaces samples/tuesday.csv
+
+The latest accepted file of that name is taken out, with its groups, and the new file is judged by
+those that remain. If it's accepted, it joins them as the newest. If it's rejected, the history is
+unchanged, and still has the faulty file. The name may be the new file's own, and needn't be on disk.
+One that the history doesn't have is trouble, and so is giving the option twice.
+
 ## Limits
 - The format is CSV with commas and a header row, with names in UTF-8. Two names that differ only in
   bytes that aren't UTF-8 count as the same.
@@ -79,6 +90,10 @@ groups if it's checked again with `--by`, under the same name, and is accepted.
   is a copy of a file that has left the history, and one whose rows have moved can be missed.
 - A size that's let in by `--allow-size` counts for every day of the week. While a weekend's file is
   in the history, a weekday's can be cut to that size unnoticed.
+- `--replaces` doesn't bring back what the faulty file's check took from the history, such as a
+  relearned field's past or the oldest of 30 files, and doesn't judge the files since then again.
+- Of several files with one name, only the latest can be replaced. If the correction has another
+  name, running its check a second time takes out the next latest, or is trouble if there's none.
 - The limits for drift are fixed. They were tuned on simulated data, and not on real exports.
 - A placeholder inside a field's range is only caught once its share spikes. Among readings from 0
   to 50,000, 9999 can fill 1% of the rows unnoticed.
@@ -140,6 +155,10 @@ tested. So is the rejection of a bad header, which comes before any of this.
 - The file that's judged is the one that was opened and read by the given name. It's judged by the
   history that was loaded from the given folder, which is what history.json decodes to, or is empty
   if that file isn't there.
+- With `--replaces`, it's judged by that history without the latest file of the given name, and with
+  every other as it was. Taking the file out fails just when none has that name, and the check then
+  ends in neither an acceptance nor a rejection. The message, the refusal of a second name and the
+  verdict's count of files are only tested.
 - A file is accepted just when it draws no complaint. One that was found to have no rows or a
   malformed row draws one, whatever the options.
 - So does one whose rows are outside the limits in NOTES.md, unless `--allow-size` is given, and one
@@ -165,13 +184,14 @@ tested. So is the rejection of a bad header, which comes before any of this.
 **The history.** That its JSON reads back the same is only tested.
 - It's only saved after a judgment with no complaints, about the file or any group. A check that ends as rejected, or is a dry
   run, never saves it, and any other check that ends as accepted has saved it.
-- What's saved, in the same folder, is the history that was loaded with the judged file last. That
-  has its own figures for each field that's numeric or still in the history, but for ignored ones.
+- What's saved, in the same folder, is the history that the file was judged by, with that file last.
+  That has its own figures for each field that's numeric or still in the history, but for ignored ones.
 - With `--by`, it also has just the groups of 20 rows or more, each with its own figures for every
   field that's numeric in it and isn't ignored. Which other fields a group keeps is only tested.
 - The earlier files keep their order and every figure, but for relearned fields, and relearned groups
-  by the same field. One only goes if it has the new file's figures, whatever its groups, or is the
-  oldest beyond 30. An ordinary run that an earlier version didn't save is no difference.
+  by the same field. One only goes if it's the one that `--replaces` names, has the new file's
+  figures, whatever its groups, or is the oldest beyond 30. An ordinary run that an earlier version
+  didn't save is no difference.
 - No other file is written, apart from making and locking the history's folder.
 
 The proofs don't rule out a panic. Sizes, indexes and overflow are checked at run time wherever the
@@ -200,5 +220,7 @@ extremes.
   are nearly always caught, but a factor of 10 is often missed, and one of 100 sometimes.
 - A malformed row takes no good row with it, unless it opens a quote and doesn't close it. A file
   that's overwritten between its opening and its last read ends the check with exit code 2.
+- With `--replaces`, the report is the one that a history without that file gives, and so is what's
+  saved for an accepted file.
 - The history is the old one or the new one after a crash, a power cut or a failing disk, and two
   checks at once act as if one came first.
