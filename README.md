@@ -135,64 +135,66 @@ twice the time with only AVX2. slow/load.py writes such files.
   that's 220 MB, 2 s and 550 MB.
 
 ## What's proved
-**The figures.** These proofs start from the cells that were found and parsed in each piece of the
-file. Finding and parsing them, and handing each piece on once and in order, are only tested.
-- A field's counts, extremes and their row numbers are exactly those of a plain loop over its cells,
-  in the SIMD code and after any number of pieces are joined. No cell beats an extreme, or ties with
-  it in an earlier row. Each field's numbers, missing cells and text add up to the good rows.
-- Only numbers enter a mean, a spread or a skew. The SIMD sums pass over every other cell, a piece
-  weighs as much as it has numbers, and one with none changes nothing. That the formulas are the
-  right ones is only tested.
-- The same holds of the figures that drift is judged on, which also leave out the known placeholders.
-  Each column's figures reach the judge under its own name, if the header repeats none.
-- In each piece, a group gets just the cells of the rows that have its name, in order and with their
-  row numbers. Joining a piece adds those to that group, and changes no other. So its counts and
-  extremes are a plain loop's too, and they reach the judge under its name. Reading the names, and
-  the limit of 1,000 groups in a whole file, are only tested.
+Reading the file, printing the report and passing on the exit code are only tested. So the proofs
+about figures start from cells that are already parsed, and take it that each piece of the file is
+handed on once, in order.
 
-**The verdict.** That a faulty field draws a complaint, and that a healthy file draws none, are only
-tested. So is the rejection of a bad header, which comes before any of this.
-- The file that's judged is the one that was opened and read by the given name. It's judged by the
-  history that was loaded from the given folder, which is what history.json decodes to, or is empty
-  if that file isn't there.
-- With `--replaces`, it's judged by that history without the latest file of the given name, and with
-  every other as it was. Taking the file out fails just when none has that name, and the check then
-  ends in neither an acceptance nor a rejection. The message, the refusal of a second name and the
-  verdict's count of files are only tested.
-- A file is accepted just when it draws no complaint. One that was found to have no rows or a
-  malformed row draws one, whatever the options.
-- So does one whose rows are outside the limits in NOTES.md, unless `--allow-size` is given, and one
-  that NOTES.md calls sent again, unless `--allow-repeat` is. Each of those options takes away only
-  its own complaints. Their wording, and which earlier file is named, are only tested.
-- The check for stuck values names an ordinary value's run of ten or more, whatever runs of
-  placeholders there are, if the history has ordinary runs and each is at most a quarter as long and
-  under a quarter of its day's numbers. Finding each file's longest ordinary run is only tested.
-- A field's checks are given its figures from every accepted file that has it, and no others. That
-  they go on to use the oldest as well as the newest is only tested.
-- A field that's given to `--ignore` or `--relearn` draws none. No other is exempt: in an accepted
-  file, the history's other fields are all there, and they and any new numeric ones passed their checks.
-- Given the same history, the complaints about the whole file are the same with `--by` as without,
-  whichever groups are relearned. So `--by` lets no file in.
-- A group's complaints depend only on its own figures, and on that group in the accepted files that
-  were checked by the same field. They all count, but for those that an option waives, and a group
-  that's given to `--relearn-group` draws none. Nor does a field that has no history in the group, or
-  any field in a group of under 20 rows. That its other fields get their checks, the five cells, and
-  the order of the complaints are only tested.
+**The figures.**
+- A field's counts, extremes and their row numbers are exactly those of a plain loop, and the earliest
+  row wins a tie. Its numbers, missing cells and text add up to the rows that aren't malformed.
+- Only numbers enter a mean, a spread or a skew. That the formulas are the right ones is only tested.
+- Both rules also hold for the figures that drift is judged on, which leave out the known placeholders.
+- A group's counts, extremes and row numbers are those of a plain loop over just the rows that have
+  its name. That its other figures come from just those rows is only tested, as is the limit of 1,000
+  groups.
+- Each field and each group is judged on the figures that were found for it, and not another's.
+
+**The verdict.** It's only tested that the checks on a field catch its faults, that a healthy file
+passes, and that a bad header is rejected.
+- The file that you name is judged by the history in the folder that you name. That history is empty
+  if there's no history.json, and never because it can't be read.
+- With `--replaces`, the latest file of that name is left out, and every other is as it was. If none
+  has that name, the new file is neither accepted nor rejected. Refusing a second name is only tested.
+- A file is accepted just when it draws no complaint. One with no rows or a malformed row is rejected,
+  whatever the options.
+- A file with too few or too many rows, by the limits in NOTES.md, is rejected unless `--allow-size`
+  is given.
+- A file that's sent again, as NOTES.md defines it, is rejected unless `--allow-repeat` is given. That's
+  proved only where its figures match an accepted file's to the last bit. The same measurements
+  don't always give such a match: in a file over 256 KB, a longer date or other line endings can let
+  a stale copy in. See REVIEWS.md.
+- `--allow-size` and `--allow-repeat` each take away only their own complaints.
+- No run of placeholders hides a stuck reading from the check for stuck values. It reports a run of
+  ten or more that's at least four times the field's longest in the history, with placeholders' runs
+  left out. That needs an earlier run to measure by, and none that filled a quarter of its day's
+  numbers: a field such as sunlight, which is 0 all night, can be stuck all day and pass. Finding the
+  runs is only tested.
+- A field that's given to `--ignore` or `--relearn` draws no complaint. Apart from those, an accepted
+  file has every field that the history has, and they and any new numeric fields passed their checks.
+- Those checks are given the field's figures from every accepted file that has it, and no others.
+  That they use all of those files is only tested.
+
+**Groups.**
+- `--by` and `--relearn-group` don't change the complaints about the whole file, so they let no file in.
+- A group's complaints depend only on its own figures, and on its past in the accepted files that were
+  checked by the same field. Any one rejects the file, unless an option waives it.
 - A group draws `too few rows` just when it's regular and has under half of its fewest rows, as
-  NOTES.md says. That rejects the file, unless `--allow-size` is given or the group is relearned.
+  NOTES.md says. `--allow-size` waives that.
+- A group that's given to `--relearn-group` draws no complaint. Nor does a field that's new to its
+  group, or any field in a group of under 20 rows. That the other fields are checked is only tested,
+  as is the allowance of four odd cells.
 
-**The history.** That its JSON reads back the same is only tested.
-- It's only saved after a judgment with no complaints, about the file or any group. A check that ends as rejected, or is a dry
-  run, never saves it, and any other check that ends as accepted has saved it.
-- What's saved, in the same folder, is the history that the file was judged by, with that file last.
-  That has its own figures for each field that's numeric or still in the history, but for ignored ones.
-- With `--by`, it also has just the groups of 20 rows or more, each with its own figures for every
-  field that's numeric in it and isn't ignored. Which other fields a group keeps is only tested.
-- The earlier files keep their order and every figure, but for relearned fields, and relearned groups
-  by the same field. One only goes if it's the one that `--replaces` names, has the new file's
-  figures, whatever its groups, or is the oldest beyond 30. An ordinary run that an earlier version
-  didn't save is no difference.
-- No other file is written, apart from making and locking the history's folder.
+**The history.** That history.json reads back as it was saved is only tested.
+- It's saved just when a file is accepted, and it isn't a dry run. So a rejected file never changes it.
+- What's saved is the history that the file was judged by, with that file last. It has the file's own
+  figures for each field that's numeric or already being judged, unless the field is ignored.
+- With `--by`, the file's groups of 20 rows or more are saved too, and no others. Each has its own
+  figures for its numeric fields that aren't ignored. Which other fields it keeps is only tested.
+- The earlier files keep their order and their figures, except for relearned fields and groups. One
+  only goes if `--replaces` names it, if it's the oldest beyond 30, or if it has the new file's
+  figures. That last comparison leaves out groups, and is made both before and after the earlier file
+  loses any relearned fields.
+- Nothing else is written, apart from making and locking the history's folder.
 
 The proofs don't rule out a panic. Sizes, indexes and overflow are checked at run time wherever the
 compiler can't prove them, and so is the sense of a history's figures, such as a mean between the
