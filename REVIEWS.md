@@ -64,3 +64,77 @@ Each of these follows a rule in NOTES.md or a limit in README.md, but could hurt
 8. **Should `--relearn` merge earlier days?** Eight days had `temp` and a constant `version`. A file
    without `temp` was accepted by `--relearn temp`, and all eight left the history, since what remained
    of each was that file's figures. The limits on size then start again from one file.
+
+## 2027-01-07, a second review, at 0dde697
+Three more bugs were found. The two above are still open, since the code hasn't changed.
+
+**Tried, and sound.** The report and the saved history were the same to the last bit on four cores,
+on one, and without AVX-512 (under valgrind), for 14 files with 15 forms of number. Histories that
+three earlier versions saved still opened, and each of their 72 files counted once when checked again.
+In 14,000 checks of extreme numbers, from 5e-324 to 1.8e308, nothing panicked, every complaint had
+rows, and no rejection changed the history. Also tried: odd headers and line endings, control
+characters in names, file names that aren't UTF-8, and 1,000 groups of 300 fields.
+
+### Bug 3. A healthy day is rejected when the air pressure passes through 999
+    day() {
+      echo time,pressure
+      awk -v m=$1 'BEGIN { for (i = 0; i < 288; i++) printf "t%d,%.0f\n", i, m + 7 * sin(i / 45.8) }'
+    }
+    for mean in 1012 1008 1015 1018 1010 1007 1003; do
+      day $mean > tmp/p$mean.csv
+      tmp/healthcheck check tmp/p$mean.csv --history tmp/air
+    done
+
+- **Right answer:** all seven are accepted, as they are if every reading is 100 higher. The last is a
+  smooth curve from 996 to 1010, whose 999s lie between 998s and 1000s. Rule 4 in NOTES.md says
+  that an ordinary day's file isn't rejected, and pressure is one of the samples' own fields.
+- **What it did:** it rejected the last, with `pressure: placeholder: 16 of 288 rows (5.56%) with 999`.
+- A full history doesn't help. In five simulated years of pressure (mean 1012, standard deviation 8,
+  288 rows a day), this alone rejected 55 of 1,472 days that were written to 0.1 hPa, and 112 of 1,464
+  in whole hPa. Other complaints rejected under 1%. Only `--ignore` or `--relearn` lets such a day in.
+- It does follow NOTES.md's limit for a placeholder among a field's numbers, which the owner has kept.
+  So that limit and rule 4 conflict here. README.md only warns of the placeholders that it misses.
+
+### Bug 4. A complaint of changed units can show only rows that didn't change
+    sun() {
+      echo time,sun
+      awk -v p=$1 'BEGIN { for (i = 0; i < 288; i++)
+        printf "t%d,%g\n", i, (i < 72 || i > 216) ? 0 : p * sin((i - 72) / 46) }'
+    }
+    sun 800 > tmp/watts.csv
+    sun 0.8 > tmp/kilowatts.csv
+    tmp/healthcheck check tmp/watts.csv --history tmp/sun
+    tmp/healthcheck check tmp/kilowatts.csv --history tmp/sun
+
+- **Right answer:** a rejection that shows daytime rows, such as row 146 with 0.799988. Rule 5 says
+  that every complaint shows rows that bear it out.
+- **What it did:** it rightly said `looks like the usual values divided by 1,000`, but showed rows 2, 3
+  and 4, which each have `0`. Those rows are byte for byte the same in the accepted file.
+
+### Bug 5. A file that is all NUL bytes draws a report four times its size
+    truncate -s 500M tmp/blank.csv
+    tmp/healthcheck check tmp/blank.csv --history tmp/blank | wc -c
+
+- **Right answer:** a rejection in a few lines. A download that reserves its space and then fails
+  leaves such a file, and it's the kind of bad delivery that the tool is for.
+- **What it did:** it rejected the file, but printed 2.1 GB, with the whole file as a field's name in
+  the table. That took 17 s and 5.1 GB of memory. Both grow in step with the file, so one of README.md's
+  2.5 GB would need about 25 GB. That size wasn't tried.
+
+### For the owner to decide
+These go on from the eight above. Each follows a rule in NOTES.md, but could hurt. The worst is first.
+
+9. **Should one short day end the watch on a station for good?** Twenty stations had 24 rows a day.
+   One day S03 had 19 rows, all stuck at 12.3, and the file was accepted: 19 is too few to judge, and
+   too many for `too few rows`. With 20 it's rejected. S03 was then absent from ten files running, and
+   all were accepted. README.md says "the next seven files", but it lasts as long as S03 stays away.
+10. **Should changed units pass in a field whose level varies from day to day?** Wind had 5,000 rows a
+    day, no long tails, and daily means mostly from 3 to 7 m/s. Against 30 such days, knots were accepted
+    in 70 of 100 tries, and km/h in 16. The reverse changes were accepted in 90 and 43. Of the 84 in km/h
+    that were caught, 6 were called that, and 29 `liters in place of US gallons`. README.md only warns
+    of misses in small files and long tails, and doesn't say that the units named are a guess.
+11. **Should a stale station be caught?** With `--by station`, a file was accepted in which 19 of 20
+    stations had exactly yesterday's readings, in the same rows. So was one with a single stale station.
+12. **Should a mistyped history folder start a new history?** A file in Fahrenheit, which its history
+    rejects, got exit code 0 when `--history` had a typo, and became the new folder's first file. Only
+    the verdict's wording shows it. Given `--history` twice, it uses the last without a word, as in bug 2.
