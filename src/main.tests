@@ -5,6 +5,7 @@ import server/scenarios {
   CommandResult, check_all_or_nothing, check_concurrent, read_file, run_command, write_file,
 }
 import ./corrections
+import ./stale
 import ./week
 
 fn with_tool(scene: fn()) { scenarios.run(main, autostart: false, scene) }
@@ -504,6 +505,31 @@ fn saved_files() -> List<Delivery> {
 }
 
 fn saved_names() -> List<Text> { saved_files().map(file => file.name) }
+
+test "a large file is known again, though a longer date or CR LF moves its cuts" with scenarios {
+  contents = each(stale.export_on("1/10/2027"), stale.export_on("1/9/2027", ending: "\r\n"))
+  with_tool(() => {
+    write_file(history_file, stale.saved)
+    write_file("jan10.csv", contents)
+    outcome = run_command("check jan10.csv --history kept")
+    expect outcome.exit_code == 1 and read_file(history_file) == stale.saved
+    expect outcome.stdout.starts_with("""
+      jan10.csv: 1,400 rows
+      Not numeric: date, note
+
+      field  numbers  missing  text  min   row   max  row     mean   spread  skew
+      temp      1400        0     0  5.2  1166  24.7  217  14.0222  2.97959  0.17
+
+      """)
+    expect findings(outcome) == [
+      "sent again: its figures are those of jan9.csv\n  row 1401: {contents.lines()[1400][..100]}...",
+      "REJECTED: 1 complaint against 1 accepted file. The history is unchanged.",
+    ]
+
+    expect run_command("check jan10.csv --history kept --allow-repeat").exit_code == 0
+    expect saved_names() == ["jan10.csv"]
+  })
+}
 
 test "--allow-repeat lets it in, and it counts once" with scenarios {
   with_tool(() => {
