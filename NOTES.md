@@ -23,6 +23,8 @@
 12. With `--replaces`, a file gets exactly the report that it would if the history held only the
     files that remain.
 13. `--replaces` never drops or alters any other accepted file.
+14. Whether a file is sent again, or counts once, never depends on its line endings or its unsaved
+    fields.
 
 ## Reading a file
 - A row's number counts blank lines, but not line breaks inside quotes.
@@ -116,8 +118,9 @@
 - A file that was saved without `--by`, or by another field, counts only for the whole file.
 - Groups play no part in whether a file is sent again or counts once. So checking an accepted file
   again with `--by` replaces it with one that has groups.
-- A file is only known again if its figures are the same to the last bit. So the places where a file
-  is cut into pieces, and the order of its sums, stay the same from version to version.
+- Two files have the same figures if their counts, extremes and runs match exactly, and their means,
+  spreads and skews are within README.md's allowance for rounding. A run that an earlier version
+  didn't save isn't compared.
 - An accepted file replaces any that has its figures, so a check that's run twice in a row counts
   once, with `--ignore` or `--relearn` too. A file that comes again with other fields ignored, or
   after one of its fields was relearned, counts again.

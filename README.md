@@ -82,12 +82,19 @@ those that remain. If it's accepted, it joins them as the newest. If it's reject
 unchanged, and still has the faulty file. The name may be the new file's own, and needn't be on disk.
 One that the history doesn't have is trouble, and so is giving the option twice.
 
+A file is *sent again* if it has an accepted file's figures, whatever its line endings, dates or other
+unsaved fields. Counts, extremes and runs have to match exactly. For rounding, a mean or a spread may
+differ by 4e-15 times the field's largest ordinary magnitude, times the square root of the file's
+rows. A skew may differ by that much over the spread, times 4 × (1 + |skew|).
+
 ## Limits
 - The format is CSV with commas and a header row, with names in UTF-8. Two names that differ only in
   bytes that aren't UTF-8 count as the same.
 - A file that draws no complaint is accepted, and joins the history in the same run. Nobody is asked.
 - A stale file under the same name isn't caught, since that looks like a check that's run twice. Nor
   is a copy of a file that has left the history, and one whose rows have moved can be missed.
+- A change that's within the allowance for rounding doesn't make another file. Among 20 million
+  readings near 1,000, that can be one that moves by 0.3.
 - A size that's let in by `--allow-size` counts for every day of the week. While a weekend's file is
   in the history, a weekday's can be cut to that size unnoticed.
 - `--replaces` doesn't bring back what the faulty file's check took from the history, such as a
@@ -159,10 +166,9 @@ passes, and that a bad header is rejected.
   whatever the options.
 - A file with too few or too many rows, by the limits in NOTES.md, is rejected unless `--allow-size`
   is given.
-- A file that's sent again, as NOTES.md defines it, is rejected unless `--allow-repeat` is given. That's
-  proved only where its figures match an accepted file's to the last bit. The same measurements
-  don't always give such a match: in a file over 256 KB, a longer date or other line endings can let
-  a stale copy in. See REVIEWS.md.
+- A file that's sent again, as NOTES.md defines it, is rejected unless `--allow-repeat` is given. That
+  covers figures that match to the last bit. The size of the allowance for rounding is only tested,
+  as is that the same readings stay within it, however they're written and cut.
 - `--allow-size` and `--allow-repeat` each take away only their own complaints.
 - No run of placeholders hides a stuck reading from the check for stuck values. It reports a run of
   ten or more that's at least four times the field's longest in the history, with placeholders' runs

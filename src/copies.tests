@@ -1,11 +1,11 @@
 // Whether a file is known again depends on its readings, and not on how it's written or cut.
 import random
 import system { FakeDisk }
-import ./delivery { Delivery }
+import ./delivery { Delivery, Field, Figures }
 import ./export
 import ./judge
 import ./profile { Profile }
-import ./samples { Source, history_of }
+import ./samples { Source, field_of, file_of, history_of }
 
 with Fs, Disk, FileInfo, FileControl = FakeDisk.new()
 
@@ -66,4 +66,38 @@ test "one reading that's off by a hundredth makes another file, however they're 
   first = delivered("a", readings, edit rng)
   readings[at] += 0.01
   expect outcome(first, delivered("b", readings, edit rng)) == (false, 2)
+}
+
+// `moved` makes figures that have gone this fraction of the way to the end of the allowance.
+fn expect_allowance(moved: fn(F64) -> Figures) {
+  saved = history_of([with_figures(million)])
+  side = each(-1.0, 1.0)
+  expect saved.names_of_copies(with_figures(moved(0.99 * side))) == ["day.csv"]
+  expect saved.names_of_copies(with_figures(moved(1.01 * side))) == []
+}
+
+const million = Figures {
+  count: 1_000_000,
+  low: -1000.0,
+  high: 50.0,
+  mean: 5.0,
+  spread: 2.0,
+  skew: -1.5,
+}
+
+fn with_figures(ordinary: Figures) -> Delivery {
+  field = Field { ..field_of([1.0]), numbers: ordinary.count, ordinary }
+  Delivery { ..file_of([]), rows: ordinary.count, fields: Map.of_pairs([("x", field)]) }
+}
+
+test "the allowance for rounding is where README.md puts it, and extremes get none" {
+  expect_allowance(part => Figures { ..million, mean: 5.0 + 4e-9 * part })
+  expect_allowance(part => Figures { ..million, spread: 2.0 + 4e-9 * part })
+  expect_allowance(part => Figures { ..million, skew: -1.5 + 2e-8 * part })
+
+  other = each(
+    Figures { ..million, low: -1000.0000000000001 },
+    Figures { ..million, high: 50.00000000000001 },
+  )
+  expect history_of([with_figures(million)]).names_of_copies(with_figures(other)) == []
 }

@@ -3,6 +3,7 @@ import io
 import json { Json }
 import ./delivery { Delivery, Field, Group, Grouping }
 import ./groups
+import ./rounding
 
 // About a month, so that what's usual can follow the seasons.
 pub const max_files = 30
@@ -63,13 +64,25 @@ spec fn is_part_of(saved: Group, group: Group) -> Bool {
     and every name, field in group.fields { field.numbers <= field.text or saved.fields.has(name) }
 }
 
-// They have the same figures, but for any hidden runs that an earlier version didn't save.
+// They have the same figures.
 pub spec fn is_copy(saved: Delivery, file: Delivery) -> Bool {
   saved.rows == file.rows
     and (every name, _ in saved.fields { file.fields.has(name) })
     and every name, field in file.fields {
-      saved.fields.get(name) is some(kept)
-        and (kept == field or kept == Field { ..field, hidden_run: none })
+      saved.fields.get(name) is some(kept) and has_same_figures(kept, field, file.rows)
+    }
+}
+
+// Counts, extremes and runs match exactly, but for any run that an earlier version didn't save.
+spec fn has_same_figures(kept: Field, field: Field, rows: Size) -> Bool {
+  (kept.numbers, kept.missing, kept.text) == (field.numbers, field.missing, field.text)
+    and kept.placeholders == field.placeholders
+    and kept.longest_run == field.longest_run
+    and (kept.hidden_run is none or kept.hidden_run == field.hidden_run)
+    and match (kept.ordinary, field.ordinary) {
+      (some(a), some(b)) =>
+        (a.count, a.low, a.high) == (b.count, b.low, b.high) and rounding.explains(a, b, rows)
+      else => kept.ordinary is none and field.ordinary is none
     }
 }
 
@@ -177,8 +190,21 @@ fn differ(saved: Delivery, file: Delivery) -> Bool {
     or saved.fields.any((name, _) => not file.fields.has(name))
     or file.fields.any((name, field) => {
       kept = saved.fields.get(name) else return true
-      kept != field and kept != Field { ..field, hidden_run: none }
+      kept != as_kept(field, kept, file.rows)
     })
+}
+
+// The field, less the differences from `kept` that the same readings could have.
+fn as_kept(take field: Field, kept: Field, rows: Size) -> Field {
+  if kept.hidden_run is none { field.hidden_run = none }
+  if kept.ordinary is some(a)
+      and field.ordinary is some(b)
+      and (a.count, a.low, a.high) == (b.count, b.low, b.high)
+      and rounding.explains(a, b, rows) {
+    field.ordinary = a
+  }
+
+  field
 }
 
 fn History.forget(edit self, names: [Text]) {

@@ -1,9 +1,9 @@
 #!/usr/bin/env python3
 """Sends files again that an earlier version accepted, and expects each to count once.
 
-That takes the same figures to the last bit, so the same cuts and the same order in each sum.
-histories/ has what the version before the tuning saved, given `--relearn noted`. If this fails,
-users' histories would count a file twice too, so mend the program and don't save them again.
+As it was, each has the same figures to the last bit. With CR LF and a longer site it's cut at other
+rows, and is still sent again. histories/ has what the version before the tuning saved, given
+`--relearn noted`, so if this fails, mend the program and don't save them again.
 """
 import json
 import os
@@ -23,10 +23,11 @@ FILES = {
 }
 
 
-def write(name):
+def write(name, newline="", longer=""):
     rows, blanks, site = FILES[name]
+    site = site.replace("o", "o" + longer)
     chance = random.Random(1).random  # Of its methods, only this is the same in every Python.
-    with open(f"{name}.csv", "w", newline="") as file:
+    with open(f"{name}.csv", "w", newline=newline) as file:
         file.write(",".join(FIELDS) + ",site" + "," * blanks + "\n")
         for row in range(rows):
             cells = [
@@ -50,4 +51,12 @@ if __name__ == "__main__":
         command = [os.environ["PROGRAM"], "check", f"{name}.csv", "--history", name]
         subprocess.run(command, check=True, stdout=subprocess.DEVNULL)
         assert json.loads(saved.read_text()) == json.loads(earlier), saved.read_text()
-        os.remove(f"{name}.csv")
+
+        saved.write_text(earlier)
+        write(name, newline="\r\n", longer="o" * 50)
+        os.rename(f"{name}.csv", "stale.csv")
+        command[2] = "stale.csv"
+        done = subprocess.run(command, capture_output=True, text=True)
+        assert f"sent again: its figures are those of {name}.csv" in done.stdout, done.stdout[-500:]
+        assert done.returncode == 1 and saved.read_text() == earlier
+        os.remove("stale.csv")
