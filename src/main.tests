@@ -6,6 +6,7 @@ import server/scenarios {
 }
 import ./corrections
 import ./stale
+import ./weather
 import ./week
 
 fn with_tool(scene: fn()) { scenarios.run(main, autostart: false, scene) }
@@ -399,6 +400,50 @@ test "an outage doesn't hide a stuck sensor" with scenarios {
 
         """,
     }
+  })
+}
+
+fn check_weather(name: Str, field: Str, readings: Str) -> CommandResult {
+  write_file(name, weather.export_of(field, readings))
+  run_command("check {name} --history kept")
+}
+
+test "nor do the night's zeros" with scenarios {
+  with_tool(() => {
+    expect check_weather("mon.csv", "sun", weather.sun) == CommandResult {
+      stdout: """
+        mon.csv: 48 rows
+        Not numeric: time
+
+        field  numbers  missing  text  min  row    max  row     mean   spread  skew
+        sun         48        0     0    0    2  799.7   26  266.025  311.061  0.59
+
+        ACCEPTED: no complaints with no history to compare it with.
+
+        """,
+    }
+
+    saved = read_file(history_file)
+    expect check_weather("tue.csv", "sun", weather.stuck_sun) == CommandResult {
+      exit_code: 1,
+      stdout: """
+        tue.csv: 48 rows
+        Not numeric: time
+
+        field  numbers  missing  text  min  row    max  row     mean   spread  skew
+        sun         48        0     0    0    2  626.9   31  236.196  267.075  0.45
+
+        sun: stuck value: 612.4 comes 10 times running from row 21, and no accepted file had a run above 1, except of 0
+          row 21 has "612.4": t19,612.4
+          row 22 has "612.4": t20,612.4
+          row 23 has "612.4": t21,612.4
+
+        REJECTED: 1 complaint against 1 accepted file. The history is unchanged.
+
+        """,
+    }
+
+    expect read_file(history_file) == saved
   })
 }
 
