@@ -1,4 +1,5 @@
 // Each limit that NOTES.md gives for odd cells, from both sides.
+import random
 import ./cell
 import ./delivery { Figures }
 import ./runs { Run }
@@ -162,4 +163,41 @@ test "a file that was saved with only a placeholder's run is passed over" {
   expect stuck_details(today, [saved, pressures(1000, run: 4)]) == []
   expect stuck_details(today, [saved, pressures(1000, run: 3)])
     == ["1000 comes 12 times running from row 50, and no accepted file had a run above 3"]
+}
+
+// Readings that never come over `record` times running, with stretches of zeros, outages and gaps
+// between them. The first reading comes just that often.
+fn resting_day(edit rng: random.Rng, record: Int) -> List<F64> {
+  var values = List<F64>()
+  rests = [0.0, 0.0, -0.0, -9999.0, cell.missing]
+  for at in 0..30 {
+    if rng.chance(0.2) {
+      values.append(List.filled(1 + rng.below(1 << rng.below(9)), rests[rng.below(rests.size)]))
+    }
+
+    values.append(List.filled(if at == 0 { record } else { 1 + rng.below(record) }, F64(at + 1)))
+  }
+
+  values
+}
+
+test "no run of zeros, today or in the history, hides another stuck reading" (seed: u32) {
+  var rng = random.new(seed)
+  record = 1 + rng.below(5)
+  var past = List.filled_by(1 + rng.below(4), _ => field_of(resting_day(edit rng, record)))
+  if rng.chance(0.3) { past.push(field_of(List.filled(1 + rng.below(500), 0.0))) }
+  night = List.filled(rng.below(300), 0.0)
+  (before, after) = (resting_day(edit rng, record), night + resting_day(edit rng, record))
+  (value, length) = ([312.4, -0.5, 5e-324][rng.below(3)], max(10, 4 * record))
+
+  // Today's zeros may be stuck themselves, and are then the ones that are named.
+  today = field_of(before + List.filled(length, value) + after)
+  expect stuck_details(today, past) is [detail]
+    and (detail.starts_with("{value} comes {length} times running from row {before.size + 2},")
+      or detail.trim_prefix("-").starts_with("0 comes"))
+
+  // A 0 ends a run, so two shorter ones don't add up.
+  shorter = List.filled(length - 1, value)
+  expect not stuck_details(field_of(before + shorter + [0.0] + shorter + after), past)
+    .any(each => each.starts_with("{value} comes"))
 }
