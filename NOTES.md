@@ -14,7 +14,7 @@
 5. Every complaint shows rows of the file that bear it out. Groups' complaints after the tenth are
    only counted.
 6. The history is never lost or half written, whether a run crashes or two run at once.
-7. No run of placeholders, today or in the history, hides a stuck reading.
+7. No run of placeholders or of zeros, today or in the history, hides another stuck reading.
 8. A history that an earlier version saved still opens, and a file that's in it still counts once
    when it's checked again.
 9. `--allow-size` and `--allow-repeat` each waive only their own complaints.
@@ -74,6 +74,9 @@
   is named. A placeholder ends a run, and a missing cell doesn't.
 - A file that an earlier version saved with only a placeholder's run has no ordinary run on record.
   Until some accepted file has one, there's nothing to measure by, as in a field with no history.
+- If no ordinary value is stuck, that check is made again with runs of 0 left out, today and in the
+  history. A 0 still ends a run, and a saved file with no other ordinary run on record is passed over.
+  That complaint ends with `except of 0`, and is named ahead of a placeholder's run.
 - The mean may move by half a spread, the spread by a factor of 1.25, and the skew by 0.5 or half of
   itself. With n files in the history, those are widened 1 + 2/n times.
 - A share, mean, spread or skew may also move by four of its own standard deviations from file to

@@ -106,6 +106,10 @@ rows. A skew may differ by that much over the spread, times 4 × (1 + |skew|).
   to 50,000, 9999 can fill 1% of the rows unnoticed.
 - Showery fields have no rule of their own, so a wet day after only dry ones is rejected. It needs
   `--relearn` or `--ignore`.
+- A field that once held an ordinary value other than 0 for a quarter of a day isn't checked for stuck
+  values while that file is in the history. One that held 0 so, as sunlight does, can be 0 all day.
+- An earlier version saved no other run for a field whose longest was of 0. So its stuck readings are
+  only caught once a file has been accepted, or checked again, by this one.
 - Without `--by`, a stuck sensor is missed if its rows alternate with others'.
 - `--by` takes one field, and at most 1,000 groups. More is trouble, with exit code 2. Groups' names
   are in UTF-8, as the header's are. A row whose name is blank counts only in the whole file.
@@ -170,11 +174,10 @@ passes, and that a bad header is rejected.
   covers figures that match to the last bit. The size of the allowance for rounding is only tested,
   as is that the same readings stay within it, however they're written and cut.
 - `--allow-size` and `--allow-repeat` each take away only their own complaints.
-- No run of placeholders hides a stuck reading from the check for stuck values. It reports a run of
-  ten or more that's at least four times the field's longest in the history, with placeholders' runs
-  left out. That needs an earlier run to measure by, and none that filled a quarter of its day's
-  numbers: a field such as sunlight, which is 0 all night, can be stuck all day and pass. Finding the
-  runs is only tested.
+- No run of placeholders or zeros hides another stuck reading from the check for stuck values. It
+  reports a run of ten or more that's at least four times the field's longest in the history, with
+  those runs left out, unless it reports that today's zeros are stuck. That needs an earlier run to
+  measure by, and none that filled a quarter of its day's numbers. Finding the runs is only tested.
 - A field that's given to `--ignore` or `--relearn` draws no complaint. Apart from those, an accepted
   file has every field that the history has, and they and any new numeric fields passed their checks.
 - Those checks are given the field's figures from every accepted file that has it, and no others.

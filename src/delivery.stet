@@ -17,6 +17,10 @@ pub data Field {
   // The longest run of an ordinary value, if `longest_run` is a placeholder's. Earlier versions
   // didn't save it.
   hidden_run: Run? = none,
+
+  // The longest run of another ordinary value, if the longest ordinary run is of 0. Earlier
+  // versions didn't save it.
+  nonzero_run: Run? = none,
   placeholders: List<Sighting>,
   ordinary: Figures?,
 } where placeholders.sum(each => i128(each.count)) <= numbers
@@ -54,9 +58,13 @@ spec fn Field.has_figures_of(self, column: Column) -> Bool {
   @numbers == all.numbers
     and @missing == all.missing
     and @text == all.text
-    and identical(@longest_run, column.runs?.longest)
-    and identical(@hidden_run, match column.runs {
-      some(found) if not found.longest.is_ordinary() => found.longest_ordinary
+    and identical(@longest_run, column.runs?.longest.overall)
+    and identical(@hidden_run, match column.runs?.longest {
+      some(longest) if not longest.overall.is_ordinary() => longest.ordinary
+      else => none
+    })
+    and identical(@nonzero_run, match column.runs?.longest {
+      some(longest) if longest.ordinary?.value == 0.0 => longest.nonzero
       else => none
     })
     and identical(@placeholders, column.sightings)
@@ -204,16 +212,22 @@ pub fn Field.of(column: Column) -> Field {
     numbers: tally.numbers,
     missing: tally.missing,
     text: tally.text,
-    longest_run: column.runs?.longest,
+    longest_run: column.runs?.longest.overall,
     hidden_run: hidden_run(column),
+    nonzero_run: nonzero_run(column),
     placeholders: column.sightings,
     ordinary: ordinary_figures(column),
   }
 }
 
 fn hidden_run(column: Column) -> Run? {
-  found = try column.runs
-  if found.longest.is_ordinary() { none } else { found.longest_ordinary }
+  longest = try column.runs?.longest
+  if longest.overall.is_ordinary() { none } else { longest.ordinary }
+}
+
+fn nonzero_run(column: Column) -> Run? {
+  longest = try column.runs?.longest
+  if longest.ordinary?.value == 0.0 { longest.nonzero } else { none }
 }
 
 fn ordinary_figures(column: Column) -> Figures? {
@@ -233,6 +247,10 @@ pub fn Field.cells(self) -> Int { @numbers + @missing + @text }
 
 pub fn Field.longest_ordinary_run(self) -> Run? {
   if @longest_run is some(run) and run.is_ordinary() { run } else { @hidden_run }
+}
+
+pub fn Field.longest_nonzero_run(self) -> Run? {
+  if @longest_ordinary_run() is some(run) and run.value != 0.0 { run } else { @nonzero_run }
 }
 
 // Whether it has two different ordinary numbers.

@@ -56,6 +56,14 @@ test "a field's history in a group starts once it's numeric there, and goes on t
   expect relearned.group_past("id", "a").of_field("x") == []
 }
 
+test "a group's zeros don't hide its stuck reading" {
+  night = List.filled(40, 0.0)
+  earlier = [grouped_file(1, [("a", night + around(100)), ("b", List.filled(80, 104.0))])]
+  stuck = night + List.filled(10, 104.0) + around(100, rows: 30)
+  expect labels(grouped_file(2, [("a", stuck), ("b", List.filled(80, 104.0))]), earlier)
+    == ["a: stuck value"]
+}
+
 test "a field that's ignored or relearned draws no complaint in any group" {
   earlier = [grouped_file(1, [("a", around(100))])]
   today = grouped_file(2, [("a", around(120))])

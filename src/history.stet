@@ -79,6 +79,7 @@ spec fn has_same_figures(kept: Field, field: Field, rows: Size) -> Bool {
     and kept.placeholders == field.placeholders
     and kept.longest_run == field.longest_run
     and (kept.hidden_run is none or kept.hidden_run == field.hidden_run)
+    and (kept.nonzero_run is none or kept.nonzero_run == field.nonzero_run)
     and match (kept.ordinary, field.ordinary) {
       (some(a), some(b)) =>
         (a.count, a.low, a.high) == (b.count, b.low, b.high) and rounding.explains(a, b, rows)
@@ -197,6 +198,7 @@ fn differ(saved: Delivery, file: Delivery) -> Bool {
 // The field, less the differences from `kept` that the same readings could have.
 fn as_kept(take field: Field, kept: Field, rows: Size) -> Field {
   if kept.hidden_run is none { field.hidden_run = none }
+  if kept.nonzero_run is none { field.nonzero_run = none }
   if kept.ordinary is some(a)
       and field.ordinary is some(b)
       and (a.count, a.low, a.high) == (b.count, b.low, b.high)

@@ -53,6 +53,16 @@ test "files that differ only in their hidden runs both count" {
   expect history_of(files).accepted == files
 }
 
+test "so do files that differ only in the runs beside their zeros, unless those weren't saved" {
+  night = List.filled(3, 0.0)
+  files = [file_of(night + [1.0, 1.0, 3.0, 3.0]), file_of(night + [1.0, 3.0, 1.0, 3.0])]
+  expect history_of(files).accepted == files
+
+  var saved = files[0]
+  saved.fields["x"] = Field { ..field_of(night + [1.0, 1.0, 3.0, 3.0]), nonzero_run: none }
+  expect saved != files[0] and history_of([saved, files[0]]).accepted == files[..1]
+}
+
 test "only the latest file of a name is withdrawn" {
   names: List<Text> = ["a.csv", "b.csv", "a.csv", "c.csv"]
   files = List.filled_by(4, day => Delivery { ..file_of([F64(day)]), name: names[day] })

@@ -64,11 +64,22 @@ spec fn calls_stuck(about: Complaint, run: Run) -> Bool {
   about.kind is :stuck and identical(about.evidence, :cells(:run(run.value, run.row)))
 }
 
+spec fn calls_either_stuck(about: Complaint, run: Run, today: Field) -> Bool {
+  calls_stuck(about, run)
+    or (today.longest_ordinary_run() is some(longest) and calls_stuck(about, longest))
+}
+
 pub fn complaints(name: Str, today: Field, past: [Field]) -> List<Complaint> {
   // No run of placeholders, today or in the history, hides a stuck reading.
   claim if today.longest_ordinary_run() is some(run)
       and is_unexcused(run, past, day => day.longest_ordinary_run()) {
     any about in result { calls_stuck(about, run) }
+  }
+
+  // Nor does a run of zeros, though one that's stuck itself is named in its place.
+  claim if today.longest_nonzero_run() is some(run)
+      and is_unexcused(run, past, day => day.longest_nonzero_run()) {
+    any about in result { calls_either_stuck(about, run, today) }
   }
 
   var found = List<Complaint>()
@@ -100,13 +111,22 @@ pub fn complaints(name: Str, today: Field, past: [Field]) -> List<Complaint> {
 }
 
 // Ordinary values are measured only against each other, so that no outage can hide a stuck reading.
+// They're measured again without the zeros, so that no night can either.
 fn stuck(name: Str, today: Field, past: [Field], others: [Complaint]) -> Complaint? {
   claim if today.longest_ordinary_run() is some(run)
       and is_unexcused(run, past, day => day.longest_ordinary_run()) {
     result is some(about) and calls_stuck(about, run)
   }
 
+  claim if today.longest_nonzero_run() is some(run)
+      and is_unexcused(run, past, day => day.longest_nonzero_run()) {
+    result is some(about) and calls_either_stuck(about, run, today)
+  }
+
   if stuck_run(name, today, past, day => day.longest_ordinary_run()) is some(about) { return about }
+  if stuck_run(name, today, past, day => day.longest_nonzero_run()) is some(about) {
+    return Complaint { ..about, detail: "{about.detail}, except of 0" }
+  }
 
   run = try today.longest_run
   if run.is_ordinary() { return none }
@@ -121,6 +141,8 @@ fn stuck_run(name: Str, today: Field, past: [Field], run_of: fn(Field) -> Run?) 
   claim if run_of(today) is some(run) and is_unexcused(run, past, run_of) {
     result is some(about) and calls_stuck(about, run)
   }
+
+  claim if result is some(about) { run_of(today) is some(run) and calls_stuck(about, run) }
 
   run = try run_of(today)
   record = try past.filter_map(day => run_of(day)?.length).max()

@@ -201,3 +201,44 @@ test "no run of zeros, today or in the history, hides another stuck reading" (se
   expect not stuck_details(field_of(before + shorter + [0.0] + shorter + after), past)
     .any(each => each.starts_with("{value} comes"))
 }
+
+fn night(length: Size) -> List<F64> { List.filled(length, 0.0) }
+
+test "a complaint only says that zeros were left out if that's what it took" {
+  expect stuck_details(day_with(12, night(5)), [day_with(2, night(3))])
+    == ["15.2 comes 12 times running from row 2, and no accepted file had a run above 3"]
+  expect stuck_details(day_with(11, night(5)), [day_with(2, night(3))]) == [
+    "15.2 comes 11 times running from row 2, and no accepted file had a run above 2, except of 0",
+  ]
+  expect stuck_details(day_with(11, night(12)), [day_with(2, night(3))])
+    == ["0 comes 12 times running from row 102, and no accepted file had a run above 3"]
+}
+
+test "it's named ahead of a placeholder's run" {
+  past = [
+    Field {
+      ..run_of_nines(2),
+      longest_run: Run { value: 0.0, length: 5, row: 2 },
+      nonzero_run: Run { value: 1000.0, length: 1, row: 9 },
+    },
+  ]
+  expect stuck_details(run_of_nines(50, hidden: 9), past)
+    == ["999 comes 50 times running from row 2, and no accepted file had a run above 5"]
+  expect stuck_details(run_of_nines(50, hidden: 10), past) == [
+    "1000 comes 10 times running from row 500, and no accepted file had a run above 1, except of 0",
+  ]
+}
+
+test "a file that was saved with only a run of zeros is passed over" {
+  (saved, today) = (Field { ..day_with(1, night(100)), nonzero_run: none }, day_with(12))
+  expect stuck_details(today, [saved]) == []
+  expect stuck_details(today, [saved, day_with(4)]) == []
+  expect stuck_details(today, [saved, day_with(3)]) == [
+    "15.2 comes 12 times running from row 2, and no accepted file had a run above 3, except of 0",
+  ]
+}
+
+test "any other value that a field rests at still excuses its runs" {
+  rest = List.filled(100, each(1.0, -1.0, 5e-324))
+  expect stuck_details(day_with(50, rest), [day_with(1, rest + night(each(0, 200)))]) == []
+}

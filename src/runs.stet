@@ -9,8 +9,28 @@ pub data Run { value: F64, length: Size, row: Int }
 
 pub fn Run.is_ordinary(self) -> Bool { not placeholders.is_known(@value) }
 
-// The first and last runs may go on in the neighboring pieces. The earliest wins a tie for longest.
-pub data Runs { first: Run, last: Run, longest: Run, longest_ordinary: Run? }
+// The longest run of any number, of an ordinary one, and of an ordinary one that isn't 0. A number
+// that's left out still ends a run, and the earliest wins a tie.
+pub data Longest { overall: Run, ordinary: Run?, nonzero: Run? }
+
+fn Longest.of(run: Run) -> Longest {
+  ordinary: Run? = if run.is_ordinary() { run } else { none }
+  Longest { overall: run, ordinary, nonzero: if run.value == 0.0 { none } else { ordinary } }
+}
+
+fn Longest.add(edit self, later: Longest) {
+  @overall = longer(@overall, later.overall)
+  @ordinary = longer_if_any(@ordinary, later.ordinary)
+  @nonzero = longer_if_any(@nonzero, later.nonzero)
+}
+
+// A run of this value that's no longer than this changes nothing.
+inline fn Longest.to_beat(self, value: F64) -> Size {
+  if value == 0.0 { @ordinary?.length else 0 } else { @nonzero?.length else 0 }
+}
+
+// The first and last runs may go on in the neighboring pieces.
+pub data Runs { first: Run, last: Run, longest: Longest }
 
 // Returns none if the column has no numbers. It's quicker if it's known to have no text.
 pub fn Runs.of(values: [F64], rows: [Int], may_have_text: Bool = true) -> Runs? {
@@ -21,7 +41,14 @@ pub fn Runs.of(values: [F64], rows: [Int], may_have_text: Bool = true) -> Runs? 
   }
 
   start = try values.find_where(value => cell.is_number(value))
-  (first_length, _) = run_from(values, start)
+  (first_length, second) = run_from(values, start)
+  first = Run { value: values[start], length: first_length, row: rows[start] }
+  var longest = Longest.of(first)
+  if second == values.size { return Runs { first, last: first, longest } }
+
+  rest = search_while_repeats_are_rare(values, rows, second, edit longest)
+  search_all(values[rest..], rows[rest..], edit longest)
+
   var last_length = 0, last_value = cell.missing
   for value in reverse values {
     if not cell.is_number(value) { continue }
@@ -29,30 +56,7 @@ pub fn Runs.of(values: [F64], rows: [Int], may_have_text: Bool = true) -> Runs? 
     (last_length, last_value) = (last_length + 1, value)
   }
 
-  longest = longest_where(values, rows, _ => true) else panic("there's a number")
-  Runs {
-    first: Run { value: values[start], length: first_length, row: rows[start] },
-    last: final_run(values, rows, last_length),
-    longest,
-    longest_ordinary: if longest.is_ordinary() {
-      longest
-    } else {
-      // The first test spares each cell of an outage a search of the known placeholders.
-      longest_where(
-        values,
-        rows,
-        value => value != longest.value and not placeholders.is_known(value),
-      )
-    },
-  }
-}
-
-// The longest run of a number that counts. One that doesn't count still ends a run.
-fn longest_where(values: [F64], rows: [Int], counts: fn(F64) -> Bool) -> Run? {
-  start = try values.find_where(value => cell.is_number(value) and counts(value))
-  (length, end) =
-    longest_if_repeats_are_rare(values, start, counts) else longest_of_any(values, counts)
-  final_run(values[..end], rows, length)
+  Runs { first, last: final_run(values, rows, last_length), longest }
 }
 
 // How many times the number at `start` comes running from there, and where the next other one is.
@@ -69,29 +73,33 @@ inline fn run_from(values: [F64], start: Size) -> (Size, Size) {
 // It's true if `next` is equal or missing.
 inline fn may_continue(value: F64, next: F64) -> Bool { not ((value < next) | (value > next)) }
 
-// The longest run's length and end. It only measures the runs that the next two cells don't rule
-// out, and gives up if there are many of those. The first number that counts is at `start`.
-simd fn longest_if_repeats_are_rare(
+// Adds the runs from `start` on, but only measures those that the next two cells don't rule out. It
+// gives up if there are many of those, and returns where the first run that it hasn't seen starts.
+simd fn search_while_repeats_are_rare(
   values: [F64],
+  rows: [Int],
   start: Size,
-  counts: fn(F64) -> Bool,
-) -> (Size, Size)? {
-  var longest: Size = 1, longest_end = start + 1, at = start, tries_left = 8 + values.size / 32
+  edit longest: Longest,
+) -> Size {
+  var at = start, tries_left = 8 + values.size / 64
   while at < values.size {
-    at = if longest == 1 {
-      skip_until(values, at, (a, b, c) => (a, or_else(or_else(b, c), a)))
-    } else {
-      skip_until(values, at, (a, b, c) => (lesser(lesser(a, b), c), greater(greater(a, b), c)))
+    at = match longest.nonzero?.length {
+      none => at
+      some(1) => skip_until(values, at, (a, b, c) => (a, or_else(or_else(b, c), a)))
+      else =>
+        skip_until(values, at, (a, b, c) => (lesser(lesser(a, b), c), greater(greater(a, b), c)))
     }
 
-    if at == values.size { break }
-    if tries_left == 0 { return none }
+    if at == values.size or tries_left == 0 { break }
     (length, end) = run_from(values, at)
-    if length > longest and counts(values[at]) { (longest, longest_end) = (length, end) }
+    if length > longest.to_beat(values[at]) {
+      longest.add(Longest.of(Run { value: values[at], length, row: rows[at] }))
+    }
+
     (at, tries_left) = (end, tries_left - 1)
   }
 
-  (longest, longest_end)
+  at
 }
 
 // These two give `a` if either is missing.
@@ -132,18 +140,31 @@ inline fn skip_until(values: [F64], from: Size, pair: fn(F64, F64, F64) -> (F64,
   values.size
 }
 
-fn longest_of_any(values: [F64], counts: fn(F64) -> Bool) -> (Size, Size) {
-  var previous = cell.missing, length = 0, longest = 0, longest_end = 0
+fn search_all(values: [F64], rows: [Int], edit longest: Longest) {
+  var from: Size = 0
+  while first_to_beat(values[from..], longest) is some((place, so_far)) {
+    at = from + place
+    (onward, end) = run_from(values, at)
+    start = final_run(values[..at + 1], rows, so_far)
+    longest.add(Longest.of(Run { ..start, length: so_far - 1 + onward }))
+    from = end
+  }
+}
+
+// The first place where a run has grown long enough to matter, and its length there.
+fn first_to_beat(values: [F64], longest: Longest) -> (Size, Size)? {
+  limits = [longest.to_beat(1.0), longest.to_beat(0.0)]
+  var previous = cell.missing, length = 0
   for at, value in values {
     if not cell.is_number(value) { continue }
 
-    // A mask in place of a branch, since repeats come at random.
+    // A mask and an index in place of branches, since repeats and zeros come at random.
     length = (length & -Int(value == previous)) + 1
     previous = value
-    if length > longest and counts(value) { (longest, longest_end) = (length, at + 1) }
+    if length > limits[Int(value == 0.0)] { return (at, length) }
   }
 
-  (longest, longest_end)
+  none
 }
 
 // The run that's made of the last `length` numbers.
@@ -160,32 +181,23 @@ fn final_run(values: [F64], rows: [Int], length: Int) -> Run {
 pub fn Runs.move_down(edit self, rows: Int) {
   @first.row += rows
   @last.row += rows
-  @longest.row += rows
-  if edit @longest_ordinary is some(run) { run.row += rows }
+  @longest.overall.row += rows
+  if edit @longest.ordinary is some(run) { run.row += rows }
+  if edit @longest.nonzero is some(run) { run.row += rows }
 }
 
 pub fn join(earlier: Runs?, later: Runs?) -> Runs? {
   (some(a), some(b)) = (earlier, later) else return earlier else later
-  if a.last.value != b.first.value {
-    return Runs {
-      first: a.first,
-      last: b.last,
-      longest: longer(a.longest, b.longest),
-      longest_ordinary: longer_if_any(a.longest_ordinary, b.longest_ordinary),
-    }
+  var whole = Runs { ..a, last: b.last }
+  if a.last.value == b.first.value {
+    bridge = Run { ..a.last, length: a.last.length + b.first.length }
+    if a.first.row == a.last.row { whole.first = bridge }
+    if b.first.row == b.last.row { whole.last = bridge }
+    whole.longest.add(Longest.of(bridge))
   }
 
-  bridge = Run { ..a.last, length: a.last.length + b.first.length }
-  ordinary_bridge: Run? = if bridge.is_ordinary() { bridge } else { none }
-  Runs {
-    first: if a.first.row == a.last.row { bridge } else { a.first },
-    last: if b.first.row == b.last.row { bridge } else { b.last },
-    longest: longer(longer(a.longest, bridge), b.longest),
-    longest_ordinary: longer_if_any(
-      longer_if_any(a.longest_ordinary, ordinary_bridge),
-      b.longest_ordinary,
-    ),
-  }
+  whole.longest.add(b.longest)
+  whole
 }
 
 fn longer(earlier: Run, later: Run) -> Run {

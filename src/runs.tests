@@ -12,15 +12,22 @@ fn plain_runs(values: [F64], rows: [Int]) -> Runs? {
     }
   }
 
-  greatest = try all.map(run => run.length).max()
+  overall = try first_longest(all)
   ordinary = all.filter(run => not placeholders.is_known(run.value))
-  greatest_ordinary = ordinary.map(run => run.length).max()
   Runs {
     first: all[0],
     last: all[all.size - 1],
-    longest: try all.first_where(run => run.length == greatest),
-    longest_ordinary: ordinary.first_where(run => run.length == greatest_ordinary),
+    longest: Longest {
+      overall,
+      ordinary: first_longest(ordinary),
+      nonzero: first_longest(ordinary.filter(run => run.value != 0.0)),
+    },
   }
+}
+
+fn first_longest(all: [Run]) -> Run? {
+  greatest = all.map(run => run.length).max()
+  all.first_where(run => run.length == greatest)
 }
 
 test "the runs match a plain list of them, however the column is cut" (
@@ -42,12 +49,13 @@ test "the runs match a plain list of them, however the column is cut" (
 
 test "a run goes on across missing cells" {
   values = [1.0, 4.0, cell.missing, 4.0, 4.0, 2.0]
-  expect Runs.of(values, [2, 3, 4, 5, 6, 7])?.longest == Run { value: 4.0, length: 3, row: 3 }
+  expect Runs.of(values, [2, 3, 4, 5, 6, 7])?.longest.overall
+    == Run { value: 4.0, length: 3, row: 3 }
 }
 
 test "a placeholder ends a run of an ordinary value" {
   values = [4.0, 4.0, 9999.0, 9999.0, 9999.0, 4.0, 4.0]
-  expect Runs.of(values, rows_for(values))?.longest_ordinary
+  expect Runs.of(values, rows_for(values))?.longest.ordinary
     == Run { value: 4.0, length: 2, row: 2 }
 }
 
@@ -69,7 +77,7 @@ test "a few runs and gaps among many different numbers" (seed: u32, size: u8) {
 
   for at in 0..values.size {
     if rng.chance(0.01) {
-      values[at..min(at + rng.below(9), values.size)].fill([-9999.0, 999.9][rng.below(2)])
+      values[at..min(at + rng.below(9), values.size)].fill([-9999.0, 999.9, 0.0][rng.below(3)])
     }
   }
 
@@ -80,9 +88,11 @@ test "the vector search finds a run anywhere by itself, across up to three gaps"
   (length, gaps) = (each(2, 3), each(0..4))
   for start in 4..80 - length - gaps {
     var values = List.filled_by(80, at => F64(at))
-    if length == 3 { values[1] = 0.0 }
     values[start..start + length + gaps].fill(0.5)
     values[start + 1..start + 1 + gaps].fill(cell.missing)
-    expect longest_if_repeats_are_rare(values, 0, _ => true) == (length, start + length + gaps)
+    rows = rows_for(values)
+    var longest = Longest.of(Run { value: 1.0, length: length - 1, row: 0 })
+    expect search_while_repeats_are_rare(values, rows, 0, edit longest) == values.size
+    expect longest.overall == Run { value: 0.5, length, row: rows[start] }
   }
 }
