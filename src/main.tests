@@ -447,6 +447,43 @@ test "nor do the night's zeros" with scenarios {
   })
 }
 
+test "air pressure may pass through 999, if as many readings are near it" with scenarios {
+  with_tool(() => {
+    write_file(history_file, weather.pressure_history())
+    expect check_weather("fri.csv", "pressure", weather.low_pressure(1002)) == CommandResult {
+      exit_code: 1,
+      stdout: """
+        fri.csv: 96 rows
+        Not numeric: time
+
+        field     numbers  missing  text  min  row   max  row     mean   spread  skew
+        pressure       96        0     0  999   64  1013   21  1005.99  4.99686  0.00
+
+        pressure: placeholder: 13 of 96 rows (13.5%) with 999, usually 0%
+          row 64 has "999": t62,999
+          row 65 has "999": t63,999
+          row 69 has "999": t67,999
+
+        REJECTED: 1 complaint against 5 accepted files. The history is unchanged.
+
+        """,
+    }
+
+    expect check_weather("sat.csv", "pressure", weather.low_pressure(1001)) == CommandResult {
+      stdout: """
+        sat.csv: 96 rows
+        Not numeric: time
+
+        field     numbers  missing  text  min  row   max  row     mean  spread  skew
+        pressure       96        0     0  999   64  1013   21  1005.98  5.0062  0.00
+
+        ACCEPTED: no complaints against 5 accepted files.
+
+        """,
+    }
+  })
+}
+
 // Seven days of temperatures, as an earlier version saved them.
 fn write_week() {
   days = [

@@ -1,4 +1,4 @@
-// Days of sunlight, which is 0 all night.
+// Days of sunlight, which is 0 all night, and of air pressure, which passes through 999.
 
 // A row for each reading. They're given with spaces between them.
 pub fn export_of(field: Str, readings: Str) -> Text {
@@ -16,3 +16,38 @@ pub const stuck_sun = """
   0 0 0 0 0 0 0 0 0 0 0 0 78.9 176.3 270.9 361.3 446.1 523.9 593.5 612.4 612.4 612.4 612.4 612.4
   612.4 612.4 612.4 612.4 612.4 626.9 562.1 488.5 407.2 319.7 227.1 131 0 0 0 0 0 0 0 0 0 0 0 0
   """
+
+// Five days that stayed above 1000, as an earlier version saved them.
+pub fn pressure_history() -> Text {
+  days = [
+    (1019, 11, 21, 1005, 1019, 1011.9895833333334, 4.988517631493571, 0.006180485003744983),
+    (1015, 11, 21, 1001, 1015, 1007.9895833333334, 4.988517631493571, 0.006180485003744983),
+    (1022, 11, 21, 1008, 1022, 1014.9895833333334, 4.988517631493571, 0.006180485003744983),
+    (1001, 15, 67, 1001, 1015, 1007.6458333333334, 4.926499701162637, 0.014448309635567253),
+    (1017, 11, 21, 1003, 1017, 1009.9895833333334, 4.988517631493571, 0.006180485003744983),
+  ]
+
+  var files = List<Text>()
+  for at, (value, length, row, low, high, mean, spread, skew) in days {
+    files.push("""
+      \{"name": "p{at}.csv", "rows": 96, "bad_rows": 0, "fields": \{"pressure": \{
+        "numbers": 96, "missing": 0, "text": 0,
+        "longest_run": \{"value": {value}, "length": {length}, "row": {row}}, "placeholders": [],
+        "ordinary": \{"count": 96, "low": {low}, "high": {high},
+          "mean": {mean}, "spread": {spread}, "skew": {skew}}}}}
+      """)
+  }
+
+  "\{\"accepted\": [{files.join(", ")}]}"
+}
+
+// It has 13 of 999, and 12 other readings within 2 of that, besides the one that's given.
+pub fn low_pressure(reading: Int) -> Text {
+  """
+    1006 1006 1007 1007 1008 1008 1009 1009 1009 1010 1010 1011 1011 1011 1012 1012 1012 1012 1012
+    1013 1013 1013 1013 1013 1013 1013 1013 1013 1013 1013 1012 1012 1012 1012 1012 1011 1011 1011
+    1010 1010 1010 1009 1009 1008 1008 1007 1007 1006 1006 1006 1005 1005 1004 1004 1003 1003 1003
+    1002 1002 1002 1001 1001 999 999 1000 1000 1000 999 999 999 999 999 999 999 999 999 999 999
+    1000 1000 1000 1000 1000 1001 1001 {reading} 1002 1002 1002 1003 1003 1004 1004 1005 1005 1005
+    """
+}
