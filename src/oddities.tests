@@ -1,7 +1,12 @@
 // Each limit that NOTES.md gives for odd cells, from both sides.
+import math { tau }
 import random
+import system { FakeDisk }
 import ./cell
 import ./delivery { Figures }
+import ./export
+import ./groups { Groups }
+import ./profile { Profile }
 import ./runs { Run }
 import ./samples { field_of }
 
@@ -241,4 +246,56 @@ test "a file that was saved with only a run of zeros is passed over" {
 test "any other value that a field rests at still excuses its runs" {
   rest = List.filled(100, each(1.0, -1.0, 5e-324))
   expect stuck_details(day_with(50, rest), [day_with(1, rest + night(each(0, 200)))]) == []
+}
+
+// A smooth day, written to this many places.
+fn wave(level: F64, swing: F64, places: Int) -> List<F64> {
+  List.filled_by(288, at => (level + swing * (tau * F64(at) / 288.0).sin()).round_to(places))
+}
+
+test "readings that pass smoothly through a placeholder's value draw no complaint of one" (
+  seed: u32,
+) {
+  var rng = random.new(seed)
+  (value, places) = ([999.0, -99.0, 9999.0, 32_767.0][rng.below(4)], rng.below(2))
+  past = List.filled_by(
+    1 + rng.below(6),
+    _ => field_of(wave(value + 10.0 + 9.0 * rng.float(), 7.0, places)),
+  )
+  today = field_of(wave(value + 10.0 * (rng.float() - 0.5), 7.0, places))
+  expect complaints("x", today, past).all(about => about.kind is not :placeholder)
+}
+
+test "a spike of a placeholder is only let off by as many ordinary numbers within 2 of it" (
+  seed: u32,
+) with Fs, Disk, FileInfo, FileControl = FakeDisk.new() {
+  var rng = random.new(seed)
+  (value, near, others) = [
+    (999.0, [997.0, 999.5, 1001.0], [996.9999999999999, 1001.0000000000001, 999.9]),
+    (999.9, [997.9, 1000.0, 1001.9], [997.89, 1001.91, 999.99]),
+    (-99.99, [-101.99, -100.0, -97.99], [-102.0, -97.98, -99.0]),
+    (-32_768.0, [-32_770.0, -32_769.0, -32_766.0], [-32_771.0, -32_765.0, -32_767.0]),
+  ][rng.below(4)]
+
+  (count, more) = (20 + rng.below(30), each(-1, 0, 1))
+  far = List.filled_by(200, at => value + F64(at - 100) * 5.0 + 2.5)
+  var values = far
+    + List.filled(count, value)
+    + List.filled_by(count + more, _ => near[rng.below(3)])
+    + List.filled_by(rng.below(99), _ => others[rng.below(3)])
+
+  // In order, the numbers near it come in other pieces than it does.
+  if rng.chance(0.5) { values.sort_by(each => each) } else { rng.shuffle(edit values) }
+  rows = values.map(each => "a,{each}\n").join("")
+  Fs.files["day.csv"] = concat(["id,x\n", rows])
+  whole = Profile.of(export.open("day.csv", 256 << rng.below(5)))
+
+  // Another group's readings are no excuse.
+  Fs.files["day.csv"] = concat(["id,x\n", rows, "b,{near[1]}\n".repeat(count)])
+  groups_found = Groups.of(export.open("day.csv", 256 << rng.below(5)), "id")
+  group = groups_found.by_name.get("a") else panic("it has rows")
+  for found in [whole, group] {
+    drawn = complaints("x", Field.of(found.columns[1]), [field_of(far)])
+    expect drawn.any(about => about.evidence == :cells(:equal(value))) == (more < 0)
+  }
 }
