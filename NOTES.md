@@ -62,7 +62,8 @@
 - Missing cells are a complaint if their share jumps. Text is too, or if the field never had any.
 - The known placeholders are listed in src/placeholders.stet. One that stands apart from the field's
   other numbers is treated like text. One that's among them needs a jump, five rows and five times
-  its usual share.
+  its usual share. It also has to outnumber the field's ordinary numbers within 2 of it, inclusive,
+  in today's file. If it doesn't, it's still left out of the checks for drift, and can be stuck.
 - A placeholder *stands apart* if it's outside the field's range, today and in each accepted file, by
   more than a spread. That margin is at least 1% of the placeholder, and at most 10%.
 - The table includes placeholders in its figures. The checks for units and drift leave them out.

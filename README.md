@@ -104,6 +104,9 @@ rows. A skew may differ by that much over the spread, times 4 × (1 + |skew|).
 - The limits for drift are fixed. They were tuned on simulated data, and not on real exports.
 - A placeholder inside a field's range is only caught once its share spikes. Among readings from 0
   to 50,000, 9999 can fill 1% of the rows unnoticed.
+- Such a placeholder draws no complaint if today's file has at least as many ordinary numbers within
+  2 of it, as when air pressure passes through 999. So a true placeholder can hide among them. A real
+  999 that outnumbers them, as at the bottom of a long dip, is still taken for one.
 - Showery fields have no rule of their own, so a wet day after only dry ones is rejected. It needs
   `--relearn` or `--ignore`.
 - A field that once held an ordinary value other than 0 for a quarter of a day isn't checked for stuck

@@ -1,4 +1,5 @@
 // What's kept of a file: the figures that it's judged on, and that later files are judged by.
+import json { Json }
 import ./groups { Groups }
 import ./placeholders { Sighting }
 import ./profile { Column, Profile }
@@ -23,7 +24,12 @@ pub data Field {
   nonzero_run: Run? = none,
   placeholders: List<Sighting>,
   ordinary: Figures?,
+
+  // The numbers within reach of each known placeholder. Only today's matter, so they aren't saved.
+  nearby: List<Sighting> = [],
 } where placeholders.sum(each => i128(each.count)) <= numbers
+
+pub Field is Json { skip nearby }
 
 // It doesn't have the field that names it.
 pub data Group { rows: Size, fields: Map<Text, Field> }
@@ -68,6 +74,7 @@ spec fn Field.has_figures_of(self, column: Column) -> Bool {
       else => none
     })
     and identical(@placeholders, column.sightings)
+    and identical(@nearby, column.nearby)
     and match (@ordinary, column.ordinary.shape, rest.lowest, rest.highest) {
       (some(kept), some(shape), some(low), some(high)) => kept.count == rest.numbers
         and identical((kept.low, kept.high), (low.value, high.value))
@@ -217,6 +224,7 @@ pub fn Field.of(column: Column) -> Field {
     nonzero_run: nonzero_run(column),
     placeholders: column.sightings,
     ordinary: ordinary_figures(column),
+    nearby: column.nearby,
   }
 }
 
@@ -258,6 +266,10 @@ pub fn Field.varies(self) -> Bool { @ordinary is some(figures) and figures.low <
 
 pub fn Field.count_of(self, placeholder: F64) -> Int {
   @placeholders.filter(each => each.value == placeholder).sum(each => each.count)
+}
+
+pub fn Field.neighbors_of(self, placeholder: F64) -> Int {
+  placeholders.count_neighbors(placeholder, @placeholders, @nearby)
 }
 
 pub fn Field.is_numeric(self) -> Bool { profile.is_numeric(@numbers, @text) }

@@ -197,6 +197,7 @@ fn differ(saved: Delivery, file: Delivery) -> Bool {
 
 // The field, less the differences from `kept` that the same readings could have.
 fn as_kept(take field: Field, kept: Field, rows: Size) -> Field {
+  field.nearby = kept.nearby
   if kept.hidden_run is none { field.hidden_run = none }
   if kept.nonzero_run is none { field.nonzero_run = none }
   if kept.ordinary is some(a)

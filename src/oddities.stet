@@ -98,7 +98,7 @@ pub fn complaints(name: Str, today: Field, past: [Field]) -> List<Complaint> {
     is_suspect = if stands_apart(value, today, past) {
       rates.is_new() or rates.has_jumped()
     } else {
-      rates.has_spiked()
+      rates.has_spiked() and today.neighbors_of(value) < today.count_of(value)
     }
 
     if is_suspect {

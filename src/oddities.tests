@@ -299,3 +299,13 @@ test "a spike of a placeholder is only let off by as many ordinary numbers withi
     expect drawn.any(about => about.evidence == :cells(:equal(value))) == (more < 0)
   }
 }
+
+test "a placeholder that stands apart isn't let off by the numbers near it" {
+  readings = List.filled_by(100, at => -97.5 + F64(at % 5) / 10.0)
+  expect kinds(field_of(readings + [-99.0]), field_of(readings)) == [:placeholder]
+}
+
+test "one that's let off can still be stuck" {
+  readings = List.filled_by(100, at => 996.5 + F64(at % 6))
+  expect kinds(field_of(readings + List.filled(30, 999.0)), field_of(readings)) == [:stuck]
+}

@@ -18,6 +18,10 @@ const known: List<F64> =
 // How often a column has one of those numbers. It may still be a real measurement.
 pub data Sighting { value: F64, count: Size }
 
+// Real readings that pass through a placeholder's value leave others within this much of it. Those
+// are its *neighbors*.
+const reach = 2.0
+
 pub fn is_known(value: F64) -> Bool {
   claim if result { value.is_finite() }
 
@@ -33,23 +37,48 @@ pub spec fn is_sighted(value: F64, found: [Sighting]) -> Bool {
 }
 
 // Counts them in a column whose numbers run from `low` to `high`, which usually rules them all out.
-pub fn find(values: [F64], low: F64, high: F64) -> List<Sighting> {
-  claim every each in result { is_sighting(each, values) }
+// It also counts the numbers within reach of each, even of one that only comes in another piece.
+pub fn find(values: [F64], low: F64, high: F64) -> (List<Sighting>, List<Sighting>) {
+  claim every each in result.0 { is_sighting(each, values) }
   claim every value in values {
-    if is_known(value) and low <= value <= high { is_sighted(value, result) }
+    if is_known(value) and low <= value <= high { is_sighted(value, result.0) }
   }
 
-  var found = List<Sighting>()
+  var found = List<Sighting>(), nearby = List<Sighting>()
+  var from = F64.infinity(), to = -F64.infinity(), is_vacant = true
   for at, value in known {
     invariant every each in values {
       if known[..at].has(each) and low <= each <= high { is_sighted(each, found) }
     }
 
-    count = if low <= value <= high { count_equal(values, value) } else { 0 }
+    invariant if is_vacant {
+      every each in values { not (from <= each <= to) }
+    }
+
+    (least, most) = (value - reach, value + reach)
+    if most < low or high < least { continue }
+
+    // One pass over a slightly wider range can rule out 999, 999.9 and 999.99 together.
+    if not (from <= least and most <= to) {
+      (from, to) = (least - 1.0, most + 1.0)
+      is_vacant = count_between(values, from, to) == 0
+    }
+
+    if is_vacant { continue }
+    (count, near) = (count_equal(values, value), count_between(values, least, most))
     if count > 0 { found.push(Sighting { value, count }) }
+    if near > 0 { nearby.push(Sighting { value, count: near }) }
   }
 
-  found
+  (found, nearby)
+}
+
+// How many ordinary numbers are within reach of a placeholder, from the two lists that `find`
+// gives.
+pub fn count_neighbors(placeholder: F64, found: [Sighting], nearby: [Sighting]) -> Int {
+  all = nearby.filter(each => each.value == placeholder)
+  not_ordinary = found.filter(each => (each.value - placeholder).abs() <= reach)
+  all.sum(each => each.count) - not_ordinary.sum(each => each.count)
 }
 
 pub fn add(edit found: List<Sighting>, more: [Sighting]) {
@@ -71,6 +100,12 @@ pub simd fn without(values: [F64], found: [Sighting]) -> List<F64> {
     identical(result[i], if is_sighted(value, found) { cell.missing } else { value })
   }
 
+  // There are seldom more than two, and a pass takes out both for the price of one.
+  if found is [first] | [first, _] {
+    (a, b) = (first.value, found[found.size - 1].value)
+    return values.map(value => if (value == a) | (value == b) { cell.missing } else { value })
+  }
+
   var rest = copy values
   for sighting in found {
     unwanted = sighting.value
@@ -85,20 +120,33 @@ pub simd fn without(values: [F64], found: [Sighting]) -> List<F64> {
 simd fn count_equal(values: [F64], wanted: F64) -> Int {
   claim result == values.count(value => value == wanted)
 
+  count_where(values, value => value == wanted)
+}
+
+simd fn count_between(values: [F64], least: F64, most: F64) -> Int {
+  claim result == values.count(value => least <= value <= most)
+
+  count_where(values, value => (least <= value) & (value <= most))
+}
+
+inline fn count_where(values: [F64], is_wanted: fn(F64) -> Bool) -> Int {
+  proved require not is_wanted(cell.missing)
+  claim result == values.count(is_wanted)
+
   var counts = [0; lanes]
   spec var n = 0
   cell.each_vector(values, vector => {
     invariant every k in 0..lanes { 0 <= counts[k] <= n }
-    invariant counts.sum() == lanewise.count(values, n, value => value == wanted)
+    invariant counts.sum() == lanewise.count(values, n, is_wanted)
 
     prove n * lanes < values.size
     prove every k in 0..lanes { identical(vector[k], lanewise.cell_at(values, n, k)) } by {
       cases k
     }
 
-    proof lanewise.count_one_more(values, n, vector, value => value == wanted)
+    proof lanewise.count_one_more(values, n, vector, is_wanted)
     spec n += 1
-    for k in 0..lanes { counts[k] = counts[k] +% Int(vector[k] == wanted) }
+    for k in 0..lanes { counts[k] = counts[k] +% Int(is_wanted(vector[k])) }
   })
 
   counts.sum()

@@ -11,6 +11,7 @@ pub data Column {
   summary: Summary = Summary.empty(),
   runs: Runs? = none,
   sightings: List<Sighting> = [],
+  nearby: List<Sighting> = [],  // The numbers within reach of each known placeholder.
 
   // This leaves out the sighted placeholders, which would swamp every other sign of drift.
   ordinary: Summary = Summary.empty(),
@@ -175,7 +176,7 @@ pub fn Column.of(values: [F64], rows: [Int]) -> Column {
   summary = Summary.of(values, rows)
   (some(low), some(high)) = (summary.tally.lowest, summary.tally.highest)
     else return Column { summary, ordinary: summary }
-  sightings = placeholders.find(values, low.value, high.value)
+  (sightings, nearby) = placeholders.find(values, low.value, high.value)
   prove every value in values {
     if value.is_finite() { low.value <= value <= high.value }
   }
@@ -191,7 +192,7 @@ pub fn Column.of(values: [F64], rows: [Int]) -> Column {
   }
 
   found = Runs.of(values, rows, may_have_text: summary.tally.text > 0)
-  Column { summary, runs: found, sightings, ordinary }
+  Column { summary, runs: found, sightings, nearby, ordinary }
 }
 
 fn Column.move_down(edit self, rows: Int) {
@@ -212,6 +213,7 @@ fn Column.add(edit self, later: Column) {
 
   @summary.add(later.summary)
   placeholders.add(edit @sightings, later.sightings)
+  placeholders.add(edit @nearby, later.nearby)
   @ordinary.add(later.ordinary)
   @runs = runs.join(@runs, later.runs)
 }
