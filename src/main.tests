@@ -210,6 +210,20 @@ test "an accepted file joins the history, and a rejected one leaves it as it was
   })
 }
 
+test "a failed download is rejected in one line" with scenarios {
+  with_tool(() => {
+    blank = "\u{0}".repeat(40)
+    expect check_of(blank) == CommandResult {
+      exit_code: 1,
+      stdout: "REJECTED: the header row isn't valid CSV. The history is unchanged.\n",
+    }
+
+    expect read_file(history_file) is none
+    expect summary_of(blank)
+      == CommandResult { exit_code: 2, stderr: "healthcheck: the header row isn't valid CSV\n" }
+  })
+}
+
 test "a damaged history is reported, and isn't replaced" with scenarios {
   with_tool(() => {
     _ = check_of(healthy(1))
