@@ -1,4 +1,5 @@
 import io
+import random
 import system { FakeDisk }
 import tasks
 
@@ -14,6 +15,25 @@ test "the pieces are the size that they've always been" {
 test "a long header may start with a byte-order mark and a quote" {
   Fs.files["day.csv"] = concat(["\u{feff}\"a\nb\",", "c".repeat(header_window_bytes), "\n1,2\n"])
   expect open("day.csv").names == ["a\nb", "c".repeat(header_window_bytes)]
+}
+
+test "a NUL spoils a header wherever it is in it, and nowhere else" (seed: u32) {
+  var rng = random.new(seed)
+  names = List.filled_by(1 + rng.below(4), at => {
+    name = "c{at}{"x".repeat(rng.below(1 << rng.below(18)))}"
+    if rng.chance(0.4) { "\"{name}\n,\"\"y\"" } else { name }
+  })
+
+  (mark, ending) = (["", byte_order_mark][rng.below(2)], ["\n", "\r\n"][rng.below(2)])
+  header = concat([names.join(","), ending])
+  nuls = List.filled(1 + rng.below(1 << rng.below(18)), u8(0))
+  Fs.files["day.csv"] = concat([mark, header, nuls])
+  expect open("day.csv").names.size == names.size
+
+  at = [0, rng.below(header.size), header.size - 1][rng.below(3)]
+  Fs.files["day.csv"] =
+    concat([mark, header[..at], nuls, if rng.chance(0.5) { header[at..] } else { [] }])
+  expect open("day.csv") fails BadHeader.not_csv
 }
 
 test "every pass reads the file as it was opened, or fails" {
