@@ -54,7 +54,8 @@
   one of the two does, as when only one check ignored it.
 - Complaints about the whole file come first: malformed rows, and then its size or being sent again,
   which show its last row.
-- A header that's absent, isn't CSV or repeats a name rejects the file, with just that message.
+- A header that's absent, isn't CSV or repeats a name rejects the file, with just that message. One
+  with a NUL byte isn't CSV.
 - A field with no history is only checked for text, and for placeholders that stand apart. So look
   over the first file yourself.
 - A share of cells *jumps* if it's more than double the usual plus one point, or over halfway from

@@ -139,7 +139,8 @@ twice the time with only AVX2. slow/load.py writes such files.
 - A line break in quotes can make the check start again, in a slower way.
 - Numbers in quotes, or padded with spaces, are parsed one at a time.
 - Memory grows with the longest row, and a cell that starts with a quote and never closes it makes
-  one row of all the rest.
+  one row of all the rest. So do the NUL bytes of a download that failed below the header. A file with
+  a NUL in its header is refused at once, in a few megabytes.
 - The input has to be a file, and not a pipe.
 - `--by` reads the file once more, and holds no rows beyond the pieces at hand. A file like that one
   takes 3 to 4 s and 40 MB in 200 groups, or 7 to 8 s and 70 MB in 1,000. Memory grows with the

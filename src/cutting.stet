@@ -30,6 +30,19 @@ pub fn Cutting.piece_end(self, file: io.File, size: Size, start: Size, window: S
   size
 }
 
+// Whether the row that begins at `start` has a NUL byte. It holds only a little of it at a time.
+pub fn row_has_nul(file: io.File, size: Size, start: Size) -> Bool {
+  var quoting = Quoting {}
+  for from in start..size by largest_look_bytes {
+    text = read(file, from, min(from + largest_look_bytes, size))
+    (before, after) = text.cut(0)
+    if marks.last_row_end(before, edit quoting) is not none { return false }
+    if after is not none { return true }
+  }
+
+  false
+}
+
 fn last_line_end(file: io.File, from: Size, to: Size) -> Size? {
   var end = to, look = first_look_bytes
   while end > from {

@@ -70,6 +70,9 @@ pub fn open(path: Path, piece_bytes: Size? = none) -> Export {
   // A quote just after the mark is still at a cell's start.
   has_mark = cutting.read(file, 0, min(byte_order_mark.size, size)).starts_with(byte_order_mark)
   start = if has_mark { byte_order_mark.size } else { 0 }
+
+  // A failed download can be nothing but NULs, which would make all of it the header.
+  if cutting.row_has_nul(file, size, start) { fail BadHeader.not_csv }
   end = Cutting.counted.piece_end(file, size, start, header_window_bytes)
   var first = cutting.read(file, 0, end)
   if first.last() != '\n' { first.push('\n') }
