@@ -461,6 +461,30 @@ test "nor do the night's zeros" with scenarios {
   })
 }
 
+test "a complaint of changed units doesn't show the night's zeros" with scenarios {
+  with_tool(() => {
+    _ = check_weather("mon.csv", "sun", weather.sun)
+    expect check_weather("wed.csv", "sun", weather.sun_in_kilowatts) == CommandResult {
+      exit_code: 1,
+      stdout: """
+        wed.csv: 48 rows
+        Not numeric: time
+
+        field  numbers  missing  text  min  row     max  row     mean    spread  skew
+        sun         48        0     0    0    2  0.8097   26  0.26935  0.314952  0.59
+
+        sun: changed units: looks like the usual values divided by 1,000 (mean 0.26935, usually 266.025)
+          row 14 has "0.0809": t12,0.0809
+          row 15 has "0.1807": t13,0.1807
+          row 16 has "0.2777": t14,0.2777
+
+        REJECTED: 1 complaint against 1 accepted file. The history is unchanged.
+
+        """,
+    }
+  })
+}
+
 test "air pressure may pass through 999, if as many readings are near it" with scenarios {
   with_tool(() => {
     write_file(history_file, weather.pressure_history())

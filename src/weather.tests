@@ -17,6 +17,12 @@ pub const stuck_sun = """
   612.4 612.4 612.4 612.4 612.4 626.9 562.1 488.5 407.2 319.7 227.1 131 0 0 0 0 0 0 0 0 0 0 0 0
   """
 
+pub const sun_in_kilowatts = """
+  0 0 0 0 0 0 0 0 0 0 0 0 0.0809 0.1807 0.2777 0.3704 0.4574 0.5371 0.6085 0.6704 0.7219 0.7621
+  0.7903 0.8063 0.8097 0.8004 0.7786 0.7447 0.6992 0.6428 0.5763 0.5008 0.4176 0.3278 0.2329
+  0.1343 0 0 0 0 0 0 0 0 0 0 0 0
+  """
+
 // Five days that stayed above 1000, as an earlier version saved them.
 pub fn pressure_history() -> Text {
   days = [
