@@ -189,3 +189,24 @@ test "only outliers are shown as outliers, and no placeholder is" {
   cells = [-500.0, 0.0, 100.0, 200.0, 500.0, 9999.0, cell.missing, cell.text]
   expect shown(Figures { ..steady, low: -500.0, high: 500.0 }, cells) == [-500.0, 500.0]
 }
+
+test "a complaint of changed units shows just the readings that the change has moved" (seed: u32) {
+  var rng = random.new(seed)
+  (factor, offset) =
+    each((1000.0, 0.0), (0.001, 0.0), (25.4, 0.0), (1.0 / 25.4, 0.0), (1.0, 273.15))
+  (share_of_zeros, level) = (0.1 + 0.7 * rng.float(), [-20.0, 0.0, 20.0][rng.below(3)])
+  usual =
+    List.filled_by(500, _ => if rng.chance(share_of_zeros) { 0.0 } else { level + rng.normal() })
+  others = [cell.missing, cell.text, 9999.0]
+
+  // Either one may be in the history, so a 0 can also be what a reading has become.
+  for (was, now) in [
+    (usual, usual.map(x => x * factor + offset)),
+    (usual.map(x => x * factor + offset), usual),
+  ] {
+    drawn = judge.complaints(file_of(now), samples.history_of([file_of(was)]))
+    [Complaint { kind: :units, evidence: :cells(wanted), .. }] = drawn else panic("it's the units")
+    for at, value in now { expect wanted.matches(value, at + 2) == (value != was[at]) }
+    expect not others.any(value => wanted.matches(value, 2))
+  }
+}
