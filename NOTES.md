@@ -88,6 +88,7 @@
 - A number is an outlier if it's beyond the history's range by more than that range's width, which is
   widened for a short history, a skewed field or a small file.
 - Drift is put down to units if undoing a conversion in src/units.stet makes the field usual again.
+  If that's only a factor, the rows shown are the first whose ordinary number isn't 0.
 - A field gets at most one complaint of stuck value, units, mean, outliers, spread and skew.
 - A complaint shows its first three rows at most, each cut to 100 bytes.
 - A name that's given to `--ignore` or `--relearn` needn't be in the file.

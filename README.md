@@ -111,6 +111,7 @@ rows. A skew may differ by that much over the spread, times 4 × (1 + |skew|).
   `--relearn` or `--ignore`.
 - A field that once held an ordinary value other than 0 for a quarter of a day isn't checked for stuck
   values while that file is in the history. One that held 0 so, as sunlight does, can be 0 all day.
+- If a change of units or an offset moves a field's zeros to another value, that's called stuck.
 - An earlier version saved no other run for a field whose longest was of 0. So its stuck readings are
   only caught once a file has been accepted, or checked again, by this one.
 - Without `--by`, a stuck sensor is missed if its rows alternate with others'.

@@ -30,6 +30,7 @@ pub type Wanted =
   | text
   | equal(F64)
   | run(F64, from_row: Int)
+  | nonzero
   | between(F64, F64)
   | outside(F64, F64)
 
@@ -39,6 +40,7 @@ pub fn Wanted.matches(self, value: F64, row: Int) -> Bool {
     :text => cell.is_text(value)
     :equal(wanted) => value == wanted
     :run(wanted, from_row) => value == wanted and row >= from_row
+    :nonzero => value != 0.0 and is_ordinary(value)
     :between(low, high) => low <= value <= high and is_ordinary(value)
     :outside(low, high) => (value < low or value > high) and is_ordinary(value)
   }

@@ -9,9 +9,11 @@ import ./wording { rounded, two_places }
 pub fn complaint_about(name: Str, today: Figures, past: [Figures]) -> Complaint? {
   normal = try Baseline.of(past)
   if units.explanation(today, normal) is some(change) {
-    detail =
-      "looks like {change} (mean {rounded(today.mean)}, usually {rounded(normal.mean.center)})"
-    return about(name, :units, detail, :between(today.low, today.high))
+    detail = "looks like {change.wording} (mean {rounded(today.mean)}, usually {rounded(normal.mean.center)})"
+
+    // A factor alone leaves a 0 as it was.
+    wanted: Wanted = if change.offset == 0.0 { :nonzero } else { :between(today.low, today.high) }
+    return about(name, :units, detail, wanted)
   }
 
   (least, most) = normal.limits(today)

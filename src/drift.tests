@@ -1,7 +1,7 @@
 import random
 import ./cell
 import ./judge
-import ./samples { Source, file_of }
+import ./samples { Source, field_of, file_of }
 
 // Judges a day from the source, after `spoil` has had each cell and its place.
 fn kinds(source: Source, days: Int, spoil: fn(Int, F64) -> F64) -> List<Kind> {
@@ -204,8 +204,10 @@ test "a complaint of changed units shows just the readings that the change has m
     (usual, usual.map(x => x * factor + offset)),
     (usual.map(x => x * factor + offset), usual),
   ] {
-    drawn = judge.complaints(file_of(now), samples.history_of([file_of(was)]))
-    [Complaint { kind: :units, evidence: :cells(wanted), .. }] = drawn else panic("it's the units")
+    (some(today), some(past)) =
+      (field_of(now).ordinary, field_of(was).ordinary) else panic("there are numbers")
+    some(Complaint { kind: :units, evidence: :cells(wanted), .. }) =
+      complaint_about("x", today, [past]) else panic("it's the units")
     for at, value in now { expect wanted.matches(value, at + 2) == (value != was[at]) }
     expect not others.any(value => wanted.matches(value, 2))
   }

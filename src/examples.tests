@@ -53,6 +53,7 @@ test "the examples are those that a plain reader finds, wherever they are" (seed
     :cells(:text),
     :cells(:equal(9999.0)),
     :cells(:run(1.5, rng.below(260))),
+    :cells(:nonzero),
     :cells(:between(0.0, 5.0)),
     :cells(:outside(-1.0, 900.0)),
   ]

@@ -64,6 +64,14 @@ test "a group's zeros don't hide its stuck reading" {
     == ["a: stuck value"]
 }
 
+test "a group's changed units aren't shown by its zeros" {
+  watts = List.filled(40, 0.0) + around(100)
+  today = grouped_file(2, [("a", watts.map(value => value / 1000.0))])
+  expect judge.complaints(today, history_of([grouped_file(1, [("a", watts)])]))
+      .map(about => (about.kind, about.evidence))
+    == [(:units, :cells(:nonzero))]
+}
+
 test "a field that's ignored or relearned draws no complaint in any group" {
   earlier = [grouped_file(1, [("a", around(100))])]
   today = grouped_file(2, [("a", around(120))])

@@ -25,7 +25,7 @@ table Pair   | from: Str    | to: Str       | factor: F64 | offset: F64 {
 const plain_factors = [10, 60, 100, 1000, 3600, 1_000_000, 1_000_000_000]
 
 // What a change is called, and how it maps a reading.
-data Change { wording: Text, factor: F64, offset: F64 = 0.0 }
+pub data Change { wording: Text, factor: F64, offset: F64 = 0.0 }
 
 fn all_changes() -> List<Change> {
   var all = List<Change>()
@@ -66,17 +66,15 @@ fn Change.undo(self, today: Figures) -> Figures {
   }
 }
 
-// Words the change that best explains why the mean or the spread has drifted, if any does.
-pub fn explanation(today: Figures, normal: Baseline) -> Text? {
+// The change that best explains why the mean or the spread has drifted, if any does.
+pub fn explanation(today: Figures, normal: Baseline) -> Change? {
   if normal.allows_mean(today) and normal.allows_spread(today) { return none }
 
   fitting = changes.filter(change => fits(change.undo(today), today, normal))
-  best = try fitting.min_by(change => {
+  fitting.min_by(change => {
     undone = change.undo(today)
     relative_gap(undone.mean, normal.mean.center, normal.spread.center) + spread_gap(undone, normal)
   })
-
-  best.wording
 }
 
 fn fits(undone: Figures, today: Figures, normal: Baseline) -> Bool {

@@ -7,7 +7,7 @@ fn explained(source: Source, days: Int, convert: fn(F64) -> F64) -> Text? {
   var rng = random.new(days)
   past = List.filled_by(days, _ => figures(source.day(edit rng, 1000)))
   normal = Baseline.of(past) else panic("there are days")
-  explanation(figures(source.day(edit rng, 1000).map(x => convert(x))), normal)
+  explanation(figures(source.day(edit rng, 1000).map(x => convert(x))), normal)?.wording
 }
 
 test "common changes are named" {
