@@ -191,13 +191,13 @@ fn differ(saved: Delivery, file: Delivery) -> Bool {
     or saved.fields.any((name, _) => not file.fields.has(name))
     or file.fields.any((name, field) => {
       kept = saved.fields.get(name) else return true
-      kept != as_kept(field, kept, file.rows)
+      Field { ..kept, nearby: [] } != as_kept(field, kept, file.rows)
     })
 }
 
 // The field, less the differences from `kept` that the same readings could have.
 fn as_kept(take field: Field, kept: Field, rows: Size) -> Field {
-  field.nearby = kept.nearby
+  field.nearby = []
   if kept.hidden_run is none { field.hidden_run = none }
   if kept.nonzero_run is none { field.nonzero_run = none }
   if kept.ordinary is some(a)
