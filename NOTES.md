@@ -1,8 +1,7 @@
 # Notes
 
 ## Open questions
-- With `--replaces`, should a new file that has the figures of a file that remains still take that
-  one's place? For now it does, as in any check, since otherwise those figures would count twice.
+None.
 
 ## Rules that must always hold
 1. A rejected file never changes the history that later files are judged by, or any group's.
@@ -22,7 +21,8 @@
 11. `--by` never lets in a file that's rejected without it.
 12. With `--replaces`, a file gets exactly the report that it would if the history held only the
     files that remain.
-13. `--replaces` never drops or alters any other accepted file.
+13. `--replaces` never drops or alters any other accepted file, except that the new file still takes
+    the place of any that has its figures, as in any check.
 14. Whether a file is sent again, or counts once, never depends on its line endings or its unsaved
     fields.
 

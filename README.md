@@ -91,8 +91,13 @@ rows. A skew may differ by that much over the spread, times 4 × (1 + |skew|).
 - The format is CSV with commas and a header row, with names in UTF-8. Two names that differ only in
   bytes that aren't UTF-8 count as the same.
 - A file that draws no complaint is accepted, and joins the history in the same run. Nobody is asked.
+- If `--by` or `--history` is given twice, the last counts.
+- A mistyped `--history` starts a new history, in which the file is judged as a first one. Only the
+  verdict's wording shows it.
 - A stale file under the same name isn't caught, since that looks like a check that's run twice. Nor
   is a copy of a file that has left the history, and one whose rows have moved can be missed.
+- A stale file also passes on a day when other fields are saved for it, as when `--ignore` is first
+  given. Stale stations pass if any reading in the file is fresh.
 - A change that's within the allowance for rounding doesn't make another file. Among 20 million
   readings near 1,000, that can be one that moves by 0.3.
 - A size that's let in by `--allow-size` counts for every day of the week. While a weekend's file is
@@ -101,7 +106,15 @@ rows. A skew may differ by that much over the spread, times 4 × (1 + |skew|).
   relearned field's past or the oldest of 30 files, and doesn't judge the files since then again.
 - Of several files with one name, only the latest can be replaced. If the correction has another
   name, running its check a second time takes out the next latest, or is trouble if there's none.
+- `--replaces` doesn't say which file it took out, and can't take one out without an accepted
+  correction. The correction also takes the place of any other file that has its figures.
+- If `--relearn` leaves earlier files with just the new file's figures, as when only a constant field
+  remains, it takes the place of them all.
+- One number in a column of notes that's otherwise blank makes it numeric. Later files are then
+  rejected until it's given to `--relearn` or `--ignore`.
 - The limits for drift are fixed. They were tuned on simulated data, and not on real exports.
+- The units that are named are a guess, and a change of units can pass where a field's level varies
+  from day to day.
 - A placeholder inside a field's range is only caught once its share spikes. Among readings from 0
   to 50,000, 9999 can fill 1% of the rows unnoticed.
 - Such a placeholder draws no complaint if today's file has at least as many ordinary numbers within
@@ -111,24 +124,27 @@ rows. A skew may differ by that much over the spread, times 4 × (1 + |skew|).
   `--relearn` or `--ignore`.
 - A field that once held an ordinary value other than 0 for a quarter of a day isn't checked for stuck
   values while that file is in the history. One that held 0 so, as sunlight does, can be 0 all day.
+- Zeros still count when a placeholder's run is measured, so sunlight that sticks at 999 is only
+  caught as a placeholder.
 - If a change of units or an offset moves a field's zeros to another value, that's called stuck.
 - An earlier version saved no other run for a field whose longest was of 0. So its stuck readings are
   only caught once a file has been accepted, or checked again, by this one.
 - Without `--by`, a stuck sensor is missed if its rows alternate with others'.
-- `--by` takes one field, and at most 1,000 groups. More is trouble, with exit code 2. Groups' names
-  are in UTF-8, as the header's are. A row whose name is blank counts only in the whole file.
+- `--by` groups by one field. Over 1,000 groups is trouble, with exit code 2. Groups' names are in
+  UTF-8, as the header's are. A row whose name is blank counts only in the whole file.
 - A group with under 20 rows isn't judged or saved. A new group, or a field that's new in one, joins
   unchecked, so look it over with `summary --by`. Up to four missing cells, cells of text or
   placeholders of one value draw no complaint in a group.
 - A group's absence is only noticed if each of the last seven files that were checked by that field
-  saved it. So after a day on which it's let off or too small, it can go unnoticed for the next
-  seven files. A group is never rejected for having too many rows.
+  saved it. So after a day on which it's let off or too small, it can stay absent unnoticed for
+  good. A group is never rejected for having too many rows.
 - A relearned group is like a new one, so its absence isn't noticed until each of those files has
   saved it.
 - An accepted file that's checked again without `--by`, or by another field, loses its groups.
 - Only the first ten of the groups' complaints are printed in full. Any one rejects the file, so the
   more groups there are, the likelier it is that a healthy file is rejected.
-- An earlier version can't read a history that has groups, and leaves it as it is.
+- An earlier version can't read a history that has groups, or a run that was saved beside a field's
+  zeros. It leaves that history as it is.
 
 ## Speed
 Cells are found, parsed and folded with SIMD, a piece of the file at a time on each core. On four
@@ -227,7 +243,9 @@ extremes.
   and it draws the complaints that a file of those rows would. The built program matches Python on
   20 million rows in 200 groups.
 - Four files of different shapes give the figures that an earlier version saved for them, to the last
-  bit. So a change to the pieces' size or to the order of a sum fails test/resent.py.
+  bit, and are still sent again with CR LF and longer text.
+- A placeholder is let off just when it has enough numbers near it. A change of units that's only a
+  factor shows no zeros. A NUL spoils a header wherever it is in it.
 - The mean, spread and skew match the textbook formulas, up to rounding.
 - Each kind of fault draws its complaint, with rows that bear it out, and the limits for shares,
   runs and drift are tried from both sides. Simulated months of ten kinds of healthy field are

@@ -1,4 +1,6 @@
 # Reviews
+Each review describes the program as it was then. Bugs 1, 3, 4 and 5, and the sunlight in question 1,
+have since been put right. The owner settled the rest as it stands, and README.md has them as limits.
 
 ## 2027-01-07, at 6fd9175
 Two bugs were found, and neither is in `--replaces`.

@@ -852,6 +852,15 @@ test "groups play no part in whether a file is sent again or counts once" with s
   })
 }
 
+test "if --by or --history is given twice, the last counts" with scenarios {
+  with_tool(() => {
+    write_file("day.csv", stations(1, usual_starts))
+    outcome = run_command("check day.csv --history other --history kept --by time --by station")
+    expect outcome.exit_code == 0 and read_file("other/history.json") is none
+    expect saved_groups() == ["station a(temp volts) b(temp volts)"]
+  })
+}
+
 test "--ignore and --relearn reach the groups that are saved" with scenarios {
   with_tool(() => {
     _ = check_of(stations(1, usual_starts), "--by station")
