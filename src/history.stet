@@ -191,7 +191,7 @@ fn differ(saved: Delivery, file: Delivery) -> Bool {
     or saved.fields.any((name, _) => not file.fields.has(name))
     or file.fields.any((name, field) => {
       kept = saved.fields.get(name) else return true
-      Field { ..kept, nearby: [] } != as_kept(field, kept, file.rows)
+      Field { ..copy kept, nearby: [] } != as_kept(field, kept, file.rows)
     })
 }
 
