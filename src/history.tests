@@ -31,14 +31,15 @@ test "a field is kept from the first file in which it's numeric" {
 
 test "any file's figures read back as they were saved" (values: List<F64>) {
   file = file_of(values + [9999.0, 10_000.0, F64.max_value(), F64.min_value()])
-  var kept = json.decode_saved<History>(json.pretty(json.encode(history_of([file]))))
+  first = history_of([file])
+  var kept = json.decode_saved<History>(json.pretty(json.encode(first)))
 
   // Its counts of nearby numbers aren't saved, and it counts once without them.
-  var saved = file
+  var saved = first.accepted[0]
   for _, edit field in saved.fields { field.nearby = [] }
   expect kept.accepted == [saved]
   kept.add(file)
-  expect kept.accepted == [file]
+  expect kept == first
 }
 
 test "a file that was saved with only a placeholder's run still counts once" {
