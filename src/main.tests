@@ -5,6 +5,7 @@ import server/scenarios {
   CommandResult, check_all_or_nothing, check_concurrent, read_file, run_command, write_file,
 }
 import ./corrections
+import ./meters
 import ./stale
 import ./weather
 import ./week
@@ -1388,5 +1389,214 @@ test "whatever fails, the history has either the faulty file or its correction" 
     _ = check_of(healthy(1))
     write_file("next.csv", healthy(2))
     check_all_or_nothing("check next.csv --history kept --replaces day.csv")
+  })
+}
+
+test "spaces are dropped around a number and inside its quotes, but not outside them"
+    with scenarios {
+  with_tool(() => {
+    write_file(
+      "odd.csv",
+      "\u{feff}site,\"temp, C\",,note\r\nA, 4 ,1,\r\n\"B\nC\",n/a,7,\r\n\r\nD, \"2\",1,\r\n"
+        + "E,\" 1.5 \",inf,None\r\nF,\"2\" ,1,\r\nG,1.5,7e0,\r\nH,4,NULL,",
+    )
+    expect run_command("summary odd.csv") == CommandResult {
+      stdout: """
+        odd.csv: 5 rows
+        Left out: 2 malformed rows
+        Not numeric: site
+
+        field     numbers  missing  text  min  row  max  row  mean   spread   skew
+        temp, C         4        1     0  1.5    6    4    2  2.75     1.25   0.00
+        column 3        3        1     1    1    2    7    3     5  2.82843  -0.71
+        note            0        5     0
+
+        """,
+    }
+  })
+}
+
+fn check_meters(name: Str, contents: Str, options: Str = "") -> CommandResult {
+  write_file(name, contents)
+  run_command("check {name} --history kept {options}")
+}
+
+test "a file's own complaints come first, and then each field's" with scenarios {
+  with_tool(() => {
+    expect check_meters("mon.csv", meters.monday, "--ignore serial") == CommandResult {
+      stdout: """
+        mon.csv: 120 rows
+        Not numeric: time
+
+        field   numbers  missing  text   min  row   max  row     mean     spread   skew
+        serial      120        0     0     1    2   120  121     60.5    34.6398   0.00
+        temp        120        0     0   8.7   99  19.9   35  15.0675    2.25071  -0.09
+        volts       120        0     0  3.19   16  3.42   39   3.2955  0.0518146   0.27
+        flow        120        0     0  31.2   76  54.2  106  40.1733    4.03431   0.50
+
+        ACCEPTED: no complaints with no history to compare it with.
+
+        """,
+    }
+
+    saved = read_file(history_file)
+    expect check_meters("tue.csv", meters.tuesday) == CommandResult {
+      exit_code: 1,
+      stdout: """
+        tue.csv: 120 rows
+        Left out: 1 malformed row
+        Not numeric: time
+
+        field  numbers  missing  text   min  row   max  row    mean     spread   skew
+        temp        90       30     0  10.3  110  19.5  104   14.97    1.73157  -0.21
+        volts      119        0     1  3.16   22  3.43   40  3.2995  0.0464875  -0.42
+
+        malformed rows: 1 row has the wrong number of cells or a stray quote
+          row 122: t121,14.2
+
+        flow: field gone: the header doesn't name it
+          row 1: time,temp,volts
+
+        temp: missing values: 30 of 120 rows (25%) with no value, usually 0%
+          row 32 has "": t31,,3.30
+          row 33 has "NA": t32,NA,3.32
+          row 34 has "": t33,,3.29
+
+        volts: not a number: 1 of 120 rows (0.833%) with text, usually 0%
+          row 8 has "ERR": t7,12.1,ERR
+
+        REJECTED: 4 complaints against 1 accepted file. The history is unchanged.
+
+        """,
+    }
+
+    expect read_file(history_file) == saved
+  })
+}
+
+test "a wild reading is an outlier, and a wider spread is shown by its tail" with scenarios {
+  with_tool(() => {
+    _ = check_meters("mon.csv", meters.monday, "--ignore serial")
+    saved = read_file(history_file)
+    expect check_meters("wed.csv", meters.wednesday) == CommandResult {
+      exit_code: 1,
+      stdout: """
+        wed.csv: 120 rows
+        Not numeric: time
+
+        field  numbers  missing  text   min  row    max  row     mean     spread   skew
+        temp       120        0     0   9.9   86  152.3   78  16.0092    12.6527  10.41
+        volts      120        0     0  3.17   36   3.44  114  3.30158  0.0542371  -0.12
+        flow       120        0     0   8.4   88   80.8  116    39.73    13.2296   0.14
+
+        temp: outliers: runs from 9.9 to 152.3, and accepted files from 8.7 to 19.9
+          row 78 has "152.3": t77,152.3,3.32,36.0
+
+        flow: spread drifted: 13.2296, usually 4.03431
+          row 21 has "67.6": t20,11.4,3.30,67.6
+          row 75 has "78.8": t74,16.6,3.35,78.8
+          row 116 has "80.8": t115,17.5,3.29,80.8
+
+        REJECTED: 2 complaints against 1 accepted file. The history is unchanged.
+
+        """,
+    }
+
+    expect read_file(history_file) == saved
+  })
+}
+
+test "--allow-size doesn't let in a file with no rows" with scenarios {
+  with_tool(() => {
+    _ = check_meters("mon.csv", meters.monday, "--ignore serial")
+    saved = read_file(history_file)
+    expect check_meters("thu.csv", "time,temp,volts,flow\n", "--allow-size") == CommandResult {
+      exit_code: 1,
+      stdout: """
+        thu.csv: 0 rows
+
+        field  numbers  missing  text  min  row  max  row  mean  spread  skew
+        time         0        0     0
+        temp         0        0     0
+        volts        0        0     0
+        flow         0        0     0
+
+        no rows: there's nothing to read below the header
+          row 1: time,temp,volts,flow
+
+        REJECTED: 1 complaint against 1 accepted file. The history is unchanged.
+
+        """,
+    }
+
+    expect read_file(history_file) == saved
+  })
+}
+
+fn check_sun(name: Str, readings: Str, options: Str = "") -> CommandResult {
+  check_meters(name, "time,sun\n{rows_of(readings)}", options)
+}
+
+test "history.json keeps its form, byte for byte" with scenarios {
+  with_tool(() => {
+    expect check_sun("mon.csv", weather.sun_with_outage, "--relearn sun").exit_code == 0
+    expect read_file(history_file) == weather.outage_history
+  })
+}
+
+test "a file with a run of each kind is known again, whatever its skew's last bit" with scenarios {
+  skew = each("1.0105413925436153", "1.0105413925436155")
+  with_tool(() => {
+    write_file(history_file, weather.outage_history.replace("1.0105413925436155", skew))
+    expect check_sun("again.csv", weather.sun_with_outage) == CommandResult {
+      exit_code: 1,
+      stdout: """
+        again.csv: 60 rows
+        Not numeric: time
+
+        field  numbers  missing  text    min  row    max  row      mean   spread   skew
+        sun         60        0     0  -9999   36  728.5   35  -2536.42  4504.75  -1.05
+
+        sent again: its figures are those of mon.csv
+          row 61: t60,0
+
+        REJECTED: 1 complaint against 1 accepted file. The history is unchanged.
+
+        """,
+    }
+  })
+}
+
+test "an outage and the night's zeros together don't hide a stuck sensor" with scenarios {
+  with_tool(() => {
+    write_file(history_file, weather.outage_history)
+    expect check_sun("tue.csv", weather.stuck_sun_with_outage) == CommandResult {
+      exit_code: 1,
+      stdout: """
+        tue.csv: 60 rows
+        Not numeric: time
+
+        field  numbers  missing  text    min  row    max  row      mean   spread   skew
+        sun         60        0     0  -9999   36  728.5   35  -2558.22  4490.22  -1.05
+
+        sun: stuck value: 312.4 comes 12 times running from row 21, and no accepted file had a run above 3, except of 0
+          row 21 has "312.4": t20,312.4
+          row 22 has "312.4": t21,312.4
+          row 23 has "312.4": t22,312.4
+
+        REJECTED: 1 complaint against 1 accepted file. The history is unchanged.
+
+        """,
+    }
+
+    expect read_file(history_file) == weather.outage_history
+  })
+}
+
+test "a history that's cut short is trouble, and its path is given" with scenarios {
+  with_tool(() => {
+    write_file(history_file, weather.outage_history.first_bytes(150))
+    outcome = check_sun("mon.csv", weather.sun_with_outage)
+    expect (outcome.exit_code, outcome.stdout) == (2, "") and outcome.stderr.contains(history_file)
   })
 }

@@ -57,3 +57,66 @@ pub fn low_pressure(reading: Int) -> Text {
     1000 1000 1000 1000 1000 1001 1001 {reading} 1002 1002 1002 1003 1003 1004 1004 1005 1005 1005
     """
 }
+
+// It has a run of each kind: of a placeholder, of zeros and of another reading.
+pub const sun_with_outage = """
+  0 0 0 0 0 0 0 0 0 0 0 0 0 0 60.5 97.5 134.5 166.5 203.5 203.5 203.5 309.5 341.5 378.5 410.5 447.5
+  484.5 516.5 553.5 585.5 622.5 659.5 691.5 728.5 -9999 -9999 -9999 -9999 -9999 -9999 -9999 -9999
+  -9999 -9999 -9999 -9999 -9999 -9999 -9999 -9999 0 0 0 0 0 0 0 0 0 0
+  """
+
+pub const stuck_sun_with_outage = """
+  0 0 0 0 0 0 0 0 0 0 0 0 0 0 60.5 97.5 134.5 166.5 203.5 312.4 312.4 312.4 312.4 312.4 312.4 312.4
+  312.4 312.4 312.4 312.4 312.4 659.5 691.5 728.5 -9999 -9999 -9999 -9999 -9999 -9999 -9999 -9999
+  -9999 -9999 -9999 -9999 -9999 -9999 -9999 -9999 0 0 0 0 0 0 0 0 0 0
+  """
+
+// The history that `sun_with_outage` has always been saved as, byte for byte.
+pub const outage_history = """
+  \{
+    "accepted": [
+      \{
+        "name": "mon.csv",
+        "rows": 60,
+        "bad_rows": 0,
+        "fields": \{
+          "sun": \{
+            "numbers": 60,
+            "missing": 0,
+            "text": 0,
+            "longest_run": \{
+              "value": -9999,
+              "length": 16,
+              "row": 36
+            },
+            "hidden_run": \{
+              "value": 0,
+              "length": 14,
+              "row": 2
+            },
+            "nonzero_run": \{
+              "value": 203.5,
+              "length": 3,
+              "row": 20
+            },
+            "placeholders": [
+              \{
+                "value": -9999,
+                "count": 16
+              }
+            ],
+            "ordinary": \{
+              "count": 44,
+              "low": 0,
+              "high": 728.5,
+              "mean": 177.25,
+              "spread": 238.71341937752283,
+              "skew": 1.0105413925436155
+            }
+          }
+        }
+      }
+    ]
+  }
+
+  """
