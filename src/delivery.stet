@@ -1,9 +1,10 @@
 // What's kept of a file: the figures that it's judged on, and that later files are judged by.
-import json { Json }
+part saved_field
+
 import ./groups { Groups }
 import ./placeholders { Sighting }
 import ./profile { Column, Profile }
-import ./runs { Run }
+import ./runs { Longest, Run }
 
 // A field's ordinary numbers, which are those that aren't known placeholders.
 pub data Figures { count: Size, low: F64, high: F64, mean: F64, spread: F64, skew: F64 }
@@ -13,23 +14,16 @@ pub data Field {
   numbers: Size,
   missing: Size,
   text: Size,
-  longest_run: Run?,
 
-  // The longest run of an ordinary value, if `longest_run` is a placeholder's. Earlier versions
-  // didn't save it.
-  hidden_run: Run? = none,
-
-  // The longest run of another ordinary value, if the longest ordinary run is of 0. Earlier
-  // versions didn't save it.
-  nonzero_run: Run? = none,
+  // It's none if there are no numbers. A file that an earlier version saved may have no ordinary or
+  // nonzero run on record, though it had one. The history doesn't tell that from having had none.
+  runs: Longest?,
   placeholders: List<Sighting>,
   ordinary: Figures?,
 
   // The numbers within reach of each known placeholder. Only today's matter, so they aren't saved.
   nearby: List<Sighting> = [],
 } where placeholders.sum(each => i128(each.count)) <= numbers
-
-pub Field is Json { skip nearby }
 
 // It doesn't have the field that names it.
 pub data Group { rows: Size, fields: Map<Text, Field> }
@@ -64,15 +58,7 @@ spec fn Field.has_figures_of(self, column: Column) -> Bool {
   @numbers == all.numbers
     and @missing == all.missing
     and @text == all.text
-    and identical(@longest_run, column.runs?.longest.overall)
-    and identical(@hidden_run, match column.runs?.longest {
-      some(longest) if not longest.overall.is_ordinary() => longest.ordinary
-      else => none
-    })
-    and identical(@nonzero_run, match column.runs?.longest {
-      some(longest) if longest.ordinary?.value == 0.0 => longest.nonzero
-      else => none
-    })
+    and identical(@runs, column.runs?.longest)
     and identical(@placeholders, column.sightings)
     and identical(@nearby, column.nearby)
     and match (@ordinary, column.ordinary.shape, rest.lowest, rest.highest) {
@@ -219,23 +205,11 @@ pub fn Field.of(column: Column) -> Field {
     numbers: tally.numbers,
     missing: tally.missing,
     text: tally.text,
-    longest_run: column.runs?.longest.overall,
-    hidden_run: hidden_run(column),
-    nonzero_run: nonzero_run(column),
+    runs: column.runs?.longest,
     placeholders: column.sightings,
     ordinary: ordinary_figures(column),
     nearby: column.nearby,
   }
-}
-
-fn hidden_run(column: Column) -> Run? {
-  longest = try column.runs?.longest
-  if longest.overall.is_ordinary() { none } else { longest.ordinary }
-}
-
-fn nonzero_run(column: Column) -> Run? {
-  longest = try column.runs?.longest
-  if longest.ordinary?.value == 0.0 { longest.nonzero } else { none }
 }
 
 fn ordinary_figures(column: Column) -> Figures? {
@@ -252,14 +226,6 @@ fn ordinary_figures(column: Column) -> Figures? {
 }
 
 pub fn Field.cells(self) -> Int { @numbers + @missing + @text }
-
-pub fn Field.longest_ordinary_run(self) -> Run? {
-  if @longest_run is some(run) and run.is_ordinary() { run } else { @hidden_run }
-}
-
-pub fn Field.longest_nonzero_run(self) -> Run? {
-  if @longest_ordinary_run() is some(run) and run.value != 0.0 { run } else { @nonzero_run }
-}
 
 // Whether it has two different ordinary numbers.
 pub fn Field.varies(self) -> Bool { @ordinary is some(figures) and figures.low < figures.high }

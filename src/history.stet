@@ -77,9 +77,9 @@ pub spec fn is_copy(saved: Delivery, file: Delivery) -> Bool {
 spec fn has_same_figures(kept: Field, field: Field, rows: Size) -> Bool {
   (kept.numbers, kept.missing, kept.text) == (field.numbers, field.missing, field.text)
     and kept.placeholders == field.placeholders
-    and kept.longest_run == field.longest_run
-    and (kept.hidden_run is none or kept.hidden_run == field.hidden_run)
-    and (kept.nonzero_run is none or kept.nonzero_run == field.nonzero_run)
+    and kept.runs?.overall == field.runs?.overall
+    and (kept.runs?.ordinary is none or kept.runs?.ordinary == field.runs?.ordinary)
+    and (kept.runs?.nonzero is none or kept.runs?.nonzero == field.runs?.nonzero)
     and match (kept.ordinary, field.ordinary) {
       (some(a), some(b)) =>
         (a.count, a.low, a.high) == (b.count, b.low, b.high) and rounding.explains(a, b, rows)
@@ -198,8 +198,11 @@ fn differ(saved: Delivery, file: Delivery) -> Bool {
 // The field, less the differences from `kept` that the same readings could have.
 fn as_kept(take field: Field, kept: Field, rows: Size) -> Field {
   field.nearby = []
-  if kept.hidden_run is none { field.hidden_run = none }
-  if kept.nonzero_run is none { field.nonzero_run = none }
+  if edit field.runs is some(longest) {
+    if kept.runs?.ordinary is none { longest.ordinary = none }
+    if kept.runs?.nonzero is none { longest.nonzero = none }
+  }
+
   if kept.ordinary is some(a)
       and field.ordinary is some(b)
       and (a.count, a.low, a.high) == (b.count, b.low, b.high)

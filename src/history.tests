@@ -1,4 +1,5 @@
 import ./cell
+import ./columns
 import ./judge
 import ./samples { field_of, file_of, history_of }
 
@@ -42,6 +43,12 @@ test "any file's figures read back as they were saved" (values: List<F64>) {
   expect kept == first
 }
 
+test "a field's runs read back as they were, whichever of them were saved" (seed: u32, size: u8) {
+  whole = Field { ..field_of(columns.awkward_column(seed, size)), nearby: [] }
+  field = each(whole, samples.with_one_run(whole))
+  expect Field.from_stand_in(field.stand_in()) == field
+}
+
 test "a file that was saved with only a placeholder's run still counts once" {
   var kept = json.decode_saved<History>(
     `{"accepted": [{"name": "day.csv", "rows": 3, "bad_rows": 0, "fields": {"x": {"numbers": 3,`
@@ -67,7 +74,7 @@ test "so do files that differ only in the runs beside their zeros, unless those 
   expect history_of(files).accepted == files
 
   var saved = files[0]
-  saved.fields["x"] = Field { ..field_of(night + [1.0, 1.0, 3.0, 3.0]), nonzero_run: none }
+  saved.fields["x"] = samples.with_one_run(field_of(night + [1.0, 1.0, 3.0, 3.0]))
   expect saved != files[0] and history_of([saved, files[0]]).accepted == files[..1]
 }
 

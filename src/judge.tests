@@ -161,7 +161,7 @@ test "one field that's fresh makes it another file" {
 test "a file that was saved with only a placeholder's run can be sent again too" {
   file = file_of([9999.0, 9999.0, 4.0, 5.0])
   var saved = named("a", file)
-  saved.fields["x"] = Field { ..samples.field_of([9999.0, 9999.0, 4.0, 5.0]), hidden_run: none }
+  saved.fields["x"] = samples.with_one_run(samples.field_of([9999.0, 9999.0, 4.0, 5.0]))
   expect saved.fields != file.fields and kinds(file, [saved]) == [:sent_again]
 }
 

@@ -65,20 +65,18 @@ spec fn calls_stuck(about: Complaint, run: Run) -> Bool {
 }
 
 spec fn calls_either_stuck(about: Complaint, run: Run, today: Field) -> Bool {
-  calls_stuck(about, run)
-    or (today.longest_ordinary_run() is some(longest) and calls_stuck(about, longest))
+  calls_stuck(about, run) or (today.runs?.ordinary is some(longest) and calls_stuck(about, longest))
 }
 
 pub fn complaints(name: Str, today: Field, past: [Field]) -> List<Complaint> {
   // No run of placeholders, today or in the history, hides a stuck reading.
-  claim if today.longest_ordinary_run() is some(run)
-      and is_unexcused(run, past, day => day.longest_ordinary_run()) {
+  claim if today.runs?.ordinary is some(run)
+      and is_unexcused(run, past, day => day.runs?.ordinary) {
     any about in result { calls_stuck(about, run) }
   }
 
   // Nor does a run of zeros, though one that's stuck itself is named in its place.
-  claim if today.longest_nonzero_run() is some(run)
-      and is_unexcused(run, past, day => day.longest_nonzero_run()) {
+  claim if today.runs?.nonzero is some(run) and is_unexcused(run, past, day => day.runs?.nonzero) {
     any about in result { calls_either_stuck(about, run, today) }
   }
 
@@ -113,25 +111,24 @@ pub fn complaints(name: Str, today: Field, past: [Field]) -> List<Complaint> {
 // Ordinary values are measured only against each other, so that no outage can hide a stuck reading.
 // They're measured again without the zeros, so that no night can either.
 fn stuck(name: Str, today: Field, past: [Field], others: [Complaint]) -> Complaint? {
-  claim if today.longest_ordinary_run() is some(run)
-      and is_unexcused(run, past, day => day.longest_ordinary_run()) {
+  claim if today.runs?.ordinary is some(run)
+      and is_unexcused(run, past, day => day.runs?.ordinary) {
     result is some(about) and calls_stuck(about, run)
   }
 
-  claim if today.longest_nonzero_run() is some(run)
-      and is_unexcused(run, past, day => day.longest_nonzero_run()) {
+  claim if today.runs?.nonzero is some(run) and is_unexcused(run, past, day => day.runs?.nonzero) {
     result is some(about) and calls_either_stuck(about, run, today)
   }
 
-  if stuck_run(name, today, past, day => day.longest_ordinary_run()) is some(about) { return about }
-  if stuck_run(name, today, past, day => day.longest_nonzero_run()) is some(about) {
+  if stuck_run(name, today, past, day => day.runs?.ordinary) is some(about) { return about }
+  if stuck_run(name, today, past, day => day.runs?.nonzero) is some(about) {
     return Complaint { ..about, detail: "{about.detail}, except of 0" }
   }
 
-  run = try today.longest_run
+  run = try today.runs?.overall
   if run.is_ordinary() { return none }
   if others.any(about => about.evidence == :cells(:equal(run.value))) { return none }
-  stuck_run(name, today, past, day => day.longest_run)
+  stuck_run(name, today, past, day => day.runs?.overall)
 }
 
 const shortest_stuck_run = 10

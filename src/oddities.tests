@@ -7,7 +7,7 @@ import ./delivery { Figures }
 import ./export
 import ./groups { Groups }
 import ./profile { Profile }
-import ./runs { Run }
+import ./runs { Longest, Run }
 import ./samples { field_of }
 
 // In a file of this many cells, sampling adds nothing to a limit.
@@ -16,11 +16,12 @@ const huge = 1_000_000_000_000
 // A field of air pressures, among which 999 is a real value.
 fn pressures(cells: Size, missing: Size = 0, nines: Size = 0, run: Size = 1) -> Field {
   numbers = cells - missing
+  longest = Run { value: 1000.0, length: run, row: 50 }
   Field {
     numbers,
     missing,
     text: 0,
-    longest_run: Run { value: 1000.0, length: run, row: 50 },
+    runs: Longest { overall: longest, ordinary: longest, nonzero: longest },
     placeholders: if nines > 0 { [Sighting { value: 999.0, count: nines }] } else { [] },
     ordinary: Figures {
       count: numbers - nines,
@@ -141,10 +142,10 @@ test "no run of placeholders, today or in the history, hides a stuck reading" {
 
 // 999 is among the real values, and is common, so only a run of it can be a complaint.
 fn run_of_nines(length: Size, hidden: Size? = none) -> Field {
+  ordinary = hidden.map(run => Run { value: 1000.0, length: run, row: 500 })
   Field {
     ..pressures(1000, nines: 300),
-    longest_run: Run { value: 999.0, length, row: 2 },
-    hidden_run: hidden.map(run => Run { value: 1000.0, length: run, row: 500 }),
+    runs: Longest { overall: Run { value: 999.0, length, row: 2 }, ordinary, nonzero: ordinary },
   }
 }
 
@@ -220,11 +221,12 @@ test "a complaint only says that zeros were left out if that's what it took" {
 }
 
 test "it's named ahead of a placeholder's run" {
+  (zeros, reading) =
+    (Run { value: 0.0, length: 5, row: 2 }, Run { value: 1000.0, length: 1, row: 9 })
   past = [
     Field {
       ..run_of_nines(2),
-      longest_run: Run { value: 0.0, length: 5, row: 2 },
-      nonzero_run: Run { value: 1000.0, length: 1, row: 9 },
+      runs: Longest { overall: zeros, ordinary: zeros, nonzero: reading },
     },
   ]
   expect stuck_details(run_of_nines(50, hidden: 9), past)
@@ -235,7 +237,7 @@ test "it's named ahead of a placeholder's run" {
 }
 
 test "a file that was saved with only a run of zeros is passed over" {
-  (saved, today) = (Field { ..day_with(1, night(100)), nonzero_run: none }, day_with(12))
+  (saved, today) = (samples.with_one_run(day_with(1, night(100))), day_with(12))
   expect stuck_details(today, [saved]) == []
   expect stuck_details(today, [saved, day_with(4)]) == []
   expect stuck_details(today, [saved, day_with(3)]) == [

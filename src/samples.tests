@@ -9,6 +9,16 @@ pub fn field_of(values: [F64]) -> Field {
   Field.of(Column.of(values, List.filled_by(values.size, at => at + 2)))
 }
 
+// The field as an earlier version saved it, with no run that was behind a placeholder's or a 0's.
+pub fn with_one_run(take field: Field) -> Field {
+  if edit field.runs is some(longest) {
+    if longest.ordinary != longest.overall { longest.ordinary = none }
+    if longest.nonzero != longest.overall { longest.nonzero = none }
+  }
+
+  field
+}
+
 // A file with one field, named x.
 pub fn file_of(values: [F64]) -> Delivery {
   Delivery {
