@@ -91,6 +91,7 @@ pub fn complaints(name: Str, today: Field, past: [Field]) -> List<Complaint> {
     found.push(text.complaint(name, :text, "with text", :text))
   }
 
+  var reported = List<F64>()
   for Sighting { value, .. } in today.placeholders {
     rates = Rates.of(today, past, field => field.count_of(value))
     is_suspect = if stands_apart(value, today, past) {
@@ -101,16 +102,18 @@ pub fn complaints(name: Str, today: Field, past: [Field]) -> List<Complaint> {
 
     if is_suspect {
       found.push(rates.complaint(name, :placeholder, "with {value}", :equal(value)))
+      reported.push(value)
     }
   }
 
-  if stuck(name, today, past, found) is some(about) { found.push(about) }
+  if stuck(name, today, past, reported) is some(about) { found.push(about) }
   found
 }
 
 // Ordinary values are measured only against each other, so that no outage can hide a stuck reading.
-// They're measured again without the zeros, so that no night can either.
-fn stuck(name: Str, today: Field, past: [Field], others: [Complaint]) -> Complaint? {
+// They're measured again without the zeros, so that no night can either. `reported` has the
+// placeholders that have already drawn a complaint.
+fn stuck(name: Str, today: Field, past: [Field], reported: [F64]) -> Complaint? {
   claim if today.runs?.ordinary is some(run)
       and is_unexcused(run, past, day => day.runs?.ordinary) {
     result is some(about) and calls_stuck(about, run)
@@ -121,20 +124,27 @@ fn stuck(name: Str, today: Field, past: [Field], others: [Complaint]) -> Complai
   }
 
   if stuck_run(name, today, past, day => day.runs?.ordinary) is some(about) { return about }
-  if stuck_run(name, today, past, day => day.runs?.nonzero) is some(about) {
-    return Complaint { ..about, detail: "{about.detail}, except of 0" }
+  if stuck_run(name, today, past, day => day.runs?.nonzero, ", except of 0") is some(about) {
+    return about
   }
 
+  // That leaves a placeholder's run. If its share was a complaint, one outage would draw two.
   run = try today.runs?.overall
-  if run.is_ordinary() { return none }
-  if others.any(about => about.evidence == :cells(:equal(run.value))) { return none }
+  if run.is_ordinary() or reported.has(run.value) { return none }
   stuck_run(name, today, past, day => day.runs?.overall)
 }
 
 const shortest_stuck_run = 10
 
-// Chance doesn't make a run four times as long as any before.
-fn stuck_run(name: Str, today: Field, past: [Field], run_of: fn(Field) -> Run?) -> Complaint? {
+// Chance doesn't make a run four times as long as any before. `exception` tells the reader which of
+// the history's runs `run_of` leaves out.
+fn stuck_run(
+  name: Str,
+  today: Field,
+  past: [Field],
+  run_of: fn(Field) -> Run?,
+  exception: Str = "",
+) -> Complaint? {
   claim if run_of(today) is some(run) and is_unexcused(run, past, run_of) {
     result is some(about) and calls_stuck(about, run)
   }
@@ -147,7 +157,7 @@ fn stuck_run(name: Str, today: Field, past: [Field], run_of: fn(Field) -> Run?) 
   if keeps_values(past, run_of) { return none }
 
   detail = "{run.value} comes {run.length.with_commas()} times running from row {run.row}, "
-    + "and no accepted file had a run above {record.with_commas()}"
+    + "and no accepted file had a run above {record.with_commas()}{exception}"
   Complaint { kind: :stuck, detail, evidence: :cells(:run(run.value, run.row)), field: name }
 }
 

@@ -24,9 +24,10 @@ fn Longest.add(edit self, later: Longest) {
   @nonzero = longer_if_any(@nonzero, later.nonzero)
 }
 
-// A run of this value that's no longer than this changes nothing.
-inline fn Longest.to_beat(self, value: F64) -> Size {
-  if value == 0.0 { @ordinary?.length else 0 } else { @nonzero?.length else 0 }
+// A run changes nothing unless it's longer than this. A run of 0 can at best be the longest
+// ordinary one, but any other may be the longest that isn't of 0.
+inline fn Longest.to_beat(self, is_zero: Bool) -> Size {
+  if is_zero { @ordinary?.length else 0 } else { @nonzero?.length else 0 }
 }
 
 // The first and last runs may go on in the neighboring pieces.
@@ -92,7 +93,7 @@ simd fn search_while_repeats_are_rare(
 
     if at == values.size or tries_left == 0 { break }
     (length, end) = run_from(values, at)
-    if length > longest.to_beat(values[at]) {
+    if length > longest.to_beat(is_zero: values[at] == 0.0) {
       longest.add(Longest.of(Run { value: values[at], length, row: rows[at] }))
     }
 
@@ -153,7 +154,7 @@ fn search_all(values: [F64], rows: [Int], edit longest: Longest) {
 
 // The first place where a run has grown long enough to matter, and its length there.
 fn first_to_beat(values: [F64], longest: Longest) -> (Size, Size)? {
-  limits = [longest.to_beat(1.0), longest.to_beat(0.0)]
+  limits = [longest.to_beat(is_zero: false), longest.to_beat(is_zero: true)]
   var previous = cell.missing, length = 0
   for at, value in values {
     if not cell.is_number(value) { continue }
