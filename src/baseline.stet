@@ -2,7 +2,7 @@
 //
 // Each allowance has two parts. One is for real change from day to day: as much as the history
 // shows, with a floor under it. The other is for the error of sampling, which fades as files grow.
-import ./delivery { Figures }
+import ./records { Figures }
 import ./usual { Usual, sigmas }
 
 pub type Baseline {

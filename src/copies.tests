@@ -1,11 +1,13 @@
 // Whether a file is known again depends on its readings, and not on how it's written or cut.
 import random
 import system { FakeDisk }
-import ./delivery { Delivery, Field, Figures }
+import ./delivery { Delivery }
 import ./export
+import ./history { History }
 import ./judge
 import ./profile { Profile }
-import ./samples { Source, field_of, file_of, history_of }
+import ./records { Field, Figures, Record }
+import ./samples { Source, field_of, history_of }
 
 with Fs, Disk, FileInfo, FileControl = FakeDisk.new()
 
@@ -50,7 +52,7 @@ test "the same readings are sent again and count once, however they're written" 
   day = source.day(edit rng, 10 + rng.below(400))
   readings = List.filled_by(day.size, at => scale.apply(day[at], at)) + [scale.apply(7.0, 1000)]
   (first, second) = (delivered("a", readings, edit rng), delivered("b", readings, edit rng))
-  expect outcome(first, second) == (first.fields.get("x")?.varies() == true, 1)
+  expect outcome(first, second) == (first.fields.get("x")?.kept.varies() == true, 1)
 }
 
 test "one reading that's off by a hundredth makes another file, however they're written" (
@@ -70,7 +72,7 @@ test "one reading that's off by a hundredth makes another file, however they're 
 
 // `moved` makes figures that have gone this fraction of the way to the end of the allowance.
 fn expect_allowance(moved: fn(F64) -> Figures) {
-  saved = history_of([with_figures(million)])
+  saved = History { accepted: [with_figures(million)] }
   side = each(-1.0, 1.0)
   expect saved.names_of_copies(with_figures(moved(0.99 * side))) == ["day.csv"]
   expect saved.names_of_copies(with_figures(moved(1.01 * side))) == []
@@ -85,9 +87,14 @@ const million = Figures {
   skew: -1.5,
 }
 
-fn with_figures(ordinary: Figures) -> Delivery {
-  field = Field { ..field_of([1.0]), numbers: ordinary.count, ordinary }
-  Delivery { ..file_of([]), rows: ordinary.count, fields: Map.of_pairs([("x", field)]) }
+fn with_figures(ordinary: Figures) -> Record {
+  field = Field { ..field_of([1.0]).kept, numbers: ordinary.count, ordinary }
+  Record {
+    name: "day.csv",
+    rows: ordinary.count,
+    bad_rows: 0,
+    fields: Map.of_pairs([("x", field)]),
+  }
 }
 
 test "the allowance for rounding is where README.md puts it, and extremes get none" {
@@ -99,5 +106,5 @@ test "the allowance for rounding is where README.md puts it, and extremes get no
     Figures { ..million, low: -1000.0000000000001 },
     Figures { ..million, high: 50.00000000000001 },
   )
-  expect history_of([with_figures(million)]).names_of_copies(with_figures(other)) == []
+  expect History { accepted: [with_figures(million)] }.names_of_copies(with_figures(other)) == []
 }

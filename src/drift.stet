@@ -1,7 +1,7 @@
 // Complaints about a field's ordinary numbers.
 import ./baseline { Baseline }
 import ./complaint { Complaint, Kind, Wanted }
-import ./delivery { Figures }
+import ./records { Figures }
 import ./units
 import ./wording { rounded, two_places }
 

@@ -24,7 +24,7 @@ test "a month of healthy files is accepted" {
   for _ in 0..35 {
     today = file_of(source.day(edit rng, rows))
     expect judge.complaints(today, earlier) == []
-    earlier.add(today)
+    earlier.add(today.into_record())
   }
 }
 
@@ -33,7 +33,7 @@ test "a slow seasonal change is followed" {
   for day in 0..120 {
     today = file_of(Source.temperature.day(edit rng, 300).map(x => x + 0.2 * F64(day)))
     expect judge.complaints(today, earlier) == []
-    earlier.add(today)
+    earlier.add(today.into_record())
   }
 }
 
@@ -205,7 +205,7 @@ test "a complaint of changed units shows just the readings that the change has m
     (usual.map(x => x * factor + offset), usual),
   ] {
     (some(today), some(past)) =
-      (field_of(now).ordinary, field_of(was).ordinary) else panic("there are numbers")
+      (field_of(now).kept.ordinary, field_of(was).kept.ordinary) else panic("there are numbers")
     some(Complaint { kind: :units, evidence: :cells(wanted), .. }) =
       complaint_about("x", today, [past]) else panic("it's the units")
     for at, value in now { expect wanted.matches(value, at + 2) == (value != was[at]) }

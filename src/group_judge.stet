@@ -1,9 +1,10 @@
 // Decides what's wrong with a file's groups. Each is judged only on its own rows and history.
 import ./complaint { Complaint, GroupName }
-import ./delivery { Field, Group, Grouping }
+import ./delivery { DeliveredField, DeliveredGroup, DeliveredGrouping }
 import ./groups
 import ./history { GroupPast, History }
 import ./judge
+import ./records { Field }
 
 // Among many groups, some will have a few odd cells every day.
 const fewest_odd_cells = 5
@@ -12,7 +13,7 @@ const fewest_odd_cells = 5
 const recent_files = 7
 
 // Every complaint, before any is waived.
-pub fn faults(today: Grouping, earlier: History) -> List<Complaint> {
+pub fn faults(today: DeliveredGrouping, earlier: History) -> List<Complaint> {
   claim every about: Complaint {
     judge.is_among(about, result) == is_drawn(about, today, earlier)
   }
@@ -47,7 +48,7 @@ spec fn calls_short(about: Complaint, name: Str) -> Bool {
 }
 
 // Today's groups and the saved ones, in order.
-fn names_in(today: Grouping, earlier: History) -> List<Text> {
+fn names_in(today: DeliveredGrouping, earlier: History) -> List<Text> {
   claim every name: Text {
     result.has(name)
       or (not today.groups.has(name)
@@ -60,7 +61,7 @@ fn names_in(today: Grouping, earlier: History) -> List<Text> {
 }
 
 // The group that it names draws it, given nothing but its own figures and its own past.
-pub spec fn is_drawn(about: Complaint, today: Grouping, earlier: History) -> Bool {
+pub spec fn is_drawn(about: Complaint, today: DeliveredGrouping, earlier: History) -> Bool {
   about.group is some(group)
     and group.field == today.field
     and judge.is_among(
@@ -70,7 +71,7 @@ pub spec fn is_drawn(about: Complaint, today: Grouping, earlier: History) -> Boo
 }
 
 // `today` is none if the group is absent.
-pub fn of_group(group: GroupName, today: Group?, past: GroupPast) -> List<Complaint> {
+pub fn of_group(group: GroupName, today: DeliveredGroup?, past: GroupPast) -> List<Complaint> {
   claim every about in result { about.group == group }
   claim has_shrunk(today, past)
     == any about in result { about.field is none and about.kind is :few_rows }
@@ -92,18 +93,18 @@ pub fn of_group(group: GroupName, today: Group?, past: GroupPast) -> List<Compla
   found.map(about => Complaint { ..about, group })
 }
 
-pub spec fn is_short(name: Str, today: Grouping, earlier: History) -> Bool {
+pub spec fn is_short(name: Str, today: DeliveredGrouping, earlier: History) -> Bool {
   has_shrunk(today.groups.get(name), earlier.group_past(today.field, name))
 }
 
 // Each of the last seven files saved it, or each of fewer, and with over twice today's rows.
-spec fn has_shrunk(today: Group?, past: GroupPast) -> Bool {
+spec fn has_shrunk(today: DeliveredGroup?, past: GroupPast) -> Bool {
   not past.days.is_empty() and every at, day in past.days {
     at < past.days.size - 7 or (day is some(saved) and saved.rows > 2 * (today?.rows else 0))
   }
 }
 
-fn size_complaint(today: Group?, past: GroupPast) -> Complaint? {
+fn size_complaint(today: DeliveredGroup?, past: GroupPast) -> Complaint? {
   claim (result is not none) == has_shrunk(today, past)
   claim if result is some(about) { about.kind is :few_rows and about.field is none }
 
@@ -117,7 +118,7 @@ fn size_complaint(today: Group?, past: GroupPast) -> Complaint? {
   Complaint { kind: :few_rows, detail, evidence: if rows == 0 { :header } else { :last_row } }
 }
 
-fn field_complaints(today: Group, past: GroupPast) -> List<Complaint> {
+fn field_complaints(today: DeliveredGroup, past: GroupPast) -> List<Complaint> {
   claim every about in result {
     about.field is some(name) and not past.of_field(name).is_empty()
   }
@@ -127,11 +128,11 @@ fn field_complaints(today: Group, past: GroupPast) -> List<Complaint> {
   found
 }
 
-fn of_field(name: Str, today: Field, past: [Field]) -> List<Complaint> {
+fn of_field(name: Str, today: DeliveredField, past: [Field]) -> List<Complaint> {
   claim every about in result { about.field == name and not past.is_empty() }
 
   if past.is_empty() { return [] }
-  judge.content_complaints(name, today, past).filter(about => has_enough_cells(about, today))
+  judge.content_complaints(name, today, past).filter(about => has_enough_cells(about, today.kept))
 }
 
 fn has_enough_cells(about: Complaint, field: Field) -> Bool {

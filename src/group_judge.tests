@@ -52,7 +52,7 @@ test "a field's history in a group starts once it's numeric there, and goes on t
   expect history_of(days).group_past("id", "a").of_field("x").map(day => day.numbers) == [40, 0]
 
   var relearned = history_of(days[..2])
-  relearned.add(days[2], ["x"])
+  relearned.add(days[2].into_record(), ["x"])
   expect relearned.group_past("id", "a").of_field("x") == []
 }
 

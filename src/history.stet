@@ -1,7 +1,7 @@
 // The files that have been accepted, which are kept as JSON in a folder of their own.
 import io
 import json { Json }
-import ./delivery { Delivery, Field, Group, Grouping }
+import ./records { Field, Group, Grouping, Record }
 import ./groups
 import ./rounding
 
@@ -9,7 +9,7 @@ import ./rounding
 pub const max_files = 30
 
 // The oldest file is first.
-pub data History { accepted: List<Delivery> }
+pub data History { accepted: List<Record> }
   where accepted.all(file => file.fields.all((_, field) => field.cells() > 0)),
     "a field has no cells"
 
@@ -28,12 +28,7 @@ UnknownFile is Shown {
 }
 
 // It has the file's own figures, for each field that's numeric or that the history goes on judging.
-spec fn is_record_of(
-  record: Delivery,
-  file: Delivery,
-  earlier: History,
-  relearned: [Text],
-) -> Bool {
+spec fn is_record_of(record: Record, file: Record, earlier: History, relearned: [Text]) -> Bool {
   (record.name, record.rows, record.bad_rows) == (file.name, file.rows, file.bad_rows)
     and (every name, _ in record.fields { file.fields.has(name) })
     and every name, field in file.fields {
@@ -65,7 +60,7 @@ spec fn is_part_of(saved: Group, group: Group) -> Bool {
 }
 
 // They have the same figures.
-pub spec fn is_copy(saved: Delivery, file: Delivery) -> Bool {
+pub spec fn is_copy(saved: Record, file: Record) -> Bool {
   saved.rows == file.rows
     and (every name, _ in saved.fields { file.fields.has(name) })
     and every name, field in file.fields {
@@ -88,7 +83,7 @@ spec fn has_same_figures(kept: Field, field: Field, rows: Size) -> Bool {
 }
 
 // The file as it would be saved.
-pub fn History.record_of(self, take file: Delivery, relearned: [Text]) -> Delivery {
+pub fn History.record_of(self, take file: Record, relearned: [Text]) -> Record {
   claim is_record_of(result, old file, self, relearned)
   claim has_groups_of(result.by, old file.by)
 
@@ -117,7 +112,7 @@ fn History.grouping_record(self, take today: Grouping, relearned: [Text]) -> Gro
 }
 
 // The names of the accepted files that have the record's figures, oldest first.
-pub fn History.names_of_copies(self, record: Delivery) -> List<Text> {
+pub fn History.names_of_copies(self, record: Record) -> List<Text> {
   claim result == @accepted.filter(file => is_copy(file, record)).map(file => file.name)
 
   @accepted.filter(file => not differ(file, record)).map(file => file.name)
@@ -125,7 +120,7 @@ pub fn History.names_of_copies(self, record: Delivery) -> List<Text> {
 
 // Adds a file as the newest. A file that's checked twice counts once, whatever its name. The
 // earlier files lose the fields in `relearned`.
-pub fn History.add(edit self, take file: Delivery, relearned: [Text] = []) {
+pub fn History.add(edit self, take file: Record, relearned: [Text] = []) {
   claim 1 <= @accepted.size <= 30
   claim @accepted.last() is some(newest) and is_record_of(newest, old file, old self, relearned)
   claim @accepted.last() is some(newest) and has_groups_of(newest.by, old file.by)
@@ -157,7 +152,7 @@ pub fn History.add(edit self, take file: Delivery, relearned: [Text] = []) {
 // What `forget_groups` and then `add` make of it, for claims to name.
 pub fn History.with_file(
   take self,
-  file: Delivery,
+  file: Record,
   relearned: [Text],
   relearned_groups: [Text],
 ) -> History {
@@ -184,20 +179,19 @@ pub fn History.withdraw(edit self, name: Str) {
   _ = @accepted.remove(at)
 }
 
-fn differ(saved: Delivery, file: Delivery) -> Bool {
+fn differ(saved: Record, file: Record) -> Bool {
   claim result == not is_copy(saved, file)
 
   saved.rows != file.rows
     or saved.fields.any((name, _) => not file.fields.has(name))
     or file.fields.any((name, field) => {
       kept = saved.fields.get(name) else return true
-      Field { ..copy kept, nearby: [] } != as_kept(field, kept, file.rows)
+      kept != as_kept(field, kept, file.rows)
     })
 }
 
 // The field, less the differences from `kept` that the same readings could have.
 fn as_kept(take field: Field, kept: Field, rows: Size) -> Field {
-  field.nearby = []
   if edit field.runs is some(longest) {
     if kept.runs?.ordinary is none { longest.ordinary = none }
     if kept.runs?.nonzero is none { longest.nonzero = none }

@@ -1,17 +1,18 @@
 import ./cell
 import ./columns
+import ./delivery { Delivery }
 import ./judge
-import ./samples { field_of, file_of, history_of }
+import ./samples { field_of, file_of, history_of, records_of }
 
 test "the newest 30 files are kept" {
   files = List.filled_by(35, day => file_of([F64(day)]))
-  expect history_of(files).accepted == files[5..]
+  expect history_of(files).accepted == records_of(files[5..])
 }
 
 test "a file that's checked twice counts once" {
   (first, second) = (file_of([1.0]), file_of([2.0]))
   again = Delivery { ..first, name: "copy.csv" }
-  expect history_of([first, second, again]).accepted == [second, again]
+  expect history_of([first, second, again]).accepted == records_of([second, again])
 }
 
 test "a history of extreme figures can still judge" (a: List<F64>, b: List<F64>, c: List<F64>) {
@@ -27,25 +28,21 @@ test "a field is kept from the first file in which it's numeric" {
   (words, blank) = (file_of([cell.text, 1.0]), file_of([cell.missing]))
   expect history_of([words, blank]).field_names() == []
   expect history_of([words, file_of([1.0]), blank]).past("x")
-    == [field_of([1.0]), field_of([cell.missing])]
+    == [field_of([1.0]).kept, field_of([cell.missing]).kept]
 }
 
 test "any file's figures read back as they were saved" (values: List<F64>) {
   file = file_of(values + [9999.0, 10_000.0, F64.max_value(), F64.min_value()])
   first = history_of([file])
   var kept = json.decode_saved<History>(json.pretty(json.encode(first)))
-
-  // Its counts of nearby numbers aren't saved, and it counts once without them.
-  var saved = first.accepted[0]
-  for _, edit field in saved.fields { field.nearby = [] }
-  expect kept.accepted == [saved]
-  kept.add(file)
+  expect kept == first
+  kept.add(file.into_record())
   expect kept == first
 }
 
 test "a field's runs read back as they were, whichever of them were saved" (seed: u32, size: u8) {
-  whole = Field { ..field_of(columns.awkward_column(seed, size)), nearby: [] }
-  field = each(whole, samples.with_one_run(whole))
+  whole = field_of(columns.awkward_column(seed, size))
+  field = each(whole, samples.with_one_run(whole)).kept
   expect Field.from_stand_in(field.stand_in()) == field
 }
 
@@ -58,24 +55,24 @@ test "a file that was saved with only a placeholder's run still counts once" {
   )
 
   file = file_of([9999.0, 9999.0, 4.0])
-  kept.add(file)
-  expect kept.accepted == [file]
+  kept.add(file.into_record())
+  expect kept.accepted == records_of([file])
 }
 
 test "files that differ only in their hidden runs both count" {
   outage = List.filled(3, 9999.0)
   files = [file_of(outage + [1.0, 1.0, 3.0, 3.0]), file_of(outage + [1.0, 3.0, 1.0, 3.0])]
-  expect history_of(files).accepted == files
+  expect history_of(files).accepted == records_of(files)
 }
 
 test "so do files that differ only in the runs beside their zeros, unless those weren't saved" {
   night = List.filled(3, 0.0)
   files = [file_of(night + [1.0, 1.0, 3.0, 3.0]), file_of(night + [1.0, 3.0, 1.0, 3.0])]
-  expect history_of(files).accepted == files
+  expect history_of(files).accepted == records_of(files)
 
   var saved = files[0]
   saved.fields["x"] = samples.with_one_run(field_of(night + [1.0, 1.0, 3.0, 3.0]))
-  expect saved != files[0] and history_of([saved, files[0]]).accepted == files[..1]
+  expect saved != files[0] and history_of([saved, files[0]]).accepted == records_of(files[..1])
 }
 
 test "only the latest file of a name is withdrawn" {
@@ -83,11 +80,11 @@ test "only the latest file of a name is withdrawn" {
   files = List.filled_by(4, day => Delivery { ..file_of([F64(day)]), name: names[day] })
   var kept = history_of(files)
   kept.withdraw("a.csv")
-  expect kept.accepted == [files[0], files[1], files[3]]
+  expect kept.accepted == records_of([files[0], files[1], files[3]])
   kept.withdraw("a.csv")
-  expect kept.accepted == [files[1], files[3]]
+  expect kept.accepted == records_of([files[1], files[3]])
 
   name = each("a.csv", "./b.csv", "B.csv", "b", "")
   expect kept.withdraw(name) fails UnknownFile { .. }
-  expect kept.accepted == [files[1], files[3]]
+  expect kept.accepted == records_of([files[1], files[3]])
 }

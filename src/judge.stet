@@ -1,10 +1,11 @@
 // Decides what's wrong with a file. One that draws no complaint is accepted.
 import ./complaint { Complaint }
-import ./delivery { Delivery, Field }
+import ./delivery { DeliveredField, Delivery }
 import ./drift
 import ./group_judge
 import ./history { History }
 import ./oddities
+import ./records { Field, Record }
 
 // What a check has been asked to let through.
 pub data Waivers {
@@ -46,7 +47,7 @@ pub fn complaints(
 
   // Nor is one that's sent again, unless that's allowed.
   claim if is_stale(
-    earlier.record_of(today.ungrouped().without(waived.ignored), waived.relearned),
+    earlier.record_of(today.ungrouped().into_record().without(waived.ignored), waived.relearned),
     earlier,
   ) and not waived.allow_repeat {
     not result.is_empty()
@@ -151,7 +152,7 @@ fn faults(
     return found
   }
 
-  record = earlier.record_of(today.without(ignored), relearned)
+  record = earlier.record_of((copy today).into_record().without(ignored), relearned)
   if repeat_complaint(record, earlier) is some(about) { found.push(about) }
   if size_complaint(today, earlier) is some(about) { found.push(about) }
   found.append(field_complaints(today, earlier))
@@ -159,7 +160,7 @@ fn faults(
 }
 
 // Some field varies, and the history has the same figures, but only under other names.
-spec fn is_stale(record: Delivery, earlier: History) -> Bool {
+spec fn is_stale(record: Record, earlier: History) -> Bool {
   (any _, field in record.fields {
     field.ordinary is some(figures) and figures.low != figures.high
   })
@@ -169,7 +170,7 @@ spec fn is_stale(record: Delivery, earlier: History) -> Bool {
     }
 }
 
-fn repeat_complaint(record: Delivery, earlier: History) -> Complaint? {
+fn repeat_complaint(record: Record, earlier: History) -> Complaint? {
   claim (result is not none) == is_stale(record, earlier)
   claim if result is some(about) {
     about.kind is :sent_again and about.field is none and about.group is none
@@ -231,9 +232,9 @@ spec fn covers(found: [Complaint], name: Str) -> Bool {
 }
 
 // Whether a field is one that's judged, and draws a complaint against its own past.
-fn is_faulty(name: Str, field: Field, earlier: History) -> Bool {
+fn is_faulty(name: Str, field: DeliveredField, earlier: History) -> Bool {
   past = earlier.past(name)
-  (field.numbers > field.text or not past.is_empty())
+  (field.kept.numbers > field.kept.text or not past.is_empty())
     and not content_complaints(name, field, past).is_empty()
 }
 
@@ -247,7 +248,7 @@ fn field_complaints(today: Delivery, earlier: History) -> List<Complaint> {
   claim every name in earlier.field_names() { today.fields.has(name) or covers(result, name) }
 
   known = earlier.field_names()
-  if known.is_empty() and not today.fields.any((_, field) => field.is_numeric()) {
+  if known.is_empty() and not today.fields.any((_, field) => field.kept.is_numeric()) {
     return [
       Complaint {
         kind: :no_numbers,
@@ -276,7 +277,7 @@ fn field_complaints(today: Delivery, earlier: History) -> List<Complaint> {
     }
 
     past = earlier.past(name)
-    if field.is_numeric() or not past.is_empty() {
+    if field.kept.is_numeric() or not past.is_empty() {
       found.append(content_complaints(name, field, past))
     }
 
@@ -287,13 +288,13 @@ fn field_complaints(today: Delivery, earlier: History) -> List<Complaint> {
   found
 }
 
-pub fn content_complaints(name: Str, today: Field, past: [Field]) -> List<Complaint> {
+pub fn content_complaints(name: Str, today: DeliveredField, past: [Field]) -> List<Complaint> {
   claim every about in result { about.field == name and about.group is none }
 
-  var found = oddities.complaints(name, today, past)
+  var found = oddities.complaints(name, today.kept, today.neighbors, past)
 
   // A stuck value drags the other figures with it.
-  if today.ordinary is some(figures) and not found.any(about => about.kind is :stuck) {
+  if today.kept.ordinary is some(figures) and not found.any(about => about.kind is :stuck) {
     past_figures = past.filter_map(day => day.ordinary)
     if drift.complaint_about(name, figures, past_figures) is some(about) { found.push(about) }
   }

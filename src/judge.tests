@@ -1,6 +1,6 @@
 import ./cell
 import ./complaint { Kind }
-import ./samples { file_of, history_of }
+import ./samples { file_of, history_of, records_of }
 
 fn kinds(today: Delivery, earlier: [Delivery]) -> List<Kind> {
   complaints(today, history_of(earlier)).map(each => each.kind)
@@ -127,14 +127,14 @@ test "999 is a real value if it's in the range of even one accepted file" {
 
 fn named(name: Str, file: Delivery) -> Delivery { Delivery { ..file, name } }
 
-fn details(today: Delivery, accepted: [Delivery], waived: Waivers = Waivers {}) -> List<Text> {
+fn details(today: Delivery, accepted: [Record], waived: Waivers = Waivers {}) -> List<Text> {
   complaints(today, History { accepted }, waived).map(about => about.detail)
 }
 
 // A history comes to hold copies when the field that told them apart is relearned.
 test "the latest copy is named, unless any copy has the file's own name" {
   file = counting(100)
-  earlier = [named("a", file), named("b", file), named("c", counting(101))]
+  earlier = records_of([named("a", file), named("b", file), named("c", counting(101))])
   expect details(named(each("c", "d"), file), earlier) == ["its figures are those of b"]
   expect details(named(each("a", "b"), file), earlier) == []
 }
@@ -153,7 +153,7 @@ test "a copy is only stale if a field that's saved has two different ordinary nu
 test "one field that's fresh makes it another file" {
   var file = counting(100)
   file.fields["y"] = samples.field_of([1.0, 2.0, 3.0])
-  earlier = [named("a", file)]
+  earlier = records_of([named("a", file)])
   file.fields["y"] = samples.field_of([1.0, 2.0, 3.001])
   expect details(file, earlier) == []
 }
@@ -177,7 +177,7 @@ test "being sent again comes after malformed rows, and before any field's compla
 }
 
 test "so does a file's size" {
-  earlier = List.filled(7, counting(1440))
+  earlier = List.filled(7, counting(1440).into_record())
   today = Delivery { ..with_some(cell.text, 1), rows: 2880, bad_rows: 1 }
   expect details(today, earlier) == [
     "1 row has the wrong number of cells or a stray quote",
@@ -189,7 +189,10 @@ test "so does a file's size" {
 test "each option waives its own complaints and no others" {
   var wider = counting(101)
   wider.fields["y"] = samples.field_of([1.0])
-  earlier = History { accepted: List.filled(each(1, 6), named("a", counting(100))) + [wider] }
+  earlier = History {
+    accepted: records_of(List.filled(each(1, 6), named("a", counting(100))) + [wider]),
+  }
+
   file = each(counting(each(0, 10, 100, 102, 1000)), with_some(each(cell.text, 9999.0), 1))
   today = Delivery { ..file, bad_rows: each(0, 1) }
   named_fields = each(Waivers {}, Waivers { ignored: ["y"] }, Waivers { relearned: ["y"] })

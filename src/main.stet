@@ -134,7 +134,11 @@ fn check(file: cli.File, options: Check) -> u8 {
       and last judge.complaints(given, earlier, _) returned _
       and identical(
         saved,
-        earlier.with_file(given.without(options.ignore), options.relearn, options.relearn_group),
+        earlier.with_file(
+          given.into_record().without(options.ignore),
+          options.relearn,
+          options.relearn_group,
+        ),
       )
   }
 
@@ -196,7 +200,7 @@ fn submit(take today: Delivery, options: Check) -> Verdict {
   var kept = remaining_history(options)
   verdict = judged(today, kept, options)
   if verdict.complaints.is_empty() {
-    file = today.without(options.ignore)
+    file = today.into_record().without(options.ignore)
     if file.by is some(grouping) { kept.forget_groups(grouping.field, options.relearn_group) }
     kept.add(file, options.relearn)
     history.save(folder, kept)

@@ -6,6 +6,7 @@ import server/scenarios {
 }
 import ./corrections
 import ./meters
+import ./records { Record }
 import ./stale
 import ./weather
 import ./week
@@ -620,7 +621,7 @@ test "no accepted day's measurements pass again under another name" with scenari
   })
 }
 
-fn saved_files() -> List<Delivery> {
+fn saved_files() -> List<Record> {
   saved = read_file(history_file) else panic("there's a history")
   json.decode_saved<History>(saved).accepted
 }

@@ -1,8 +1,8 @@
 // Complaints about cells that hold no measurement: missing ones, text, placeholders and stuck
 // values.
 import ./complaint { Complaint, Kind, Wanted }
-import ./delivery { Field }
-import ./placeholders { Sighting }
+import ./records { Field }
+import ./placeholders { Neighbors, Sighting }
 import ./runs { Run }
 import ./usual { Usual, sigmas }
 import ./wording { percent }
@@ -68,7 +68,7 @@ spec fn calls_either_stuck(about: Complaint, run: Run, today: Field) -> Bool {
   calls_stuck(about, run) or (today.runs?.ordinary is some(longest) and calls_stuck(about, longest))
 }
 
-pub fn complaints(name: Str, today: Field, past: [Field]) -> List<Complaint> {
+pub fn complaints(name: Str, today: Field, neighbors: Neighbors, past: [Field]) -> List<Complaint> {
   // No run of placeholders, today or in the history, hides a stuck reading.
   claim if today.runs?.ordinary is some(run)
       and is_unexcused(run, past, day => day.runs?.ordinary) {
@@ -97,7 +97,7 @@ pub fn complaints(name: Str, today: Field, past: [Field]) -> List<Complaint> {
     is_suspect = if stands_apart(value, today, past) {
       rates.is_new() or rates.has_jumped()
     } else {
-      rates.has_spiked() and today.neighbors_of(value) < today.count_of(value)
+      rates.has_spiked() and neighbors.count_of(value) < today.count_of(value)
     }
 
     if is_suspect {

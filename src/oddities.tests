@@ -3,10 +3,11 @@ import math { tau }
 import random
 import system { FakeDisk }
 import ./cell
-import ./delivery { Figures }
+import ./delivery { DeliveredField }
 import ./export
 import ./groups { Groups }
 import ./profile { Profile }
+import ./records { Figures }
 import ./runs { Longest, Run }
 import ./samples { field_of }
 
@@ -14,10 +15,10 @@ import ./samples { field_of }
 const huge = 1_000_000_000_000
 
 // A field of air pressures, among which 999 is a real value.
-fn pressures(cells: Size, missing: Size = 0, nines: Size = 0, run: Size = 1) -> Field {
+fn pressures(cells: Size, missing: Size = 0, nines: Size = 0, run: Size = 1) -> DeliveredField {
   numbers = cells - missing
   longest = Run { value: 1000.0, length: run, row: 50 }
-  Field {
+  kept = Field {
     numbers,
     missing,
     text: 0,
@@ -32,10 +33,16 @@ fn pressures(cells: Size, missing: Size = 0, nines: Size = 0, run: Size = 1) -> 
       skew: 0.0,
     },
   }
+
+  DeliveredField { kept, neighbors: Neighbors.empty() }
 }
 
-fn kinds(today: Field, earlier: Field) -> List<Kind> {
-  complaints("x", today, [earlier]).map(about => about.kind)
+fn drawn(today: DeliveredField, past: [DeliveredField]) -> List<Complaint> {
+  complaints("x", today.kept, today.neighbors, past.map(day => day.kept))
+}
+
+fn kinds(today: DeliveredField, earlier: DeliveredField) -> List<Kind> {
+  drawn(today, [earlier]).map(about => about.kind)
 }
 
 test "a share may double and gain a point, or go halfway to all" {
@@ -65,7 +72,7 @@ test "one placeholder that's well outside a field's range is caught, however wid
   size = value.abs() * each(-1.0, 1.0)
   readings = readings_beyond(value, size * each(0.11, 1.0, 7.0), size * each(0.01, 1.0, 1000.0))
   past = List.filled(each(0, 30), field_of(readings))
-  expect complaints("x", field_of(readings + [value]), past).map(about => about.evidence)
+  expect drawn(field_of(readings + [value]), past).map(about => about.evidence)
     == [:cells(:equal(value))]
 }
 
@@ -91,7 +98,7 @@ test "nor is one that always has few readings, and keeps its value through them"
 
 test "a sensor that gave three readings on its first day can still stick" {
   past = [pressures(1000, missing: 997)] + List.filled(20, pressures(1000))
-  expect complaints("x", pressures(1000, run: 300), past).map(about => about.kind) == [:stuck]
+  expect drawn(pressures(1000, run: 300), past).map(about => about.kind) == [:stuck]
 }
 
 test "no day with a handful of readings hides a stuck value, wherever it is in the history" {
@@ -104,24 +111,24 @@ test "no day with a handful of readings hides a stuck value, wherever it is in t
 
   var past = List.filled(each(1, 29), pressures(1000))
   past.insert(each(0, past.size), field_of(values))
-  expect complaints("x", today, past).map(about => about.kind) == [:stuck]
+  expect drawn(today, past).map(about => about.kind) == [:stuck]
 }
 
 test "a stuck value is shown from where its run starts" {
-  :cells(wanted) = complaints("x", pressures(1000, run: 20), [pressures(1000)])[0].evidence
-    else panic("it's about cells")
+  :cells(wanted) =
+    drawn(pressures(1000, run: 20), [pressures(1000)])[0].evidence else panic("it's about cells")
   expect wanted.matches(1000.0, 50)
   expect not wanted.matches(1000.0, 49) and not wanted.matches(1001.0, 50)
 }
 
 // A hundred readings that all differ, but for a run of 15.2, with an outage before or after them.
-fn day_with(run: Size, outage: [F64] = [], is_outage_first: Bool = false) -> Field {
+fn day_with(run: Size, outage: [F64] = [], is_outage_first: Bool = false) -> DeliveredField {
   readings = List.filled_by(100, at => if at < run { 15.2 } else { F64(at) })
   field_of(if is_outage_first { outage + readings } else { readings + outage })
 }
 
-fn stuck_details(today: Field, past: [Field]) -> List<Text> {
-  complaints("x", today, past).filter(about => about.kind is :stuck).map(about => about.detail)
+fn stuck_details(today: DeliveredField, past: [DeliveredField]) -> List<Text> {
+  drawn(today, past).filter(about => about.kind is :stuck).map(about => about.detail)
 }
 
 test "no run of placeholders, today or in the history, hides a stuck reading" {
@@ -141,12 +148,15 @@ test "no run of placeholders, today or in the history, hides a stuck reading" {
 }
 
 // 999 is among the real values, and is common, so only a run of it can be a complaint.
-fn run_of_nines(length: Size, hidden: Size? = none) -> Field {
+fn with_runs(longest: Longest) -> DeliveredField {
+  var field = pressures(1000, nines: 300)
+  field.kept.runs = longest
+  field
+}
+
+fn run_of_nines(length: Size, hidden: Size? = none) -> DeliveredField {
   ordinary = hidden.map(run => Run { value: 1000.0, length: run, row: 500 })
-  Field {
-    ..pressures(1000, nines: 300),
-    runs: Longest { overall: Run { value: 999.0, length, row: 2 }, ordinary, nonzero: ordinary },
-  }
+  with_runs(Longest { overall: Run { value: 999.0, length, row: 2 }, ordinary, nonzero: ordinary })
 }
 
 test "a placeholder's run is measured against runs of both kinds" {
@@ -223,12 +233,7 @@ test "a complaint only says that zeros were left out if that's what it took" {
 test "it's named ahead of a placeholder's run" {
   (zeros, reading) =
     (Run { value: 0.0, length: 5, row: 2 }, Run { value: 1000.0, length: 1, row: 9 })
-  past = [
-    Field {
-      ..run_of_nines(2),
-      runs: Longest { overall: zeros, ordinary: zeros, nonzero: reading },
-    },
-  ]
+  past = [with_runs(Longest { overall: zeros, ordinary: zeros, nonzero: reading })]
   expect stuck_details(run_of_nines(50, hidden: 9), past)
     == ["999 comes 50 times running from row 2, and no accepted file had a run above 5"]
   expect stuck_details(run_of_nines(50, hidden: 10), past) == [
@@ -265,7 +270,7 @@ test "readings that pass smoothly through a placeholder's value draw no complain
     _ => field_of(wave(value + 10.0 + 9.0 * rng.float(), 7.0, places)),
   )
   today = field_of(wave(value + 10.0 * (rng.float() - 0.5), 7.0, places))
-  expect complaints("x", today, past).all(about => about.kind is not :placeholder)
+  expect drawn(today, past).all(about => about.kind is not :placeholder)
 }
 
 test "a spike of a placeholder is only let off by as many ordinary numbers within 2 of it" (
@@ -297,8 +302,9 @@ test "a spike of a placeholder is only let off by as many ordinary numbers withi
   groups_found = Groups.of(export.open("day.csv", 256 << rng.below(5)), "id")
   group = groups_found.by_name.get("a") else panic("it has rows")
   for found in [whole, group] {
-    drawn = complaints("x", Field.of(found.columns[1]), [field_of(far)])
-    expect drawn.any(about => about.evidence == :cells(:equal(value))) == (more < 0)
+    expect drawn(DeliveredField.of(found.columns[1]), [field_of(far)])
+        .any(about => about.evidence == :cells(:equal(value)))
+      == (more < 0)
   }
 }
 

@@ -18,8 +18,7 @@ const known: List<F64> =
 // How often a column has one of those numbers. It may still be a real measurement.
 pub data Sighting { value: F64, count: Size }
 
-// Real readings that pass through a placeholder's value leave others within this much of it. Those
-// are its *neighbors*.
+// Real readings that pass through a placeholder's value leave others within this much of it.
 const reach = 2.0
 
 pub fn is_known(value: F64) -> Bool {
@@ -36,19 +35,19 @@ pub spec fn is_sighted(value: F64, found: [Sighting]) -> Bool {
   any each in found { each.value == value }
 }
 
-// Counts them in a column whose numbers run from `low` to `high`, which usually rules them all out.
-// It also counts the numbers within reach of each, even of one that only comes in another piece.
-pub fn find(values: [F64], low: F64, high: F64) -> (List<Sighting>, List<Sighting>) {
-  claim every each in result.0 { is_sighting(each, values) }
+// The placeholders that a column may have, or have neighbors of. Its numbers run from `low` to
+// `high`, which usually rules them all out.
+pub fn candidates(values: [F64], low: F64, high: F64) -> List<F64> {
+  claim every each in result { is_known(each) }
   claim every value in values {
-    if is_known(value) and low <= value <= high { is_sighted(value, result.0) }
+    if is_known(value) and low <= value <= high { result.has(value) }
   }
 
-  var found = List<Sighting>(), nearby = List<Sighting>()
+  var found = List<F64>()
   var from = F64.infinity(), to = -F64.infinity(), is_vacant = true
   for at, value in known {
     invariant every each in values {
-      if known[..at].has(each) and low <= each <= high { is_sighted(each, found) }
+      if known[..at].has(each) and low <= each <= high { found.has(each) }
     }
 
     invariant if is_vacant {
@@ -64,21 +63,31 @@ pub fn find(values: [F64], low: F64, high: F64) -> (List<Sighting>, List<Sightin
       is_vacant = count_between(values, from, to) == 0
     }
 
-    if is_vacant { continue }
-    (count, near) = (count_equal(values, value), count_between(values, least, most))
-    if count > 0 { found.push(Sighting { value, count }) }
-    if near > 0 { nearby.push(Sighting { value, count: near }) }
+    if not is_vacant { found.push(value) }
   }
 
-  (found, nearby)
+  found
 }
 
-// How many ordinary numbers are within reach of a placeholder, from the two lists that `find`
-// gives.
-pub fn count_neighbors(placeholder: F64, found: [Sighting], nearby: [Sighting]) -> Int {
-  all = nearby.filter(each => each.value == placeholder)
-  not_ordinary = found.filter(each => (each.value - placeholder).abs() <= reach)
-  all.sum(each => each.count) - not_ordinary.sum(each => each.count)
+// Counts those of the placeholders that the column has.
+pub fn find(values: [F64], wanted: [F64]) -> List<Sighting> {
+  proved require every each in wanted { is_known(each) }
+  claim every each in result { is_sighting(each, values) }
+  claim every value in values {
+    if wanted.has(value) { is_sighted(value, result) }
+  }
+
+  var found = List<Sighting>()
+  for at, value in wanted {
+    invariant every each in values {
+      if wanted[..at].has(each) { is_sighted(each, found) }
+    }
+
+    count = count_equal(values, value)
+    if count > 0 { found.push(Sighting { value, count }) }
+  }
+
+  found
 }
 
 pub fn add(edit found: List<Sighting>, more: [Sighting]) {
@@ -115,6 +124,38 @@ pub simd fn without(values: [F64], found: [Sighting]) -> List<F64> {
   }
 
   rest
+}
+
+// How many of a column's ordinary numbers are within reach of each placeholder. They're counted
+// even where it isn't sighted, since it may come in another piece.
+pub type Neighbors { around: List<Neighborhood> = [] }
+
+data Neighborhood { placeholder: F64, count: Size }
+
+// `ordinary` is the column without its placeholders.
+pub fn Neighbors.among(ordinary: [F64], placeholders: [F64]) -> Neighbors {
+  Neighbors {
+    around: placeholders.map(placeholder => Neighborhood {
+      placeholder,
+      count: count_between(ordinary, placeholder - reach, placeholder + reach),
+    }),
+  }
+}
+
+pub fn Neighbors.empty() -> Neighbors { Neighbors {} }
+
+pub fn Neighbors.count_of(self, placeholder: F64) -> Size {
+  @around.first_where(each => each.placeholder == placeholder)?.count else 0
+}
+
+pub fn Neighbors.add(edit self, later: Neighbors) {
+  for more in later.around {
+    if edit @around.first_where(each => each.placeholder == more.placeholder) is some(own) {
+      own.count += more.count
+    } else {
+      @around.push(more)
+    }
+  }
 }
 
 simd fn count_equal(values: [F64], wanted: F64) -> Int {

@@ -3,7 +3,7 @@ import ./cell
 import ./export { Export, Stretch }
 import ./grid
 import ./piece { Piece }
-import ./placeholders { Sighting }
+import ./placeholders { Neighbors, Sighting }
 import ./runs { Runs }
 import ./summary { Folded, Summary }
 
@@ -11,7 +11,7 @@ pub data Column {
   summary: Summary = Summary.empty(),
   runs: Runs? = none,
   sightings: List<Sighting> = [],
-  nearby: List<Sighting> = [],  // The numbers within reach of each known placeholder.
+  neighbors: Neighbors = Neighbors.empty(),
 
   // This leaves out the sighted placeholders, which would swamp every other sign of drift.
   ordinary: Summary = Summary.empty(),
@@ -176,7 +176,8 @@ pub fn Column.of(values: [F64], rows: [Int]) -> Column {
   summary = Summary.of(values, rows)
   (some(low), some(high)) = (summary.tally.lowest, summary.tally.highest)
     else return Column { summary, ordinary: summary }
-  (sightings, nearby) = placeholders.find(values, low.value, high.value)
+  candidates = placeholders.candidates(values, low.value, high.value)
+  sightings = placeholders.find(values, candidates)
   prove every value in values {
     if value.is_finite() { low.value <= value <= high.value }
   }
@@ -185,14 +186,15 @@ pub fn Column.of(values: [F64], rows: [Int]) -> Column {
     placeholders.is_sighted(value, sightings) == placeholders.is_known(value)
   }
 
-  ordinary = if sightings.is_empty() {
-    summary
+  (ordinary, neighbors) = if sightings.is_empty() {
+    (summary, Neighbors.among(values, candidates))
   } else {
-    Summary.of(placeholders.without(values, sightings), rows)
+    rest = placeholders.without(values, sightings)
+    (Summary.of(rest, rows), Neighbors.among(rest, candidates))
   }
 
   found = Runs.of(values, rows, may_have_text: summary.tally.text > 0)
-  Column { summary, runs: found, sightings, nearby, ordinary }
+  Column { summary, runs: found, sightings, neighbors, ordinary }
 }
 
 fn Column.move_down(edit self, rows: Int) {
@@ -213,7 +215,7 @@ fn Column.add(edit self, later: Column) {
 
   @summary.add(later.summary)
   placeholders.add(edit @sightings, later.sightings)
-  placeholders.add(edit @nearby, later.nearby)
+  @neighbors.add(later.neighbors)
   @ordinary.add(later.ordinary)
   @runs = runs.join(@runs, later.runs)
 }

@@ -60,7 +60,7 @@ data Stored {
   summary: (Tally, Shape?),
   runs: Runs?,
   sightings: List<Sighting>,
-  nearby: List<Sighting>,
+  neighbors: Neighbors,
   ordinary: (Tally, Shape?),
 }
 
@@ -69,7 +69,7 @@ fn Profile.stored_columns(self) -> List<Stored> {
     summary: (column.summary.tally, column.summary.shape),
     runs: column.runs,
     sightings: column.sightings,
-    nearby: column.nearby,
+    neighbors: column.neighbors,
     ordinary: (column.ordinary.tally, column.ordinary.shape),
   })
 }

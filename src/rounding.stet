@@ -1,6 +1,6 @@
 // How far rounding can move the figures of the same readings. A file's other bytes decide where
 // it's cut into pieces, and so the order of its sums.
-import ./delivery { Figures }
+import ./records { Figures }
 
 // Joining a piece rounds the mean by up to 1.1e-16 of the largest number. Even if every piece errs
 // the same way, this covers 36 pieces times the square root of the rows: 40 GB for 20 million.

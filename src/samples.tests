@@ -1,17 +1,18 @@
 // Made-up fields and files, for the tests of the history and of the judging.
 import random
 import ./cell
-import ./delivery { Delivery, Field, Group, Grouping }
+import ./delivery { DeliveredField, DeliveredGroup, DeliveredGrouping, Delivery }
 import ./history { History }
 import ./profile { Column }
+import ./records { Record }
 
-pub fn field_of(values: [F64]) -> Field {
-  Field.of(Column.of(values, List.filled_by(values.size, at => at + 2)))
+pub fn field_of(values: [F64]) -> DeliveredField {
+  DeliveredField.of(Column.of(values, List.filled_by(values.size, at => at + 2)))
 }
 
 // The field as an earlier version saved it, with no run that was behind a placeholder's or a 0's.
-pub fn with_one_run(take field: Field) -> Field {
-  if edit field.runs is some(longest) {
+pub fn with_one_run(take field: DeliveredField) -> DeliveredField {
+  if edit field.kept.runs is some(longest) {
     if longest.ordinary != longest.overall { longest.ordinary = none }
     if longest.nonzero != longest.overall { longest.nonzero = none }
   }
@@ -33,17 +34,22 @@ pub fn file_of(values: [F64]) -> Delivery {
 pub fn grouped_file(day: Int, groups: [(Text, List<F64>)], by: Str = "id") -> Delivery {
   by_name = Map.of(
     groups,
-    ((name, values)) => (name, Group { rows: values.size, fields: file_of(values).fields }),
+    ((name, values)) => (
+      name,
+      DeliveredGroup { rows: values.size, fields: file_of(values).fields },
+    ),
   )
   Delivery {
     ..file_of(List.filled_by(1000 + day, at => F64(at % 10))),
-    by: Grouping { field: by, groups: by_name },
+    by: DeliveredGrouping { field: by, groups: by_name },
   }
 }
 
+pub fn records_of(files: [Delivery]) -> List<Record> { files.map(file => file.into_record()) }
+
 pub fn history_of(files: [Delivery]) -> History {
   var all = History { accepted: [] }
-  for file in files { all.add(file) }
+  for record in records_of(files) { all.add(record) }
   all
 }
 

@@ -1,6 +1,6 @@
 // A field as history.json spells it, which can't change. That file began with one run for each
 // field. The other two came later, and each is only written if it isn't the run before it.
-part of delivery
+part of records
 
 pub data SavedField {
   numbers: Size,

@@ -1,7 +1,7 @@
 // Recognizes a change of units, by trying to undo each common one.
 import math { pi }
 import ./baseline { Baseline }
-import ./delivery { Figures }
+import ./records { Figures }
 
 // A reading of x in the first unit is `x * factor + offset` in the second.
 table Pair   | from: Str    | to: Str       | factor: F64 | offset: F64 {

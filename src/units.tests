@@ -1,7 +1,9 @@
 import random
 import ./samples { Source, field_of }
 
-fn figures(values: [F64]) -> Figures { field_of(values).ordinary else panic("there are numbers") }
+fn figures(values: [F64]) -> Figures {
+  field_of(values).kept.ordinary else panic("there are numbers")
+}
 
 fn explained(source: Source, days: Int, convert: fn(F64) -> F64) -> Text? {
   var rng = random.new(days)
