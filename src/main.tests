@@ -4,12 +4,12 @@ import printf
 import server/scenarios {
   CommandResult, check_all_or_nothing, check_concurrent, read_file, run_command, write_file,
 }
-import ./corrections
-import ./meters
+import ./fixtures/corrections
+import ./fixtures/large_day
+import ./fixtures/meters
+import ./fixtures/stations
+import ./fixtures/weather
 import ./records { Record }
-import ./stale
-import ./weather
-import ./week
 
 fn with_tool(scene: fn()) { scenarios.run(main, autostart: false, scene) }
 
@@ -629,12 +629,12 @@ fn saved_files() -> List<Record> {
 fn saved_names() -> List<Text> { saved_files().map(file => file.name) }
 
 test "a large file is known again, though a longer date or CR LF moves its cuts" with scenarios {
-  contents = each(stale.export_on("1/10/2027"), stale.export_on("1/9/2027", ending: "\r\n"))
+  contents = each(large_day.export_on("1/10/2027"), large_day.export_on("1/9/2027", ending: "\r\n"))
   with_tool(() => {
-    write_file(history_file, stale.saved)
+    write_file(history_file, large_day.saved)
     write_file("jan10.csv", contents)
     outcome = run_command("check jan10.csv --history kept")
-    expect outcome.exit_code == 1 and read_file(history_file) == stale.saved
+    expect outcome.exit_code == 1 and read_file(history_file) == large_day.saved
     expect outcome.stdout.starts_with("""
       jan10.csv: 1,400 rows
       Not numeric: date, note
@@ -805,7 +805,7 @@ test "neither option lets in another kind of bad file, or lets it change the his
 }
 
 // Each station has 20 readings that start from its own level. They take turns, in the given order.
-fn stations(day: Int, starts: [(Text, Int)]) -> Text {
+fn readings_by_station(day: Int, starts: [(Text, Int)]) -> Text {
   var text = "time,station,temp,volts\n"
   for at in 0..20 {
     for (name, start) in starts {
@@ -830,7 +830,7 @@ fn saved_groups() -> List<Text> {
 test "a group is saved if it has 20 rows, with the fields that are numeric in it" with scenarios {
   with_tool(() => {
     others = "t,c,50,NA\n".repeat(20) + "t,d,50,1\n".repeat(19) + "t,,50,1\n".repeat(20)
-    outcome = check_of(stations(1, usual_starts) + others, "--by station")
+    outcome = check_of(readings_by_station(1, usual_starts) + others, "--by station")
     expect outcome.stdout.lines()[1..4]
       == ["Not numeric: time, station", "By station: 4 groups, 1 too small to judge", ""]
     expect saved_groups() == ["station a(temp volts) b(temp volts) c(temp)"]
@@ -839,7 +839,7 @@ test "a group is saved if it has 20 rows, with the fields that are numeric in it
 
 test "groups play no part in whether a file is sent again or counts once" with scenarios {
   with_tool(() => {
-    contents = stations(1, usual_starts)
+    contents = readings_by_station(1, usual_starts)
     write_file("copy.csv", contents)
     for (options, saved) in [
       ("", ""),
@@ -856,7 +856,7 @@ test "groups play no part in whether a file is sent again or counts once" with s
 
 test "if --by or --history is given twice, the last counts" with scenarios {
   with_tool(() => {
-    write_file("day.csv", stations(1, usual_starts))
+    write_file("day.csv", readings_by_station(1, usual_starts))
     outcome = run_command("check day.csv --history other --history kept --by time --by station")
     expect outcome.exit_code == 0 and read_file("other/history.json") is none
     expect saved_groups() == ["station a(temp volts) b(temp volts)"]
@@ -865,11 +865,14 @@ test "if --by or --history is given twice, the last counts" with scenarios {
 
 test "--ignore and --relearn reach the groups that are saved" with scenarios {
   with_tool(() => {
-    _ = check_of(stations(1, usual_starts), "--by station")
-    _ = check_of(stations(2, usual_starts), "--by station --ignore volts --ignore station")
+    _ = check_of(readings_by_station(1, usual_starts), "--by station")
+    _ = check_of(
+      readings_by_station(2, usual_starts),
+      "--by station --ignore volts --ignore station",
+    )
     expect saved_groups() == ["station a(temp volts) b(temp volts)", "station a(temp) b(temp)"]
 
-    _ = check_of(stations(3, usual_starts), "--relearn temp {each("", "--by time")}")
+    _ = check_of(readings_by_station(3, usual_starts), "--relearn temp {each("", "--by time")}")
     expect saved_groups()[..2] == ["station a(volts) b(volts)", "station a() b()"]
   })
 }
@@ -885,23 +888,23 @@ test "a check can't be by a field that's absent, or that has over 1,000 groups" 
 
 test "a history with a damaged group is reported" with scenarios {
   with_tool(() => {
-    _ = check_of(stations(1, usual_starts), "--by station")
+    _ = check_of(readings_by_station(1, usual_starts), "--by station")
     saved = read_file(history_file) else panic("it was accepted")
     write_file(history_file, saved.replace(`"numbers": 20`, `"numbers": 0`))
-    expect check_of(stations(2, usual_starts), "--by station").stderr
+    expect check_of(readings_by_station(2, usual_starts), "--by station").stderr
       .contains("a group's field has no cells")
   })
 }
 
 fn check_stations(name: Str, readings: Str, options: Str = "") -> CommandResult {
-  write_file(name, week.export_of(readings))
+  write_file(name, stations.export_of(readings))
   run_command("check {name} --history kept --by station {options}")
 }
 
 test "a station that's stuck, reads high or has placeholders is caught among the others"
     with scenarios {
   with_tool(() => {
-    expect check_stations("mon.csv", week.monday) == CommandResult {
+    expect check_stations("mon.csv", stations.monday) == CommandResult {
       stdout: """
         mon.csv: 242 rows
         Not numeric: time, station
@@ -916,7 +919,7 @@ test "a station that's stuck, reads high or has placeholders is caught among the
     }
 
     saved = read_file(history_file)
-    expect check_stations("tue.csv", week.tuesday) == CommandResult {
+    expect check_stations("tue.csv", stations.tuesday) == CommandResult {
       exit_code: 1,
       stdout: """
         tue.csv: 242 rows
@@ -957,9 +960,9 @@ test "a station that's stuck, reads high or has placeholders is caught among the
 
 test "so is one that's absent, or has under half of its rows" with scenarios {
   with_tool(() => {
-    _ = check_stations("mon.csv", week.monday)
+    _ = check_stations("mon.csv", stations.monday)
     saved = read_file(history_file)
-    expect check_stations("wed.csv", week.wednesday) == CommandResult {
+    expect check_stations("wed.csv", stations.wednesday) == CommandResult {
       exit_code: 1,
       stdout: """
         wed.csv: 201 rows
@@ -988,8 +991,8 @@ const thursdays_options = "--relearn-group S05 --allow-size"
 
 test "a station can be replaced, and others may come and go" with scenarios {
   with_tool(() => {
-    _ = check_stations("mon.csv", week.monday)
-    expect check_stations("thu.csv", week.thursday, thursdays_options) == CommandResult {
+    _ = check_stations("mon.csv", stations.monday)
+    expect check_stations("thu.csv", stations.thursday, thursdays_options) == CommandResult {
       stdout: """
         thu.csv: 242 rows
         Not numeric: time, station
@@ -1003,7 +1006,7 @@ test "a station can be replaced, and others may come and go" with scenarios {
         """,
     }
 
-    expect check_stations("fri.csv", week.friday) == CommandResult {
+    expect check_stations("fri.csv", stations.friday) == CommandResult {
       stdout: """
         fri.csv: 222 rows
         Not numeric: time, station
@@ -1022,11 +1025,11 @@ test "a station can be replaced, and others may come and go" with scenarios {
 test "a group is only relearned from a file that's accepted, and only by the same field"
     with scenarios {
   with_tool(() => {
-    by_site = stations(1, usual_starts).replace("station", "site")
+    by_site = readings_by_station(1, usual_starts).replace("station", "site")
     _ = check_of(by_site, "--by site")
-    _ = check_of(stations(2, usual_starts), "--by station")
+    _ = check_of(readings_by_station(2, usual_starts), "--by station")
     saved = read_file(history_file)
-    swapped = stations(3, [("a", 10), ("c", 110)])
+    swapped = readings_by_station(3, [("a", 10), ("c", 110)])
     for (options, exit_code) in [
       ("--by station --relearn-group a", u8(1)),
       ("--by station --relearn-group b", 1),
@@ -1042,18 +1045,18 @@ test "a group is only relearned from a file that's accepted, and only by the sam
         == ["site a(temp volts) b(temp volts)", "station", "station a(temp volts) c(temp volts)"]
     }
 
-    expect findings(check_of(stations(4, usual_starts), "--by station"))[0]
+    expect findings(check_of(readings_by_station(4, usual_starts), "--by station"))[0]
       .starts_with("station a: temp: mean drifted: 119.5, usually 19.5")
   })
 }
 
 test "after ten, the groups' complaints become one line" with scenarios {
   with_tool(() => {
-    _ = check_stations("mon.csv", week.monday)
-    _ = check_stations("thu.csv", week.thursday, thursdays_options)
-    _ = check_stations("fri.csv", week.friday)
+    _ = check_stations("mon.csv", stations.monday)
+    _ = check_stations("thu.csv", stations.thursday, thursdays_options)
+    _ = check_stations("fri.csv", stations.friday)
     saved = read_file(history_file)
-    expect check_stations("sat.csv", week.saturday) == CommandResult {
+    expect check_stations("sat.csv", stations.saturday) == CommandResult {
       exit_code: 1,
       stdout: """
         sat.csv: 262 rows
@@ -1142,12 +1145,12 @@ test "that line names each group once, and is only there if it's needed" with sc
     // Rows with no station keep the whole file's figures as they were.
     (usual, blank) =
       (List.filled_by(count, at => (Text("s{at}"), 10)), List.filled(9, (Text(""), 10)))
-    rows = stations(1, usual + blank)
+    rows = readings_by_station(1, usual + blank)
     _ = check_of(rows + "t,,NA,NA\n".repeat(20 * count), "--by station")
     failed = usual.map(((name, _)) => "t,{name},NA,NA\n".repeat(20)).join("")
     printed = findings(
       check_of(
-        stations(2, List.filled(count + 9, (Text(""), 10))) + failed,
+        readings_by_station(2, List.filled(count + 9, (Text(""), 10))) + failed,
         "--by station {options}",
       )
     )
@@ -1162,8 +1165,8 @@ test "two checks by a field at once act as if one ran after the other" with scen
   second =
     each("--by station", "--by station --relearn-group a --relearn-group b", "--relearn temp")
   with_tool(() => {
-    write_file("1.csv", stations(1, usual_starts))
-    write_file("2.csv", stations(2, [("a", 10), ("b", 110)]))
+    write_file("1.csv", readings_by_station(1, usual_starts))
+    write_file("2.csv", readings_by_station(2, [("a", 10), ("b", 110)]))
     check_concurrent(
       "check 1.csv --history kept --by station",
       "check 2.csv --history kept {second}",
@@ -1173,8 +1176,8 @@ test "two checks by a field at once act as if one ran after the other" with scen
 
 test "whatever fails, the groups' history is the old one or the new one" with scenarios {
   with_tool(() => {
-    _ = check_of(stations(1, usual_starts), "--by station")
-    write_file("next.csv", stations(2, usual_starts))
+    _ = check_of(readings_by_station(1, usual_starts), "--by station")
+    write_file("next.csv", readings_by_station(2, usual_starts))
     check_all_or_nothing("check next.csv --history kept --by station --relearn-group a")
   })
 }
@@ -1304,7 +1307,10 @@ test "a file that replaces the only one is a first file, and isn't sent again" w
 // Day 3 was let in without station b, so while it's there, b isn't regular and sizes are halved.
 fn accept_eight_days() {
   for day in 1..=8 {
-    write_file("{day}.csv", stations(day, if day == 3 { usual_starts[1..] } else { usual_starts }))
+    write_file(
+      "{day}.csv",
+      readings_by_station(day, if day == 3 { usual_starts[1..] } else { usual_starts }),
+    )
     waived = if day == 3 { "--allow-size --ignore temp" } else { "" }
     expect run_command("check {day}.csv --history kept --by station {waived}").exit_code == 0
   }
@@ -1327,10 +1333,10 @@ test "a check goes as it would if the history held only the files that remain" w
     for day in [1, 3, 8] {
       others = json.encode(History { accepted: files[..day - 1] + files[day..] })
       for contents in [
-        stations(9, usual_starts),
-        stations(9, usual_starts[1..]),
-        stations(9, [("a", 10), ("b", 110)]),
-        stations(8, usual_starts),
+        readings_by_station(9, usual_starts),
+        readings_by_station(9, usual_starts[1..]),
+        readings_by_station(9, [("a", 10), ("b", 110)]),
+        readings_by_station(8, usual_starts),
         "",
       ] {
         write_file(history_file, others)
@@ -1348,7 +1354,7 @@ test "a check goes as it would if the history held only the files that remain" w
 test "a station is regular again once the file that lacked it is replaced" with scenarios {
   with_tool(() => {
     accept_eight_days()
-    lacking = stations(9, [("c", 10), ("a", 110)])
+    lacking = readings_by_station(9, [("c", 10), ("a", 110)])
     expect check_of(lacking, "--by station --dry-run").exit_code == 0
     expect findings(check_of(lacking, "--by station --replaces 3.csv")) == [
       "station b: too few rows: 0, where recent files had at least 20\n  row 1: time,station,temp,volts",
@@ -1361,12 +1367,15 @@ test "a full history loses only the file that's replaced" with scenarios {
   day = each(0, 12, 29)
   with_tool(() => {
     for at in 0..30 {
-      write_file("{at}.csv", stations(at, usual_starts) + "t,,70,1\n".repeat(at / 20))
+      write_file("{at}.csv", readings_by_station(at, usual_starts) + "t,,70,1\n".repeat(at / 20))
       expect run_command("check {at}.csv --history kept --by station").exit_code == 0
     }
 
     before = saved_files()
-    expect check_of(stations(30, usual_starts) + "t,,71,1\n", "--replaces {day}.csv").exit_code == 0
+    expect check_of(
+      readings_by_station(30, usual_starts) + "t,,71,1\n",
+      "--replaces {day}.csv",
+    ).exit_code == 0
     expect saved_files()[..29] == before[..day] + before[day + 1..]
     expect saved_names()[29..] == ["day.csv"]
   })
