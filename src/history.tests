@@ -1,6 +1,7 @@
 import ./cell
 import ./columns
 import ./delivery { Delivery }
+import ./fixtures/old_history { File, Readings }
 import ./judge
 import ./samples { field_of, file_of, history_of, records_of }
 
@@ -47,13 +48,12 @@ test "a field's runs read back as they were, whichever of them were saved" (seed
 }
 
 test "a file that was saved with only a placeholder's run still counts once" {
-  var kept = json.decode_saved<History>(
-    `{"accepted": [{"name": "day.csv", "rows": 3, "bad_rows": 0, "fields": {"x": {"numbers": 3,`
-      + `"missing": 0, "text": 0, "longest_run": {"value": 9999, "length": 2, "row": 2},`
-      + `"placeholders": [{"value": 9999, "count": 2}],`
-      + `"ordinary": {"count": 1, "low": 4, "high": 4, "mean": 4, "spread": 0, "skew": 0}}}}]}`
-  )
+  whole = Readings {
+    ..Readings(3, (9999.0, 2, 2), (4.0, 4.0, 4.0, 0.0, 0.0)),
+    placeholder: (9999.0, 2),
+  }
 
+  var kept = json.decode_saved<History>(old_history.of("x", [File { name: "day.csv", whole }]))
   file = file_of([9999.0, 9999.0, 4.0])
   kept.add(file.into_record())
   expect kept.accepted == records_of([file])

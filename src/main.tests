@@ -9,6 +9,7 @@ import ./fixtures/large_day
 import ./fixtures/meters
 import ./fixtures/stations
 import ./fixtures/weather
+import ./fixtures/week
 import ./records { Record }
 
 fn with_tool(scene: fn()) { scenarios.run(main, autostart: false, scene) }
@@ -524,42 +525,11 @@ test "air pressure may pass through 999, if as many readings are near it" with s
   })
 }
 
-// Seven days of temperatures, as an earlier version saved them.
-fn write_week() {
-  days = [
-    (22, 15.6, 10.1, 19.2, 15.10909090909091, 2.5188217106252986, -0.25754767545458995),
-    (20, 14.3, 11.1, 19.6, 14.765, 2.290911390691486, 0.2790542153216037),
-    (24, 15.9, 11.3, 18.3, 14.604166666666668, 1.967968319245906, 0.36650150796375414),
-    (21, 13.2, 12.3, 19.3, 14.476190476190476, 1.6684480276177855, 0.8771157142188039),
-    (23, 17.8, 10.6, 20.1, 14.621739130434783, 1.9833999183964126, 0.7147029717383898),
-    (22, 16.6, 11.9, 19.3, 15.15909090909091, 1.821253087826444, 0.24452717844079566),
-    (24, 16.9, 11.3, 19.6, 14.8625, 1.8245575947792567, 0.5592208577703396),
-  ]
-
-  var files = List<Text>()
-  for at, (rows, first, low, high, mean, spread, skew) in days {
-    files.push("""
-      \{"name": "day{at + 1}.csv", "rows": {rows}, "bad_rows": 0, "fields": \{"temp": \{
-        "numbers": {rows}, "missing": 0, "text": 0,
-        "longest_run": \{"value": {first}, "length": 1, "row": 2}, "placeholders": [],
-        "ordinary": \{"count": {rows}, "low": {low}, "high": {high},
-          "mean": {mean}, "spread": {spread}, "skew": {skew}}}}}
-      """)
-  }
-
-  write_file(history_file, "\{\"accepted\": [{files.join(", ")}]}")
-}
-
-const day_seven = """
-  16.9 13.4 15.6 15.7 11.3 17.5 14.3 19.6 15.3 13.5 14.9 16.2
-  16.7 14.9 13.2 13.6 13.3 12.9 15.1 13.3 13.2 14.6 14.3 17.4
-  """
-
 test "yesterday's file is rejected under today's name" with scenarios {
   with_tool(() => {
-    write_week()
+    write_file(history_file, week.history())
     saved = read_file(history_file)
-    expect check_temps("day8.csv", day_seven) == CommandResult {
+    expect check_temps("day8.csv", week.day_seven) == CommandResult {
       exit_code: 1,
       stdout: """
         day8.csv: 24 rows
@@ -631,10 +601,10 @@ fn saved_names() -> List<Text> { saved_files().map(file => file.name) }
 test "a large file is known again, though a longer date or CR LF moves its cuts" with scenarios {
   contents = each(large_day.export_on("1/10/2027"), large_day.export_on("1/9/2027", ending: "\r\n"))
   with_tool(() => {
-    write_file(history_file, large_day.saved)
+    write_file(history_file, large_day.history())
     write_file("jan10.csv", contents)
     outcome = run_command("check jan10.csv --history kept")
-    expect outcome.exit_code == 1 and read_file(history_file) == large_day.saved
+    expect outcome.exit_code == 1 and read_file(history_file) == large_day.history()
     expect outcome.stdout.starts_with("""
       jan10.csv: 1,400 rows
       Not numeric: date, note
@@ -655,8 +625,8 @@ test "a large file is known again, though a longer date or CR LF moves its cuts"
 
 test "--allow-repeat lets it in, and it counts once" with scenarios {
   with_tool(() => {
-    write_week()
-    expect check_temps("day8.csv", day_seven, "--allow-repeat") == CommandResult {
+    write_file(history_file, week.history())
+    expect check_temps("day8.csv", week.day_seven, "--allow-repeat") == CommandResult {
       stdout: """
         day8.csv: 24 rows
         Not numeric: time
@@ -675,10 +645,10 @@ test "--allow-repeat lets it in, and it counts once" with scenarios {
 
 test "only the same name, exactly as it was typed, is a check that's run twice" with scenarios {
   with_tool(() => {
-    write_week()
+    write_file(history_file, week.history())
     names = saved_names()
-    expect check_temps(each("./day7.csv", "Day7.csv", "day6.csv"), day_seven).exit_code == 1
-    expect check_temps("day7.csv", day_seven).exit_code == 0
+    expect check_temps(each("./day7.csv", "Day7.csv", "day6.csv"), week.day_seven).exit_code == 1
+    expect check_temps("day7.csv", week.day_seven).exit_code == 0
     expect saved_names() == names
   })
 }
@@ -692,8 +662,8 @@ test "dry days are all accepted, and count once" with scenarios {
 
 test "a file that's cut short is rejected" with scenarios {
   with_tool(() => {
-    write_week()
-    _ = check_temps("day8.csv", day_seven, "--allow-repeat")
+    write_file(history_file, week.history())
+    _ = check_temps("day8.csv", week.day_seven, "--allow-repeat")
     saved = read_file(history_file)
     cut = "13.2 15.4 14.9 12.3 16.5 15.3 10.7 16.2 16.9 13.4 18.5 15.3 12.6 16.1"
     expect check_temps("cut.csv", cut, "--allow-repeat") == CommandResult {
@@ -719,7 +689,7 @@ test "a file that's cut short is rejected" with scenarios {
 
 test "so is one that has its rows twice" with scenarios {
   with_tool(() => {
-    write_week()
+    write_file(history_file, week.history())
     saved = read_file(history_file)
     rows = rows_of("""
       14.3 12.3 10.6 15.5 13.5 16.3 15.8 13.9 18.6 18.5
@@ -747,14 +717,12 @@ test "so is one that has its rows twice" with scenarios {
   })
 }
 
-const saturday = "17.2 15.3 14.3 15.5 18.7 15.8 12.1 18.2"
-
 test "--allow-size lets a weekend's file in, and its size counts from then on" with scenarios {
   with_tool(() => {
-    write_week()
+    write_file(history_file, week.history())
     sunday = "15.5 22.1 14.8 14.4 15.8 13.8"
     expect check_temps("sun.csv", sunday).exit_code == 1
-    expect check_temps("sat.csv", saturday, "--allow-size") == CommandResult {
+    expect check_temps("sat.csv", week.saturday, "--allow-size") == CommandResult {
       stdout: """
         sat.csv: 8 rows
         Not numeric: time
@@ -786,15 +754,15 @@ test "neither option lets in another kind of bad file, or lets it change the his
     with scenarios {
   others = each("", "--dry-run", "--ignore time", "--relearn time")
   with_tool(() => {
-    write_week()
+    write_file(history_file, week.history())
     saved = read_file(history_file)
     for (temps, options, label) in [
       ("", "--allow-size --allow-repeat", "no rows"),
-      ("{saturday} 1,2", "--allow-size --allow-repeat", "malformed rows"),
-      ("{saturday} 9999", "--allow-size --allow-repeat", "temp: placeholder"),
-      (saturday, "--allow-repeat", "too few rows"),
-      ("{day_seven} {day_seven}", "--allow-repeat", "too many rows"),
-      (day_seven, "--allow-size", "sent again"),
+      ("{week.saturday} 1,2", "--allow-size --allow-repeat", "malformed rows"),
+      ("{week.saturday} 9999", "--allow-size --allow-repeat", "temp: placeholder"),
+      (week.saturday, "--allow-repeat", "too few rows"),
+      ("{week.day_seven} {week.day_seven}", "--allow-repeat", "too many rows"),
+      (week.day_seven, "--allow-size", "sent again"),
     ] {
       outcome = check_temps("next.csv", temps, "{options} {others}")
       expect outcome.exit_code == 1 and read_file(history_file) == saved
