@@ -5,6 +5,7 @@ import server/scenarios {
   CommandResult, check_all_or_nothing, check_concurrent, read_file, run_command, write_file,
 }
 import ./fixtures/corrections
+import ./fixtures/exports { by_station, healthy, levels, temps, usual_starts }
 import ./fixtures/large_day
 import ./fixtures/meters
 import ./fixtures/stations
@@ -180,43 +181,41 @@ test "a summary can't be by a field that's absent, or that has over 1,000 groups
 
 const history_file = "kept/history.json"
 
-fn check_of(contents: Str, options: Str = "") -> CommandResult {
-  write_file("day.csv", contents)
-  run_command("check day.csv --history kept {options}")
+// Writes a file, and checks it against that history.
+fn run_check(name: Str, contents: Str, options: Str = "") -> CommandResult {
+  write_file(name, contents)
+  run_command("check {name} --history kept {options}")
 }
 
 fn last_line(outcome: CommandResult) -> Text { outcome.stdout.lines().last() else "" }
 
-// Files that are much alike, and differ in the order of their rows.
-fn healthy(day: Int) -> Text {
-  "id,temp\n" + List.filled_by(20, at => "r{at},{10 + (at * 7 + day) % 20}\n").join("")
-}
-
 test "an accepted file joins the history, and a rejected one leaves it as it was" with scenarios {
   with_tool(() => {
-    first = check_of(healthy(1))
+    first = run_check("day.csv", healthy(1))
     expect (first.exit_code, last_line(first))
       == (0, "ACCEPTED: no complaints with no history to compare it with.")
     saved = read_file(history_file)
     expect saved is not none
 
     for bad in [healthy(2) + "r,1,2\n", healthy(2).replace("temp", "heat"), "id,temp\n", ""] {
-      rejected = check_of(bad)
+      rejected = run_check("day.csv", bad)
       expect rejected.exit_code == 1 and last_line(rejected).starts_with("REJECTED: ")
       expect read_file(history_file) == saved
     }
 
-    expect check_of(healthy(2), "--dry-run").exit_code == 0
+    expect run_check("day.csv", healthy(2), "--dry-run").exit_code == 0
     expect read_file(history_file) == saved
-    expect last_line(check_of(healthy(2))) == "ACCEPTED: no complaints against 1 accepted file."
-    expect last_line(check_of(healthy(3))) == "ACCEPTED: no complaints against 2 accepted files."
+    expect last_line(run_check("day.csv", healthy(2)))
+      == "ACCEPTED: no complaints against 1 accepted file."
+    expect last_line(run_check("day.csv", healthy(3)))
+      == "ACCEPTED: no complaints against 2 accepted files."
   })
 }
 
 test "a failed download is rejected in one line" with scenarios {
   with_tool(() => {
     blank = "\u{0}".repeat(40)
-    expect check_of(blank) == CommandResult {
+    expect run_check("day.csv", blank) == CommandResult {
       exit_code: 1,
       stdout: "REJECTED: the header row isn't valid CSV. The history is unchanged.\n",
     }
@@ -229,7 +228,7 @@ test "a failed download is rejected in one line" with scenarios {
 
 test "a damaged history is reported, and isn't replaced" with scenarios {
   with_tool(() => {
-    _ = check_of(healthy(1))
+    _ = run_check("day.csv", healthy(1))
     saved = read_file(history_file) else panic("it was accepted")
     for damaged in [
       saved.first_bytes(50),
@@ -240,7 +239,7 @@ test "a damaged history is reported, and isn't replaced" with scenarios {
       saved.replace(`"placeholders": []`, `"placeholders": [{"value": 999, "count": 21}]`),
     ] {
       write_file(history_file, damaged)
-      outcome = check_of(healthy(2))
+      outcome = run_check("day.csv", healthy(2))
       expect outcome.exit_code == 2 and outcome.stderr.contains("isn't a history that can be read")
       expect read_file(history_file) == damaged
     }
@@ -270,7 +269,7 @@ test "two checks at once act as if one ran after the other" with scenarios {
 
 test "whatever fails, the history is the old one or the new one" with scenarios {
   with_tool(() => {
-    _ = check_of(healthy(1))
+    _ = run_check("day.csv", healthy(1))
     write_file("next.csv", healthy(2))
     check_all_or_nothing("check next.csv --history kept")
   })
@@ -283,9 +282,9 @@ fn findings(outcome: CommandResult) -> List<Text> {
 
 test "each complaint about a file's structure shows its rows" with scenarios {
   with_tool(() => {
-    _ = check_of(healthy(1))
+    _ = run_check("day.csv", healthy(1))
     expect findings(
-      check_of("id,heat\na,1\nb\nc,1,{"é".repeat(60)}\nd,\"1\"x\nx\ne,2\nf,\"3\ng,4\n")
+      run_check("day.csv", "id,heat\na,1\nb\nc,1,{"é".repeat(60)}\nd,\"1\"x\nx\ne,2\nf,\"3\ng,4\n")
     )
       == [
         """
@@ -303,10 +302,10 @@ test "each complaint about a file's structure shows its rows" with scenarios {
 
 test "a complaint about cells shows them" with scenarios {
   with_tool(() => {
-    _ = check_of(healthy(1))
-    expect findings(check_of(healthy(1).replace("r2,25", "r2,ERR")))[0]
+    _ = run_check("day.csv", healthy(1))
+    expect findings(run_check("day.csv", healthy(1).replace("r2,25", "r2,ERR")))[0]
       == "temp: not a number: 1 of 20 rows (5%) with text, usually 0%\n  row 4 has \"ERR\": r2,ERR"
-    expect findings(check_of("id,temp\n" + "a,\nb,NA\n".repeat(10)))[0] == """
+    expect findings(run_check("day.csv", "id,temp\n" + "a,\nb,NA\n".repeat(10)))[0] == """
       temp: missing values: 20 of 20 rows (100%) with no value, usually 0%
         row 2 has "": a,
         row 3 has "NA": b,NA
@@ -315,64 +314,47 @@ test "a complaint about cells shows them" with scenarios {
   })
 }
 
-// Two fields, each of which starts from a number of its own.
-fn levels(a: Int, b: Int) -> Text {
-  "a,b\n" + List.filled_by(50, at => "{a + at % 7},{b + at % 5}\n").join("")
-}
-
 test "an ignored field is neither judged nor recorded" with scenarios {
   with_tool(() => {
-    _ = check_of(levels(10, 10))
-    expect check_of(levels(500, 500), "--ignore a").exit_code == 1
-    expect check_of(levels(500, 10), "--ignore a").exit_code == 0
-    expect check_of(levels(500, 10)).exit_code == 1
-    expect check_of(levels(10, 10)).exit_code == 0
+    _ = run_check("day.csv", levels(10, 10))
+    expect run_check("day.csv", levels(500, 500), "--ignore a").exit_code == 1
+    expect run_check("day.csv", levels(500, 10), "--ignore a").exit_code == 0
+    expect run_check("day.csv", levels(500, 10)).exit_code == 1
+    expect run_check("day.csv", levels(10, 10)).exit_code == 0
   })
 }
 
 test "a field is only relearned from a file that's accepted" with scenarios {
   with_tool(() => {
-    _ = check_of(levels(10, 10))
+    _ = run_check("day.csv", levels(10, 10))
     saved = read_file(history_file)
-    expect check_of(levels(500, 500), "--relearn a").exit_code == 1
+    expect run_check("day.csv", levels(500, 500), "--relearn a").exit_code == 1
     expect read_file(history_file) == saved
 
-    expect check_of(levels(500, 10), "--relearn a").exit_code == 0
-    expect check_of(levels(501, 10)).exit_code == 0
-    expect check_of(levels(10, 10)).exit_code == 1
-    expect check_of(levels(500, 500)).exit_code == 1
+    expect run_check("day.csv", levels(500, 10), "--relearn a").exit_code == 0
+    expect run_check("day.csv", levels(501, 10)).exit_code == 0
+    expect run_check("day.csv", levels(10, 10)).exit_code == 1
+    expect run_check("day.csv", levels(500, 500)).exit_code == 1
   })
 }
 
 test "relearning lets a field be renamed" with scenarios {
   with_tool(() => {
-    _ = check_of(levels(10, 10))
-    expect check_of(levels(10, 10).replace("a,", "c,"), "--relearn a").exit_code == 0
-    expect check_of(levels(11, 10).replace("a,", "c,")).exit_code == 0
+    _ = run_check("day.csv", levels(10, 10))
+    expect run_check("day.csv", levels(10, 10).replace("a,", "c,"), "--relearn a").exit_code == 0
+    expect run_check("day.csv", levels(11, 10).replace("a,", "c,")).exit_code == 0
   })
 }
 
 test "a check that's run twice leaves the history as one run does" with scenarios {
   options = each("", "--ignore a", "--relearn a", "--relearn a --ignore b")
   with_tool(() => {
-    _ = check_of(levels(10, 10))
-    expect check_of(levels(11, 11), options).exit_code == 0
+    _ = run_check("day.csv", levels(10, 10))
+    expect run_check("day.csv", levels(11, 11), options).exit_code == 0
     saved = read_file(history_file)
-    expect check_of(levels(11, 11), options).exit_code == 0
+    expect run_check("day.csv", levels(11, 11), options).exit_code == 0
     expect read_file(history_file) == saved
   })
-}
-
-// A row for each temperature. They're given with spaces between them.
-fn rows_of(temps: Str) -> Text {
-  var rows = ""
-  for at, temp in temps.words().list() { rows.add("t{at + 1},{temp}\n") }
-  rows
-}
-
-fn check_temps(name: Str, temps: Str, options: Str = "") -> CommandResult {
-  write_file(name, "time,temp\n{rows_of(temps)}")
-  run_command("check {name} --history kept {options}")
 }
 
 test "an outage doesn't hide a stuck sensor" with scenarios {
@@ -382,7 +364,7 @@ test "an outage doesn't hide a stuck sensor" with scenarios {
       12.6 12.7 16.3 10.4 {outage} 19.4 15.1 13.8 15.3 14.2 14.3 19.1 15.4 16.3 14.6 13.8 19.9
       12.1 12.1 16.3 19.6 13.1 10.1 16.3 14.2 15.9 15.4 15.6 14.1 17.6 15.1 14.1 16.5 12.9 14.1
       """
-    expect check_temps("mon.csv", monday, "--relearn temp") == CommandResult {
+    expect run_check("mon.csv", temps(monday), "--relearn temp") == CommandResult {
       stdout: """
         mon.csv: 48 rows
         Not numeric: time
@@ -399,7 +381,7 @@ test "an outage doesn't hide a stuck sensor" with scenarios {
       17.1 14.8 {outage} 11.6 14.5 17.6 17.1 16.2 11.2 19.7 16.1 16.5 11.6 12.1 12.6 18.8
       {"15.2 ".repeat(10)} 13.8 15.8 11.9 12.9 15.6 19.2 16.5 17.3 15.5
       """
-    expect check_temps("tue.csv", tuesday) == CommandResult {
+    expect run_check("tue.csv", temps(tuesday)) == CommandResult {
       exit_code: 1,
       stdout: """
         tue.csv: 48 rows
@@ -420,14 +402,9 @@ test "an outage doesn't hide a stuck sensor" with scenarios {
   })
 }
 
-fn check_weather(name: Str, field: Str, readings: Str) -> CommandResult {
-  write_file(name, weather.export_of(field, readings))
-  run_command("check {name} --history kept")
-}
-
 test "nor do the night's zeros" with scenarios {
   with_tool(() => {
-    expect check_weather("mon.csv", "sun", weather.sun) == CommandResult {
+    expect run_check("mon.csv", weather.sun) == CommandResult {
       stdout: """
         mon.csv: 48 rows
         Not numeric: time
@@ -441,7 +418,7 @@ test "nor do the night's zeros" with scenarios {
     }
 
     saved = read_file(history_file)
-    expect check_weather("tue.csv", "sun", weather.stuck_sun) == CommandResult {
+    expect run_check("tue.csv", weather.stuck_sun) == CommandResult {
       exit_code: 1,
       stdout: """
         tue.csv: 48 rows
@@ -466,8 +443,8 @@ test "nor do the night's zeros" with scenarios {
 
 test "a complaint of changed units doesn't show the night's zeros" with scenarios {
   with_tool(() => {
-    _ = check_weather("mon.csv", "sun", weather.sun)
-    expect check_weather("wed.csv", "sun", weather.sun_in_kilowatts) == CommandResult {
+    _ = run_check("mon.csv", weather.sun)
+    expect run_check("wed.csv", weather.sun_in_kilowatts) == CommandResult {
       exit_code: 1,
       stdout: """
         wed.csv: 48 rows
@@ -491,7 +468,7 @@ test "a complaint of changed units doesn't show the night's zeros" with scenario
 test "air pressure may pass through 999, if as many readings are near it" with scenarios {
   with_tool(() => {
     write_file(history_file, weather.pressure_history())
-    expect check_weather("fri.csv", "pressure", weather.low_pressure(1002)) == CommandResult {
+    expect run_check("fri.csv", weather.low_pressure(1002)) == CommandResult {
       exit_code: 1,
       stdout: """
         fri.csv: 96 rows
@@ -510,7 +487,7 @@ test "air pressure may pass through 999, if as many readings are near it" with s
         """,
     }
 
-    expect check_weather("sat.csv", "pressure", weather.low_pressure(1001)) == CommandResult {
+    expect run_check("sat.csv", weather.low_pressure(1001)) == CommandResult {
       stdout: """
         sat.csv: 96 rows
         Not numeric: time
@@ -529,7 +506,7 @@ test "yesterday's file is rejected under today's name" with scenarios {
   with_tool(() => {
     write_file(history_file, week.history())
     saved = read_file(history_file)
-    expect check_temps("day8.csv", week.day_seven) == CommandResult {
+    expect run_check("day8.csv", temps(week.day_seven)) == CommandResult {
       exit_code: 1,
       stdout: """
         day8.csv: 24 rows
@@ -568,26 +545,23 @@ fn delivery(day: Int, sent_on: Int, disguise: Disguise = :plain) -> Text {
 }
 
 test "no accepted day's measurements pass again under another name" with scenarios {
-  options = "--history kept --ignore serial {each("", "--dry-run", "--relearn temp")}"
+  options = "--ignore serial {each("", "--dry-run", "--relearn temp")}"
   with_tool(() => {
     for day in 1..=3 {
-      write_file("{day}.csv", delivery(day, sent_on: day))
-      expect run_command("check {day}.csv --history kept --ignore serial").exit_code == 0
+      expect run_check("{day}.csv", delivery(day, sent_on: day), "--ignore serial").exit_code == 0
     }
 
     saved = read_file(history_file)
     for day in 1..=3 {
       for disguise in Disguise.all {
-        write_file("4.csv", delivery(day, sent_on: 4, disguise))
-        outcome = run_command("check 4.csv {options}")
+        outcome = run_check("4.csv", delivery(day, sent_on: 4, disguise), options)
         expect outcome.exit_code == 1 and read_file(history_file) == saved
         expect findings(outcome)[0]
           .starts_with("sent again: its figures are those of {day}.csv\n  row 21: ")
       }
     }
 
-    write_file("4.csv", delivery(4, sent_on: 4))
-    expect run_command("check 4.csv {options}").exit_code == 0
+    expect run_check("4.csv", delivery(4, sent_on: 4), options).exit_code == 0
   })
 }
 
@@ -602,8 +576,7 @@ test "a large file is known again, though a longer date or CR LF moves its cuts"
   contents = each(large_day.export_on("1/10/2027"), large_day.export_on("1/9/2027", ending: "\r\n"))
   with_tool(() => {
     write_file(history_file, large_day.history())
-    write_file("jan10.csv", contents)
-    outcome = run_command("check jan10.csv --history kept")
+    outcome = run_check("jan10.csv", contents)
     expect outcome.exit_code == 1 and read_file(history_file) == large_day.history()
     expect outcome.stdout.starts_with("""
       jan10.csv: 1,400 rows
@@ -618,7 +591,7 @@ test "a large file is known again, though a longer date or CR LF moves its cuts"
       "REJECTED: 1 complaint against 1 accepted file. The history is unchanged.",
     ]
 
-    expect run_command("check jan10.csv --history kept --allow-repeat").exit_code == 0
+    expect run_check("jan10.csv", contents, "--allow-repeat").exit_code == 0
     expect saved_names() == ["jan10.csv"]
   })
 }
@@ -626,7 +599,7 @@ test "a large file is known again, though a longer date or CR LF moves its cuts"
 test "--allow-repeat lets it in, and it counts once" with scenarios {
   with_tool(() => {
     write_file(history_file, week.history())
-    expect check_temps("day8.csv", week.day_seven, "--allow-repeat") == CommandResult {
+    expect run_check("day8.csv", temps(week.day_seven), "--allow-repeat") == CommandResult {
       stdout: """
         day8.csv: 24 rows
         Not numeric: time
@@ -647,15 +620,16 @@ test "only the same name, exactly as it was typed, is a check that's run twice" 
   with_tool(() => {
     write_file(history_file, week.history())
     names = saved_names()
-    expect check_temps(each("./day7.csv", "Day7.csv", "day6.csv"), week.day_seven).exit_code == 1
-    expect check_temps("day7.csv", week.day_seven).exit_code == 0
+    expect run_check(each("./day7.csv", "Day7.csv", "day6.csv"), temps(week.day_seven)).exit_code
+      == 1
+    expect run_check("day7.csv", temps(week.day_seven)).exit_code == 0
     expect saved_names() == names
   })
 }
 
 test "dry days are all accepted, and count once" with scenarios {
   with_tool(() => {
-    for name in ["mon.csv", "tue.csv"] { expect check_temps(name, "0 0 NA 0").exit_code == 0 }
+    for name in ["mon.csv", "tue.csv"] { expect run_check(name, temps("0 0 NA 0")).exit_code == 0 }
     expect saved_names() == ["tue.csv"]
   })
 }
@@ -663,10 +637,10 @@ test "dry days are all accepted, and count once" with scenarios {
 test "a file that's cut short is rejected" with scenarios {
   with_tool(() => {
     write_file(history_file, week.history())
-    _ = check_temps("day8.csv", week.day_seven, "--allow-repeat")
+    _ = run_check("day8.csv", temps(week.day_seven), "--allow-repeat")
     saved = read_file(history_file)
     cut = "13.2 15.4 14.9 12.3 16.5 15.3 10.7 16.2 16.9 13.4 18.5 15.3 12.6 16.1"
-    expect check_temps("cut.csv", cut, "--allow-repeat") == CommandResult {
+    expect run_check("cut.csv", temps(cut), "--allow-repeat") == CommandResult {
       exit_code: 1,
       stdout: """
         cut.csv: 14 rows
@@ -691,12 +665,11 @@ test "so is one that has its rows twice" with scenarios {
   with_tool(() => {
     write_file(history_file, week.history())
     saved = read_file(history_file)
-    rows = rows_of("""
+    once = temps("""
       14.3 12.3 10.6 15.5 13.5 16.3 15.8 13.9 18.6 18.5
       16.5 14.3 14.2 18.4 15.9 14.4 12.5 15.3 13.2 16.5
       """)
-    write_file("twice.csv", "time,temp\n{rows}{rows}")
-    expect run_command("check twice.csv --history kept") == CommandResult {
+    expect run_check("twice.csv", once + once.trim_prefix("time,temp\n")) == CommandResult {
       exit_code: 1,
       stdout: """
         twice.csv: 40 rows
@@ -721,8 +694,8 @@ test "--allow-size lets a weekend's file in, and its size counts from then on" w
   with_tool(() => {
     write_file(history_file, week.history())
     sunday = "15.5 22.1 14.8 14.4 15.8 13.8"
-    expect check_temps("sun.csv", sunday).exit_code == 1
-    expect check_temps("sat.csv", week.saturday, "--allow-size") == CommandResult {
+    expect run_check("sun.csv", temps(sunday)).exit_code == 1
+    expect run_check("sat.csv", temps(week.saturday), "--allow-size") == CommandResult {
       stdout: """
         sat.csv: 8 rows
         Not numeric: time
@@ -735,7 +708,7 @@ test "--allow-size lets a weekend's file in, and its size counts from then on" w
         """,
     }
 
-    expect check_temps("sun.csv", sunday) == CommandResult {
+    expect run_check("sun.csv", temps(sunday)) == CommandResult {
       stdout: """
         sun.csv: 6 rows
         Not numeric: time
@@ -756,7 +729,7 @@ test "neither option lets in another kind of bad file, or lets it change the his
   with_tool(() => {
     write_file(history_file, week.history())
     saved = read_file(history_file)
-    for (temps, options, label) in [
+    for (readings, options, label) in [
       ("", "--allow-size --allow-repeat", "no rows"),
       ("{week.saturday} 1,2", "--allow-size --allow-repeat", "malformed rows"),
       ("{week.saturday} 9999", "--allow-size --allow-repeat", "temp: placeholder"),
@@ -764,7 +737,7 @@ test "neither option lets in another kind of bad file, or lets it change the his
       ("{week.day_seven} {week.day_seven}", "--allow-repeat", "too many rows"),
       (week.day_seven, "--allow-size", "sent again"),
     ] {
-      outcome = check_temps("next.csv", temps, "{options} {others}")
+      outcome = run_check("next.csv", temps(readings), "{options} {others}")
       expect outcome.exit_code == 1 and read_file(history_file) == saved
       expect outcome.stdout.contains("\n\n{label}: ")
       expect last_line(outcome).starts_with("REJECTED: 1 complaint ")
@@ -772,24 +745,9 @@ test "neither option lets in another kind of bad file, or lets it change the his
   })
 }
 
-// Each station has 20 readings that start from its own level. They take turns, in the given order.
-fn readings_by_station(day: Int, starts: [(Text, Int)]) -> Text {
-  var text = "time,station,temp,volts\n"
-  for at in 0..20 {
-    for (name, start) in starts {
-      text.add("t{at},{name},{start + (at * 7 + day) % 20},{(at + day) % 3}\n")
-    }
-  }
-
-  text
-}
-
-const usual_starts: List<(Text, Int)> = [("b", 10), ("a", 110)]
-
 // For each file, its groups and their fields, as in "station a(temp) b(temp)".
 fn saved_groups() -> List<Text> {
-  saved = read_file(history_file) else panic("there's a history")
-  json.decode_saved<History>(saved).accepted.map(file => {
+  saved_files().map(file => {
     by = file.by else return ""
     by.field + by.groups.map((name, group) => " {name}({group.fields.keys().join(" ")})").join("")
   })
@@ -798,7 +756,7 @@ fn saved_groups() -> List<Text> {
 test "a group is saved if it has 20 rows, with the fields that are numeric in it" with scenarios {
   with_tool(() => {
     others = "t,c,50,NA\n".repeat(20) + "t,d,50,1\n".repeat(19) + "t,,50,1\n".repeat(20)
-    outcome = check_of(readings_by_station(1, usual_starts) + others, "--by station")
+    outcome = run_check("day.csv", by_station(1, usual_starts) + others, "--by station")
     expect outcome.stdout.lines()[1..4]
       == ["Not numeric: time, station", "By station: 4 groups, 1 too small to judge", ""]
     expect saved_groups() == ["station a(temp volts) b(temp volts) c(temp)"]
@@ -807,16 +765,15 @@ test "a group is saved if it has 20 rows, with the fields that are numeric in it
 
 test "groups play no part in whether a file is sent again or counts once" with scenarios {
   with_tool(() => {
-    contents = readings_by_station(1, usual_starts)
-    write_file("copy.csv", contents)
+    contents = by_station(1, usual_starts)
     for (options, saved) in [
       ("", ""),
       ("--by station", "station a(temp volts) b(temp volts)"),
       ("--by time", "time"),
       ("", ""),
     ] {
-      expect check_of(contents, options).exit_code == 0 and saved_groups() == [saved]
-      expect findings(run_command("check copy.csv --history kept --by station"))[0]
+      expect run_check("day.csv", contents, options).exit_code == 0 and saved_groups() == [saved]
+      expect findings(run_check("copy.csv", contents, "--by station"))[0]
         .starts_with("sent again: ")
     }
   })
@@ -824,7 +781,7 @@ test "groups play no part in whether a file is sent again or counts once" with s
 
 test "if --by or --history is given twice, the last counts" with scenarios {
   with_tool(() => {
-    write_file("day.csv", readings_by_station(1, usual_starts))
+    write_file("day.csv", by_station(1, usual_starts))
     outcome = run_command("check day.csv --history other --history kept --by time --by station")
     expect outcome.exit_code == 0 and read_file("other/history.json") is none
     expect saved_groups() == ["station a(temp volts) b(temp volts)"]
@@ -833,14 +790,15 @@ test "if --by or --history is given twice, the last counts" with scenarios {
 
 test "--ignore and --relearn reach the groups that are saved" with scenarios {
   with_tool(() => {
-    _ = check_of(readings_by_station(1, usual_starts), "--by station")
-    _ = check_of(
-      readings_by_station(2, usual_starts),
+    _ = run_check("day.csv", by_station(1, usual_starts), "--by station")
+    _ = run_check(
+      "day.csv",
+      by_station(2, usual_starts),
       "--by station --ignore volts --ignore station",
     )
     expect saved_groups() == ["station a(temp volts) b(temp volts)", "station a(temp) b(temp)"]
 
-    _ = check_of(readings_by_station(3, usual_starts), "--relearn temp {each("", "--by time")}")
+    _ = run_check("day.csv", by_station(3, usual_starts), "--relearn temp {each("", "--by time")}")
     expect saved_groups()[..2] == ["station a(volts) b(volts)", "station a() b()"]
   })
 }
@@ -848,7 +806,8 @@ test "--ignore and --relearn reach the groups that are saved" with scenarios {
 test "a check can't be by a field that's absent, or that has over 1,000 groups" with scenarios {
   with_tool(() => {
     field = each("site", "id")
-    outcome = check_of("id\n" + List.filled_by(1001, at => "{at}\n").join(""), "--by {field}")
+    outcome =
+      run_check("day.csv", "id\n" + List.filled_by(1001, at => "{at}\n").join(""), "--by {field}")
     expect (outcome.exit_code, outcome.stdout) == (2, "") and outcome.stderr.contains(field)
     expect read_file(history_file) is none
   })
@@ -856,23 +815,18 @@ test "a check can't be by a field that's absent, or that has over 1,000 groups" 
 
 test "a history with a damaged group is reported" with scenarios {
   with_tool(() => {
-    _ = check_of(readings_by_station(1, usual_starts), "--by station")
+    _ = run_check("day.csv", by_station(1, usual_starts), "--by station")
     saved = read_file(history_file) else panic("it was accepted")
     write_file(history_file, saved.replace(`"numbers": 20`, `"numbers": 0`))
-    expect check_of(readings_by_station(2, usual_starts), "--by station").stderr
+    expect run_check("day.csv", by_station(2, usual_starts), "--by station").stderr
       .contains("a group's field has no cells")
   })
-}
-
-fn check_stations(name: Str, readings: Str, options: Str = "") -> CommandResult {
-  write_file(name, stations.export_of(readings))
-  run_command("check {name} --history kept --by station {options}")
 }
 
 test "a station that's stuck, reads high or has placeholders is caught among the others"
     with scenarios {
   with_tool(() => {
-    expect check_stations("mon.csv", stations.monday) == CommandResult {
+    expect run_check("mon.csv", stations.monday, "--by station") == CommandResult {
       stdout: """
         mon.csv: 242 rows
         Not numeric: time, station
@@ -887,7 +841,7 @@ test "a station that's stuck, reads high or has placeholders is caught among the
     }
 
     saved = read_file(history_file)
-    expect check_stations("tue.csv", stations.tuesday) == CommandResult {
+    expect run_check("tue.csv", stations.tuesday, "--by station") == CommandResult {
       exit_code: 1,
       stdout: """
         tue.csv: 242 rows
@@ -928,9 +882,9 @@ test "a station that's stuck, reads high or has placeholders is caught among the
 
 test "so is one that's absent, or has under half of its rows" with scenarios {
   with_tool(() => {
-    _ = check_stations("mon.csv", stations.monday)
+    _ = run_check("mon.csv", stations.monday, "--by station")
     saved = read_file(history_file)
-    expect check_stations("wed.csv", stations.wednesday) == CommandResult {
+    expect run_check("wed.csv", stations.wednesday, "--by station") == CommandResult {
       exit_code: 1,
       stdout: """
         wed.csv: 201 rows
@@ -955,12 +909,12 @@ test "so is one that's absent, or has under half of its rows" with scenarios {
   })
 }
 
-const thursdays_options = "--relearn-group S05 --allow-size"
+const thursdays_options = "--by station --relearn-group S05 --allow-size"
 
 test "a station can be replaced, and others may come and go" with scenarios {
   with_tool(() => {
-    _ = check_stations("mon.csv", stations.monday)
-    expect check_stations("thu.csv", stations.thursday, thursdays_options) == CommandResult {
+    _ = run_check("mon.csv", stations.monday, "--by station")
+    expect run_check("thu.csv", stations.thursday, thursdays_options) == CommandResult {
       stdout: """
         thu.csv: 242 rows
         Not numeric: time, station
@@ -974,7 +928,7 @@ test "a station can be replaced, and others may come and go" with scenarios {
         """,
     }
 
-    expect check_stations("fri.csv", stations.friday) == CommandResult {
+    expect run_check("fri.csv", stations.friday, "--by station") == CommandResult {
       stdout: """
         fri.csv: 222 rows
         Not numeric: time, station
@@ -993,38 +947,43 @@ test "a station can be replaced, and others may come and go" with scenarios {
 test "a group is only relearned from a file that's accepted, and only by the same field"
     with scenarios {
   with_tool(() => {
-    by_site = readings_by_station(1, usual_starts).replace("station", "site")
-    _ = check_of(by_site, "--by site")
-    _ = check_of(readings_by_station(2, usual_starts), "--by station")
+    by_site = by_station(1, usual_starts).replace("station", "site")
+    _ = run_check("day.csv", by_site, "--by site")
+    _ = run_check("day.csv", by_station(2, usual_starts), "--by station")
     saved = read_file(history_file)
-    swapped = readings_by_station(3, [("a", 10), ("c", 110)])
+    swapped = by_station(3, [("a", 10), ("c", 110)])
     for (options, exit_code) in [
       ("--by station --relearn-group a", u8(1)),
       ("--by station --relearn-group b", 1),
       ("--by station --relearn-group a --relearn-group b --dry-run", 0),
       ("--relearn-group a --relearn-group b", 2),
     ] {
-      expect check_of(swapped, options).exit_code == exit_code and read_file(history_file) == saved
+      expect run_check("day.csv", swapped, options).exit_code == exit_code
+        and read_file(history_file) == saved
     }
 
     for _ in 0..2 {
-      expect check_of(swapped, "--by station --relearn-group a --relearn-group b").exit_code == 0
+      expect run_check(
+        "day.csv",
+        swapped,
+        "--by station --relearn-group a --relearn-group b",
+      ).exit_code == 0
       expect saved_groups()
         == ["site a(temp volts) b(temp volts)", "station", "station a(temp volts) c(temp volts)"]
     }
 
-    expect findings(check_of(readings_by_station(4, usual_starts), "--by station"))[0]
+    expect findings(run_check("day.csv", by_station(4, usual_starts), "--by station"))[0]
       .starts_with("station a: temp: mean drifted: 119.5, usually 19.5")
   })
 }
 
 test "after ten, the groups' complaints become one line" with scenarios {
   with_tool(() => {
-    _ = check_stations("mon.csv", stations.monday)
-    _ = check_stations("thu.csv", stations.thursday, thursdays_options)
-    _ = check_stations("fri.csv", stations.friday)
+    _ = run_check("mon.csv", stations.monday, "--by station")
+    _ = run_check("thu.csv", stations.thursday, thursdays_options)
+    _ = run_check("fri.csv", stations.friday, "--by station")
     saved = read_file(history_file)
-    expect check_stations("sat.csv", stations.saturday) == CommandResult {
+    expect run_check("sat.csv", stations.saturday, "--by station") == CommandResult {
       exit_code: 1,
       stdout: """
         sat.csv: 262 rows
@@ -1113,12 +1072,13 @@ test "that line names each group once, and is only there if it's needed" with sc
     // Rows with no station keep the whole file's figures as they were.
     (usual, blank) =
       (List.filled_by(count, at => (Text("s{at}"), 10)), List.filled(9, (Text(""), 10)))
-    rows = readings_by_station(1, usual + blank)
-    _ = check_of(rows + "t,,NA,NA\n".repeat(20 * count), "--by station")
+    rows = by_station(1, usual + blank)
+    _ = run_check("day.csv", rows + "t,,NA,NA\n".repeat(20 * count), "--by station")
     failed = usual.map(((name, _)) => "t,{name},NA,NA\n".repeat(20)).join("")
     printed = findings(
-      check_of(
-        readings_by_station(2, List.filled(count + 9, (Text(""), 10))) + failed,
+      run_check(
+        "day.csv",
+        by_station(2, List.filled(count + 9, (Text(""), 10))) + failed,
         "--by station {options}",
       )
     )
@@ -1133,8 +1093,8 @@ test "two checks by a field at once act as if one ran after the other" with scen
   second =
     each("--by station", "--by station --relearn-group a --relearn-group b", "--relearn temp")
   with_tool(() => {
-    write_file("1.csv", readings_by_station(1, usual_starts))
-    write_file("2.csv", readings_by_station(2, [("a", 10), ("b", 110)]))
+    write_file("1.csv", by_station(1, usual_starts))
+    write_file("2.csv", by_station(2, [("a", 10), ("b", 110)]))
     check_concurrent(
       "check 1.csv --history kept --by station",
       "check 2.csv --history kept {second}",
@@ -1144,8 +1104,8 @@ test "two checks by a field at once act as if one ran after the other" with scen
 
 test "whatever fails, the groups' history is the old one or the new one" with scenarios {
   with_tool(() => {
-    _ = check_of(readings_by_station(1, usual_starts), "--by station")
-    write_file("next.csv", readings_by_station(2, usual_starts))
+    _ = run_check("day.csv", by_station(1, usual_starts), "--by station")
+    write_file("next.csv", by_station(2, usual_starts))
     check_all_or_nothing("check next.csv --history kept --by station --relearn-group a")
   })
 }
@@ -1167,12 +1127,12 @@ test "a corrected file replaces a short one, whose size then no longer counts" w
     }
 
     options = "--replaces tue.csv"
-    expect check_temps("tue-full.csv", corrections.full_tuesday, "{options} --dry-run") == accepted
+    expect run_check("tue-full.csv", corrections.full_tuesday, "{options} --dry-run") == accepted
     expect read_file(history_file) == corrections.with_short_tuesday()
-    expect check_temps("tue-full.csv", corrections.full_tuesday, options) == accepted
+    expect run_check("tue-full.csv", corrections.full_tuesday, options) == accepted
     expect saved_names() == ["mon.csv", "wed.csv", "tue-full.csv"]
 
-    expect check_temps("thu.csv", corrections.short_thursday) == CommandResult {
+    expect run_check("thu.csv", corrections.short_thursday) == CommandResult {
       exit_code: 1,
       stdout: """
         thu.csv: 12 rows
@@ -1195,7 +1155,7 @@ test "--replaces needs just one name, which the history has" with scenarios {
   dry_run = each("", "--dry-run")
   with_tool(() => {
     write_file(history_file, corrections.with_short_tuesday())
-    _ = check_temps("tue-full.csv", corrections.full_tuesday, "--replaces tue.csv")
+    _ = run_check("tue-full.csv", corrections.full_tuesday, "--replaces tue.csv")
     saved = read_file(history_file)
     for (options, message) in [
       ("--replaces tue.csv", "the history has no accepted file named tue.csv"),
@@ -1204,8 +1164,8 @@ test "--replaces needs just one name, which the history has" with scenarios {
       ("--replaces mon.csv --replaces mon.csv", "--replaces: can only be given once"),
     ] {
       for outcome in [
-        check_temps("fri.csv", corrections.friday, "{options} {dry_run}"),
-        check_of("a,a\n1,2\n", "{options} {dry_run}"),
+        run_check("fri.csv", corrections.friday, "{options} {dry_run}"),
+        run_check("day.csv", "a,a\n1,2\n", "{options} {dry_run}"),
       ] {
         expect (outcome.exit_code, outcome.stdout) == (2, "") and outcome.stderr.contains(message)
       }
@@ -1228,7 +1188,7 @@ test "the help doesn't say that --replaces can be repeated" with scenarios {
 test "the latest file of that name goes, with its groups" with scenarios {
   with_tool(() => {
     write_file(history_file, corrections.with_high_station())
-    expect check_stations("export.csv", corrections.mended_station, "--replaces export.csv")
+    expect run_check("export.csv", corrections.mended_station, "--by station --replaces export.csv")
       == CommandResult {
         stdout: """
           export.csv: 80 rows
@@ -1254,7 +1214,7 @@ test "a file that replaces the only one is a first file, and isn't sent again" w
   with_tool(() => {
     write_file(history_file, corrections.in_fahrenheit())
     for (name, replaced) in [("fixed.csv", "mon.csv"), ("mon.csv", "fixed.csv")] {
-      expect check_temps(name, corrections.in_celsius, "--replaces {replaced}") == CommandResult {
+      expect run_check(name, corrections.in_celsius, "--replaces {replaced}") == CommandResult {
         stdout: """
           {name}: 40 rows
           Not numeric: time
@@ -1275,12 +1235,9 @@ test "a file that replaces the only one is a first file, and isn't sent again" w
 // Day 3 was let in without station b, so while it's there, b isn't regular and sizes are halved.
 fn accept_eight_days() {
   for day in 1..=8 {
-    write_file(
-      "{day}.csv",
-      readings_by_station(day, if day == 3 { usual_starts[1..] } else { usual_starts }),
-    )
+    contents = by_station(day, if day == 3 { usual_starts[1..] } else { usual_starts })
     waived = if day == 3 { "--allow-size --ignore temp" } else { "" }
-    expect run_command("check {day}.csv --history kept --by station {waived}").exit_code == 0
+    expect run_check("{day}.csv", contents, "--by station {waived}").exit_code == 0
   }
 }
 
@@ -1301,18 +1258,18 @@ test "a check goes as it would if the history held only the files that remain" w
     for day in [1, 3, 8] {
       others = json.encode(History { accepted: files[..day - 1] + files[day..] })
       for contents in [
-        readings_by_station(9, usual_starts),
-        readings_by_station(9, usual_starts[1..]),
-        readings_by_station(9, [("a", 10), ("b", 110)]),
-        readings_by_station(8, usual_starts),
+        by_station(9, usual_starts),
+        by_station(9, usual_starts[1..]),
+        by_station(9, [("a", 10), ("b", 110)]),
+        by_station(8, usual_starts),
         "",
       ] {
         write_file(history_file, others)
-        expected = check_of(contents, options)
+        expected = run_check("day.csv", contents, options)
         joined = read_file(history_file)
 
         write_file(history_file, saved)
-        expect check_of(contents, "{options} --replaces {day}.csv") == expected
+        expect run_check("day.csv", contents, "{options} --replaces {day}.csv") == expected
         expect read_file(history_file) == if joined == others { some(saved) } else { joined }
       }
     }
@@ -1322,9 +1279,9 @@ test "a check goes as it would if the history held only the files that remain" w
 test "a station is regular again once the file that lacked it is replaced" with scenarios {
   with_tool(() => {
     accept_eight_days()
-    lacking = readings_by_station(9, [("c", 10), ("a", 110)])
-    expect check_of(lacking, "--by station --dry-run").exit_code == 0
-    expect findings(check_of(lacking, "--by station --replaces 3.csv")) == [
+    lacking = by_station(9, [("c", 10), ("a", 110)])
+    expect run_check("day.csv", lacking, "--by station --dry-run").exit_code == 0
+    expect findings(run_check("day.csv", lacking, "--by station --replaces 3.csv")) == [
       "station b: too few rows: 0, where recent files had at least 20\n  row 1: time,station,temp,volts",
       "REJECTED: 1 complaint against 7 accepted files. The history is unchanged.",
     ]
@@ -1335,13 +1292,14 @@ test "a full history loses only the file that's replaced" with scenarios {
   day = each(0, 12, 29)
   with_tool(() => {
     for at in 0..30 {
-      write_file("{at}.csv", readings_by_station(at, usual_starts) + "t,,70,1\n".repeat(at / 20))
-      expect run_command("check {at}.csv --history kept --by station").exit_code == 0
+      contents = by_station(at, usual_starts) + "t,,70,1\n".repeat(at / 20)
+      expect run_check("{at}.csv", contents, "--by station").exit_code == 0
     }
 
     before = saved_files()
-    expect check_of(
-      readings_by_station(30, usual_starts) + "t,,71,1\n",
+    expect run_check(
+      "day.csv",
+      by_station(30, usual_starts) + "t,,71,1\n",
       "--replaces {day}.csv",
     ).exit_code == 0
     expect saved_files()[..29] == before[..day] + before[day + 1..]
@@ -1364,7 +1322,7 @@ test "a replacement and another check at once act as if one ran after the other"
 
 test "whatever fails, the history has either the faulty file or its correction" with scenarios {
   with_tool(() => {
-    _ = check_of(healthy(1))
+    _ = run_check("day.csv", healthy(1))
     write_file("next.csv", healthy(2))
     check_all_or_nothing("check next.csv --history kept --replaces day.csv")
   })
@@ -1394,14 +1352,9 @@ test "spaces are dropped around a number and inside its quotes, but not outside 
   })
 }
 
-fn check_meters(name: Str, contents: Str, options: Str = "") -> CommandResult {
-  write_file(name, contents)
-  run_command("check {name} --history kept {options}")
-}
-
 test "a file's own complaints come first, and then each field's" with scenarios {
   with_tool(() => {
-    expect check_meters("mon.csv", meters.monday, "--ignore serial") == CommandResult {
+    expect run_check("mon.csv", meters.monday, "--ignore serial") == CommandResult {
       stdout: """
         mon.csv: 120 rows
         Not numeric: time
@@ -1418,7 +1371,7 @@ test "a file's own complaints come first, and then each field's" with scenarios 
     }
 
     saved = read_file(history_file)
-    expect check_meters("tue.csv", meters.tuesday) == CommandResult {
+    expect run_check("tue.csv", meters.tuesday) == CommandResult {
       exit_code: 1,
       stdout: """
         tue.csv: 120 rows
@@ -1454,9 +1407,9 @@ test "a file's own complaints come first, and then each field's" with scenarios 
 
 test "a wild reading is an outlier, and a wider spread is shown by its tail" with scenarios {
   with_tool(() => {
-    _ = check_meters("mon.csv", meters.monday, "--ignore serial")
+    _ = run_check("mon.csv", meters.monday, "--ignore serial")
     saved = read_file(history_file)
-    expect check_meters("wed.csv", meters.wednesday) == CommandResult {
+    expect run_check("wed.csv", meters.wednesday) == CommandResult {
       exit_code: 1,
       stdout: """
         wed.csv: 120 rows
@@ -1486,9 +1439,9 @@ test "a wild reading is an outlier, and a wider spread is shown by its tail" wit
 
 test "--allow-size doesn't let in a file with no rows" with scenarios {
   with_tool(() => {
-    _ = check_meters("mon.csv", meters.monday, "--ignore serial")
+    _ = run_check("mon.csv", meters.monday, "--ignore serial")
     saved = read_file(history_file)
-    expect check_meters("thu.csv", "time,temp,volts,flow\n", "--allow-size") == CommandResult {
+    expect run_check("thu.csv", "time,temp,volts,flow\n", "--allow-size") == CommandResult {
       exit_code: 1,
       stdout: """
         thu.csv: 0 rows
@@ -1511,13 +1464,9 @@ test "--allow-size doesn't let in a file with no rows" with scenarios {
   })
 }
 
-fn check_sun(name: Str, readings: Str, options: Str = "") -> CommandResult {
-  check_meters(name, "time,sun\n{rows_of(readings)}", options)
-}
-
 test "history.json keeps its form, byte for byte" with scenarios {
   with_tool(() => {
-    expect check_sun("mon.csv", weather.sun_with_outage, "--relearn sun").exit_code == 0
+    expect run_check("mon.csv", weather.sun_with_outage, "--relearn sun").exit_code == 0
     expect read_file(history_file) == weather.outage_history
   })
 }
@@ -1526,7 +1475,7 @@ test "a file with a run of each kind is known again, whatever its skew's last bi
   skew = each("1.0105413925436153", "1.0105413925436155")
   with_tool(() => {
     write_file(history_file, weather.outage_history.replace("1.0105413925436155", skew))
-    expect check_sun("again.csv", weather.sun_with_outage) == CommandResult {
+    expect run_check("again.csv", weather.sun_with_outage) == CommandResult {
       exit_code: 1,
       stdout: """
         again.csv: 60 rows
@@ -1548,7 +1497,7 @@ test "a file with a run of each kind is known again, whatever its skew's last bi
 test "an outage and the night's zeros together don't hide a stuck sensor" with scenarios {
   with_tool(() => {
     write_file(history_file, weather.outage_history)
-    expect check_sun("tue.csv", weather.stuck_sun_with_outage) == CommandResult {
+    expect run_check("tue.csv", weather.stuck_sun_with_outage) == CommandResult {
       exit_code: 1,
       stdout: """
         tue.csv: 60 rows
@@ -1574,7 +1523,7 @@ test "an outage and the night's zeros together don't hide a stuck sensor" with s
 test "a history that's cut short is trouble, and its path is given" with scenarios {
   with_tool(() => {
     write_file(history_file, weather.outage_history.first_bytes(150))
-    outcome = check_sun("mon.csv", weather.sun_with_outage)
+    outcome = run_check("mon.csv", weather.sun_with_outage)
     expect (outcome.exit_code, outcome.stdout) == (2, "") and outcome.stderr.contains(history_file)
   })
 }
