@@ -37,23 +37,23 @@ test "a slow seasonal change is followed" {
   }
 }
 
-test "a shifted mean" {
+test "a mean that shifts is a complaint" {
   shift = each(-6.0, 6.0, 1000.0)
   expect kinds(:temperature, 20, (_, x) => x + shift) == [:mean]
   expect kinds(:constant, 1, (_, _) => 0.11) == [:mean]
 }
 
-test "a short history allows more" {
+test "a short history allows a mean to drift further" {
   expect kinds(:temperature, 1, (_, x) => x + 6.0) == []
   expect kinds(:temperature, 1, (_, x) => x + 12.0) == [:mean]
 }
 
-test "a wider or narrower spread" {
+test "a wider or narrower spread is a complaint" {
   factor = each(0.5, 1.7)
   expect kinds(:temperature, 20, (_, x) => 12.0 + factor * (x - 12.0)) == [:spread]
 }
 
-test "a mirrored skew" { expect kinds(:wind, 20, (_, x) => 6.2 - x) == [:skew] }
+test "a mirrored skew is a complaint" { expect kinds(:wind, 20, (_, x) => 6.2 - x) == [:skew] }
 
 test "one wild row is an outlier, however far it drags the mean" {
   wild = each(200.0, -200.0, 1e9, F64.max_value())
@@ -61,13 +61,13 @@ test "one wild row is an outlier, however far it drags the mean" {
     == [:outliers]
 }
 
-test "-9999 among readings from 0 to 50,000" {
+test "-9999 is a placeholder among readings from 0 to 50,000" {
   readings = List.filled_by(1000, at => 50.0 * F64(at))
   found = judge.complaints(file_of(readings + [-9999.0]), samples.history_of([file_of(readings)]))
   expect found.map(about => about.kind) == [:placeholder]
 }
 
-test "a value that sticks for a while, even at the usual mean" {
+test "a value that sticks for a while is caught, even at the usual mean" {
   (source, days) = (each(Source.temperature, :wind, :gappy), each(1, 20))
   usual_value = match source {
     :temperature => 12.0
@@ -98,7 +98,7 @@ test "changed units are one complaint, though every figure moves" {
   expect kinds(each(Source.all), each(1, 20), (_, x) => 1000.0 * x) == [:units]
 }
 
-test "latencies in seconds in place of milliseconds" {
+test "latencies in seconds in place of milliseconds are changed units" {
   expect kinds(:latency, 30, (_, x) => x / 1000.0) == [:units]
 }
 
@@ -135,7 +135,7 @@ fn expect_limit(kind: Kind, past: [Figures], moved: fn(F64) -> Figures) {
   expect complaint_about("x", moved(1.01), past)?.kind == kind
 }
 
-test "each limit is where NOTES.md puts it, on both sides" {
+test "each limit for drift is where NOTES.md puts it, on both sides" {
   (days, widening) = each((1, 3.0), (2, 2.0), (20, 1.1))
   (past, step) = (List.filled(days, steady), each(-1.0, 1.0) * widening)
   expect_limit(:mean, past, part => Figures { ..steady, mean: 100.0 + 5.0 * step * part })

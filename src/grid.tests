@@ -95,7 +95,7 @@ test "cells of every size are found, wherever they start" {
   }
 }
 
-test "more rows than the lists had room for" {
+test "a piece may have more rows than its lists had room for" {
   expect good_rows("\n".repeat(2000), 1).map(((row, _)) => row)
     == List.filled_by(2000, at => at + 2)
 }

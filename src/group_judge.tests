@@ -22,18 +22,18 @@ test "a group is judged by its own past, and a new one just joins" {
     == ["a: mean drifted", "b: mean drifted"]
 }
 
-test "it takes 20 rows to be judged" {
+test "a group needs 20 rows to be judged" {
   earlier = [grouped_file(1, [("a", around(100, rows: 20))])]
   expect labels(grouped_file(2, [("a", around(120, rows: 19))]), earlier) == []
   expect labels(grouped_file(2, [("a", around(120, rows: 20))]), earlier) == ["a: mean drifted"]
 }
 
-test "files that are by another field, or by none, aren't its past" {
+test "files that are by another field, or by none, aren't a group's past" {
   other = grouped_file(1, [("a", around(100))], by: "site")
   expect labels(grouped_file(2, [("a", around(120))]), [each(other, other.ungrouped())]) == []
 }
 
-test "missing values, text and a placeholder each need five cells" {
+test "in a group, missing values, text and a placeholder each need five cells" {
   (odd, label) =
     each((cell.missing, "missing values"), (cell.text, "not a number"), (9999.0, "placeholder"))
   earlier = [grouped_file(1, [("a", around(100, rows: 10_000))]), grouped_file(2, [])]
@@ -121,14 +121,14 @@ test "a regular group needs half of its fewest rows in the last seven files" {
   expect size_details(9, earlier[..1]) == ["9, where recent files had at least 20"]
 }
 
-test "it's only regular if each of those saved it" {
+test "a group is only regular if each of the last seven files saved it" {
   expect size_details(0, []) == []
   (files, gap) = (each(2, 7, 8, 30), each(1, 2, 7, 8))
   earlier = days_with(List.filled_by(files, day => if day == files - gap { 19 } else { 40 }))
   expect size_details(0, earlier).is_empty() == (gap <= min(files, 7))
 }
 
-test "files that are by another field, or by none, aren't among the seven" {
+test "files that are by another field, or by none, aren't among a group's last seven" {
   others = List.filled_by(7, day => grouped_file(10 + day, [("b", around(100))], by: "site"))
   earlier = days_with([40])
     + if each(true, false) { others } else { others.map(file => file.ungrouped()) }

@@ -88,6 +88,6 @@ test "lines inside quotes make no groups, though a guessed cut falls among them"
   expect groups_of("id,x\na,\"{quoted}\"\nb,1\n", "id", 10_000).by_name.keys() == ["a", "b"]
 }
 
-test "the field has to be in the header" {
+test "the field that names the groups has to be in the header" {
   expect groups_of("id,x\na,1\n", "ID") fails CannotGroup.no_field("ID")
 }

@@ -59,13 +59,13 @@ test "a file that was saved with only a placeholder's run still counts once" {
   expect kept.accepted == records_of([file])
 }
 
-test "files that differ only in their hidden runs both count" {
+test "files that differ only in the runs behind a placeholder's both count" {
   outage = List.filled(3, 9999.0)
   files = [file_of(outage + [1.0, 1.0, 3.0, 3.0]), file_of(outage + [1.0, 3.0, 1.0, 3.0])]
   expect history_of(files).accepted == records_of(files)
 }
 
-test "so do files that differ only in the runs beside their zeros, unless those weren't saved" {
+test "files that differ only in the runs beside their zeros both count, if those were saved" {
   night = List.filled(3, 0.0)
   files = [file_of(night + [1.0, 1.0, 3.0, 3.0]), file_of(night + [1.0, 3.0, 1.0, 3.0])]
   expect history_of(files).accepted == records_of(files)

@@ -20,13 +20,13 @@ test "a file needs half as many rows as the smallest accepted one" {
   expect kinds(counting(49), [counting(300), counting(100)]) == [:few_rows]
 }
 
-test "with under seven files, there's no other limit" {
+test "with under seven files, a file's only limit on size is half of the smallest" {
   earlier = List.filled_by(6, day => counting(100 + day))
   expect kinds(counting(each(50, 1000)), earlier) == []
   expect kinds(counting(49), earlier) == [:few_rows]
 }
 
-test "from seven files on, it needs three quarters of the smallest, and at most 1.5 times the largest" {
+test "from seven files on, a file needs from 3/4 of the fewest rows to 1.5 times the most" {
   (smallest, largest, least, most) = each((100, 200, 75, 300), (101, 201, 76, 301))
   var earlier = List.filled_by(each(5, 28), day => counting(150 + day))
   earlier.insert(each(0, earlier.size), counting(smallest))
@@ -88,7 +88,7 @@ fn pressures(extra: Int, step: Int = 3) -> Delivery {
   }))
 }
 
-test "a sensor can stick at 999 too" {
+test "a sensor that sticks at 999 among real values is caught" {
   expect kinds(pressures(40, step: 1), [pressures(0)]) == [:stuck]
 }
 
@@ -150,7 +150,7 @@ test "a copy is only stale if a field that's saved has two different ordinary nu
   expect details(file, history_of([named("a", file)]).accepted) == ["its figures are those of a"]
 }
 
-test "one field that's fresh makes it another file" {
+test "a file isn't sent again if even one of its fields is fresh" {
   var file = counting(100)
   file.fields["y"] = samples.field_of([1.0, 2.0, 3.0])
   earlier = records_of([named("a", file)])
@@ -158,7 +158,7 @@ test "one field that's fresh makes it another file" {
   expect details(file, earlier) == []
 }
 
-test "a file that was saved with only a placeholder's run can be sent again too" {
+test "a file that was saved with only a placeholder's run can be sent again" {
   file = file_of([9999.0, 9999.0, 4.0, 5.0])
   var saved = named("a", file)
   saved.fields["x"] = samples.with_one_run(samples.field_of([9999.0, 9999.0, 4.0, 5.0]))
@@ -176,7 +176,7 @@ test "being sent again comes after malformed rows, and before any field's compla
     == [:bad_rows, :field_gone]
 }
 
-test "so does a file's size" {
+test "a file's size comes after malformed rows, and before any field's complaint" {
   earlier = List.filled(7, counting(1440).into_record())
   today = Delivery { ..with_some(cell.text, 1), rows: 2880, bad_rows: 1 }
   expect details(today, earlier) == [
@@ -186,7 +186,7 @@ test "so does a file's size" {
   ]
 }
 
-test "each option waives its own complaints and no others" {
+test "--allow-size and --allow-repeat each waive their own complaints and no others" {
   var wider = counting(101)
   wider.fields["y"] = samples.field_of([1.0])
   earlier = History {

@@ -53,11 +53,11 @@ fn expect_vector_code_reads(form: Form, all: [Text]) {
   }
 }
 
-test "the ways to write a number" {
+test "each way to write a number is read as one" {
   expect read_cell(each("12.5", " 12.50 ", "+1.25e1", "\"12.5\"")) == 12.5
 }
 
-test "the ways to write a missing value" {
+test "each way to write a missing value is read as one" {
   expect cell.is_missing(read_cell(each("", " ", "\"\"", "NA", "n/a", "NaN", "NULL", "None")))
 }
 
@@ -72,7 +72,7 @@ test "the vector code reads short decimals itself" {
   expect_vector_code_reads(:short, ["99999999"])
 }
 
-test "and those with a fixed number of places" {
+test "the vector code reads decimals with a fixed number of places itself" {
   expect_vector_code_reads(:whole, ["0", "-0", "-7", "99999999", "-1234567", "", "NA"])
   places = each(1..=7)
   for written in ["98765432", "-8765432"] {
@@ -82,7 +82,7 @@ test "and those with a fixed number of places" {
   }
 }
 
-test "and longer ones" {
+test "the vector code reads long decimals itself" {
   expect_vector_code_reads(each(Form.medium, :long), [
     "-122.419416", "1234567.5", "1800000000", "-0.1234567890123",
   ])
@@ -91,14 +91,17 @@ test "and longer ones" {
   ])
 }
 
-test "and those with an exponent" {
+test "the vector code reads decimals with an exponent itself" {
   expect_vector_code_reads(each(Form.short_scientific, :medium_scientific), [
     "6.507e-06", "-1E+20", "0.000186", "12",
   ])
   expect_vector_code_reads(:medium_scientific, ["-6.507123e-06", "0.0001864"])
 }
 
-test "exponents of every size, some with a damaged byte" (seed: u32, count: u8) {
+test "the parsers agree on exponents of every size, some with a damaged byte" (
+  seed: u32,
+  count: u8,
+) {
   var rng = random.new(seed), cells = List<List<u8>>()
   for _ in 0..count {
     var written = List.filled_by(rng.below(18), _ => '0' + u8(rng.below(10)))
@@ -123,7 +126,10 @@ test "the vector code knows names, dates and times for text" {
   ])
 }
 
-test "words and numbers amid spaces and quotes, some with a damaged byte" (seed: u32, count: u8) {
+test "the parsers agree on words and numbers amid spaces and quotes, some with a damaged byte" (
+  seed: u32,
+  count: u8,
+) {
   var rng = random.new(seed), cells = List<List<u8>>()
   parts = [
     "NA", "n/a", "NaN", "null", "None", "inf", "1", "1e-5", "+", "-", "x", "", " ", "\t", "  ",
@@ -141,7 +147,7 @@ test "words and numbers amid spaces and quotes, some with a damaged byte" (seed:
   expect_plain_answers(cells)
 }
 
-test "any byte before, in or after a number or a missing word" {
+test "the parsers agree on any byte before, in or after a number or a missing word" {
   written = each("12", "1e5", "null", "\"na\"").bytes
   for at in 0..=written.size {
     expect_plain_answers(List.filled_by(256, byte => concat([
@@ -163,7 +169,7 @@ test "a reader takes up its column's form, and its word for a missing cell" {
 }
 
 // A whole number that's halfway between two floats is hardest to round, with its neighbors.
-test "long decimals that are at or next to a tie" (seed: u32) {
+test "the parsers agree on long decimals that are at or next to a tie" (seed: u32) {
   var rng = random.new(seed), cells = List<List<u8>>()
   for _ in 0..20 {
     tie = ((1 << 53) + 2 * rng.below(1 << 52) + 1) << rng.below(9)
@@ -177,7 +183,7 @@ test "long decimals that are at or next to a tie" (seed: u32) {
   expect_plain_answers(cells)
 }
 
-test "every short string of digits, signs, points and their neighbors" {
+test "the parsers agree on every short string of digits, signs, points and their neighbors" {
   alphabet = "09-./: e".bytes
   var cells: List<List<u8>> = [[]], from = 0
   for _ in 0..5 {
@@ -192,7 +198,10 @@ test "every short string of digits, signs, points and their neighbors" {
   expect_plain_answers(cells)
 }
 
-test "decimals of every size, some with a damaged byte" (seed: u32, count: u8) {
+test "the parsers agree on decimals of every size, some with a damaged byte" (
+  seed: u32,
+  count: u8,
+) {
   var rng = random.new(seed), cells = List<List<u8>>()
   longest = each(11, 26)
   for _ in 0..count {

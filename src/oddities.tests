@@ -76,7 +76,7 @@ test "one placeholder that's well outside a field's range is caught, however wid
     == [:cells(:equal(value))]
 }
 
-test "one that's just outside a wide range may be a real reading" {
+test "a placeholder that's just outside a wide range may be a real reading" {
   side = each(-1.0, 1.0)
   readings = readings_beyond(999.0, 90.0 * side, 900.0 * side)
   expect kinds(field_of(readings + [999.0]), field_of(readings)) == []
@@ -92,7 +92,7 @@ test "a field that once kept a value for a quarter of a file is never stuck" {
   expect kinds(pressures(1000, run: 1000), pressures(1000, run: 250)) == []
 }
 
-test "nor is one that always has few readings, and keeps its value through them" {
+test "a field that always has few readings, and keeps its value through them, isn't stuck" {
   expect kinds(pressures(1000, missing: 985, run: 15), pressures(1000, missing: 997, run: 3)) == []
 }
 
@@ -159,13 +159,13 @@ fn run_of_nines(length: Size, hidden: Size? = none) -> DeliveredField {
   with_runs(Longest { overall: Run { value: 999.0, length, row: 2 }, ordinary, nonzero: ordinary })
 }
 
-test "a placeholder's run is measured against runs of both kinds" {
+test "a placeholder's run is measured against both ordinary runs and placeholders'" {
   earlier = each(pressures(1000, nines: 300, run: 5), run_of_nines(5, hidden: 1), run_of_nines(5))
   expect kinds(run_of_nines(19, hidden: 1), earlier) == []
   expect kinds(run_of_nines(20, hidden: 1), earlier) == [:stuck]
 }
 
-test "if both kinds are stuck, the ordinary one is named" {
+test "if an ordinary value and a placeholder are both stuck, the ordinary one is named" {
   past = [run_of_nines(2, hidden: 1)]
   expect stuck_details(run_of_nines(50, hidden: 9), past)
     == ["999 comes 50 times running from row 2, and no accepted file had a run above 2"]
@@ -173,7 +173,7 @@ test "if both kinds are stuck, the ordinary one is named" {
     == ["1000 comes 10 times running from row 500, and no accepted file had a run above 1"]
 }
 
-test "a file that was saved with only a placeholder's run is passed over" {
+test "the check for stuck values passes over a file saved with only a placeholder's run" {
   (saved, today) = (run_of_nines(each(2, 120, 300)), pressures(1000, run: 12))
   expect stuck_details(today, [saved]) == []
   expect stuck_details(today, [saved, pressures(1000, run: 4)]) == []
@@ -230,7 +230,7 @@ test "a complaint only says that zeros were left out if that's what it took" {
     == ["0 comes 12 times running from row 102, and no accepted file had a run above 3"]
 }
 
-test "it's named ahead of a placeholder's run" {
+test "a reading that's stuck beside zeros is named ahead of a placeholder's run" {
   (zeros, reading) =
     (Run { value: 0.0, length: 5, row: 2 }, Run { value: 1000.0, length: 1, row: 9 })
   past = [with_runs(Longest { overall: zeros, ordinary: zeros, nonzero: reading })]
@@ -241,7 +241,7 @@ test "it's named ahead of a placeholder's run" {
   ]
 }
 
-test "a file that was saved with only a run of zeros is passed over" {
+test "the check for stuck values passes over a file saved with only a run of zeros" {
   (saved, today) = (samples.with_one_run(day_with(1, night(100))), day_with(12))
   expect stuck_details(today, [saved]) == []
   expect stuck_details(today, [saved, day_with(4)]) == []
@@ -250,7 +250,7 @@ test "a file that was saved with only a run of zeros is passed over" {
   ]
 }
 
-test "any other value that a field rests at still excuses its runs" {
+test "a field that rests at a value other than 0 is never stuck" {
   rest = List.filled(100, each(1.0, -1.0, 5e-324))
   expect stuck_details(day_with(50, rest), [day_with(1, rest + night(each(0, 200)))]) == []
 }
@@ -313,7 +313,7 @@ test "a placeholder that stands apart isn't let off by the numbers near it" {
   expect kinds(field_of(readings + [-99.0]), field_of(readings)) == [:placeholder]
 }
 
-test "one that's let off can still be stuck" {
+test "a placeholder that's let off by the numbers near it can still be stuck" {
   readings = List.filled_by(100, at => 996.5 + F64(at % 6))
   expect kinds(field_of(readings + List.filled(30, 999.0)), field_of(readings)) == [:stuck]
 }

@@ -124,7 +124,7 @@ test "a damaged row takes no other with it, however the file is cut" (seed: u32,
 
 const sample_files = embed "../samples/"
 
-test "so do the sample files" {
+test "the sample files have the plain reader's figures, to the last bit" {
   for (_, contents) in sample_files {
     expect_plain_profile(contents.utf8_lossy(), each(100, 1000, 10_000))
   }

@@ -59,7 +59,10 @@ test "a placeholder ends a run of an ordinary value" {
     == Run { value: 4.0, length: 2, row: 2 }
 }
 
-test "a few runs and gaps among many different numbers" (seed: u32, size: u8) {
+test "a few runs and gaps among many different numbers match a plain list of runs" (
+  seed: u32,
+  size: u8,
+) {
   var rng = random.new(seed), values = List.filled_by(3 * Int(size), at => F64(at))
   for at in 1..values.size {
     if rng.chance(0.02) { values[at] = values[max(at - 1 - rng.below(3), 0)] }

@@ -38,7 +38,7 @@ test "the earliest row wins a tie, whichever lanes the two are in" {
   }
 }
 
-test "and whichever sections" {
+test "the earliest row wins a tie, whichever sections the two are in" {
   places = [0, 5, 127, 128, 130, 255, 256, 261, 299]
   (first, second) = (each(places), each(places))
   var values = List.filled_by(300, at => F64(1 + at % 7))

@@ -12,7 +12,7 @@ fn explained(source: Source, days: Int, convert: fn(F64) -> F64) -> Text? {
   explanation(figures(source.day(edit rng, 1000).map(x => convert(x))), normal)?.wording
 }
 
-test "common changes are named" {
+test "common changes of units are named" {
   days = each(1, 10)
   expect explained(:temperature, days, x => x * 9.0 / 5.0 + 32.0)
     == "Fahrenheit in place of Celsius"
@@ -25,11 +25,11 @@ test "common changes are named" {
   expect explained(:constant, days, x => x * 1000.0) == "1,000 times the usual values"
 }
 
-test "a change shows in the spread of a field whose mean is 0" {
+test "a change of units shows in the spread of a field whose mean is 0" {
   expect explained(:returns, 10, x => x * 100.0) == "100 times the usual values"
 }
 
-test "other days aren't put down to units" {
+test "healthy days and other faults aren't put down to units" {
   expect explained(each(Source.all), each(1, 10), x => x) is none
 
   // The mean grows as it would from miles to kilometers.

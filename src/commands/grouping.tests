@@ -81,7 +81,8 @@ test "a station that's stuck, reads high or has placeholders is caught among the
   })
 }
 
-test "so is one that's absent, or has under half of its rows" with scenarios {
+test "a station that's absent, or has under half of its rows, is caught among the others"
+    with scenarios {
   with_tool(() => {
     _ = run_check("mon.csv", stations.monday, "--by station")
     saved = read_file(history_file)
@@ -229,7 +230,8 @@ test "after ten, the groups' complaints become one line" with scenarios {
   })
 }
 
-test "that line names each group once, and is only there if it's needed" with scenarios {
+test "the line for complaints that aren't shown names each group once, and only if needed"
+    with scenarios {
   (count, options, rest) = each(
     (5, "", ""),
     (7, "", "Not shown: 4 complaints about s5, s6"),

@@ -73,7 +73,7 @@ test "--replaces needs just one name, which the history has" with scenarios {
   })
 }
 
-test "the latest file of that name goes, with its groups" with scenarios {
+test "--replaces takes out the latest file of that name, with its groups" with scenarios {
   with_tool(() => {
     write_file(history_file, corrections.with_high_station())
     expect run_check("export.csv", corrections.mended_station, "--by station --replaces export.csv")
@@ -129,7 +129,8 @@ fn accept_eight_days() {
   }
 }
 
-test "a check goes as it would if the history held only the files that remain" with scenarios {
+test "with --replaces, a check goes as if the history held only the files that remain"
+    with scenarios {
   set_time_limit(120s)
   options = each(
     "",

@@ -49,7 +49,7 @@ test "an outage doesn't hide a stuck sensor" with scenarios {
   })
 }
 
-test "nor do the night's zeros" with scenarios {
+test "the night's zeros don't hide a stuck sensor" with scenarios {
   with_tool(() => {
     expect run_check("mon.csv", weather.sun) == CommandResult {
       stdout: """

@@ -116,7 +116,7 @@ test "a file with a run of each kind is known again, whatever its skew's last bi
   })
 }
 
-test "--allow-repeat lets it in, and it counts once" with scenarios {
+test "--allow-repeat lets in a file that's sent again, and it counts once" with scenarios {
   with_tool(() => {
     write_file(history_file, week.history())
     expect run_check("day8.csv", temps(week.day_seven), "--allow-repeat") == CommandResult {

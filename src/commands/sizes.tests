@@ -32,7 +32,7 @@ test "a file that's cut short is rejected" with scenarios {
   })
 }
 
-test "so is one that has its rows twice" with scenarios {
+test "a file that has its rows twice is rejected" with scenarios {
   with_tool(() => {
     write_file(history_file, week.history())
     saved = read_file(history_file)
@@ -121,7 +121,7 @@ test "--allow-size doesn't let in a file with no rows" with scenarios {
   })
 }
 
-test "neither option lets in another kind of bad file, or lets it change the history"
+test "neither --allow-size nor --allow-repeat lets another kind of bad file into the history"
     with scenarios {
   others = each("", "--dry-run", "--ignore time", "--relearn time")
   with_tool(() => {

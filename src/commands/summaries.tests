@@ -72,7 +72,7 @@ test "a name can't control the terminal" with scenarios {
   })
 }
 
-test "a file that can't be summarized" with scenarios {
+test "a summary needs a file with a sound header, but no rows or numbers" with scenarios {
   with_tool(() => {
     expect summary_of("a,b\nx,y") == CommandResult { stdout: "day.csv: 1 row\nNot numeric: a, b\n" }
     expect summary_of("a,b").stdout.starts_with("day.csv: 0 rows\n")

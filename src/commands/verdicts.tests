@@ -61,7 +61,7 @@ test "each complaint about a file's structure shows its rows" with scenarios {
   })
 }
 
-test "a complaint about cells shows them" with scenarios {
+test "a complaint about text or missing values shows those cells" with scenarios {
   with_tool(() => {
     _ = run_check("day.csv", healthy(1))
     expect findings(run_check("day.csv", healthy(1).replace("r2,25", "r2,ERR")))[0]
