@@ -1,9 +1,10 @@
 #!/usr/bin/env python3
 """Runs the built program on 20 million rows in 200 groups, and compares it with a plain loop."""
-import math
 import os
 import random
 import subprocess
+
+import plain
 
 STATIONS = [f"S{number:03}" for number in range(200)]
 ROWS = 100_000
@@ -41,26 +42,13 @@ def cells_by_station(rows, first_row):
     return found
 
 
-def expect_plain_figures(line, cells):
-    numbers = [(float(temp), row) for row, temp in cells if temp != "NA"]
-    low, high = min(numbers, key=lambda each: each[0]), max(numbers, key=lambda each: each[0])
-    count = len(numbers)
-    mean = math.fsum(value for value, _ in numbers) / count
-    spread = math.sqrt(math.fsum((value - mean) ** 2 for value, _ in numbers) / count)
-
-    found = [float(word) for word in line.split()[1:]]
-    assert found[:7] == [count * COPIES, (len(cells) - count) * COPIES, 0, *low, *high], line
-    for printed, exact in zip(found[7:9], [mean, spread]):
-        assert math.isclose(printed, exact, rel_tol=5.1e-6), line  # Six digits are printed.
-
-
 healthy = make_rows(1)
 write("monday.csv", healthy, healthy)
 parts = run(0, "summary", "monday.csv").split("\n\n")
 assert parts[0].endswith("By station: 200 groups") and len(parts) == 2 + 2 * len(STATIONS)
 for at, (station, cells) in enumerate(cells_by_station(healthy, 2).items()):
     assert parts[2 + 2 * at] == f"station {station}: {len(cells) * COPIES:,} rows"
-    expect_plain_figures(parts[3 + 2 * at].splitlines()[1], cells)
+    plain.expect_printed(parts[3 + 2 * at], "temp", plain.figures_of(cells), COPIES)
 
 run(0, "check", "monday.csv", "--history", "kept")
 saved = open("kept/history.json").read()

@@ -5,10 +5,11 @@ Most exports are like that, and their cuts are guessed. Here each column's numbe
 partway, and its extremes are tied a lane, a section, a piece or many stretches apart.
 """
 import json
-import math
 import os
 import random
 import subprocess
+
+import plain
 
 ROWS = 120_000  # That makes about 10 MB: 40 pieces, in 5 stretches.
 MISSING = ["", "NA", "null", "NaN", "n/a", "None", '""']
@@ -55,33 +56,6 @@ def write(rng, names, columns, ending, damage):
     return rows
 
 
-def expect_plain_figures(line, saved, cells, rows):
-    numbers, missing, text, low, high = [], 0, 0, None, None
-    for row, cell in zip(rows, cells):
-        if cell in MISSING:
-            missing += 1
-        elif cell in TEXT:
-            text += 1
-        else:
-            value = float(cell.strip('"'))
-            numbers.append(value)
-            if low is None or value < low[0]:
-                low = (value, row)
-            if high is None or value > high[0]:
-                high = (value, row)
-
-    count = len(numbers)
-    wanted = [count, missing, text, *low, *high]
-    assert [float(word) for word in line.split()[1:8]] == wanted, (line, wanted)
-
-    # The history has every digit, so one cell that's misread by a millionth shows in the mean.
-    mean = math.fsum(numbers) / count
-    spread = math.sqrt(math.fsum((x - mean) ** 2 for x in numbers) / count)
-    skew = math.fsum(((x - mean) / spread) ** 3 for x in numbers) / count
-    for name, figure in [("mean", mean), ("spread", spread), ("skew", skew)]:
-        assert abs(saved[name] - figure) < 1e-12, (line, name, saved[name], figure)
-
-
 for seed, ending, damage in [(1, "\n", 0), (2, "\r\n", 0), (3, "\n", 0.001)]:
     rng = random.Random(seed)
     names = [f"apart{distance}" for distance in TIE_DISTANCES]
@@ -97,5 +71,10 @@ for seed, ending, damage in [(1, "\n", 0), (2, "\r\n", 0), (3, "\n", 0.001)]:
     rows = write(rng, names, columns, ending, damage)
     printed = subprocess.check_output([os.environ["PROGRAM"], "summary", "day.csv"], text=True)
     for name, cells in zip(names, columns):
-        line = next(line for line in printed.splitlines() if line.startswith(name + " "))
-        expect_plain_figures(line, fields[name]["ordinary"], cells, rows)
+        figures = plain.figures_of(zip(rows, cells), MISSING, TEXT)
+        plain.expect_printed(printed, name, figures)
+
+        # The history has every digit, so one cell that's misread by a millionth shows in the mean.
+        saved = fields[name]["ordinary"]
+        for figure in ["mean", "spread", "skew"]:
+            assert abs(saved[figure] - getattr(figures, figure)) < 1e-12, (name, figure, saved, figures)

@@ -2,10 +2,11 @@
 """Runs the built program on a large export, and compares it with Python's csv and a plain loop."""
 import csv
 import io
-import math
 import os
 import random
 import subprocess
+
+import plain
 
 HEADER = "site,temp,pressure,volts,latitude,epoch\r\n"
 ROWS = 100_000
@@ -42,35 +43,12 @@ def run(exit_code, *arguments):
     return done.stdout
 
 
-def expect_plain_figures(printed, name, cells):
-    numbers, low, high = [], None, None
-    for row, cell in enumerate(cells, start=2):
-        if cell in ("", "NA"):
-            continue
-        value = float(cell)
-        numbers.append(value)
-        if low is None or value < low[0]:
-            low = (value, row)
-        if high is None or value > high[0]:
-            high = (value, row)
-
-    count = len(numbers)
-    mean = math.fsum(numbers) / count
-    spread = math.sqrt(math.fsum((x - mean) ** 2 for x in numbers) / count)
-    skew = math.fsum(((x - mean) / spread) ** 3 for x in numbers) / count
-
-    line = next(line for line in printed.splitlines() if line.startswith(name + " "))
-    found = [float(word) for word in line.split()[1:]]
-    assert found[:7] == [count * COPIES, (ROWS - count) * COPIES, 0, *low, *high], line
-    assert found[7:] == [float(f"{mean:.6g}"), float(f"{spread:.6g}"), round(skew, 2)], line
-
-
 healthy = text_of(make_rows(1))
 write("monday.csv", [healthy] * COPIES)
 printed = run(0, "check", "monday.csv", "--history", "kept")
 columns = list(zip(*csv.reader(io.StringIO(HEADER + healthy, newline=""))))
 for name, *cells in columns[1:]:
-    expect_plain_figures(printed, name, cells)
+    plain.expect_printed(printed, name, plain.figures_of(enumerate(cells, start=2)), COPIES)
 saved = open("kept/history.json").read()
 
 # The same file comes again under another name.
