@@ -1,5 +1,4 @@
-// The files that have been accepted, which are kept as JSON in a folder of their own.
-import io
+// The files that have been accepted, and how a file joins or leaves them.
 import json { Json }
 import ./records { Field, Group, Grouping, Record }
 import ./groups
@@ -14,12 +13,6 @@ pub data History { accepted: List<Record> }
     "a field has no cells"
 
 pub History is Json { is_saved = true }
-
-pub data Unreadable { path: Text, reason: Text }
-
-Unreadable is Shown {
-  fn text(self) -> Text { "{@path} isn't a history that can be read: {@reason}" }
-}
 
 pub data UnknownFile { name: Text }
 
@@ -278,33 +271,4 @@ pub fn GroupPast.of_field(self, name: Str) -> List<Field> {
   claim identical(result, @days.filter_map(day => day?.fields.get(name)))
 
   @days.filter_map(day => (try day).fields.get(name))
-}
-
-fn path_in(folder: Path) -> Path { "{folder}/history.json" }
-
-// Only a history that isn't there is empty. Treating a damaged one so would erase it.
-pub fn load(folder: Path) -> History {
-  claim before io.read(from, _) { from == path_in(folder) }
-  claim if succeeds {
-    (last io.read returned bytes
-        and json.decode_saved<History>(bytes) returns held
-        and identical(result, held))
-      or (io.read failed io.Error { reason: :missing, .. } and result.accepted.is_empty())
-  }
-
-  path = path_in(folder)
-  saved = io.read(path) catch io.Error { reason: :missing, .. } { return History { accepted: [] } }
-  json.decode_saved<History>(saved) catch e {
-    fail Unreadable { path: path.display(), reason: "{e}" }
-  }
-}
-
-fn written(kept: History) -> Text { json.pretty(json.encode(kept)) + "\n" }
-
-pub fn save(folder: Path, updated: History) {
-  claim before io.save(to, bytes, _) { to == path_in(folder) and bytes == written(updated) }
-  claim if succeeds { io.save returned _ }
-  claim never uses files except [io.save]
-
-  io.save(path_in(folder), written(updated))
 }

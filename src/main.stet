@@ -11,13 +11,14 @@ import ./history { History }
 import ./judge { Waivers }
 import ./profile { Profile }
 import ./report
+import ./storage
 
 // The history is only saved after a judgment that found nothing wrong, and nothing else is written.
-claim before history.save(_, _) { last judge.complaints returned found and found.is_empty() }
-claim never uses files except [files.read, io.make_folders, io.lock, history.save]
+claim before storage.save(_, _) { last judge.complaints returned found and found.is_empty() }
+claim never uses files except [files.read, io.make_folders, io.lock, storage.save]
 
 // Only the check that the command line asks for saves it.
-claim never uses history.save except [check]
+claim never uses storage.save except [check]
 
 claim before check(file, options) {
   any cli.read<Command>(_, _, _, _, _) returned asked {
@@ -84,9 +85,9 @@ fn summarize(file: cli.File, options: Summarize) -> u8 {
 }
 
 fn check(file: cli.File, options: Check) -> u8 {
-  claim if succeeds and result == exit_rejected { history.save never called }
-  claim if options.dry_run { history.save never called }
-  claim if succeeds and result == 0 and not options.dry_run { history.save returned _ }
+  claim if succeeds and result == exit_rejected { storage.save never called }
+  claim if options.dry_run { storage.save never called }
+  claim if succeeds and result == 0 and not options.dry_run { storage.save returned _ }
   claim if succeeds {
     (result == 0) == (last judge.complaints returned drawn and drawn.is_empty())
   }
@@ -112,7 +113,7 @@ fn check(file: cli.File, options: Check) -> u8 {
   // It's judged by the history in the named folder, less any file that it replaces, and only what
   // was asked for is waived.
   claim before judge.complaints(_, earlier, waived) {
-    last history.load(folder) returned loaded
+    last storage.load(folder) returned loaded
       and folder == options.history.path()
       and match options.replaces.first() {
         none => identical(earlier, loaded)
@@ -125,11 +126,11 @@ fn check(file: cli.File, options: Check) -> u8 {
 
   // There's no verdict unless that history has the file that's to be replaced.
   claim if succeeds and options.replaces.first() is some(name) {
-    last history.load returned loaded and any day in loaded.accepted { day.name == name }
+    last storage.load returned loaded and any day in loaded.accepted { day.name == name }
   }
 
   // What's saved there is that history with that file.
-  claim before history.save(folder, saved) {
+  claim before storage.save(folder, saved) {
     folder == options.history.path()
       and last judge.complaints(given, earlier, _) returned _
       and identical(
@@ -172,7 +173,7 @@ fn check(file: cli.File, options: Check) -> u8 {
 
 // The history without the file that's being replaced. What's on disk still has it.
 fn remaining_history(options: Check) -> History {
-  var kept = history.load(options.history.path())
+  var kept = storage.load(options.history.path())
   if options.replaces is [name] { kept.withdraw(name) }
   kept
 }
@@ -203,7 +204,7 @@ fn submit(take today: Delivery, options: Check) -> Verdict {
     file = today.into_record().without(options.ignore)
     if file.by is some(grouping) { kept.forget_groups(grouping.field, options.relearn_group) }
     kept.add(file, options.relearn)
-    history.save(folder, kept)
+    storage.save(folder, kept)
   }
 
   verdict
