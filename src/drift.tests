@@ -1,6 +1,7 @@
 import random
 import ./cell
 import ./judge
+import ./lookup
 import ./samples { Source, field_of, file_of }
 
 // Judges a day from the source, after `spoil` has had each cell and its place.
@@ -110,7 +111,8 @@ test "a metric prefix is caught either way, in any kind of field, size of file a
   expect judge.complaints(file_of(healthy), earlier) == []
 
   // Zeros are the same in every unit, and so give nothing to go by.
-  if healthy.all(x => x == 0.0) or earlier.past("x").all(day => day.ordinary?.high == 0.0) {
+  if healthy.all(x => x == 0.0)
+      or lookup.field_past(earlier.accepted, "x").all(day => day.ordinary?.high == 0.0) {
     return
   }
 

@@ -2,8 +2,9 @@
 import ./complaint { Complaint, GroupName }
 import ./delivery { DeliveredField, DeliveredGroup, DeliveredGrouping }
 import ./groups
-import ./history { GroupPast, History }
+import ./history { History }
 import ./judge
+import ./lookup { GroupPast }
 import ./records { Field }
 
 // Among many groups, some will have a few odd cells every day.
@@ -37,7 +38,13 @@ pub fn faults(today: DeliveredGrouping, earlier: History) -> List<Complaint> {
     }
 
     group = GroupName { field: today.field, name }
-    found.append(of_group(group, today.groups.get(name), earlier.group_past(today.field, name)))
+    found.append(
+      of_group(
+        group,
+        today.groups.get(name),
+        lookup.group_past(earlier.accepted, today.field, name),
+      )
+    )
   }
 
   found
@@ -52,12 +59,14 @@ fn names_in(today: DeliveredGrouping, earlier: History) -> List<Text> {
   claim every name: Text {
     result.has(name)
       or (not today.groups.has(name)
-        and every day in earlier.group_past(today.field, name).days { day is none })
+        and every day in lookup.group_past(earlier.accepted, today.field, name).days {
+          day is none
+        })
   }
 
   claim every name: Text { result.has(name) or not is_short(name, today, earlier) }
 
-  Set.of(today.groups.keys() + earlier.group_names(today.field)).keys().sorted()
+  Set.of(today.groups.keys() + lookup.group_names(earlier.accepted, today.field)).keys().sorted()
 }
 
 // The group that it names draws it, given nothing but its own figures and its own past.
@@ -66,7 +75,11 @@ pub spec fn is_drawn(about: Complaint, today: DeliveredGrouping, earlier: Histor
     and group.field == today.field
     and judge.is_among(
       about,
-      of_group(group, today.groups.get(group.name), earlier.group_past(group.field, group.name)),
+      of_group(
+        group,
+        today.groups.get(group.name),
+        lookup.group_past(earlier.accepted, group.field, group.name),
+      ),
     )
 }
 
@@ -94,7 +107,7 @@ pub fn of_group(group: GroupName, today: DeliveredGroup?, past: GroupPast) -> Li
 }
 
 pub spec fn is_short(name: Str, today: DeliveredGrouping, earlier: History) -> Bool {
-  has_shrunk(today.groups.get(name), earlier.group_past(today.field, name))
+  has_shrunk(today.groups.get(name), lookup.group_past(earlier.accepted, today.field, name))
 }
 
 // Each of the last seven files saved it, or each of fewer, and with over twice today's rows.

@@ -49,11 +49,14 @@ test "a field's history in a group starts once it's numeric there, and goes on t
   ]))
   expect labels(grouped_file(4, [("a", List.filled(40, cell.text))]), days[..1]) == []
   expect labels(days[2], days[..2]) == ["a: missing values"]
-  expect history_of(days).group_past("id", "a").of_field("x").map(day => day.numbers) == [40, 0]
+  expect lookup.group_past(history_of(days).accepted, "id", "a")
+      .of_field("x")
+      .map(day => day.numbers)
+    == [40, 0]
 
   var relearned = history_of(days[..2])
   relearned.add(days[2].into_record(), ["x"])
-  expect relearned.group_past("id", "a").of_field("x") == []
+  expect lookup.group_past(relearned.accepted, "id", "a").of_field("x") == []
 }
 
 test "a group's zeros don't hide its stuck reading" {

@@ -1,5 +1,6 @@
 // The files that have been accepted, and how a file joins or leaves them.
 import json { Json }
+import ./lookup
 import ./records { Field, Group, Grouping, Record }
 import ./groups
 import ./rounding
@@ -81,7 +82,8 @@ pub fn History.record_of(self, take file: Record, relearned: [Text]) -> Record {
   claim has_groups_of(result.by, old file.by)
 
   file.fields.retain(
-    (name, field) => field.is_numeric() or (@has_field(name) and not relearned.has(name))
+    (name, field) => field.is_numeric()
+      or (lookup.has_field(@accepted, name) and not relearned.has(name))
   )
   if edit file.by is some(grouping) { grouping = @grouping_record(grouping, relearned) }
   file
@@ -94,7 +96,7 @@ fn History.grouping_record(self, take today: Grouping, relearned: [Text]) -> Gro
 
   today.groups.retain((_, group) => group.rows >= groups.fewest_judged_rows)
   for name, edit group in today.groups {
-    past = @group_past(today.field, name)
+    past = lookup.group_past(@accepted, today.field, name)
     group.fields.retain((field_name, field) => {
       field.is_numeric()
         or (not past.of_field(field_name).is_empty() and not relearned.has(field_name))
@@ -210,65 +212,4 @@ pub fn History.forget_groups(edit self, field: Str, names: [Text]) {
   claim identical(@accepted, (old @accepted).map(file => file.without_groups(field, names)))
 
   for edit file in @accepted { file = file.without_groups(field, names) }
-}
-
-pub fn History.has_field(self, name: Str) -> Bool { @accepted.any(file => file.fields.has(name)) }
-
-pub fn History.field_names(self) -> List<Text> {
-  claim every name: Text {
-    result.has(name) == any file in @accepted { file.fields.has(name) }
-  }
-
-  Set.of(@accepted.flat_map(file => file.fields.keys())).keys()
-}
-
-// The field in each accepted file that has it.
-pub fn History.past(self, name: Str) -> List<Field> {
-  claim result.size == @accepted.count(file => file.fields.has(name))
-  claim every file in @accepted {
-    file.fields.get(name) is not some(field) or any day in result { identical(day, field) }
-  }
-
-  claim every day in result {
-    any file in @accepted { identical(file.fields.get(name), some(day)) }
-  }
-
-  @accepted.filter_map(file => file.fields.get(name))
-}
-
-// The groups by this field that any accepted file has saved.
-pub fn History.group_names(self, field: Str) -> List<Text> {
-  claim every name: Text {
-    result.has(name) == any file in @accepted {
-      file.by is some(grouping) and grouping.field == field and grouping.groups.has(name)
-    }
-  }
-
-  Set.of(@accepted.flat_map(file => file.group_names(field))).keys()
-}
-
-// A group in each accepted file that was checked by its field, oldest first. It's none in those
-// that didn't save it.
-pub data GroupPast { days: List<Group?> }
-
-pub fn History.group_past(self, field: Str, name: Str) -> GroupPast {
-  claim identical(
-    result.days,
-    @accepted.filter(file => file.by?.field == field).map(file => file.by?.groups.get(name)),
-  )
-
-  var days = List<Group?>()
-  for file in @accepted {
-    if file.by is some(grouping) and grouping.field == field {
-      days.push(grouping.groups.get(name))
-    }
-  }
-
-  GroupPast { days }
-}
-
-pub fn GroupPast.of_field(self, name: Str) -> List<Field> {
-  claim identical(result, @days.filter_map(day => day?.fields.get(name)))
-
-  @days.filter_map(day => (try day).fields.get(name))
 }

@@ -27,8 +27,8 @@ test "a history of extreme figures can still judge" (a: List<F64>, b: List<F64>,
 
 test "a field is kept from the first file in which it's numeric" {
   (words, blank) = (file_of([cell.text, 1.0]), file_of([cell.missing]))
-  expect history_of([words, blank]).field_names() == []
-  expect history_of([words, file_of([1.0]), blank]).past("x")
+  expect lookup.field_names(history_of([words, blank]).accepted) == []
+  expect lookup.field_past(history_of([words, file_of([1.0]), blank]).accepted, "x")
     == [field_of([1.0]).kept, field_of([cell.missing]).kept]
 }
 

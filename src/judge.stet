@@ -4,6 +4,7 @@ import ./delivery { DeliveredField, Delivery }
 import ./drift
 import ./group_judge
 import ./history { History }
+import ./lookup
 import ./oddities
 import ./records { Field, Record }
 
@@ -62,7 +63,9 @@ pub fn complaints(
   }
 
   claim if result.is_empty() {
-    every name in earlier.field_names() { waived.exempts(name) or today.fields.has(name) }
+    every name in lookup.field_names(earlier.accepted) {
+      waived.exempts(name) or today.fields.has(name)
+    }
   }
 
   // The whole file draws the complaints that it would without its groups.
@@ -233,7 +236,7 @@ spec fn covers(found: [Complaint], name: Str) -> Bool {
 
 // Whether a field is one that's judged, and draws a complaint against its own past.
 fn is_faulty(name: Str, field: DeliveredField, earlier: History) -> Bool {
-  past = earlier.past(name)
+  past = lookup.field_past(earlier.accepted, name)
   (field.kept.numbers > field.kept.text or not past.is_empty())
     and not content_complaints(name, field, past).is_empty()
 }
@@ -245,9 +248,11 @@ fn field_complaints(today: Delivery, earlier: History) -> List<Complaint> {
     if is_faulty(name, field, earlier) { covers(result, name) }
   }
 
-  claim every name in earlier.field_names() { today.fields.has(name) or covers(result, name) }
+  claim every name in lookup.field_names(earlier.accepted) {
+    today.fields.has(name) or covers(result, name)
+  }
 
-  known = earlier.field_names()
+  known = lookup.field_names(earlier.accepted)
   if known.is_empty() and not today.fields.any((_, field) => field.kept.is_numeric()) {
     return [
       Complaint {
@@ -276,7 +281,7 @@ fn field_complaints(today: Delivery, earlier: History) -> List<Complaint> {
       if not _rest.has(each) and is_faulty(each, figures, earlier) { covers(found, each) }
     }
 
-    past = earlier.past(name)
+    past = lookup.field_past(earlier.accepted, name)
     if field.kept.is_numeric() or not past.is_empty() {
       found.append(content_complaints(name, field, past))
     }
