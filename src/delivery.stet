@@ -181,23 +181,23 @@ pub fn Delivery.into_record(take self) -> Record {
 
   Delivery { name, rows, bad_rows, fields, by } = take self
   var grouping: Grouping? = none
-  if take by is some(today) { grouping = kept_groups(today) }
-  Record { name, rows, bad_rows, fields: kept_fields(fields), by: grouping }
+  if take by is some(today) { grouping = into_grouping(today) }
+  Record { name, rows, bad_rows, fields: without_neighbors(fields), by: grouping }
 }
 
-fn kept_groups(take today: DeliveredGrouping) -> Grouping {
+fn into_grouping(take today: DeliveredGrouping) -> Grouping {
   claim are_groups_kept(result, old today)
 
   var by_name = Map<Text, Group>()
   for name, group in take today.groups {
     // allow(slow-guard): it's one pass over the group's fields.
-    by_name.put(name, Group { rows: group.rows, fields: kept_fields(take group.fields) })
+    by_name.put(name, Group { rows: group.rows, fields: without_neighbors(take group.fields) })
   }
 
   Grouping { field: today.field, groups: by_name }
 }
 
-fn kept_fields(take fields: Map<Text, DeliveredField>) -> Map<Text, Field> {
+fn without_neighbors(take fields: Map<Text, DeliveredField>) -> Map<Text, Field> {
   claim are_kept(result, old fields)
 
   var kept = Map<Text, Field>()

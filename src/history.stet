@@ -2,7 +2,8 @@
 import json { Json }
 import ./lookup
 import ./records { Field, Group, Grouping, Record }
-import ./groups
+import ./keeping
+import ./records { Field, Record }
 import ./rounding
 
 // About a month, so that what's usual can follow the seasons.
@@ -19,38 +20,6 @@ pub data UnknownFile { name: Text }
 
 UnknownFile is Shown {
   fn text(self) -> Text { "the history has no accepted file named {@name}" }
-}
-
-// It has the file's own figures, for each field that's numeric or that the history goes on judging.
-spec fn is_record_of(record: Record, file: Record, earlier: History, relearned: [Text]) -> Bool {
-  (record.name, record.rows, record.bad_rows) == (file.name, file.rows, file.bad_rows)
-    and (every name, _ in record.fields { file.fields.has(name) })
-    and every name, field in file.fields {
-      is_judged = not relearned.has(name) and any day in earlier.accepted { day.fields.has(name) }
-      identical(
-        record.fields.get(name),
-        if field.numbers > field.text or is_judged { some(field) } else { none },
-      )
-    }
-}
-
-// It has each group of 20 rows or more, and no other.
-spec fn has_groups_of(record: Grouping?, file: Grouping?) -> Bool {
-  (some(kept), some(today)) = (record, file) else return record is none and file is none
-  kept.field == today.field
-    and (every name, _ in kept.groups {
-      today.groups.get(name) is some(group) and group.rows >= 20
-    })
-    and every name, group in today.groups {
-      group.rows < 20 or (kept.groups.get(name) is some(saved) and is_part_of(saved, group))
-    }
-}
-
-// It has only the group's own figures, and has those of each numeric field.
-spec fn is_part_of(saved: Group, group: Group) -> Bool {
-  saved.rows == group.rows
-    and (every name, field in saved.fields { identical(group.fields.get(name), some(field)) })
-    and every name, field in group.fields { field.numbers <= field.text or saved.fields.has(name) }
 }
 
 // They have the same figures.
@@ -76,36 +45,6 @@ spec fn has_same_figures(kept: Field, field: Field, rows: Size) -> Bool {
     }
 }
 
-// The file as it would be saved.
-pub fn History.record_of(self, take file: Record, relearned: [Text]) -> Record {
-  claim is_record_of(result, old file, self, relearned)
-  claim has_groups_of(result.by, old file.by)
-
-  file.fields.retain(
-    (name, field) => field.is_numeric()
-      or (lookup.has_field(@accepted, name) and not relearned.has(name))
-  )
-  if edit file.by is some(grouping) { grouping = @grouping_record(grouping, relearned) }
-  file
-}
-
-// The groups that are large enough to judge, each with the fields that a file of its rows would
-// save.
-fn History.grouping_record(self, take today: Grouping, relearned: [Text]) -> Grouping {
-  claim has_groups_of(result, old today)
-
-  today.groups.retain((_, group) => group.rows >= groups.fewest_judged_rows)
-  for name, edit group in today.groups {
-    past = lookup.group_past(@accepted, today.field, name)
-    group.fields.retain((field_name, field) => {
-      field.is_numeric()
-        or (not past.of_field(field_name).is_empty() and not relearned.has(field_name))
-    })
-  }
-
-  today
-}
-
 // The names of the accepted files that have the record's figures, oldest first.
 pub fn History.names_of_copies(self, record: Record) -> List<Text> {
   claim result == @accepted.filter(file => is_copy(file, record)).map(file => file.name)
@@ -117,8 +56,9 @@ pub fn History.names_of_copies(self, record: Record) -> List<Text> {
 // earlier files lose the fields in `relearned`.
 pub fn History.add(edit self, take file: Record, relearned: [Text] = []) {
   claim 1 <= @accepted.size <= 30
-  claim @accepted.last() is some(newest) and is_record_of(newest, old file, old self, relearned)
-  claim @accepted.last() is some(newest) and has_groups_of(newest.by, old file.by)
+  claim @accepted.last() is some(newest)
+    and keeping.is_kept_part_of(newest, old file, old @accepted, relearned)
+  claim @accepted.last() is some(newest) and keeping.has_groups_of(newest.by, old file.by)
 
   // The others are the latest 29 that aren't copies of it, in their order and with their figures.
   claim @accepted.last() is some(newest)
@@ -131,7 +71,7 @@ pub fn History.add(edit self, take file: Record, relearned: [Text] = []) {
         .last_items(29),
     )
 
-  record = @record_of(file, relearned)
+  record = keeping.kept_part(file, @accepted, relearned)
 
   // An earlier copy of the file may look the same only with the relearned fields, or only without.
   // allow(slow-guard): it's one pass over the history in a run.

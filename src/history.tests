@@ -3,6 +3,7 @@ import ./columns
 import ./delivery { Delivery }
 import ./fixtures/old_history { File, Readings }
 import ./judge
+import ./lookup
 import ./samples { field_of, file_of, history_of, records_of }
 
 test "the newest 30 files are kept" {

@@ -4,6 +4,7 @@ import ./delivery { DeliveredField, Delivery }
 import ./drift
 import ./group_judge
 import ./history { History }
+import ./keeping
 import ./lookup
 import ./oddities
 import ./records { Field, Record }
@@ -48,7 +49,11 @@ pub fn complaints(
 
   // Nor is one that's sent again, unless that's allowed.
   claim if is_stale(
-    earlier.record_of(today.ungrouped().into_record().without(waived.ignored), waived.relearned),
+    keeping.kept_part(
+      today.ungrouped().into_record().without(waived.ignored),
+      earlier.accepted,
+      waived.relearned,
+    ),
     earlier,
   ) and not waived.allow_repeat {
     not result.is_empty()
@@ -155,7 +160,8 @@ fn faults(
     return found
   }
 
-  record = earlier.record_of((copy today).into_record().without(ignored), relearned)
+  record =
+    keeping.kept_part((copy today).into_record().without(ignored), earlier.accepted, relearned)
   if repeat_complaint(record, earlier) is some(about) { found.push(about) }
   if size_complaint(today, earlier) is some(about) { found.push(about) }
   found.append(field_complaints(today, earlier))
