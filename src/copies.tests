@@ -3,10 +3,8 @@ import random
 import system { FakeDisk }
 import ./delivery { Delivery }
 import ./export
-import ./history { History }
 import ./judge
 import ./profile { Profile }
-import ./records { Field, Figures, Record }
 import ./samples { Source, field_of, history_of }
 
 with Fs, Disk, FileInfo, FileControl = FakeDisk.new()
@@ -72,10 +70,10 @@ test "one reading that's off by a hundredth makes another file, however they're 
 
 // `moved` makes figures that have gone this fraction of the way to the end of the allowance.
 fn expect_allowance(moved: fn(F64) -> Figures) {
-  saved = History { accepted: [with_figures(million)] }
+  saved = [with_figures(million)]
   side = each(-1.0, 1.0)
-  expect saved.names_of_copies(with_figures(moved(0.99 * side))) == ["day.csv"]
-  expect saved.names_of_copies(with_figures(moved(1.01 * side))) == []
+  expect names_among(saved, with_figures(moved(0.99 * side))) == ["day.csv"]
+  expect names_among(saved, with_figures(moved(1.01 * side))) == []
 }
 
 const million = Figures {
@@ -106,5 +104,5 @@ test "the allowance for rounding is where README.md puts it, and extremes get no
     Figures { ..million, low: -1000.0000000000001 },
     Figures { ..million, high: 50.00000000000001 },
   )
-  expect History { accepted: [with_figures(million)] }.names_of_copies(with_figures(other)) == []
+  expect names_among([with_figures(million)], with_figures(other)) == []
 }

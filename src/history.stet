@@ -1,10 +1,8 @@
 // The files that have been accepted, and how a file joins or leaves them.
 import json { Json }
-import ./lookup
-import ./records { Field, Group, Grouping, Record }
+import ./copies
 import ./keeping
-import ./records { Field, Record }
-import ./rounding
+import ./records { Record }
 
 // About a month, so that what's usual can follow the seasons.
 pub const max_files = 30
@@ -22,36 +20,6 @@ UnknownFile is Shown {
   fn text(self) -> Text { "the history has no accepted file named {@name}" }
 }
 
-// They have the same figures.
-pub spec fn is_copy(saved: Record, file: Record) -> Bool {
-  saved.rows == file.rows
-    and (every name, _ in saved.fields { file.fields.has(name) })
-    and every name, field in file.fields {
-      saved.fields.get(name) is some(kept) and has_same_figures(kept, field, file.rows)
-    }
-}
-
-// Counts, extremes and runs match exactly, but for any run that an earlier version didn't save.
-spec fn has_same_figures(kept: Field, field: Field, rows: Size) -> Bool {
-  (kept.numbers, kept.missing, kept.text) == (field.numbers, field.missing, field.text)
-    and kept.placeholders == field.placeholders
-    and kept.runs?.overall == field.runs?.overall
-    and (kept.runs?.ordinary is none or kept.runs?.ordinary == field.runs?.ordinary)
-    and (kept.runs?.nonzero is none or kept.runs?.nonzero == field.runs?.nonzero)
-    and match (kept.ordinary, field.ordinary) {
-      (some(a), some(b)) =>
-        (a.count, a.low, a.high) == (b.count, b.low, b.high) and rounding.explains(a, b, rows)
-      else => kept.ordinary is none and field.ordinary is none
-    }
-}
-
-// The names of the accepted files that have the record's figures, oldest first.
-pub fn History.names_of_copies(self, record: Record) -> List<Text> {
-  claim result == @accepted.filter(file => is_copy(file, record)).map(file => file.name)
-
-  @accepted.filter(file => not differ(file, record)).map(file => file.name)
-}
-
 // Adds a file as the newest. A file that's checked twice counts once, whatever its name. The
 // earlier files lose the fields in `relearned`.
 pub fn History.add(edit self, take file: Record, relearned: [Text] = []) {
@@ -65,9 +33,9 @@ pub fn History.add(edit self, take file: Record, relearned: [Text] = []) {
     and identical(
       @accepted[..@accepted.size - 1],
       (old @accepted)
-        .filter(earlier => not is_copy(earlier, newest))
+        .filter(earlier => not copies.is_copy(earlier, newest))
         .map(earlier => earlier.without(relearned))
-        .filter(earlier => not is_copy(earlier, newest))
+        .filter(earlier => not copies.is_copy(earlier, newest))
         .last_items(29),
     )
 
@@ -75,9 +43,9 @@ pub fn History.add(edit self, take file: Record, relearned: [Text] = []) {
 
   // An earlier copy of the file may look the same only with the relearned fields, or only without.
   // allow(slow-guard): it's one pass over the history in a run.
-  @accepted.retain(earlier => differ(earlier, record))
+  @accepted.retain(earlier => not copies.files_match(earlier, record))
   @forget(relearned)  // allow(slow-guard): likewise.
-  @accepted.retain(earlier => differ(earlier, record))
+  @accepted.retain(earlier => not copies.files_match(earlier, record))
   @accepted.push(record)  // allow(slow-guard): likewise.
 
   // allow(slow-guard): likewise.
@@ -112,34 +80,6 @@ pub fn History.withdraw(edit self, name: Str) {
 
   at = @accepted.find_last_where(file => file.name == name) else fail UnknownFile { name }
   _ = @accepted.remove(at)
-}
-
-fn differ(saved: Record, file: Record) -> Bool {
-  claim result == not is_copy(saved, file)
-
-  saved.rows != file.rows
-    or saved.fields.any((name, _) => not file.fields.has(name))
-    or file.fields.any((name, field) => {
-      kept = saved.fields.get(name) else return true
-      kept != as_kept(field, kept, file.rows)
-    })
-}
-
-// The field, less the differences from `kept` that the same readings could have.
-fn as_kept(take field: Field, kept: Field, rows: Size) -> Field {
-  if edit field.runs is some(longest) {
-    if kept.runs?.ordinary is none { longest.ordinary = none }
-    if kept.runs?.nonzero is none { longest.nonzero = none }
-  }
-
-  if kept.ordinary is some(a)
-      and field.ordinary is some(b)
-      and (a.count, a.low, a.high) == (b.count, b.low, b.high)
-      and rounding.explains(a, b, rows) {
-    field.ordinary = a
-  }
-
-  field
 }
 
 fn History.forget(edit self, names: [Text]) {

@@ -45,7 +45,7 @@ test "any file's figures read back as they were saved" (values: List<F64>) {
 test "a field's runs read back as they were, whichever of them were saved" (seed: u32, size: u8) {
   whole = field_of(columns.awkward_column(seed, size))
   field = each(whole, samples.with_one_run(whole)).kept
-  expect Field.from_stand_in(field.stand_in()) == field
+  expect records.Field.from_stand_in(field.stand_in()) == field
 }
 
 test "a file that was saved with only a placeholder's run still counts once" {

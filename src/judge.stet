@@ -1,5 +1,6 @@
 // Decides what's wrong with a file. One that draws no complaint is accepted.
 import ./complaint { Complaint }
+import ./copies
 import ./delivery { DeliveredField, Delivery }
 import ./drift
 import ./group_judge
@@ -173,9 +174,9 @@ spec fn is_stale(record: Record, earlier: History) -> Bool {
   (any _, field in record.fields {
     field.ordinary is some(figures) and figures.low != figures.high
   })
-    and (any file in earlier.accepted { history.is_copy(file, record) })
+    and (any file in earlier.accepted { copies.is_copy(file, record) })
     and every file in earlier.accepted {
-      file.name != record.name or not history.is_copy(file, record)
+      file.name != record.name or not copies.is_copy(file, record)
     }
 }
 
@@ -188,7 +189,7 @@ fn repeat_complaint(record: Record, earlier: History) -> Complaint? {
   // Two dry days have the same figures, though neither is a copy.
   if not record.fields.any((_, field) => field.varies()) { return none }
 
-  names = earlier.names_of_copies(record)
+  names = copies.names_among(earlier.accepted, record)
   if names.has(record.name) { return none }  // It's a check that's run twice.
   latest = try names.last()
   Complaint { kind: :sent_again, detail: "its figures are those of {latest}", evidence: :last_row }
