@@ -59,3 +59,7 @@ pub data Complaint {
   field: Text? = none,
   group: GroupName? = none,
 }
+
+pub spec fn is_among(about: Complaint, found: [Complaint]) -> Bool {
+  any each in found { identical(each, about) }
+}

@@ -1,9 +1,9 @@
 // Decides what's wrong with a file's groups. Each is judged only on its own rows and history.
-import ./complaint { Complaint, GroupName }
+import ./complaint { Complaint, GroupName, is_among }
 import ./delivery { DeliveredField, DeliveredGroup, DeliveredGrouping }
+import ./field_judge
 import ./groups
 import ./history { History }
-import ./judge
 import ./lookup { GroupPast }
 import ./records { Field }
 
@@ -15,9 +15,7 @@ const recent_files = 7
 
 // Every complaint, before any is waived.
 pub fn faults(today: DeliveredGrouping, earlier: History) -> List<Complaint> {
-  claim every about: Complaint {
-    judge.is_among(about, result) == is_drawn(about, today, earlier)
-  }
+  claim every about: Complaint { is_among(about, result) == is_drawn(about, today, earlier) }
 
   claim every name: Text {
     not is_short(name, today, earlier) or any about in result { calls_short(about, name) }
@@ -27,7 +25,7 @@ pub fn faults(today: DeliveredGrouping, earlier: History) -> List<Complaint> {
   names = names_in(today, earlier)
   for at, name in names {
     invariant every about: Complaint {
-      judge.is_among(about, found)
+      is_among(about, found)
         == (is_drawn(about, today, earlier)
           and about.group is some(its)
           and names[..at].has(its.name))
@@ -73,7 +71,7 @@ fn names_in(today: DeliveredGrouping, earlier: History) -> List<Text> {
 pub spec fn is_drawn(about: Complaint, today: DeliveredGrouping, earlier: History) -> Bool {
   about.group is some(group)
     and group.field == today.field
-    and judge.is_among(
+    and is_among(
       about,
       of_group(
         group,
@@ -145,7 +143,8 @@ fn of_field(name: Str, today: DeliveredField, past: [Field]) -> List<Complaint> 
   claim every about in result { about.field == name and not past.is_empty() }
 
   if past.is_empty() { return [] }
-  judge.content_complaints(name, today, past).filter(about => has_enough_cells(about, today.kept))
+  field_judge.content_complaints(name, today, past)
+    .filter(about => has_enough_cells(about, today.kept))
 }
 
 fn has_enough_cells(about: Complaint, field: Field) -> Bool {

@@ -1,14 +1,13 @@
 // Decides what's wrong with a file. One that draws no complaint is accepted.
-import ./complaint { Complaint }
+import ./complaint { Complaint, is_among }
 import ./copies
 import ./delivery { DeliveredField, Delivery }
-import ./drift
+import ./field_judge
 import ./group_judge
 import ./history { History }
 import ./keeping
 import ./lookup
-import ./oddities
-import ./records { Field, Record }
+import ./records { Record }
 
 // What a check has been asked to let through.
 pub data Waivers {
@@ -126,10 +125,6 @@ pub proof fn options_waive_only_their_own(today: Delivery, earlier: History, wai
   }
 }
 
-pub spec fn is_among(about: Complaint, found: [Complaint]) -> Bool {
-  any each in found { identical(each, about) }
-}
-
 spec fn is_allowed(about: Complaint, waived: Waivers) -> Bool {
   about.field is none
     and ((waived.allow_size and about.kind is :few_rows | :many_rows)
@@ -245,7 +240,7 @@ spec fn covers(found: [Complaint], name: Str) -> Bool {
 fn is_faulty(name: Str, field: DeliveredField, earlier: History) -> Bool {
   past = lookup.field_past(earlier.accepted, name)
   (field.kept.numbers > field.kept.text or not past.is_empty())
-    and not content_complaints(name, field, past).is_empty()
+    and not field_judge.content_complaints(name, field, past).is_empty()
 }
 
 fn field_complaints(today: Delivery, earlier: History) -> List<Complaint> {
@@ -290,25 +285,11 @@ fn field_complaints(today: Delivery, earlier: History) -> List<Complaint> {
 
     past = lookup.field_past(earlier.accepted, name)
     if field.kept.is_numeric() or not past.is_empty() {
-      found.append(content_complaints(name, field, past))
+      found.append(field_judge.content_complaints(name, field, past))
     }
 
     // Without this step, the invariant takes a long search.
     prove if is_faulty(name, field, earlier) { covers(found, name) }
-  }
-
-  found
-}
-
-pub fn content_complaints(name: Str, today: DeliveredField, past: [Field]) -> List<Complaint> {
-  claim every about in result { about.field == name and about.group is none }
-
-  var found = oddities.complaints(name, today.kept, today.neighbors, past)
-
-  // A stuck value drags the other figures with it.
-  if today.kept.ordinary is some(figures) and not found.any(about => about.kind is :stuck) {
-    past_figures = past.filter_map(day => day.ordinary)
-    if drift.complaint_about(name, figures, past_figures) is some(about) { found.push(about) }
   }
 
   found
