@@ -14,11 +14,11 @@ const fewest_odd_cells = 5
 const recent_files = 7
 
 // Every complaint, before any is waived.
-pub fn faults(today: DeliveredGrouping, earlier: History) -> List<Complaint> {
+pub fn group_faults(today: DeliveredGrouping, earlier: History) -> List<Complaint> {
   claim every about: Complaint { is_among(about, result) == is_drawn(about, today, earlier) }
 
   claim every name: Text {
-    not is_short(name, today, earlier) or any about in result { calls_short(about, name) }
+    not is_group_short(name, today, earlier) or any about in result { calls_short(about, name) }
   }
 
   var found = List<Complaint>()
@@ -32,7 +32,7 @@ pub fn faults(today: DeliveredGrouping, earlier: History) -> List<Complaint> {
     }
 
     invariant every each in names[..at] {
-      not is_short(each, today, earlier) or any about in found { calls_short(about, each) }
+      not is_group_short(each, today, earlier) or any about in found { calls_short(about, each) }
     }
 
     group = GroupName { field: today.field, name }
@@ -62,7 +62,7 @@ fn names_in(today: DeliveredGrouping, earlier: History) -> List<Text> {
         })
   }
 
-  claim every name: Text { result.has(name) or not is_short(name, today, earlier) }
+  claim every name: Text { result.has(name) or not is_group_short(name, today, earlier) }
 
   Set.of(today.groups.keys() + lookup.group_names(earlier.accepted, today.field)).keys().sorted()
 }
@@ -96,15 +96,15 @@ pub fn of_group(group: GroupName, today: DeliveredGroup?, past: GroupPast) -> Li
   }
 
   var found = List<Complaint>()
-  if size_complaint(today, past) is some(about) { found.push(about) }
+  if group_size_complaint(today, past) is some(about) { found.push(about) }
   if today is some(own) and own.rows >= groups.fewest_judged_rows {
-    found.append(field_complaints(own, past))
+    found.append(group_field_complaints(own, past))
   }
 
   found.map(about => Complaint { ..about, group })
 }
 
-pub spec fn is_short(name: Str, today: DeliveredGrouping, earlier: History) -> Bool {
+pub spec fn is_group_short(name: Str, today: DeliveredGrouping, earlier: History) -> Bool {
   has_shrunk(today.groups.get(name), lookup.group_past(earlier.accepted, today.field, name))
 }
 
@@ -115,7 +115,7 @@ spec fn has_shrunk(today: DeliveredGroup?, past: GroupPast) -> Bool {
   }
 }
 
-fn size_complaint(today: DeliveredGroup?, past: GroupPast) -> Complaint? {
+fn group_size_complaint(today: DeliveredGroup?, past: GroupPast) -> Complaint? {
   claim (result is not none) == has_shrunk(today, past)
   claim if result is some(about) { about.kind is :few_rows and about.field is none }
 
@@ -129,7 +129,7 @@ fn size_complaint(today: DeliveredGroup?, past: GroupPast) -> Complaint? {
   Complaint { kind: :few_rows, detail, evidence: if rows == 0 { :header } else { :last_row } }
 }
 
-fn field_complaints(today: DeliveredGroup, past: GroupPast) -> List<Complaint> {
+fn group_field_complaints(today: DeliveredGroup, past: GroupPast) -> List<Complaint> {
   claim every about in result {
     about.field is some(name) and not past.of_field(name).is_empty()
   }
