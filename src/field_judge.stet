@@ -5,10 +5,16 @@ import ./drift
 import ./oddities
 import ./records { Field }
 
-pub fn content_complaints(name: Str, today: DeliveredField, past: [Field]) -> List<Complaint> {
+// It takes `fewest_odd_cells` to draw a complaint of missing values, of text or of one placeholder.
+pub fn content_complaints(
+  name: Str,
+  today: DeliveredField,
+  past: [Field],
+  fewest_odd_cells: Int = 1,
+) -> List<Complaint> {
   claim every about in result { about.field == name and about.group is none }
 
-  var found = oddities.complaints(name, today.kept, today.neighbors, past)
+  var found = oddities.complaints(name, today.kept, today.neighbors, past, fewest_odd_cells)
 
   // A stuck value drags the other figures with it.
   if today.kept.ordinary is some(figures) and not found.any(about => about.kind is :stuck) {

@@ -143,15 +143,5 @@ fn of_field(name: Str, today: DeliveredField, past: [Field]) -> List<Complaint> 
   claim every about in result { about.field == name and not past.is_empty() }
 
   if past.is_empty() { return [] }
-  field_judge.content_complaints(name, today, past)
-    .filter(about => has_enough_cells(about, today.kept))
-}
-
-fn has_enough_cells(about: Complaint, field: Field) -> Bool {
-  match about.evidence {
-    :cells(:missing) => field.missing >= fewest_odd_cells
-    :cells(:text) => field.text >= fewest_odd_cells
-    :cells(:equal(placeholder)) => field.count_of(placeholder) >= fewest_odd_cells
-    else => true
-  }
+  field_judge.content_complaints(name, today, past, fewest_odd_cells)
 }

@@ -68,7 +68,13 @@ spec fn calls_either_stuck(about: Complaint, run: Run, today: Field) -> Bool {
   calls_stuck(about, run) or (today.runs?.ordinary is some(longest) and calls_stuck(about, longest))
 }
 
-pub fn complaints(name: Str, today: Field, neighbors: Neighbors, past: [Field]) -> List<Complaint> {
+pub fn complaints(
+  name: Str,
+  today: Field,
+  neighbors: Neighbors,
+  past: [Field],
+  fewest_odd_cells: Int,
+) -> List<Complaint> {
   // No run of placeholders, today or in the history, hides a stuck reading.
   claim if today.runs?.ordinary is some(run)
       and is_unexcused(run, past, day => day.runs?.ordinary) {
@@ -82,22 +88,23 @@ pub fn complaints(name: Str, today: Field, neighbors: Neighbors, past: [Field]) 
 
   var found = List<Complaint>()
   missing = Rates.of(today, past, field => field.missing)
-  if missing.has_jumped() {
+  if today.missing >= fewest_odd_cells and missing.has_jumped() {
     found.push(missing.complaint(name, :missing, "with no value", :missing))
   }
 
   text = Rates.of(today, past, field => field.text)
-  if text.is_new() or text.has_jumped() {
+  if today.text >= fewest_odd_cells and (text.is_new() or text.has_jumped()) {
     found.push(text.complaint(name, :text, "with text", :text))
   }
 
   var reported = List<F64>()
-  for Sighting { value, .. } in today.placeholders {
+  for Sighting { value, count } in today.placeholders {
+    if count < fewest_odd_cells { continue }
     rates = Rates.of(today, past, field => field.count_of(value))
     is_suspect = if stands_apart(value, today, past) {
       rates.is_new() or rates.has_jumped()
     } else {
-      rates.has_spiked() and neighbors.count_of(value) < today.count_of(value)
+      rates.has_spiked() and neighbors.count_of(value) < count
     }
 
     if is_suspect {

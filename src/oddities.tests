@@ -38,7 +38,7 @@ fn pressures(cells: Size, missing: Size = 0, nines: Size = 0, run: Size = 1) -> 
 }
 
 fn drawn(today: DeliveredField, past: [DeliveredField]) -> List<Complaint> {
-  complaints("x", today.kept, today.neighbors, past.map(day => day.kept))
+  complaints("x", today.kept, today.neighbors, past.map(day => day.kept), fewest_odd_cells: 1)
 }
 
 fn kinds(today: DeliveredField, earlier: DeliveredField) -> List<Kind> {
