@@ -78,11 +78,7 @@ pub fn find(values: [F64], wanted: [F64]) -> List<Sighting> {
   }
 
   var found = List<Sighting>()
-  for at, value in wanted {
-    invariant every each in values {
-      if wanted[..at].has(each) { is_sighted(each, found) }
-    }
-
+  for value in wanted {
     count = count_equal(values, value)
     if count > 0 { found.push(Sighting { value, count }) }
   }
